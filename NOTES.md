@@ -1,0 +1,62 @@
+# Notes
+
+## Open questions
+The brief is silent on these. Each says what the app does today.
+
+- **Do weekends count as days?** They do. The start date is day 1, and each calendar day adds one.
+- **Who gives a newcomer their first start date?** Orientation staff do, since choosing your own would
+  be a way to change it. Someone who joins by themselves can only suggest one.
+- **Does a retired thread still count in the chart?** It does, since the confusion was real and the
+  brief says that each mark is charted. Staff can leave retired threads out with a filter.
+- **Can people post before they start?** They can, once they have a start date. All of that time is
+  one stage, "Before day 1".
+
+## Rules that must always hold
+
+### Who may see and do what
+| Who | May |
+|-|-|
+| A visitor | Sign in or create an account. They see nothing else. |
+| Someone with an account but no start date | Tell staff when they start. They see nothing of the forum. |
+| A hire, who is anyone with a start date | Read every thread, ask, reply, and mark that they wondered the same. Edit or delete what they wrote. |
+| Orientation staff | Read and reply, pin answers, retire threads, delete replies, see the chart, invite hires, and set start dates and the time zone. They ask and mark only if they have a start date too. |
+| An admin | Do all that staff do, and give out roles. |
+
+### Days
+- A question is filed under the day that its writer had reached when they asked it.
+- A mark is charted on the day that its own reader had reached when they made it, and not on the
+  question's day.
+- Only orientation staff can set or change a start date.
+- Changing a start date refiles all of that person's questions and marks at once, and nobody else's.
+- Nothing can be backdated. The date of a question or a mark never changes.
+
+### Marks
+- A person's mark counts once for each thread. Marking it again changes nothing, not even its day.
+- Nobody marks their own question, and nobody makes or takes back someone else's mark.
+
+### Threads
+- Nobody writes in someone else's name, or changes someone else's words.
+- Only orientation staff can pin or unpin an answer, and retire or restore a thread.
+- A hire can't change or delete an answer while it's pinned.
+- A retired thread takes no new replies or marks, and is on nobody's front page.
+- Deleting a question never takes anyone's reply or mark with it.
+
+### Privacy
+- No screen says who marked a thread, apart from your own marks.
+- If you hide your name on a question, other hires aren't shown it there or on your replies to it.
+  Orientation staff are.
+- Only you and orientation staff see your email address, or what you tell staff about your start date.
+
+## Other rules that you'd notice
+- Days change at midnight in one time zone for the whole company. It's UTC until staff choose another,
+  and changing it doesn't move what's already filed.
+- "Around today" is from two days before your day to two days after it. The coming week is the seven
+  days after your day, so before you start it's your first week.
+- An earlier hire is someone whose start date is before yours. Questions from those who started with
+  you or after you are listed apart.
+- A thread can have several pinned answers. They're shown first.
+- A mark that you take back and make again is a new mark, on the day that you've reached by then.
+- A retired thread says why it was retired, and can still be opened by its link.
+- A hidden name isn't anonymity. The question's day and date are shown, so someone who knows when you
+  started may guess. Staff know every start date, so they may also guess who is behind a mark in the chart.
+- A start date has to be in the years 1950 to 2100.
