@@ -1,0 +1,41 @@
+// How days are counted and named. A person's start date is their day 1, and weekends count.
+import time { Date }
+
+// Day 0 stands for all of the time before someone starts.
+pub type Day = Int where 0 <= it <= 4_000_000
+
+// The limits catch a year that was mistyped, such as 0027.
+pub type StartDate = Date where 1950 <= it.year <= 2100, "Enter a date from 1950 to 2100."
+
+// The day that someone who starts on `start` has reached on `date`.
+pub fn day_on(start: Date, date: Date) -> Day {
+  claim (result == 0) == (date.day_number() < start.day_number())
+  claim if result > 0 { start.day_number() + result - 1 == date.day_number() }
+
+  max(0, date.day_number() - start.day_number() + 1)
+}
+
+// As in "Day 12".
+pub fn label(day: Day) -> Text {
+  if day == 0 { "Before day 1" } else { "Day {day}" }
+}
+
+const ordinals: [Str] = [
+  "first", "second", "third", "fourth", "fifth", "sixth", "seventh", "eighth", "ninth", "tenth",
+  "eleventh", "twelfth", "thirteenth", "fourteenth", "fifteenth", "sixteenth", "seventeenth",
+  "eighteenth", "nineteenth", "twentieth",
+]
+
+// As in "twelfth", or "42nd" once the words would get long.
+pub fn ordinal(number: Int) -> Text {
+  if ordinals.get(number - 1) is some(word) { return word }
+  suffix = match (number % 100, number % 10) {
+    (11..=13, _) => "th"
+    (_, 1) => "st"
+    (_, 2) => "nd"
+    (_, 3) => "rd"
+    else => "th"
+  }
+
+  "{number.with_commas()}{suffix}"
+}

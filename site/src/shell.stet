@@ -1,0 +1,48 @@
+// The frame around the screens that need an account.
+import avatar { Avatar }
+import icons { Icon }
+import router
+import widgets/menus
+import ../../src/account { Me }
+import ./layout { Layout }
+
+pub view Shell(children: view()) in Layout {
+  live me = await Server.account.me()
+
+  task live { await Server.follow_changes() }
+
+  <div class="shell">
+    <header>
+      <a class="brand" href="/"><Icon name={icons.calendar_heart}/>"On Your Twelfth Day"</a>
+      <Navigation me={@me}/>
+      <div class="row">
+        <menus.Menu aria-label="Account menu" class="ghost">
+          view label() {
+            <Avatar name={@me.name}/>
+            <span class="wide-only">{@me.name}</span>
+          }
+          <menus.MenuLink href="/account">"Your account"</menus.MenuLink>
+          <menus.MenuItem on.click={Server.sign_out("/")}>"Sign out"</menus.MenuItem>
+        </menus.Menu>
+      </div>
+    </header>
+    <main class="flow">children()</main>
+  </div>
+}
+
+view Navigation(me: Me) {
+  live section = router.segments().first() else ""
+
+  <nav>
+    if me.stage is not none {
+      <a href="/" aria-current={if @section == "" { "page" }}>
+        <Icon name={icons.sunrise}/>"Today"
+      </a>
+    }
+    if me.is_staff {
+      <a href="/people" aria-current={if @section == "people" { "page" }}>
+        <Icon name={icons.users}/>"People"
+      </a>
+    }
+  </nav>
+}

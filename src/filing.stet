@@ -1,0 +1,6 @@
+// Which day everything belongs to.
+part of state
+
+pub fn State.set_start_date(edit self, person_id: Str, start_date: StartDate) {
+  @start_dates.put(person_id, start_date)
+}

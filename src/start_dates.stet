@@ -1,0 +1,20 @@
+// Start dates, which only orientation staff can set.
+import calls { Edit }
+import server/backend { Staff, Tx }
+import ../share/days { StartDate }
+import ./state { State }
+
+// The Edit keeps one member of staff from undoing another's correction without seeing it.
+export mutation set(
+  staff: Staff,
+  edit db: State,
+  edit tx: Tx,
+  person_id: Text,
+  start_date: Edit<StartDate?>,
+) -> StartDate? {
+  if tx.members.get(person_id) is none { fail calls.not_found("That account has been deleted.") }
+  chosen = start_date.over(db.start_date_of(staff, person_id))
+    else fail calls.invalid("Enter a start date.")
+  db.set_start_date(person_id, chosen)
+  chosen
+}

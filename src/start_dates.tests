@@ -1,0 +1,60 @@
+import test_tabs { css }
+import server/scenarios { TestClient, wait }
+import ../share/days { date }
+import ./account { joined, signed_in }
+import ./main { play }
+import ./people { id_of, invited }
+
+with scenarios
+
+// Returns someone who has reached `day` when the scene begins, on Monday 2027-03-01.
+pub fn hire(name: Str, day: Int) -> TestClient {
+  (client, id) = invited(name)
+  start = date("2027-03-01").plus_days(1 - day) else panic("that's out of range")
+  _ = signed_in("admin").send(set_date(id, none, "{start}"))
+  client
+}
+
+pub fn set_date(person_id: Str, was: Str?, now: Str) -> calls.ExportCall<StartDate?> {
+  change = Edit<StartDate?>.of(was.map(text => StartDate(date(text))), StartDate(date(now)))
+  Server.start_dates.set(person_id, change)
+}
+
+test "the front page greets a hire with the day that they've reached" with test_tabs {
+  play(() => {
+    tab = hire("ann", 12).open_tab("/")
+    expect tab.texts(css("h1")) == ["On your twelfth day"]
+    wait(24h)
+    tab.reload()
+    expect tab.texts(css("h1")) == ["On your thirteenth day"]
+    expect hire("bo", -3).open_tab("/").texts(css("h1")) == ["You start in 3 days"]
+  })
+}
+
+test "someone who joins by themselves waits until staff give them a start date" with test_tabs {
+  play(() => {
+    (tab, admin) = (joined("ann").open_tab("/"), signed_in("admin"))
+    expect tab.is_visible("You're nearly in")
+    _ = admin.send(set_date(id_of(admin, "ann"), none, "2027-03-01"))
+    expect scenarios.becomes_true(15s, () => tab.is_visible("On your first day"))
+  })
+}
+
+test "a hire can't change a start date, not even their own" {
+  play(() => {
+    ann = hire("ann", 1)
+    ann_id = id_of(signed_in("admin"), "ann")
+    expect ann.send(set_date(ann_id, "2027-03-01", "2027-01-04")) fails e and e.kind is :forbidden
+  })
+}
+
+test "a start date isn't overwritten from a screen that's out of date" {
+  play(() => {
+    ((olga, _), _) = (invited("olga", :staff), hire("ann", 1))
+    ann_id = id_of(olga, "ann")
+    _ = signed_in("admin").send(set_date(ann_id, "2027-03-01", "2027-02-22"))
+    expect olga.send(set_date(ann_id, "2027-03-01", "2027-02-15")) fails e
+      and e.code == "changed_elsewhere"
+    expect olga.send(set_date("nobody", none, "2027-02-15")) fails e and e.kind is :not_found
+  })
+}
