@@ -4,7 +4,7 @@ import time { Date }
 // Day 0 stands for all of the time before someone starts.
 pub type Day = Int where 0 <= it <= 4_000_000
 
-// The limits catch a year that was mistyped, such as 0027.
+// The limits catch a year that was mistyped, such as 2207.
 pub type StartDate = Date where 1950 <= it.year <= 2100, "Enter a date from 1950 to 2100."
 
 // The day that someone who starts on `start` has reached on `date`.

@@ -15,6 +15,10 @@ pub fn name_of(db: State, user_id: Str) -> Text { db.names.get(user_id) else "" 
 // How far a hire has come.
 pub data Stage { start_date: StartDate, day: Day }
 
+pub fn Stage.new(start_date: StartDate, today: Date) -> Stage {
+  Stage { start_date, day: days.day_on(start_date, today) }
+}
+
 // `stage` is none for someone who has no start date.
 pub data Me { name: Text, is_staff: Bool, is_admin: Bool, today: Date, stage: Stage? }
 
@@ -25,8 +29,7 @@ export query me(user: User, db: State, now: Now) -> Me {
     is_staff: user.role >= Role.staff.rank(),
     is_admin: user.role >= Role.admin.rank(),
     today,
-    stage: db.own_start_date(user)
-      .map(start_date => Stage { start_date, day: days.day_on(start_date, today) }),
+    stage: db.own_start_date(user).map(start_date => Stage(start_date, today)),
   }
 }
 

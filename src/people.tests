@@ -1,15 +1,21 @@
-import test_tabs { open_tab }
+import test_tabs { css }
 import server/scenarios { TestClient, anonymous, checkpoint }
-import ./account { mailed_code, signed_in }
+import ../share/days { date }
+import ./account { joined, mailed_code, signed_in }
 import ./main { play }
 import ./people
 import ./reset
 import ./roles { Role }
+import ./start_dates { hire }
 
 // Returns someone whom the admin has invited, and their account's id.
-pub fn invited(name: Str, role: Role = :member) -> (TestClient, Text) {
+pub fn invited(
+  name: Str,
+  role: Role = :member,
+  start_date: StartDate? = none,
+) -> (TestClient, Text) {
   (admin, since) = (signed_in("admin"), checkpoint())
-  admin.send(Server.people.invite(name, "{name}@example.com", role))
+  admin.send(Server.people.invite(name, "{name}@example.com", role, start_date))
   anonymous().send(Server.reset.set_password(mailed_code(name, since), "a-password"))
   (signed_in(name), id_of(admin, name))
 }
@@ -22,19 +28,22 @@ pub fn id_of(staff: TestClient, name: Str) -> Text {
 test "an admin invites someone as staff, demotes them, and disables them"
     with scenarios, test_tabs {
   play(() => {
-    (office, since) = (signed_in("admin").open_tab("/account"), checkpoint())
+    (office, since) = (signed_in("admin").open_tab("/"), checkpoint())
     office.click("People")
+    office.click("Invite someone")
     office.type("Their name", "ann")
     office.type("Their email", "ann@example.com")
-    office.type("Their role", "staff")
-    office.click("Invite")
+    office.type("Their role", "Orientation staff")
+    office.click("Send invitation")
     anonymous().send(Server.reset.set_password(mailed_code("ann", since), "a-password"))
 
     ann = signed_in("ann")
     expect ann.send(Server.people.list()).size == 2
-    office.click("Make ann@example.com member")
+    office.click("Manage ann@example.com")
+    office.click("Change to Hire")
     expect ann.send(Server.people.list()) fails e and e.kind is :forbidden
-    office.click("Disable ann@example.com")
+    office.click("Manage ann@example.com")
+    office.click("Disable account")
     expect ann.send(Server.people.list()) fails e and e.kind is :signed_out
   })
 }
@@ -42,7 +51,7 @@ test "an admin invites someone as staff, demotes them, and disables them"
 test "staff can't give a role, or change their equals or an admin" with scenarios {
   play(() => {
     ((ann, _), _) = (invited("ann", :staff), invited("bo", :staff))
-    inviting = Server.people.invite("cy", "cy@example.com", :staff)
+    inviting = Server.people.invite("cy", "cy@example.com", :staff, none)
     expect ann.send(inviting) fails e and e.kind is :forbidden
     for person in ann.send(Server.people.list()) {
       expect ann.send(Server.people.set_disabled(person.id, true)) fails e and e.kind is :forbidden
@@ -56,5 +65,23 @@ test "an admin can disable another, even the first, but not themselves" with sce
     ann.send(Server.people.set_disabled(id_of(ann, "admin"), true))
     expect first.send(Server.people.list()) fails e and e.kind is :signed_out
     expect ann.send(Server.people.set_disabled(ann_id, true)) fails e and e.kind is :forbidden
+  })
+}
+
+test "the list shows each person's status, start date and day" with scenarios, test_tabs {
+  play(() => {
+    _ = (hire("ann", 12), hire("bo", -3), joined("cy"))
+    admin = signed_in("admin")
+    admin.send(Server.people.invite("di", "di@example.com", :member, date("2027-03-01")))
+    office = admin.open_tab("/people")
+    expect office.texts(css("tbody .badge")) == ["Admin", "Hire", "Hire", "Waiting", "Invited"]
+    expect office.texts(css("tbody .link"))
+      == ["Set a date", "Feb 18, 2027", "Mar 5, 2027", "Set a date", "Mar 1, 2027"]
+    expect office.texts(css("tbody :is(td, th):nth-child(4)"))
+      == ["", "Day 12", "Before day 1", "", "Day 1"]
+
+    office.click("Manage di@example.com")
+    office.click("Withdraw invitation")
+    expect office.count(css("tbody tr")) == 4
   })
 }

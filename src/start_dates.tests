@@ -9,10 +9,8 @@ with scenarios
 
 // Returns someone who has reached `day` when the scene begins, on Monday 2027-03-01.
 pub fn hire(name: Str, day: Int) -> TestClient {
-  (client, id) = invited(name)
   start = date("2027-03-01").plus_days(1 - day) else panic("that's out of range")
-  _ = signed_in("admin").send(set_date(id, none, "{start}"))
-  client
+  invited(name, start_date: StartDate(start)).0
 }
 
 pub fn set_date(person_id: Str, was: Str?, now: Str) -> calls.ExportCall<StartDate?> {
@@ -56,5 +54,19 @@ test "a start date isn't overwritten from a screen that's out of date" {
     expect olga.send(set_date(ann_id, "2027-03-01", "2027-02-15")) fails e
       and e.code == "changed_elsewhere"
     expect olga.send(set_date("nobody", none, "2027-02-15")) fails e and e.kind is :not_found
+  })
+}
+
+test "staff correct a start date, and a mistyped year is refused" with test_tabs {
+  play(() => {
+    (ann, office) = (hire("ann", 1), invited("olga", :staff).0.open_tab("/people"))
+    office.click("Start date of ann")
+    office.type("Start date", "2207-02-22")
+    office.click("Save")
+    expect office.is_visible("Enter a date from 1950 to 2100.")
+    office.type("Start date", "2027-02-22")
+    expect office.is_visible("Today will be their day 8.")
+    office.click("Save")
+    expect office.is_visible("Feb 22, 2027") and ann.send(Server.account.me()).stage?.day == 8
   })
 }

@@ -3,6 +3,7 @@ import avatar { Avatar }
 import icons { Icon }
 import router
 import widgets/menus
+import widgets/toasts
 import ../../src/account { Me }
 import ./layout { Layout }
 
@@ -28,6 +29,7 @@ pub view Shell(children: view()) in Layout {
     </header>
     <main class="flow">children()</main>
   </div>
+  <toasts.ToastList/>
 }
 
 view Navigation(me: Me) {
