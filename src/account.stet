@@ -20,15 +20,23 @@ pub fn Stage.new(start_date: StartDate, today: Date) -> Stage {
 }
 
 // `stage` is none for someone who has no start date.
-pub data Me { name: Text, is_staff: Bool, is_admin: Bool, today: Date, stage: Stage? }
+pub data Me {
+  name: Text,
+  is_staff: Bool,
+  is_admin: Bool,
+  today: Date,
+  today_ends: Moment,
+  stage: Stage?,
+}
 
 export query me(user: User, db: State, now: Now) -> Me {
-  today = time.date(now)
+  today = db.date_at(now)
   Me {
     name: name_of(db, user.id),
     is_staff: user.role >= Role.staff.rank(),
     is_admin: user.role >= Role.admin.rank(),
     today,
+    today_ends: db.next_midnight(now),
     stage: db.own_start_date(user).map(start_date => Stage(start_date, today)),
   }
 }

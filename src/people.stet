@@ -4,7 +4,6 @@
 //
 // Nothing here sets a password or an address, since whoever can do that can sign in as anyone, and
 // read what's private to them. People choose their own passwords, by a link that's mailed to them.
-import time
 import server/backend { After, Now, Staff, Tx }
 import server/members
 import server/password_reset
@@ -39,7 +38,7 @@ pub data Person {
 
 export query list(staff: Staff, now: Now) -> List<Person> {
   db = database.state()
-  today = time.date(now)
+  today = db.date_at(now)
   database.members().list().items.map(member => Person {
     id: member.id,
     name: account.name_of(db, member.id),

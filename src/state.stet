@@ -6,6 +6,9 @@ part access  // Who may see and do what.
 part filing  // Which day everything belongs to.
 part rules   // What no change may break.
 
+import time { Date }
+import tzdata
+import zone { Zone }
 import server/backend { User }
 import server/members
 import server/saved_state { Tx }
@@ -18,6 +21,8 @@ pub type UserName = Text
   where not it.is_blank() and it.char_count() <= 100, "Enter a name of up to 100 characters."
 
 pub type State {
+  pub time_zone: Text = "UTC",  // Everyone's day changes at midnight here.
+
   // By user id. Show these to others, and not email addresses.
   pub names: store.Table<Text, UserName> = store.Table(),
 

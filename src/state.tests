@@ -32,3 +32,8 @@ test "only orientation staff can change a start date" {
   expect not is_allowed(each("ann", "cy"), forum => forum.start_dates.put(person, start))
   expect not is_allowed("ann", forum => forum.start_dates.remove("ann"))
 }
+
+test "only staff can change the time zone" {
+  expect is_allowed("olga", forum => { forum.time_zone = "Asia/Tokyo" })
+  expect not is_allowed("ann", forum => { forum.time_zone = "Asia/Tokyo" })
+}

@@ -10,6 +10,8 @@ import ../../src/people { Person }
 import ../../src/roles { Role }
 import ./people_dialogs { InviteDialog, StartDateDialog }
 import ./shell { Shell }
+import ./time_zone_setting { TimeZoneSetting }
+import ../../src/time_zone
 
 // What the table sorts, searches and filters by.
 data PersonRow { id: Text, name: Text, email: Text, standing: Text, start_date: Text, day: Int? }
@@ -37,6 +39,7 @@ fn standing_of(person: Person) -> Text {
 view PeopleScreen() at "/people" in Shell {
   live everyone = await Server.people.list()
   live me = await Server.account.me()
+  live zone_name = await Server.time_zone.current()
   var is_inviting = false
   var dating_id: Text? = none
 
@@ -74,6 +77,7 @@ view PeopleScreen() at "/people" in Shell {
       }
     }
   </DataTable>
+  <TimeZoneSetting current={@zone_name}/>
 
   if @is_inviting { <InviteDialog me={@me} on.close={@is_inviting = false}/> }
   if @everyone.first_where(it => some(it.id) == @dating_id) is some(person) {

@@ -12,6 +12,18 @@ pub view Shell(children: view()) in Layout {
 
   task live { await Server.follow_changes() }
 
+  // Nothing is saved at midnight, so a tab that's left open has to ask for the new day. It keeps
+  // asking, in case this device's clock is ahead of the server's.
+  task turn_the_page {
+    restart on @me.today_ends
+
+    await sleep(max(0s, @me.today_ends - Clock.now()))
+    loop {
+      Server.refresh()
+      await sleep(30s)
+    }
+  }
+
   <div class="shell">
     <header>
       <a class="brand" href="/"><Icon name={icons.calendar_heart}/>"On Your Twelfth Day"</a>

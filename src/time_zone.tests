@@ -1,0 +1,33 @@
+import test_tabs { css }
+import server/scenarios { wait }
+import ./account { signed_in }
+import ./main { play }
+import ./start_dates { hire }
+
+with scenarios
+
+test "the day changes at the company's midnight, even in a tab that's left open" with test_tabs {
+  play(() => {
+    office = signed_in("admin").open_tab("/people")
+    office.click("Change time zone")
+    office.type("Time zone", "Asia/Tokyo")
+    office.click("Save")
+    expect office.has_text(css("main"), "Days change at midnight in Asia/Tokyo.")
+
+    // It's 18:00 in Tokyo.
+    tab = hire("ann", 12).open_tab("/")
+    wait(5h + 50m)
+    expect tab.is_visible("On your twelfth day")
+    wait(11m)
+    expect tab.is_visible("On your thirteenth day")
+  })
+}
+
+test "only staff can choose the time zone, and it has to be a real one" {
+  play(() => {
+    expect hire("ann", 1).send(Server.time_zone.set(Edit.of("UTC", "Asia/Tokyo"))) fails e
+      and e.kind is :forbidden
+    expect signed_in("admin").send(Server.time_zone.set(Edit.of("UTC", "Mars/Olympus"))) fails e
+      and e.message == "Choose a time zone from the list."
+  })
+}
