@@ -2,6 +2,31 @@
 // test the caller themselves.
 part of state
 
+// A caller who is in the forum. Only this module can make one, so a query can't skip the check.
+pub check Viewer {
+  pub readonly id: Text,
+  pub readonly is_staff: Bool,
+  pub readonly start_date: StartDate?,
+}
+
+const needs_start_date = "You need a start date for that, since it's filed under your day."
+
+pub fn State.viewer(self, user: User) -> Viewer { @admit(user.id, user.role) }
+
+// Whoever is making this change.
+fn State.actor(self, tx: Tx) -> Viewer { @admit(tx.user_id, tx.role) }
+
+fn State.admit(self, id: Str, rank: Int) -> Viewer {
+  claim succeeds == (rank >= Role.staff.rank() or @start_dates.row(id) is not none)
+
+  (is_staff, start_date) = (rank >= Role.staff.rank(), @start_dates.get(id))
+  if not is_staff and start_date is none {
+    fail calls.forbidden("The forum opens once orientation staff have set your start date.")
+  }
+
+  Viewer { id, is_staff, start_date }
+}
+
 // ## Start dates
 
 // None until staff have given them one.
@@ -9,4 +34,37 @@ pub fn State.own_start_date(self, user: User) -> StartDate? { @start_dates.get(u
 
 pub fn State.start_date_of(self, _staff: backend.Staff, person_id: Str) -> StartDate? {
   @start_dates.get(person_id)
+}
+
+// ## Threads
+// Everyone in the forum may read every thread.
+
+// A thread as one viewer sees it in a list.
+pub data Summary {
+  key id: Text,
+  title: Text,
+  topic: Topic,
+  day: Day,
+  asked_on: Date,
+  asker: Text,
+  is_mine: Bool,
+}
+
+fn State.thread(self, id: Str) -> Thread {
+  @threads.get(id) else fail calls.not_found("That question has been deleted.")
+}
+
+pub fn State.question(self, _viewer: Viewer, id: Str) -> Question { @thread(id).question }
+
+pub fn State.summary(self, viewer: Viewer, id: Str) -> Summary {
+  thread = @thread(id)
+  Summary {
+    id,
+    title: thread.question.title,
+    topic: thread.question.topic,
+    day: @thread_day(thread),
+    asked_on: thread.asked_on,
+    asker: @names.get(thread.asker_id) else "",
+    is_mine: thread.asker_id == viewer.id,
+  }
 }

@@ -1,4 +1,8 @@
 // Which day everything belongs to.
+//
+// No day is ever saved. A row keeps the date that it was made on, and its day is worked out from
+// its owner's start date whenever it's read. So one write refiles all that a person has done, and
+// there's no second copy to fall behind.
 part of state
 
 fn zone_named(name: Str) -> Zone { tzdata.load(name) else panic("only a known zone is saved") }
@@ -13,8 +17,23 @@ pub fn State.next_midnight(self, now: Moment) -> Moment {
   zone_named(@time_zone).start_of_day(tomorrow)
 }
 
+// The day that this person had reached on `date`.
+fn State.day_of(self, person_id: Str, date: Date) -> Day {
+  start_date = @start_dates.get(person_id) else panic("an invariant gives each row a start date")
+  days.day_on(start_date, date)
+}
+
+fn State.thread_day(self, thread: Thread) -> Day { @day_of(thread.asker_id, thread.asked_on) }
+
+fn State.question_count(self, person_id: Str) -> Int {
+  @threads.count_by(it => it.asker, person_id)
+}
+
 pub fn State.set_start_date(edit self, person_id: Str, start_date: StartDate) {
   @start_dates.put(person_id, start_date)
 }
 
-pub fn State.forget_start_date(edit self, person_id: Str) { @start_dates.remove(person_id) }
+// For an account that's being deleted. The date stays if anything is filed by it.
+pub fn State.forget_start_date(edit self, person_id: Str) {
+  if @question_count(person_id) == 0 { @start_dates.remove(person_id) }
+}

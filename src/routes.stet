@@ -7,6 +7,7 @@ import ./people
 import ./reset
 import ./start_dates
 import ./state { database }
+import ./threads
 import ./time_zone
 
 pub fn config() -> http.Config {
@@ -21,6 +22,7 @@ pub fn add(edit router: backend.Router) {
   people.add_routes(edit router)
   reset.add_routes(edit router)
   start_dates.add_routes(edit router)
+  threads.add_routes(edit router)
   time_zone.add_routes(edit router)
   backend.add_sign_out(edit router, database)
   router.background(() => account_mail.send_codes(database))

@@ -2,10 +2,12 @@
 // the reply is sent.
 //
 // A table that isn't `pub` can only be reached by this module's parts.
-part access  // Who may see and do what.
-part filing  // Which day everything belongs to.
-part rules   // What no change may break.
+part access   // Who may see and do what.
+part changes  // What people do to threads.
+part filing   // Which day everything belongs to.
+part rules    // What no change may break.
 
+import calls
 import time { Date }
 import tzdata
 import zone { Zone }
@@ -14,11 +16,29 @@ import server/members
 import server/saved_state { Tx }
 import server/store
 import ../share/days { Day, StartDate }
+import ../share/topics { Topic }
 import ./roles { Role }
 
 // A form shows the message that follows each `where`.
 pub type UserName = Text
   where not it.is_blank() and it.char_count() <= 100, "Enter a name of up to 100 characters."
+
+pub type Title = Text
+  where not it.is_blank() and it.char_count() <= 160, "Enter a question of up to 160 characters."
+
+pub type Details = Text where it.char_count() <= 4_000, "Keep the details to 4,000 characters."
+
+// All that an asker chooses.
+pub data Question { title: Title, details: Details, topic: Topic }
+
+// A thread has a date and no day. filing.stet says why.
+data Thread { asker_id: Text, asked_on: Date, question: Question }
+
+data ThreadIndexes { asker: store.Index<Text> }
+
+ThreadIndexes is store.Indexes<Text, Thread> {
+  fn add_keys(edit self, _id: Text, thread: Thread) { @asker.add(thread.asker_id) }
+}
 
 pub type State {
   pub time_zone: Text = "UTC",  // Everyone's day changes at midnight here.
@@ -28,6 +48,8 @@ pub type State {
 
   // By user id. Having one is what lets a hire into the forum.
   start_dates: store.Table<Text, StartDate> = store.Table(),
+
+  threads: store.Table<Text, Thread, store.InMemory, ThreadIndexes> = store.Table(),
 }
 
 pub State is store.Tables

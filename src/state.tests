@@ -2,12 +2,19 @@
 // would notice if a rule were weakened or removed.
 import ../share/days { date }
 
-// Ann started on February 18, and Bo on February 27. Olga is orientation staff.
+// Ann started on February 18, and Bo on February 27. Olga is orientation staff. Ann has asked
+// about payday.
 fn sample() -> State {
   var forum = State {}
   forum.start_dates.put("ann", date("2027-02-18"))
   forum.start_dates.put("bo", date("2027-02-27"))
+  forum.threads.put("payday", thread_by("ann", "2027-02-20"))
   forum
+}
+
+fn thread_by(asker_id: Str, asked_on: Str) -> Thread {
+  question = Question { title: "When is payday?", details: "", topic: :pay }
+  Thread { asker_id, asked_on: date(asked_on), question }
 }
 
 // Returns whether the rules let `user_id` make this edit on March 1.
@@ -36,4 +43,18 @@ test "only orientation staff can change a start date" {
 test "only staff can change the time zone" {
   expect is_allowed("olga", forum => { forum.time_zone = "Asia/Tokyo" })
   expect not is_allowed("ann", forum => { forum.time_zone = "Asia/Tokyo" })
+}
+
+test "a question is asked in your own name, today, and keeps that name and date" {
+  expect is_allowed("bo", forum => forum.threads.put("new", thread_by("bo", "2027-03-01")))
+  expect not is_allowed("bo", forum => forum.threads.put("new", thread_by("bo", "2027-02-28")))
+  anns = thread_by("ann", "2027-03-01")
+  expect not is_allowed(each("bo", "olga"), forum => forum.threads.put("new", anns))
+  expect not is_allowed("ann", forum => forum.threads.put("payday", anns))
+  expect not is_allowed("ann", forum => forum.threads.put("payday", thread_by("bo", "2027-02-20")))
+}
+
+test "everything has a start date to be filed by" {
+  expect not is_allowed("olga", forum => forum.threads.put("new", thread_by("olga", "2027-03-01")))
+  expect not is_allowed("olga", forum => forum.start_dates.remove("ann"))
 }

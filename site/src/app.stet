@@ -1,11 +1,13 @@
 // The page. Each screen is a view with an address. Their files are imported here.
 import calls { CallError }
 import site
-import ./layout { Layout }
 import ./account_screen
+import ./ask_screen
+import ./layout { Layout }
 import ./people_screen
 import ./reset_screens
 import ./sign_in { Welcome }
+import ./thread_screen
 import ./today_screen
 
 const config = site.Config {}

@@ -1,4 +1,5 @@
 // The front page.
+import icons { Icon }
 import locale
 import time { Date }
 import ../../share/days
@@ -32,5 +33,6 @@ view Greeting(stage: Stage, today: Date) {
       </h1>
       <p>{locale.date(today, :full)}</p>
     </hgroup>
+    <a class="button primary" href="/ask"><Icon name={icons.plus}/>"Ask a question"</a>
   </header>
 }

@@ -1,0 +1,10 @@
+// The changes that people make to threads. Each begins by asking access.stet whether they may.
+part of state
+
+// Returns the new thread's id.
+pub fn State.ask(edit self, edit tx: Tx, question: Question) -> Text {
+  if @actor(tx).start_date is none { fail calls.forbidden(needs_start_date) }
+  id = tx.new_id()
+  @threads.insert(id, Thread { asker_id: tx.user_id, asked_on: @date_at(tx.now), question })
+  id
+}

@@ -1,0 +1,93 @@
+import calls { Edit }
+import test_tabs { css }
+import server/scenarios { TestClient, anonymous, wait }
+import ../share/topics { Topic }
+import ./account { joined, signed_in }
+import ./main { play }
+import ./start_dates { hire, set_date }
+import ./time_zone
+
+with scenarios
+
+pub fn question(title: Str, topic: Topic = :tools) -> Question {
+  Question { title, details: "", topic }
+}
+
+// Returns the new thread's id.
+pub fn asked(asker: TestClient, title: Str, topic: Topic = :tools) -> Text {
+  asker.send(Server.threads.ask(question(title, topic)))
+}
+
+pub fn summary_for(reader: TestClient, id: Str) -> Summary {
+  copy reader.send(Server.threads.page(id)).summary
+}
+
+test "a hire asks a question, and it's filed under their day" with test_tabs {
+  play(() => {
+    tab = hire("ann", 12).open_tab("/")
+    tab.click("Ask a question")
+    expect tab.has_text(css("main"), "It will be filed under “Day 12”")
+    tab.type("Your question", "When is payday?")
+    tab.type("Details", "Is it the same in December?")
+    tab.click("Pay and benefits")
+    tab.click("Post question")
+    expect tab.texts(css("h1")) == ["When is payday?"]
+    expect tab.is_visible("Is it the same in December?") and tab.is_visible("Pay and benefits")
+    expect tab.attribute(css(".leaf"), "aria-label") == "Day 12"
+    expect tab.is_visible("Asked by you on Mar 1, 2027")
+  })
+}
+
+test "a blank question is explained, and what was typed stays" with test_tabs {
+  play(() => {
+    tab = hire("ann", 12).open_tab("/ask")
+    tab.type("Your question", "  ")
+    tab.type("Details", "A long story")
+    tab.click("Post question")
+    expect tab.is_visible("Enter a question of up to 160 characters.")
+    expect tab.value("Details") == "A long story"
+  })
+}
+
+test "a question stays on its writer's day, whoever reads it and whenever" {
+  play(() => {
+    (ann, bo, cy) = (hire("ann", 12), hire("bo", 3), hire("cy", -9))
+    (payday, parking) = (asked(ann, "When is payday?"), asked(cy, "Where do I park?"))
+    wait(48h)
+    expect summary_for(bo, payday).day == 12 and summary_for(bo, parking).day == 0
+    expect summary_for(bo, asked(ann, "And in December?")).day == 14
+  })
+}
+
+test "a question is dated by the company's calendar" {
+  play(() => {
+    ann = hire("ann", 12)
+
+    // It's still Sunday there.
+    _ = signed_in("admin").send(Server.time_zone.set(Edit.of("UTC", "Pacific/Honolulu")))
+    expect summary_for(ann, asked(ann, "When is payday?")).day == 11
+  })
+}
+
+test "someone with no start date can't ask, and a stranger can't read" {
+  play(() => {
+    (id, stranger) = (asked(hire("ann", 12), "When is payday?"), joined("mal"))
+    asking = Server.threads.ask(question("Who am I?"))
+    expect stranger.send(asking) fails e and e.kind is :forbidden
+    expect signed_in("admin").send(asking) fails e and e.message.contains("need a start date")
+    expect stranger.send(Server.threads.page(id)) fails e and e.kind is :forbidden
+    expect anonymous().send(Server.threads.page(id)) fails e and e.kind is :signed_out
+  })
+}
+
+test "a question is posted once, whatever the network does" with test_tabs {
+  play(() => {
+    tab = hire("ann", 12).open_tab("/ask")
+    tab.type("Your question", "When is payday?")
+    tab.set_network(each(:lost_request(1), :lost_reply(1), :repeat(5s)))
+    tab.click("Post question")
+    wait(45s)
+    expect tab.texts(css("h1")) == ["When is payday?"]
+    expect scenarios.stored_rows().count(row => row.table == "threads") == 1
+  })
+}
