@@ -48,6 +48,7 @@ pub data Summary {
   asked_on: Date,
   asker: Text,
   is_mine: Bool,
+  reply_count: Int,
 }
 
 fn State.thread(self, id: Str) -> Thread {
@@ -66,5 +67,30 @@ pub fn State.summary(self, viewer: Viewer, id: Str) -> Summary {
     asked_on: thread.asked_on,
     asker: @names.get(thread.asker_id) else "",
     is_mine: thread.asker_id == viewer.id,
+    reply_count: @replies.count_under(id),
   }
+}
+
+// ## Replies
+
+// `day` is the one that its author had reached, if they have a start date.
+pub data ShownReply {
+  key id: Text,
+  text: ReplyText,
+  author: Text,
+  is_from_staff: Bool,
+  written_at: Moment,
+  day: Day?,
+}
+
+// Oldest first.
+pub fn State.replies_to(self, _viewer: Viewer, thread_id: Str) -> List<ShownReply> {
+  @replies.all().under(thread_id).to_list().map((((_, id), reply)) => ShownReply {
+    id,
+    text: reply.text,
+    author: @names.get(reply.author_id) else "",
+    is_from_staff: reply.is_from_staff,
+    written_at: reply.written_at,
+    day: @reply_day(reply),
+  })
 }

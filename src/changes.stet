@@ -8,3 +8,12 @@ pub fn State.ask(edit self, edit tx: Tx, question: Question) -> Text {
   @threads.insert(id, Thread { asker_id: tx.user_id, asked_on: @date_at(tx.now), question })
   id
 }
+
+// ## Replies
+
+pub fn State.add_reply(edit self, edit tx: Tx, thread_id: Str, text: ReplyText) {
+  actor = @actor(tx)
+  _ = @thread(thread_id)
+  reply = Reply { author_id: actor.id, written_at: tx.now, is_from_staff: actor.is_staff, text }
+  @replies.insert((thread_id, tx.new_id()), reply)
+}

@@ -25,6 +25,11 @@ fn State.day_of(self, person_id: Str, date: Date) -> Day {
 
 fn State.thread_day(self, thread: Thread) -> Day { @day_of(thread.asker_id, thread.asked_on) }
 
+// Staff can reply without a start date.
+fn State.reply_day(self, reply: Reply) -> Day? {
+  days.day_on(try @start_dates.get(reply.author_id), @date_at(reply.written_at))
+}
+
 fn State.question_count(self, person_id: Str) -> Int {
   @threads.count_by(it => it.asker, person_id)
 }

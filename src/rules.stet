@@ -9,45 +9,77 @@ pub State is saved_state.Stored {
 
   fn rules(before: State, after: State, edit tx: Tx) {
     // A new table won't compile until it's listed here.
-    State { time_zone, names, start_dates, threads } = after
-    is_staff = tx.role >= Role.staff.rank()
+    State { time_zone, names, start_dates, threads, replies } = after
+    change = Change {
+      user_id: tx.user_id,
+      is_staff: tx.role >= Role.staff.rank(),
+      time: tx.now,
+      today: after.date_at(tx.now),
+    }
 
-    only_own_name = names.all_changes(before.names, (id, _, _) => id == tx.user_id)
-    tx.guard_rule("only staff can set someone else's name", only_own_name or is_staff)
+    only_own_name = names.all_changes(before.names, (id, _, _) => id == change.user_id)
+    tx.guard_rule("only staff can set someone else's name", only_own_name or change.is_staff)
+    tx.guard_rule(
+      "only staff can change the time zone",
+      time_zone == before.time_zone or change.is_staff,
+    )
 
-    tx.guard_rule("only staff can change the time zone", time_zone == before.time_zone or is_staff)
+    kept_start_dates = tx.keeps_rule(
+      "only orientation staff can change a start date",
+      start_dates.all_changes(before.start_dates, (_, _, _) => change.is_staff),
+    )
+    proved require kept_start_dates
 
-    staff_set_dates = start_dates.all_changes(before.start_dates, (_, _, _) => is_staff)
-    kept_dates = tx.keeps_rule("only orientation staff can change a start date", staff_set_dates)
-    proved require kept_dates
-
-    today = after.date_at(tx.now)
     kept_askers = tx.keeps_rule(
       "a question is asked in your own name, today, and keeps that name and date",
-      threads.all_changes(before.threads, (_, was, now) => match (was, now) {
-        (none, some(new)) => new.asker_id == tx.user_id and new.asked_on == today
-        (some(earlier), some(new)) =>
-          new.asker_id == earlier.asker_id and new.asked_on == earlier.asked_on
-        (_, none) => true
-      }),
+      threads.all_changes(before.threads, (_, was, now) => change.keeps_asker(was, now)),
     )
     proved require kept_askers
+
+    kept_authors = tx.keeps_rule(
+      "a reply is written in your own name, now, and keeps that name and time",
+      replies.all_changes(before.replies, (_, was, now) => change.keeps_author(was, now)),
+    )
+    proved require kept_authors
   }
 
   // These are also tested on the rows that a new release starts with.
   fn invariants(before: State, after: State, edit checks: saved_state.Checks) {
-    State { start_dates, threads, .. } = after
-
-    askers_have_dates =
-      threads.all_new_values(before.threads, it => it.asker_id, id => start_dates.has(id))
-    dates_stay = start_dates.all_changes(before.start_dates, (id, _, now) => {
-      now is not none or after.question_count(id) == 0
-    })
+    State { start_dates, threads, replies, .. } = after
 
     kept_days = checks.keeps_rule(
       "everything has a start date to be filed by",
-      askers_have_dates and dates_stay,
+      threads.all_new_values(before.threads, it => it.asker_id, id => start_dates.has(id))
+        and start_dates.all_changes(before.start_dates, (id, _, now) => {
+          now is not none or after.question_count(id) == 0
+        }),
     )
     proved require kept_days
+
+    kept_threads = checks.keeps_rule(
+      "nothing is left without its thread",
+      replies.all_changes(before.replies, (key, _, now) => now is none or threads.has(key.0))
+        and threads.all_changes(before.threads, (id, _, now) => {
+          now is not none or replies.count_under(id) == 0
+        }),
+    )
+    proved require kept_threads
   }
+}
+
+// Who is making a change, and when. Its methods each judge one row, which `was` one thing and is
+// `now` another. A row is none before it's added, and after it's removed.
+data Change { user_id: Text, is_staff: Bool, time: Moment, today: Date }
+
+fn Change.keeps_asker(self, was: Thread?, now: Thread?) -> Bool {
+  thread = now else return true
+  earlier = was else return thread.asker_id == @user_id and thread.asked_on == @today
+  thread.asker_id == earlier.asker_id and thread.asked_on == earlier.asked_on
+}
+
+fn Change.keeps_author(self, was: Reply?, now: Reply?) -> Bool {
+  reply = now else return true
+  signature = (reply.author_id, reply.is_from_staff, reply.written_at)
+  earlier = was else return signature == (@user_id, @is_staff, @time)
+  signature == (earlier.author_id, earlier.is_from_staff, earlier.written_at)
 }

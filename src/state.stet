@@ -28,6 +28,9 @@ pub type Title = Text
 
 pub type Details = Text where it.char_count() <= 4_000, "Keep the details to 4,000 characters."
 
+pub type ReplyText = Text
+  where not it.is_blank() and it.char_count() <= 4_000, "Enter a reply of up to 4,000 characters."
+
 // All that an asker chooses.
 pub data Question { title: Title, details: Details, topic: Topic }
 
@@ -40,6 +43,9 @@ ThreadIndexes is store.Indexes<Text, Thread> {
   fn add_keys(edit self, _id: Text, thread: Thread) { @asker.add(thread.asker_id) }
 }
 
+// `is_from_staff` says what its author was when they wrote it.
+data Reply { author_id: Text, written_at: Moment, is_from_staff: Bool, text: ReplyText }
+
 pub type State {
   pub time_zone: Text = "UTC",  // Everyone's day changes at midnight here.
 
@@ -50,6 +56,7 @@ pub type State {
   start_dates: store.Table<Text, StartDate> = store.Table(),
 
   threads: store.Table<Text, Thread, store.InMemory, ThreadIndexes> = store.Table(),
+  replies: store.Table<(Text, Text), Reply> = store.Table(),  // by thread id and reply id
 }
 
 pub State is store.Tables

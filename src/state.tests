@@ -3,13 +3,19 @@
 import ../share/days { date }
 
 // Ann started on February 18, and Bo on February 27. Olga is orientation staff. Ann has asked
-// about payday.
+// about payday, and Bo has replied.
 fn sample() -> State {
   var forum = State {}
   forum.start_dates.put("ann", date("2027-02-18"))
   forum.start_dates.put("bo", date("2027-02-27"))
   forum.threads.put("payday", thread_by("ann", "2027-02-20"))
+  forum.replies.put(("payday", "bo's"), reply_by("bo"))
   forum
+}
+
+fn reply_by(author_id: Str) -> Reply {
+  written_at = date("2027-03-01").start_of_day()
+  Reply { author_id, written_at, is_from_staff: author_id == "olga", text: "The 25th." }
 }
 
 fn thread_by(asker_id: Str, asked_on: Str) -> Thread {
@@ -57,4 +63,19 @@ test "a question is asked in your own name, today, and keeps that name and date"
 test "everything has a start date to be filed by" {
   expect not is_allowed("olga", forum => forum.threads.put("new", thread_by("olga", "2027-03-01")))
   expect not is_allowed("olga", forum => forum.start_dates.remove("ann"))
+}
+
+test "a reply is written in your own name, now, and keeps that name and time" {
+  expect is_allowed("ann", forum => forum.replies.put(("payday", "new"), reply_by("ann")))
+  forged = each(
+    reply_by("ann"),
+    Reply { ..reply_by("bo"), is_from_staff: true },
+    Reply { ..reply_by("bo"), written_at: Moment.epoch() },
+  )
+  expect not is_allowed("bo", forum => forum.replies.put(("payday", each("new", "bo's")), forged))
+}
+
+test "nothing is left without its thread" {
+  expect not is_allowed("ann", forum => forum.replies.put(("nothing", "new"), reply_by("ann")))
+  expect not is_allowed("ann", forum => forum.threads.remove("payday"))
 }

@@ -1,6 +1,7 @@
 // One question, and what has been said about it.
 import ../../src/threads { ThreadPage }
 import ./day_leaf { DayLeaf }
+import ./replies { ReplyCard, ReplyForm }
 import ./shell { Shell }
 import ./thread_parts { Byline, TopicBadge }
 
@@ -10,6 +11,17 @@ view ThreadScreen(id: Text) at "/questions/{id}" in Shell {
   <title>{@page.summary.title}</title>
   <div class="thread stack">
     <QuestionCard page={@page}/>
+    <h2>
+      if @page.replies.is_empty() {
+        "No replies yet"
+      } else {
+        {@page.replies.size.with_noun("reply", "replies")}
+      }
+    </h2>
+    <ol class="replies" tabindex="-1">
+      for reply in @page.replies { <ReplyCard reply={reply}/> }
+    </ol>
+    <ReplyForm thread_id={id}/>
   </div>
 }
 
