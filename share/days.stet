@@ -20,6 +20,11 @@ pub fn label(day: Day) -> Text {
   if day == 0 { "Before day 1" } else { "Day {day}" }
 }
 
+// As in "on your day 12".
+pub fn on_your(day: Day) -> Text {
+  if day == 0 { "before your first day" } else { "on your day {day}" }
+}
+
 const ordinals: [Str] = [
   "first", "second", "third", "fourth", "fifth", "sixth", "seventh", "eighth", "ninth", "tenth",
   "eleventh", "twelfth", "thirteenth", "fourteenth", "fifteenth", "sixteenth", "seventeenth",

@@ -39,6 +39,31 @@ pub fn State.start_date_of(self, _staff: backend.Staff, person_id: Str) -> Start
 // ## Threads
 // Everyone in the forum may read every thread.
 
+pub type ThreadAction = reply | mark
+
+// Why someone may not do this to a thread, or none if they may. The first row that matches wins.
+table thread_rules(action: ThreadAction, is_asker: Bool, has_start_date: Bool) -> Str? {
+  :mark | true | _     => "You asked this, so you're already counted."
+  :mark | _    | false => needs_start_date
+  _     | _    | _     => none
+}
+
+// A summary asks this too, so the page offers only what the server would allow.
+fn thread_refusal(viewer: Viewer, thread: Thread, action: ThreadAction) -> Str? {
+  thread_rules(
+    action,
+    is_asker: thread.asker_id == viewer.id,
+    has_start_date: viewer.start_date is not none,
+  )
+}
+
+// Returns the thread if the viewer may do `action` to it.
+fn State.thread_for(self, viewer: Viewer, id: Str, action: ThreadAction) -> Thread {
+  thread = @thread(id)
+  if thread_refusal(viewer, thread, action) is some(reason) { fail calls.forbidden(reason) }
+  thread
+}
+
 // A thread as one viewer sees it in a list.
 pub data Summary {
   key id: Text,
@@ -49,6 +74,9 @@ pub data Summary {
   asker: Text,
   is_mine: Bool,
   reply_count: Int,
+  mark_count: Int,
+  my_mark_day: Day?,
+  allowed: List<ThreadAction>,
 }
 
 fn State.thread(self, id: Str) -> Thread {
@@ -68,6 +96,9 @@ pub fn State.summary(self, viewer: Viewer, id: Str) -> Summary {
     asker: @names.get(thread.asker_id) else "",
     is_mine: thread.asker_id == viewer.id,
     reply_count: @replies.count_under(id),
+    mark_count: @marks.count_under(id),
+    my_mark_day: @marks.get((id, viewer.id)).map(mark => @mark_day(viewer.id, mark)),
+    allowed: ThreadAction.all.filter(action => thread_refusal(viewer, thread, action) is none),
   }
 }
 

@@ -25,6 +25,9 @@ fn State.day_of(self, person_id: Str, date: Date) -> Day {
 
 fn State.thread_day(self, thread: Thread) -> Day { @day_of(thread.asker_id, thread.asked_on) }
 
+// A mark goes by its reader's start date, and has nothing to do with its thread's day.
+fn State.mark_day(self, reader_id: Str, mark: Mark) -> Day { @day_of(reader_id, mark.made_on) }
+
 // Staff can reply without a start date.
 fn State.reply_day(self, reply: Reply) -> Day? {
   days.day_on(try @start_dates.get(reply.author_id), @date_at(reply.written_at))
@@ -34,11 +37,17 @@ fn State.question_count(self, person_id: Str) -> Int {
   @threads.count_by(it => it.asker, person_id)
 }
 
+fn State.mark_count(self, person_id: Str) -> Int { @marks.count_by(it => it.reader, person_id) }
+
+fn State.has_filed(self, person_id: Str) -> Bool {
+  @question_count(person_id) > 0 or @mark_count(person_id) > 0
+}
+
 pub fn State.set_start_date(edit self, person_id: Str, start_date: StartDate) {
   @start_dates.put(person_id, start_date)
 }
 
 // For an account that's being deleted. The date stays if anything is filed by it.
 pub fn State.forget_start_date(edit self, person_id: Str) {
-  if @question_count(person_id) == 0 { @start_dates.remove(person_id) }
+  if not @has_filed(person_id) { @start_dates.remove(person_id) }
 }

@@ -9,7 +9,7 @@ pub State is saved_state.Stored {
 
   fn rules(before: State, after: State, edit tx: Tx) {
     // A new table won't compile until it's listed here.
-    State { time_zone, names, start_dates, threads, replies } = after
+    State { time_zone, names, start_dates, threads, replies, marks } = after
     change = Change {
       user_id: tx.user_id,
       is_staff: tx.role >= Role.staff.rank(),
@@ -41,17 +41,32 @@ pub State is saved_state.Stored {
       replies.all_changes(before.replies, (_, was, now) => change.keeps_author(was, now)),
     )
     proved require kept_authors
+
+    kept_marks = tx.keeps_rule(
+      "a mark is your own, is made today, and keeps its date",
+      marks.all_changes(before.marks, (key, was, now) => change.keeps_mark(key.1, was, now)),
+    )
+    proved require kept_marks
+
+    kept_askers_out = tx.keeps_rule(
+      "nobody marks their own question",
+      marks.all_changes(before.marks, (key, _, now) => {
+        now is none or threads.get(key.0)?.asker_id != key.1
+      }),
+    )
+    proved require kept_askers_out
   }
 
   // These are also tested on the rows that a new release starts with.
   fn invariants(before: State, after: State, edit checks: saved_state.Checks) {
-    State { start_dates, threads, replies, .. } = after
+    State { start_dates, threads, replies, marks, .. } = after
 
     kept_days = checks.keeps_rule(
       "everything has a start date to be filed by",
       threads.all_new_values(before.threads, it => it.asker_id, id => start_dates.has(id))
+        and marks.all_changes(before.marks, (key, _, now) => now is none or start_dates.has(key.1))
         and start_dates.all_changes(before.start_dates, (id, _, now) => {
-          now is not none or after.question_count(id) == 0
+          now is not none or not after.has_filed(id)
         }),
     )
     proved require kept_days
@@ -59,8 +74,9 @@ pub State is saved_state.Stored {
     kept_threads = checks.keeps_rule(
       "nothing is left without its thread",
       replies.all_changes(before.replies, (key, _, now) => now is none or threads.has(key.0))
+        and marks.all_changes(before.marks, (key, _, now) => now is none or threads.has(key.0))
         and threads.all_changes(before.threads, (id, _, now) => {
-          now is not none or replies.count_under(id) == 0
+          now is not none or replies.count_under(id) + marks.count_under(id) == 0
         }),
     )
     proved require kept_threads
@@ -82,4 +98,10 @@ fn Change.keeps_author(self, was: Reply?, now: Reply?) -> Bool {
   signature = (reply.author_id, reply.is_from_staff, reply.written_at)
   earlier = was else return signature == (@user_id, @is_staff, @time)
   signature == (earlier.author_id, earlier.is_from_staff, earlier.written_at)
+}
+
+fn Change.keeps_mark(self, reader_id: Str, was: Mark?, now: Mark?) -> Bool {
+  if reader_id != @user_id { return false }
+  mark = now else return true
+  mark.made_on == (was?.made_on else @today)
 }

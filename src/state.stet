@@ -46,6 +46,15 @@ ThreadIndexes is store.Indexes<Text, Thread> {
 // `is_from_staff` says what its author was when they wrote it.
 data Reply { author_id: Text, written_at: Moment, is_from_staff: Bool, text: ReplyText }
 
+// "I wondered this too." Its key is the thread's id and the reader's, so nobody can have two.
+data Mark { made_on: Date }
+
+data MarkIndexes { reader: store.Index<Text> }
+
+MarkIndexes is store.Indexes<(Text, Text), Mark> {
+  fn add_keys(edit self, key: (Text, Text), _mark: Mark) { @reader.add(key.1) }
+}
+
 pub type State {
   pub time_zone: Text = "UTC",  // Everyone's day changes at midnight here.
 
@@ -57,6 +66,7 @@ pub type State {
 
   threads: store.Table<Text, Thread, store.InMemory, ThreadIndexes> = store.Table(),
   replies: store.Table<(Text, Text), Reply> = store.Table(),  // by thread id and reply id
+  marks: store.Table<(Text, Text), Mark, store.InMemory, MarkIndexes> = store.Table(),
 }
 
 pub State is store.Tables

@@ -2,15 +2,26 @@
 // would notice if a rule were weakened or removed.
 import ../share/days { date }
 
-// Ann started on February 18, and Bo on February 27. Olga is orientation staff. Ann has asked
-// about payday, and Bo has replied.
+// Ann started on February 18, Bo on February 27, and Cy on March 1. Olga is orientation staff. Ann
+// has asked about payday, and Bo has replied and marked it.
 fn sample() -> State {
   var forum = State {}
   forum.start_dates.put("ann", date("2027-02-18"))
   forum.start_dates.put("bo", date("2027-02-27"))
   forum.threads.put("payday", thread_by("ann", "2027-02-20"))
   forum.replies.put(("payday", "bo's"), reply_by("bo"))
+  forum.marks.put(("payday", "bo"), Mark { made_on: date("2027-02-28") })
+  forum.start_dates.put("cy", date("2027-03-01"))
   forum
+}
+
+fn put_mark(
+  edit forum: State,
+  reader_id: Str,
+  made_on: Str = "2027-03-01",
+  thread_id: Str = "payday",
+) {
+  forum.marks.put((thread_id, reader_id), Mark { made_on: date(made_on) })
 }
 
 fn reply_by(author_id: Str) -> Reply {
@@ -40,10 +51,10 @@ test "only staff can set someone else's name" {
 }
 
 test "only orientation staff can change a start date" {
-  (person, start) = (each("ann", "bo", "cy"), date("2027-01-04"))
+  (person, start) = (each("ann", "bo", "di"), date("2027-01-04"))
   expect is_allowed("olga", forum => forum.start_dates.put(person, start))
-  expect not is_allowed(each("ann", "cy"), forum => forum.start_dates.put(person, start))
-  expect not is_allowed("ann", forum => forum.start_dates.remove("ann"))
+  expect not is_allowed(each("ann", "di"), forum => forum.start_dates.put(person, start))
+  expect not is_allowed("cy", forum => forum.start_dates.remove("cy"))
 }
 
 test "only staff can change the time zone" {
@@ -62,7 +73,9 @@ test "a question is asked in your own name, today, and keeps that name and date"
 
 test "everything has a start date to be filed by" {
   expect not is_allowed("olga", forum => forum.threads.put("new", thread_by("olga", "2027-03-01")))
-  expect not is_allowed("olga", forum => forum.start_dates.remove("ann"))
+  expect not is_allowed("olga", forum => forum.start_dates.remove(each("ann", "bo")))
+  expect not is_allowed("olga", forum => put_mark(edit forum, "olga"))
+  expect is_allowed("olga", forum => forum.start_dates.remove("cy"))
 }
 
 test "a reply is written in your own name, now, and keeps that name and time" {
@@ -78,4 +91,18 @@ test "a reply is written in your own name, now, and keeps that name and time" {
 test "nothing is left without its thread" {
   expect not is_allowed("ann", forum => forum.replies.put(("nothing", "new"), reply_by("ann")))
   expect not is_allowed("ann", forum => forum.threads.remove("payday"))
+  expect not is_allowed("cy", forum => put_mark(edit forum, "cy", thread_id: "nothing"))
+}
+
+test "a mark is your own, is made today, and keeps its date" {
+  expect is_allowed("cy", forum => put_mark(edit forum, "cy"))
+  expect is_allowed("bo", forum => forum.marks.remove(("payday", "bo")))
+  expect not is_allowed(each("bo", "olga"), forum => put_mark(edit forum, "cy"))
+  expect not is_allowed(each("ann", "olga"), forum => forum.marks.remove(("payday", "bo")))
+  expect not is_allowed("cy", forum => put_mark(edit forum, "cy", made_on: "2027-02-28"))
+  expect not is_allowed("bo", forum => put_mark(edit forum, "bo"))
+}
+
+test "nobody marks their own question" {
+  expect not is_allowed("ann", forum => put_mark(edit forum, "ann"))
 }

@@ -1,6 +1,8 @@
 // The pieces of a thread that several screens show.
+import icons { Icon }
 import locale
 import ../../share/topics { Topic }
+import ../../src/marks
 import ../../src/state { Summary }
 
 pub view TopicBadge(topic: Topic) { <span class="badge hue-{topic.hue}">{topic.label}</span> }
@@ -9,4 +11,26 @@ pub view Byline(thread: Summary) {
   live asker = if thread.is_mine { "you" } else { thread.asker }
 
   <span>"Asked by {@asker} on {locale.date(thread.asked_on)}"</span>
+}
+
+// The mark and the count change at once, and go back if the server refuses.
+pub view MarkButton(thread: Summary, label: Str = "Me too") {
+  live was_marked = thread.my_mark_day is not none
+  live is_marked = Server.marks.set.pending_for(thread.id)?.is_marked else @was_marked
+  live count = thread.mark_count - Int(@was_marked) + Int(@is_marked)
+
+  if @was_marked or thread.allowed.has(:mark) {
+    <button
+      class="mark small"
+      aria-label="I wondered this too: {thread.title}"
+      aria-pressed={@is_marked}
+      on.click={Server.marks.set(thread.id, not @is_marked)}
+    >
+      <Icon name={icons.hand}/>
+      <span>{label}</span>
+      <span class="count">"{@count}"</span>
+    </button>
+  } else if @count > 0 {
+    <span class="mark"><Icon name={icons.hand}/>"{@count} wondered too"</span>
+  }
 }

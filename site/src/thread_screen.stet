@@ -1,9 +1,10 @@
 // One question, and what has been said about it.
+import ../../share/days
 import ../../src/threads { ThreadPage }
 import ./day_leaf { DayLeaf }
 import ./replies { ReplyCard, ReplyForm }
 import ./shell { Shell }
-import ./thread_parts { Byline, TopicBadge }
+import ./thread_parts { Byline, MarkButton, TopicBadge }
 
 view ThreadScreen(id: Text) at "/questions/{id}" in Shell {
   live page = await Server.threads.page(id)
@@ -37,5 +38,11 @@ view QuestionCard(page: ThreadPage) {
       </div>
     </header>
     if not page.question.details.is_blank() { <p class="prose">{page.question.details}</p> }
+    <div class="row">
+      <MarkButton thread={@thread} label="I wondered this too"/>
+      if @thread.my_mark_day is some(day) {
+        <p class="meta">"You marked this {days.on_your(day)}."</p>
+      }
+    </div>
   </article>
 }
