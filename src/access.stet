@@ -36,6 +36,13 @@ pub fn State.start_date_of(self, _staff: backend.Staff, person_id: Str) -> Start
   @start_dates.get(person_id)
 }
 
+// How much a change to someone's start date would refile.
+pub data Filed { questions: Int, marks: Int }
+
+pub fn State.filed_by(self, _staff: backend.Staff, person_id: Str) -> Filed {
+  Filed { questions: @question_count(person_id), marks: @mark_count(person_id) }
+}
+
 // ## Threads
 // Everyone in the forum may read every thread.
 
@@ -86,6 +93,9 @@ fn State.thread(self, id: Str) -> Thread {
 pub fn State.question(self, _viewer: Viewer, id: Str) -> Question { @thread(id).question }
 
 pub fn State.summary(self, viewer: Viewer, id: Str) -> Summary {
+  claim if succeeds { @question_day_is(id, result.day) }
+  claim if succeeds and result.my_mark_day is some(day) { @mark_day_is(id, viewer.id, day) }
+
   thread = @thread(id)
   Summary {
     id,

@@ -44,10 +44,40 @@ fn State.has_filed(self, person_id: Str) -> Bool {
 }
 
 pub fn State.set_start_date(edit self, person_id: Str, start_date: StartDate) {
+  // Every question and mark of theirs is then filed by the new date, and nobody else's moves.
+  claim every id: Text {
+    if @threads.row(id) is some(thread) and thread.asker_id == person_id {
+      @question_day_is(id, days.day_on(start_date, thread.asked_on))
+    }
+  }
+
+  claim every id: Text {
+    if @marks.row((id, person_id)) is some(mark) {
+      @mark_day_is(id, person_id, days.day_on(start_date, mark.made_on))
+    }
+  }
+
+  claim @start_dates.differs_only_at(old @start_dates, person_id)
+  claim identical(@threads, old @threads) and identical(@marks, old @marks)
+
   @start_dates.put(person_id, start_date)
 }
 
 // For an account that's being deleted. The date stays if anything is filed by it.
 pub fn State.forget_start_date(edit self, person_id: Str) {
   if not @has_filed(person_id) { @start_dates.remove(person_id) }
+}
+
+// ## The brief's two rules about days, for claims to be measured against
+
+spec fn State.question_day_is(self, thread_id: Str, day: Int) -> Bool {
+  @threads.row(thread_id) is some(thread)
+    and @start_dates.row(thread.asker_id) is some(start_date)
+    and day == days.day_on(start_date, thread.asked_on)
+}
+
+spec fn State.mark_day_is(self, thread_id: Str, reader_id: Str, day: Int) -> Bool {
+  @marks.row((thread_id, reader_id)) is some(mark)
+    and @start_dates.row(reader_id) is some(start_date)
+    and day == days.day_on(start_date, mark.made_on)
 }

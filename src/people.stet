@@ -11,7 +11,7 @@ import ../share/days { StartDate }
 import ./account { Stage, UserName }
 import ./account_mail
 import ./roles { Role }
-import ./state { database, State }
+import ./state { database, Filed, State }
 
 // If the role went to whoever joined first, a stranger could take over a new server. If no admin
 // can sign in, a new ADMIN_EMAIL adds another, who can then disable the old ones.
@@ -31,6 +31,7 @@ pub data Person {
   email: Text,
   role: Role,
   stage: Stage?,
+  filed: Filed,
   is_invited: Bool,
   is_disabled: Bool,
   may_change: Bool,
@@ -45,6 +46,7 @@ export query list(staff: Staff, now: Now) -> List<Person> {
     email: member.name,
     role: roles.with_rank(member.role),
     stage: db.start_date_of(staff, member.id).map(start_date => Stage(start_date, today)),
+    filed: db.filed_by(staff, member.id),
     is_invited: member.invited,
     is_disabled: member.disabled,
     may_change: member.role < staff.role

@@ -1,9 +1,12 @@
+import tasks
 import test_tabs { css }
 import server/scenarios { TestClient, wait }
 import ../share/days { date }
 import ./account { joined, signed_in }
 import ./main { play }
+import ./marks { mark }
 import ./people { id_of, invited }
+import ./threads { asked, summary_for }
 
 with scenarios
 
@@ -68,5 +71,69 @@ test "staff correct a start date, and a mistyped year is refused" with test_tabs
     expect office.is_visible("Today will be their day 8.")
     office.click("Save")
     expect office.is_visible("Feb 22, 2027") and ann.send(Server.account.me()).stage?.day == 8
+  })
+}
+
+test "a new start date refiles that person's questions and marks, and nobody else's"
+    with test_tabs {
+  play(() => {
+    (ann, bo) = (hire("ann", 12), hire("bo", 3))
+    (payday, parking) = (asked(ann, "When is payday?"), asked(bo, "Where do I park?"))
+    wait(48h)
+    lunch = asked(ann, "When is lunch?")
+    mark(ann, parking)
+    mark(bo, payday)
+
+    office = signed_in("admin").open_tab("/people")
+    office.click("Start date of ann")
+    expect office.is_visible("Saving refiles their 2 questions and 1 mark together.")
+    office.type("Start date", "2027-02-25")
+    office.click("Save")
+    expect [payday, lunch, parking].map(id => summary_for(bo, id).day) == [5, 7, 3]
+    expect summary_for(ann, parking).my_mark_day == 7 and summary_for(bo, payday).my_mark_day == 5
+  })
+}
+
+test "a start date that's moved past a question, and then back, loses nothing" {
+  play(() => {
+    (ann, admin) = (hire("ann", 12), signed_in("admin"))
+    (id, ann_id) = (asked(ann, "When is payday?"), id_of(admin, "ann"))
+    _ = admin.send(set_date(ann_id, "2027-02-18", "2100-12-31"))
+    expect summary_for(ann, id).day == 0
+    _ = admin.send(set_date(ann_id, "2100-12-31", "2027-02-18"))
+    expect summary_for(ann, id).day == 12
+  })
+}
+
+test "a question and a mark that race a new start date are both filed by it" {
+  play(() => {
+    (ann, admin) = (hire("ann", 12), signed_in("admin"))
+    (parking, ann_id) = (asked(hire("bo", 3), "Where do I park?"), id_of(admin, "ann"))
+    simulate(only: [], () => {
+      ids = tasks.map_index(3, i => {
+        if i == 0 { return asked(ann, "When is payday?") }
+        if i == 1 {
+          mark(ann, parking)
+        } else {
+          _ = admin.send(set_date(ann_id, "2027-02-18", "2027-02-25"))
+        }
+
+        ""
+      })
+
+      expect summary_for(ann, ids[0]).day == 5 and summary_for(ann, parking).my_mark_day == 5
+    })
+  })
+}
+
+test "a crash or a failing disk never leaves someone half refiled" {
+  play(() => {
+    (ann, admin) = (hire("ann", 12), signed_in("admin"))
+    (payday, parking) = (asked(ann, "When is payday?"), asked(hire("bo", 3), "Where do I park?"))
+    mark(ann, parking)
+    refiling = set_date(id_of(admin, "ann"), "2027-02-18", "2027-02-25")
+    was_confirmed = simulate(() => admin.post_call(refiling)).end == :status(200)
+    filed = (summary_for(ann, payday).day, summary_for(ann, parking).my_mark_day)
+    expect filed == (5, some(5)) or (filed == (12, some(12)) and not was_confirmed)
   })
 }

@@ -69,6 +69,11 @@ pub view StartDateDialog(person: Person, today: Date, on.close) {
           if day == 0 { "They haven't started yet." } else { "Today will be their day {day}." }
         </p>
       }
+      if person.filed.questions + person.filed.marks > 0 {
+        questions = person.filed.questions.with_noun("question", "questions")
+        marks = person.filed.marks.with_noun("mark", "marks")
+        <p class="alert">"Saving refiles their {questions} and {marks} together."</p>
+      }
       <footer>
         <button type="button" on.click={on.close()}>"Cancel"</button>
         <button class="primary">"Save"</button>
