@@ -46,21 +46,26 @@ pub fn State.filed_by(self, _staff: backend.Staff, person_id: Str) -> Filed {
 // ## Threads
 // Everyone in the forum may read every thread.
 
-pub type ThreadAction = reply | mark
+pub type ThreadAction = reply | mark | retire | restore
 
 // Why someone may not do this to a thread, or none if they may. The first row that matches wins.
-table thread_rules(action: ThreadAction, is_asker: Bool, has_start_date: Bool) -> Str? {
-  :mark | true | _     => "You asked this, so you're already counted."
-  :mark | _    | false => needs_start_date
-  _     | _    | _     => none
+table thread_rules(action: ThreadAction, is_staff: Bool, is_asker: Bool, is_retired: Bool) -> Str? {
+  :retire or :restore | false | _    | _     => "Only orientation staff can do that."
+  :restore            | _     | _    | false => "This thread has already been restored."
+  :restore            | _     | _    | true  => none
+  _                   | _     | _    | true  => "This thread has been retired."
+  :mark               | _     | true | _     => "You asked this, so you're already counted."
+  _                   | _     | _    | _     => none
 }
 
 // A summary asks this too, so the page offers only what the server would allow.
 fn thread_refusal(viewer: Viewer, thread: Thread, action: ThreadAction) -> Str? {
+  if action is :mark and viewer.start_date is none { return needs_start_date }
   thread_rules(
     action,
+    viewer.is_staff,
     is_asker: thread.asker_id == viewer.id,
-    has_start_date: viewer.start_date is not none,
+    is_retired: thread.retirement is not none,
   )
 }
 
@@ -80,6 +85,7 @@ pub data Summary {
   asked_on: Date,
   asker: Text,
   is_mine: Bool,
+  retirement: Retirement?,
   reply_count: Int,
   mark_count: Int,
   my_mark_day: Day?,
@@ -105,6 +111,7 @@ pub fn State.summary(self, viewer: Viewer, id: Str) -> Summary {
     asked_on: thread.asked_on,
     asker: @names.get(thread.asker_id) else "",
     is_mine: thread.asker_id == viewer.id,
+    retirement: thread.retirement,
     reply_count: @replies.count_under(id),
     mark_count: @marks.count_under(id),
     my_mark_day: @marks.get((id, viewer.id)).map(mark => @mark_day(viewer.id, mark)),
@@ -114,6 +121,24 @@ pub fn State.summary(self, viewer: Viewer, id: Str) -> Summary {
 
 // ## Replies
 
+pub type ReplyAction = | pin
+
+table reply_rules(action: ReplyAction, is_staff: Bool) -> Str? {
+  :pin | false => "Only orientation staff can do that."
+  _    | _     => none
+}
+
+fn reply_refusal(viewer: Viewer, _reply: Reply, action: ReplyAction) -> Str? {
+  reply_rules(action, viewer.is_staff)
+}
+
+// Returns the reply if the viewer may do `action` to it.
+fn State.reply_for(self, viewer: Viewer, thread_id: Str, id: Str, action: ReplyAction) -> Reply {
+  reply = @replies.get((thread_id, id)) else fail calls.not_found("That reply has been deleted.")
+  if reply_refusal(viewer, reply, action) is some(reason) { fail calls.forbidden(reason) }
+  reply
+}
+
 // `day` is the one that its author had reached, if they have a start date.
 pub data ShownReply {
   key id: Text,
@@ -122,10 +147,12 @@ pub data ShownReply {
   is_from_staff: Bool,
   written_at: Moment,
   day: Day?,
+  is_pinned: Bool,
+  allowed: List<ReplyAction>,
 }
 
 // Oldest first.
-pub fn State.replies_to(self, _viewer: Viewer, thread_id: Str) -> List<ShownReply> {
+pub fn State.replies_to(self, viewer: Viewer, thread_id: Str) -> List<ShownReply> {
   @replies.all().under(thread_id).to_list().map((((_, id), reply)) => ShownReply {
     id,
     text: reply.text,
@@ -133,5 +160,7 @@ pub fn State.replies_to(self, _viewer: Viewer, thread_id: Str) -> List<ShownRepl
     is_from_staff: reply.is_from_staff,
     written_at: reply.written_at,
     day: @reply_day(reply),
+    is_pinned: reply.is_pinned,
+    allowed: ReplyAction.all.filter(action => reply_refusal(viewer, reply, action) is none),
   })
 }

@@ -1,12 +1,33 @@
 // The changes that people make to threads. Each begins by asking access.stet whether they may.
 part of state
 
+// What someone had read when they decided on a thread or a reply. The page sends this in place of
+// an id, and the change is refused if the words are different by then.
+pub data SeenQuestion { id: Text, question: Question }
+pub data SeenReply { thread_id: Text, id: Text, text: ReplyText }
+
+// ## Threads
+
 // Returns the new thread's id.
 pub fn State.ask(edit self, edit tx: Tx, question: Question) -> Text {
   if @actor(tx).start_date is none { fail calls.forbidden(needs_start_date) }
   id = tx.new_id()
   @threads.insert(id, Thread { asker_id: tx.user_id, asked_on: @date_at(tx.now), question })
   id
+}
+
+pub fn State.retire(edit self, tx: Tx, seen: Seen<SeenQuestion>, reason: Reason) {
+  id = seen.value.id
+  var thread = @thread_for(@actor(tx), id, :retire)
+  seen.check_unchanged(SeenQuestion { id, question: thread.question })
+  thread.retirement = Retirement { retired_on: @date_at(tx.now), reason }
+  @threads.put(id, thread)
+}
+
+pub fn State.restore(edit self, tx: Tx, id: Str) {
+  var thread = @thread_for(@actor(tx), id, :restore)
+  thread.retirement = none
+  @threads.put(id, thread)
 }
 
 // ## Replies
@@ -16,6 +37,14 @@ pub fn State.add_reply(edit self, edit tx: Tx, thread_id: Str, text: ReplyText) 
   _ = @thread_for(actor, thread_id, :reply)
   reply = Reply { author_id: actor.id, written_at: tx.now, is_from_staff: actor.is_staff, text }
   @replies.insert((thread_id, tx.new_id()), reply)
+}
+
+pub fn State.set_pinned(edit self, tx: Tx, seen: Seen<SeenReply>, is_pinned: Bool) {
+  SeenReply { thread_id, id, .. } = seen.value
+  var reply = @reply_for(@actor(tx), thread_id, id, :pin)
+  seen.check_unchanged(SeenReply { thread_id, id, text: reply.text })
+  reply.is_pinned = is_pinned
+  @replies.put((thread_id, id), reply)
 }
 
 // ## Marks

@@ -1,12 +1,19 @@
 import test_tabs { css }
-import server/scenarios { becomes_true, wait }
+import server/scenarios { TestClient, becomes_true, wait }
 import ./account { joined }
 import ./main { play }
 import ./people { invited }
 import ./start_dates { hire }
+import ./state { SeenReply }
 import ./threads { asked }
 
 with scenarios
+
+pub fn replied(author: TestClient, thread_id: Str, text: Str) -> SeenReply {
+  author.send(Server.replies.add(thread_id, text))
+  reply = author.send(Server.threads.page(thread_id)).replies.first_where(it => it.text == text)
+  SeenReply { thread_id, id: reply?.id else panic("it isn't listed"), text }
+}
 
 test "replies are listed oldest first, each with its writer's stage" with test_tabs {
   play(() => {

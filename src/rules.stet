@@ -42,6 +42,27 @@ pub State is saved_state.Stored {
     )
     proved require kept_authors
 
+    kept_curation = tx.keeps_rule(
+      "only orientation staff can pin, unpin, retire or restore",
+      change.is_staff
+        or (threads.all_changes(before.threads, (_, was, now) => was?.retirement == now?.retirement)
+          and replies.all_changes(
+            before.replies,
+            (_, was, now) => is_pinned(was) == is_pinned(now),
+          )),
+    )
+    proved require kept_curation
+
+    kept_retirement = tx.keeps_rule(
+      "a retired thread takes no new replies or marks",
+      replies.all_changes(before.replies, (key, was, _) => was is not none or after.is_open(key.0))
+        and marks.all_changes(
+          before.marks,
+          (key, was, _) => was is not none or after.is_open(key.0),
+        ),
+    )
+    proved require kept_retirement
+
     kept_marks = tx.keeps_rule(
       "a mark is your own, is made today, and keeps its date",
       marks.all_changes(before.marks, (key, was, now) => change.keeps_mark(key.1, was, now)),
@@ -73,8 +94,8 @@ pub State is saved_state.Stored {
 
     kept_threads = checks.keeps_rule(
       "nothing is left without its thread",
-      replies.all_changes(before.replies, (key, _, now) => now is none or threads.has(key.0))
-        and marks.all_changes(before.marks, (key, _, now) => now is none or threads.has(key.0))
+      replies.all_changes(before.replies, (key, was, _) => was is not none or threads.has(key.0))
+        and marks.all_changes(before.marks, (key, was, _) => was is not none or threads.has(key.0))
         and threads.all_changes(before.threads, (id, _, now) => {
           now is not none or replies.count_under(id) + marks.count_under(id) == 0
         }),
@@ -82,6 +103,10 @@ pub State is saved_state.Stored {
     proved require kept_threads
   }
 }
+
+fn is_pinned(reply: Reply?) -> Bool { reply?.is_pinned else false }
+
+fn State.is_open(self, thread_id: Str) -> Bool { @threads.get(thread_id)?.retirement is none }
 
 // Who is making a change, and when. Its methods each judge one row, which `was` one thing and is
 // `now` another. A row is none before it's added, and after it's removed.

@@ -7,7 +7,7 @@ part changes  // What people do to threads.
 part filing   // Which day everything belongs to.
 part rules    // What no change may break.
 
-import calls
+import calls { Seen }
 import time { Date }
 import tzdata
 import zone { Zone }
@@ -31,11 +31,16 @@ pub type Details = Text where it.char_count() <= 4_000, "Keep the details to 4,0
 pub type ReplyText = Text
   where not it.is_blank() and it.char_count() <= 4_000, "Enter a reply of up to 4,000 characters."
 
+pub type Reason = Text
+  where not it.is_blank() and it.char_count() <= 300, "Give a reason of up to 300 characters."
+
 // All that an asker chooses.
 pub data Question { title: Title, details: Details, topic: Topic }
 
+pub data Retirement { retired_on: Date, reason: Reason }
+
 // A thread has a date and no day. filing.stet says why.
-data Thread { asker_id: Text, asked_on: Date, question: Question }
+data Thread { asker_id: Text, asked_on: Date, question: Question, retirement: Retirement? = none }
 
 data ThreadIndexes { asker: store.Index<Text> }
 
@@ -44,7 +49,13 @@ ThreadIndexes is store.Indexes<Text, Thread> {
 }
 
 // `is_from_staff` says what its author was when they wrote it.
-data Reply { author_id: Text, written_at: Moment, is_from_staff: Bool, text: ReplyText }
+data Reply {
+  author_id: Text,
+  written_at: Moment,
+  is_from_staff: Bool,
+  text: ReplyText,
+  is_pinned: Bool = false,
+}
 
 // "I wondered this too." Its key is the thread's id and the reader's, so nobody can have two.
 data Mark { made_on: Date }

@@ -3,7 +3,8 @@
 import ../share/days { date }
 
 // Ann started on February 18, Bo on February 27, and Cy on March 1. Olga is orientation staff. Ann
-// has asked about payday, and Bo has replied and marked it.
+// has asked about payday, and Bo has replied and marked it. Cy's reply is pinned, and Ann's thread
+// about parking is retired.
 fn sample() -> State {
   var forum = State {}
   forum.start_dates.put("ann", date("2027-02-18"))
@@ -12,7 +13,17 @@ fn sample() -> State {
   forum.replies.put(("payday", "bo's"), reply_by("bo"))
   forum.marks.put(("payday", "bo"), Mark { made_on: date("2027-02-28") })
   forum.start_dates.put("cy", date("2027-03-01"))
+  forum.threads.put("parking", Thread {
+    ..thread_by("ann", "2027-02-20"),
+    retirement: retirement(),
+  })
+
+  forum.replies.put(("payday", "pinned"), Reply { ..reply_by("cy"), is_pinned: true })
   forum
+}
+
+fn retirement() -> Retirement {
+  Retirement { retired_on: date("2027-03-01"), reason: "We've moved." }
 }
 
 fn put_mark(
@@ -105,4 +116,27 @@ test "a mark is your own, is made today, and keeps its date" {
 
 test "nobody marks their own question" {
   expect not is_allowed("ann", forum => put_mark(edit forum, "ann"))
+}
+
+test "only orientation staff can pin, unpin, retire or restore" {
+  user = each("ann", "bo", "cy", "olga")
+  for id in ["bo's", "pinned"] {
+    expect (user == "olga") == is_allowed(user, forum => {
+      _ = forum.replies.update(("payday", id), reply => { reply.is_pinned = not reply.is_pinned })
+    })
+  }
+
+  for id in ["payday", "parking"] {
+    expect (user == "olga") == is_allowed(user, forum => {
+      _ = forum.threads.update(id, thread => {
+        thread.retirement = if thread.retirement is none { retirement() } else { none }
+      })
+    })
+  }
+}
+
+test "a retired thread takes no new replies or marks" {
+  user = each("cy", "olga")
+  expect not is_allowed(user, forum => forum.replies.put(("parking", "new"), reply_by(user)))
+  expect not is_allowed("cy", forum => put_mark(edit forum, "cy", thread_id: "parking"))
 }

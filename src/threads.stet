@@ -2,6 +2,7 @@
 import server/backend { Tx, User }
 import ./state { Question, ShownReply, State, Summary }
 
+// Pinned replies come first, and otherwise the oldest do.
 pub data ThreadPage { summary: Summary, question: Question, replies: List<ShownReply> }
 
 export query page(user: User, db: State, id: Text) -> ThreadPage {
@@ -9,7 +10,7 @@ export query page(user: User, db: State, id: Text) -> ThreadPage {
   ThreadPage {
     summary: db.summary(viewer, id),
     question: db.question(viewer, id),
-    replies: db.replies_to(viewer, id),
+    replies: db.replies_to(viewer, id).sorted_by(reply => not reply.is_pinned),
   }
 }
 

@@ -1,10 +1,11 @@
-import calls { Edit }
+import calls { Edit, Seen }
 import test_tabs { css }
 import server/scenarios { TestClient, anonymous, wait }
 import ../share/topics { Topic }
 import ./account { joined, signed_in }
 import ./main { play }
 import ./start_dates { hire, set_date }
+import ./state { SeenQuestion }
 import ./time_zone
 
 with scenarios
@@ -20,6 +21,10 @@ pub fn asked(asker: TestClient, title: Str, topic: Topic = :tools) -> Text {
 
 pub fn summary_for(reader: TestClient, id: Str) -> Summary {
   copy reader.send(Server.threads.page(id)).summary
+}
+
+pub fn seen_question(reader: TestClient, id: Str) -> Seen<SeenQuestion> {
+  Seen.of(SeenQuestion { id, question: reader.send(Server.threads.page(id)).question })
 }
 
 test "a hire asks a question, and it's filed under their day" with test_tabs {

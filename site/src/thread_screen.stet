@@ -1,8 +1,10 @@
 // One question, and what has been said about it.
 import ../../share/days
+import ../../src/state { SeenQuestion }
 import ../../src/threads { ThreadPage }
 import ./day_leaf { DayLeaf }
 import ./replies { ReplyCard, ReplyForm }
+import ./retiring { RetireButton, RetiredNotice }
 import ./shell { Shell }
 import ./thread_parts { Byline, MarkButton, TopicBadge }
 
@@ -11,6 +13,9 @@ view ThreadScreen(id: Text) at "/questions/{id}" in Shell {
 
   <title>{@page.summary.title}</title>
   <div class="thread stack">
+    if @page.summary.retirement is some(retirement) {
+      <RetiredNotice thread={@page.summary} retirement={retirement}/>
+    }
     <QuestionCard page={@page}/>
     <h2>
       if @page.replies.is_empty() {
@@ -20,9 +25,9 @@ view ThreadScreen(id: Text) at "/questions/{id}" in Shell {
       }
     </h2>
     <ol class="replies" tabindex="-1">
-      for reply in @page.replies { <ReplyCard reply={reply}/> }
+      for reply in @page.replies { <ReplyCard thread_id={id} reply={reply}/> }
     </ol>
-    <ReplyForm thread_id={id}/>
+    <ReplyForm thread_id={id} is_open={@page.summary.allowed.has(:reply)}/>
   </div>
 }
 
@@ -43,6 +48,15 @@ view QuestionCard(page: ThreadPage) {
       if @thread.my_mark_day is some(day) {
         <p class="meta">"You marked this {days.on_your(day)}."</p>
       }
+      <QuestionButtons page={page}/>
     </div>
   </article>
+}
+
+view QuestionButtons(page: ThreadPage) {
+  live asked = SeenQuestion { id: page.summary.id, question: page.question }
+
+  <div class="row end">
+    if page.summary.allowed.has(:retire) { <RetireButton asked={@asked}/> }
+  </div>
 }

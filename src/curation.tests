@@ -1,0 +1,93 @@
+import test_tabs { css, in_row }
+import server/scenarios { TestClient, becomes_true }
+import ./account { signed_in }
+import ./main { play }
+import ./marks { mark }
+import ./people { invited }
+import ./replies { replied }
+import ./start_dates { hire }
+import ./threads { asked, seen_question, summary_for }
+
+with scenarios
+
+pub fn pin(reply: SeenReply) {
+  signed_in("admin").send(Server.curation.set_pinned(Seen.of(reply), true))
+}
+
+pub fn retire_thread(id: Str) {
+  staff = signed_in("admin")
+  staff.send(Server.curation.retire(seen_question(staff, id), "We've moved."))
+}
+
+test "staff pin an answer, which then comes first, and can unpin it" with test_tabs {
+  play(() => {
+    (ann, bo) = (hire("ann", 12), hire("bo", 40))
+    id = asked(ann, "When is payday?")
+    _ = (replied(ann, id, "Anyone?"), replied(bo, id, "The 25th."))
+    (tab, office) =
+      (ann.open_tab("/questions/{id}"), invited("olga", :staff).0.open_tab("/questions/{id}"))
+    expect tab.count(css("button", text: "Pin")) == 0
+    office.click(in_row("The 25th.", "Pin"))
+    expect becomes_true(15s, () => tab.texts(css(".pinned .prose")) == ["The 25th."])
+    expect tab.texts(css(".reply .prose")) == ["The 25th.", "Anyone?"]
+    office.click("Unpin")
+    expect office.texts(css(".reply .prose")) == ["Anyone?", "The 25th."]
+    expect office.count(css(".pinned")) == 0
+  })
+}
+
+test "staff retire a thread with a reason, and can restore it" with test_tabs {
+  play(() => {
+    address = "/questions/{asked(hire("ann", 12), "Where do I park?")}"
+    office = invited("olga", :staff).0.open_tab(address)
+    office.click("Retire")
+    office.type("Why is it out of date?", "We've moved.")
+    office.click("Retire thread")
+
+    tab = hire("bo", 3).open_tab(address)
+    expect tab.has_text(css(".alert"), "Retired on Mar 1, 2027") and tab.is_visible("We've moved.")
+    expect tab.count(css("main :is(button, textarea)")) == 0
+    office.click("Restore")
+    expect becomes_true(15s, () => tab.is_visible("Post reply"))
+  })
+}
+
+test "a retired thread takes no new replies or marks, but a mark can be taken back" {
+  play(() => {
+    (id, bo, cy) = (asked(hire("ann", 12), "Where do I park?"), hire("bo", 3), hire("cy", 4))
+    mark(bo, id)
+    retire_thread(id)
+    expect cy.send(Server.replies.add(id, "Out back.")) fails e and e.message.contains("retired")
+    expect cy.send(Server.marks.set(id, true)) fails e and e.message.contains("retired")
+    expect summary_for(cy, id).mark_count == 1
+    bo.send(Server.marks.set(id, false))
+    expect summary_for(cy, id).mark_count == 0
+  })
+}
+
+test "someone who was typing when a thread was retired is told, and keeps their words"
+    with test_tabs {
+  play(() => {
+    id = asked(hire("ann", 12), "Where do I park?")
+    tab = hire("bo", 3).open_tab("/questions/{id}")
+    tab.type("Your reply", "Out back.")
+    retire_thread(id)
+    expect becomes_true(15s, () => tab.is_visible("We've moved."))
+    tab.click("Post reply")
+    expect tab.is_visible("This thread has been retired.")
+      and tab.value("Your reply") == "Out back."
+  })
+}
+
+test "a hire can't pin, retire or restore, even on their own thread" {
+  play(() => {
+    ann = hire("ann", 12)
+    id = asked(ann, "When is payday?")
+    pinning = Server.curation.set_pinned(Seen.of(replied(ann, id, "Today!")), true)
+    expect ann.send(pinning) fails e and e.kind is :forbidden
+    expect ann.send(Server.curation.retire(seen_question(ann, id), "Old.")) fails e
+      and e.kind is :forbidden
+    retire_thread(id)
+    expect ann.send(Server.curation.restore(id)) fails e and e.kind is :forbidden
+  })
+}
