@@ -46,33 +46,45 @@ pub fn State.filed_by(self, _staff: backend.Staff, person_id: Str) -> Filed {
 // ## Threads
 // Everyone in the forum may read every thread.
 
-pub type ThreadAction = reply | mark | retire | restore
+pub type ThreadAction = reply | mark | update | delete | retire | restore
 
 // Why someone may not do this to a thread, or none if they may. The first row that matches wins.
 table thread_rules(action: ThreadAction, is_staff: Bool, is_asker: Bool, is_retired: Bool) -> Str? {
-  :retire or :restore | false | _    | _     => "Only orientation staff can do that."
-  :restore            | _     | _    | false => "This thread has already been restored."
-  :restore            | _     | _    | true  => none
-  _                   | _     | _    | true  => "This thread has been retired."
-  :mark               | _     | true | _     => "You asked this, so you're already counted."
-  _                   | _     | _    | _     => none
+  :retire or :restore | false | _     | _     => "Only orientation staff can do that."
+  :restore            | _     | _     | false => "This thread has already been restored."
+  :restore            | _     | _     | true  => none
+  _                   | _     | _     | true  => "This thread has been retired."
+  :update or :delete  | _     | false | _     => "That isn't your question."
+  :mark               | _     | true  | _     => "You asked this, so you're already counted."
+  _                   | _     | _     | _     => none
 }
 
 // A summary asks this too, so the page offers only what the server would allow.
-fn thread_refusal(viewer: Viewer, thread: Thread, action: ThreadAction) -> Str? {
+fn State.thread_refusal(
+  self,
+  viewer: Viewer,
+  id: Str,
+  thread: Thread,
+  action: ThreadAction,
+) -> Str? {
+  (is_asker, is_retired) = (thread.asker_id == viewer.id, thread.retirement is not none)
+  if thread_rules(action, viewer.is_staff, is_asker, is_retired) is some(reason) { return reason }
   if action is :mark and viewer.start_date is none { return needs_start_date }
-  thread_rules(
-    action,
-    viewer.is_staff,
-    is_asker: thread.asker_id == viewer.id,
-    is_retired: thread.retirement is not none,
-  )
+  if action is :delete and @has_responses(id) {
+    return "This has replies or marks now, so it can't be deleted. You can still edit it."
+  }
+
+  none
+}
+
+fn State.has_responses(self, thread_id: Str) -> Bool {
+  @replies.count_under(thread_id) > 0 or @marks.count_under(thread_id) > 0
 }
 
 // Returns the thread if the viewer may do `action` to it.
 fn State.thread_for(self, viewer: Viewer, id: Str, action: ThreadAction) -> Thread {
   thread = @thread(id)
-  if thread_refusal(viewer, thread, action) is some(reason) { fail calls.forbidden(reason) }
+  if @thread_refusal(viewer, id, thread, action) is some(reason) { fail calls.forbidden(reason) }
   thread
 }
 
@@ -85,6 +97,7 @@ pub data Summary {
   asked_on: Date,
   asker: Text,
   is_mine: Bool,
+  is_edited: Bool,
   retirement: Retirement?,
   reply_count: Int,
   mark_count: Int,
@@ -111,25 +124,30 @@ pub fn State.summary(self, viewer: Viewer, id: Str) -> Summary {
     asked_on: thread.asked_on,
     asker: @names.get(thread.asker_id) else "",
     is_mine: thread.asker_id == viewer.id,
+    is_edited: thread.is_edited,
     retirement: thread.retirement,
     reply_count: @replies.count_under(id),
     mark_count: @marks.count_under(id),
     my_mark_day: @marks.get((id, viewer.id)).map(mark => @mark_day(viewer.id, mark)),
-    allowed: ThreadAction.all.filter(action => thread_refusal(viewer, thread, action) is none),
+    allowed: ThreadAction.all.filter(action => @thread_refusal(viewer, id, thread, action) is none),
   }
 }
 
 // ## Replies
 
-pub type ReplyAction = | pin
+pub type ReplyAction = update | delete | pin
 
-table reply_rules(action: ReplyAction, is_staff: Bool) -> Str? {
-  :pin | false => "Only orientation staff can do that."
-  _    | _     => none
+// A pin is the staff's word for an answer, so a hire can't change what's under it.
+table reply_rules(action: ReplyAction, is_staff: Bool, is_author: Bool, is_pinned: Bool) -> Str? {
+  :pin            | false | _     | _    => "Only orientation staff can do that."
+  :pin or :delete | true  | _     | _    => none
+  _               | _     | false | _    => "That isn't your reply."
+  _               | false | _     | true => "That answer is pinned. Ask orientation staff to unpin it first."
+  _               | _     | _     | _    => none
 }
 
-fn reply_refusal(viewer: Viewer, _reply: Reply, action: ReplyAction) -> Str? {
-  reply_rules(action, viewer.is_staff)
+fn reply_refusal(viewer: Viewer, reply: Reply, action: ReplyAction) -> Str? {
+  reply_rules(action, viewer.is_staff, reply.author_id == viewer.id, reply.is_pinned)
 }
 
 // Returns the reply if the viewer may do `action` to it.
@@ -147,6 +165,7 @@ pub data ShownReply {
   is_from_staff: Bool,
   written_at: Moment,
   day: Day?,
+  is_edited: Bool,
   is_pinned: Bool,
   allowed: List<ReplyAction>,
 }
@@ -160,6 +179,7 @@ pub fn State.replies_to(self, viewer: Viewer, thread_id: Str) -> List<ShownReply
     is_from_staff: reply.is_from_staff,
     written_at: reply.written_at,
     day: @reply_day(reply),
+    is_edited: reply.is_edited,
     is_pinned: reply.is_pinned,
     allowed: ReplyAction.all.filter(action => reply_refusal(viewer, reply, action) is none),
   })

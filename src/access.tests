@@ -1,10 +1,13 @@
+import calls { Edit, Seen }
 import server/access_test { Customer }
-import server/scenarios { anonymous }
+import server/scenarios { TestClient, anonymous }
 import server/two_worlds
 import ./account { joined, signed_in }
 import ./main { play }
 import ./people { invited }
+import ./replies { replied }
 import ./start_dates { hire }
+import ./threads { asked, seen_question }
 
 // This fails if a user can see or change what's another's, or use what's only for staff. It finds
 // each export by itself, so keep it when you replace the example. If the app is meant to share
@@ -49,6 +52,7 @@ fn set_up_users(name: Str) -> Customer {
   expect signed_out.post("/_calls/sign_out", "").status() == 204
   ((clerk, _), (leaver, leaver_id)) =
     (invited("clerk-{name}", :staff), invited("left-{name}", :staff))
+  write_and_change(user, name)
   Customer {
     people: [user],
     staff: [copy admin, copy clerk],  // They may see every user's data.
@@ -58,4 +62,14 @@ fn set_up_users(name: Str) -> Customer {
     refused: [(signed_out, "/_calls/account/me"), (clerk, only_for_admins)],
     leavers: [(leaver, admin.new_call(Server.people.set_disabled(leaver_id, true)))],
   }
+}
+
+// The test can't make up a call that has to quote a row, so this shows it one of each.
+fn write_and_change(user: TestClient, name: Str) {
+  thread_id = asked(user, "{name}'s question")
+  (kept, deleted) =
+    (replied(user, thread_id, "{name}'s reply"), replied(user, thread_id, "{name}'s slip"))
+  _ = user.send(Server.replies.update(thread_id, kept.id, Edit.of(kept.text, kept.text)))
+  user.send(Server.replies.delete(Seen.of(deleted)))
+  user.send(Server.threads.delete(seen_question(user, asked(user, "{name}'s second question"))))
 }

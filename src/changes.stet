@@ -16,6 +16,23 @@ pub fn State.ask(edit self, edit tx: Tx, question: Question) -> Text {
   id
 }
 
+pub fn State.edit_question(edit self, tx: Tx, id: Str, change: Edit<Question>) -> Question {
+  thread = @thread_for(@actor(tx), id, :update)
+  question = change.over(thread.question)
+  if question != thread.question {
+    @threads.put(id, Thread { ..thread, question, is_edited: true })
+  }
+
+  question
+}
+
+pub fn State.delete_question(edit self, tx: Tx, seen: Seen<SeenQuestion>) {
+  id = seen.value.id
+  thread = @thread_for(@actor(tx), id, :delete)
+  seen.check_unchanged(SeenQuestion { id, question: thread.question })
+  @threads.remove(id)
+}
+
 pub fn State.retire(edit self, tx: Tx, seen: Seen<SeenQuestion>, reason: Reason) {
   id = seen.value.id
   var thread = @thread_for(@actor(tx), id, :retire)
@@ -37,6 +54,29 @@ pub fn State.add_reply(edit self, edit tx: Tx, thread_id: Str, text: ReplyText) 
   _ = @thread_for(actor, thread_id, :reply)
   reply = Reply { author_id: actor.id, written_at: tx.now, is_from_staff: actor.is_staff, text }
   @replies.insert((thread_id, tx.new_id()), reply)
+}
+
+pub fn State.edit_reply(
+  edit self,
+  tx: Tx,
+  thread_id: Str,
+  id: Str,
+  change: Edit<ReplyText>,
+) -> ReplyText {
+  reply = @reply_for(@actor(tx), thread_id, id, :update)
+  text = change.over(reply.text)
+  if text != reply.text {
+    @replies.put((thread_id, id), Reply { ..reply, text, is_edited: true })
+  }
+
+  text
+}
+
+pub fn State.delete_reply(edit self, tx: Tx, seen: Seen<SeenReply>) {
+  SeenReply { thread_id, id, .. } = seen.value
+  reply = @reply_for(@actor(tx), thread_id, id, :delete)
+  seen.check_unchanged(SeenReply { thread_id, id, text: reply.text })
+  @replies.remove((thread_id, id))
 }
 
 pub fn State.set_pinned(edit self, tx: Tx, seen: Seen<SeenReply>, is_pinned: Bool) {

@@ -1,10 +1,10 @@
 import test_tabs { css }
 import server/scenarios { TestClient, becomes_true, wait }
-import ./account { joined }
+import ./account { joined, signed_in }
+import ./curation { pin }
 import ./main { play }
 import ./people { invited }
 import ./start_dates { hire }
-import ./state { SeenReply }
 import ./threads { asked }
 
 with scenarios
@@ -43,4 +43,48 @@ test "a stranger can't reply, and nobody can reply to a thread that isn't there"
     expect joined("mal").send(replying) fails e and e.kind is :forbidden
     expect ann.send(Server.replies.add("nothing", "Hello?")) fails e and e.kind is :not_found
   })
+}
+
+test "an author edits their reply, and then deletes it" with test_tabs {
+  play(() => {
+    (id, bo) = (asked(hire("ann", 12), "When is payday?"), hire("bo", 40))
+    _ = replied(bo, id, "The 52th.")
+    tab = bo.open_tab("/questions/{id}")
+    tab.click("Edit")
+    tab.type("Edit your reply", "The 25th.")
+    tab.click("Save")
+    expect tab.texts(css(".reply .prose")) == ["The 25th."] and tab.is_visible("Edited")
+    tab.click("Delete")
+    tab.click(css("dialog button", text: "Delete"))
+    expect tab.is_visible("No replies yet")
+  })
+}
+
+test "nobody rewords another's reply, and only staff can delete one" {
+  play(() => {
+    (ann, admin) = (hire("ann", 12), signed_in("admin"))
+    reply = replied(hire("bo", 40), asked(ann, "When is payday?"), "The 25th.")
+    expect ann.send(rewording(reply)) fails e and e.message == "That isn't your reply."
+    expect admin.send(rewording(reply)) fails e and e.message == "That isn't your reply."
+    expect ann.send(Server.replies.delete(Seen.of(reply))) fails e and e.kind is :forbidden
+    admin.send(Server.replies.delete(Seen.of(reply)))
+    expect ann.send(Server.threads.page(reply.thread_id)).replies.is_empty()
+  })
+}
+
+test "a hire can't slip other words under a pin, before it or after" {
+  play(() => {
+    (id, bo) = (asked(hire("ann", 12), "When is payday?"), hire("bo", 40))
+    (first, second) = (replied(bo, id, "The 25th."), replied(bo, id, "Ask payroll."))
+    _ = bo.send(rewording(first))
+    expect pin(first) fails e and e.code == "changed_elsewhere"
+    pin(second)
+    expect bo.send(rewording(second)) fails e and e.message.contains("is pinned")
+    expect bo.send(Server.replies.delete(Seen.of(second))) fails e
+      and e.message.contains("is pinned")
+  })
+}
+
+fn rewording(reply: SeenReply) -> calls.ExportCall<ReplyText> {
+  Server.replies.update(reply.thread_id, reply.id, Edit.of(reply.text, "Never."))
 }

@@ -42,6 +42,18 @@ pub State is saved_state.Stored {
     )
     proved require kept_authors
 
+    kept_questions = tx.keeps_rule(
+      "only its asker can reword or delete a question",
+      threads.all_changes(before.threads, (_, was, now) => change.keeps_question(was, now)),
+    )
+    proved require kept_questions
+
+    kept_replies = tx.keeps_rule(
+      "only its author can reword a reply, and a hire can't while it's pinned",
+      replies.all_changes(before.replies, (_, was, now) => change.keeps_reply(was, now)),
+    )
+    proved require kept_replies
+
     kept_curation = tx.keeps_rule(
       "only orientation staff can pin, unpin, retire or restore",
       change.is_staff
@@ -97,7 +109,7 @@ pub State is saved_state.Stored {
       replies.all_changes(before.replies, (key, was, _) => was is not none or threads.has(key.0))
         and marks.all_changes(before.marks, (key, was, _) => was is not none or threads.has(key.0))
         and threads.all_changes(before.threads, (id, _, now) => {
-          now is not none or replies.count_under(id) + marks.count_under(id) == 0
+          now is not none or (replies.count_under(id) == 0 and marks.count_under(id) == 0)
         }),
     )
     proved require kept_threads
@@ -123,6 +135,19 @@ fn Change.keeps_author(self, was: Reply?, now: Reply?) -> Bool {
   signature = (reply.author_id, reply.is_from_staff, reply.written_at)
   earlier = was else return signature == (@user_id, @is_staff, @time)
   signature == (earlier.author_id, earlier.is_from_staff, earlier.written_at)
+}
+
+fn Change.keeps_question(self, was: Thread?, now: Thread?) -> Bool {
+  earlier = was else return true
+  earlier.asker_id == @user_id or now?.question == earlier.question
+}
+
+// Staff may delete anyone's reply, but can't put words in their mouth.
+fn Change.keeps_reply(self, was: Reply?, now: Reply?) -> Bool {
+  earlier = was else return true
+  is_theirs = earlier.author_id == @user_id and (@is_staff or not earlier.is_pinned)
+  reply = now else return is_theirs or @is_staff
+  is_theirs or reply.text == earlier.text
 }
 
 fn Change.keeps_mark(self, reader_id: Str, was: Mark?, now: Mark?) -> Bool {

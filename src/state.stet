@@ -7,7 +7,7 @@ part changes  // What people do to threads.
 part filing   // Which day everything belongs to.
 part rules    // What no change may break.
 
-import calls { Seen }
+import calls { Edit, Seen }
 import time { Date }
 import tzdata
 import zone { Zone }
@@ -40,7 +40,13 @@ pub data Question { title: Title, details: Details, topic: Topic }
 pub data Retirement { retired_on: Date, reason: Reason }
 
 // A thread has a date and no day. filing.stet says why.
-data Thread { asker_id: Text, asked_on: Date, question: Question, retirement: Retirement? = none }
+data Thread {
+  asker_id: Text,
+  asked_on: Date,
+  question: Question,
+  is_edited: Bool = false,
+  retirement: Retirement? = none,
+}
 
 data ThreadIndexes { asker: store.Index<Text> }
 
@@ -54,6 +60,7 @@ data Reply {
   written_at: Moment,
   is_from_staff: Bool,
   text: ReplyText,
+  is_edited: Bool = false,
   is_pinned: Bool = false,
 }
 

@@ -19,6 +19,7 @@ fn sample() -> State {
   })
 
   forum.replies.put(("payday", "pinned"), Reply { ..reply_by("cy"), is_pinned: true })
+  forum.threads.put("lunch", thread_by("ann", "2027-02-21"))
   forum
 }
 
@@ -139,4 +140,24 @@ test "a retired thread takes no new replies or marks" {
   user = each("cy", "olga")
   expect not is_allowed(user, forum => forum.replies.put(("parking", "new"), reply_by(user)))
   expect not is_allowed("cy", forum => put_mark(edit forum, "cy", thread_id: "parking"))
+}
+
+test "only its asker can reword or delete a question" {
+  user = each("ann", "bo", "olga")
+  expect (user == "ann") == is_allowed(user, forum => {
+    _ = forum.threads.update("payday", thread => { thread.question.title = "Is it today?" })
+  })
+
+  expect (user == "ann") == is_allowed(user, forum => forum.threads.remove("lunch"))
+}
+
+test "only its author can reword a reply, and a hire can't while it's pinned" {
+  (user, id) = (each("ann", "bo", "cy", "olga"), each("bo's", "pinned"))
+  is_free_to = user == "bo" and id == "bo's"
+  expect is_free_to == is_allowed(user, forum => {
+    _ = forum.replies.update(("payday", id), reply => { reply.text = "Never." })
+  })
+
+  expect (is_free_to or user == "olga")
+    == is_allowed(user, forum => forum.replies.remove(("payday", id)))
 }

@@ -1,6 +1,7 @@
-// Asking a question, and reading its thread.
+// Asking a question, reading its thread, and changing your mind.
+import calls { Edit, Seen }
 import server/backend { Tx, User }
-import ./state { Question, ShownReply, State, Summary }
+import ./state { Question, SeenQuestion, ShownReply, State, Summary }
 
 // Pinned replies come first, and otherwise the oldest do.
 pub data ThreadPage { summary: Summary, question: Question, replies: List<ShownReply> }
@@ -17,4 +18,17 @@ export query page(user: User, db: State, id: Text) -> ThreadPage {
 // Returns the new thread's id.
 export mutation ask(edit db: State, edit tx: Tx, question: Question) -> Text {
   db.ask(edit tx, question)
+}
+
+export mutation update(
+  edit db: State,
+  edit tx: Tx,
+  id: Text,
+  question: Edit<Question>,
+) -> Question {
+  db.edit_question(tx, id, question)
+}
+
+export mutation delete(edit db: State, edit tx: Tx, thread: Seen<SeenQuestion>) {
+  db.delete_question(tx, thread)
 }

@@ -1,11 +1,10 @@
-import calls { Edit, Seen }
 import test_tabs { css }
 import server/scenarios { TestClient, anonymous, wait }
 import ../share/topics { Topic }
 import ./account { joined, signed_in }
 import ./main { play }
-import ./start_dates { hire, set_date }
-import ./state { SeenQuestion }
+import ./marks { mark }
+import ./start_dates { hire }
 import ./time_zone
 
 with scenarios
@@ -94,5 +93,41 @@ test "a question is posted once, whatever the network does" with test_tabs {
     wait(45s)
     expect tab.texts(css("h1")) == ["When is payday?"]
     expect scenarios.stored_rows().count(row => row.table == "threads") == 1
+  })
+}
+
+test "an asker edits their question, which keeps its day, and then deletes it" with test_tabs {
+  play(() => {
+    ann = hire("ann", 12)
+    id = asked(ann, "When is pyday?")
+    wait(48h)
+    tab = ann.open_tab("/questions/{id}")
+    tab.click("Edit question")
+    tab.type("Your question", "When is payday?")
+    tab.click("Save")
+    expect tab.texts(css("h1")) == ["When is payday?"] and tab.is_visible("Edited")
+    expect summary_for(ann, id).day == 12
+
+    tab.click("Delete question")
+    tab.click(css("dialog button", text: "Delete"))
+    expect tab.address() == "/"
+    tab.visit("/questions/{id}")
+    expect tab.is_visible("That question has been deleted.")
+  })
+}
+
+test "only its asker can change a question, and they can't delete it once it's marked" {
+  play(() => {
+    (ann, bo) = (hire("ann", 12), hire("bo", 3))
+    id = asked(ann, "When is payday?")
+    updating = Server.threads.update(id, Edit.of(question("When is payday?"), question("Why?")))
+    deleting = Server.threads.delete(seen_question(ann, id))
+    for other in [copy bo, signed_in("admin")] {
+      expect other.send(updating) fails e and e.message == "That isn't your question."
+      expect other.send(deleting) fails e and e.message == "That isn't your question."
+    }
+
+    mark(bo, id)
+    expect ann.send(deleting) fails e and e.message.contains("has replies or marks")
   })
 }

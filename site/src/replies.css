@@ -6,7 +6,7 @@
 .reply > .stack { --gap: 0.4rem }
 .reply strong { color: var(--foreground); font-size: 1rem }
 
-.buttons { --gap: 0.1rem; grid-column: 2; margin-inline-start: -0.5rem }
+.buttons { --gap: 0.1rem; margin-inline-start: -0.5rem }
 .buttons:empty { display: none }
 
 .pinned { border-color: var(--success-mark); background: color-mix(in oklab, var(--success-soft) 60%, var(--card)) }

@@ -1,7 +1,9 @@
 // A thread's replies, and the form for adding one.
 import avatar { Avatar }
 import calls
+import editing { Draft }
 import icons { Icon }
+import widgets/dialog
 import widgets/relative_time { RelativeTime }
 import ../../share/days
 import ../../src/curation
@@ -9,6 +11,8 @@ import ../../src/replies
 import ../../src/state { SeenReply, ShownReply }
 
 pub view ReplyCard(thread_id: Text, reply: ShownReply) {
+  var is_editing = false
+
   <li class="reply" class.pinned={reply.is_pinned}>
     if reply.is_pinned {
       <p class="pin-label"><Icon name={icons.pin}/>"Pinned by orientation staff"</p>
@@ -23,15 +27,26 @@ pub view ReplyCard(thread_id: Text, reply: ShownReply) {
           <span class="standing badge">{days.label(day)}</span>
         }
         <RelativeTime at={reply.written_at} is_past={true}/>
+        if reply.is_edited { <span>"Edited"</span> }
       </p>
-      <p class="prose">{reply.text}</p>
+      if @is_editing {
+        <ReplyEditor thread_id={thread_id} reply={reply} on.close={@is_editing = false}/>
+      } else {
+        <p class="prose">{reply.text}</p>
+        <ReplyButtons thread_id={thread_id} reply={reply} on.edit={@is_editing = true}/>
+      }
     </div>
-    <ReplyButtons thread_id={thread_id} reply={reply}/>
   </li>
 }
 
-view ReplyButtons(thread_id: Text, reply: ShownReply) {
+view ReplyButtons(thread_id: Text, reply: ShownReply, on.edit) {
   live decision = calls.deciding_on(SeenReply { thread_id, id: reply.id, text: reply.text })
+
+  fn delete() {
+    if await dialog.confirm("Delete this reply?", accept: "Delete", is_destructive: true) {
+      await Server.replies.delete(@decision.seen)
+    }
+  }
 
   <div class="row buttons">
     if reply.allowed.has(:pin) {
@@ -39,14 +54,38 @@ view ReplyButtons(thread_id: Text, reply: ShownReply) {
         class="ghost small"
         on.click={await Server.curation.set_pinned(@decision.seen, not reply.is_pinned)}
       >
-        if reply.is_pinned {
-          <Icon name={icons.pin_off}/>"Unpin"
-        } else {
-          <Icon name={icons.pin}/>"Pin"
-        }
+        <Icon name={if reply.is_pinned { icons.pin_off } else { icons.pin }}/>
+        if reply.is_pinned { "Unpin" } else { "Pin" }
       </button>
     }
+    if reply.allowed.has(:update) {
+      <button class="ghost small" on.click={on.edit()}>"Edit"</button>
+    }
+    if reply.allowed.has(:delete) {
+      <button class="ghost small" on.click={await delete()}>"Delete"</button>
+    }
   </div>
+}
+
+view ReplyEditor(thread_id: Text, reply: ShownReply, on.close) {
+  var draft = Draft.of(reply.text)
+
+  <form
+    edits={edit @draft}
+    key={reply.id}
+    on.submit={
+      await Server.replies.update(thread_id, reply.id, form)
+      await on.close()
+    }
+  >
+    <div>
+      <textarea aria-label="Edit your reply" required autofocus value={edit @draft}></textarea>
+    </div>
+    <footer>
+      <button type="button" on.click={on.close()}>"Cancel"</button>
+      <button class="primary">"Save"</button>
+    </footer>
+  </form>
 }
 
 // If the thread is retired while someone is typing, the form stays, so that they keep their words.

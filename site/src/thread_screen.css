@@ -3,3 +3,5 @@
 .question h1 { margin-bottom: 0.5rem; font-size: 1.7rem; line-height: 1.2; overflow-wrap: anywhere }
 .replies { display: grid; gap: 0.6rem; padding: 0; list-style: none; outline: none }
 .replies:empty { display: none }
+.buttons { --gap: 0.1rem }
+.editor { width: 44rem }

@@ -1,7 +1,12 @@
 // One question, and what has been said about it.
+import calls
+import editing { Draft }
+import router
+import widgets/dialog
 import ../../share/days
 import ../../src/state { SeenQuestion }
 import ../../src/threads { ThreadPage }
+import ./ask_screen { QuestionFields }
 import ./day_leaf { DayLeaf }
 import ./replies { ReplyCard, ReplyForm }
 import ./retiring { RetireButton, RetiredNotice }
@@ -39,7 +44,11 @@ view QuestionCard(page: ThreadPage) {
       <DayLeaf day={@thread.day}/>
       <div>
         <h1>{@thread.title}</h1>
-        <p class="meta"><TopicBadge topic={@thread.topic}/><Byline thread={@thread}/></p>
+        <p class="meta">
+          <TopicBadge topic={@thread.topic}/>
+          <Byline thread={@thread}/>
+          if @thread.is_edited { <span>"Edited"</span> }
+        </p>
       </div>
     </header>
     if not page.question.details.is_blank() { <p class="prose">{page.question.details}</p> }
@@ -54,9 +63,54 @@ view QuestionCard(page: ThreadPage) {
 }
 
 view QuestionButtons(page: ThreadPage) {
+  live allowed = page.summary.allowed
   live asked = SeenQuestion { id: page.summary.id, question: page.question }
+  live decision = calls.deciding_on(@asked)
+  var is_editing = false
 
-  <div class="row end">
-    if page.summary.allowed.has(:retire) { <RetireButton asked={@asked}/> }
+  fn delete() {
+    if await dialog.confirm("Delete your question?", accept: "Delete", is_destructive: true) {
+      await Server.threads.delete(@decision.seen)
+      router.replace("/")
+    }
+  }
+
+  <div class="row end buttons">
+    if @allowed.has(:update) {
+      <button class="ghost small" aria-label="Edit question" on.click={@is_editing = true}>
+        "Edit"
+      </button>
+    }
+    if @allowed.has(:delete) {
+      <button class="ghost small" aria-label="Delete question" on.click={await delete()}>
+        "Delete"
+      </button>
+    }
+    if @allowed.has(:retire) { <RetireButton asked={@asked}/> }
   </div>
+  if @is_editing {
+    <QuestionEditor asked={@asked} on.close={@is_editing = false}/>
+  }
+}
+
+view QuestionEditor(asked: SeenQuestion, on.close) {
+  var draft = Draft.of(asked.question)
+
+  <dialog.Dialog aria-label="Edit your question" class="editor" on.close={on.close()}>
+    <form
+      edits={edit @draft}
+      key={asked.id}
+      on.submit={
+        await Server.threads.update(asked.id, form)
+        await on.close()
+      }
+    >
+      <h2>"Edit your question"</h2>
+      <QuestionFields question={edit @draft}/>
+      <footer>
+        <button type="button" on.click={on.close()}>"Cancel"</button>
+        <button class="primary">"Save"</button>
+      </footer>
+    </form>
+  </dialog.Dialog>
 }
