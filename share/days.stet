@@ -15,6 +15,14 @@ pub fn day_on(start: Date, date: Date) -> Day {
   max(0, date.day_number() - start.day_number() + 1)
 }
 
+// The date of that day, for someone who starts on `start`.
+pub fn date_of(start: Date, day: Day) -> Date {
+  start.plus_days(day - 1) else panic("the calendar runs to the year 9999")
+}
+
+// How many days either side of a day count as around it.
+pub const nearby = 2
+
 // As in "Day 12".
 pub fn label(day: Day) -> Text {
   if day == 0 { "Before day 1" } else { "Day {day}" }

@@ -23,5 +23,10 @@ h2 { font-size: 1.4rem }
   color: var(--muted-foreground); font-size: 0.875rem;
 }
 
-.greeting { display: flex; flex-wrap: wrap; align-items: center; gap: 1rem 1.25rem }
-.greeting hgroup { flex: 1 1 12rem }
+/* A main column with a narrow one beside it, or below it on a phone. */
+.with-aside { display: grid; align-items: start; gap: 2rem }
+.with-aside > * { min-width: 0 }
+.with-aside > .stack { --gap: 2rem }
+.with-aside section { --gap: 0.85rem }
+aside h2 { font-size: 1.2rem }
+@media (width >= 56rem) { .with-aside { grid-template-columns: minmax(0, 1fr) 20rem } }

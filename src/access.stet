@@ -99,6 +99,7 @@ pub data Summary {
   is_mine: Bool,
   is_edited: Bool,
   retirement: Retirement?,
+  pinned_answer: Text?,
   reply_count: Int,
   mark_count: Int,
   my_mark_day: Day?,
@@ -126,10 +127,49 @@ pub fn State.summary(self, viewer: Viewer, id: Str) -> Summary {
     is_mine: thread.asker_id == viewer.id,
     is_edited: thread.is_edited,
     retirement: thread.retirement,
+    pinned_answer: @start_of_pinned_answer(id),
     reply_count: @replies.count_under(id),
     mark_count: @marks.count_under(id),
     my_mark_day: @marks.get((id, viewer.id)).map(mark => @mark_day(viewer.id, mark)),
     allowed: ThreadAction.all.filter(action => @thread_refusal(viewer, id, thread, action) is none),
+  }
+}
+
+fn State.start_of_pinned_answer(self, thread_id: Str) -> Text? {
+  pinned = @replies.all_with_key(it => it.pinned_in, thread_id).limit(1).values()
+  text = (try pinned.first()).text
+  if text.size <= 400 { text } else { "{text.first_bytes(400)}…" }
+}
+
+// Just enough of a thread to choose and rank it by. An earlier hire started before the viewer did.
+pub data Entry {
+  id: Text,
+  day: Day,
+  topic: Topic,
+  is_mine: Bool,
+  is_by_earlier_hire: Bool,
+  is_retired: Bool,
+  reply_count: Size,
+  mark_count: Size,
+}
+
+// Every thread, newest first.
+pub fn State.entries(self, viewer: Viewer) -> List<Entry> {
+  @threads.all().reversed().map(row => row.read(thread => @entry(viewer, row.key(), thread)))
+}
+
+fn State.entry(self, viewer: Viewer, id: Str, thread: Thread) -> Entry {
+  claim if @threads.row(id) == thread { @question_day_is(id, result.day) }
+
+  Entry {
+    id,
+    day: @thread_day(thread),
+    topic: thread.question.topic,
+    is_mine: thread.asker_id == viewer.id,
+    is_by_earlier_hire: viewer.start_date is some(own) and @filing_date(thread.asker_id) < own,
+    is_retired: thread.retirement is not none,
+    reply_count: @replies.count_under(id),
+    mark_count: @marks.count_under(id),
   }
 }
 

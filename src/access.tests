@@ -3,6 +3,7 @@ import server/access_test { Customer }
 import server/scenarios { TestClient, anonymous }
 import server/two_worlds
 import ./account { joined, signed_in }
+import ./curation { retire_thread }
 import ./main { play }
 import ./people { invited }
 import ./replies { replied }
@@ -18,6 +19,7 @@ test "each route keeps users apart" with scenarios {
     :shared("/_calls/account/join"),
     :shared("/_calls/reset/*"),
     :shared("/_calls/threads/page"),
+    :shared("/_calls/front_page/mine"),
     :shared("/_calls/marks/set"),
     :shared("/_calls/replies/add"),
   ])
@@ -70,6 +72,7 @@ fn write_and_change(user: TestClient, name: Str) {
   (kept, deleted) =
     (replied(user, thread_id, "{name}'s reply"), replied(user, thread_id, "{name}'s slip"))
   _ = user.send(Server.replies.update(thread_id, kept.id, Edit.of(kept.text, kept.text)))
+  retire_thread(asked(user, "{name}'s old question"))
   user.send(Server.replies.delete(Seen.of(deleted)))
   user.send(Server.threads.delete(seen_question(user, asked(user, "{name}'s second question"))))
 }

@@ -17,16 +17,19 @@ pub fn State.next_midnight(self, now: Moment) -> Moment {
   zone_named(@time_zone).start_of_day(tomorrow)
 }
 
-// The day that this person had reached on `date`.
-fn State.day_of(self, person_id: Str, date: Date) -> Day {
-  start_date = @start_dates.get(person_id) else panic("an invariant gives each row a start date")
-  days.day_on(start_date, date)
+// The start date of someone who has asked or marked something.
+fn State.filing_date(self, person_id: Str) -> StartDate {
+  @start_dates.get(person_id) else panic("an invariant gives each row a start date")
 }
 
-fn State.thread_day(self, thread: Thread) -> Day { @day_of(thread.asker_id, thread.asked_on) }
+fn State.thread_day(self, thread: Thread) -> Day {
+  days.day_on(@filing_date(thread.asker_id), thread.asked_on)
+}
 
 // A mark goes by its reader's start date, and has nothing to do with its thread's day.
-fn State.mark_day(self, reader_id: Str, mark: Mark) -> Day { @day_of(reader_id, mark.made_on) }
+fn State.mark_day(self, reader_id: Str, mark: Mark) -> Day {
+  days.day_on(@filing_date(reader_id), mark.made_on)
+}
 
 // Staff can reply without a start date.
 fn State.reply_day(self, reply: Reply) -> Day? {

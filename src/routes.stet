@@ -4,6 +4,7 @@ import server/http
 import ./account
 import ./account_mail
 import ./curation
+import ./front_page
 import ./marks
 import ./people
 import ./replies
@@ -23,6 +24,7 @@ pub fn config() -> http.Config {
 pub fn add(edit router: backend.Router) {
   account.add_routes(edit router)
   curation.add_routes(edit router)
+  front_page.add_routes(edit router)
   marks.add_routes(edit router)
   people.add_routes(edit router)
   replies.add_routes(edit router)

@@ -64,6 +64,14 @@ data Reply {
   is_pinned: Bool = false,
 }
 
+data ReplyIndexes { pinned_in: store.Index<Text> }
+
+ReplyIndexes is store.Indexes<(Text, Text), Reply> {
+  fn add_keys(edit self, key: (Text, Text), reply: Reply) {
+    if reply.is_pinned { @pinned_in.add(key.0) }
+  }
+}
+
 // "I wondered this too." Its key is the thread's id and the reader's, so nobody can have two.
 data Mark { made_on: Date }
 
@@ -83,7 +91,9 @@ pub type State {
   start_dates: store.Table<Text, StartDate> = store.Table(),
 
   threads: store.Table<Text, Thread, store.InMemory, ThreadIndexes> = store.Table(),
-  replies: store.Table<(Text, Text), Reply> = store.Table(),  // by thread id and reply id
+
+  // Both of these have the thread's id first in their keys.
+  replies: store.Table<(Text, Text), Reply, store.InMemory, ReplyIndexes> = store.Table(),
   marks: store.Table<(Text, Text), Mark, store.InMemory, MarkIndexes> = store.Table(),
 }
 

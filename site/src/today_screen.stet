@@ -2,16 +2,32 @@
 import icons { Icon }
 import locale
 import time { Date }
-import ../../share/days
+import ../../share/days { Day }
 import ../../src/account { Stage }
+import ../../src/front_page { FrontPage, Shelf }
+import ./coming_week { ComingWeek }
 import ./day_leaf { DayLeaf }
 import ./shell { Shell }
+import ./thread_list { ThreadList }
 
 view TodayScreen() at "/" in Shell {
   live me = await Server.account.me()
+  live front_page = await Server.front_page.mine()
 
-  if @me.stage is some(stage) {
+  if @me.stage is some(stage) and @front_page is some(page) {
     <Greeting stage={stage} today={@me.today}/>
+    <div class="with-aside">
+      <div class="stack"><AroundToday page={page} day={stage.day}/></div>
+      <aside class="stack">
+        <section id="week" class="card stack">
+          <h2>
+            if stage.day == 0 { "Your first week" } else { "Your coming week" }
+          </h2>
+          <ComingWeek week={page.week} today={@me.today}/>
+        </section>
+        if page.unanswered.total > 0 { <Unanswered shelf={page.unanswered}/> }
+      </aside>
+    </div>
   } else {
     <h1>"You're nearly in"</h1>
     <p>"The forum opens as soon as orientation staff have set your start date."</p>
@@ -35,4 +51,46 @@ view Greeting(stage: Stage, today: Date) {
     </hgroup>
     <a class="button primary" href="/ask"><Icon name={icons.plus}/>"Ask a question"</a>
   </header>
+}
+
+view AroundToday(page: FrontPage, day: Day) {
+  <section id="around" class="stack">
+    <h2>
+      if day == 0 {
+        "What earlier hires asked at the very start"
+      } else {
+        "What earlier hires asked around day {day}"
+      }
+    </h2>
+    if page.around.total == 0 {
+      <p class="empty">
+        "No earlier hire asked anything around this day. Whatever you ask will be waiting here for the next person."
+      </p>
+    } else {
+      <ThreadList threads={page.around.threads}/>
+    }
+  </section>
+  if page.alongside.total > 0 {
+    <section id="alongside" class="stack">
+      <h2>"From people starting alongside you"</h2>
+      <ThreadList threads={page.alongside.threads}/>
+    </section>
+  }
+}
+
+view Unanswered(shelf: Shelf) {
+  <section id="unanswered" class="card stack">
+    <hgroup>
+      <h2>"You've been there"</h2>
+      <p>"These are from days that you've passed, and nobody has replied yet."</p>
+    </hgroup>
+    <ul class="links">
+      for thread in shelf.threads {
+        <li>
+          <a class="title" href="/questions/{thread.id}">{thread.title}</a>
+          <small class="muted">{days.label(thread.day)}</small>
+        </li>
+      }
+    </ul>
+  </section>
 }

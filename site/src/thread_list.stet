@@ -1,0 +1,35 @@
+// Threads as cards in a list.
+import icons { Icon }
+import ../../src/state { Summary }
+import ./day_leaf { DayLeaf }
+import ./thread_parts { Byline, MarkButton, TopicBadge }
+
+pub view ThreadList(threads: [Summary]) {
+  <ul class="threads">
+    for thread in threads { <ThreadCard thread={thread}/> }
+  </ul>
+}
+
+view ThreadCard(thread: Summary) {
+  <li class.retired={thread.retirement is not none}>
+    <DayLeaf day={thread.day}/>
+    <div class="words">
+      <h3><a class="title" href="/questions/{thread.id}">{thread.title}</a></h3>
+      if thread.retirement is none and thread.pinned_answer is some(answer) {
+        <p class="pinned">
+          <Icon name={icons.pin} aria-label="Pinned answer"/>
+          <span class="answer">{answer}</span>
+        </p>
+      }
+      <p class="meta">
+        if thread.retirement is not none { <span class="badge warning">"Retired"</span> }
+        <TopicBadge topic={thread.topic}/>
+        <Byline thread={thread}/>
+        <span class="reply-count">
+          <Icon name={icons.message_circle}/>{thread.reply_count.with_noun("reply", "replies")}
+        </span>
+      </p>
+    </div>
+    <div class="side"><MarkButton thread={thread}/></div>
+  </li>
+}

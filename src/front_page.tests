@@ -1,0 +1,100 @@
+import test_tabs { BrowserTab, css }
+import server/scenarios { becomes_true, wait }
+import ./account { signed_in }
+import ./curation { pin, retire_thread }
+import ./main { play }
+import ./marks { mark }
+import ./people { id_of }
+import ./replies { replied }
+import ./start_dates { hire, set_date }
+import ./threads { asked }
+
+with scenarios
+
+// Ann asks one question a day, from her day `first` to her day `last`. Returns the threads' ids.
+fn ask_daily(first: Int, last: Int) -> Map<Int, Text> {
+  ann = hire("ann", first)
+  var ids = Map<Int, Text>()
+  for day in first..=last {
+    ids[day] = asked(ann, "Q{day}")
+    wait(24h)
+  }
+
+  ids
+}
+
+fn titles(tab: BrowserTab, section: Str) -> List<Text> { tab.texts(css("#{section} .title")) }
+
+test "the front page has two days either side of yours, and then the next seven" with test_tabs {
+  play(() => {
+    ids = ask_daily(9, 20)
+    mark(hire("cy", 1), ids.get(10) else never)
+
+    // Twelve days have passed, so it's Saturday, March 13, and Bo is on day 12.
+    tab = hire("bo", 0).open_tab("/")
+    expect tab.is_visible("On your twelfth day")
+    expect titles(tab, "around") == ["Q12", "Q10", "Q14", "Q13", "Q11"]
+    expect titles(tab, "week") == ["Q13", "Q14", "Q15", "Q16", "Q17", "Q18", "Q19"]
+    expect tab.texts(css("#week .when")) == [
+      "Tomorrow", "Mon, Mar 15", "Tue, Mar 16", "Wed, Mar 17", "Thu, Mar 18", "Fri, Mar 19",
+      "Sat, Mar 20",
+    ]
+    expect titles(tab, "unanswered") == ["Q9"]
+  })
+}
+
+test "earlier hires are listed apart, and your own or a retired question isn't listed"
+    with test_tabs {
+  play(() => {
+    (ann, bo) = (hire("ann", 13), hire("bo", 12))
+    retire_thread(asked(ann, "Retired"))
+    _ = (asked(ann, "Earlier"), asked(bo, "Mine"))
+    _ = (asked(hire("cy", 12), "Same start"), asked(hire("di", 11), "Later"))
+    tab = bo.open_tab("/")
+    expect titles(tab, "around") == ["Earlier"] and titles(tab, "week") == ["Earlier"]
+    expect titles(tab, "alongside") == ["Same start", "Later"]
+  })
+}
+
+test "a card shows the pinned answer and the counts, and can be marked" with test_tabs {
+  play(() => {
+    (ann, cy) = (hire("ann", 13), hire("cy", 50))
+    id = asked(ann, "When is payday?")
+    _ = replied(ann, id, "Anyone?")
+    pin(replied(cy, id, "The 25th."))
+    tab = hire("bo", 12).open_tab("/")
+    expect tab.texts(css("#around .answer")) == ["The 25th."] and tab.is_visible("2 replies")
+    tab.click("I wondered this too: When is payday?")
+    expect tab.texts(css(".mark .count")) == ["1"]
+    tab.click(css("#around .title"))
+    expect tab.is_visible("You marked this on your day 12.")
+  })
+}
+
+test "only a question with no replies asks for help" with test_tabs {
+  play(() => {
+    ann = hire("ann", 3)
+    _ = (asked(ann, "Open"), replied(ann, asked(ann, "Answered"), "Found it."))
+    expect titles(hire("bo", 12).open_tab("/"), "unanswered") == ["Open"]
+  })
+}
+
+test "before you start, the coming week is your first" with test_tabs {
+  play(() => {
+    _ = (asked(hire("ann", -1), "What should I wear?"), asked(hire("cy", 7), "A week in"))
+    tab = hire("bo", -20).open_tab("/")
+    expect titles(tab, "around") == ["What should I wear?"]
+    expect tab.is_visible("Your first week") and titles(tab, "week") == ["A week in"]
+    expect tab.texts(css("#week .when"))[0] == "Mon, Mar 22"
+  })
+}
+
+test "an open front page follows a question that's refiled away" with test_tabs {
+  play(() => {
+    _ = asked(hire("ann", 13), "When is payday?")
+    (tab, admin) = (hire("bo", 12).open_tab("/"), signed_in("admin"))
+    expect titles(tab, "around") == ["When is payday?"]
+    _ = admin.send(set_date(id_of(admin, "ann"), "2027-02-17", "2027-01-04"))
+    expect becomes_true(15s, () => tab.has_text(css("#around"), "No earlier hire asked anything"))
+  })
+}
