@@ -30,3 +30,7 @@ h2 { font-size: 1.4rem }
 .with-aside section { --gap: 0.85rem }
 aside h2 { font-size: 1.2rem }
 @media (width >= 56rem) { .with-aside { grid-template-columns: minmax(0, 1fr) 20rem } }
+
+/* The controls that narrow a list or a chart. */
+.filters { display: flex; flex-wrap: wrap; align-items: center; gap: 0.6rem 1rem }
+.filters select { width: auto }

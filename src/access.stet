@@ -13,6 +13,8 @@ const needs_start_date = "You need a start date for that, since it's filed under
 
 pub fn State.viewer(self, user: User) -> Viewer { @admit(user.id, user.role) }
 
+pub fn State.staff_viewer(self, staff: backend.Staff) -> Viewer { @admit(staff.id, staff.role) }
+
 // Whoever is making this change.
 fn State.actor(self, tx: Tx) -> Viewer { @admit(tx.user_id, tx.role) }
 
@@ -223,4 +225,23 @@ pub fn State.replies_to(self, viewer: Viewer, thread_id: Str) -> List<ShownReply
     is_pinned: reply.is_pinned,
     allowed: ReplyAction.all.filter(action => reply_refusal(viewer, reply, action) is none),
   })
+}
+
+// ## Marks
+// Only a mark's own reader is told whose it is.
+
+// A question or a mark, as the chart counts it.
+pub data Point { thread_id: Text, day: Day }
+
+pub fn State.mark_points(self, _staff: backend.Staff) -> List<Point> {
+  // There's one point for each mark, on its reader's day.
+  spec saved = @marks.entries()
+  claim result.size == saved.size
+  claim every i, point in result {
+    point.thread_id == saved[i].0.0 and @mark_day_is(saved[i].0.0, saved[i].0.1, point.day)
+  }
+
+  @marks.all()
+    .to_list()
+    .map((((thread_id, reader_id), mark)) => Point { thread_id, day: @mark_day(reader_id, mark) })
 }

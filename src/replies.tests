@@ -20,13 +20,15 @@ test "replies are listed oldest first, each with its writer's stage" with test_t
     (ann, bo, (olga, _)) = (hire("ann", 12), hire("bo", 40), invited("olga", :staff))
     id = asked(ann, "When is payday?")
     bo.send(Server.replies.add(asked(bo, "Where do I park?"), "That's another thread."))
-    tab = ann.open_tab("/questions/{id}")
+    var tab = ann.open_tab("/questions/{id}")
     expect tab.is_visible("No replies yet")
 
     bo.send(Server.replies.add(id, "The 25th, I think."))
     olga.send(Server.replies.add(id, "It's the 25th."))
     expect becomes_true(15s, () => tab.is_visible("2 replies"))
+    tab.close()
     wait(24h)
+    tab = ann.open_tab("/questions/{id}")
     tab.type("Your reply", "Thanks!")
     tab.click("Post reply")
     expect tab.value("Your reply") == ""

@@ -23,11 +23,12 @@ pub fn set_date(person_id: Str, was: Str?, now: Str) -> calls.ExportCall<StartDa
 
 test "the front page greets a hire with the day that they've reached" with test_tabs {
   play(() => {
-    tab = hire("ann", 12).open_tab("/")
+    ann = hire("ann", 12)
+    tab = ann.open_tab("/")
     expect tab.texts(css("h1")) == ["On your twelfth day"]
+    tab.close()
     wait(24h)
-    tab.reload()
-    expect tab.texts(css("h1")) == ["On your thirteenth day"]
+    expect ann.open_tab("/").texts(css("h1")) == ["On your thirteenth day"]
     expect hire("bo", -3).open_tab("/").texts(css("h1")) == ["You start in 3 days"]
   })
 }

@@ -13,10 +13,11 @@ test "the day changes at the company's midnight, even in a tab that's left open"
     office.type("Time zone", "Asia/Tokyo")
     office.click("Save")
     expect office.has_text(css("main"), "Days change at midnight in Asia/Tokyo.")
+    office.close()
 
-    // It's 18:00 in Tokyo.
-    tab = hire("ann", 12).open_tab("/")
+    // The scene began at 18:00 in Tokyo.
     wait(5h + 50m)
+    tab = hire("ann", 12).open_tab("/")
     expect tab.is_visible("On your twelfth day")
     wait(11m)
     expect tab.is_visible("On your thirteenth day")

@@ -47,18 +47,22 @@ pub view Shell(children: view()) in Layout {
 }
 
 view Navigation(me: Me) {
-  live section = router.segments().first() else ""
-
   <nav>
     if me.stage is not none {
-      <a href="/" aria-current={if @section == "" { "page" }}>
-        <Icon name={icons.sunrise}/>"Today"
-      </a>
+      <NavLink to="/" section=""><Icon name={icons.sunrise}/>"Today"</NavLink>
     }
     if me.is_staff {
-      <a href="/people" aria-current={if @section == "people" { "page" }}>
-        <Icon name={icons.users}/>"People"
-      </a>
+      <NavLink to="/confusion" section="confusion">
+        <Icon name={icons.chart_column}/>"Confusion"
+      </NavLink>
+      <NavLink to="/people" section="people"><Icon name={icons.users}/>"People"</NavLink>
     }
   </nav>
+}
+
+// `section` is the first segment of the addresses at which this link is the current one.
+view NavLink(to: Href, section: Str, children: view()) {
+  <a href={to} aria-current={if (router.segments().first() else "") == section { "page" }}>
+    children()
+  </a>
 }

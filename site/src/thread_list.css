@@ -19,6 +19,7 @@ h3 { font: 600 1.08rem / 1.35 var(--font-sans); overflow-wrap: anywhere }
   display: -webkit-box; overflow: hidden; overflow-wrap: anywhere;
   -webkit-box-orient: vertical; -webkit-line-clamp: 2;
 }
+.note { color: var(--warning); font-size: 0.85rem; font-weight: 600 }
 .reply-count { display: inline-flex; align-items: center; gap: 0.3rem }
 .retired h3 { color: var(--muted-foreground) }
 

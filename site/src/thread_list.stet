@@ -5,15 +5,19 @@ import ./day_leaf { DayLeaf }
 import ./thread_parts { Byline, MarkButton, TopicBadge }
 
 pub view ThreadList(threads: [Summary]) {
-  <ul class="threads">
+  <Threads>
     for thread in threads { <ThreadCard thread={thread}/> }
-  </ul>
+  </Threads>
 }
 
-view ThreadCard(thread: Summary) {
+pub view Threads(children: view()) { <ul class="threads">children()</ul> }
+
+// `note` says why the thread is in this list.
+pub view ThreadCard(thread: Summary, note: Str = "") {
   <li class.retired={thread.retirement is not none}>
     <DayLeaf day={thread.day}/>
     <div class="words">
+      if not note.is_empty() { <p class="note">{note}</p> }
       <h3><a class="title" href="/questions/{thread.id}">{thread.title}</a></h3>
       if thread.retirement is none and thread.pinned_answer is some(answer) {
         <p class="pinned">

@@ -7,6 +7,13 @@ import ../../src/state { Summary }
 
 pub view TopicBadge(topic: Topic) { <span class="badge hue-{topic.hue}">{topic.label}</span> }
 
+pub view TopicSelect(edit topic: Topic?) {
+  <select aria-label="Topic" value={edit @topic}>
+    <option value="">"All topics"</option>
+    for choice in Topic.all { <option value={choice.name}>{choice.label}</option> }
+  </select>
+}
+
 pub view Byline(thread: Summary) {
   live asker = if thread.is_mine { "you" } else { thread.asker }
 

@@ -1,0 +1,110 @@
+import test_tabs { BrowserTab, css }
+import server/scenarios { becomes_true, wait }
+import ./account { signed_in }
+import ./curation { retire_thread }
+import ./main { play }
+import ./marks { mark }
+import ./people { id_of, invited }
+import ./start_dates { hire, set_date }
+import ./threads { asked }
+
+with scenarios
+
+// Returns the staff's tab on this forum, where parking has been retired:
+//
+//     Thread    Asked on   Marked on
+//     Payday    day 12     days 3, 3 and 40
+//     Parking   day 3      day 13
+//     Lunch     day 0      day 4
+fn open_sample_chart() -> BrowserTab {
+  (ann, bo, cy) = (hire("ann", 12), hire("bo", 3), hire("cy", 3))
+  (payday, parking) = (asked(ann, "Payday", :pay), asked(bo, "Parking", :office))
+  lunch = asked(hire("di", -5), "Lunch", :office)
+  for reader in [copy bo, copy cy, hire("ed", 40)] { mark(reader, payday) }
+  wait(24h)
+  mark(ann, parking)
+  mark(cy, lunch)
+  mark(bo, payday)  // This is a repeat, so it stays on day 3.
+  retire_thread(parking)
+  invited("olga", :staff).0.open_tab("/confusion")
+}
+
+fn bar_labels(tab: BrowserTab) -> List<Text> { tab.texts(css("button.bar .sr-only")) }
+
+test "each mark is charted once, on its own reader's day" with test_tabs {
+  play(() => {
+    tab = open_sample_chart()
+    expect bar_labels(tab) == [
+      "Before day 1: 1 question, 0 marks",
+      "Day 3: 1 question, 2 marks",
+      "Day 4: 0 questions, 1 mark",
+      "Day 12: 1 question, 0 marks",
+      "Day 13: 0 questions, 1 mark",
+    ]
+    expect tab.is_visible("After day 30: 0 questions, 1 mark")
+    expect tab.texts(css(".peaks strong")) == ["Day 3", "Before day 1", "Day 4", "Day 12", "Day 13"]
+    expect tab.texts(css(".peaks .total")) == ["3", "1", "1", "1", "1"]
+    expect tab.texts(css(".legend li")) == ["3 questions asked", "4 marks of “I wondered this too”"]
+
+    tab.click("60 days")
+    expect bar_labels(tab).last() == "Day 40: 0 questions, 1 mark"
+  })
+}
+
+test "the bars are drawn to the axis's scale" with test_tabs {
+  play(() => {
+    tab = open_sample_chart()
+    expect tab.texts(css(".y-axis span")) == ["4", "3", "2", "1", "0"]
+    day_3 = ".bar[aria-pressed=true]"
+    expect tab.attribute(css("{day_3} .questions"), "style")?.contains("25") == true
+    expect tab.attribute(css("{day_3} .marks"), "style")?.contains("50") == true
+  })
+}
+
+test "a bar opens the threads behind it, starting with the highest" with test_tabs {
+  play(() => {
+    tab = open_sample_chart()
+    expect tab.texts(css("#sources .title")) == ["Payday", "Parking"]
+    expect tab.texts(css("#sources .note")) == ["2 marks on this day", "Asked on this day"]
+    tab.click("Day 4: 0 questions, 1 mark")
+    expect tab.texts(css("#sources .title")) == ["Lunch"]
+  })
+}
+
+test "staff narrow the chart by topic, and leave out what's retired" with test_tabs {
+  play(() => {
+    tab = open_sample_chart()
+    tab.type("Topic", "Around the office")
+    expect tab.texts(css(".peaks strong")) == ["Before day 1", "Day 3", "Day 4", "Day 13"]
+    tab.click("Leave out retired threads")
+    expect bar_labels(tab) == ["Before day 1: 1 question, 0 marks", "Day 4: 0 questions, 1 mark"]
+  })
+}
+
+test "a new start date moves that person's question and mark in an open chart" with test_tabs {
+  play(() => {
+    (tab, admin) = (open_sample_chart(), signed_in("admin"))
+    _ = admin.send(set_date(id_of(admin, "bo"), "2027-02-27", "2027-02-22"))
+    expected: List<Text> = [
+      "Before day 1: 1 question, 0 marks",
+      "Day 3: 0 questions, 1 mark",
+      "Day 4: 0 questions, 1 mark",
+      "Day 8: 1 question, 1 mark",
+      "Day 12: 1 question, 0 marks",
+      "Day 13: 0 questions, 1 mark",
+    ]
+    expect becomes_true(15s, () => bar_labels(tab) == expected)
+  })
+}
+
+test "an empty chart says so, and a hire can't see one" with test_tabs {
+  play(() => {
+    expect signed_in("admin")
+      .open_tab("/confusion")
+      .has_text(css(".empty"), "Nothing has been asked")
+    ann = hire("ann", 12)
+    scope = Scope { last_day: 30, topic: none, skips_retired: false }
+    expect ann.send(Server.confusion.chart(scope, none)) fails e and e.kind is :forbidden
+    expect not ann.open_tab("/").is_visible("Confusion")
+  })
+}
