@@ -175,6 +175,15 @@ fn State.entry(self, viewer: Viewer, id: Str, thread: Thread) -> Entry {
   }
 }
 
+// Whether each word is in the question or in a reply to it. The words have to be folded.
+pub fn State.mentions(self, _viewer: Viewer, id: Str, words: [Text]) -> Bool {
+  if words.is_empty() { return true }
+  question = @thread(id).question
+  replies = @replies.all().under(id).map(row => row.value().text)
+  text = text_search.fold("{question.title}\n{question.details}\n{replies.join("\n")}")
+  words.all(word => text.contains(word))
+}
+
 // ## Replies
 
 pub type ReplyAction = update | delete | pin

@@ -8,6 +8,7 @@ part filing   // Which day everything belongs to.
 part rules    // What no change may break.
 
 import calls { Edit, Seen }
+import text_search
 import time { Date }
 import tzdata
 import zone { Zone }

@@ -3,6 +3,7 @@ import calls { CallError }
 import site
 import ./account_screen
 import ./ask_screen
+import ./browse_screen
 import ./confusion_screen
 import ./layout { Layout }
 import ./people_screen

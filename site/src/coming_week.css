@@ -18,3 +18,4 @@ li:not(:last-child)::after {
 .when { color: var(--muted-foreground); font-size: 0.85rem }
 .title { line-height: 1.35; overflow-wrap: anywhere; text-decoration: none }
 .title:hover { text-decoration: underline }
+.more { color: var(--muted-foreground); font-size: 0.85rem }

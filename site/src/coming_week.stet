@@ -15,6 +15,10 @@ pub view ComingWeek(week: [ComingDay], today: Date) {
         for thread in coming.shelf.threads {
           <a class="title" href="/questions/{thread.id}">{thread.title}</a>
         }
+        left_out = coming.shelf.total - coming.shelf.threads.size
+        if left_out > 0 {
+          <a class="more" href="/questions?from={coming.day}&to={coming.day}">"{left_out} more"</a>
+        }
       </li>
     }
   </ol>

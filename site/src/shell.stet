@@ -51,6 +51,11 @@ view Navigation(me: Me) {
     if me.stage is not none {
       <NavLink to="/" section=""><Icon name={icons.sunrise}/>"Today"</NavLink>
     }
+    if me.stage is not none or me.is_staff {
+      <NavLink to="/questions" section="questions">
+        <Icon name={icons.calendar_days}/>"Questions"
+      </NavLink>
+    }
     if me.is_staff {
       <NavLink to="/confusion" section="confusion">
         <Icon name={icons.chart_column}/>"Confusion"

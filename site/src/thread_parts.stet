@@ -5,6 +5,10 @@ import ../../share/topics { Topic }
 import ../../src/marks
 import ../../src/state { Summary }
 
+pub view AskButton() {
+  <a class="button primary" href="/ask"><Icon name={icons.plus}/>"Ask a question"</a>
+}
+
 pub view TopicBadge(topic: Topic) { <span class="badge hue-{topic.hue}">{topic.label}</span> }
 
 pub view TopicSelect(edit topic: Topic?) {

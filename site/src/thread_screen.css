@@ -5,3 +5,4 @@
 .replies:empty { display: none }
 .buttons { --gap: 0.1rem }
 .editor { width: 44rem }
+.back { display: inline-flex; align-items: center; gap: 0.4rem; width: fit-content; text-decoration: none }

@@ -1,6 +1,7 @@
 // One question, and what has been said about it.
 import calls
 import editing { Draft }
+import icons { Icon }
 import router
 import widgets/dialog
 import ../../share/days
@@ -18,6 +19,10 @@ view ThreadScreen(id: Text) at "/questions/{id}" in Shell {
 
   <title>{@page.summary.title}</title>
   <div class="thread stack">
+    day = @page.summary.day
+    <a class="back" href="/questions?from={day}&to={day}">
+      <Icon name={icons.arrow_left}/>"More from “{days.label(day)}”"
+    </a>
     if @page.summary.retirement is some(retirement) {
       <RetiredNotice thread={@page.summary} retirement={retirement}/>
     }

@@ -1,5 +1,4 @@
 // The front page.
-import icons { Icon }
 import locale
 import time { Date }
 import ../../share/days { Day }
@@ -9,6 +8,7 @@ import ./coming_week { ComingWeek }
 import ./day_leaf { DayLeaf }
 import ./shell { Shell }
 import ./thread_list { ThreadList }
+import ./thread_parts { AskButton }
 
 view TodayScreen() at "/" in Shell {
   live me = await Server.account.me()
@@ -49,7 +49,7 @@ view Greeting(stage: Stage, today: Date) {
       </h1>
       <p>{locale.date(today, :full)}</p>
     </hgroup>
-    <a class="button primary" href="/ask"><Icon name={icons.plus}/>"Ask a question"</a>
+    <AskButton/>
   </header>
 }
 
@@ -76,7 +76,14 @@ view AroundToday(page: FrontPage, day: Day) {
       <ThreadList threads={page.alongside.threads}/>
     </section>
   }
+  if is_cut_short(page.around) or is_cut_short(page.alongside) {
+    <a href="/questions?from={max(0, day - days.nearby)}&to={day + days.nearby}">
+      "See all the questions from these days"
+    </a>
+  }
 }
+
+fn is_cut_short(shelf: Shelf) -> Bool { shelf.total > shelf.threads.size }
 
 view Unanswered(shelf: Shelf) {
   <section id="unanswered" class="card stack">

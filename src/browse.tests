@@ -1,0 +1,97 @@
+import test_tabs { BrowserTab, css }
+import server/scenarios { wait }
+import ./account { joined }
+import ./curation { retire_thread }
+import ./main { play }
+import ./marks { mark }
+import ./replies { replied }
+import ./start_dates { hire }
+import ./threads { asked }
+
+with scenarios
+
+fn open_sample() -> BrowserTab {
+  (ann, bo) = (hire("ann", 12), hire("bo", 3))
+  (payday, _) = (asked(ann, "When is payday?", :pay), asked(ann, "Is the café open?", :office))
+  _ = (
+    asked(bo, "Where do I park?", :office),
+    asked(hire("cy", 70), "Do days off carry over?", :time_off),
+  )
+  retire_thread(asked(bo, "Where's the old office?", :office))
+  mark(bo, payday)
+  _ = replied(bo, payday, "Your salary comes on the 25th.")
+  bo.open_tab("/questions")
+}
+
+fn titles(tab: BrowserTab) -> List<Text> { tab.texts(css(".title")) }
+
+test "threads are lined up by day, with the most marked first in each" with test_tabs {
+  play(() => {
+    tab = open_sample()
+    expect titles(tab)
+      == ["Where do I park?", "When is payday?", "Is the café open?", "Do days off carry over?"]
+    expect tab.texts(css("#results h2")) == ["4 questions"]
+  })
+}
+
+test "the calendar counts each day's threads, and picks a day" with test_tabs {
+  play(() => {
+    tab = open_sample()
+    expect tab.texts(css(".days .busy")) == ["3", "12"] and tab.texts(css(".days .today")) == ["3"]
+    tab.click("Day 12, 2 questions")
+    expect titles(tab) == ["When is payday?", "Is the café open?"]
+    expect tab.texts(css("#results h2")) == ["2 questions from day 12"]
+    tab.click("Later days")
+    tab.click("Day 70, 1 question")
+    expect titles(tab) == ["Do days off carry over?"]
+    tab.click("Show all days")
+    expect titles(tab).size == 4
+  })
+}
+
+test "a search needs every word, in the question or a reply, whatever its case or accents"
+    with test_tabs {
+  play(() => {
+    tab = open_sample()
+    tab.type("Search", "CAFE")
+    expect titles(tab) == ["Is the café open?"]
+    tab.type("Search", "salary when")
+    expect titles(tab) == ["When is payday?"]
+    tab.type("Search", "salary park")
+    expect tab.has_text(css(".empty"), "No questions match")
+  })
+}
+
+test "the list narrows by topic and by status" with test_tabs {
+  play(() => {
+    tab = open_sample()
+    tab.type("Status", "With no replies")
+    expect titles(tab) == ["Where do I park?", "Is the café open?", "Do days off carry over?"]
+    tab.type("Topic", "Around the office")
+    expect titles(tab) == ["Where do I park?", "Is the café open?"]
+    tab.type("Status", "Retired")
+    expect titles(tab) == ["Where's the old office?"]
+  })
+}
+
+test "a full front page leads to the rest, a page at a time" with test_tabs {
+  play(() => {
+    ann = hire("ann", 13)
+    for number in 1..=22 { _ = asked(ann, "Q{number}") }
+    _ = asked(hire("cy", 15), "Too far ahead")
+    tab = hire("bo", 12).open_tab("/")
+    expect tab.count(css("#around .title")) == 8 and tab.is_visible("20 more")
+    tab.click("See all the questions from these days")
+    expect tab.texts(css("#results h2")) == ["22 questions from days 10 to 14"]
+      and titles(tab).size == 20
+    tab.click("Next page")
+    expect titles(tab) == ["Q2", "Q1"]
+    expect ann.send(Server.browse.list(Filter {}, each(99, Int.max_value()))).page == 2
+  })
+}
+
+test "a stranger can't browse or search" {
+  play(() => {
+    expect joined("mal").send(Server.browse.list(Filter {}, 1)) fails e and e.kind is :forbidden
+  })
+}
