@@ -59,4 +59,6 @@ The brief is silent on these. Each says what the app does today.
 - A retired thread says why it was retired, and can still be opened by its link.
 - A hidden name isn't anonymity. The question's day and date are shown, so someone who knows when you
   started may guess. Staff know every start date, so they may also guess who is behind a mark in the chart.
+- A hire can ask staff to correct their start date. They have one request at a time, and are shown if
+  it was declined.
 - A start date has to be in the years 1950 to 2100.

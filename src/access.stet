@@ -38,6 +38,18 @@ pub fn State.start_date_of(self, _staff: backend.Staff, person_id: Str) -> Start
   @start_dates.get(person_id)
 }
 
+pub fn State.own_date_request(self, user: User) -> DateRequest? {
+  claim if result is not none { @date_requests.row(user.id)?.owner == user.id }
+
+  stored = try @date_requests.get(user.id)
+  copy (try stored.read(private_rows.read_as(user.id)))
+}
+
+pub fn State.date_request_of(self, _staff: backend.Staff, person_id: Str) -> DateRequest? {
+  stored = try @date_requests.get(person_id)
+  copy (try stored.read(private_rows.read_as(person_id)))
+}
+
 // How much a change to someone's start date would refile.
 pub data Filed { questions: Int, marks: Int }
 

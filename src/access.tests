@@ -2,8 +2,10 @@ import calls { Edit, Seen }
 import server/access_test { Customer }
 import server/scenarios { TestClient, anonymous }
 import server/two_worlds
+import ../share/days { date }
 import ./account { joined, signed_in }
 import ./curation { retire_thread }
+import ./date_requests { first_proposal }
 import ./main { play }
 import ./people { invited }
 import ./replies { replied }
@@ -56,11 +58,13 @@ fn set_up_users(name: Str) -> Customer {
   ((clerk, _), (leaver, leaver_id)) =
     (invited("clerk-{name}", :staff), invited("left-{name}", :staff))
   write_and_change(user, name)
+  request_dates(user, admin, name)
   Customer {
     people: [user],
     staff: [copy admin, copy clerk],  // They may see every user's data.
     staff_only: [
-      "/_calls/people/*", "/_calls/confusion/*", "/_calls/curation/*", "/_calls/start_dates/set",
+      "/_calls/people/*", "/_calls/confusion/*", "/_calls/curation/*", "/_calls/date_requests/open",
+      "/_calls/date_requests/approve", "/_calls/date_requests/decline", "/_calls/start_dates/set",
       "/_calls/time_zone/*",
     ],
     refused: [(signed_out, "/_calls/account/me"), (clerk, only_for_admins)],
@@ -77,4 +81,12 @@ fn write_and_change(user: TestClient, name: Str) {
   retire_thread(asked(user, "{name}'s old question"))
   user.send(Server.replies.delete(Seen.of(deleted)))
   user.send(Server.threads.delete(seen_question(user, asked(user, "{name}'s second question"))))
+}
+
+fn request_dates(user: TestClient, admin: TestClient, name: Str) {
+  user.send(Server.date_requests.send(date("2027-02-22"), "{name}'s first note"))
+  admin.send(Server.date_requests.decline(first_proposal(admin)))
+  user.send(Server.date_requests.send(date("2027-02-23"), "{name}'s second note"))
+  admin.send(Server.date_requests.approve(first_proposal(admin)))
+  user.send(Server.date_requests.send(date("2027-02-24"), "{name}'s third note"))
 }

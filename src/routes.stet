@@ -6,6 +6,7 @@ import ./account_mail
 import ./browse
 import ./confusion
 import ./curation
+import ./date_requests
 import ./front_page
 import ./marks
 import ./people
@@ -28,6 +29,7 @@ pub fn add(edit router: backend.Router) {
   browse.add_routes(edit router)
   confusion.add_routes(edit router)
   curation.add_routes(edit router)
+  date_requests.add_routes(edit router)
   front_page.add_routes(edit router)
   marks.add_routes(edit router)
   people.add_routes(edit router)

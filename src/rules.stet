@@ -9,7 +9,7 @@ pub State is saved_state.Stored {
 
   fn rules(before: State, after: State, edit tx: Tx) {
     // A new table won't compile until it's listed here.
-    State { time_zone, names, start_dates, threads, replies, marks } = after
+    State { time_zone, names, start_dates, date_requests, threads, replies, marks } = after
     change = Change {
       user_id: tx.user_id,
       is_staff: tx.role >= Role.staff.rank(),
@@ -22,6 +22,14 @@ pub State is saved_state.Stored {
     tx.guard_rule(
       "only staff can change the time zone",
       time_zone == before.time_zone or change.is_staff,
+    )
+
+    tx.guard_rule(
+      "only staff can answer someone else's request",
+      date_requests.all_changes(before.date_requests, (id, was, now) => {
+        (now is none or now?.owner == id)
+          and (id == change.user_id or (change.is_staff and was is not none))
+      }),
     )
 
     kept_start_dates = tx.keeps_rule(

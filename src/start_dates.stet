@@ -2,6 +2,7 @@
 import calls { Edit }
 import server/backend { Staff, Tx }
 import ../share/days { StartDate }
+import ./date_requests
 import ./state { State }
 
 // The Edit keeps one member of staff from undoing another's correction without seeing it.
@@ -15,6 +16,7 @@ export mutation set(
   if tx.members.get(person_id) is none { fail calls.not_found("That account has been deleted.") }
   chosen = start_date.over(db.start_date_of(staff, person_id))
     else fail calls.invalid("Enter a start date.")
+  date_requests.close_if_answered(edit db, staff, person_id, chosen)
   db.set_start_date(person_id, chosen)
   chosen
 }

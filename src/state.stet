@@ -14,6 +14,7 @@ import tzdata
 import zone { Zone }
 import server/backend { User }
 import server/members
+import server/private_rows { Private }
 import server/saved_state { Tx }
 import server/store
 import ../share/days { Day, StartDate }
@@ -82,6 +83,11 @@ MarkIndexes is store.Indexes<(Text, Text), Mark> {
   fn add_keys(edit self, key: (Text, Text), _mark: Mark) { @reader.add(key.1) }
 }
 
+pub type RequestNote = Text where it.char_count() <= 300, "Keep the note to 300 characters."
+
+// What someone says their start date is. The note may be personal, as when illness delayed them.
+pub data DateRequest { start_date: StartDate, note: RequestNote, is_declined: Bool = false }
+
 pub type State {
   pub time_zone: Text = "UTC",  // Everyone's day changes at midnight here.
 
@@ -90,6 +96,7 @@ pub type State {
 
   // By user id. Having one is what lets a hire into the forum.
   start_dates: store.Table<Text, StartDate> = store.Table(),
+  pub date_requests: store.Table<Text, Private<DateRequest>> = store.Table(),  // by user id
 
   threads: store.Table<Text, Thread, store.InMemory, ThreadIndexes> = store.Table(),
 

@@ -20,7 +20,12 @@ fn sample() -> State {
 
   forum.replies.put(("payday", "pinned"), Reply { ..reply_by("cy"), is_pinned: true })
   forum.threads.put("lunch", thread_by("ann", "2027-02-21"))
+  forum.date_requests.put("cy", request_by("cy"))
   forum
+}
+
+fn request_by(owner: Str) -> Private<DateRequest> {
+  Private(owner, DateRequest { start_date: date("2027-03-08"), note: "" })
 }
 
 fn retirement() -> Retirement {
@@ -160,4 +165,15 @@ test "only its author can reword a reply, and a hire can't while it's pinned" {
 
   expect (is_free_to or user == "olga")
     == is_allowed(user, forum => forum.replies.remove(("payday", id)))
+}
+
+test "only staff can answer someone else's request" {
+  expect is_allowed("ann", forum => forum.date_requests.put("ann", request_by("ann")))
+  expect not is_allowed("ann", forum => forum.date_requests.put("ann", request_by("bo")))
+  expect not is_allowed(
+    each("bo", "olga"),
+    forum => forum.date_requests.put("ann", request_by("ann")),
+  )
+  expect is_allowed("olga", forum => forum.date_requests.remove("cy"))
+  expect not is_allowed("bo", forum => forum.date_requests.remove("cy"))
 }

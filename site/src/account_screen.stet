@@ -1,15 +1,38 @@
 // A user's own account.
+import locale
 import ../../src/account
+import ../../src/date_requests
+import ./date_request_forms { DateRequestForm }
 import ./layout { Field }
 import ./shell { Shell }
 
 view AccountScreen() at "/account" in Shell {
-  var is_changed = false
+  live me = await Server.account.me()
+  live request = await Server.date_requests.mine()
 
   <title>"Your account"</title>
   <h1>"Your account"</h1>
+  <div class="columns">
+    if @me.stage is some(stage) {
+      <div class="card stack">
+        <h2>"Your start date is {locale.date(stage.start_date)}"</h2>
+        <p class="muted">
+          "Only orientation staff can change it. If it's wrong, tell them, and your questions and marks will move with it."
+        </p>
+        <DateRequestForm label="The right date" sent={@request}/>
+      </div>
+    }
+    <div class="card stack">
+      <h2>"Password"</h2>
+      <PasswordForm/>
+    </div>
+  </div>
+}
+
+view PasswordForm() {
+  var is_changed = false
+
   <form
-    class="card"
     on.submit={
       @is_changed = false
       await Server.account.change_password(form)
@@ -31,7 +54,7 @@ view AccountScreen() at "/account" in Shell {
       required
       autocomplete="new-password"
     />
-    <button class="primary">"Change password"</button>
+    <button>"Change password"</button>
     <p role="status">
       if @is_changed { "Your password has been changed." }
     </p>

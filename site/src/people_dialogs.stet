@@ -8,12 +8,17 @@ import ../../src/account { Me }
 import ../../src/people { Person }
 import ../../src/roles { Role }
 import ../../src/start_dates
+import ../../src/state { Filed }
 import ./layout { Field }
 
 pub table role_label(role: Role) -> Str {
   :member => "Hire"
   :staff  => "Orientation staff"
   :admin  => "Admin"
+}
+
+pub fn describe(filed: Filed) -> Text {
+  "{filed.questions.with_noun("question", "questions")} and {filed.marks.with_noun("mark", "marks")}"
 }
 
 pub view InviteDialog(me: Me, on.close) {
@@ -70,9 +75,7 @@ pub view StartDateDialog(person: Person, today: Date, on.close) {
         </p>
       }
       if person.filed.questions + person.filed.marks > 0 {
-        questions = person.filed.questions.with_noun("question", "questions")
-        marks = person.filed.marks.with_noun("mark", "marks")
-        <p class="alert">"Saving refiles their {questions} and {marks} together."</p>
+        <p class="alert">"Saving refiles their {describe(person.filed)} together."</p>
       }
       <footer>
         <button type="button" on.click={on.close()}>"Cancel"</button>

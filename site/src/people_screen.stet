@@ -8,6 +8,8 @@ import ../../share/days
 import ../../src/account
 import ../../src/people { Person }
 import ../../src/roles { Role }
+import ../../src/date_requests
+import ./date_request_forms { OpenRequests }
 import ./people_dialogs { InviteDialog, StartDateDialog }
 import ./shell { Shell }
 import ./time_zone_setting { TimeZoneSetting }
@@ -39,6 +41,7 @@ fn standing_of(person: Person) -> Text {
 view PeopleScreen() at "/people" in Shell {
   live everyone = await Server.people.list()
   live me = await Server.account.me()
+  live requests = await Server.date_requests.open()
   live zone_name = await Server.time_zone.current()
   var is_inviting = false
   var dating_id: Text? = none
@@ -63,6 +66,7 @@ view PeopleScreen() at "/people" in Shell {
       <Icon name={icons.user_plus}/>"Invite someone"
     </button>
   </header>
+  <OpenRequests requests={@requests}/>
   <DataTable table={@table} label="People">
     view cell(row, field) {
       person = @everyone.first_where(it => it.id == row.id) else return

@@ -6,3 +6,5 @@
 .links li { display: grid }
 .links a { line-height: 1.35; overflow-wrap: anywhere; text-decoration: none }
 .links a:hover { text-decoration: underline }
+
+.waiting { width: 100%; max-width: 32rem; margin-inline: auto }

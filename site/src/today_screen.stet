@@ -5,6 +5,8 @@ import ../../share/days { Day }
 import ../../src/account { Stage }
 import ../../src/front_page { FrontPage, Shelf }
 import ./coming_week { ComingWeek }
+import ../../src/date_requests
+import ./date_request_forms { DateRequestForm }
 import ./day_leaf { DayLeaf }
 import ./shell { Shell }
 import ./thread_list { ThreadList }
@@ -13,6 +15,7 @@ import ./thread_parts { AskButton }
 view TodayScreen() at "/" in Shell {
   live me = await Server.account.me()
   live front_page = await Server.front_page.mine()
+  live request = await Server.date_requests.mine()
 
   if @me.stage is some(stage) and @front_page is some(page) {
     <Greeting stage={stage} today={@me.today}/>
@@ -29,8 +32,11 @@ view TodayScreen() at "/" in Shell {
       </aside>
     </div>
   } else {
-    <h1>"You're nearly in"</h1>
-    <p>"The forum opens as soon as orientation staff have set your start date."</p>
+    <div class="card stack waiting">
+      <h1>"You're nearly in"</h1>
+      <p>"The forum opens as soon as orientation staff have confirmed your start date."</p>
+      <DateRequestForm label="Your start date" sent={@request}/>
+    </div>
   }
 }
 
