@@ -159,10 +159,12 @@ fn State.start_of_pinned_answer(self, thread_id: Str) -> Text? {
 pub data Entry {
   id: Text,
   day: Day,
+  asked_on: Date,
   topic: Topic,
   is_mine: Bool,
   is_by_earlier_hire: Bool,
   is_retired: Bool,
+  has_pinned_answer: Bool,
   reply_count: Size,
   mark_count: Size,
 }
@@ -178,10 +180,12 @@ fn State.entry(self, viewer: Viewer, id: Str, thread: Thread) -> Entry {
   Entry {
     id,
     day: @thread_day(thread),
+    asked_on: thread.asked_on,
     topic: thread.question.topic,
     is_mine: thread.asker_id == viewer.id,
     is_by_earlier_hire: viewer.start_date is some(own) and @filing_date(thread.asker_id) < own,
     is_retired: thread.retirement is not none,
+    has_pinned_answer: @replies.count_by(it => it.pinned_in, id) > 0,
     reply_count: @replies.count_under(id),
     mark_count: @marks.count_under(id),
   }

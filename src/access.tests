@@ -63,9 +63,9 @@ fn set_up_users(name: Str) -> Customer {
     people: [user],
     staff: [copy admin, copy clerk],  // They may see every user's data.
     staff_only: [
-      "/_calls/people/*", "/_calls/confusion/*", "/_calls/curation/*", "/_calls/date_requests/open",
-      "/_calls/date_requests/approve", "/_calls/date_requests/decline", "/_calls/start_dates/set",
-      "/_calls/time_zone/*",
+      "/_calls/people/*", "/_calls/confusion/*", "/_calls/curation/*", "/_calls/desk/*",
+      "/_calls/date_requests/open", "/_calls/date_requests/approve",
+      "/_calls/date_requests/decline", "/_calls/start_dates/set", "/_calls/time_zone/*",
     ],
     refused: [(signed_out, "/_calls/account/me"), (clerk, only_for_admins)],
     leavers: [(leaver, admin.new_call(Server.people.set_disabled(leaver_id, true)))],

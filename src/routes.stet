@@ -7,6 +7,7 @@ import ./browse
 import ./confusion
 import ./curation
 import ./date_requests
+import ./desk
 import ./front_page
 import ./marks
 import ./people
@@ -30,6 +31,7 @@ pub fn add(edit router: backend.Router) {
   confusion.add_routes(edit router)
   curation.add_routes(edit router)
   date_requests.add_routes(edit router)
+  desk.add_routes(edit router)
   front_page.add_routes(edit router)
   marks.add_routes(edit router)
   people.add_routes(edit router)

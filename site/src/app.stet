@@ -5,6 +5,7 @@ import ./account_screen
 import ./ask_screen
 import ./browse_screen
 import ./confusion_screen
+import ./desk_screen
 import ./layout { Layout }
 import ./people_screen
 import ./reset_screens

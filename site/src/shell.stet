@@ -51,6 +51,9 @@ view Navigation(me: Me) {
     if me.stage is not none {
       <NavLink to="/" section=""><Icon name={icons.sunrise}/>"Today"</NavLink>
     }
+    if me.is_staff {
+      <NavLink to="/desk" section="desk"><Icon name={icons.inbox}/>"Desk"</NavLink>
+    }
     if me.stage is not none or me.is_staff {
       <NavLink to="/questions" section="questions">
         <Icon name={icons.calendar_days}/>"Questions"

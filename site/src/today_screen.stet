@@ -1,5 +1,6 @@
 // The front page.
 import locale
+import router
 import time { Date }
 import ../../share/days { Day }
 import ../../src/account { Stage }
@@ -17,6 +18,13 @@ view TodayScreen() at "/" in Shell {
   live front_page = await Server.front_page.mine()
   live request = await Server.date_requests.mine()
 
+  // Staff who have no start date have no day to show.
+  task go_to_desk {
+    run while @me.is_staff and @me.stage is none
+
+    router.replace("/desk")
+  }
+
   if @me.stage is some(stage) and @front_page is some(page) {
     <Greeting stage={stage} today={@me.today}/>
     <div class="with-aside">
@@ -31,7 +39,7 @@ view TodayScreen() at "/" in Shell {
         if page.unanswered.total > 0 { <Unanswered shelf={page.unanswered}/> }
       </aside>
     </div>
-  } else {
+  } else if not @me.is_staff {
     <div class="card stack waiting">
       <h1>"You're nearly in"</h1>
       <p>"The forum opens as soon as orientation staff have confirmed your start date."</p>

@@ -1,0 +1,63 @@
+// Where orientation staff see what needs them.
+import icons { Icon }
+import widgets/tabs
+import ../../src/date_requests
+import ../../src/desk { Desk }
+import ../../src/front_page { Shelf }
+import ./shell { Shell }
+import ./thread_list { ThreadList }
+
+table Tray   | label: Str       | when_empty: Str {
+  unanswered | "No replies"     | "No question is waiting for a reply."
+  unpinned   | "Nothing pinned" | "No thread is waiting for a pin."
+  aging      | "Getting old"    | "Threads come here after six months, for you to check or retire."
+}
+
+fn shelf_of(desk: Desk, tray: Tray) -> Shelf {
+  match tray {
+    :unanswered => desk.unanswered
+    :unpinned => desk.unpinned
+    :aging => desk.aging
+  }
+}
+
+view DeskScreen(edit tray: Tray = :unanswered) at "/desk" in Shell {
+  live desk = await Server.desk.overview()
+  live requests = await Server.date_requests.open()
+  live shelf = shelf_of(@desk, @tray)
+
+  <title>"Orientation desk"</title>
+  <header>
+    <hgroup>
+      <h1>"Orientation desk"</h1>
+      <p>"What the most people are wondering comes first."</p>
+    </hgroup>
+  </header>
+  if not @requests.is_empty() {
+    <div class="alert primary">
+      <Icon name={icons.calendar_clock}/>
+      <span>
+        "{@requests.size.with_noun("start date is", "start dates are")} waiting to be confirmed."
+      </span>
+      <a class="end" href="/people">"Review"</a>
+    </div>
+  }
+  <tabs.Tabs
+    id="trays"
+    aria-label="Threads"
+    items={Tray.all}
+    selected={@tray}
+    on.select={@tray = value}
+  >
+    view label(each_tray) {
+      {each_tray.label} <span class="badge">"{shelf_of(@desk, each_tray).total}"</span>
+    }
+  </tabs.Tabs>
+  <tabs.Panel id="trays" class="stack">
+    if @shelf.total == 0 { <p class="empty">{@tray.when_empty}</p> }
+    <ThreadList threads={@shelf.threads}/>
+    if @shelf.total > @shelf.threads.size {
+      <p class="muted">"These are the first {@shelf.threads.size} of {@shelf.total}."</p>
+    }
+  </tabs.Panel>
+}

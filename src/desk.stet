@@ -1,0 +1,25 @@
+// The threads that need something from orientation staff.
+import time
+import server/backend { Now, Staff }
+import ./front_page { Shelf }
+import ./state { State }
+
+// Within each shelf, what most people have marked comes first, and then what has waited longest.
+pub data Desk { unanswered: Shelf, unpinned: Shelf, aging: Shelf }
+
+// A thread that's older than this is worth checking, in case it should be retired.
+const days_until_aging = 180
+
+export query overview(staff: Staff, db: State, now: Now) -> Desk {
+  (viewer, today) = (db.staff_viewer(staff), db.date_at(now))
+  var entries = db.entries(viewer).filter(entry => not entry.is_retired).reversed()
+  entries.sort_by(entry => -entry.mark_count)
+  unanswered = entries.filter(entry => entry.reply_count == 0)
+  unpinned = entries.filter(entry => entry.reply_count > 0 and not entry.has_pinned_answer)
+  aging = entries.filter(entry => time.days_between(entry.asked_on, today) > days_until_aging)
+  Desk {
+    unanswered: Shelf(db, viewer, unanswered, limit: 30),
+    unpinned: Shelf(db, viewer, unpinned, limit: 30),
+    aging: Shelf(db, viewer, aging, limit: 30),
+  }
+}
