@@ -191,6 +191,11 @@ fn State.entry(self, viewer: Viewer, id: Str, thread: Thread) -> Entry {
   }
 }
 
+// The ids of the viewer's own threads.
+pub fn State.asked_by(self, viewer: Viewer) -> List<Text> {
+  @threads.all_with_key(it => it.asker, viewer.id).keys()
+}
+
 // Whether each word is in the question or in a reply to it. The words have to be folded.
 pub fn State.mentions(self, _viewer: Viewer, id: Str, words: [Text]) -> Bool {
   if words.is_empty() { return true }
@@ -254,6 +259,11 @@ pub fn State.replies_to(self, viewer: Viewer, thread_id: Str) -> List<ShownReply
 
 // ## Marks
 // Only a mark's own reader is told whose it is.
+
+// The ids of the threads that the viewer has marked.
+pub fn State.marked_by(self, viewer: Viewer) -> List<Text> {
+  @marks.all_with_key(it => it.reader, viewer.id).keys().map(key => copy key.0)
+}
 
 // A question or a mark, as the chart counts it.
 pub data Point { thread_id: Text, day: Day }

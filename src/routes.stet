@@ -9,6 +9,7 @@ import ./curation
 import ./date_requests
 import ./desk
 import ./front_page
+import ./journal
 import ./marks
 import ./people
 import ./replies
@@ -33,6 +34,7 @@ pub fn add(edit router: backend.Router) {
   date_requests.add_routes(edit router)
   desk.add_routes(edit router)
   front_page.add_routes(edit router)
+  journal.add_routes(edit router)
   marks.add_routes(edit router)
   people.add_routes(edit router)
   replies.add_routes(edit router)

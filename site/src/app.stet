@@ -6,6 +6,7 @@ import ./ask_screen
 import ./browse_screen
 import ./confusion_screen
 import ./desk_screen
+import ./journal_screen
 import ./layout { Layout }
 import ./people_screen
 import ./reset_screens

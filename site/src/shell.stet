@@ -59,6 +59,9 @@ view Navigation(me: Me) {
         <Icon name={icons.calendar_days}/>"Questions"
       </NavLink>
     }
+    if me.stage is not none {
+      <NavLink to="/yours" section="yours"><Icon name={icons.hand}/>"Yours"</NavLink>
+    }
     if me.is_staff {
       <NavLink to="/confusion" section="confusion">
         <Icon name={icons.chart_column}/>"Confusion"
