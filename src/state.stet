@@ -5,6 +5,7 @@
 part access   // Who may see and do what.
 part changes  // What people do to threads.
 part filing   // Which day everything belongs to.
+part reading  // What a viewer is shown.
 part rules    // What no change may break.
 
 import calls { Edit, Seen }

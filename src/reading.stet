@@ -1,0 +1,158 @@
+// What a viewer is shown of the forum. State's tables of threads, replies and marks are private, so
+// these functions are all that a query can learn from them.
+part of state
+
+// ## Threads
+
+// A thread as one viewer sees it in a list.
+pub data Summary {
+  key id: Text,
+  title: Text,
+  topic: Topic,
+  day: Day,
+  asked_on: Date,
+  asker: Text,
+  is_mine: Bool,
+  is_edited: Bool,
+  retirement: Retirement?,
+  pinned_answer: Text?,
+  reply_count: Int,
+  mark_count: Int,
+  my_mark_day: Day?,
+  allowed: List<ThreadAction>,
+}
+
+pub fn State.question(self, _viewer: Viewer, id: Str) -> Question { @thread(id).question }
+
+pub fn State.summary(self, viewer: Viewer, id: Str) -> Summary {
+  claim if succeeds { @question_day_is(id, result.day) }
+  claim if succeeds and result.my_mark_day is some(day) { @mark_day_is(id, viewer.id, day) }
+
+  thread = @thread(id)
+  Summary {
+    id,
+    title: thread.question.title,
+    topic: thread.question.topic,
+    day: @thread_day(thread),
+    asked_on: thread.asked_on,
+    asker: @names.get(thread.asker_id) else "",
+    is_mine: thread.asker_id == viewer.id,
+    is_edited: thread.is_edited,
+    retirement: thread.retirement,
+    pinned_answer: @start_of_pinned_answer(id),
+    reply_count: @replies.count_under(id),
+    mark_count: @marks.count_under(id),
+    my_mark_day: @marks.get((id, viewer.id)).map(mark => @mark_day(viewer.id, mark)),
+    allowed: ThreadAction.all.filter(action => @thread_refusal(viewer, id, thread, action) is none),
+  }
+}
+
+fn State.start_of_pinned_answer(self, thread_id: Str) -> Text? {
+  pinned = @replies.all_with_key(it => it.pinned_in, thread_id).limit(1).values()
+  text = (try pinned.first()).text
+  if text.size <= 400 { text } else { "{text.first_bytes(400)}…" }
+}
+
+// Just enough of a thread to choose and rank it by. An earlier hire started before the viewer did.
+pub data Entry {
+  id: Text,
+  day: Day,
+  asked_on: Date,
+  topic: Topic,
+  is_mine: Bool,
+  is_by_earlier_hire: Bool,
+  is_retired: Bool,
+  has_pinned_answer: Bool,
+  reply_count: Size,
+  mark_count: Size,
+}
+
+// Every thread, newest first.
+pub fn State.entries(self, viewer: Viewer) -> List<Entry> {
+  @threads.all().reversed().map(row => row.read(thread => @entry(viewer, row.key(), thread)))
+}
+
+fn State.entry(self, viewer: Viewer, id: Str, thread: Thread) -> Entry {
+  claim if @threads.row(id) == thread { @question_day_is(id, result.day) }
+
+  Entry {
+    id,
+    day: @thread_day(thread),
+    asked_on: thread.asked_on,
+    topic: thread.question.topic,
+    is_mine: thread.asker_id == viewer.id,
+    is_by_earlier_hire: viewer.start_date is some(own) and @filing_date(thread.asker_id) < own,
+    is_retired: thread.retirement is not none,
+    has_pinned_answer: @replies.count_by(it => it.pinned_in, id) > 0,
+    reply_count: @replies.count_under(id),
+    mark_count: @marks.count_under(id),
+  }
+}
+
+// The ids of the viewer's own threads.
+pub fn State.asked_by(self, viewer: Viewer) -> List<Text> {
+  @threads.all_with_key(it => it.asker, viewer.id).keys()
+}
+
+// Whether each word is in the question or in a reply to it. The words have to be folded.
+pub fn State.mentions(self, _viewer: Viewer, id: Str, words: [Text]) -> Bool {
+  if words.is_empty() { return true }
+  question = @thread(id).question
+  replies = @replies.all().under(id).map(row => row.value().text)
+  text = text_search.fold("{question.title}\n{question.details}\n{replies.join("\n")}")
+  words.all(word => text.contains(word))
+}
+
+// ## Replies
+
+// `day` is the one that its author had reached, if they have a start date.
+pub data ShownReply {
+  key id: Text,
+  text: ReplyText,
+  author: Text,
+  is_from_staff: Bool,
+  written_at: Moment,
+  day: Day?,
+  is_edited: Bool,
+  is_pinned: Bool,
+  allowed: List<ReplyAction>,
+}
+
+// Oldest first.
+pub fn State.replies_to(self, viewer: Viewer, thread_id: Str) -> List<ShownReply> {
+  @replies.all().under(thread_id).to_list().map((((_, id), reply)) => ShownReply {
+    id,
+    text: reply.text,
+    author: @names.get(reply.author_id) else "",
+    is_from_staff: reply.is_from_staff,
+    written_at: reply.written_at,
+    day: @reply_day(reply),
+    is_edited: reply.is_edited,
+    is_pinned: reply.is_pinned,
+    allowed: ReplyAction.all.filter(action => reply_refusal(viewer, reply, action) is none),
+  })
+}
+
+// ## Marks
+// Only a mark's own reader is told whose it is.
+
+// The ids of the threads that the viewer has marked.
+pub fn State.marked_by(self, viewer: Viewer) -> List<Text> {
+  @marks.all_with_key(it => it.reader, viewer.id).keys().map(key => copy key.0)
+}
+
+// A question or a mark, as the chart counts it.
+pub data Point { thread_id: Text, day: Day }
+
+pub fn State.mark_points(self, _staff: backend.Staff) -> List<Point> {
+  // There's one point for each mark, on its reader's day.
+  spec saved = @marks.entries()
+  claim result.size == saved.size
+  claim every i, point in result {
+    point.thread_id == saved[i].0.0 and @mark_day_is(saved[i].0.0, saved[i].0.1, point.day)
+  }
+
+  @marks.all()
+    .to_list()
+    .map((((thread_id, reader_id), mark)) => Point { thread_id, day: @mark_day(reader_id, mark) })
+}
