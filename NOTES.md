@@ -58,8 +58,8 @@ The brief is silent on these. Each says what the app does today.
 - A mark that you take back and make again is a new mark, on the day that you've reached by then.
 - A retired thread says why it was retired, and can still be opened by its link.
 - The staff's desk lists a thread as getting old once it was asked over 180 days ago.
-- A hidden name isn't anonymity. The question's day and date are shown, so someone who knows when you
-  started may guess. Staff know every start date, so they may also guess who is behind a mark in the chart.
+- A hidden name isn't anonymity. It hides the question's date too, but its day and the times of its
+  replies are shown, so someone who knows when you started may guess. Staff know every start date, so they may also guess who is behind a mark in the chart.
 - A hire can ask staff to correct their start date. They have one request at a time, and are shown if
   it was declined.
 - A start date has to be in the years 1950 to 2100.

@@ -95,6 +95,10 @@ fn State.thread(self, id: Str) -> Thread {
   @threads.get(id) else fail calls.not_found("That question has been deleted.")
 }
 
+fn may_know_asker(viewer: Viewer, thread: Thread) -> Bool {
+  not thread.question.hides_name or viewer.is_staff or thread.asker_id == viewer.id
+}
+
 fn State.has_responses(self, thread_id: Str) -> Bool {
   @replies.count_under(thread_id) > 0 or @marks.count_under(thread_id) > 0
 }

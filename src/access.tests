@@ -10,11 +10,11 @@ import ./main { play }
 import ./people { invited }
 import ./replies { replied }
 import ./start_dates { hire }
-import ./threads { asked, seen_question }
+import ./threads { asked, question, seen_question }
+import ./marks
 
 // This fails if a user can see or change what's another's, or use what's only for staff. It finds
-// each export by itself, so keep it when you replace the example. If the app is meant to share
-// something, list that here.
+// each export by itself. The list is of what the forum is meant to share.
 test "each route keeps users apart" with scenarios {
   set_time_limit(5m)
   access_test.run(play, set_up_users, [
@@ -28,18 +28,61 @@ test "each route keeps users apart" with scenarios {
   ])
 }
 
-// The test above lets a `:shared` route send anything. This one plays a scene twice, changing only
-// a secret, and fails if any route then sends an outsider something different. Copy it for each
-// thing that your app hides, such as a private title or a bid.
+// The test above lets a `:shared` route send anything. Those below each play a scene twice,
+// changing only a secret, and fail if any route then sends an outsider something different.
 test "only staff can tell what a member's email address is" with scenarios {
   set_time_limit(5m)
   two_worlds.run(play, worlds => {
-    (admin, (bo, _)) = (signed_in("admin"), invited("bo"))
+    (admin, bo) = (signed_in("admin"), hire("bo", 3))
     _ = worlds.secretly_either(
       owner: admin,
       outsiders: [bo, anonymous()],
       () => admin.post_call(Server.people.invite("Ann", "ann@example.com", :member, none)),
       () => admin.post_call(Server.people.invite("Ann", "amy@example.com", :member, none)),
+    )
+  })
+}
+
+test "another hire can't tell which of two people hid their name" with scenarios {
+  set_time_limit(5m)
+  two_worlds.run(play, worlds => {
+    (ann, bo, cy) = (hire("ann", 12), hire("bo", 12), hire("cy", 11))
+    _ = worlds.secretly_either(
+      owner: signed_in("admin"),
+      outsiders: [cy, anonymous()],
+      () => ask_and_reply_unnamed(ann),
+      () => ask_and_reply_unnamed(bo),
+    )
+  })
+}
+
+fn ask_and_reply_unnamed(asker: TestClient) -> scenarios.Reply {
+  id = asker.send(Server.threads.ask(Question { ..question("Am I lost?"), hides_name: true }))
+  asker.post_call(Server.replies.add(id, "Still lost."))
+}
+
+test "an asker can't tell who marked their question" with scenarios {
+  set_time_limit(5m)
+  two_worlds.run(play, worlds => {
+    (ann, bo, cy) = (hire("ann", 12), hire("bo", 3), hire("cy", 40))
+    marking = Server.marks.set(asked(ann, "When is payday?"), true)
+    _ = worlds.secretly_either(
+      owner: signed_in("admin"),
+      outsiders: [ann, anonymous()],
+      () => bo.post_call(marking),
+      () => cy.post_call(marking),
+    )
+  })
+}
+
+test "someone with no start date can't tell that anything was asked" with scenarios {
+  set_time_limit(5m)
+  two_worlds.run(play, worlds => {
+    (ann, stranger) = (hire("ann", 12), joined("mal"))
+    _ = worlds.secretly(
+      owner: ann,
+      outsiders: [stranger, anonymous()],
+      () => ann.post_call(Server.threads.ask(question("When is payday?"))),
     )
   })
 }

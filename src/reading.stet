@@ -4,14 +4,17 @@ part of state
 
 // ## Threads
 
+// A name that's hidden takes the date with it, since a date and a day add up to a start date.
+pub data Signature { name: Text, asked_on: Date }
+
 // A thread as one viewer sees it in a list.
 pub data Summary {
   key id: Text,
   title: Text,
   topic: Topic,
   day: Day,
-  asked_on: Date,
-  asker: Text,
+  signature: Signature?,
+  hides_name: Bool,
   is_mine: Bool,
   is_edited: Bool,
   retirement: Retirement?,
@@ -27,6 +30,7 @@ pub fn State.question(self, _viewer: Viewer, id: Str) -> Question { @thread(id).
 pub fn State.summary(self, viewer: Viewer, id: Str) -> Summary {
   claim if succeeds { @question_day_is(id, result.day) }
   claim if succeeds and result.my_mark_day is some(day) { @mark_day_is(id, viewer.id, day) }
+  claim if succeeds and @hides_from(viewer, id) { result.signature is none }
 
   thread = @thread(id)
   Summary {
@@ -34,8 +38,8 @@ pub fn State.summary(self, viewer: Viewer, id: Str) -> Summary {
     title: thread.question.title,
     topic: thread.question.topic,
     day: @thread_day(thread),
-    asked_on: thread.asked_on,
-    asker: @names.get(thread.asker_id) else "",
+    signature: @signature(viewer, thread),
+    hides_name: thread.question.hides_name,
     is_mine: thread.asker_id == viewer.id,
     is_edited: thread.is_edited,
     retirement: thread.retirement,
@@ -45,6 +49,18 @@ pub fn State.summary(self, viewer: Viewer, id: Str) -> Summary {
     my_mark_day: @marks.get((id, viewer.id)).map(mark => @mark_day(viewer.id, mark)),
     allowed: ThreadAction.all.filter(action => @thread_refusal(viewer, id, thread, action) is none),
   }
+}
+
+fn State.signature(self, viewer: Viewer, thread: Thread) -> Signature? {
+  if not may_know_asker(viewer, thread) { return none }
+  Signature { name: @names.get(thread.asker_id) else "", asked_on: thread.asked_on }
+}
+
+// Whether the viewer is another hire, and the thread's asker chose to hide their name.
+spec fn State.hides_from(self, viewer: Viewer, thread_id: Str) -> Bool {
+  @threads.row(thread_id) is some(thread)
+    and thread.question.hides_name
+    and not (viewer.is_staff or viewer.id == thread.asker_id)
 }
 
 fn State.start_of_pinned_answer(self, thread_id: Str) -> Text? {
@@ -105,14 +121,15 @@ pub fn State.mentions(self, _viewer: Viewer, id: Str, words: [Text]) -> Bool {
 
 // ## Replies
 
-// `day` is the one that its author had reached, if they have a start date.
+// `day` is the one that they had reached, if they have a start date.
+pub data Author { name: Text, is_staff: Bool, day: Day? }
+
+// `author` is none if it's the asker, and their name is hidden from this viewer.
 pub data ShownReply {
   key id: Text,
   text: ReplyText,
-  author: Text,
-  is_from_staff: Bool,
+  author: Author?,
   written_at: Moment,
-  day: Day?,
   is_edited: Bool,
   is_pinned: Bool,
   allowed: List<ReplyAction>,
@@ -120,17 +137,25 @@ pub data ShownReply {
 
 // Oldest first.
 pub fn State.replies_to(self, viewer: Viewer, thread_id: Str) -> List<ShownReply> {
+  thread = @thread(thread_id)
   @replies.all().under(thread_id).to_list().map((((_, id), reply)) => ShownReply {
     id,
     text: reply.text,
-    author: @names.get(reply.author_id) else "",
-    is_from_staff: reply.is_from_staff,
+    author: @author(viewer, thread, reply),
     written_at: reply.written_at,
-    day: @reply_day(reply),
     is_edited: reply.is_edited,
     is_pinned: reply.is_pinned,
     allowed: ReplyAction.all.filter(action => reply_refusal(viewer, reply, action) is none),
   })
+}
+
+fn State.author(self, viewer: Viewer, thread: Thread, reply: Reply) -> Author? {
+  if reply.author_id == thread.asker_id and not may_know_asker(viewer, thread) { return none }
+  Author {
+    name: @names.get(reply.author_id) else "",
+    is_staff: reply.is_from_staff,
+    day: @reply_day(reply),
+  }
 }
 
 // ## Marks

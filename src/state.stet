@@ -38,7 +38,7 @@ pub type Reason = Text
   where not it.is_blank() and it.char_count() <= 300, "Give a reason of up to 300 characters."
 
 // All that an asker chooses.
-pub data Question { title: Title, details: Details, topic: Topic }
+pub data Question { title: Title, details: Details, topic: Topic, hides_name: Bool }
 
 pub data Retirement { retired_on: Date, reason: Reason }
 

@@ -47,7 +47,7 @@ fn reply_by(author_id: Str) -> Reply {
 }
 
 fn thread_by(asker_id: Str, asked_on: Str) -> Thread {
-  question = Question { title: "When is payday?", details: "", topic: :pay }
+  question = Question { title: "When is payday?", details: "", topic: :pay, hides_name: false }
   Thread { asker_id, asked_on: date(asked_on), question }
 }
 

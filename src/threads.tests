@@ -10,7 +10,7 @@ import ./time_zone
 with scenarios
 
 pub fn question(title: Str, topic: Topic = :tools) -> Question {
-  Question { title, details: "", topic }
+  Question { title, details: "", topic, hides_name: false }
 }
 
 // Returns the new thread's id.
@@ -129,5 +129,26 @@ test "only its asker can change a question, and they can't delete it once it's m
 
     mark(bo, id)
     expect ann.send(deleting) fails e and e.message.contains("has replies or marks")
+  })
+}
+
+test "a hidden name is shown to its owner and to staff, but not to other hires" with test_tabs {
+  play(() => {
+    (tab, bo) = (hire("ann", 12).open_tab("/ask"), hire("bo", 12))
+    tab.type("Your question", "Is it normal to feel lost?")
+    tab.click(css("[type=checkbox]"))
+    tab.click("Post question")
+    tab.type("Your reply", "Still lost.")
+    tab.click("Post reply")
+    expect tab.is_visible("Asked by you on Mar 1, 2027")
+      and tab.is_visible("Name hidden from hires")
+    expect signed_in("admin").open_tab(tab.address()).is_visible("Asked by ann on Mar 1, 2027")
+
+    other = bo.open_tab(tab.address())
+    other.type("Your reply", "Me too.")
+    other.click("Post reply")
+    expect other.is_visible("Asked by a fellow hire")
+    expect other.texts(css(".reply strong")) == ["The asker", "bo"]
+    expect other.texts(css(".reply .standing")) == ["Day 12"]
   })
 }

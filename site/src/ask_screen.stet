@@ -63,4 +63,9 @@ pub view QuestionFields(edit question: Draft<Question>) {
       <label><input type="radio" value={topic} checked={edit @question.topic}/>{topic.label}</label>
     }
   </fieldset>
+  <label>
+    <input type="checkbox" checked={edit @question.hides_name}/>
+    "Hide my name from other hires"
+    <small>"Orientation staff still see it, and someone who knows your day may guess."</small>
+  </label>
 }

@@ -8,24 +8,21 @@ import widgets/relative_time { RelativeTime }
 import ../../share/days
 import ../../src/curation
 import ../../src/replies
-import ../../src/state { SeenReply, ShownReply }
+import ../../src/state { Author, SeenReply, ShownReply }
 
 pub view ReplyCard(thread_id: Text, reply: ShownReply) {
+  live name = reply.author?.name else "The asker"
   var is_editing = false
 
   <li class="reply" class.pinned={reply.is_pinned}>
     if reply.is_pinned {
       <p class="pin-label"><Icon name={icons.pin}/>"Pinned by orientation staff"</p>
     }
-    <Avatar name={reply.author}/>
+    <Avatar name={@name}/>
     <div class="stack">
       <p class="meta">
-        <strong>{reply.author}</strong>
-        if reply.is_from_staff {
-          <span class="standing badge primary">"Orientation staff"</span>
-        } else if reply.day is some(day) {
-          <span class="standing badge">{days.label(day)}</span>
-        }
+        <strong>{@name}</strong>
+        if reply.author is some(author) { <Standing author={author}/> }
         <RelativeTime at={reply.written_at} is_past={true}/>
         if reply.is_edited { <span>"Edited"</span> }
       </p>
@@ -37,6 +34,14 @@ pub view ReplyCard(thread_id: Text, reply: ShownReply) {
       }
     </div>
   </li>
+}
+
+view Standing(author: Author) {
+  if author.is_staff {
+    <span class="standing badge primary">"Orientation staff"</span>
+  } else if author.day is some(day) {
+    <span class="standing badge">{days.label(day)}</span>
+  }
 }
 
 view ReplyButtons(thread_id: Text, reply: ShownReply, on.edit) {

@@ -19,9 +19,15 @@ pub view TopicSelect(edit topic: Topic?) {
 }
 
 pub view Byline(thread: Summary) {
-  live asker = if thread.is_mine { "you" } else { thread.asker }
-
-  <span>"Asked by {@asker} on {locale.date(thread.asked_on)}"</span>
+  if thread.signature is some(signature) {
+    asker = if thread.is_mine { "you" } else { signature.name }
+    <span>"Asked by {asker} on {locale.date(signature.asked_on)}"</span>
+    if thread.hides_name {
+      <span class="badge"><Icon name={icons.eye_off}/>"Name hidden from hires"</span>
+    }
+  } else {
+    <span>"Asked by a fellow hire"</span>
+  }
 }
 
 // The mark and the count change at once, and go back if the server refuses.
