@@ -22,6 +22,7 @@ test "each route keeps users apart" with scenarios {
     :shared("/_calls/reset/*"),
     :shared("/_calls/threads/page"),
     :shared("/_calls/browse/*"),
+    :shared("/_calls/similar/to"),
     :shared("/_calls/front_page/mine"),
     :shared("/_calls/marks/set"),
     :shared("/_calls/replies/add"),

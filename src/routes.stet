@@ -14,6 +14,7 @@ import ./marks
 import ./people
 import ./replies
 import ./reset
+import ./similar
 import ./start_dates
 import ./state { database }
 import ./threads
@@ -39,6 +40,7 @@ pub fn add(edit router: backend.Router) {
   people.add_routes(edit router)
   replies.add_routes(edit router)
   reset.add_routes(edit router)
+  similar.add_routes(edit router)
   start_dates.add_routes(edit router)
   threads.add_routes(edit router)
   time_zone.add_routes(edit router)

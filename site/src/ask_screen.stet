@@ -4,10 +4,12 @@ import router
 import ../../share/days
 import ../../share/topics { Topic }
 import ../../src/account
-import ../../src/state { Question }
+import ../../src/similar
+import ../../src/state { Question, Summary, Title }
 import ../../src/threads
 import ./layout { Field }
 import ./shell { Shell }
+import ./thread_links { ThreadLinks }
 
 view AskScreen() at "/ask" in Shell {
   live me = await Server.account.me()
@@ -31,18 +33,45 @@ view AskScreen() at "/ask" in Shell {
 view AskForm() {
   var draft = Draft<Question>.blank().preset((edit new) => new.topic.set(:work))
 
-  <form
-    class="card"
-    edits={edit @draft}
-    key={1}
-    on.submit={
-      id = await Server.threads.ask(form)
-      router.push("/questions/{id}")
+  <div class="with-aside">
+    <form
+      class="card"
+      edits={edit @draft}
+      key={1}
+      on.submit={
+        id = await Server.threads.ask(form)
+        router.push("/questions/{id}")
+      }
+    >
+      <QuestionFields question={edit @draft}/>
+      <footer><button class="primary">"Post question"</button></footer>
+    </form>
+    <Suggestions title={@draft.title.value()}/>
+  </div>
+}
+
+view Suggestions(title: Title?) {
+  var threads: List<Summary> = []
+
+  task look_up {
+    restart on title
+
+    await sleep(300ms)  // This waits for a pause in the typing.
+    @threads = if title is some(typed) {
+      await Server.similar.to(typed) catch _ { return }
+    } else {
+      []
     }
-  >
-    <QuestionFields question={edit @draft}/>
-    <footer><button class="primary">"Post question"</button></footer>
-  </form>
+  }
+
+  <aside class="card stack" aria-live="polite">
+    <h2>"Already asked?"</h2>
+    if @threads.is_empty() {
+      <p class="muted">"Similar questions will appear here as you type."</p>
+    } else {
+      <ThreadLinks threads={@threads}/>
+    }
+  </aside>
 }
 
 pub view QuestionFields(edit question: Draft<Question>) {

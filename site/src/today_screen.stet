@@ -10,6 +10,7 @@ import ../../src/date_requests
 import ./date_request_forms { DateRequestForm }
 import ./day_leaf { DayLeaf }
 import ./shell { Shell }
+import ./thread_links { ThreadLinks }
 import ./thread_list { ThreadList }
 import ./thread_parts { AskButton }
 
@@ -105,13 +106,6 @@ view Unanswered(shelf: Shelf) {
       <h2>"You've been there"</h2>
       <p>"These are from days that you've passed, and nobody has replied yet."</p>
     </hgroup>
-    <ul class="links">
-      for thread in shelf.threads {
-        <li>
-          <a class="title" href="/questions/{thread.id}">{thread.title}</a>
-          <small class="muted">{days.label(thread.day)}</small>
-        </li>
-      }
-    </ul>
+    <ThreadLinks threads={shelf.threads}/>
   </section>
 }
