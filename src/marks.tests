@@ -71,7 +71,8 @@ test "a mark shows at once, and goes back if it can't be saved" with test_tabs {
     tab.click(css(".mark"))
     expect tab.texts(css(".mark .count")) == ["1"]
     wait(1m)
-    expect tab.texts(css(".mark .count")) == ["0"]
+    expect tab.count(css(".mark .count")) == 0
+      and tab.attribute(css(".mark"), "aria-pressed") == "false"
     expect tab.has_text(css("body"), "The server can't be reached")
   })
 }

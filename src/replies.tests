@@ -21,7 +21,7 @@ test "replies are listed oldest first, each with its writer's stage" with test_t
     id = asked(ann, "When is payday?")
     bo.send(Server.replies.add(asked(bo, "Where do I park?"), "That's another thread."))
     var tab = ann.open_tab("/questions/{id}")
-    expect tab.is_visible("No replies yet")
+    expect tab.is_visible("No replies")
 
     bo.send(Server.replies.add(id, "The 25th, I think."))
     olga.send(Server.replies.add(id, "It's the 25th."))
@@ -58,7 +58,7 @@ test "an author edits their reply, and then deletes it" with test_tabs {
     expect tab.texts(css(".reply .prose")) == ["The 25th."] and tab.is_visible("Edited")
     tab.click("Delete")
     tab.click(css("dialog button", text: "Delete"))
-    expect tab.is_visible("No replies yet")
+    expect tab.is_visible("No replies")
   })
 }
 

@@ -1,6 +1,6 @@
 .chart {
-  display: grid; grid-template-columns: auto minmax(0, 1fr); gap: 0.75rem; height: 17rem;
-  padding: 0.75rem 0.25rem 1.75rem 0; color: var(--muted-foreground); font-size: 0.8rem;
+  display: grid; grid-template-columns: auto minmax(0, 1fr); grid-template-rows: 15rem auto;
+  gap: 1.9rem 0.75rem; padding: 0.75rem 0.25rem 0 0; color: var(--muted-foreground); font-size: 0.8rem;
 }
 .y-axis { display: flex; flex-direction: column; justify-content: space-between; text-align: end }
 .y-axis span { line-height: 0 }
@@ -12,6 +12,11 @@
 }
 .slot { position: relative; flex: 1 1 0; min-width: 0 }
 .x-label { position: absolute; top: calc(100% + 0.4rem); left: 50%; translate: -50% }
+.x-label.open {
+  z-index: 1; padding-inline: 0.45rem; border-radius: 1rem;
+  background: var(--foreground); color: var(--background); font-weight: 700;
+}
+.x-title { grid-column: 2; text-align: center }
 
 .bar {
   position: absolute; inset: 0; display: flex; flex-direction: column; align-items: center;

@@ -26,7 +26,7 @@ expect [0, 4, 5, 20, 21, 999].map(highest => gridline_step(highest)) == [1, 1, 2
 
 pub view BarChart(bars: [Bar], open_day: Day?, on.open: Day) {
   live step = gridline_step(bars.map(bar => total(bar)).max() else 0)
-  live days_per_label = if bars.size <= 31 { 5 } else if bars.size <= 91 { 10 } else { 30 }
+  live days_per_label = if bars.size <= 31 { 5 } else if bars.size <= 91 { 10 } else { 60 }
 
   <div class="chart">
     <div class="y-axis" aria-hidden="true">
@@ -43,14 +43,15 @@ pub view BarChart(bars: [Bar], open_day: Day?, on.open: Day) {
               on.click={on.open(bar.day)}
             />
           }
-          if bar.day == 0 {
-            <span class="x-label" aria-hidden="true">"Before"</span>
-          } else if bar.day % @days_per_label == 0 {
-            <span class="x-label" aria-hidden="true">"{bar.day}"</span>
+          if bar.day % @days_per_label == 0 or open_day == bar.day {
+            <span class="x-label" class.open={open_day == bar.day} aria-hidden="true">
+              if bar.day == 0 { "Before" } else { "{bar.day}" }
+            </span>
           }
         </div>
       }
     </div>
+    <span class="x-title">"Days since starting"</span>
   </div>
 }
 

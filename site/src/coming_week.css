@@ -1,5 +1,5 @@
 .week { padding: 0; list-style: none }
-li { position: relative; display: grid; gap: 0.3rem; padding: 0 0 1rem 1.4rem }
+li { margin: 0; position: relative; display: grid; gap: 0.3rem; padding: 0 0 1rem 1.4rem }
 li:last-child { padding-bottom: 0 }
 
 /* A dot for each day, on a line that joins them. */
@@ -14,7 +14,7 @@ li:not(:last-child)::after {
 .quiet::before { border-color: var(--input); background: var(--card) }
 .quiet strong { color: var(--muted-foreground); font-weight: 500 }
 
-.heading { display: flex; align-items: baseline; justify-content: space-between; gap: 0.5rem }
+.heading { margin: 0; display: flex; align-items: baseline; justify-content: space-between; gap: 0.5rem }
 .when { color: var(--muted-foreground); font-size: 0.85rem }
 .title { line-height: 1.35; overflow-wrap: anywhere; text-decoration: none }
 .title:hover { text-decoration: underline }

@@ -11,4 +11,5 @@
   text-transform: uppercase;
 }
 .figure { color: var(--foreground); font: 700 1.5em / 1 var(--font-heading) }
-.many-digits .figure { font-size: 1em }
+.wordy .band { letter-spacing: 0 }
+.wordy .figure { font-size: 1em }

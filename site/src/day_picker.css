@@ -13,3 +13,11 @@
 .days button.today { box-shadow: inset 0 0 0 2px var(--warning-mark) }
 .days button[aria-pressed=true] { background: var(--primary); color: var(--primary-foreground) }
 .row { --gap: 0.1rem }
+
+/* With no room at the side, it's one row that scrolls, above the list. */
+@media (width < 56rem) {
+  aside { order: -1 }
+  .days { display: flex; overflow-x: auto; padding-bottom: 0.4rem }
+  .days button { flex: none; min-width: 2.5rem; padding-inline: 0.5rem; white-space: nowrap }
+  small { display: none }
+}

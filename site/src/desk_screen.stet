@@ -7,10 +7,10 @@ import ../../src/front_page { Shelf }
 import ./shell { Shell }
 import ./thread_list { ThreadList }
 
-table Tray   | label: Str       | when_empty: Str {
-  unanswered | "No replies"     | "No question is waiting for a reply."
-  unpinned   | "Nothing pinned" | "No thread is waiting for a pin."
-  aging      | "Getting old"    | "Threads come here after six months, for you to check or retire."
+table Tray   | label: Str    | when_empty: Str {
+  unanswered | "No replies"  | "No question is waiting for a reply."
+  unpinned   | "No pin"      | "No thread is waiting for a pin."
+  aging      | "Getting old" | "Threads come here after six months, for you to check or retire."
 }
 
 fn shelf_of(desk: Desk, tray: Tray) -> Shelf {

@@ -16,23 +16,25 @@ view JournalScreen() at "/yours" in Shell {
     </hgroup>
     <AskButton/>
   </header>
-  <div id="asked" class="stack">
-    <h2>"You asked"</h2>
-    if @journal.asked.is_empty() {
-      <p class="empty">"Nothing yet. No question is too small."</p>
-    }
-    <ThreadList threads={@journal.asked}/>
-  </div>
-  <div id="marked" class="stack">
-    <h2>"You wondered too"</h2>
-    if @journal.marked.is_empty() {
-      <p class="empty">"Press “Me too” on someone's question, and it's kept here."</p>
-    }
-    <Threads>
-      for thread in @journal.marked {
-        day = thread.my_mark_day else continue
-        <ThreadCard thread={thread} note="Marked {days.on_your(day)}"/>
+  <div class="columns">
+    <div id="asked" class="stack">
+      <h2>"You asked"</h2>
+      if @journal.asked.is_empty() {
+        <p class="empty">"Nothing yet. No question is too small."</p>
       }
-    </Threads>
+      <ThreadList threads={@journal.asked}/>
+    </div>
+    <div id="marked" class="stack">
+      <h2>"You wondered too"</h2>
+      if @journal.marked.is_empty() {
+        <p class="empty">"Press “Me too” on someone's question, and it's kept here."</p>
+      }
+      <Threads>
+        for thread in @journal.marked {
+          day = thread.my_mark_day else continue
+          <ThreadCard thread={thread} note="Marked {days.on_your(day)}"/>
+        }
+      </Threads>
+    </div>
   </div>
 }

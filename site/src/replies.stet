@@ -116,7 +116,7 @@ pub view ReplyForm(thread_id: Text, is_open: Bool) {
           ></textarea>
         </label>
       </div>
-      <footer><button class="primary">"Post reply"</button></footer>
+      <button class="primary">"Post reply"</button>
     </form>
   }
 }

@@ -28,8 +28,8 @@ pub view Shell(children: view()) in Layout {
   <div class="shell">
     <header>
       <a class="brand" href="/"><Icon name={icons.calendar_heart}/>"On Your Twelfth Day"</a>
-      <Navigation me={@me}/>
-      <div class="row">
+      if @me.stage is not none or @me.is_staff { <Navigation me={@me}/> }
+      <div class="row end">
         <menus.Menu aria-label="Account menu" class="ghost">
           view label() {
             <Avatar name={@me.name}/>
@@ -54,11 +54,9 @@ view Navigation(me: Me) {
     if me.is_staff {
       <NavLink to="/desk" section="desk"><Icon name={icons.inbox}/>"Desk"</NavLink>
     }
-    if me.stage is not none or me.is_staff {
-      <NavLink to="/questions" section="questions">
-        <Icon name={icons.calendar_days}/>"Questions"
-      </NavLink>
-    }
+    <NavLink to="/questions" section="questions">
+      <Icon name={icons.calendar_days}/>"Questions"
+    </NavLink>
     if me.stage is not none {
       <NavLink to="/yours" section="yours"><Icon name={icons.hand}/>"Yours"</NavLink>
     }

@@ -1,10 +1,11 @@
 .threads { display: grid; gap: 0.6rem; padding: 0; list-style: none; container-type: inline-size }
 li {
-  position: relative; display: grid; grid-template-columns: auto minmax(0, 1fr) auto;
+  margin: 0; position: relative; display: grid; grid-template-columns: auto minmax(0, 1fr) auto;
   align-items: start; gap: 0.6rem 1rem; padding: 1rem;
   border: 1px solid var(--border); border-radius: var(--radius); background: var(--card);
 }
 li:hover { border-color: var(--ring) }
+.words > * { margin: 0 }
 .words { display: grid; gap: 0.45rem }
 h3 { font: 600 1.08rem / 1.35 var(--font-sans); overflow-wrap: anywhere }
 

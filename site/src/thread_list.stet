@@ -28,10 +28,10 @@ pub view ThreadCard(thread: Summary, note: Str = "") {
       <p class="meta">
         if thread.retirement is not none { <span class="badge warning">"Retired"</span> }
         <TopicBadge topic={thread.topic}/>
-        <Byline thread={thread}/>
         <span class="reply-count">
           <Icon name={icons.message_circle}/>{thread.reply_count.with_noun("reply", "replies")}
         </span>
+        <Byline thread={thread}/>
       </p>
     </div>
     <div class="side"><MarkButton thread={thread}/></div>

@@ -45,7 +45,7 @@ pub view MarkButton(thread: Summary, label: Str = "Me too") {
     >
       <Icon name={icons.hand}/>
       <span>{label}</span>
-      <span class="count">"{@count}"</span>
+      if @count > 0 { <span class="count">"{@count}"</span> }
     </button>
   } else if @count > 0 {
     <span class="mark"><Icon name={icons.hand}/>"{@count} wondered too"</span>

@@ -1,5 +1,5 @@
 .thread { --gap: 1.25rem; width: 100%; max-width: 48rem; margin-inline: auto }
-.question > header { display: grid; grid-template-columns: auto minmax(0, 1fr); align-items: start; gap: 1rem }
+.question > header { margin: 0; display: grid; grid-template-columns: auto minmax(0, 1fr); align-items: start; gap: 1rem }
 .question h1 { margin-bottom: 0.5rem; font-size: 1.7rem; line-height: 1.2; overflow-wrap: anywhere }
 .replies { display: grid; gap: 0.6rem; padding: 0; list-style: none; outline: none }
 .replies:empty { display: none }

@@ -29,7 +29,7 @@ view ThreadScreen(id: Text) at "/questions/{id}" in Shell {
     <QuestionCard page={@page}/>
     <h2>
       if @page.replies.is_empty() {
-        "No replies yet"
+        "No replies"
       } else {
         {@page.replies.size.with_noun("reply", "replies")}
       }
