@@ -2,6 +2,7 @@
 // day, and each mark once on its reader's.
 import server/backend { Staff }
 import ../share/days { Day }
+import ../share/limits { max_sources }
 import ../share/topics { Topic }
 import ./state { Point, State, Summary, Viewer }
 
@@ -26,7 +27,6 @@ pub data Chart {
 }
 
 const peak_count = 5
-const max_sources = 25
 
 // With no `day`, the highest peak is open.
 export query chart(staff: Staff, db: State, scope: Scope, day: Day?) -> Chart {

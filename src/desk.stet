@@ -5,7 +5,7 @@ import ./front_page { Shelf }
 import ./state { State }
 
 // Within each shelf, what most people have marked comes first, and then what has waited longest.
-pub data Desk { unanswered: Shelf, unpinned: Shelf, aging: Shelf }
+pub data Desk { has_threads: Bool, unanswered: Shelf, unpinned: Shelf, aging: Shelf }
 
 // A thread that's older than this is worth checking, in case it should be retired.
 const days_until_aging = 180
@@ -18,6 +18,7 @@ export query overview(staff: Staff, db: State, now: Now) -> Desk {
   unpinned = entries.filter(entry => entry.reply_count > 0 and not entry.has_pinned_answer)
   aging = entries.filter(entry => time.days_between(entry.asked_on, today) > days_until_aging)
   Desk {
+    has_threads: not entries.is_empty(),
     unanswered: Shelf(db, viewer, unanswered, limit: 30),
     unpinned: Shelf(db, viewer, unpinned, limit: 30),
     aging: Shelf(db, viewer, aging, limit: 30),

@@ -40,3 +40,13 @@ test "a thread comes up for checking after 180 days" {
     expect signed_in("admin").send(Server.desk.overview()).aging.total == 1
   })
 }
+
+test "a new forum tells staff how to begin" with test_tabs {
+  play(() => {
+    tab = signed_in("admin").open_tab("/")
+    expect tab.is_visible("Getting the forum going")
+    _ = asked(hire("ann", 12), "Where do I park?")
+    tab.reload()
+    expect not tab.is_visible("Getting the forum going")
+  })
+}

@@ -1,6 +1,7 @@
 // The staff's chart, and the threads behind any one of its days.
 import widgets/tooltips
 import ../../share/days { Day }
+import ../../share/limits { max_sources }
 import ../../share/topics { Topic }
 import ../../src/confusion { Bar, Chart, LastDay, Scope, Source }
 import ./bar_chart { BarChart, Legend }
@@ -84,6 +85,9 @@ view Sources(day: Day, sources: [Source]) {
         <ThreadCard thread={source.thread} note={share_of(source)}/>
       }
     </Threads>
+    if sources.size == max_sources {
+      <p class="muted">"These are the {max_sources} threads that add most to this day."</p>
+    }
   </section>
 }
 

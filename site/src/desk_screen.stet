@@ -42,6 +42,7 @@ view DeskScreen(edit tray: Tray = :unanswered) at "/desk" in Shell {
       <a class="end" href="/people">"Review"</a>
     </div>
   }
+  if not @desk.has_threads { <FirstSteps/> }
   <tabs.Tabs
     id="trays"
     aria-label="Threads"
@@ -60,4 +61,21 @@ view DeskScreen(edit tray: Tray = :unanswered) at "/desk" in Shell {
       <p class="muted">"These are the first {@shelf.threads.size} of {@shelf.total}."</p>
     }
   </tabs.Panel>
+}
+
+view FirstSteps() {
+  <div class="card stack">
+    <h2>"Getting the forum going"</h2>
+    <ol>
+      <li>
+        "On the "
+        <a href="/people">"People screen"</a>
+        ", choose the time zone in which days are counted."
+      </li>
+      <li>"Invite your hires there, each with their start date."</li>
+      <li>
+        "Their questions arrive here, and what you pin greets the next people to reach that day."
+      </li>
+    </ol>
+  </div>
 }
