@@ -1,5 +1,6 @@
 import calls { Edit, Seen }
 import server/access_test { Customer }
+import server/request_search
 import server/scenarios { TestClient, anonymous }
 import server/two_worlds
 import ../share/days { date }
@@ -12,6 +13,7 @@ import ./replies { replied }
 import ./start_dates { hire }
 import ./threads { asked, question, seen_question }
 import ./marks
+import ./time_zone
 
 // This fails if a user can see or change what's another's, or use what's only for staff. It finds
 // each export by itself. The list is of what the forum is meant to share.
@@ -41,6 +43,7 @@ test "only staff can tell what a member's email address is" with scenarios {
       () => admin.post_call(Server.people.invite("Ann", "ann@example.com", :member, none)),
       () => admin.post_call(Server.people.invite("Ann", "amy@example.com", :member, none)),
     )
+    try_to_set_time_zone(bo)
   })
 }
 
@@ -54,7 +57,14 @@ test "another hire can't tell which of two people hid their name" with scenarios
       () => ask_and_reply_unnamed(ann),
       () => ask_and_reply_unnamed(bo),
     )
+    try_to_set_time_zone(cy)
   })
+}
+
+// The test can't make up this call by itself.
+fn try_to_set_time_zone(outsider: TestClient) {
+  expect outsider.send(Server.time_zone.set(Edit.of("UTC", "Asia/Tokyo"))) fails e
+    and e.kind is :forbidden
 }
 
 fn ask_and_reply_unnamed(asker: TestClient) -> scenarios.Reply {
@@ -73,6 +83,7 @@ test "an asker can't tell who marked their question" with scenarios {
       () => bo.post_call(marking),
       () => cy.post_call(marking),
     )
+    try_to_set_time_zone(ann)
   })
 }
 
@@ -85,7 +96,14 @@ test "someone with no start date can't tell that anything was asked" with scenar
       outsiders: [stranger, anonymous()],
       () => ann.post_call(Server.threads.ask(question("When is payday?"))),
     )
+    try_to_set_time_zone(stranger)
   })
+}
+
+// This sends thousands of made-up requests, and fails if one breaks a rule, panics or gets a 500.
+test "no request breaks a rule" (seed: request_search.Seed) with scenarios {
+  set_time_limit(5m)
+  request_search.run(play, seed, set_up_users)
 }
 
 // List what a lower role may use after `except`, so that a route that's added later is refused too.
