@@ -15,6 +15,13 @@ pub fn day_on(start: Date, date: Date) -> Day {
   max(0, date.day_number() - start.day_number() + 1)
 }
 
+// Nobody's day goes backward as time passes, so nothing is filed under a day they haven't reached.
+pub proof fn days_only_advance(start: Date, earlier: Date, later: Date) {
+  claim if earlier.day_number() <= later.day_number() {
+    day_on(start, earlier) <= day_on(start, later)
+  }
+}
+
 // The date of that day, for someone who starts on `start`.
 pub fn date_of(start: Date, day: Day) -> Date {
   start.plus_days(day - 1) else panic("the calendar runs to the year 9999")

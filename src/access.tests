@@ -5,7 +5,7 @@ import server/scenarios { TestClient, anonymous }
 import server/two_worlds
 import ../share/days { date }
 import ./account { joined, signed_in }
-import ./curation { retire_thread }
+import ./curation { pin, retire_thread }
 import ./date_requests { first_proposal }
 import ./main { play }
 import ./people { invited }
@@ -120,6 +120,7 @@ fn set_up_users(name: Str) -> Customer {
   ((clerk, _), (leaver, leaver_id)) =
     (invited("clerk-{name}", :staff), invited("left-{name}", :staff))
   write_and_change(user, name)
+  curate(user, admin, name)
   request_dates(user, admin, name)
   Customer {
     people: [user],
@@ -140,9 +141,15 @@ fn write_and_change(user: TestClient, name: Str) {
   (kept, deleted) =
     (replied(user, thread_id, "{name}'s reply"), replied(user, thread_id, "{name}'s slip"))
   _ = user.send(Server.replies.update(thread_id, kept.id, Edit.of(kept.text, kept.text)))
-  retire_thread(asked(user, "{name}'s old question"))
   user.send(Server.replies.delete(Seen.of(deleted)))
   user.send(Server.threads.delete(seen_question(user, asked(user, "{name}'s second question"))))
+}
+
+fn curate(user: TestClient, admin: TestClient, name: Str) {
+  thread_id = asked(user, "{name}'s old question")
+  pin(replied(user, thread_id, "{name}'s answer"))
+  retire_thread(thread_id)
+  admin.send(Server.curation.restore(thread_id))
 }
 
 fn request_dates(user: TestClient, admin: TestClient, name: Str) {

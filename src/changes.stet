@@ -91,6 +91,16 @@ pub fn State.set_pinned(edit self, tx: Tx, seen: Seen<SeenReply>, is_pinned: Boo
 
 // A mark that's already there keeps its date.
 pub fn State.mark(edit self, tx: Tx, thread_id: Str) {
+  // The rules would all hold if every mark were refused, so this says when one is saved.
+  spec was_marked = (old @marks).row((thread_id, tx.user_id)) is not none
+  spec may_mark = (old @start_dates).row(tx.user_id) is not none
+    and (old @threads).row(thread_id) is some(thread)
+    and thread.asker_id != tx.user_id
+    and thread.retirement is none
+  claim succeeds == (was_marked or may_mark)
+  claim if succeeds { @marks.row((thread_id, tx.user_id)) is not none }
+  claim if was_marked { identical(@marks, old @marks) }
+
   key = (Text(thread_id), copy tx.user_id)
   if @marks.has(key) { return }
   _ = @thread_for(@actor(tx), thread_id, :mark)

@@ -85,3 +85,13 @@ test "the list shows each person's status, start date and day" with scenarios, t
     expect office.count(css("tbody tr")) == 4
   })
 }
+
+test "inviting someone who already has an account doesn't change their start date" with scenarios {
+  play(() => {
+    ann = hire("ann", 12)
+    inviting = Server.people.invite("ann", "ann@example.com", :member, date("2027-03-01"))
+    expect signed_in("admin").send(inviting) fails e
+      and e.message.contains("already has an account")
+    expect ann.send(Server.account.me()).stage?.day == 12
+  })
+}
