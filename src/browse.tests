@@ -38,6 +38,7 @@ test "the calendar counts each day's threads, and picks a day" with test_tabs {
   play(() => {
     tab = open_sample()
     expect tab.texts(css(".days .busy")) == ["3", "12"] and tab.texts(css(".days .today")) == ["3"]
+    expect tab.texts(css(".days .shade-2")) == ["3"] and tab.texts(css(".days .shade-3")) == ["12"]
     tab.click("Day 12, 2 questions")
     expect titles(tab) == ["When is payday?", "Is the café open?"]
     expect tab.texts(css("#results h2")) == ["2 questions from day 12"]

@@ -84,6 +84,9 @@ fn count_by_day(points: [Point], last_day: LastDay) -> List<Size> {
 
 // The screen shows this beside the bars, so that nothing drops off the chart unnoticed.
 fn tally_after(questions: [Point], marks: [Point], last_day: LastDay) -> Bar {
+  claim result.questions + questions.count(point => point.day <= last_day) == questions.size
+  claim result.marks + marks.count(point => point.day <= last_day) == marks.size
+
   Bar {
     day: last_day + 1,
     questions: questions.count(point => point.day > last_day),

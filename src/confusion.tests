@@ -108,3 +108,15 @@ test "an empty chart says so, and a hire can't see one" with test_tabs {
     expect not ann.open_tab("/").is_visible("Confusion")
   })
 }
+
+test "the last day has a bar and isn't also counted as later, and five peaks are listed"
+    with test_tabs {
+  play(() => {
+    id = asked(hire("ann", 30), "Payday")
+    for day in [1, 2, 3, 4, 5, 30, 31] { mark(hire("reader-{day}", day), id) }
+    tab = signed_in("admin").open_tab("/confusion")
+    expect bar_labels(tab).last() == "Day 30: 1 question, 1 mark"
+    expect tab.is_visible("After day 30: 0 questions, 1 mark")
+    expect tab.texts(css(".peaks strong")) == ["Day 30", "Day 1", "Day 2", "Day 3", "Day 4"]
+  })
+}

@@ -80,3 +80,12 @@ test "setting the requested date by hand closes the request, but another date do
     expect ann.send(Server.date_requests.mine()) is none
   })
 }
+
+test "disabling a stranger's account takes their request off the list" {
+  play(() => {
+    admin = signed_in("admin")
+    joined("mal").send(Server.date_requests.send(date("2027-02-25"), ""))
+    admin.send(Server.people.set_disabled(id_of(admin, "mal"), true))
+    expect admin.send(Server.date_requests.open()).is_empty()
+  })
+}

@@ -98,3 +98,23 @@ test "an open front page follows a question that's refiled away" with test_tabs 
     expect becomes_true(15s, () => tab.has_text(css("#around"), "No earlier hire asked anything"))
   })
 }
+
+test "a day in the coming week shows its two most marked questions" with test_tabs {
+  play(() => {
+    (ann, cy, di) = (hire("ann", 17), hire("cy", 1), hire("di", 1))
+    (top, second, _) = (asked(ann, "Top"), asked(ann, "Second"), asked(ann, "Unmarked"))
+    for (reader, id) in [(copy cy, copy top), (di, top), (cy, second)] { mark(reader, id) }
+    tab = hire("bo", 12).open_tab("/")
+    expect titles(tab, "week") == ["Top", "Second"]
+    tab.click("1 more")
+    expect tab.texts(css("#results h2")) == ["3 questions from day 17"]
+  })
+}
+
+test "a card has just the start of a long answer" with test_tabs {
+  play(() => {
+    ann = hire("ann", 13)
+    pin(replied(ann, asked(ann, "Why?"), "€".repeat(500)))
+    expect hire("bo", 12).open_tab("/").texts(css(".answer")) == ["{"€".repeat(133)}…"]
+  })
+}

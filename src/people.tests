@@ -83,6 +83,7 @@ test "the list shows each person's status, start date and day" with scenarios, t
     office.click("Manage di@example.com")
     office.click("Withdraw invitation")
     expect office.count(css("tbody tr")) == 4
+    expect scenarios.stored_rows().count(row => row.table == "start_dates") == 2
   })
 }
 

@@ -6,6 +6,8 @@ import ./main { play }
 import ./marks { mark }
 import ./start_dates { hire }
 import ./time_zone
+import ./curation
+import ./replies
 
 with scenarios
 
@@ -150,5 +152,21 @@ test "a hidden name is shown to its owner and to staff, but not to other hires" 
     expect other.is_visible("Asked by a fellow hire")
     expect other.texts(css(".reply strong")) == ["The asker", "bo"]
     expect other.texts(css(".reply .standing")) == ["Day 12"]
+  })
+}
+
+test "a question isn't deleted or retired from a screen that's behind" {
+  play(() => {
+    ann = hire("ann", 12)
+    id = asked(ann, "When is payday?")
+    as_it_was = seen_question(ann, id)
+    _ = ann.send(Server.threads.update(id, Edit.of(question("When is payday?"), question("Why?"))))
+    expect ann.send(Server.threads.delete(as_it_was)) fails e and e.code == "changed_elsewhere"
+    expect signed_in("admin").send(Server.curation.retire(as_it_was, "Old.")) fails e
+      and e.code == "changed_elsewhere"
+
+    deleting = Server.threads.delete(seen_question(ann, id))
+    hire("bo", 3).send(Server.replies.add(id, "Because."))
+    expect ann.send(deleting) fails e and e.message.contains("has replies or marks")
   })
 }
