@@ -10,7 +10,8 @@ test "the day changes at the company's midnight, even in a tab that's left open"
   play(() => {
     office = signed_in("admin").open_tab("/people")
     office.click("Change time zone")
-    office.type("Time zone", "Asia/Tokyo")
+    office.type("Time zone", "tokyo")
+    office.click("Asia/Tokyo")
     office.click("Save")
     expect office.has_text(css("main"), "Days change at midnight in Asia/Tokyo.")
     office.close()
