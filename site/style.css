@@ -14,6 +14,7 @@ h2 { font-family: var(--font-heading); font-size: 1.45rem }
 .card { border-radius: var(--radius) }
 form.card { max-width: none }
 
+p.empty { max-width: none; border: 1px dashed var(--input); border-radius: var(--radius) }
 form > p { margin-block: 0 }
 
 .signed-out { visibility: hidden }

@@ -39,7 +39,7 @@ export query list(user: User, db: State, filter: Filter, page: Int) -> Results {
     db.entries(viewer).filter(entry => filter.keeps(entry) and db.mentions(viewer, entry.id, words))
   var found =
     matching.filter(entry => (filter.from else 0) <= entry.day <= (filter.to else entry.day))
-  found.sort_by(entry => (entry.day, -entry.mark_count))
+  found.sort_by(entry => (entry.day, -entry.marks_by_others))
 
   page_count = max(1, found.size.ceil_div(page_size))
   shown_page = page.clamp(1, page_count)

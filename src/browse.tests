@@ -18,7 +18,7 @@ fn open_sample() -> BrowserTab {
     asked(hire("cy", 70), "Do days off carry over?", :time_off),
   )
   retire_thread(asked(bo, "Where's the old office?", :office))
-  mark(bo, payday)
+  mark(hire("di", 1), payday)
   _ = replied(bo, payday, "Your salary comes on the 25th.")
   bo.open_tab("/questions")
 }

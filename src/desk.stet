@@ -13,7 +13,7 @@ const days_until_aging = 180
 export query overview(staff: Staff, db: State, now: Now) -> Desk {
   (viewer, today) = (db.staff_viewer(staff), db.date_at(now))
   var entries = db.entries(viewer).filter(entry => not entry.is_retired).reversed()
-  entries.sort_by(entry => -entry.mark_count)
+  entries.sort_by(entry => -entry.marks_by_others)
   unanswered = entries.filter(entry => entry.reply_count == 0)
   unpinned = entries.filter(entry => entry.reply_count > 0 and not entry.has_pinned_answer)
   aging = entries.filter(entry => time.days_between(entry.asked_on, today) > days_until_aging)

@@ -38,13 +38,13 @@ fn around(entries: [Entry], day: Day) -> List<Entry> {
   claim is_permutation(result, entries.filter(entry => day - 2 <= entry.day <= day + 2))
 
   nearby = entries.filter(entry => (entry.day - day).abs() <= days.nearby)
-  nearby.sorted_by(entry => (entry.day != day, -entry.mark_count))
+  nearby.sorted_by(entry => (entry.day != day, -entry.marks_by_others))
 }
 
 fn coming_week(db: State, viewer: Viewer, entries: [Entry], stage: Stage) -> List<ComingDay> {
   List.filled_by(7, offset => {
     day = Day(stage.day + 1 + offset)
-    asked = entries.filter(entry => entry.day == day).sorted_by(entry => -entry.mark_count)
+    asked = entries.filter(entry => entry.day == day).sorted_by(entry => -entry.marks_by_others)
     ComingDay {
       day,
       date: days.date_of(stage.start_date, day),

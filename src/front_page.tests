@@ -118,3 +118,13 @@ test "a card has just the start of a long answer" with test_tabs {
     expect hire("bo", 12).open_tab("/").texts(css(".answer")) == ["{"€".repeat(133)}…"]
   })
 }
+
+test "a card doesn't jump away when you mark it" with test_tabs {
+  play(() => {
+    ann = hire("ann", 13)
+    _ = (asked(ann, "Older"), asked(ann, "Newer"))
+    tab = hire("bo", 12).open_tab("/")
+    tab.click("I wondered this too: Older")
+    expect titles(tab, "around") == ["Newer", "Older"] and tab.texts(css(".mark .count")) == ["1"]
+  })
+}

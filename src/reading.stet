@@ -80,7 +80,7 @@ pub data Entry {
   is_retired: Bool,
   has_pinned_answer: Bool,
   reply_count: Size,
-  mark_count: Size,
+  marks_by_others: Int,  // The viewer's own is left out, so a card stays put when it's marked.
 }
 
 // Every thread, newest first.
@@ -101,7 +101,7 @@ fn State.entry(self, viewer: Viewer, id: Str, thread: Thread) -> Entry {
     is_retired: thread.retirement is not none,
     has_pinned_answer: @replies.count_by(it => it.pinned_in, id) > 0,
     reply_count: @replies.count_under(id),
-    mark_count: @marks.count_under(id),
+    marks_by_others: @marks.count_under(id) - Int(@marks.has((id, viewer.id))),
   }
 }
 

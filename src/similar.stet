@@ -23,7 +23,7 @@ export query to(user: User, db: State, title: Title) -> List<Summary> {
     if shared == 0 { none } else { (shared, copy entry) }
   })
 
-  matches.sort_by(((shared, entry)) => (-shared, -entry.mark_count))
+  matches.sort_by(((shared, entry)) => (-shared, -entry.marks_by_others))
   matches.truncate(max_suggestions)
   matches.map(((_, entry)) => db.summary(viewer, entry.id))
 }
