@@ -54,12 +54,17 @@ The brief is silent on these. Each says what the app does today.
   days after your day, so before you start it's your first week.
 - An earlier hire is someone whose start date is before yours. Questions from those who started with
   you or after you are listed apart.
+- Your own questions aren't on your front page. They're under "Yours", with your marks.
 - A thread can have several pinned answers. They're shown first.
 - A mark that you take back and make again is a new mark, on the day that you've reached by then.
-- A retired thread says why it was retired, and can still be opened by its link.
+- A retired thread says why it was retired, and can still be opened by its link or found with the
+  "Retired" filter. Its question can't be edited or deleted until it's restored.
 - The staff's desk lists a thread as getting old once it was asked over 180 days ago.
+- A question or a reply shows its writer's day and when it was written, so start dates aren't secret
+  inside the forum.
 - A hidden name isn't anonymity. It hides the question's date too, but its day and the times of its
-  replies are shown, so someone who knows when you started may guess. Staff know every start date, so they may also guess who is behind a mark in the chart.
+  replies are shown, so someone who knows when you started may guess.
+- Staff know every start date, so they may guess who is behind a mark in the chart.
 - A hire can ask staff to correct their start date. They have one request at a time, and are shown if
   it was declined.
 - A start date has to be in the years 1950 to 2100.
