@@ -59,6 +59,8 @@ The brief is silent on these. Each says what the app does today.
 - A mark that you take back and make again is a new mark, on the day that you've reached by then.
 - A retired thread says why it was retired, and can still be opened by its link or found with the
   "Retired" filter. Its question can't be edited or deleted until it's restored.
+- A thread's link says nothing of when it was asked. Links from the first release, which did, still
+  open their threads. That release's threads from one date are listed in no particular order.
 - The staff's desk lists a thread as getting old once it was asked over 180 days ago.
 - A question or a reply shows its writer's day and when it was written, so start dates aren't secret
   inside the forum.

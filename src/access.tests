@@ -1,7 +1,7 @@
 import calls { Edit, Seen }
 import server/access_test { Customer }
 import server/request_search
-import server/scenarios { TestClient, anonymous }
+import server/scenarios { TestClient, anonymous, move_clock }
 import server/two_worlds
 import ../share/days { date }
 import ./account { joined, signed_in }
@@ -11,7 +11,7 @@ import ./main { play }
 import ./people { invited }
 import ./replies { replied }
 import ./start_dates { hire }
-import ./threads { asked, question, seen_question }
+import ./threads { asked, question, seen_question, unnamed }
 import ./marks
 import ./time_zone
 
@@ -61,6 +61,32 @@ test "another hire can't tell which of two people hid their name" with scenarios
   })
 }
 
+// A question's day and its date would add up to its asker's start date.
+test "another hire can't tell when a question with a hidden name was asked" with scenarios {
+  set_time_limit(5m)
+  two_worlds.run(play, worlds => {
+    (ann, bo, cy) = (hire("ann", 12), hire("bo", 11), hire("cy", 10))
+
+    // Midnight is in 15 hours, so each asks on their own day 12.
+    _ = worlds.secretly_either(
+      owner: signed_in("admin"),
+      outsiders: [cy, anonymous()],
+      () => ask_unnamed_after(ann, 14h),
+      () => ask_unnamed_after(bo, 16h),
+    )
+    try_to_set_time_zone(cy)
+  })
+}
+
+// Both worlds take the same steps, so that they draw the same random id, and end at the same time.
+// It all takes under a day, since after that the two worlds' new session cookies differ.
+fn ask_unnamed_after(asker: TestClient, delay: Duration) -> scenarios.Reply {
+  move_clock(delay)
+  reply = asker.post_call(Server.threads.ask(unnamed("Am I lost?")))
+  move_clock(17h - delay)
+  reply
+}
+
 // The test can't make up this call by itself.
 fn try_to_set_time_zone(outsider: TestClient) {
   expect outsider.send(Server.time_zone.set(Edit.of("UTC", "Asia/Tokyo"))) fails e
@@ -68,7 +94,7 @@ fn try_to_set_time_zone(outsider: TestClient) {
 }
 
 fn ask_and_reply_unnamed(asker: TestClient) -> scenarios.Reply {
-  id = asker.send(Server.threads.ask(Question { ..question("Am I lost?"), hides_name: true }))
+  id = asker.send(Server.threads.ask(unnamed("Am I lost?")))
   asker.post_call(Server.replies.add(id, "Still lost."))
 }
 

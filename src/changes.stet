@@ -8,12 +8,10 @@ pub data SeenReply { thread_id: Text, id: Text, text: ReplyText }
 
 // ## Threads
 
-// Returns the new thread's id.
-pub fn State.ask(edit self, edit tx: Tx, question: Question) -> Text {
+pub fn State.ask(edit self, tx: Tx, id: Str, question: Question) {
   if @actor(tx).start_date is none { fail calls.forbidden(needs_start_date) }
-  id = tx.new_id()
-  @threads.insert(id, Thread { asker_id: tx.user_id, asked_on: @date_at(tx.now), question })
-  id
+  thread = Thread { asker_id: tx.user_id, asked_on: @date_at(tx.now), asked_at: tx.now, question }
+  @threads.insert(id, thread)
 }
 
 pub fn State.edit_question(edit self, tx: Tx, id: Str, change: Edit<Question>) -> Question {

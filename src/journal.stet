@@ -7,10 +7,10 @@ pub data Journal { asked: List<Summary>, marked: List<Summary> }
 
 export query mine(user: User, db: State) -> Journal {
   viewer = db.viewer(user)
-  asked = db.asked_by(viewer).map(id => db.summary(viewer, id))
-  marked = db.marked_by(viewer).map(id => db.summary(viewer, id))
+  asked = db.asked_by(viewer).map(entry => db.summary(viewer, entry.id))
+  marked = db.marked_by(viewer).map(entry => db.summary(viewer, entry.id))
   Journal {
-    asked: asked.sorted_by(thread => thread.day).reversed(),
-    marked: marked.sorted_by(thread => thread.my_mark_day else 0).reversed(),
+    asked: asked.sorted_by(thread => -thread.day),
+    marked: marked.sorted_by(thread => -(thread.my_mark_day else 0)),
   }
 }

@@ -74,6 +74,7 @@ pub data Entry {
   id: Text,
   day: Day,
   asked_on: Date,
+  asked_at: Moment,
   topic: Topic,
   is_mine: Bool,
   is_by_earlier_hire: Bool,
@@ -85,7 +86,16 @@ pub data Entry {
 
 // Every thread, newest first.
 pub fn State.entries(self, viewer: Viewer) -> List<Entry> {
-  @threads.all().reversed().map(row => row.read(thread => @entry(viewer, row.key(), thread)))
+  newest_first(@threads.all().map(row => row.read(thread => @entry(viewer, row.key(), thread))))
+}
+
+fn State.entries_of(self, viewer: Viewer, ids: [Text]) -> List<Entry> {
+  newest_first(ids.map(id => @entry(viewer, id, @thread(id))))
+}
+
+fn newest_first(take entries: List<Entry>) -> List<Entry> {
+  entries.sort_by(entry => -entry.asked_at.micros())
+  entries
 }
 
 fn State.entry(self, viewer: Viewer, id: Str, thread: Thread) -> Entry {
@@ -95,6 +105,7 @@ fn State.entry(self, viewer: Viewer, id: Str, thread: Thread) -> Entry {
     id,
     day: @thread_day(thread),
     asked_on: thread.asked_on,
+    asked_at: thread.asked_at else thread.asked_on.start_of_day(),
     topic: thread.question.topic,
     is_mine: thread.asker_id == viewer.id,
     is_by_earlier_hire: viewer.start_date is some(own) and @filing_date(thread.asker_id) < own,
@@ -105,9 +116,9 @@ fn State.entry(self, viewer: Viewer, id: Str, thread: Thread) -> Entry {
   }
 }
 
-// The ids of the viewer's own threads.
-pub fn State.asked_by(self, viewer: Viewer) -> List<Text> {
-  @threads.all_with_key(it => it.asker, viewer.id).keys()
+// The viewer's own threads, newest first.
+pub fn State.asked_by(self, viewer: Viewer) -> List<Entry> {
+  @entries_of(viewer, @threads.all_with_key(it => it.asker, viewer.id).keys())
 }
 
 // Whether each word is in the question or in a reply to it. The words have to be folded.
@@ -161,9 +172,10 @@ fn State.author(self, viewer: Viewer, thread: Thread, reply: Reply) -> Author? {
 // ## Marks
 // Only a mark's own reader is told whose it is.
 
-// The ids of the threads that the viewer has marked.
-pub fn State.marked_by(self, viewer: Viewer) -> List<Text> {
-  @marks.all_with_key(it => it.reader, viewer.id).keys().map(key => copy key.0)
+// The threads that the viewer has marked, newest first.
+pub fn State.marked_by(self, viewer: Viewer) -> List<Entry> {
+  keys = @marks.all_with_key(it => it.reader, viewer.id).keys()
+  @entries_of(viewer, keys.map(key => copy key.0))
 }
 
 // A question or a mark, as the chart counts it.

@@ -134,8 +134,9 @@ data Change { user_id: Text, is_staff: Bool, time: Moment, today: Date }
 
 fn Change.keeps_asker(self, was: Thread?, now: Thread?) -> Bool {
   thread = now else return true
-  earlier = was else return thread.asker_id == @user_id and thread.asked_on == @today
-  thread.asker_id == earlier.asker_id and thread.asked_on == earlier.asked_on
+  signature = (thread.asker_id, thread.asked_on, thread.asked_at)
+  earlier = was else return signature == (@user_id, @today, some(@time))
+  signature == (earlier.asker_id, earlier.asked_on, earlier.asked_at)
 }
 
 fn Change.keeps_author(self, was: Reply?, now: Reply?) -> Bool {

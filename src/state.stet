@@ -21,6 +21,7 @@ import server/store
 import ../share/days { Day, StartDate }
 import ../share/topics { Topic }
 import ./roles { Role }
+import ./thread_ids
 
 // A form shows the message that follows each `where`.
 pub type UserName = Text
@@ -42,13 +43,15 @@ pub data Question { title: Title, details: Details, topic: Topic, hides_name: Bo
 
 pub data Retirement { retired_on: Date, reason: Reason }
 
-// A thread has a date and no day. filing.stet says why.
+// A thread has a date and no day. filing.stet says why. `asked_at` puts threads in order, and is
+// none for those that the first release saved.
 data Thread {
   asker_id: Text,
   asked_on: Date,
   question: Question,
   is_edited: Bool = false,
   retirement: Retirement? = none,
+  asked_at: Moment? = none,
 }
 
 data ThreadIndexes { asker: store.Index<Text> }
@@ -106,7 +109,11 @@ pub type State {
   marks: store.Table<(Text, Text), Mark, store.InMemory, MarkIndexes> = store.Table(),
 }
 
-pub State is store.Tables
+pub State is store.Tables {
+  threads as store.key_version(2, by: thread_ids.upgrade)
+  replies as store.key_version(2, by: thread_ids.upgrade_pair)
+  marks as store.key_version(2, by: thread_ids.upgrade_pair)
+}
 
 pub const database = saved_state.Database<State>.new()
 

@@ -48,7 +48,7 @@ fn reply_by(author_id: Str) -> Reply {
 
 fn thread_by(asker_id: Str, asked_on: Str) -> Thread {
   question = Question { title: "When is payday?", details: "", topic: :pay, hides_name: false }
-  Thread { asker_id, asked_on: date(asked_on), question }
+  Thread { asker_id, asked_on: date(asked_on), asked_at: date(asked_on).start_of_day(), question }
 }
 
 // Returns whether the rules let `user_id` make this edit on March 1.
@@ -86,6 +86,10 @@ test "a question is asked in your own name, today, and keeps that name and date"
   expect not is_allowed(each("bo", "olga"), forum => forum.threads.put("new", anns))
   expect not is_allowed("ann", forum => forum.threads.put("payday", anns))
   expect not is_allowed("ann", forum => forum.threads.put("payday", thread_by("bo", "2027-02-20")))
+
+  (id, asked_on) = each(("new", "2027-03-01"), ("payday", "2027-02-20"))
+  mistimed = Thread { ..thread_by("ann", asked_on), asked_at: each(none, some(Moment.epoch())) }
+  expect not is_allowed("ann", forum => forum.threads.put(id, mistimed))
 }
 
 test "everything has a start date to be filed by" {

@@ -1,23 +1,33 @@
 // Asking a question, reading its thread, and changing your mind.
 import calls { Edit, Seen }
-import server/backend { Tx, User }
+import server/backend { After, Tx, User }
 import ./state { Question, SeenQuestion, ShownReply, State, Summary }
+import ./thread_ids
 
 // Pinned replies come first, and otherwise the oldest do.
 pub data ThreadPage { summary: Summary, question: Question, replies: List<ShownReply> }
 
 export query page(user: User, db: State, id: Text) -> ThreadPage {
-  viewer = db.viewer(user)
+  (viewer, thread_id) = (db.viewer(user), thread_ids.from_link(id))
   ThreadPage {
-    summary: db.summary(viewer, id),
-    question: db.question(viewer, id),
-    replies: db.replies_to(viewer, id).sorted_by(reply => not reply.is_pinned),
+    summary: db.summary(viewer, thread_id),
+    question: db.question(viewer, thread_id),
+    replies: db.replies_to(viewer, thread_id).sorted_by(reply => not reply.is_pinned),
   }
 }
 
-// Returns the new thread's id.
-export mutation ask(edit db: State, edit tx: Tx, question: Question) -> Text {
-  db.ask(edit tx, question)
+// Returns the new thread's id. Drawing that needs a port, so NewThread's `save` is the transaction.
+export mutation ask(_: User, question: Question) -> After<NewThread, Text> {
+  After(NewThread { id: thread_ids.draw(), question })
+}
+
+data NewThread { id: Text, question: Question }
+
+NewThread is backend.Change {
+  fn save(self, _user: User, edit db: State, edit tx: Tx) -> Text {
+    db.ask(tx, @id, @question)
+    @id
+  }
 }
 
 export mutation update(

@@ -15,6 +15,8 @@ pub fn question(title: Str, topic: Topic = :tools) -> Question {
   Question { title, details: "", topic, hides_name: false }
 }
 
+pub fn unnamed(title: Str) -> Question { Question { ..question(title), hides_name: true } }
+
 // Returns the new thread's id.
 pub fn asked(asker: TestClient, title: Str, topic: Topic = :tools) -> Text {
   asker.send(Server.threads.ask(question(title, topic)))

@@ -35,9 +35,9 @@ view ThreadScreen(id: Text) at "/questions/{id}" in Shell {
       }
     </h2>
     <ol class="replies" tabindex="-1">
-      for reply in @page.replies { <ReplyCard thread_id={id} reply={reply}/> }
+      for reply in @page.replies { <ReplyCard thread_id={@page.summary.id} reply={reply}/> }
     </ol>
-    <ReplyForm thread_id={id} is_open={@page.summary.allowed.has(:reply)}/>
+    <ReplyForm thread_id={@page.summary.id} is_open={@page.summary.allowed.has(:reply)}/>
   </div>
 }
 

@@ -1,0 +1,78 @@
+// Starts the server on what the first release saved, whose thread ids began with the time.
+import test_tabs
+import time { Date }
+import server/rules
+import server/saved_state
+import server/scenarios
+import server/store
+import ../share/days { date, StartDate }
+import ./account { signed_in }
+import ./browse { Filter }
+import ./main { play_after }
+import ./state { Question }
+import ./threads { question }
+
+data FirstThread { asker_id: Text, asked_on: Date, question: Question }
+data FirstReply { author_id: Text, written_at: Moment, is_from_staff: Bool, text: Text }
+data FirstMark { made_on: Date }
+
+type FirstState {
+  start_dates: store.Table<Text, StartDate> = store.Table(),
+  threads: store.Table<Text, FirstThread> = store.Table(),
+  replies: store.Table<(Text, Text), FirstReply> = store.Table(),
+  marks: store.Table<(Text, Text), FirstMark> = store.Table(),
+}
+
+FirstState is store.Tables
+
+FirstState is saved_state.Stored {
+  fn rules(_before: FirstState, _after: FirstState, edit _tx: saved_state.Tx) {}
+}
+
+const payday = "0668a13e0e071094d453827a0d66179c"
+const parking = "0668a13e0e071111d453827a0d66179c"
+
+fn save_as_first_release() {
+  database = saved_state.Database<FirstState>.new()
+  with saved_state.Store = database.open() {
+    database.change(rules.no_caller(), (db, tx) => {
+      for id in ["ann", "bo"] { db.start_dates.put(id, date("2027-02-18")) }
+      for (id, title, asked_on) in [
+        (payday, "Payday", "2027-02-20"),
+        (parking, "Parking", "2027-02-21"),
+      ] {
+        db.threads.put(id, FirstThread {
+          asker_id: "ann",
+          asked_on: date(asked_on),
+          question: question(title),
+        })
+      }
+
+      reply = FirstReply {
+        author_id: "bo",
+        written_at: tx.now,
+        is_from_staff: false,
+        text: "The 25th.",
+      }
+
+      db.replies.put((payday, tx.new_id()), reply)
+      db.marks.put((payday, "bo"), FirstMark { made_on: date("2027-02-22") })
+    })
+  }
+}
+
+test "an old thread loses the time from its id, and keeps its replies, its marks and its link"
+    with scenarios, test_tabs {
+  play_after(save_as_first_release, () => {
+    admin = signed_in("admin")
+    listed = admin.send(Server.browse.list(Filter {}, 1)).threads
+    expect listed.map(it => (it.id[..], it.day, it.reply_count, it.mark_count))
+      == [("94d453827a0d66179c", 3, 1, 1), ("11d453827a0d66179c", 4, 0, 0)]
+
+    tab = admin.open_tab("/questions/{payday}")
+    tab.click("Pin")
+    tab.type("Your reply", "That's right.")
+    tab.click("Post reply")
+    expect tab.is_visible("2 replies") and tab.is_visible("Pinned by orientation staff")
+  })
+}
