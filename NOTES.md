@@ -10,6 +10,9 @@ The brief is silent on these. Each says what the app does today.
   brief says that each mark is charted. Staff can leave retired threads out with a filter.
 - **Can people post before they start?** They can, once they have a start date. All of that time is
   one stage, "Before day 1".
+- **Where does a question with a hidden name go on the front page?** With the earlier hires', even if
+  its writer started with you. That keeps the writer's start date hidden, though the heading is then
+  a little loose.
 
 ## Rules that must always hold
 
@@ -45,6 +48,8 @@ The brief is silent on these. Each says what the app does today.
 - No screen says who marked a thread, apart from your own marks.
 - If you hide your name on a question, other hires aren't shown it there or on your replies to it.
   Orientation staff are.
+- Nor are other hires shown that question's date, or anything that follows from your start date but
+  its day. That includes its link, and its place in a list.
 - Only you and orientation staff see your email address, or what you tell staff about your start date.
 
 ## Other rules that you'd notice
@@ -53,19 +58,22 @@ The brief is silent on these. Each says what the app does today.
 - "Around today" is from two days before your day to two days after it. The coming week is the seven
   days after your day, so before you start it's your first week.
 - An earlier hire is someone whose start date is before yours. Questions from those who started with
-  you or after you are listed apart.
+  you or after you are listed apart. A question whose name is hidden from you is always listed with the
+  earlier hires', since the other list would tell you when its writer started.
+- Threads that tie in a list go newest first, and then come those whose names are hidden from you, in an
+  order that means nothing. On the staff's desk, the oldest go first.
 - Your own questions aren't on your front page. They're under "Yours", with your marks.
 - A thread can have several pinned answers. They're shown first.
 - A mark that you take back and make again is a new mark, on the day that you've reached by then.
 - A retired thread says why it was retired, and can still be opened by its link or found with the
   "Retired" filter. Its question can't be edited or deleted until it's restored.
-- A thread's link says nothing of when it was asked. Links from the first release, which did, still
-  open their threads. That release's threads from one date are listed in no particular order.
+- Links from the first release, which had the time of asking in them, still open their threads. That
+  release's threads from one date are listed in no particular order.
 - The staff's desk lists a thread as getting old once it was asked over 180 days ago.
 - A question or a reply shows its writer's day and when it was written, so start dates aren't secret
   inside the forum.
-- A hidden name isn't anonymity. It hides the question's date too, but its day and the times of its
-  replies are shown, so someone who knows when you started may guess.
+- A hidden name isn't anonymity. The question's day and the times of its replies are shown, and anyone
+  who's watching sees it arrive or be refiled, so someone who knows when you started may guess.
 - Staff know every start date, so they may guess who is behind a mark in the chart.
 - A hire can ask staff to correct their start date. They have one request at a time, and are shown if
   it was declined.

@@ -61,11 +61,13 @@ test "another hire can't tell which of two people hid their name" with scenarios
   })
 }
 
-// A question's day and its date would add up to its asker's start date.
+// A question's day and its date would add up to its asker's start date. Cy started with Bo and
+// after Ann, so this also shows that Cy's front page doesn't sort the question by who started
+// first.
 test "another hire can't tell when a question with a hidden name was asked" with scenarios {
   set_time_limit(5m)
   two_worlds.run(play, worlds => {
-    (ann, bo, cy) = (hire("ann", 12), hire("bo", 11), hire("cy", 10))
+    (ann, bo, cy) = (hire("ann", 12), hire("bo", 11), hire("cy", 11))
 
     // Midnight is in 15 hours, so each asks on their own day 12.
     _ = worlds.secretly_either(

@@ -16,7 +16,10 @@ export query overview(staff: Staff, db: State, now: Now) -> Desk {
   entries.sort_by(entry => -entry.marks_by_others)
   unanswered = entries.filter(entry => entry.reply_count == 0)
   unpinned = entries.filter(entry => entry.reply_count > 0 and not entry.has_pinned_answer)
-  aging = entries.filter(entry => time.days_between(entry.asked_on, today) > days_until_aging)
+  aging = entries.filter(entry => {
+    entry.asked_on is some(asked_on) and time.days_between(asked_on, today) > days_until_aging
+  })
+
   Desk {
     has_threads: not entries.is_empty(),
     unanswered: Shelf(db, viewer, unanswered, limit: 30),

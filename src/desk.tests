@@ -8,7 +8,7 @@ import ./main { play }
 import ./marks { mark }
 import ./replies { replied }
 import ./start_dates { hire }
-import ./threads { asked }
+import ./threads { asked, unnamed }
 
 with scenarios
 
@@ -31,13 +31,14 @@ test "staff land on a desk that sorts threads by what they need" with test_tabs 
   })
 }
 
-test "a thread comes up for checking after 180 days" {
+test "a thread comes up for checking after 180 days, even if its date is hidden from hires" {
   play(() => {
-    _ = asked(hire("ann", 12), "Where do I park?")
+    ann = hire("ann", 12)
+    _ = (asked(ann, "Where do I park?"), ann.send(Server.threads.ask(unnamed("Am I lost?"))))
     move_clock(24h * 180)
     expect signed_in("admin").send(Server.desk.overview()).aging.total == 0
     move_clock(24h)
-    expect signed_in("admin").send(Server.desk.overview()).aging.total == 1
+    expect signed_in("admin").send(Server.desk.overview()).aging.total == 2
   })
 }
 

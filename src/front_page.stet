@@ -10,8 +10,8 @@ pub data Shelf { threads: List<Summary>, total: Int }
 
 pub data ComingDay { key day: Day, date: Date, shelf: Shelf }
 
-// `alongside` is from people who started with the reader or since. `unanswered` is from the days
-// that the reader has passed, where they may know the answer.
+// `alongside` is from people who started with the reader or since, unless they hid their name.
+// `unanswered` is from the days that the reader has passed, where they may know the answer.
 pub data FrontPage { around: Shelf, alongside: Shelf, week: List<ComingDay>, unanswered: Shelf }
 
 // It's none for someone who has no start date.
@@ -21,8 +21,8 @@ export query mine(user: User, db: State, now: Now) -> FrontPage? {
   entries = db.entries(viewer).filter(entry => not entry.is_retired and not entry.is_mine)
   nearby = around(entries, stage.day)
   FrontPage {
-    around: Shelf(db, viewer, nearby.filter(entry => entry.is_by_earlier_hire), limit: 8),
-    alongside: Shelf(db, viewer, nearby.filter(entry => not entry.is_by_earlier_hire), limit: 4),
+    around: Shelf(db, viewer, nearby.filter(entry => not entry.is_alongside), limit: 8),
+    alongside: Shelf(db, viewer, nearby.filter(entry => entry.is_alongside), limit: 4),
     week: coming_week(db, viewer, entries, stage),
     unanswered: Shelf(db, viewer, unanswered_behind(entries, stage.day), limit: 3),
   }

@@ -7,7 +7,7 @@ import ./marks { mark }
 import ./people { id_of }
 import ./replies { replied }
 import ./start_dates { hire, set_date }
-import ./threads { asked }
+import ./threads { asked, unnamed }
 
 with scenarios
 
@@ -53,6 +53,22 @@ test "earlier hires are listed apart, and your own or a retired question isn't l
     tab = bo.open_tab("/")
     expect titles(tab, "around") == ["Earlier"] and titles(tab, "week") == ["Earlier"]
     expect titles(tab, "alongside") == ["Same start", "Later"]
+  })
+}
+
+test "a question's place on the front page doesn't tell who hid their name, or when"
+    with test_tabs {
+  play(() => {
+    (asker, named) = (hire("ann", each(11, 13)), hire("cy", 13))
+    position = each(0..=2)
+    for turn in 0..=2 {
+      if turn == position { _ = asker.send(Server.threads.ask(unnamed("Hidden"))) }
+      if turn < 2 { _ = asked(named, "Named {turn}") }
+    }
+
+    tab = hire("bo", 12).open_tab("/")
+    expect titles(tab, "around") == ["Named 1", "Named 0", "Hidden"]
+    expect titles(tab, "alongside") == []
   })
 }
 

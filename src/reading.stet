@@ -69,15 +69,16 @@ fn State.start_of_pinned_answer(self, thread_id: Str) -> Text? {
   if text.size <= 400 { text } else { "{text.first_bytes(400)}…" }
 }
 
-// Just enough of a thread to choose and rank it by. An earlier hire started before the viewer did.
+// Just enough of a thread to choose and rank it by. Where a thread is listed can give away as much
+// as its card does, so for a hidden name this has no date or time, and is never `is_alongside`.
 pub data Entry {
   id: Text,
   day: Day,
-  asked_on: Date,
-  asked_at: Moment,
+  asked_on: Date?,
+  asked_at: Moment?,
   topic: Topic,
   is_mine: Bool,
-  is_by_earlier_hire: Bool,
+  is_alongside: Bool,  // Its asker started with the viewer, or since.
   is_retired: Bool,
   has_pinned_answer: Bool,
   reply_count: Size,
@@ -93,22 +94,26 @@ fn State.entries_of(self, viewer: Viewer, ids: [Text]) -> List<Entry> {
   newest_first(ids.map(id => @entry(viewer, id, @thread(id))))
 }
 
+// Those whose time is hidden go last, and stay in the order of their random ids.
 fn newest_first(take entries: List<Entry>) -> List<Entry> {
-  entries.sort_by(entry => -entry.asked_at.micros())
+  entries.sort_by(entry => (entry.asked_at is none, -(entry.asked_at?.micros() else 0)))
   entries
 }
 
 fn State.entry(self, viewer: Viewer, id: Str, thread: Thread) -> Entry {
   claim if @threads.row(id) == thread { @question_day_is(id, result.day) }
 
+  is_known = may_know_asker(viewer, thread)
   Entry {
     id,
     day: @thread_day(thread),
-    asked_on: thread.asked_on,
-    asked_at: thread.asked_at else thread.asked_on.start_of_day(),
+    asked_on: if is_known { thread.asked_on } else { none },
+    asked_at: if is_known { thread.asked_at else thread.asked_on.start_of_day() } else { none },
     topic: thread.question.topic,
     is_mine: thread.asker_id == viewer.id,
-    is_by_earlier_hire: viewer.start_date is some(own) and @filing_date(thread.asker_id) < own,
+    is_alongside: is_known
+      and viewer.start_date is some(own)
+      and @filing_date(thread.asker_id) >= own,
     is_retired: thread.retirement is not none,
     has_pinned_answer: @replies.count_by(it => it.pinned_in, id) > 0,
     reply_count: @replies.count_under(id),
