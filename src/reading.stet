@@ -30,7 +30,7 @@ pub fn State.question(self, _viewer: Viewer, id: Str) -> Question { @thread(id).
 pub fn State.summary(self, viewer: Viewer, id: Str) -> Summary {
   claim if succeeds { @question_day_is(id, result.day) }
   claim if succeeds and result.my_mark_day is some(day) { @mark_day_is(id, viewer.id, day) }
-  claim if succeeds and @hides_from(viewer, id) { result.signature is none }
+  claim if succeeds { (result.signature is none) == @hides_from(viewer, id) }
 
   thread = @thread(id)
   Summary {
@@ -153,6 +153,17 @@ pub data ShownReply {
 
 // Oldest first.
 pub fn State.replies_to(self, viewer: Viewer, thread_id: Str) -> List<ShownReply> {
+  // A reply is shown with no name, day or role just if it's by an asker who is hidden.
+  claim if succeeds {
+    every shown in result {
+      @replies.row((thread_id, shown.id)) is some(reply)
+        and shown.text == reply.text
+        and (shown.author is none)
+          == (@hides_from(viewer, thread_id)
+            and @threads.row(thread_id)?.asker_id == reply.author_id)
+    }
+  }
+
   thread = @thread(thread_id)
   @replies.all().under(thread_id).to_list().map((((_, id), reply)) => ShownReply {
     id,
@@ -166,6 +177,8 @@ pub fn State.replies_to(self, viewer: Viewer, thread_id: Str) -> List<ShownReply
 }
 
 fn State.author(self, viewer: Viewer, thread: Thread, reply: Reply) -> Author? {
+  claim if result is some(author) { author.name == (@names.row(reply.author_id) else "") }
+
   if reply.author_id == thread.asker_id and not may_know_asker(viewer, thread) { return none }
   Author {
     name: @names.get(reply.author_id) else "",

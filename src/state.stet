@@ -5,6 +5,7 @@
 part access   // Who may see and do what.
 part changes  // What people do to threads.
 part filing   // Which day everything belongs to.
+part privacy  // The proof that a hidden name stays hidden.
 part reading  // What a viewer is shown.
 part rules    // What no change may break.
 
