@@ -1,4 +1,7 @@
 // The changes that people make to threads. Each begins by asking access.stet whether they may.
+//
+// The rules in rules.stet would all hold if every request were refused, so the claims here say just
+// when each is accepted, and what's saved. They don't call access.stet, whose tables they check.
 part of state
 
 // What someone had read when they decided on a thread or a reply. The page sends this in place of
@@ -6,15 +9,41 @@ part of state
 pub data SeenQuestion { id: Text, question: Question }
 pub data SeenReply { thread_id: Text, id: Text, text: ReplyText }
 
+spec fn is_by_staff(tx: Tx) -> Bool { tx.role >= Role.staff.rank() }
+
+spec fn State.is_by_hire(self, tx: Tx) -> Bool { @start_dates.row(tx.user_id) is not none }
+
+spec fn State.is_in_forum(self, tx: Tx) -> Bool { is_by_staff(tx) or @is_by_hire(tx) }
+
+spec fn State.is_current(self, thread_id: Str) -> Bool {
+  @threads.row(thread_id) is some(thread) and thread.retirement is none
+}
+
+spec fn State.is_own_thread(self, tx: Tx, thread_id: Str) -> Bool {
+  @threads.row(thread_id) is some(thread) and thread.asker_id == tx.user_id
+}
+
 // ## Threads
 
 pub fn State.ask(edit self, tx: Tx, id: Str, question: Question) {
+  claim succeeds == old @is_by_hire(tx)
+  claim if succeeds { @is_current(id) and @threads.row(id)?.question == question }
+  claim @threads.differs_only_at(old @threads, id)
+
   if @actor(tx).start_date is none { fail calls.forbidden(needs_start_date) }
   thread = Thread { asker_id: tx.user_id, asked_on: @date_at(tx.now), asked_at: tx.now, question }
   @threads.insert(id, thread)
 }
 
 pub fn State.edit_question(edit self, tx: Tx, id: Str, change: Edit<Question>) -> Question {
+  claim succeeds
+    == (old @is_in_forum(tx)
+      and old @is_current(id)
+      and old @is_own_thread(tx, id)
+      and (old @threads).row(id) is some(saved)
+      and change.over(saved.question) succeeds)
+  claim if succeeds { @threads.row(id)?.question == result }
+
   thread = @thread_for(@actor(tx), id, :update)
   question = change.over(thread.question)
   if question != thread.question {
@@ -25,6 +54,16 @@ pub fn State.edit_question(edit self, tx: Tx, id: Str, change: Edit<Question>) -
 }
 
 pub fn State.delete_question(edit self, tx: Tx, seen: Seen<SeenQuestion>) {
+  spec asked = seen.value
+  claim succeeds
+    == (old @is_in_forum(tx)
+      and old @is_current(asked.id)
+      and old @is_own_thread(tx, asked.id)
+      and (old @threads).row(asked.id)?.question == asked.question
+      and (old @replies).count_in(:under(asked.id)) == 0
+      and (old @marks).count_in(:under(asked.id)) == 0)
+  claim if succeeds { @threads.row(asked.id) is none }
+
   id = seen.value.id
   thread = @thread_for(@actor(tx), id, :delete)
   seen.check_unchanged(SeenQuestion { id, question: thread.question })
@@ -32,6 +71,14 @@ pub fn State.delete_question(edit self, tx: Tx, seen: Seen<SeenQuestion>) {
 }
 
 pub fn State.retire(edit self, tx: Tx, seen: Seen<SeenQuestion>, reason: Reason) {
+  spec asked = seen.value
+  claim succeeds
+    == (is_by_staff(tx)
+      and old @is_current(asked.id)
+      and (old @threads).row(asked.id)?.question == asked.question)
+  claim if succeeds { @threads.row(asked.id)?.retirement?.reason == reason }
+  claim @threads.differs_only_at(old @threads, asked.id)
+
   id = seen.value.id
   var thread = @thread_for(@actor(tx), id, :retire)
   seen.check_unchanged(SeenQuestion { id, question: thread.question })
@@ -40,6 +87,10 @@ pub fn State.retire(edit self, tx: Tx, seen: Seen<SeenQuestion>, reason: Reason)
 }
 
 pub fn State.restore(edit self, tx: Tx, id: Str) {
+  claim succeeds == (is_by_staff(tx) and (old @threads).row(id)?.retirement is not none)
+  claim if succeeds { @is_current(id) }
+  claim @threads.differs_only_at(old @threads, id)
+
   var thread = @thread_for(@actor(tx), id, :restore)
   thread.retirement = none
   @threads.put(id, thread)
@@ -47,11 +98,19 @@ pub fn State.restore(edit self, tx: Tx, id: Str) {
 
 // ## Replies
 
-pub fn State.add_reply(edit self, edit tx: Tx, thread_id: Str, text: ReplyText) {
+spec fn may_change_own(tx: Tx, reply: Reply) -> Bool {
+  reply.author_id == tx.user_id and (is_by_staff(tx) or not reply.is_pinned)
+}
+
+pub fn State.add_reply(edit self, tx: Tx, thread_id: Str, id: Str, text: ReplyText) {
+  claim succeeds == (old @is_in_forum(tx) and old @is_current(thread_id))
+  claim if succeeds { @replies.row((thread_id, id))?.text == text }
+  claim @replies.differs_only_at(old @replies, (thread_id, id))
+
   actor = @actor(tx)
   _ = @thread_for(actor, thread_id, :reply)
   reply = Reply { author_id: actor.id, written_at: tx.now, is_from_staff: actor.is_staff, text }
-  @replies.insert((thread_id, tx.new_id()), reply)
+  @replies.insert((thread_id, id), reply)
 }
 
 pub fn State.edit_reply(
@@ -61,6 +120,13 @@ pub fn State.edit_reply(
   id: Str,
   change: Edit<ReplyText>,
 ) -> ReplyText {
+  claim succeeds
+    == (old @is_in_forum(tx)
+      and (old @replies).row((thread_id, id)) is some(saved)
+      and may_change_own(tx, saved)
+      and change.over(saved.text) succeeds)
+  claim if succeeds { @replies.row((thread_id, id))?.text == result }
+
   reply = @reply_for(@actor(tx), thread_id, id, :update)
   text = change.over(reply.text)
   if text != reply.text {
@@ -71,6 +137,15 @@ pub fn State.edit_reply(
 }
 
 pub fn State.delete_reply(edit self, tx: Tx, seen: Seen<SeenReply>) {
+  spec key = (seen.value.thread_id, seen.value.id)
+  claim succeeds
+    == (old @is_in_forum(tx)
+      and (old @replies).row(key) is some(saved)
+      and saved.text == seen.value.text
+      and (is_by_staff(tx) or may_change_own(tx, saved)))
+  claim if succeeds { @replies.row(key) is none }
+  claim @replies.differs_only_at(old @replies, key)
+
   SeenReply { thread_id, id, .. } = seen.value
   reply = @reply_for(@actor(tx), thread_id, id, :delete)
   seen.check_unchanged(SeenReply { thread_id, id, text: reply.text })
@@ -78,6 +153,11 @@ pub fn State.delete_reply(edit self, tx: Tx, seen: Seen<SeenReply>) {
 }
 
 pub fn State.set_pinned(edit self, tx: Tx, seen: Seen<SeenReply>, is_pinned: Bool) {
+  spec key = (seen.value.thread_id, seen.value.id)
+  claim succeeds == (is_by_staff(tx) and (old @replies).row(key)?.text == seen.value.text)
+  claim if succeeds { @replies.row(key)?.is_pinned == is_pinned }
+  claim @replies.differs_only_at(old @replies, key)
+
   SeenReply { thread_id, id, .. } = seen.value
   var reply = @reply_for(@actor(tx), thread_id, id, :pin)
   seen.check_unchanged(SeenReply { thread_id, id, text: reply.text })
@@ -89,12 +169,9 @@ pub fn State.set_pinned(edit self, tx: Tx, seen: Seen<SeenReply>, is_pinned: Boo
 
 // A mark that's already there keeps its date.
 pub fn State.mark(edit self, tx: Tx, thread_id: Str) {
-  // The rules would all hold if every mark were refused, so this says when one is saved.
   spec was_marked = (old @marks).row((thread_id, tx.user_id)) is not none
-  spec may_mark = (old @start_dates).row(tx.user_id) is not none
-    and (old @threads).row(thread_id) is some(thread)
-    and thread.asker_id != tx.user_id
-    and thread.retirement is none
+  spec may_mark =
+    old @is_by_hire(tx) and old @is_current(thread_id) and not old @is_own_thread(tx, thread_id)
   claim succeeds == (was_marked or may_mark)
   claim if succeeds { @marks.row((thread_id, tx.user_id)) is not none }
   claim if was_marked { identical(@marks, old @marks) }
@@ -105,4 +182,10 @@ pub fn State.mark(edit self, tx: Tx, thread_id: Str) {
   @marks.insert(key, Mark { made_on: @date_at(tx.now) })
 }
 
-pub fn State.unmark(edit self, tx: Tx, thread_id: Str) { @marks.remove((thread_id, @actor(tx).id)) }
+pub fn State.unmark(edit self, tx: Tx, thread_id: Str) {
+  claim succeeds == old @is_in_forum(tx)
+  claim if succeeds { @marks.row((thread_id, tx.user_id)) is none }
+  claim @marks.differs_only_at(old @marks, (thread_id, tx.user_id))
+
+  @marks.remove((thread_id, @actor(tx).id))
+}

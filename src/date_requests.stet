@@ -43,6 +43,12 @@ export query open(staff: Staff) -> List<OpenRequest> {
 }
 
 export mutation approve(staff: Staff, edit db: State, seen: Seen<Proposal>) {
+  // Staff can approve any request that's still as they saw it, which saves the date that they saw.
+  claim succeeds == (proposal_of(old db, staff, seen.value.person_id) == seen.value)
+  claim if succeeds {
+    db.saved_start_date(seen.value.person_id) == seen.value.wanted
+  }
+
   proposal = still_open(db, staff, seen)
   db.set_start_date(proposal.person_id, proposal.wanted)
   db.date_requests.remove(proposal.person_id)

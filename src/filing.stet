@@ -71,6 +71,11 @@ pub fn State.forget_start_date(edit self, person_id: Str) {
   if not @has_filed(person_id) { @start_dates.remove(person_id) }
 }
 
+// For the claims of other modules, which can't reach the table.
+pub spec fn State.saved_start_date(self, person_id: Str) -> StartDate? {
+  @start_dates.row(person_id)
+}
+
 // ## The brief's two rules about days, for claims to be measured against
 
 spec fn State.question_day_is(self, thread_id: Str, day: Int) -> Bool {

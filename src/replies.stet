@@ -4,7 +4,8 @@ import server/backend { Tx }
 import ./state { ReplyText, SeenReply, State }
 
 export mutation add(edit db: State, edit tx: Tx, thread_id: Text, text: ReplyText) {
-  db.add_reply(edit tx, thread_id, text)
+  id = tx.new_id()
+  db.add_reply(tx, thread_id, id, text)
 }
 
 export mutation update(

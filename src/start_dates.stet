@@ -13,6 +13,16 @@ export mutation set(
   person_id: Text,
   start_date: Edit<StartDate?>,
 ) -> StartDate? {
+  // Staff can give anyone who has an account any date, unless their screen is out of date.
+  claim succeeds
+    == ((old tx).members.get(person_id) is not none
+      and start_date.over((old db).saved_start_date(person_id)) returns some(_))
+  claim if succeeds {
+    start_date.over((old db).saved_start_date(person_id)) returns chosen
+      and result == chosen
+      and db.saved_start_date(person_id) == chosen
+  }
+
   if tx.members.get(person_id) is none { fail calls.not_found("That account has been deleted.") }
   chosen = start_date.over(db.start_date_of(staff, person_id))
     else fail calls.invalid("Enter a start date.")
