@@ -1,5 +1,5 @@
 // The rules that every change has to keep, whichever mutation, job or sign-up made it. A change
-// that breaks one saves nothing. A rule with a `proved require` is also proved for every mutation.
+// that breaks one saves nothing, and each `proved require` proves that no mutation can.
 part of state
 
 pub State is saved_state.Stored {
@@ -18,19 +18,24 @@ pub State is saved_state.Stored {
     }
 
     only_own_name = names.all_changes(before.names, (id, _, _) => id == change.user_id)
-    tx.guard_rule("only staff can set someone else's name", only_own_name or change.is_staff)
-    tx.guard_rule(
+    kept_names =
+      tx.keeps_rule("only staff can set someone else's name", only_own_name or change.is_staff)
+    proved require kept_names
+
+    kept_zone = tx.keeps_rule(
       "only staff can change the time zone",
       time_zone == before.time_zone or change.is_staff,
     )
+    proved require kept_zone
 
-    tx.guard_rule(
+    kept_requests = tx.keeps_rule(
       "only staff can answer someone else's request",
       date_requests.all_changes(before.date_requests, (id, was, now) => {
         (now is none or now?.owner == id)
           and (id == change.user_id or (change.is_staff and was is not none))
       }),
     )
+    proved require kept_requests
 
     kept_start_dates = tx.keeps_rule(
       "only orientation staff can change a start date",
