@@ -9,20 +9,6 @@ part of state
 pub data SeenQuestion { id: Text, question: Question }
 pub data SeenReply { thread_id: Text, id: Text, text: ReplyText }
 
-spec fn is_by_staff(tx: Tx) -> Bool { tx.role >= Role.staff.rank() }
-
-spec fn State.is_by_hire(self, tx: Tx) -> Bool { @start_dates.row(tx.user_id) is not none }
-
-spec fn State.is_in_forum(self, tx: Tx) -> Bool { is_by_staff(tx) or @is_by_hire(tx) }
-
-spec fn State.is_current(self, thread_id: Str) -> Bool {
-  @threads.row(thread_id) is some(thread) and thread.retirement is none
-}
-
-spec fn State.is_own_thread(self, tx: Tx, thread_id: Str) -> Bool {
-  @threads.row(thread_id) is some(thread) and thread.asker_id == tx.user_id
-}
-
 // ## Threads
 
 pub fn State.ask(edit self, tx: Tx, id: Str, question: Question) {
@@ -39,7 +25,7 @@ pub fn State.edit_question(edit self, tx: Tx, id: Str, change: Edit<Question>) -
   claim succeeds
     == (old @is_in_forum(tx)
       and old @is_current(id)
-      and old @is_own_thread(tx, id)
+      and old @is_asked_by(id, tx.user_id)
       and (old @threads).row(id) is some(saved)
       and change.over(saved.question) succeeds)
   claim if succeeds { @threads.row(id)?.question == result }
@@ -58,7 +44,7 @@ pub fn State.delete_question(edit self, tx: Tx, seen: Seen<SeenQuestion>) {
   claim succeeds
     == (old @is_in_forum(tx)
       and old @is_current(asked.id)
-      and old @is_own_thread(tx, asked.id)
+      and old @is_asked_by(asked.id, tx.user_id)
       and (old @threads).row(asked.id)?.question == asked.question
       and (old @replies).count_in(:under(asked.id)) == 0
       and (old @marks).count_in(:under(asked.id)) == 0)
@@ -170,8 +156,9 @@ pub fn State.set_pinned(edit self, tx: Tx, seen: Seen<SeenReply>, is_pinned: Boo
 // A mark that's already there keeps its date.
 pub fn State.mark(edit self, tx: Tx, thread_id: Str) {
   spec was_marked = (old @marks).row((thread_id, tx.user_id)) is not none
-  spec may_mark =
-    old @is_by_hire(tx) and old @is_current(thread_id) and not old @is_own_thread(tx, thread_id)
+  spec may_mark = old @is_by_hire(tx)
+    and old @is_current(thread_id)
+    and not old @is_asked_by(thread_id, tx.user_id)
   claim succeeds == (was_marked or may_mark)
   claim if succeeds { @marks.row((thread_id, tx.user_id)) is not none }
   claim if was_marked { identical(@marks, old @marks) }

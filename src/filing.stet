@@ -50,13 +50,13 @@ pub fn State.set_start_date(edit self, person_id: Str, start_date: StartDate) {
   // Every question and mark of theirs is then filed by the new date, and nobody else's moves.
   claim every id: Text {
     if @threads.row(id) is some(thread) and thread.asker_id == person_id {
-      @question_day_is(id, days.day_on(start_date, thread.asked_on))
+      @filed_day(id) == days.day_on(start_date, thread.asked_on)
     }
   }
 
   claim every id: Text {
     if @marks.row((id, person_id)) is some(mark) {
-      @mark_day_is(id, person_id, days.day_on(start_date, mark.made_on))
+      @charted_day((id, person_id)) == days.day_on(start_date, mark.made_on)
     }
   }
 
@@ -69,23 +69,4 @@ pub fn State.set_start_date(edit self, person_id: Str, start_date: StartDate) {
 // For an account that's being deleted. The date stays if anything is filed by it.
 pub fn State.forget_start_date(edit self, person_id: Str) {
   if not @has_filed(person_id) { @start_dates.remove(person_id) }
-}
-
-// For the claims of other modules, which can't reach the table.
-pub spec fn State.saved_start_date(self, person_id: Str) -> StartDate? {
-  @start_dates.row(person_id)
-}
-
-// ## The brief's two rules about days, for claims to be measured against
-
-spec fn State.question_day_is(self, thread_id: Str, day: Int) -> Bool {
-  @threads.row(thread_id) is some(thread)
-    and @start_dates.row(thread.asker_id) is some(start_date)
-    and day == days.day_on(start_date, thread.asked_on)
-}
-
-spec fn State.mark_day_is(self, thread_id: Str, reader_id: Str, day: Int) -> Bool {
-  @marks.row((thread_id, reader_id)) is some(mark)
-    and @start_dates.row(reader_id) is some(start_date)
-    and day == days.day_on(start_date, mark.made_on)
 }

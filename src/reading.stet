@@ -28,8 +28,8 @@ pub data Summary {
 pub fn State.question(self, _viewer: Viewer, id: Str) -> Question { @thread(id).question }
 
 pub fn State.summary(self, viewer: Viewer, id: Str) -> Summary {
-  claim if succeeds { @question_day_is(id, result.day) }
-  claim if succeeds and result.my_mark_day is some(day) { @mark_day_is(id, viewer.id, day) }
+  claim if succeeds { result.id == id and @filed_day(id) == result.day }
+  claim if succeeds { result.my_mark_day == @charted_day((id, viewer.id)) }
   claim if succeeds { (result.signature is none) == @hides_from(viewer, id) }
 
   thread = @thread(id)
@@ -56,13 +56,6 @@ fn State.signature(self, viewer: Viewer, thread: Thread) -> Signature? {
   Signature { name: @names.get(thread.asker_id) else "", asked_on: thread.asked_on }
 }
 
-// Whether the viewer is another hire, and the thread's asker chose to hide their name.
-spec fn State.hides_from(self, viewer: Viewer, thread_id: Str) -> Bool {
-  @threads.row(thread_id) is some(thread)
-    and thread.question.hides_name
-    and not (viewer.is_staff or viewer.id == thread.asker_id)
-}
-
 fn State.start_of_pinned_answer(self, thread_id: Str) -> Text? {
   pinned = @replies.all_with_key(it => it.pinned_in, thread_id).limit(1).values()
   text = (try pinned.first()).text
@@ -85,9 +78,21 @@ pub data Entry {
   marks_by_others: Int,  // The viewer's own is left out, so a card stays put when it's marked.
 }
 
+pub spec fn State.is_described_by(self, viewer: Viewer, entry: Entry) -> Bool {
+  @filed_day(entry.id) == entry.day
+    and @saved_topic(entry.id) == entry.topic
+    and entry.is_retired == not @is_current(entry.id)
+    and entry.is_mine == @is_asked_by(entry.id, viewer.id)
+}
+
 // Every thread, newest first.
 pub fn State.entries(self, viewer: Viewer) -> List<Entry> {
-  newest_first(@threads.all().map(row => row.read(thread => @entry(viewer, row.key(), thread))))
+  claim is_permutation(result.map(entry => entry.id), @saved_thread_ids())
+  claim every entry in result { @is_described_by(viewer, entry) }
+
+  entries = @threads.all().to_list().map(((id, thread)) => @entry(viewer, id, thread))
+  prove entries.map(entry => entry.id) == @saved_thread_ids()
+  newest_first(entries)
 }
 
 fn State.entries_of(self, viewer: Viewer, ids: [Text]) -> List<Entry> {
@@ -96,12 +101,15 @@ fn State.entries_of(self, viewer: Viewer, ids: [Text]) -> List<Entry> {
 
 // Those whose time is hidden go last, and stay in the order of their random ids.
 fn newest_first(take entries: List<Entry>) -> List<Entry> {
+  claim is_permutation(result, old entries)
+
   entries.sort_by(entry => (entry.asked_at is none, -(entry.asked_at?.micros() else 0)))
   entries
 }
 
 fn State.entry(self, viewer: Viewer, id: Str, thread: Thread) -> Entry {
-  claim if @threads.row(id) == thread { @question_day_is(id, result.day) }
+  claim result.id == id
+  claim if @threads.row(id) == thread { @is_described_by(viewer, result) }
 
   is_known = may_know_asker(viewer, thread)
   Entry {
@@ -159,8 +167,7 @@ pub fn State.replies_to(self, viewer: Viewer, thread_id: Str) -> List<ShownReply
       @replies.row((thread_id, shown.id)) is some(reply)
         and shown.text == reply.text
         and (shown.author is none)
-          == (@hides_from(viewer, thread_id)
-            and @threads.row(thread_id)?.asker_id == reply.author_id)
+          == (@hides_from(viewer, thread_id) and @is_asked_by(thread_id, reply.author_id))
     }
   }
 
@@ -201,10 +208,10 @@ pub data Point { thread_id: Text, day: Day }
 
 pub fn State.mark_points(self, _staff: backend.Staff) -> List<Point> {
   // There's one point for each mark, on its reader's day.
-  spec saved = @marks.entries()
+  spec saved = @saved_mark_keys()
   claim result.size == saved.size
   claim every i, point in result {
-    point.thread_id == saved[i].0.0 and @mark_day_is(saved[i].0.0, saved[i].0.1, point.day)
+    point.thread_id == saved[i].0 and @charted_day(saved[i]) == point.day
   }
 
   @marks.all()

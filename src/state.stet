@@ -4,6 +4,7 @@
 // A table that isn't `pub` can only be reached by this module's parts.
 part access   // Who may see and do what.
 part changes  // What people do to threads.
+part facts    // What claims are measured against.
 part filing   // Which day everything belongs to.
 part privacy  // The proof that a hidden name stays hidden.
 part reading  // What a viewer is shown.

@@ -1,0 +1,55 @@
+// What's saved, in the words that claims use. These are worked out straight from the rows, and
+// share nothing with the code that they check but `days.day_on`, which has claims of its own.
+part of state
+
+// ## People
+
+pub spec fn State.saved_start_date(self, person_id: Str) -> StartDate? {
+  @start_dates.row(person_id)
+}
+
+spec fn is_by_staff(tx: Tx) -> Bool { tx.role >= Role.staff.rank() }
+
+spec fn State.is_by_hire(self, tx: Tx) -> Bool { @start_dates.row(tx.user_id) is not none }
+
+spec fn State.is_in_forum(self, tx: Tx) -> Bool { is_by_staff(tx) or @is_by_hire(tx) }
+
+// ## Threads
+
+pub spec fn State.saved_thread_ids(self) -> List<Text> { @threads.entries().map(row => row.0) }
+
+pub spec fn State.saved_topic(self, thread_id: Str) -> Topic? {
+  @threads.row(thread_id)?.question.topic
+}
+
+// Whether the thread is there, and isn't retired.
+pub spec fn State.is_current(self, thread_id: Str) -> Bool {
+  @threads.row(thread_id) is some(thread) and thread.retirement is none
+}
+
+pub spec fn State.is_asked_by(self, thread_id: Str, person_id: Str) -> Bool {
+  @threads.row(thread_id) is some(thread) and thread.asker_id == person_id
+}
+
+// Whether the viewer is another hire, and the thread's asker chose to hide their name.
+spec fn State.hides_from(self, viewer: Viewer, thread_id: Str) -> Bool {
+  @threads.row(thread_id) is some(thread)
+    and thread.question.hides_name
+    and not (viewer.is_staff or viewer.id == thread.asker_id)
+}
+
+// ## The brief's two rules about days
+
+// A thread is filed under the day that its writer had reached.
+pub spec fn State.filed_day(self, thread_id: Str) -> Day? {
+  thread = try @threads.row(thread_id)
+  days.day_on(try @start_dates.row(thread.asker_id), thread.asked_on)
+}
+
+// Each is a thread's id and a reader's.
+pub spec fn State.saved_mark_keys(self) -> List<(Text, Text)> { @marks.entries().map(row => row.0) }
+
+// A mark is charted on the day that its own reader had reached.
+pub spec fn State.charted_day(self, key: (Text, Text)) -> Day? {
+  days.day_on(try @start_dates.row(key.1), (try @marks.row(key)).made_on)
+}
