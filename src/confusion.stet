@@ -30,8 +30,22 @@ const peak_count = 5
 
 // With no `day`, the highest peak is open.
 export query chart(staff: Staff, db: State, scope: Scope, day: Day?) -> Chart {
+  claim if succeeds { result.is_true_to(db, scope) }
+
   viewer = db.staff_viewer(staff)
-  (questions, marks) = points_in(db, staff, scope)
+  questions = questions_in(db, viewer, scope)
+  marks = marks_on(db, staff, questions)
+  prove has_days(marks, scope.mark_days(db)) by {
+    filter_same(
+      db.saved_marks(),
+      mark => questions.any(it => it.thread_id == mark.0),
+      mark => scope.covers(db, mark.0),
+    )
+  }
+
+  proof counts_agree(questions, scope.question_days(db), scope.last_day)
+  proof counts_agree(marks, scope.mark_days(db), scope.last_day)
+
   bars = tally(questions, marks, scope.last_day)
   peaks = peaks_of(bars)
   open_day = if day is none { peaks.first()?.day } else { day }
@@ -44,15 +58,41 @@ export query chart(staff: Staff, db: State, scope: Scope, day: Day?) -> Chart {
   }
 }
 
-fn points_in(db: State, staff: Staff, scope: Scope) -> (List<Point>, List<Point>) {
-  entries = db.entries(db.staff_viewer(staff)).filter(entry => {
+fn questions_in(db: State, viewer: Viewer, scope: Scope) -> List<Point> {
+  claim has_days(result, scope.question_days(db))
+  claim every id: Text {
+    result.any(point => point.thread_id == id) == scope.covers(db, id)
+  }
+
+  entries = db.entries(viewer)
+  covered = entries.filter(entry => {
     (scope.topic is none or scope.topic == entry.topic)
       and not (scope.skips_retired and entry.is_retired)
   })
 
-  ids = Set.of(entries.map(entry => entry.id))
-  questions = entries.map(entry => Point { thread_id: entry.id, day: entry.day })
-  (questions, db.mark_points(staff).filter(point => ids.has(point.thread_id)))
+  points = covered.map(entry => Point { thread_id: entry.id, day: entry.day })
+  spec ids = points.map(point => point.thread_id)
+  spec wanted = db.saved_thread_ids().filter(id => scope.covers(db, id))
+  prove identical(covered, entries.filter(entry => scope.covers(db, entry.id)))
+  prove ids == entries.map(entry => entry.id).filter(id => scope.covers(db, id))
+  proof permutation_map(ids, wanted, id => db.filed_day(id))
+  prove points.map(point => some(point.day)) == ids.map(id => db.filed_day(id))
+  points
+}
+
+fn marks_on(db: State, staff: Staff, questions: [Point]) -> List<Point> {
+  spec wanted = db.saved_marks().filter(mark => questions.any(it => it.thread_id == mark.0))
+  claim result.map(point => some(point.day)) == wanted.map(mark => mark.1)
+
+  ids = Set.of(questions.map(point => point.thread_id))
+  all_marks = db.mark_points(staff)
+  marks = all_marks.filter(point => ids.has(point.thread_id))
+  prove every id: Text { ids.has(id) == questions.any(it => it.thread_id == id) }
+  prove identical(
+    marks.map(point => (point.thread_id, some(point.day))),
+    all_marks.map(point => (point.thread_id, some(point.day))).filter(mark => ids.has(mark.0)),
+  )
+  marks
 }
 
 fn tally(questions: [Point], marks: [Point], last_day: LastDay) -> List<Bar> {
@@ -72,10 +112,7 @@ fn count_by_day(points: [Point], last_day: LastDay) -> List<Size> {
   claim every day in 0..=last_day { result[day] == points.count(point => point.day == day) }
 
   var counts: List<Size> = List.filled(last_day + 1, 0)
-  for at, point in points {
-    invariant counts.size == last_day + 1
-    invariant every day in 0..=last_day { counts[day] == points[..at].count(it => it.day == day) }
-
+  for point in points {
     if point.day <= last_day { counts[point.day] += 1 }
   }
 
@@ -128,4 +165,57 @@ fn sources_of(
     was_asked: share.questions > 0,
     marks: share.marks,
   })
+}
+
+// ## What the chart has to say
+
+// Each bar counts just the saved questions and marks that are on its day, and the rest are later.
+spec fn Chart.is_true_to(self, db: State, scope: Scope) -> Bool {
+  (asked, marked) = (scope.question_days(db), scope.mark_days(db))
+  @bars.size == scope.last_day + 1
+    and every day in 0..=scope.last_day {
+      @bars[day].day == day
+        and @bars[day].questions == count_on(asked, day)
+        and @bars[day].marks == count_on(marked, day)
+    }
+    and @later.questions == count_after(asked, scope.last_day)
+    and @later.marks == count_after(marked, scope.last_day)
+}
+
+spec fn Scope.covers(self, db: State, thread_id: Str) -> Bool {
+  db.saved_topic(thread_id) is some(topic)
+    and (@topic is none or @topic == topic)
+    and (db.is_current(thread_id) or not @skips_retired)
+}
+
+// The day of each question that the scope covers.
+spec fn Scope.question_days(self, db: State) -> List<Day?> {
+  db.saved_thread_ids().filter(id => @covers(db, id)).map(id => db.filed_day(id))
+}
+
+// The day of each mark on those questions.
+spec fn Scope.mark_days(self, db: State) -> List<Day?> {
+  db.saved_marks().filter(mark => @covers(db, mark.0)).map(mark => mark.1)
+}
+
+spec fn count_on(filed: [Day?], wanted: Int) -> Int {
+  filed.count(it => it is some(day) and day == wanted)
+}
+
+spec fn count_after(filed: [Day?], last: Int) -> Int {
+  filed.count(it => it is some(day) and day > last)
+}
+
+spec fn has_days(points: [Point], filed: [Day?]) -> Bool {
+  is_permutation(points.map(point => some(point.day)), filed)
+}
+
+proof fn counts_agree(points: [Point], filed: [Day?], last_day: LastDay) {
+  require has_days(points, filed)
+
+  claim every day in 0..=last_day {
+    points.count(point => point.day == day) == count_on(filed, day)
+  }
+
+  claim points.count(point => point.day > last_day) == count_after(filed, last_day)
 }

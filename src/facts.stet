@@ -16,7 +16,12 @@ spec fn State.is_in_forum(self, tx: Tx) -> Bool { is_by_staff(tx) or @is_by_hire
 
 // ## Threads
 
-pub spec fn State.saved_thread_ids(self) -> List<Text> { @threads.entries().map(row => row.0) }
+pub spec fn State.saved_thread_ids(self) -> List<Text> {
+  claim every id in result { id.size <= Size.max_items() }
+  claim every id: Text { result.has(id) == (@saved_topic(id) is not none) }
+
+  @threads.entries().map(row => row.0)
+}
 
 pub spec fn State.saved_topic(self, thread_id: Str) -> Topic? {
   @threads.row(thread_id)?.question.topic
@@ -46,10 +51,14 @@ pub spec fn State.filed_day(self, thread_id: Str) -> Day? {
   days.day_on(try @start_dates.row(thread.asker_id), thread.asked_on)
 }
 
-// Each is a thread's id and a reader's.
-pub spec fn State.saved_mark_keys(self) -> List<(Text, Text)> { @marks.entries().map(row => row.0) }
-
 // A mark is charted on the day that its own reader had reached.
-pub spec fn State.charted_day(self, key: (Text, Text)) -> Day? {
-  days.day_on(try @start_dates.row(key.1), (try @marks.row(key)).made_on)
+pub spec fn State.charted_day(self, thread_id: Str, reader_id: Str) -> Day? {
+  days.day_on(try @start_dates.row(reader_id), (try @marks.row((thread_id, reader_id))).made_on)
+}
+
+// Each mark's thread, and the day that it's charted on.
+pub spec fn State.saved_marks(self) -> List<(Text, Day?)> {
+  claim every (id, _) in result { id.size <= Size.max_items() }
+
+  @marks.entries().map(((key, _)) => (key.0, @charted_day(key.0, key.1)))
 }

@@ -56,7 +56,7 @@ pub fn State.set_start_date(edit self, person_id: Str, start_date: StartDate) {
 
   claim every id: Text {
     if @marks.row((id, person_id)) is some(mark) {
-      @charted_day((id, person_id)) == days.day_on(start_date, mark.made_on)
+      @charted_day(id, person_id) == days.day_on(start_date, mark.made_on)
     }
   }
 

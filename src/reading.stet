@@ -29,7 +29,7 @@ pub fn State.question(self, _viewer: Viewer, id: Str) -> Question { @thread(id).
 
 pub fn State.summary(self, viewer: Viewer, id: Str) -> Summary {
   claim if succeeds { result.id == id and @filed_day(id) == result.day }
-  claim if succeeds { result.my_mark_day == @charted_day((id, viewer.id)) }
+  claim if succeeds { result.my_mark_day == @charted_day(id, viewer.id) }
   claim if succeeds { (result.signature is none) == @hides_from(viewer, id) }
 
   thread = @thread(id)
@@ -208,11 +208,7 @@ pub data Point { thread_id: Text, day: Day }
 
 pub fn State.mark_points(self, _staff: backend.Staff) -> List<Point> {
   // There's one point for each mark, on its reader's day.
-  spec saved = @saved_mark_keys()
-  claim result.size == saved.size
-  claim every i, point in result {
-    point.thread_id == saved[i].0 and @charted_day(saved[i]) == point.day
-  }
+  claim result.map(point => (point.thread_id, some(point.day))) == @saved_marks()
 
   @marks.all()
     .to_list()
