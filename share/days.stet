@@ -24,6 +24,8 @@ pub proof fn days_only_advance(start: Date, earlier: Date, later: Date) {
 
 // The date of that day, for someone who starts on `start`.
 pub fn date_of(start: Date, day: Day) -> Date {
+  claim day_on(start, result) == day
+
   start.plus_days(day - 1) else panic("the calendar runs to the year 9999")
 }
 

@@ -20,6 +20,11 @@ fn State.actor(self, tx: Tx) -> Viewer { @admit(tx.user_id, tx.role) }
 
 fn State.admit(self, id: Str, rank: Int) -> Viewer {
   claim succeeds == (rank >= Role.staff.rank() or @start_dates.row(id) is not none)
+  claim if succeeds {
+    result.id == id
+      and result.is_staff == (rank >= Role.staff.rank())
+      and result.start_date == @start_dates.row(id)
+  }
 
   (is_staff, start_date) = (rank >= Role.staff.rank(), @start_dates.get(id))
   if not is_staff and start_date is none {

@@ -36,11 +36,24 @@ pub spec fn State.is_asked_by(self, thread_id: Str, person_id: Str) -> Bool {
   @threads.row(thread_id) is some(thread) and thread.asker_id == person_id
 }
 
+pub spec fn State.has_replies(self, thread_id: Str) -> Bool {
+  @replies.count_in(:under(thread_id)) > 0
+}
+
 // Whether the viewer is another hire, and the thread's asker chose to hide their name.
 spec fn State.hides_from(self, viewer: Viewer, thread_id: Str) -> Bool {
   @threads.row(thread_id) is some(thread)
     and thread.question.hides_name
     and not (viewer.is_staff or viewer.id == thread.asker_id)
+}
+
+// Whether the viewer may know who asked, and it's someone who started with them or since.
+pub spec fn State.is_alongside(self, viewer: Viewer, thread_id: Str) -> Bool {
+  not @hides_from(viewer, thread_id)
+    and @threads.row(thread_id) is some(thread)
+    and @start_dates.row(thread.asker_id) is some(theirs)
+    and viewer.start_date is some(own)
+    and own <= theirs
 }
 
 // ## The brief's two rules about days

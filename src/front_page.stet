@@ -16,43 +16,131 @@ pub data FrontPage { around: Shelf, alongside: Shelf, week: List<ComingDay>, una
 
 // It's none for someone who has no start date.
 export query mine(user: User, db: State, now: Now) -> FrontPage? {
+  claim if succeeds { (result is none) == (db.saved_start_date(user.id) is none) }
+  claim if succeeds and result is some(page) { page.has_nothing_retired(db) }
+  claim if succeeds and result is some(page) and db.saved_start_date(user.id) is some(start_date) {
+    page.is_true_to(db, db.viewer(user), days.day_on(start_date, db.date_at(now)))
+  }
+
   stage = Stage(try db.own_start_date(user), db.date_at(now))
   viewer = db.viewer(user)
-  entries = db.entries(viewer).filter(entry => not entry.is_retired and not entry.is_mine)
-  nearby = around(entries, stage.day)
+  (entries, today) = (db.entries(viewer), stage.day)
   FrontPage {
-    around: Shelf(db, viewer, nearby.filter(entry => not entry.is_alongside), limit: 8),
-    alongside: Shelf(db, viewer, nearby.filter(entry => entry.is_alongside), limit: 4),
+    around: shelf_at(:around, db, viewer, entries, today),
+    alongside: shelf_at(:alongside, db, viewer, entries, today),
     week: coming_week(db, viewer, entries, stage),
-    unanswered: Shelf(db, viewer, unanswered_behind(entries, stage.day), limit: 3),
+    unanswered: shelf_at(:unanswered, db, viewer, entries, today),
   }
 }
 
+fn coming_week(db: State, viewer: Viewer, entries: [Entry], stage: Stage) -> List<ComingDay> {
+  proved require db.is_listed_by(viewer, entries)
+  claim if succeeds { is_next_seven_days(result, db, viewer, stage.day) }
+
+  var week = List<ComingDay>()
+  for offset in 1..=7 {
+    day = Day(stage.day + offset)
+    shelf = shelf_at(:coming(day), db, viewer, entries, stage.day)
+    week.push(ComingDay { day, date: days.date_of(stage.start_date, day), shelf })
+  }
+
+  week
+}
+
+// Where a shelf is on the page.
+type Place = around | alongside | coming(Day) | unanswered
+
+table Place.room(self) -> Size {
+  :around     => 8
+  :alongside  => 4
+  :coming(_)  => 2
+  :unanswered => 3
+}
+
+fn Place.takes(self, entry: Entry, today: Day) -> Bool {
+  if entry.is_retired or entry.is_mine { return false }
+  is_near = (entry.day - today).abs() <= days.nearby
+  match self {
+    :around => is_near and not entry.is_alongside
+    :alongside => is_near and entry.is_alongside
+    :coming(day) => entry.day == day
+    :unanswered => entry.reply_count == 0 and entry.day < today - days.nearby
+  }
+}
+
+fn shelf_at(place: Place, db: State, viewer: Viewer, entries: [Entry], today: Day) -> Shelf {
+  proved require db.is_listed_by(viewer, entries)
+  claim if succeeds { result.fills(place, db, viewer, today) }
+
+  var chosen = entries.filter(entry => place.takes(entry, today))
+  prove identical(chosen, entries.filter(entry => place.is_for(entry.id, db, viewer, today)))
+  prove chosen.size
+    == entries.map(entry => entry.id).count(id => place.is_for(id, db, viewer, today))
+
+  // The very day's questions come first, and then the most marked. Ties stay in the order given.
+  if place is not :unanswered {
+    chosen.sort_by(entry => (entry.day != today, -entry.marks_by_others))
+  }
+
+  prove every entry in chosen { place.is_for(entry.id, db, viewer, today) }
+  Shelf(db, viewer, chosen, limit: place.room())
+}
+
 pub fn Shelf.new(db: State, viewer: Viewer, entries: [Entry], limit: Size = 10) -> Shelf {
+  claim if succeeds {
+    result.total == entries.size and result.threads.size == min(limit, entries.size)
+  }
+
+  claim if succeeds {
+    every at, thread in result.threads { thread.id == entries[at].id }
+  }
+
   shown = entries[..min(limit, entries.size)]
   Shelf { threads: shown.map(entry => db.summary(viewer, entry.id)), total: entries.size }
 }
 
-// The very day's questions come first, and then the most marked. Ties stay in the order given.
-fn around(entries: [Entry], day: Day) -> List<Entry> {
-  claim is_permutation(result, entries.filter(entry => day - 2 <= entry.day <= day + 2))
+// ## What the page has to show
 
-  nearby = entries.filter(entry => (entry.day - day).abs() <= days.nearby)
-  nearby.sorted_by(entry => (entry.day != day, -entry.marks_by_others))
+spec fn FrontPage.has_nothing_retired(self, db: State) -> Bool {
+  FrontPage { around, alongside, week, unanswered } = self  // A new shelf has to be listed here.
+  around.is_all_current(db)
+    and alongside.is_all_current(db)
+    and unanswered.is_all_current(db)
+    and every coming in week { coming.shelf.is_all_current(db) }
 }
 
-fn coming_week(db: State, viewer: Viewer, entries: [Entry], stage: Stage) -> List<ComingDay> {
-  List.filled_by(7, offset => {
-    day = Day(stage.day + 1 + offset)
-    asked = entries.filter(entry => entry.day == day).sorted_by(entry => -entry.marks_by_others)
-    ComingDay {
-      day,
-      date: days.date_of(stage.start_date, day),
-      shelf: Shelf(db, viewer, asked, limit: 2),
-    }
-  })
+spec fn Shelf.is_all_current(self, db: State) -> Bool {
+  every thread in @threads { db.is_current(thread.id) }
 }
 
-fn unanswered_behind(entries: [Entry], day: Day) -> List<Entry> {
-  entries.filter(entry => entry.reply_count == 0 and entry.day < day - days.nearby)
+spec fn FrontPage.is_true_to(self, db: State, viewer: Viewer, today: Day) -> Bool {
+  @around.fills(:around, db, viewer, today)
+    and @alongside.fills(:alongside, db, viewer, today)
+    and @unanswered.fills(:unanswered, db, viewer, today)
+    and is_next_seven_days(@week, db, viewer, today)
+}
+
+spec fn is_next_seven_days(week: [ComingDay], db: State, viewer: Viewer, today: Day) -> Bool {
+  week.size == 7 and every at, coming in week {
+    coming.day == today + 1 + at and coming.shelf.fills(:coming(coming.day), db, viewer, today)
+  }
+}
+
+// The shelf counts every saved thread that belongs there, and shows as many of them as fit.
+spec fn Shelf.fills(self, place: Place, db: State, viewer: Viewer, today: Day) -> Bool {
+  @total == db.saved_thread_ids().count(id => place.is_for(id, db, viewer, today))
+    and @threads.size == min(@total, place.room())
+    and every thread in @threads { place.is_for(thread.id, db, viewer, today) }
+}
+
+// This is `Place.takes` again, from the saved rows and NOTES.md. Keep the two apart.
+spec fn Place.is_for(self, thread_id: Str, db: State, viewer: Viewer, today: Day) -> Bool {
+  if not db.is_current(thread_id) or db.is_asked_by(thread_id, viewer.id) { return false }
+  day = db.filed_day(thread_id) else return false
+  match self {
+    :around => today - 2 <= day <= today + 2 and not db.is_alongside(viewer, thread_id)
+    :alongside => today - 2 <= day <= today + 2 and db.is_alongside(viewer, thread_id)
+    :coming(wanted) => day == wanted
+    :unanswered => day < today - 2 and not db.has_replies(thread_id)
+  }
 }

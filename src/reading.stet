@@ -83,12 +83,19 @@ pub spec fn State.is_described_by(self, viewer: Viewer, entry: Entry) -> Bool {
     and @saved_topic(entry.id) == entry.topic
     and entry.is_retired == not @is_current(entry.id)
     and entry.is_mine == @is_asked_by(entry.id, viewer.id)
+    and entry.is_alongside == @is_alongside(viewer, entry.id)
+    and (entry.reply_count > 0) == @has_replies(entry.id)
+}
+
+// Whether these have each saved thread once, as it's saved.
+pub spec fn State.is_listed_by(self, viewer: Viewer, entries: [Entry]) -> Bool {
+  is_permutation(entries.map(entry => entry.id), @saved_thread_ids())
+    and every entry in entries { @is_described_by(viewer, entry) }
 }
 
 // Every thread, newest first.
 pub fn State.entries(self, viewer: Viewer) -> List<Entry> {
-  claim is_permutation(result.map(entry => entry.id), @saved_thread_ids())
-  claim every entry in result { @is_described_by(viewer, entry) }
+  claim @is_listed_by(viewer, result)
 
   entries = @threads.all().to_list().map(((id, thread)) => @entry(viewer, id, thread))
   prove entries.map(entry => entry.id) == @saved_thread_ids()
