@@ -3,96 +3,248 @@
 // does neither, so the two are unlikely to share a mistake.
 import calls { Edit }
 import server/scenarios { TestClient, move_clock }
-import ../share/days { date, StartDate }
+import ../share/days { StartDate }
+import ../share/topics { Topic }
 import ./account { signed_in }
 import ./confusion { Scope }
+import ./curation
 import ./main { play }
 import ./marks
 import ./people { id_of }
+import ./replies
 import ./start_dates { hire }
-import ./threads { asked }
+import ./state { Question }
+import ./threads { question, seen_question }
+import ./time_zone
 
-type Person = Int where 0 <= it <= 2
+type Person = Int where 0 <= it <= 4
 type Pick = Int where 0 <= it <= 5
 type Shift = Int where -9 <= it <= 9
+type Hours = Int where 1 <= it <= 23
+
+// With only two topics, threads often share one.
+table Subject | topic: Topic {
+  pay         | :pay
+  office      | :office
+}
+
+// None of these changes its clocks.
+table Office | zone: Str          | hours_ahead: Int {
+  utc        | "UTC"              | 0
+  tokyo      | "Asia/Tokyo"       | 9
+  honolulu   | "Pacific/Honolulu" | -10
+}
 
 type Step =
-  | ask(Person)
+  | ask(Person, Subject)
+  | ask_unnamed(Person, Subject)
+  | revise(Pick, Subject, hides_name: Bool)
+  | delete(Pick)
+  | reply(Person, Pick)
   | mark(Person, Pick)
   | unmark(Person, Pick)
+  | retire_or_restore(Pick)
   | start_earlier(Person, Shift)
+  | move_office(Office)
+  | wait(Hours)
   | next_day
 
-// These days go below zero, so that moving a start date back restores them.
-data Counted { person: Person, thread_id: Text, day: Int }
-data Model { reached: List<Int>, questions: List<Counted> = [], marks: List<Counted> = [] }
+// ## The model
 
-fn Model.thread(self, pick: Pick) -> Counted? {
-  if @questions.is_empty() { none } else { @questions[pick % @questions.size] }
+// These days go below zero, so that moving a start date back restores them.
+data Counted { person: Person, day: Int }
+
+data ModelThread {
+  id: Text,
+  asked: Counted,
+  question: Question,
+  marks: List<Counted> = [],
+  has_replies: Bool = false,
+  is_retired: Bool = false,
+}
+
+// `threads` has the oldest first. `hour` counts from the midnight before the scene, in UTC.
+data Model {
+  reached: List<Int>,
+  threads: List<ModelThread> = [],
+  office: Office = :utc,
+  hour: Int = 9,
+}
+
+fn Model.position(self, pick: Pick) -> Int? {
+  if @threads.is_empty() { none } else { pick % @threads.size }
 }
 
 fn Model.start_earlier(edit self, person: Person, shift: Shift) {
   @reached[person] += shift
-  for edit question in @questions {
-    if question.person == person { question.day += shift }
-  }
-
-  for edit mark in @marks {
-    if mark.person == person { mark.day += shift }
+  for edit thread in @threads {
+    if thread.asked.person == person { thread.asked.day += shift }
+    for edit mark in thread.marks {
+      if mark.person == person { mark.day += shift }
+    }
   }
 }
 
-const names: [Str] = ["ann", "bo", "cy"]
+// Everyone's day follows the office's clock, and nothing that's filed moves.
+fn Model.set_clock(edit self, hour: Int, office: Office) {
+  midnights =
+    (hour + office.hours_ahead).floor_div(24) - (@hour + @office.hours_ahead).floor_div(24)
+  for edit day in @reached { day += midnights }
+  @hour = hour
+  @office = office
+}
 
-fn take_step(edit model: Model, hires: [TestClient], step: Step) {
+// ## Taking a step in both
+
+const names: [Str] = ["ann", "bo", "cy", "di", "ed"]
+
+data Forum { admin: TestClient, hires: List<TestClient>, model: Model }
+
+// Bo and Di start together, and Ed the day before, so they often meet each other's questions.
+fn Forum.new() -> Forum {
+  model = Model { reached: [-2, 3, 12, 3, 4] }
+  Forum {
+    admin: signed_in("admin"),
+    hires: List.filled_by(5, i => hire(names[i], model.reached[i])),
+    model,
+  }
+}
+
+fn Forum.take_step(edit self, step: Step) {
   match step {
-    :ask(person) => {
-      thread_id = asked(hires[person], "Why?")
-      model.questions.push(Counted { person, thread_id, day: model.reached[person] })
-    }
-    :mark(person, pick) => {
-      Counted { person: asker, thread_id, .. } = model.thread(pick) else return
-      is_refused = hires[person].send(Server.marks.set(thread_id, true)) fails _
-      expect is_refused == (asker == person)
-      if is_refused or model.marks.any(it => it.person == person and it.thread_id == thread_id) {
-        return
-      }
-
-      model.marks.push(Counted { person, thread_id, day: model.reached[person] })
-    }
-    :unmark(person, pick) => {
-      thread = model.thread(pick) else return
-      hires[person].send(Server.marks.set(thread.thread_id, false))
-      model.marks.retain(it => it.person != person or it.thread_id != thread.thread_id)
-    }
-    :start_earlier(person, shift) => {
-      admin = signed_in("admin")
-      was = hires[person].send(Server.account.me()).stage?.start_date
-      now = StartDate(was?.plus_days(-shift) else panic("every hire has a start date"))
-      _ = admin.send(
-        Server.start_dates.set(id_of(admin, names[person]), Edit<StartDate?>.of(was, now))
-      )
-      model.start_earlier(person, shift)
-    }
-    :next_day => {
-      move_clock(24h)
-      for edit day in model.reached { day += 1 }
-    }
+    :ask(person, subject) => @ask(person, question_on(subject, false))
+    :ask_unnamed(person, subject) => @ask(person, question_on(subject, true))
+    :revise(pick, subject, hides_name) => @revise(pick, question_on(subject, hides_name))
+    :delete(pick) => @delete(pick)
+    :reply(person, pick) => @reply(person, pick)
+    :mark(person, pick) => @mark(person, pick)
+    :unmark(person, pick) => @unmark(person, pick)
+    :retire_or_restore(pick) => @retire_or_restore(pick)
+    :start_earlier(person, shift) => @start_earlier(person, shift)
+    :move_office(office) => @move_office(office)
+    :wait(hours) => @wait(hours)
+    :next_day => @wait(24)
   }
 }
 
-test "the chart matches a plain model, after any history" (steps: [Step; 24]) with scenarios {
+fn question_on(subject: Subject, hides_name: Bool) -> Question {
+  Question { ..question("Why?", subject.topic), hides_name }
+}
+
+fn Forum.ask(edit self, person: Person, asking: Question) {
+  id = @hires[person].send(Server.threads.ask(asking))
+  asked = Counted { person, day: @model.reached[person] }
+  @model.threads.push(ModelThread { id, asked, question: asking })
+}
+
+fn Forum.revise(edit self, pick: Pick, revised: Question) {
+  edit thread = @model.threads[@model.position(pick) else return]
+  revising = Server.threads.update(thread.id, Edit.of(thread.question, revised))
+  is_refused = @hires[thread.asked.person].send(revising) fails _
+  expect is_refused == thread.is_retired
+  if not is_refused { thread.question = revised }
+}
+
+fn Forum.delete(edit self, pick: Pick) {
+  position = @model.position(pick) else return
+  thread = @model.threads[position]
+  deleting = Server.threads.delete(seen_question(@admin, thread.id))
+  is_refused = @hires[thread.asked.person].send(deleting) fails _
+  expect is_refused == (thread.is_retired or thread.has_replies or not thread.marks.is_empty())
+  if not is_refused { @model.threads.remove(position) }
+}
+
+fn Forum.reply(edit self, person: Person, pick: Pick) {
+  edit thread = @model.threads[@model.position(pick) else return]
+  is_refused = @hires[person].send(Server.replies.add(thread.id, "Because.")) fails _
+  expect is_refused == thread.is_retired
+  if not is_refused { thread.has_replies = true }
+}
+
+fn Forum.mark(edit self, person: Person, pick: Pick) {
+  day = @model.reached[person]
+  edit thread = @model.threads[@model.position(pick) else return]
+  is_repeat = thread.marks.any(it => it.person == person)
+  is_refused = @hires[person].send(Server.marks.set(thread.id, true)) fails _
+  expect is_refused == (thread.asked.person == person or (thread.is_retired and not is_repeat))
+  if not is_refused and not is_repeat { thread.marks.push(Counted { person, day }) }
+}
+
+fn Forum.unmark(edit self, person: Person, pick: Pick) {
+  edit thread = @model.threads[@model.position(pick) else return]
+  @hires[person].send(Server.marks.set(thread.id, false))
+  thread.marks.retain(it => it.person != person)
+}
+
+fn Forum.retire_or_restore(edit self, pick: Pick) {
+  edit thread = @model.threads[@model.position(pick) else return]
+  if thread.is_retired {
+    @admin.send(Server.curation.restore(thread.id))
+  } else {
+    @admin.send(Server.curation.retire(seen_question(@admin, thread.id), "We've moved."))
+  }
+
+  thread.is_retired = not thread.is_retired
+}
+
+fn Forum.start_earlier(edit self, person: Person, shift: Shift) {
+  was = @hires[person].send(Server.account.me()).stage?.start_date
+  now = StartDate(was?.plus_days(-shift) else panic("every hire has a start date"))
+  change = Edit<StartDate?>.of(was, now)
+  _ = @admin.send(Server.start_dates.set(id_of(@admin, names[person]), change))
+  @model.start_earlier(person, shift)
+}
+
+fn Forum.move_office(edit self, office: Office) {
+  _ = @admin.send(Server.time_zone.set(Edit<Text>.of(@model.office.zone, office.zone)))
+  @model.set_clock(@model.hour, office)
+}
+
+fn Forum.wait(edit self, hours: Int) {
+  move_clock(1h * hours)
+  @model.set_clock(@model.hour + hours, @model.office)
+
+  // A session lasts 30 days.
+  if @model.hour % (20 * 24) < hours {
+    @admin = signed_in("admin")
+    @hires = names.map(name => signed_in(name))
+  }
+}
+
+// ## Comparing them
+
+fn Forum.compare_chart(self, topic: Topic?, skips_retired: Bool) {
+  covered = @model.threads.filter(it => {
+    (topic is none or topic == it.question.topic) and not (skips_retired and it.is_retired)
+  })
+
+  chart = @admin.send(Server.confusion.chart(Scope { last_day: 14, topic, skips_retired }, none))
+  expect chart.bars.size == 15
+  for day, bar in chart.bars + [chart.later] {
+    expect bar.questions == covered.count(it => it.asked.day.clamp(0, 15) == day)
+    expect bar.marks == covered.sum(it => it.marks.count(mark => mark.day.clamp(0, 15) == day))
+  }
+
+  // Behind the highest bar are the 25 threads that add most to it. A tie may go either way.
+  open_day = chart.open_day else return
+  shares = covered.map(it => {
+    (it.id, max(0, it.asked.day) == open_day, it.marks.count(mark => max(0, mark.day) == open_day))
+  })
+
+  totals = shares.map(((_, was_asked, count)) => Int(was_asked) + count).filter(total => total > 0)
+  expect chart.sources.map(it => Int(it.was_asked) + it.marks)
+    == totals.sorted().reversed()[..min(25, totals.size)]
+  expect chart.sources.all(it => shares.has((it.thread.id, it.was_asked, Int(it.marks))))
+  expect Set.of(chart.sources.map(it => it.thread.id)).size == chart.sources.size
+}
+
+test "the chart matches a plain model, after any history" (steps: [Step; 48]) with scenarios {
   set_time_limit(2m)
   play(() => {
-    var model = Model { reached: [-2, 3, 12] }
-    hires = List.filled_by(3, i => hire(names[i], model.reached[i]))
-    for step in steps { take_step(edit model, hires, step) }
-
-    scope = Scope { last_day: 14, topic: none, skips_retired: false }
-    chart = signed_in("admin").send(Server.confusion.chart(scope, none))
-    for day, bar in chart.bars + [chart.later] {
-      expect bar.questions == model.questions.count(it => it.day.clamp(0, 15) == day)
-      expect bar.marks == model.marks.count(it => it.day.clamp(0, 15) == day)
+    var forum = Forum()
+    for step in steps { forum.take_step(step) }
+    for topic in [none, some(Topic.pay), some(Topic.office)] {
+      for skips_retired in [false, true] { forum.compare_chart(topic, skips_retired) }
     }
   })
 }
