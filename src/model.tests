@@ -1,19 +1,23 @@
 // Plays generated histories on the real server and on a plain model, and compares the staff's
-// chart. The model saves each day, and moves them one by one when a start date changes. The server
-// does neither, so the two are unlikely to share a mistake.
+// chart and each hire's lists. The model saves each day, and moves them one by one when a start
+// date changes. The server does neither, so the two are unlikely to share a mistake.
 import calls { Edit }
+import time { Date }
 import server/scenarios { TestClient, move_clock }
-import ../share/days { StartDate }
+import ../share/days { date, StartDate }
 import ../share/topics { Topic }
 import ./account { signed_in }
+import ./browse { Filter }
 import ./confusion { Scope }
 import ./curation
+import ./front_page { Shelf }
+import ./journal
 import ./main { play }
 import ./marks
 import ./people { id_of }
 import ./replies
 import ./start_dates { hire }
-import ./state { Question }
+import ./state { Question, Summary }
 import ./threads { question, seen_question }
 import ./time_zone
 
@@ -92,6 +96,12 @@ fn Model.set_clock(edit self, hour: Int, office: Office) {
   for edit day in @reached { day += midnights }
   @hour = hour
   @office = office
+}
+
+// The office's date, that many days from now.
+fn Model.date_in(self, day_count: Int) -> Date {
+  midnights = (@hour + @office.hours_ahead).floor_div(24)
+  date("2027-03-01").plus_days(midnights + day_count) else panic("that's out of range")
 }
 
 // ## Taking a step in both
@@ -245,6 +255,96 @@ test "the chart matches a plain model, after any history" (steps: [Step; 48]) wi
     for step in steps { forum.take_step(step) }
     for topic in [none, some(Topic.pay), some(Topic.office)] {
       for skips_retired in [false, true] { forum.compare_chart(topic, skips_retired) }
+    }
+  })
+}
+
+// A thread as one hire sees it. `marks` leaves out their own.
+data Card {
+  id: Text,
+  day: Int,
+  marks: Int,
+  my_mark_day: Int?,
+  is_mine: Bool,
+  is_alongside: Bool,
+  has_replies: Bool,
+  is_retired: Bool,
+}
+
+// The newest come first, and then those whose names are hidden, by their ids.
+fn Model.cards_for(self, reader: Person) -> List<Card> {
+  named = @threads.filter(it => not it.is_hidden_from(reader)).reversed()
+  unnamed = @threads.filter(it => it.is_hidden_from(reader)).sorted_by(it => copy it.id)
+  (named + unnamed).map(it => Card {
+    id: it.id,
+    day: max(0, it.asked.day),
+    marks: it.marks.count(mark => mark.person != reader),
+    my_mark_day: it.marks.first_where(mark => mark.person == reader).map(mark => max(0, mark.day)),
+    is_mine: it.asked.person == reader,
+    is_alongside: not it.is_hidden_from(reader) and @reached[it.asked.person] <= @reached[reader],
+    has_replies: it.has_replies,
+    is_retired: it.is_retired,
+  })
+}
+
+fn ModelThread.is_hidden_from(self, reader: Person) -> Bool {
+  @question.hides_name and @asked.person != reader
+}
+
+fn compare_list(shown: [Summary], cards: [Card]) {
+  expect shown.map(it => (it.id, Int(it.day))) == cards.map(it => (it.id, it.day))
+}
+
+fn compare_shelf(shelf: Shelf, cards: [Card], room: Int) {
+  expect shelf.total == cards.size
+  compare_list(shelf.threads, cards[..min(room, cards.size)])
+}
+
+fn Forum.compare_front_page(self, reader: Person) {
+  page = @hires[reader].send(Server.front_page.mine()) else panic("every hire has a front page")
+  today = max(0, @model.reached[reader])
+  cards = @model.cards_for(reader).filter(it => not it.is_mine and not it.is_retired)
+  ranked = cards.sorted_by(it => -it.marks)
+  near =
+    ranked.filter(it => it.day == today) + ranked.filter(it => it.day - today is -2 | -1 | 1 | 2)
+  compare_shelf(page.around, near.filter(it => not it.is_alongside), 8)
+  compare_shelf(page.alongside, near.filter(it => it.is_alongside), 4)
+  compare_shelf(page.unanswered, cards.filter(it => it.day <= today - 3 and not it.has_replies), 3)
+
+  expect page.week.size == 7
+  for offset, coming in page.week {
+    day = today + 1 + offset
+    expect coming.day == day and coming.date == @model.date_in(day - @model.reached[reader])
+    compare_shelf(coming.shelf, ranked.filter(it => it.day == day), 2)
+  }
+}
+
+fn Forum.compare_other_lists(self, reader: Person) {
+  cards = @model.cards_for(reader)
+  current = cards.filter(it => not it.is_retired).sorted_by(it => (it.day, -it.marks))
+  compare_list(
+    @hires[reader].send(Server.browse.list(Filter {}, 1)).threads,
+    current[..min(20, current.size)],
+  )
+
+  yours = @hires[reader].send(Server.journal.mine())
+  compare_list(yours.asked, cards.filter(it => it.is_mine).sorted_by(it => -it.day))
+  marked = cards.filter(it => it.my_mark_day is not none).sorted_by(it => -(it.my_mark_day else 0))
+  compare_list(yours.marked, marked)
+}
+
+test "each hire's lists match a plain model, throughout any history" (steps: [Step; 48])
+    with scenarios {
+  set_time_limit(2m)
+  play(() => {
+    var forum = Forum()
+    for count, step in steps {
+      forum.take_step(step)
+      if count % 4 != 3 { continue }
+      for reader in 0..=4 {
+        forum.compare_front_page(reader)
+        forum.compare_other_lists(reader)
+      }
     }
   })
 }
