@@ -6,13 +6,13 @@ import server/two_worlds
 import ../share/days { date }
 import ./account { joined, signed_in }
 import ./curation { pin, retire_thread }
-import ./date_requests { first_proposal }
+import ./date_requests
 import ./main { play }
-import ./people { invited }
+import ./people { id_of, invited }
 import ./replies { replied }
-import ./start_dates { hire }
+import ./start_dates { hire, set_date }
 import ./threads { asked, question, seen_question, unnamed }
-import ./marks
+import ./marks { mark }
 import ./time_zone
 
 // This fails if a user can see or change what's another's, or use what's only for staff. It finds
@@ -149,6 +149,8 @@ fn set_up_users(name: Str) -> Customer {
     (invited("clerk-{name}", :staff), invited("left-{name}", :staff))
   write_and_change(user, name)
   curate(user, admin, name)
+  set_dates(user, admin, name)
+  invite_and_withdraw(admin, name)
   request_dates(user, admin, name)
   Customer {
     people: [user],
@@ -168,7 +170,9 @@ fn write_and_change(user: TestClient, name: Str) {
   thread_id = asked(user, "{name}'s question")
   (kept, deleted) =
     (replied(user, thread_id, "{name}'s reply"), replied(user, thread_id, "{name}'s slip"))
-  _ = user.send(Server.replies.update(thread_id, kept.id, Edit.of(kept.text, kept.text)))
+  _ = user.send(
+    Server.replies.update(thread_id, kept.id, Edit.of(kept.text, "{name}'s better reply"))
+  )
   user.send(Server.replies.delete(Seen.of(deleted)))
   user.send(Server.threads.delete(seen_question(user, asked(user, "{name}'s second question"))))
 }
@@ -180,10 +184,32 @@ fn curate(user: TestClient, admin: TestClient, name: Str) {
   admin.send(Server.curation.restore(thread_id))
 }
 
+// The search replays these calls, and each only works on the value that it quotes. So these helpers
+// leave each date, request and zone as their first call found it.
 fn request_dates(user: TestClient, admin: TestClient, name: Str) {
-  user.send(Server.date_requests.send(date("2027-02-22"), "{name}'s first note"))
-  admin.send(Server.date_requests.decline(first_proposal(admin)))
-  user.send(Server.date_requests.send(date("2027-02-23"), "{name}'s second note"))
-  admin.send(Server.date_requests.approve(first_proposal(admin)))
-  user.send(Server.date_requests.send(date("2027-02-24"), "{name}'s third note"))
+  sending = Server.date_requests.send(date("2027-02-23"), "{name}'s note")
+  user.send(sending)
+  request = admin.send(Server.date_requests.open()).first_where(it => it.name == name)
+  proposal = Seen.of(request?.proposal else panic("it isn't listed"))
+  admin.send(Server.date_requests.decline(proposal))
+  user.send(sending)
+  admin.send(Server.date_requests.approve(proposal))
+  _ = admin.send(set_date(id_of(admin, name), "2027-02-23", "2027-02-18"))
+  user.send(sending)
+}
+
+// This refiles a hire who has both asked and marked, to before their first day and back.
+fn set_dates(user: TestClient, admin: TestClient, name: Str) {
+  mark(user, asked(hire("peer-{name}", 3), "A question for {name} to mark"))
+  _ = admin.send(set_date(id_of(admin, name), "2027-02-18", "2027-03-08"))
+  _ = admin.send(set_date(id_of(admin, name), "2027-03-08", "2027-02-18"))
+  _ = admin.send(Server.time_zone.set(Edit.of("UTC", "Pacific/Honolulu")))
+  _ = admin.send(Server.time_zone.set(Edit.of("Pacific/Honolulu", "UTC")))
+}
+
+fn invite_and_withdraw(admin: TestClient, name: Str) {
+  guest = "guest-{name}"
+  id = admin.send(Server.people.invite(guest, "{guest}@example.com", :member, date("2027-03-01")))
+  admin.send(Server.people.set_role(id, :staff))
+  admin.send(Server.people.withdraw(id))
 }

@@ -9,7 +9,7 @@ import ./threads { asked, summary_for }
 
 with scenarios
 
-pub fn first_proposal(staff: TestClient) -> Seen<Proposal> {
+fn first_proposal(staff: TestClient) -> Seen<Proposal> {
   Seen.of(staff.send(Server.date_requests.open())[0].proposal)
 }
 

@@ -54,16 +54,16 @@ export query list(staff: Staff, now: Now) -> List<Person> {
   })
 }
 
-// Adds a member, and mails them a link. Until they've used it, inviting them again sends a new one.
-// Checking the mail settings needs a port, which a transaction can't use. So this returns `After`,
-// and Invitation's `save` is the transaction.
+// Adds a member, mails them a link, and returns their id. Until they've used it, inviting them
+// again sends a new one. Checking the mail settings needs a port, which a transaction can't use. So
+// this returns `After`, and Invitation's `save` is the transaction.
 export mutation invite(
   _: Staff,
   name: UserName,
   email: Text,
   role: Role,
   start_date: StartDate?,
-) -> After<Invitation, ()> {
+) -> After<Invitation, Text> {
   account_mail.check_can_send()
   After(Invitation { name, email, role, start_date })
 }
@@ -71,12 +71,13 @@ export mutation invite(
 data Invitation { name: UserName, email: Text, role: Role, start_date: StartDate? }
 
 Invitation is backend.Change {
-  fn save(self, staff: Staff, edit db: State, edit tx: Tx) {
+  fn save(self, staff: Staff, edit db: State, edit tx: Tx) -> Text {
     if @role is not :member { roles.check_at_least(staff.role, :admin) }
     member = password_reset.invite(edit tx, @email, members.as_staff(staff), database)
     members.set_role(edit tx, member.id, @role.rank(), members.as_staff(staff), database)
     db.names.put(member.id, @name)
     if @start_date is some(start_date) { db.set_start_date(member.id, start_date) }
+    member.id
   }
 }
 

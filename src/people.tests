@@ -15,9 +15,9 @@ pub fn invited(
   start_date: StartDate? = none,
 ) -> (TestClient, Text) {
   (admin, since) = (signed_in("admin"), checkpoint())
-  admin.send(Server.people.invite(name, "{name}@example.com", role, start_date))
+  id = admin.send(Server.people.invite(name, "{name}@example.com", role, start_date))
   anonymous().send(Server.reset.set_password(mailed_code(name, since), "a-password"))
-  (signed_in(name), id_of(admin, name))
+  (signed_in(name), id)
 }
 
 pub fn id_of(staff: TestClient, name: Str) -> Text {
@@ -72,7 +72,7 @@ test "the list shows each person's status, start date and day" with scenarios, t
   play(() => {
     _ = (hire("ann", 12), hire("bo", -3), joined("cy"))
     admin = signed_in("admin")
-    admin.send(Server.people.invite("di", "di@example.com", :member, date("2027-03-01")))
+    _ = admin.send(Server.people.invite("di", "di@example.com", :member, date("2027-03-01")))
     office = admin.open_tab("/people")
     expect office.texts(css("tbody .badge")) == ["Admin", "Hire", "Hire", "Waiting", "Invited"]
     expect office.texts(css("tbody .link"))
