@@ -16,7 +16,7 @@ pub data FrontPage { around: Shelf, alongside: Shelf, week: List<ComingDay>, una
 
 // It's none for someone who has no start date.
 export query mine(user: User, db: State, now: Now) -> FrontPage? {
-  claim if succeeds { (result is none) == (db.saved_start_date(user.id) is none) }
+  claim succeeds and (result is none) == (db.saved_start_date(user.id) is none)
   claim if succeeds and result is some(page) { page.has_nothing_retired(db) }
   claim if succeeds and result is some(page) and db.saved_start_date(user.id) is some(start_date) {
     page.is_true_to(db, db.viewer(user), days.day_on(start_date, db.date_at(now)))
@@ -35,7 +35,7 @@ export query mine(user: User, db: State, now: Now) -> FrontPage? {
 
 fn coming_week(db: State, viewer: Viewer, entries: [Entry], stage: Stage) -> List<ComingDay> {
   proved require db.is_listed_by(viewer, entries)
-  claim if succeeds { is_next_seven_days(result, db, viewer, stage.day) }
+  claim succeeds and is_next_seven_days(result, db, viewer, stage.day)
 
   var week = List<ComingDay>()
   for offset in 1..=7 {
@@ -70,7 +70,7 @@ fn Place.takes(self, entry: Entry, today: Day) -> Bool {
 
 fn shelf_at(place: Place, db: State, viewer: Viewer, entries: [Entry], today: Day) -> Shelf {
   proved require db.is_listed_by(viewer, entries)
-  claim if succeeds { result.fills(place, db, viewer, today) }
+  claim succeeds and result.fills(place, db, viewer, today)
 
   var chosen = entries.filter(entry => place.takes(entry, today))
   prove identical(chosen, entries.filter(entry => place.is_for(entry.id, db, viewer, today)))
@@ -87,6 +87,7 @@ fn shelf_at(place: Place, db: State, viewer: Viewer, entries: [Entry], today: Da
 }
 
 pub fn Shelf.new(db: State, viewer: Viewer, entries: [Entry], limit: Size = 10) -> Shelf {
+  claim if entries.all(entry => db.is_current(entry.id)) { succeeds }
   claim if succeeds {
     result.total == entries.size and result.threads.size == min(limit, entries.size)
   }

@@ -28,6 +28,7 @@ pub data Summary {
 pub fn State.question(self, _viewer: Viewer, id: Str) -> Question { @thread(id).question }
 
 pub fn State.summary(self, viewer: Viewer, id: Str) -> Summary {
+  claim succeeds == (@threads.row(id) is not none)
   claim if succeeds { result.id == id and @filed_day(id) == result.day }
   claim if succeeds { result.my_mark_day == @charted_day(id, viewer.id) }
   claim if succeeds { (result.signature is none) == @hides_from(viewer, id) }
