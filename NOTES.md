@@ -60,7 +60,7 @@ The brief is silent on these. Each says what the app does today.
 - An earlier hire is someone whose start date is before yours. Questions from those who started with
   you or after you are listed apart. A question whose name is hidden from you is always listed with the
   earlier hires', since the other list would tell you when its writer started.
-- Threads that tie in a list go newest first, and then come those whose names are hidden from you, in an
+- Threads that tie in a hire's list go newest first, and then come those with hidden names, in an
   order that means nothing. On the staff's desk, the oldest go first.
 - Your own questions aren't on your front page. They're under "Yours", with your marks.
 - A thread can have several pinned answers. They're shown first.

@@ -15,31 +15,45 @@ People can also create their own accounts, and then see nothing until staff conf
     stet accept            # records the saved types, after they change
 
 ## What's proved
-The proofs trust Stet's own store and accounts.
+The proofs trust Stet's own store and accounts, and say nothing of a call that panics. They take today's date as given: finding it in the company's time zone is only tested.
 
-These hold for every mutation, and are also checked on every save (src/rules.stet):
-- Only orientation staff can change a start date, pin or unpin an answer, or retire or restore a thread.
-- A question, reply or mark is saved in its maker's name with the current date, and keeps both. Finding that date in the company's time zone is only tested.
+**No mutation can break these,** and they're also checked on every save (src/rules.stet):
+- Only orientation staff can change a start date or the time zone, pin or unpin an answer, or retire or restore a thread. Only they can set someone else's name, or answer someone else's request about a start date.
+- A question, reply or mark is saved in its maker's name with the current date, and keeps both.
 - Nobody rewords another's question or reply, or deletes another's question or mark. A hire can't change or delete a pinned answer.
 - Nobody marks their own question, and a retired thread takes no new replies or marks.
 - No reply or mark is left without its thread.
 
-These are proved of the functions that decide them. Passing their answers on to the screens is only tested.
-- A thread's day goes by its writer's start date, and a mark's by its reader's.
-- Setting a start date refiles all of that person's questions and marks, and nobody else's.
+**A valid request is accepted, and no other is** (src/changes.stet). That's proved of asking, replying, editing or deleting either, marking, taking a mark back, pinning, retiring and restoring, along with what each saves. The exports that pass requests on to those functions are only tested.
 - A hire can mark any current thread but their own, and marking it again changes nothing. A second mark can't even be stored, since the thread and the reader are its key.
-- The chart is given one point for each mark. Each bar counts just the points on its day, and the rest are counted as later. The filters that come between those two steps are only tested.
-- A thread's summary doesn't give another hire a hidden name or its date.
+- Staff can set the start date of anyone who has an account, or approve an open request, unless their screen is out of date. The date that's saved is the one that they chose.
+- Setting a start date refiles all of that person's questions and marks, and nobody else's.
+
+**The chart** is proved from the saved rows to the query's reply, whenever there is one (src/confusion.stet). Under any filter, each bar counts just the questions asked on their writers' day and the marks made on their readers' day, each once, and the rest are counted as later. The peaks, and the threads behind a bar, are only tested.
+
+**The front page** is proved over the same distance, and everyone with a start date gets one (src/front_page.stet).
+- Nothing on it is retired, or is the reader's own.
+- The coming week is just the seven days after the reader's, and "around today" is two days either side.
+- Each list shows only threads that belong in it, and its total counts all that do. Which of them make the cut, how many fit, their order and the week's calendar dates are only tested.
+
+**A hidden name** (src/privacy.stet and src/reading.stet):
+- Had anyone else asked the question, on any other date that was the same day of theirs, another hire would get the same summary of it, and the same facts would place it in their lists.
+- The asker's replies to it reach other hires with no name, day or role. Their times are shown.
+- The proof takes the thread's id as given. That the id says nothing of the time, that a list's order depends only on those facts, and that no refused change names the asker, are only tested.
 
 ## What's only tested
-Everything else, including all of the page. Scenes open it as several people, and read back its lists, counts and bars. They also cover screens that are out of date, calls at the same time, lost replies, crashes and midnight. The chart is compared with a plain model over generated histories.
+Everything else, including all of the page, search, suggestions, the staff's desk, invitations and roles. Scenes open the page as several people, and read back its lists, counts and bars. They also cover screens that are out of date, calls at the same time, lost replies, crashes, midnight, and starting on the first release's data.
 
-For privacy, tests play a scene twice with a different secret, and check that no route tells an outsider apart: who marked a thread, who is behind a hidden name and its replies, an email address, or, for someone with no start date, that anything was asked. The hidden-name test uses two people who started on the same date, since a thread's day can hint at its writer.
+Generated histories are played on the server and on a plain model (src/model.tests). People ask, hide their names, change topics, delete, reply and mark, while staff retire, restore, and change start dates and the time zone. The chart is compared under each kind of filter, and so are each hire's front page, list of questions and "Yours", in order.
 
-A list looks through every thread each time. Measured by hand with 5,000 threads, 15,000 replies and 46,000 marks, the lists and the chart each took under 25 ms, and the server used 60 MB.
+A search sends thousands of made-up requests, and fails if one breaks a rule or panics. It gets every mutation to save but `reset/set_password`, which needs a code from a mail, and which scenes cover.
+
+For privacy, tests play a scene twice with a different secret, and check that no route tells an outsider apart: who marked a thread, who is behind a hidden name and its replies, when such a question was asked and by someone with which start date, an email address, or, for someone with no start date, that anything was asked. They compare what can be seen afterward, and not what someone saw by watching.
+
+A list looks through every thread each time. Measured by hand with 5,000 threads, 15,000 replies and 45,000 marks, the lists took under 10 ms and the chart 16 ms. "Yours" took 29 ms for someone who had asked or marked every one of them.
 
 ## Reading the code
-Start at src/state.stet, which has the saved data and names its parts. No day is ever saved, and src/filing.stet says why. The other files in src/ export what the screens in site/src/ call, and share/ has what both sides use.
+Start at src/state.stet, which has the saved data and names its parts. No day is ever saved, and src/filing.stet says why. Claims are written in the words of src/facts.stet. The other files in src/ export what the screens in site/src/ call, and share/ has what both sides use.
 
 The page uses Stet's look, data table, pagination, dialogs, menus, tabs, toasts, tooltips and combobox. Threads are cards and not a data table, since they're read as prose, and similar questions are links beside the form and not a combobox, since picking one doesn't fill in the field. Stet has no part for charts, so that's drawn here.
 
