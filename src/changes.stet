@@ -28,7 +28,9 @@ pub fn State.edit_question(edit self, tx: Tx, id: Str, change: Edit<Question>) -
       and old @is_asked_by(id, tx.user_id)
       and (old @threads).row(id) is some(saved)
       and change.over(saved.question) succeeds)
-  claim if succeeds { @threads.row(id)?.question == result }
+  claim if succeeds and (old @threads).row(id) is some(saved) {
+    result == change.over(saved.question) and @threads.row(id)?.question == result
+  }
 
   thread = @thread_for(@actor(tx), id, :update)
   question = change.over(thread.question)
@@ -111,7 +113,9 @@ pub fn State.edit_reply(
       and (old @replies).row((thread_id, id)) is some(saved)
       and may_change_own(tx, saved)
       and change.over(saved.text) succeeds)
-  claim if succeeds { @replies.row((thread_id, id))?.text == result }
+  claim if succeeds and (old @replies).row((thread_id, id)) is some(saved) {
+    result == change.over(saved.text) and @replies.row((thread_id, id))?.text == result
+  }
 
   reply = @reply_for(@actor(tx), thread_id, id, :update)
   text = change.over(reply.text)
