@@ -1,5 +1,6 @@
 import test_tabs { css }
 import server/scenarios { TestClient, becomes_true, wait }
+import ../share/days { date }
 import ./account { joined, signed_in }
 import ./curation { pin }
 import ./main { play }
@@ -84,6 +85,20 @@ test "a hire can't slip other words under a pin, before it or after" {
     expect bo.send(rewording(second)) fails e and e.message.contains("is pinned")
     expect bo.send(Server.replies.delete(Seen.of(second))) fails e
       and e.message.contains("is pinned")
+  })
+}
+
+test "someone who has left the staff can't put new words under its badge" with test_tabs {
+  play(() => {
+    (olga, olga_id) = invited("olga", :staff, date("2026-01-05"))
+    reply = replied(olga, asked(hire("ann", 12), "When is payday?"), "The 25th.")
+    signed_in("admin").send(Server.people.set_role(olga_id, :member))
+    expect olga.send(rewording(reply)) fails e and e.message.contains("as orientation staff")
+
+    tab = olga.open_tab("/questions/{reply.thread_id}")
+    expect tab.texts(css(".reply .standing")) == ["Orientation staff"]
+    expect tab.texts(css(".reply button")) == ["Delete"]
+    olga.send(Server.replies.delete(Seen.of(reply)))
   })
 }
 
