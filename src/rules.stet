@@ -67,6 +67,14 @@ pub State is saved_state.Stored {
     )
     proved require kept_replies
 
+    kept_badges = tx.keeps_rule(
+      "only orientation staff can put words under their badge",
+      change.is_staff or replies.all_changes(before.replies, (_, was, now) => {
+        now?.is_from_staff != true or (was?.is_from_staff == true and was?.text == now?.text)
+      }),
+    )
+    proved require kept_badges
+
     kept_curation = tx.keeps_rule(
       "only orientation staff can pin, unpin, retire or restore",
       change.is_staff

@@ -3,8 +3,8 @@
 import ../share/days { date }
 
 // Ann started on February 18, Bo on February 27, and Cy on March 1. Olga is orientation staff. Ann
-// has asked about payday, and Bo has replied and marked it. Cy's reply is pinned, and Ann's thread
-// about parking is retired.
+// has asked about payday, and Bo has replied and marked it. He also replied while he was staff.
+// Cy's reply is pinned, and Ann's thread about parking is retired.
 fn sample() -> State {
   var forum = State {}
   forum.start_dates.put("ann", date("2027-02-18"))
@@ -19,6 +19,7 @@ fn sample() -> State {
   })
 
   forum.replies.put(("payday", "pinned"), Reply { ..reply_by("cy"), is_pinned: true })
+  forum.replies.put(("payday", "as staff"), Reply { ..reply_by("bo"), is_from_staff: true })
   forum.threads.put("lunch", thread_by("ann", "2027-02-21"))
   forum.date_requests.put("cy", request_by("cy"))
   forum
@@ -169,6 +170,14 @@ test "only its author can reword a reply, and a hire can't while it's pinned" {
 
   expect (is_free_to or user == "olga")
     == is_allowed(user, forum => forum.replies.remove(("payday", id)))
+}
+
+test "only orientation staff can put words under their badge" {
+  expect is_allowed("olga", forum => forum.replies.put(("payday", "new"), reply_by("olga")))
+  expect is_allowed("bo", forum => forum.replies.remove(("payday", "as staff")))
+  expect not is_allowed("bo", forum => {
+    _ = forum.replies.update(("payday", "as staff"), reply => { reply.text = "Never." })
+  })
 }
 
 test "only staff can answer someone else's request" {
