@@ -41,6 +41,8 @@ The brief is silent on these. Each says what the app does today.
 - Nobody writes in someone else's name, or changes someone else's words.
 - Only orientation staff can pin or unpin an answer, and retire or restore a thread.
 - A hire can't change or delete an answer while it's pinned.
+- Only orientation staff can put words under their badge. Someone who has left the staff can delete a
+  reply that they wrote then, but can't edit it.
 - A retired thread takes no new replies or marks, and is on nobody's front page.
 - Deleting a question never takes anyone's reply or mark with it.
 

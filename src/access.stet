@@ -129,7 +129,16 @@ table reply_rules(action: ReplyAction, is_staff: Bool, is_author: Bool, is_pinne
 }
 
 fn reply_refusal(viewer: Viewer, reply: Reply, action: ReplyAction) -> Str? {
-  reply_rules(action, viewer.is_staff, reply.author_id == viewer.id, reply.is_pinned)
+  is_author = reply.author_id == viewer.id
+  if reply_rules(action, viewer.is_staff, is_author, reply.is_pinned) is some(reason) {
+    return reason
+  }
+
+  if action is :update and reply.is_from_staff and not viewer.is_staff {
+    return "You wrote that as orientation staff, so you can't edit it now. You can still delete it."
+  }
+
+  none
 }
 
 // Returns the reply if the viewer may do `action` to it.

@@ -112,6 +112,7 @@ pub fn State.edit_reply(
     == (old @is_in_forum(tx)
       and (old @replies).row((thread_id, id)) is some(saved)
       and may_change_own(tx, saved)
+      and (is_by_staff(tx) or not saved.is_from_staff)
       and change.over(saved.text) succeeds)
   claim if succeeds and (old @replies).row((thread_id, id)) is some(saved) {
     result == change.over(saved.text) and @replies.row((thread_id, id))?.text == result
