@@ -1,3 +1,4 @@
+import calls { Edit }
 import test_tabs { css, in_row }
 import server/scenarios { TestClient, becomes_true }
 import ./account { signed_in }
@@ -6,7 +7,8 @@ import ./marks { mark }
 import ./people { invited }
 import ./replies { replied }
 import ./start_dates { hire }
-import ./threads { asked, seen_question, summary_for }
+import ./state { Question }
+import ./threads { asked, question, seen_question, summary_for }
 
 with scenarios
 
@@ -33,6 +35,38 @@ test "staff pin an answer, which then comes first, and can unpin it" with test_t
     office.click("Unpin")
     expect office.texts(css(".reply .prose")) == ["Anyone?", "The 25th."]
     expect office.count(css(".pinned")) == 0
+  })
+}
+
+test "an asker can't put another question above a pinned answer, but can still hide their name" {
+  play(() => {
+    ann = hire("ann", 12)
+    (id, first) = (asked(ann, "Can I bring a bike?"), question("Can I bring a bike?"))
+    pin(replied(signed_in("admin"), id, "Yes, that's fine."))
+    for other in [question("Can I skip training?"), Question { ..first, details: "A motorbike." }] {
+      expect ann.send(Server.threads.update(id, Edit.of(first, other))) fails e
+        and e.message.contains("pinned answer")
+    }
+
+    hidden = Question { ..first, hides_name: true, topic: :office }
+    expect ann.send(Server.threads.update(id, Edit.of(first, hidden))) == hidden
+  })
+}
+
+test "an answer isn't pinned if its question has changed since staff read it" with test_tabs {
+  play(() => {
+    (ann, admin) = (hire("ann", 12), signed_in("admin"))
+    id = asked(ann, "Can I bring a bike?")
+    _ = replied(admin, id, "Yes, that's fine.")
+    office = admin.open_tab("/questions/{id}")
+    swap = Edit.of(question("Can I bring a bike?"), question("Can I skip training?"))
+    _ = ann.send(Server.threads.update(id, swap))
+    office.click("Pin")
+    expect summary_for(ann, id).pinned_answer is none
+
+    // They've been told, so a second press is their decision.
+    office.click("Pin")
+    expect summary_for(ann, id).pinned_answer == "Yes, that's fine."
   })
 }
 
