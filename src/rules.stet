@@ -67,6 +67,18 @@ pub State is saved_state.Stored {
     )
     proved require kept_replies
 
+    kept_answered = tx.keeps_rule(
+      "a hire can't reword a question that has a pinned answer",
+      change.is_staff or threads.all_changes(before.threads, (id, was, now) => {
+        (was?.question.title == now?.question.title
+            and was?.question.details == now?.question.details)
+          or was is none
+          or now is none
+          or replies.count_by(it => it.pinned_in, id) == 0
+      }),
+    )
+    proved require kept_answered
+
     kept_badges = tx.keeps_rule(
       "only orientation staff can put words under their badge",
       change.is_staff or replies.all_changes(before.replies, (_, was, now) => {

@@ -155,10 +155,21 @@ test "a retired thread takes no new replies or marks" {
 test "only its asker can reword or delete a question" {
   user = each("ann", "bo", "olga")
   expect (user == "ann") == is_allowed(user, forum => {
-    _ = forum.threads.update("payday", thread => { thread.question.title = "Is it today?" })
+    _ = forum.threads.update("lunch", thread => { thread.question.title = "Is it today?" })
   })
 
   expect (user == "ann") == is_allowed(user, forum => forum.threads.remove("lunch"))
+}
+
+test "a hire can't reword a question that has a pinned answer" {
+  first = thread_by("ann", "2027-02-20")
+  (question, is_same_words) = each(
+    (Question { ..first.question, title: "Can I skip training?" }, false),
+    (Question { ..first.question, details: "In December." }, false),
+    (Question { ..first.question, topic: :office, hides_name: true }, true),
+  )
+  expect is_same_words
+    == is_allowed("ann", forum => forum.threads.put("payday", Thread { ..first, question }))
 }
 
 test "only its author can reword a reply, and a hire can't while it's pinned" {
