@@ -40,7 +40,9 @@ The brief is silent on these. Each says what the app does today.
 ### Threads
 - Nobody writes in someone else's name, or changes someone else's words.
 - Only orientation staff can pin or unpin an answer, and retire or restore a thread.
-- A hire can't change or delete an answer while it's pinned.
+- A hire can't change or delete an answer while it's pinned, or reword the question above it. They can
+  still hide their name or change the topic. A pin is refused if the answer or its question has changed
+  since staff read them.
 - Only orientation staff can put words under their badge. Someone who has left the staff can delete a
   reply that they wrote then, but can't edit it.
 - A retired thread takes no new replies or marks, and is on nobody's front page.

@@ -20,7 +20,7 @@ The proofs trust Stet's own store and accounts, and say nothing of a call that p
 **No mutation can break these,** and they're also checked on every save (src/rules.stet):
 - Only orientation staff can change a start date or the time zone, pin or unpin an answer, or retire or restore a thread. Only they can set someone else's name, or answer someone else's request about a start date.
 - A question, reply or mark is saved in its maker's name with the current date, and keeps both.
-- Nobody rewords another's question or reply, or deletes another's question or mark. A hire can't change or delete a pinned answer, or put words under the staff's badge.
+- Nobody rewords another's question or reply, or deletes another's question or mark. A hire can't change or delete a pinned answer, reword the question above it, or put words under the staff's badge.
 - Nobody marks their own question, and a retired thread takes no new replies or marks.
 - No reply or mark is left without its thread.
 

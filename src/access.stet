@@ -115,6 +115,15 @@ fn State.thread_for(self, viewer: Viewer, id: Str, action: ThreadAction) -> Thre
   thread
 }
 
+// Other words above a pinned answer would make it seem that staff had said that about them.
+fn State.check_may_reword(self, viewer: Viewer, thread_id: Str) {
+  if not viewer.is_staff and @replies.count_by(it => it.pinned_in, thread_id) > 0 {
+    fail calls.forbidden(
+      "This has a pinned answer. To change its words, ask orientation staff to unpin that first."
+    )
+  }
+}
+
 // ## Replies
 
 pub type ReplyAction = update | delete | pin

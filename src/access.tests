@@ -179,7 +179,8 @@ fn write_and_change(user: TestClient, name: Str) {
 
 fn curate(user: TestClient, admin: TestClient, name: Str) {
   thread_id = asked(user, "{name}'s old question")
-  pin(replied(user, thread_id, "{name}'s answer"))
+  answer = replied(user, thread_id, "{name}'s answer")
+  for is_pinned in [true, false, true] { pin(answer, is_pinned) }
   retire_thread(thread_id)
   admin.send(Server.curation.restore(thread_id))
 }

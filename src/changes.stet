@@ -9,6 +9,9 @@ part of state
 pub data SeenQuestion { id: Text, question: Question }
 pub data SeenReply { thread_id: Text, id: Text, text: ReplyText }
 
+// A pin says that these words answer that question.
+pub data SeenAnswer { asked: SeenQuestion, id: Text, text: ReplyText }
+
 // ## Threads
 
 pub fn State.ask(edit self, tx: Tx, id: Str, question: Question) {
@@ -27,13 +30,21 @@ pub fn State.edit_question(edit self, tx: Tx, id: Str, change: Edit<Question>) -
       and old @is_current(id)
       and old @is_asked_by(id, tx.user_id)
       and (old @threads).row(id) is some(saved)
-      and change.over(saved.question) succeeds)
+      and change.over(saved.question) returns typed
+      and (is_by_staff(tx)
+        or not old @has_pinned_answer(id)
+        or (typed.title == saved.question.title and typed.details == saved.question.details)))
   claim if succeeds and (old @threads).row(id) is some(saved) {
     result == change.over(saved.question) and @threads.row(id)?.question == result
   }
 
-  thread = @thread_for(@actor(tx), id, :update)
+  actor = @actor(tx)
+  thread = @thread_for(actor, id, :update)
   question = change.over(thread.question)
+  if question.title != thread.question.title or question.details != thread.question.details {
+    @check_may_reword(actor, id)
+  }
+
   if question != thread.question {
     @threads.put(id, Thread { ..thread, question, is_edited: true })
   }
@@ -143,15 +154,19 @@ pub fn State.delete_reply(edit self, tx: Tx, seen: Seen<SeenReply>) {
   @replies.remove((thread_id, id))
 }
 
-pub fn State.set_pinned(edit self, tx: Tx, seen: Seen<SeenReply>, is_pinned: Bool) {
-  spec key = (seen.value.thread_id, seen.value.id)
-  claim succeeds == (is_by_staff(tx) and (old @replies).row(key)?.text == seen.value.text)
+pub fn State.set_pinned(edit self, tx: Tx, seen: Seen<SeenAnswer>, is_pinned: Bool) {
+  spec key = (seen.value.asked.id, seen.value.id)
+  claim succeeds
+    == (is_by_staff(tx)
+      and (old @threads).row(key.0)?.question == seen.value.asked.question
+      and (old @replies).row(key)?.text == seen.value.text)
   claim if succeeds { @replies.row(key)?.is_pinned == is_pinned }
   claim @replies.differs_only_at(old @replies, key)
 
-  SeenReply { thread_id, id, .. } = seen.value
+  (thread_id, id) = (seen.value.asked.id, seen.value.id)
   var reply = @reply_for(@actor(tx), thread_id, id, :pin)
-  seen.check_unchanged(SeenReply { thread_id, id, text: reply.text })
+  asked = SeenQuestion { id: thread_id, question: @thread(thread_id).question }
+  seen.check_unchanged(SeenAnswer { asked, id, text: reply.text })
   reply.is_pinned = is_pinned
   @replies.put((thread_id, id), reply)
 }

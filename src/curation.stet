@@ -1,17 +1,17 @@
 // What orientation staff do to keep the forum right: pinning answers, and retiring threads.
 import calls { Seen }
 import server/backend { Staff, Tx }
-import ./state { Reason, SeenQuestion, SeenReply, State }
+import ./state { Reason, SeenAnswer, SeenQuestion, State }
 
-// A pin vouches for the reply's words, so it's refused if they've changed since staff read them.
+// A pin is refused if the reply or its question has changed since staff read them.
 export mutation set_pinned(
   _: Staff,
   edit db: State,
   edit tx: Tx,
-  reply: Seen<SeenReply>,
+  answer: Seen<SeenAnswer>,
   is_pinned: Bool,
 ) {
-  db.set_pinned(tx, reply, is_pinned)
+  db.set_pinned(tx, answer, is_pinned)
 }
 
 export mutation retire(

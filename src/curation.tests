@@ -7,13 +7,19 @@ import ./marks { mark }
 import ./people { invited }
 import ./replies { replied }
 import ./start_dates { hire }
-import ./state { Question }
+import ./state { Question, SeenReply }
 import ./threads { asked, question, seen_question, summary_for }
 
 with scenarios
 
-pub fn pin(reply: SeenReply) {
-  signed_in("admin").send(Server.curation.set_pinned(Seen.of(reply), true))
+pub fn pin(reply: SeenReply, is_pinned: Bool = true) {
+  staff = signed_in("admin")
+  staff.send(Server.curation.set_pinned(seen_answer(staff, reply), is_pinned))
+}
+
+fn seen_answer(reader: TestClient, reply: SeenReply) -> Seen<SeenAnswer> {
+  asked = seen_question(reader, reply.thread_id).value
+  Seen.of(SeenAnswer { asked, id: reply.id, text: reply.text })
 }
 
 pub fn retire_thread(id: Str) {
@@ -57,10 +63,12 @@ test "an answer isn't pinned if its question has changed since staff read it" wi
   play(() => {
     (ann, admin) = (hire("ann", 12), signed_in("admin"))
     id = asked(ann, "Can I bring a bike?")
-    _ = replied(admin, id, "Yes, that's fine.")
+    as_read = seen_answer(admin, replied(admin, id, "Yes, that's fine."))
     office = admin.open_tab("/questions/{id}")
     swap = Edit.of(question("Can I bring a bike?"), question("Can I skip training?"))
     _ = ann.send(Server.threads.update(id, swap))
+    expect admin.send(Server.curation.set_pinned(as_read, true)) fails e
+      and e.code == "changed_elsewhere"
     office.click("Pin")
     expect summary_for(ann, id).pinned_answer is none
 
@@ -117,7 +125,7 @@ test "a hire can't pin, retire or restore, even on their own thread" {
   play(() => {
     ann = hire("ann", 12)
     id = asked(ann, "When is payday?")
-    pinning = Server.curation.set_pinned(Seen.of(replied(ann, id, "Today!")), true)
+    pinning = Server.curation.set_pinned(seen_answer(ann, replied(ann, id, "Today!")), true)
     expect ann.send(pinning) fails e and e.kind is :forbidden
     expect ann.send(Server.curation.retire(seen_question(ann, id), "Old.")) fails e
       and e.kind is :forbidden

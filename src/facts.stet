@@ -40,6 +40,10 @@ pub spec fn State.has_replies(self, thread_id: Str) -> Bool {
   @replies.count_in(:under(thread_id)) > 0
 }
 
+spec fn State.has_pinned_answer(self, thread_id: Str) -> Bool {
+  @replies.rows_with(it => it.pinned_in, thread_id).size() > 0
+}
+
 // Whether the viewer is another hire, and the thread's asker chose to hide their name.
 spec fn State.hides_from(self, viewer: Viewer, thread_id: Str) -> Bool {
   @threads.row(thread_id) is some(thread)

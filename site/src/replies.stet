@@ -8,9 +8,9 @@ import widgets/relative_time { RelativeTime }
 import ../../share/days
 import ../../src/curation
 import ../../src/replies
-import ../../src/state { Author, SeenReply, ShownReply }
+import ../../src/state { Author, SeenAnswer, SeenQuestion, SeenReply, ShownReply }
 
-pub view ReplyCard(thread_id: Text, reply: ShownReply) {
+pub view ReplyCard(asked: SeenQuestion, reply: ShownReply) {
   live name = reply.author?.name else "The asker"
   var is_editing = false
 
@@ -27,10 +27,10 @@ pub view ReplyCard(thread_id: Text, reply: ShownReply) {
         if reply.is_edited { <span>"Edited"</span> }
       </p>
       if @is_editing {
-        <ReplyEditor thread_id={thread_id} reply={reply} on.close={@is_editing = false}/>
+        <ReplyEditor thread_id={asked.id} reply={reply} on.close={@is_editing = false}/>
       } else {
         <p class="prose">{reply.text}</p>
-        <ReplyButtons thread_id={thread_id} reply={reply} on.edit={@is_editing = true}/>
+        <ReplyButtons asked={asked} reply={reply} on.edit={@is_editing = true}/>
       }
     </div>
   </li>
@@ -44,12 +44,14 @@ view Standing(author: Author) {
   }
 }
 
-view ReplyButtons(thread_id: Text, reply: ShownReply, on.edit) {
-  live decision = calls.deciding_on(SeenReply { thread_id, id: reply.id, text: reply.text })
+view ReplyButtons(asked: SeenQuestion, reply: ShownReply, on.edit) {
+  live deleting =
+    calls.deciding_on(SeenReply { thread_id: asked.id, id: reply.id, text: reply.text })
+  live pinning = calls.deciding_on(SeenAnswer { asked, id: reply.id, text: reply.text })
 
   fn delete() {
     if await dialog.confirm("Delete this reply?", accept: "Delete", is_destructive: true) {
-      await Server.replies.delete(@decision.seen)
+      await Server.replies.delete(@deleting.seen)
     }
   }
 
@@ -57,7 +59,7 @@ view ReplyButtons(thread_id: Text, reply: ShownReply, on.edit) {
     if reply.allowed.has(:pin) {
       <button
         class="ghost small"
-        on.click={await Server.curation.set_pinned(@decision.seen, not reply.is_pinned)}
+        on.click={await Server.curation.set_pinned(@pinning.seen, not reply.is_pinned)}
       >
         <Icon name={if reply.is_pinned { icons.pin_off } else { icons.pin }}/>
         if reply.is_pinned { "Unpin" } else { "Pin" }

@@ -16,6 +16,7 @@ import ./thread_parts { Byline, MarkButton, TopicBadge }
 
 view ThreadScreen(id: Text) at "/questions/{id}" in Shell {
   live page = await Server.threads.page(id)
+  live asked = SeenQuestion { id: @page.summary.id, question: @page.question }
 
   <title>{@page.summary.title}</title>
   <div class="thread stack">
@@ -35,7 +36,7 @@ view ThreadScreen(id: Text) at "/questions/{id}" in Shell {
       }
     </h2>
     <ol class="replies" tabindex="-1">
-      for reply in @page.replies { <ReplyCard thread_id={@page.summary.id} reply={reply}/> }
+      for reply in @page.replies { <ReplyCard asked={@asked} reply={reply}/> }
     </ol>
     <ReplyForm thread_id={@page.summary.id} is_open={@page.summary.allowed.has(:reply)}/>
   </div>
