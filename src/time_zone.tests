@@ -2,7 +2,9 @@ import test_tabs { css }
 import server/scenarios { wait }
 import ./account { signed_in }
 import ./main { play }
+import ./replies { replied }
 import ./start_dates { hire }
+import ./threads { asked }
 
 with scenarios
 
@@ -22,6 +24,20 @@ test "the day changes at the company's midnight, even in a tab that's left open"
     expect tab.is_visible("On your twelfth day")
     wait(11m)
     expect tab.is_visible("On your thirteenth day")
+  })
+}
+
+test "a question and its replies keep their days when the time zone changes" with test_tabs {
+  play(() => {
+    ann = hire("ann", 12)
+    id = asked(ann, "When is payday?")
+    _ = replied(ann, id, "Anyone?")
+
+    // It's still Sunday there.
+    _ = signed_in("admin").send(Server.time_zone.set(Edit.of("UTC", "Pacific/Honolulu")))
+    tab = ann.open_tab("/questions/{id}")
+    expect tab.attribute(css(".leaf"), "aria-label") == "Day 12"
+    expect tab.texts(css(".reply .standing")) == ["Day 12"]
   })
 }
 
