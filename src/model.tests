@@ -1,6 +1,6 @@
 // Plays generated histories on the real server and on a plain model, and compares the staff's
-// chart and each hire's lists. The model saves each day, and moves them one by one when a start
-// date changes. The server does neither, so the two are unlikely to share a mistake.
+// chart and each hire's lists and threads. The model saves each day, and moves them one by one when
+// a start date changes. The server does neither, so the two are unlikely to share a mistake.
 import calls { Edit }
 import time { Date }
 import server/scenarios { TestClient, move_clock }
@@ -63,7 +63,7 @@ data ModelThread {
   asked: Counted,
   question: Question,
   marks: List<Counted> = [],
-  has_replies: Bool = false,
+  replies: List<Counted> = [],
   is_retired: Bool = false,
 }
 
@@ -85,6 +85,10 @@ fn Model.start_earlier(edit self, person: Person, shift: Shift) {
     if thread.asked.person == person { thread.asked.day += shift }
     for edit mark in thread.marks {
       if mark.person == person { mark.day += shift }
+    }
+
+    for edit reply in thread.replies {
+      if reply.person == person { reply.day += shift }
     }
   }
 }
@@ -160,15 +164,16 @@ fn Forum.delete(edit self, pick: Pick) {
   thread = @model.threads[position]
   deleting = Server.threads.delete(seen_question(@admin, thread.id))
   is_refused = @hires[thread.asked.person].send(deleting) fails _
-  expect is_refused == (thread.is_retired or thread.has_replies or not thread.marks.is_empty())
+  expect is_refused == (thread.is_retired or thread.replies.size + thread.marks.size > 0)
   if not is_refused { @model.threads.remove(position) }
 }
 
 fn Forum.reply(edit self, person: Person, pick: Pick) {
+  day = @model.reached[person]
   edit thread = @model.threads[@model.position(pick) else return]
   is_refused = @hires[person].send(Server.replies.add(thread.id, "Because.")) fails _
   expect is_refused == thread.is_retired
-  if not is_refused { thread.has_replies = true }
+  if not is_refused { thread.replies.push(Counted { person, day }) }
 }
 
 fn Forum.mark(edit self, person: Person, pick: Pick) {
@@ -282,7 +287,7 @@ fn Model.cards_for(self, reader: Person) -> List<Card> {
     my_mark_day: it.marks.first_where(mark => mark.person == reader).map(mark => max(0, mark.day)),
     is_mine: it.asked.person == reader,
     is_alongside: not it.is_hidden_from(reader) and @reached[it.asked.person] <= @reached[reader],
-    has_replies: it.has_replies,
+    has_replies: not it.replies.is_empty(),
     is_retired: it.is_retired,
   })
 }
@@ -345,6 +350,31 @@ test "each hire's lists match a plain model, throughout any history" (steps: [St
         forum.compare_front_page(reader)
         forum.compare_other_lists(reader)
       }
+    }
+  })
+}
+
+// Each reply is there, oldest first, with its writer's name and the day that they had reached.
+fn Forum.compare_thread(self, thread: ModelThread, reader: Person) {
+  page = @hires[reader].send(Server.threads.page(thread.id))
+  expect page.summary.day == max(0, thread.asked.day) and page.replies.size == thread.replies.size
+  for at, reply in thread.replies {
+    author = page.replies[at].author
+    if thread.is_hidden_from(reader) and reply.person == thread.asked.person {
+      expect author is none
+    } else {
+      expect author?.name == names[reply.person] and author?.day == max(0, reply.day)
+    }
+  }
+}
+
+test "each thread matches a plain model, after any history" (steps: [Step; 48]) with scenarios {
+  set_time_limit(2m)
+  play(() => {
+    var forum = Forum()
+    for step in steps { forum.take_step(step) }
+    for thread in forum.model.threads {
+      for reader in 0..=4 { forum.compare_thread(thread, reader) }
     }
   })
 }
