@@ -58,7 +58,8 @@ The brief is silent on these. Each says what the app does today.
 
 ## Other rules that you'd notice
 - Days change at midnight in one time zone for the whole company. It's UTC until staff choose another,
-  and changing it doesn't move what's already filed.
+  and changing it doesn't move what's already filed. Only a reply that the first two releases saved
+  takes its day from the zone that's chosen now.
 - "Around today" is from two days before your day to two days after it. The coming week is the seven
   days after your day, so before you start it's your first week.
 - An earlier hire is someone whose start date is before yours. Questions from those who started with

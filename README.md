@@ -44,7 +44,7 @@ The proofs trust Stet's own store and accounts, and say nothing of a call that p
 ## What's only tested
 Everything else, including all of the page, search, suggestions, the staff's desk, invitations and roles. Scenes open the page as several people, and read back its lists, counts and bars. They also cover screens that are out of date, calls at the same time, lost replies, crashes, midnight, and starting on the first release's data.
 
-Generated histories are played on the server and on a plain model (src/model.tests). People ask, hide their names, change topics, delete, reply and mark, while staff retire, restore, and change start dates and the time zone. The chart is compared under each kind of filter, and so are each hire's front page, list of questions and "Yours", in order.
+Generated histories are played on the server and on a plain model (src/model.tests). People ask, hide their names, change topics, delete, reply and mark, while staff retire, restore, and change start dates and the time zone. The chart is compared under each kind of filter, and so are each hire's front page, list of questions and "Yours", in order, and each thread's replies with their days.
 
 A search sends thousands of made-up requests, and fails if one breaks a rule or panics. It gets every mutation to save but `reset/set_password`, which needs a code from a mail, and which scenes cover.
 

@@ -108,7 +108,14 @@ pub fn State.add_reply(edit self, tx: Tx, thread_id: Str, id: Str, text: ReplyTe
 
   actor = @actor(tx)
   _ = @thread_for(actor, thread_id, :reply)
-  reply = Reply { author_id: actor.id, written_at: tx.now, is_from_staff: actor.is_staff, text }
+  reply = Reply {
+    author_id: actor.id,
+    written_at: tx.now,
+    written_on: @date_at(tx.now),
+    is_from_staff: actor.is_staff,
+    text,
+  }
+
   @replies.insert((thread_id, id), reply)
 }
 

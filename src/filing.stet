@@ -33,7 +33,8 @@ fn State.mark_day(self, reader_id: Str, mark: Mark) -> Day {
 
 // Staff can reply without a start date.
 fn State.reply_day(self, reply: Reply) -> Day? {
-  days.day_on(try @start_dates.get(reply.author_id), @date_at(reply.written_at))
+  written_on = reply.written_on else @date_at(reply.written_at)
+  days.day_on(try @start_dates.get(reply.author_id), written_on)
 }
 
 fn State.question_count(self, person_id: Str) -> Int {

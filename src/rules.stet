@@ -166,9 +166,9 @@ fn Change.keeps_asker(self, was: Thread?, now: Thread?) -> Bool {
 
 fn Change.keeps_author(self, was: Reply?, now: Reply?) -> Bool {
   reply = now else return true
-  signature = (reply.author_id, reply.is_from_staff, reply.written_at)
-  earlier = was else return signature == (@user_id, @is_staff, @time)
-  signature == (earlier.author_id, earlier.is_from_staff, earlier.written_at)
+  signature = (reply.author_id, reply.is_from_staff, reply.written_at, reply.written_on)
+  earlier = was else return signature == (@user_id, @is_staff, @time, some(@today))
+  signature == (earlier.author_id, earlier.is_from_staff, earlier.written_at, earlier.written_on)
 }
 
 fn Change.keeps_question(self, was: Thread?, now: Thread?) -> Bool {

@@ -62,7 +62,8 @@ ThreadIndexes is store.Indexes<Text, Thread> {
   fn add_keys(edit self, _id: Text, thread: Thread) { @asker.add(thread.asker_id) }
 }
 
-// `is_from_staff` says what its author was when they wrote it.
+// `is_from_staff` says what its author was when they wrote it. `written_on` is the date on the
+// company's calendar then, and is none for those that the first two releases saved.
 data Reply {
   author_id: Text,
   written_at: Moment,
@@ -70,6 +71,7 @@ data Reply {
   text: ReplyText,
   is_edited: Bool = false,
   is_pinned: Bool = false,
+  written_on: Date? = none,
 }
 
 data ReplyIndexes { pinned_in: store.Index<Text> }

@@ -43,8 +43,13 @@ fn put_mark(
 }
 
 fn reply_by(author_id: Str) -> Reply {
-  written_at = date("2027-03-01").start_of_day()
-  Reply { author_id, written_at, is_from_staff: author_id == "olga", text: "The 25th." }
+  Reply {
+    author_id,
+    written_at: date("2027-03-01").start_of_day(),
+    written_on: date("2027-03-01"),
+    is_from_staff: author_id == "olga",
+    text: "The 25th.",
+  }
 }
 
 fn thread_by(asker_id: Str, asked_on: Str) -> Thread {
@@ -106,6 +111,8 @@ test "a reply is written in your own name, now, and keeps that name and time" {
     reply_by("ann"),
     Reply { ..reply_by("bo"), is_from_staff: true },
     Reply { ..reply_by("bo"), written_at: Moment.epoch() },
+    Reply { ..reply_by("bo"), written_on: date("2027-02-28") },
+    Reply { ..reply_by("bo"), written_on: none },
   )
   expect not is_allowed("bo", forum => forum.replies.put(("payday", each("new", "bo's")), forged))
 }
