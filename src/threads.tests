@@ -157,6 +157,27 @@ test "a hidden name is shown to its owner and to staff, but not to other hires" 
   })
 }
 
+// Any of these dates would be close to the question's, and with its day gives a start date. A
+// reply's day is a date too, since its writer's start date is no secret.
+test "nothing on a thread with a hidden name tells another hire its date" with test_tabs {
+  play(() => {
+    (ann, bo, cy) = (hire("ann", 12), hire("bo", 40), hire("cy", 3))
+    id = ann.send(Server.threads.ask(unnamed("Is it normal to feel lost?")))
+    ann.send(Server.replies.add(id, "I mean in meetings."))
+    bo.send(Server.replies.add(id, "It is."))
+    curation.retire_thread(id)
+
+    own = ann.open_tab("/questions/{id}")
+    expect own.count(css(".reply time")) == 2 and own.has_text(css(".alert"), "on Mar 1, 2027")
+    expect own.texts(css(".reply .standing")) == ["Day 12", "Day 40"]
+
+    other = cy.open_tab("/questions/{id}")
+    expect other.texts(css(".reply strong")) == ["The asker", "bo"]
+    expect other.count(css(".reply :is(time, .standing)")) == 0
+    expect other.texts(css(".alert strong")) == ["Retired, so don't rely on it"]
+  })
+}
+
 test "a question isn't deleted or retired from a screen that's behind" {
   play(() => {
     ann = hire("ann", 12)
