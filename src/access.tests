@@ -64,17 +64,18 @@ test "another hire can't tell which of two people hid their name" with scenarios
 // A question's day and its date would add up to its asker's start date. Cy started with Bo and
 // after Ann, so this also shows that Cy's front page doesn't sort the question by who started
 // first.
-test "another hire can't tell when a question with a hidden name was asked" with scenarios {
+test "another hire can't tell when a question with a hidden name was asked, or answered"
+    with scenarios {
   set_time_limit(5m)
   two_worlds.run(play, worlds => {
-    (ann, bo, cy) = (hire("ann", 12), hire("bo", 11), hire("cy", 11))
+    (ann, bo, cy, di) = (hire("ann", 12), hire("bo", 11), hire("cy", 11), hire("di", 40))
 
     // Midnight is in 15 hours, so each asks on their own day 12.
     _ = worlds.secretly_either(
       owner: signed_in("admin"),
       outsiders: [cy, anonymous()],
-      () => ask_unnamed_after(ann, 14h),
-      () => ask_unnamed_after(bo, 16h),
+      () => discuss_unnamed_after(ann, di, 14h),
+      () => discuss_unnamed_after(bo, di, 16h),
     )
     try_to_set_time_zone(cy)
   })
@@ -82,11 +83,25 @@ test "another hire can't tell when a question with a hidden name was asked" with
 
 // Both worlds take the same steps, so that they draw the same random id, and end at the same time.
 // It all takes under a day, since after that the two worlds' new session cookies differ.
-fn ask_unnamed_after(asker: TestClient, delay: Duration) -> scenarios.Reply {
+fn discuss_unnamed_after(
+  asker: TestClient,
+  helper: TestClient,
+  delay: Duration,
+) -> scenarios.Reply {
   move_clock(delay)
-  reply = asker.post_call(Server.threads.ask(unnamed("Am I lost?")))
+  (current, retired) = (discuss_unnamed(asker, helper), discuss_unnamed(asker, helper))
+  retire_thread(retired)
   move_clock(17h - delay)
-  reply
+  asker.post_call(Server.threads.page(current))
+}
+
+// Does all that can be done to a thread but retire it, and returns its id.
+fn discuss_unnamed(asker: TestClient, helper: TestClient) -> Text {
+  id = asker.send(Server.threads.ask(unnamed("Am I lost?")))
+  _ = (replied(asker, id, "Still lost."), replied(helper, id, "So was I."))
+  pin(replied(signed_in("admin"), id, "Come and see us."))
+  mark(helper, id)
+  id
 }
 
 // The test can't make up this call by itself.

@@ -180,7 +180,12 @@ pub fn State.replies_to(self, viewer: Viewer, thread_id: Str) -> List<ShownReply
   }
 
   thread = @thread(thread_id)
-  @replies.all().under(thread_id).to_list().map((((_, id), reply)) => ShownReply {
+  rows = @replies.all().under(thread_id).to_list()
+  rows.map((((_, id), reply)) => @shown_reply(viewer, thread, id, reply))
+}
+
+fn State.shown_reply(self, viewer: Viewer, thread: Thread, id: Str, reply: Reply) -> ShownReply {
+  ShownReply {
     id,
     text: reply.text,
     author: @author(viewer, thread, reply),
@@ -188,7 +193,7 @@ pub fn State.replies_to(self, viewer: Viewer, thread_id: Str) -> List<ShownReply
     is_edited: reply.is_edited,
     is_pinned: reply.is_pinned,
     allowed: ReplyAction.all.filter(action => reply_refusal(viewer, reply, action) is none),
-  })
+  }
 }
 
 fn State.author(self, viewer: Viewer, thread: Thread, reply: Reply) -> Author? {
