@@ -53,7 +53,8 @@ The brief is silent on these. Each says what the app does today.
 - If you hide your name on a question, other hires aren't shown it there or on your replies to it.
   Orientation staff are.
 - Nor are other hires shown that question's date, or anything that follows from your start date but
-  its day. That includes its link, and its place in a list.
+  its day. That includes its link, its place in a list, the times and days of all of its replies, and
+  the date on which it was retired.
 - Only you and orientation staff see your email address, or what you tell staff about your start date.
 
 ## Other rules that you'd notice
@@ -75,10 +76,10 @@ The brief is silent on these. Each says what the app does today.
 - Links from the first release, which had the time of asking in them, still open their threads. That
   release's threads from one date are listed in no particular order.
 - The staff's desk lists a thread as getting old once it was asked over 180 days ago.
-- A question or a reply shows its writer's day and when it was written, so start dates aren't secret
-  inside the forum.
-- A hidden name isn't anonymity. The question's day and the times of its replies are shown, and anyone
-  who's watching sees it arrive or be refiled, so someone who knows when you started may guess.
+- Unless the asker's name is hidden, a question or a reply shows its writer's day and when it was
+  written, so start dates aren't secret inside the forum.
+- A hidden name isn't anonymity. The question's day is shown, and anyone who's watching sees it arrive
+  or be refiled, so someone who knows when you started may guess.
 - Staff know every start date, so they may guess who is behind a mark in the chart.
 - A hire can ask staff to correct their start date. They have one request at a time, and are shown if
   it was declined.

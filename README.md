@@ -38,8 +38,8 @@ The proofs trust Stet's own store and accounts, and say nothing of a call that p
 
 **A hidden name** (src/privacy.stet and src/reading.stet):
 - Had anyone else asked the question, on any other date that was the same day of theirs, another hire would get the same summary of it, and the same facts would place it in their lists.
-- The asker's replies to it reach other hires with no name, day or role. Their times are shown.
-- The proof takes the thread's id as given. That the id says nothing of the time, that a list's order depends only on those facts, and that no refused change names the asker, are only tested.
+- The asker's replies to it reach other hires with no name or role. When anyone replied, or when it was retired, makes no difference to that reply or to the summary, though replies are listed oldest first.
+- The proofs take the ids of threads and replies as given. That an id says nothing of the time, that a list's order depends only on those facts, and that no refused change names the asker, are only tested.
 
 ## What's only tested
 Everything else, including all of the page, search, suggestions, the staff's desk, invitations and roles. Scenes open the page as several people, and read back its lists, counts and bars. They also cover screens that are out of date, calls at the same time, lost replies, crashes, midnight, and starting on the first release's data.
@@ -48,7 +48,7 @@ Generated histories are played on the server and on a plain model (src/model.tes
 
 A search sends thousands of made-up requests, and fails if one breaks a rule or panics. It gets every mutation to save but `reset/set_password`, which needs a code from a mail, and which scenes cover.
 
-For privacy, tests play a scene twice with a different secret, and check that no route tells an outsider apart: who marked a thread, who is behind a hidden name and its replies, when such a question was asked and by someone with which start date, an email address, or, for someone with no start date, that anything was asked. They compare what can be seen afterward, and not what someone saw by watching.
+For privacy, tests play a scene twice with a different secret, and check that no route tells an outsider apart: who marked a thread, who is behind a hidden name and its replies, when such a question was asked, answered and retired, and by someone with which start date, an email address, or, for someone with no start date, that anything was asked. They compare what can be seen afterward, and not what someone saw by watching.
 
 A list looks through every thread each time. Measured by hand with 5,000 threads, 15,000 replies and 45,000 marks, the lists took under 10 ms and the chart 16 ms. "Yours" took 29 ms for someone who had asked or marked every one of them.
 
@@ -61,7 +61,7 @@ The page uses Stet's look, data table, pagination, dialogs, menus, tabs, toasts,
 Stet's pages are experimental.
 
 For a hosting service, run `stet release --verify --target x86_64-linux-gnu` and then `stet deploy docker`, which adds a Dockerfile and out/backup. Ship everything in out/, and give it these settings. `stet doc DEPLOY BACKUPS` has the rest.
-- The first start on the first release's data takes the time out of each thread's id. Back up before it, since that release can't read the data afterward.
+- The first start on either of the first two releases' data takes the time out of the ids of threads and replies. Back up before it, since those releases can't read the data afterward.
 - HOST=0.0.0.0 serves other machines, and PORT is 8080 by default. HOSTS lists the names that people call it by, separated by commas, such as notes.example.com or a router's nas.lan or nas.fritz.box. The server refuses any other, apart from an address or a local name such as localhost.
 - STET_BEHIND_PROXY=https says that a proxy in front of it handles TLS. With no proxy, as on a local network, set it to `none`. Passwords and cookies then travel unencrypted.
 - DATA is the folder that it saves in, which has to be on a disk that lasts. After the first start, set DATA_THERE=1, so that it won't start empty if that disk is missing. Back it up with `out/backup --from FOLDER --to NEW_FOLDER`, and never with cp.

@@ -355,15 +355,18 @@ test "each hire's lists match a plain model, throughout any history" (steps: [St
 }
 
 // Each reply is there, oldest first, with its writer's name and the day that they had reached.
+// Where the asker is hidden, so is every reply's day.
 fn Forum.compare_thread(self, thread: ModelThread, reader: Person) {
   page = @hires[reader].send(Server.threads.page(thread.id))
   expect page.summary.day == max(0, thread.asked.day) and page.replies.size == thread.replies.size
   for at, reply in thread.replies {
     author = page.replies[at].author
-    if thread.is_hidden_from(reader) and reply.person == thread.asked.person {
+    if not thread.is_hidden_from(reader) {
+      expect author?.name == names[reply.person] and author?.day == max(0, reply.day)
+    } else if reply.person == thread.asked.person {
       expect author is none
     } else {
-      expect author?.name == names[reply.person] and author?.day == max(0, reply.day)
+      expect author?.name == names[reply.person] and author?.day is none
     }
   }
 }

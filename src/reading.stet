@@ -7,6 +7,9 @@ part of state
 // A name that's hidden takes the date with it, since a date and a day add up to a start date.
 pub data Signature { name: Text, asked_on: Date }
 
+// A thread can be retired on the date that it was asked, so a hidden name takes this date too.
+pub data ShownRetirement { retired_on: Date?, reason: Text }
+
 // A thread as one viewer sees it in a list.
 pub data Summary {
   key id: Text,
@@ -17,7 +20,7 @@ pub data Summary {
   hides_name: Bool,
   is_mine: Bool,
   is_edited: Bool,
-  retirement: Retirement?,
+  retirement: ShownRetirement?,
   pinned_answer: Text?,
   reply_count: Int,
   mark_count: Int,
@@ -43,7 +46,7 @@ pub fn State.summary(self, viewer: Viewer, id: Str) -> Summary {
     hides_name: thread.question.hides_name,
     is_mine: thread.asker_id == viewer.id,
     is_edited: thread.is_edited,
-    retirement: thread.retirement,
+    retirement: shown_retirement(viewer, thread),
     pinned_answer: @start_of_pinned_answer(id),
     reply_count: @replies.count_under(id),
     mark_count: @marks.count_under(id),
@@ -57,9 +60,18 @@ fn State.signature(self, viewer: Viewer, thread: Thread) -> Signature? {
   Signature { name: @names.get(thread.asker_id) else "", asked_on: thread.asked_on }
 }
 
+fn shown_retirement(viewer: Viewer, thread: Thread) -> ShownRetirement? {
+  Retirement { retired_on, reason } = try thread.retirement
+  ShownRetirement {
+    retired_on: if may_know_asker(viewer, thread) { retired_on } else { none },
+    reason,
+  }
+}
+
+// Of the oldest, if several are pinned.
 fn State.start_of_pinned_answer(self, thread_id: Str) -> Text? {
-  pinned = @replies.all_with_key(it => it.pinned_in, thread_id).limit(1).values()
-  text = (try pinned.first()).text
+  pinned = @replies.all_with_key(it => it.pinned_in, thread_id).values()
+  text = (try pinned.min_by(reply => reply.written_at)).text
   if text.size <= 400 { text } else { "{text.first_bytes(400)}…" }
 }
 
@@ -156,12 +168,13 @@ pub fn State.mentions(self, _viewer: Viewer, id: Str, words: [Text]) -> Bool {
 // `day` is the one that they had reached, if they have a start date.
 pub data Author { name: Text, is_staff: Bool, day: Day? }
 
-// `author` is none if it's the asker, and their name is hidden from this viewer.
+// If the asker's name is hidden from this viewer, their own replies have no `author`, and nobody's
+// has a time or a day. The first reply would all but give the question's date.
 pub data ShownReply {
   key id: Text,
   text: ReplyText,
   author: Author?,
-  written_at: Moment,
+  written_at: Moment?,
   is_edited: Bool,
   is_pinned: Bool,
   allowed: List<ReplyAction>,
@@ -174,13 +187,15 @@ pub fn State.replies_to(self, viewer: Viewer, thread_id: Str) -> List<ShownReply
     every shown in result {
       @replies.row((thread_id, shown.id)) is some(reply)
         and shown.text == reply.text
+        and (shown.written_at is none) == @hides_from(viewer, thread_id)
         and (shown.author is none)
           == (@hides_from(viewer, thread_id) and @is_asked_by(thread_id, reply.author_id))
     }
   }
 
   thread = @thread(thread_id)
-  rows = @replies.all().under(thread_id).to_list()
+  var rows = @replies.all().under(thread_id).to_list()
+  rows.sort_by(((_, reply)) => reply.written_at)
   rows.map((((_, id), reply)) => @shown_reply(viewer, thread, id, reply))
 }
 
@@ -189,7 +204,7 @@ fn State.shown_reply(self, viewer: Viewer, thread: Thread, id: Str, reply: Reply
     id,
     text: reply.text,
     author: @author(viewer, thread, reply),
-    written_at: reply.written_at,
+    written_at: if may_know_asker(viewer, thread) { reply.written_at } else { none },
     is_edited: reply.is_edited,
     is_pinned: reply.is_pinned,
     allowed: ReplyAction.all.filter(action => reply_refusal(viewer, reply, action) is none),
@@ -199,11 +214,12 @@ fn State.shown_reply(self, viewer: Viewer, thread: Thread, id: Str, reply: Reply
 fn State.author(self, viewer: Viewer, thread: Thread, reply: Reply) -> Author? {
   claim if result is some(author) { author.name == (@names.row(reply.author_id) else "") }
 
-  if reply.author_id == thread.asker_id and not may_know_asker(viewer, thread) { return none }
+  is_known = may_know_asker(viewer, thread)
+  if reply.author_id == thread.asker_id and not is_known { return none }
   Author {
     name: @names.get(reply.author_id) else "",
     is_staff: reply.is_from_staff,
-    day: @reply_day(reply),
+    day: if is_known { @reply_day(reply) } else { none },
   }
 }
 

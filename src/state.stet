@@ -23,7 +23,7 @@ import server/store
 import ../share/days { Day, StartDate }
 import ../share/topics { Topic }
 import ./roles { Role }
-import ./thread_ids
+import ./random_ids
 
 // A form shows the message that follows each `where`.
 pub type UserName = Text
@@ -114,9 +114,13 @@ pub type State {
 }
 
 pub State is store.Tables {
-  threads as store.key_version(2, by: thread_ids.upgrade)
-  replies as store.key_version(2, by: thread_ids.upgrade_pair)
-  marks as store.key_version(2, by: thread_ids.upgrade_pair)
+  threads as store.key_version(2, by: random_ids.upgrade)
+
+  replies as store
+    .key_version(2, by: random_ids.upgrade_pair)
+    .key_version(3, by: random_ids.upgrade_reply)
+
+  marks as store.key_version(2, by: random_ids.upgrade_pair)
 }
 
 pub const database = saved_state.Database<State>.new()

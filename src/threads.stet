@@ -2,13 +2,13 @@
 import calls { Edit, Seen }
 import server/backend { After, Tx, User }
 import ./state { Question, SeenQuestion, ShownReply, State, Summary }
-import ./thread_ids
+import ./random_ids
 
 // Pinned replies come first, and otherwise the oldest do.
 pub data ThreadPage { summary: Summary, question: Question, replies: List<ShownReply> }
 
 export query page(user: User, db: State, id: Text) -> ThreadPage {
-  (viewer, thread_id) = (db.viewer(user), thread_ids.from_link(id))
+  (viewer, thread_id) = (db.viewer(user), random_ids.from_link(id))
   ThreadPage {
     summary: db.summary(viewer, thread_id),
     question: db.question(viewer, thread_id),
@@ -18,7 +18,7 @@ export query page(user: User, db: State, id: Text) -> ThreadPage {
 
 // Returns the new thread's id. Drawing that needs a port, so NewThread's `save` is the transaction.
 export mutation ask(_: User, question: Question) -> After<NewThread, Text> {
-  After(NewThread { id: thread_ids.draw(), question })
+  After(NewThread { id: random_ids.draw(), question })
 }
 
 data NewThread { id: Text, question: Question }

@@ -153,7 +153,7 @@ test "a hidden name is shown to its owner and to staff, but not to other hires" 
     other.click("Post reply")
     expect other.is_visible("Asked by a fellow hire")
     expect other.texts(css(".reply strong")) == ["The asker", "bo"]
-    expect other.texts(css(".reply .standing")) == ["Day 12"]
+    expect other.count(css(".reply .standing")) == 0
   })
 }
 

@@ -23,7 +23,7 @@ pub view ReplyCard(asked: SeenQuestion, reply: ShownReply) {
       <p class="meta">
         <strong>{@name}</strong>
         if reply.author is some(author) { <Standing author={author}/> }
-        <RelativeTime at={reply.written_at} is_past={true}/>
+        if reply.written_at is some(written_at) { <RelativeTime at={written_at} is_past={true}/> }
         if reply.is_edited { <span>"Edited"</span> }
       </p>
       if @is_editing {

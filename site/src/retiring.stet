@@ -4,7 +4,7 @@ import icons { Icon }
 import locale
 import widgets/dialog
 import ../../src/curation
-import ../../src/state { Retirement, SeenQuestion, Summary }
+import ../../src/state { SeenQuestion, ShownRetirement, Summary }
 import ./layout { Field }
 
 pub view RetireButton(asked: SeenQuestion) {
@@ -36,11 +36,13 @@ pub view RetireButton(asked: SeenQuestion) {
   }
 }
 
-pub view RetiredNotice(thread: Summary, retirement: Retirement) {
+pub view RetiredNotice(thread: Summary, retirement: ShownRetirement) {
+  live on_date = retirement.retired_on.map(date => " on {locale.date(date)}") else ""
+
   <div class="alert warning">
     <Icon name={icons.archive}/>
     <div>
-      <strong>"Retired on {locale.date(retirement.retired_on)}, so don't rely on it"</strong>
+      <strong>"Retired{@on_date}, so don't rely on it"</strong>
       <p>{retirement.reason}</p>
     </div>
     if thread.allowed.has(:restore) {

@@ -1,4 +1,4 @@
-// Starts the server on what the first release saved, whose thread ids began with the time.
+// Starts the server on what the first release saved, whose ids began with the time.
 import test_tabs
 import time { Date }
 import server/rules
@@ -48,31 +48,39 @@ fn save_as_first_release() {
         })
       }
 
-      reply = FirstReply {
-        author_id: "bo",
-        written_at: tx.now,
-        is_from_staff: false,
-        text: "The 25th.",
+      // Without their times, these ids sort the other way.
+      for (id, text, written_on) in [
+        ("0668a13e0e0720ffffffffffffffffff", "The 25th.", "2027-02-20"),
+        ("0668a13e0e0730000000000000000000", "Or the Friday before.", "2027-02-21"),
+      ] {
+        written_at = date(written_on).start_of_day()
+        reply = FirstReply { author_id: "bo", written_at, is_from_staff: false, text }
+        db.replies.put((payday, id), reply)
       }
 
-      db.replies.put((payday, tx.new_id()), reply)
       db.marks.put((payday, "bo"), FirstMark { made_on: date("2027-02-22") })
     })
   }
 }
 
-test "an old thread loses the time from its id, and keeps its replies, its marks and its link"
+test "an old thread and its replies lose the time from their ids, and keep all else"
     with scenarios, test_tabs {
   play_after(save_as_first_release, () => {
     admin = signed_in("admin")
     listed = admin.send(Server.browse.list(Filter {}, 1)).threads
     expect listed.map(it => (it.id[..], it.day, it.reply_count, it.mark_count))
-      == [("94d453827a0d66179c", 3, 1, 1), ("11d453827a0d66179c", 4, 0, 0)]
+      == [("94d453827a0d66179c", 3, 2, 1), ("11d453827a0d66179c", 4, 0, 0)]
+
+    replies = admin.send(Server.threads.page(payday)).replies
+    expect replies.map(it => (it.id[..], it.author?.day))
+      == [("ffffffffffffffffff", some(3)), ("000000000000000000", some(4))]
 
     tab = admin.open_tab("/questions/{payday}")
+    tab.click(test_tabs.in_row("Or the Friday before.", "Pin"))
     tab.click("Pin")
+    expect admin.send(Server.threads.page(payday)).summary.pinned_answer == "The 25th."
     tab.type("Your reply", "That's right.")
     tab.click("Post reply")
-    expect tab.is_visible("2 replies") and tab.is_visible("Pinned by orientation staff")
+    expect tab.is_visible("3 replies") and tab.is_visible("Pinned by orientation staff")
   })
 }
