@@ -48,6 +48,26 @@ test "a stranger can't reply, and nobody can reply to a thread that isn't there"
   })
 }
 
+test "a hire can post 100 replies a day, and that holds up nobody else" {
+  set_time_limit(2m)
+  play(() => {
+    (ann, bo, admin) = (hire("ann", 12), hire("bo", 3), signed_in("admin"))
+    (payday, parking) = (asked(ann, "When is payday?"), asked(ann, "Where do I park?"))
+    for _ in 0..100 { bo.send(Server.replies.add(payday, "Me again.")) }
+    for id in [payday, parking] {
+      expect bo.send(Server.replies.add(id, "Me again.")) fails e and e.message.contains("tomorrow")
+    }
+
+    _ = (asked(bo, "Why can't I reply?"), replied(ann, payday, "Please stop."))
+    for _ in 0..101 {
+      admin.send(Server.replies.add(parking, "Staff have no limit."))
+    }
+
+    wait(24h)
+    bo.send(Server.replies.add(payday, "Sorry."))
+  })
+}
+
 test "an author edits their reply, and then deletes it" with test_tabs {
   play(() => {
     (id, bo) = (asked(hire("ann", 12), "When is payday?"), hire("bo", 40))

@@ -88,6 +88,18 @@ test "someone with no start date can't ask, and a stranger can't read" {
   })
 }
 
+test "a hire can ask 100 questions a day, and that holds up nobody else" {
+  set_time_limit(2m)
+  play(() => {
+    ann = hire("ann", 12)
+    for _ in 0..100 { _ = asked(ann, "Why?") }
+    expect asked(ann, "Why?") fails e and e.message.contains("tomorrow")
+    ann.send(Server.replies.add(asked(hire("bo", 3), "Where do I park?"), "Out back."))
+    wait(24h)
+    _ = asked(ann, "Why?")
+  })
+}
+
 test "a question is posted once, whatever the network does" with test_tabs {
   play(() => {
     tab = hire("ann", 12).open_tab("/ask")
