@@ -108,6 +108,20 @@ pub State is saved_state.Stored {
     )
     proved require kept_retirement
 
+    poster = (change.user_id, change.today)
+    has_room_to_ask = threads.count_by(it => it.asker_on, poster) <= max_posts_a_day
+    has_room_to_reply = replies.count_by(it => it.author_on, poster) <= max_posts_a_day
+    kept_limits = tx.keeps_rule(
+      "a hire can only add so many questions and replies in a day",
+      change.is_staff
+        or (threads.all_changes(before.threads, (_, was, _) => was is not none or has_room_to_ask)
+          and replies.all_changes(
+            before.replies,
+            (_, was, _) => was is not none or has_room_to_reply,
+          )),
+    )
+    proved require kept_limits
+
     kept_marks = tx.keeps_rule(
       "a mark is your own, is made today, and keeps its date",
       marks.all_changes(before.marks, (key, was, now) => change.keeps_mark(key.1, was, now)),

@@ -40,6 +40,10 @@ pub type ReplyText = Text
 pub type Reason = Text
   where not it.is_blank() and it.char_count() <= 300, "Give a reason of up to 300 characters."
 
+// The most questions that a hire can add on one date, and the most replies. A thread's page and a
+// search read every reply, so without this a few seconds of posting could break both for everyone.
+const max_posts_a_day = 100
+
 // All that an asker chooses.
 pub data Question { title: Title, details: Details, topic: Topic, hides_name: Bool }
 
@@ -56,10 +60,13 @@ data Thread {
   asked_at: Moment? = none,
 }
 
-data ThreadIndexes { asker: store.Index<Text> }
+data ThreadIndexes { asker: store.Index<Text>, asker_on: store.Index<(Text, Date)> }
 
 ThreadIndexes is store.Indexes<Text, Thread> {
-  fn add_keys(edit self, _id: Text, thread: Thread) { @asker.add(thread.asker_id) }
+  fn add_keys(edit self, _id: Text, thread: Thread) {
+    @asker.add(thread.asker_id)
+    @asker_on.add((thread.asker_id, thread.asked_on))
+  }
 }
 
 // `is_from_staff` says what its author was when they wrote it. `written_on` is the date on the
@@ -74,11 +81,12 @@ data Reply {
   written_on: Date? = none,
 }
 
-data ReplyIndexes { pinned_in: store.Index<Text> }
+data ReplyIndexes { pinned_in: store.Index<Text>, author_on: store.Index<(Text, Date)> }
 
 ReplyIndexes is store.Indexes<(Text, Text), Reply> {
   fn add_keys(edit self, key: (Text, Text), reply: Reply) {
     if reply.is_pinned { @pinned_in.add(key.0) }
+    if reply.written_on is some(date) { @author_on.add((reply.author_id, date)) }
   }
 }
 

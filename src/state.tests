@@ -123,6 +123,19 @@ test "nothing is left without its thread" {
   expect not is_allowed("cy", forum => put_mark(edit forum, "cy", thread_id: "nothing"))
 }
 
+test "a hire can only add so many questions and replies in a day" {
+  (user, count) = (each("ann", "olga"), each(100, 101))
+  is_within = count == 100 or user == "olga"
+  expect is_within == is_allowed(user, forum => {
+    for number in 0..count { forum.replies.put(("lunch", "{number}"), reply_by(user)) }
+  })
+
+  expect is_within == is_allowed(user, forum => {
+    if user == "olga" { forum.start_dates.put(user, date("2026-01-05")) }
+    for number in 0..count { forum.threads.put("{number}", thread_by(user, "2027-03-01")) }
+  })
+}
+
 test "a mark is your own, is made today, and keeps its date" {
   expect is_allowed("cy", forum => put_mark(edit forum, "cy"))
   expect is_allowed("bo", forum => forum.marks.remove(("payday", "bo")))
