@@ -47,6 +47,8 @@ The brief is silent on these. Each says what the app does today.
   reply that they wrote then, but can't edit it.
 - A retired thread takes no new replies or marks, and is on nobody's front page.
 - Deleting a question never takes anyone's reply or mark with it.
+- A hire can add up to 100 questions and 100 replies a day, not counting those that have been deleted.
+  Staff have no limit.
 
 ### Privacy
 - No screen says who marked a thread, apart from your own marks.

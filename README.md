@@ -23,6 +23,7 @@ The proofs trust Stet's own store and accounts, and say nothing of a call that p
 - Nobody rewords another's question or reply, or deletes another's question or mark. A hire can't change or delete a pinned answer, reword the question above it, or put words under the staff's badge.
 - Nobody marks their own question, and a retired thread takes no new replies or marks.
 - No reply or mark is left without its thread.
+- A hire can't add a question if they already have 100 from that date, and the same goes for replies.
 
 **A valid request is accepted, and no other is** (src/changes.stet). That's proved of asking, replying, editing or deleting either, marking, taking a mark back, pinning, retiring and restoring, along with what each saves. The exports that pass requests on to those functions are only tested.
 - A hire can mark any current thread but their own, and marking it again changes nothing. A second mark can't even be stored, since the thread and the reader are its key.

@@ -34,6 +34,15 @@ fn State.admit(self, id: Str, rank: Int) -> Viewer {
   Viewer { id, is_staff, start_date }
 }
 
+// `count` is how many questions or replies they've already posted today.
+fn check_may_post(viewer: Viewer, count: Int, noun: Str) {
+  if not viewer.is_staff and count >= max_posts_a_day {
+    fail calls.forbidden(
+      "You've posted {max_posts_a_day} {noun} today. You can post more tomorrow."
+    )
+  }
+}
+
 // ## Start dates
 
 // None until staff have given them one.

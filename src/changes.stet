@@ -15,13 +15,14 @@ pub data SeenAnswer { asked: SeenQuestion, id: Text, text: ReplyText }
 // ## Threads
 
 pub fn State.ask(edit self, tx: Tx, id: Str, question: Question) {
-  claim succeeds == old @is_by_hire(tx)
+  claim succeeds == (old @is_by_hire(tx) and is_within_limit(tx, old @questions_today(tx)))
   claim if succeeds { @is_current(id) and @threads.row(id)?.question == question }
   claim @threads.differs_only_at(old @threads, id)
 
-  if @actor(tx).start_date is none { fail calls.forbidden(needs_start_date) }
-  thread = Thread { asker_id: tx.user_id, asked_on: @date_at(tx.now), asked_at: tx.now, question }
-  @threads.insert(id, thread)
+  (actor, today) = (@actor(tx), @date_at(tx.now))
+  if actor.start_date is none { fail calls.forbidden(needs_start_date) }
+  check_may_post(actor, @threads.count_by(it => it.asker_on, (actor.id, today)), "questions")
+  @threads.insert(id, Thread { asker_id: actor.id, asked_on: today, asked_at: tx.now, question })
 }
 
 pub fn State.edit_question(edit self, tx: Tx, id: Str, change: Edit<Question>) -> Question {
@@ -102,16 +103,20 @@ spec fn may_change_own(tx: Tx, reply: Reply) -> Bool {
 }
 
 pub fn State.add_reply(edit self, tx: Tx, thread_id: Str, id: Str, text: ReplyText) {
-  claim succeeds == (old @is_in_forum(tx) and old @is_current(thread_id))
+  claim succeeds
+    == (old @is_in_forum(tx)
+      and old @is_current(thread_id)
+      and is_within_limit(tx, old @replies_today(tx)))
   claim if succeeds { @replies.row((thread_id, id))?.text == text }
   claim @replies.differs_only_at(old @replies, (thread_id, id))
 
-  actor = @actor(tx)
+  (actor, today) = (@actor(tx), @date_at(tx.now))
   _ = @thread_for(actor, thread_id, :reply)
+  check_may_post(actor, @replies.count_by(it => it.author_on, (actor.id, today)), "replies")
   reply = Reply {
     author_id: actor.id,
     written_at: tx.now,
-    written_on: @date_at(tx.now),
+    written_on: today,
     is_from_staff: actor.is_staff,
     text,
   }

@@ -14,6 +14,16 @@ spec fn State.is_by_hire(self, tx: Tx) -> Bool { @start_dates.row(tx.user_id) is
 
 spec fn State.is_in_forum(self, tx: Tx) -> Bool { is_by_staff(tx) or @is_by_hire(tx) }
 
+spec fn State.questions_today(self, tx: Tx) -> Int {
+  @threads.rows_with(it => it.asker_on, (tx.user_id, @date_at(tx.now))).size()
+}
+
+spec fn State.replies_today(self, tx: Tx) -> Int {
+  @replies.rows_with(it => it.author_on, (tx.user_id, @date_at(tx.now))).size()
+}
+
+spec fn is_within_limit(tx: Tx, posted_today: Int) -> Bool { is_by_staff(tx) or posted_today < 100 }
+
 // ## Threads
 
 pub spec fn State.saved_thread_ids(self) -> List<Text> {
