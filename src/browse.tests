@@ -50,6 +50,13 @@ test "the calendar counts each day's threads, and picks a day" with test_tabs {
   })
 }
 
+test "the calendar is drawn for a link to the last day that there is" with test_tabs {
+  play(() => {
+    tab = hire("ann", 12).open_tab("/questions?from=4000000")
+    expect tab.is_visible("Days 3999969 to 4000000") and tab.is_disabled("Later days")
+  })
+}
+
 test "a search needs every word, in the question or a reply, whatever its case or accents"
     with test_tabs {
   play(() => {
