@@ -1,6 +1,6 @@
 import test_tabs { BrowserTab, css }
 import server/scenarios { wait }
-import ./account { joined }
+import ./account { joined, signed_in }
 import ./curation { retire_thread }
 import ./main { play }
 import ./marks { mark }
@@ -54,6 +54,19 @@ test "the calendar is drawn for a link to the last day that there is" with test_
   play(() => {
     tab = hire("ann", 12).open_tab("/questions?from=4000000")
     expect tab.is_visible("Days 3999969 to 4000000") and tab.is_disabled("Later days")
+  })
+}
+
+// These are the two screens that take numbers from their address.
+test "a screen is drawn for any numbers in its address" (from: Day, to: Day, number: Int)
+    with test_tabs {
+  set_time_limit(2m)
+  play(() => {
+    _ = asked(hire("ann", 12), "When is payday?")
+    tab = signed_in("admin").open_tab("/questions?from={from}&to={to}&page={number}")
+    expect tab.count(css(".days [aria-label^='{days.label(from)},']")) == 1
+    tab.visit("/confusion?day={from}&last_day={number}")
+    expect tab.count(css("#sources")) == 1
   })
 }
 
