@@ -1,8 +1,10 @@
 // How days are counted and named. A person's start date is their day 1, and weekends count.
 import time { Date }
 
+pub const max_day = 4_000_000
+
 // Day 0 stands for all of the time before someone starts.
-pub type Day = Int where 0 <= it <= 4_000_000
+pub type Day = Int where 0 <= it <= max_day
 
 // The limits catch a year that was mistyped, such as 2207.
 pub type StartDate = Date where 1950 <= it.year <= 2100, "Enter a date from 1950 to 2100."

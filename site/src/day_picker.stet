@@ -8,7 +8,7 @@ const days_per_sheet = 56
 pub view DayPicker(counts: [DayCount], from: Day?, to: Day?, own_day: Day?, on.pick: Day) {
   var sheet = (max(1, from else own_day else 1) - 1) / days_per_sheet
   live first = @sheet * days_per_sheet + 1
-  live last = @first + days_per_sheet - 1
+  live last = min(@first + days_per_sheet - 1, days.max_day)
   live count_on = Map.of(counts, it => (it.day, it.count))
   live highest = counts.map(it => it.count).max() else 1
 
