@@ -25,12 +25,12 @@ The proofs trust Stet's own store and accounts, and say nothing of a call that p
 - No reply or mark is left without its thread.
 - A hire can't add a question if they already have 100 from that date, and the same goes for replies.
 
-**A valid request is accepted, and no other is** (src/changes.stet). That's proved of asking, replying, editing or deleting either, marking, taking a mark back, pinning, retiring and restoring, along with what each saves. The exports that pass requests on to those functions are only tested.
+**A valid request is accepted, and no other is** (src/changes.stet). That's proved of asking, replying, editing or deleting either, marking, taking a mark back, pinning, retiring and restoring, along with what each saves, that it changes no other row of its kind, and that an edit is labeled as one. The exports that pass requests on to those functions are only tested.
 - A hire can mark any current thread but their own, and marking it again changes nothing. A second mark can't even be stored, since the thread and the reader are its key.
-- Staff can set the start date of anyone who has an account, or approve an open request, unless their screen is out of date. The date that's saved is the one that they chose.
+- Staff can set the start date of anyone who has an account, or approve an open request, unless their screen is out of date. The date that's saved is the one that they chose, and nobody else's changes. An invitation's start date is only tested.
 - Setting a start date refiles all of that person's questions and marks, and nobody else's.
 
-**The chart** is proved from the saved rows to the query's reply, whenever there is one (src/confusion.stet). Under any filter, each bar counts just the questions asked on their writers' day and the marks made on their readers' day, each once, and the rest are counted as later. The peaks, and the threads behind a bar, are only tested.
+**The chart** is proved from the saved rows to the query's reply, and staff always get one (src/confusion.stet). Under any filter, each bar counts just the questions asked on their writers' day and the marks made on their readers' day, each once, and the rest are counted as later. The peaks, and the threads behind a bar, are only tested.
 
 **The front page** is proved over the same distance, and everyone with a start date gets one (src/front_page.stet).
 - Nothing on it is retired, or is the reader's own.

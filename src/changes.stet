@@ -39,6 +39,13 @@ pub fn State.edit_question(edit self, tx: Tx, id: Str, change: Edit<Question>) -
     result == change.over(saved.question) and @threads.row(id)?.question == result
   }
 
+  // Readers are told of any edit.
+  claim if succeeds and (old @threads).row(id)?.question != result {
+    @threads.row(id)?.is_edited == true
+  }
+
+  claim @threads.differs_only_at(old @threads, id)
+
   actor = @actor(tx)
   thread = @thread_for(actor, id, :update)
   question = change.over(thread.question)
@@ -63,6 +70,7 @@ pub fn State.delete_question(edit self, tx: Tx, seen: Seen<SeenQuestion>) {
       and (old @replies).count_in(:under(asked.id)) == 0
       and (old @marks).count_in(:under(asked.id)) == 0)
   claim if succeeds { @threads.row(asked.id) is none }
+  claim @threads.differs_only_at(old @threads, asked.id)
 
   id = seen.value.id
   thread = @thread_for(@actor(tx), id, :delete)
@@ -141,6 +149,12 @@ pub fn State.edit_reply(
     result == change.over(saved.text) and @replies.row((thread_id, id))?.text == result
   }
 
+  claim if succeeds and (old @replies).row((thread_id, id))?.text != result {
+    @replies.row((thread_id, id))?.is_edited == true
+  }
+
+  claim @replies.differs_only_at(old @replies, (thread_id, id))
+
   reply = @reply_for(@actor(tx), thread_id, id, :update)
   text = change.over(reply.text)
   if text != reply.text {
@@ -194,6 +208,7 @@ pub fn State.mark(edit self, tx: Tx, thread_id: Str) {
   claim succeeds == (was_marked or may_mark)
   claim if succeeds { @marks.row((thread_id, tx.user_id)) is not none }
   claim if was_marked { identical(@marks, old @marks) }
+  claim @marks.differs_only_at(old @marks, (thread_id, tx.user_id))
 
   key = (Text(thread_id), copy tx.user_id)
   if @marks.has(key) { return }

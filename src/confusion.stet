@@ -4,6 +4,7 @@ import server/backend { Staff }
 import ../share/days { Day }
 import ../share/limits { max_sources }
 import ../share/topics { Topic }
+import ./roles { Role }
 import ./state { Point, State, Summary, Viewer }
 
 pub type LastDay = Int where 1 <= it <= 365, "The chart can show up to 365 days."
@@ -30,6 +31,7 @@ const peak_count = 5
 
 // With no `day`, the highest peak is open.
 export query chart(staff: Staff, db: State, scope: Scope, day: Day?) -> Chart {
+  claim if staff.role >= Role.staff.rank() { succeeds }
   claim if succeeds { result.is_true_to(db, scope) }
 
   viewer = db.staff_viewer(staff)
@@ -147,19 +149,34 @@ fn sources_of(
   marks: [Point],
   day: Day,
 ) -> List<Source> {
+  spec is_saved = are_saved(questions, db) and are_saved(marks, db)
+  claim if is_saved { succeeds }
+
   var shares = Map<Text, Bar>()
   nothing = Bar { day, questions: 0, marks: 0 }
   for point in questions.filter(it => it.day == day) {
+    invariant if is_saved {
+      every id, _ in shares { db.saved_topic(id) is not none }
+    }
+
     shares.get_or_insert(point.thread_id, nothing).questions += 1
   }
 
   for point in marks.filter(it => it.day == day) {
+    invariant if is_saved {
+      every id, _ in shares { db.saved_topic(id) is not none }
+    }
+
     shares.get_or_insert(point.thread_id, nothing).marks += 1
   }
 
   var largest = shares.map((id, share) => (id, share))
   largest.sort_by(((_, share)) => -(share.questions + share.marks))
   largest.truncate(max_sources)
+  prove if is_saved {
+    every (id, _) in largest { db.saved_topic(id) is not none }
+  }
+
   largest.map(((id, share)) => Source {
     thread: db.summary(viewer, id),
     was_asked: share.questions > 0,
@@ -204,6 +221,10 @@ spec fn count_on(filed: [Day?], wanted: Int) -> Int {
 
 spec fn count_after(filed: [Day?], last: Int) -> Int {
   filed.count(it => it is some(day) and day > last)
+}
+
+spec fn are_saved(points: [Point], db: State) -> Bool {
+  every point in points { db.saved_topic(point.thread_id) is not none }
 }
 
 spec fn has_days(points: [Point], filed: [Day?]) -> Bool {

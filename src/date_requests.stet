@@ -49,6 +49,10 @@ export mutation approve(staff: Staff, edit db: State, seen: Seen<Proposal>) {
     db.saved_start_date(seen.value.person_id) == seen.value.wanted
   }
 
+  claim every id: Text {
+    id == seen.value.person_id or db.saved_start_date(id) == (old db).saved_start_date(id)
+  }
+
   proposal = still_open(db, staff, seen)
   db.set_start_date(proposal.person_id, proposal.wanted)
   db.date_requests.remove(proposal.person_id)

@@ -182,7 +182,10 @@ pub data ShownReply {
 
 // Oldest first.
 pub fn State.replies_to(self, viewer: Viewer, thread_id: Str) -> List<ShownReply> {
-  // A reply is shown with no name, day or role just if it's by an asker who is hidden.
+  claim succeeds == (@threads.row(thread_id) is not none)
+  claim if succeeds { result.size == @replies.count_in(:under(thread_id)) }
+
+  // A reply is shown with no name or role just if it's by an asker who is hidden.
   claim if succeeds {
     every shown in result {
       @replies.row((thread_id, shown.id)) is some(reply)

@@ -23,6 +23,10 @@ export mutation set(
       and db.saved_start_date(person_id) == chosen
   }
 
+  claim every id: Text {
+    id == person_id or db.saved_start_date(id) == (old db).saved_start_date(id)
+  }
+
   if tx.members.get(person_id) is none { fail calls.not_found("That account has been deleted.") }
   chosen = start_date.over(db.start_date_of(staff, person_id))
     else fail calls.invalid("Enter a start date.")
