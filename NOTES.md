@@ -13,6 +13,26 @@ The brief is silent on these. Each says what the app does today.
 - **Where does a question with a hidden name go on the front page?** With the earlier hires', even if
   its writer started with you. That keeps the writer's start date hidden, though the heading is then
   a little loose.
+- **Is a hidden name worth a thread with no dates?** Other hires see none on it, even on its replies, so
+  they can't tell how old an answer is. Showing them would let any later hire work out who asked.
+- **Should a hidden name hold against someone who's watching?** It doesn't. They see the question arrive
+  on its writer's day, or move when that person's start date does. Holding such questions back for a
+  few days would blur the first, and delay their answers.
+- **May staff work out who made a mark?** They often can. The chart gives each mark's thread and day,
+  and People gives everyone's day and number of marks. Leaving out the threads behind a small bar would
+  hide more, and tell staff less.
+- **Can an asker reword a question that others have answered or marked?** They can, until an answer is
+  pinned. The replies and marks stay, even a reply from staff, and only the thread's own page says
+  "Edited". The words could be fixed from the first reply or mark instead, typos and all.
+- **Can a reply be changed once its thread is retired?** Its author can still edit or delete it, unless
+  it's pinned. It could be frozen, as the question is.
+- **Can staff take down a question that shouldn't be there?** They can only retire it, and every hire
+  can still read it under "Retired". Its asker can't then hide their name on it either.
+- **How does a thread leave the desk's "Getting old" list?** Only by being retired. The list shows 30,
+  so once that many are old but still right, the rest never come up. Staff could mark one as checked.
+- **Is 100 questions and 100 replies a day the right limit for a hire?** It's there to stop a flood. A
+  thread's page and a search still read every reply, and both fail at about 10,000 of the longest on one
+  thread, which takes one hire three months. Staff can disable an account, but not clear up after it.
 
 ## Rules that must always hold
 
@@ -82,7 +102,8 @@ The brief is silent on these. Each says what the app does today.
   written, so start dates aren't secret inside the forum.
 - A hidden name isn't anonymity. The question's day is shown, and anyone who's watching sees it arrive
   or be refiled, so someone who knows when you started may guess.
-- Staff know every start date, so they may guess who is behind a mark in the chart.
+- Inviting someone again before they've accepted replaces their link, name and role, and their start
+  date if one is given.
 - A hire can ask staff to correct their start date. They have one request at a time, and are shown if
   it was declined.
 - A start date has to be in the years 1950 to 2100.

@@ -23,7 +23,7 @@ The proofs trust Stet's own store and accounts, and say nothing of a call that p
 - Nobody rewords another's question or reply, or deletes another's question or mark. A hire can't change or delete a pinned answer, reword the question above it, or put words under the staff's badge.
 - Nobody marks their own question, and a retired thread takes no new replies or marks.
 - No reply or mark is left without its thread.
-- A hire can't add a question if they already have 100 from that date, and the same goes for replies.
+- A hire can't add a question if they already have 100 from that date, and the same goes for replies. That count, and finding a question's pinned answers, use indexes whose keys are only tested.
 
 **A valid request is accepted, and no other is** (src/changes.stet). That's proved of asking, replying, editing or deleting either, marking, taking a mark back, pinning, retiring and restoring, along with what each saves, that it changes no other row of its kind, and that an edit is labeled as one. The exports that pass requests on to those functions are only tested.
 - A hire can mark any current thread but their own, and marking it again changes nothing. A second mark can't even be stored, since the thread and the reader are its key.
@@ -39,7 +39,8 @@ The proofs trust Stet's own store and accounts, and say nothing of a call that p
 
 **A hidden name** (src/privacy.stet and src/reading.stet):
 - Had anyone else asked the question, on any other date that was the same day of theirs, another hire would get the same summary of it, and the same facts would place it in their lists.
-- The asker's replies to it reach other hires with no name or role. When anyone replied, or when it was retired, makes no difference to that reply or to the summary, though replies are listed oldest first.
+- The asker's replies to it reach other hires with no name or role.
+- When a reply to it was written makes no difference to how they're shown that reply, though replies are listed oldest first. Nor does the date on which it was retired change its summary.
 - The proofs take the ids of threads and replies as given. That an id says nothing of the time, that a list's order depends only on those facts, and that no refused change names the asker, are only tested.
 
 ## What's only tested
