@@ -1,5 +1,5 @@
 import test_tabs { css }
-import server/scenarios { TestClient, anonymous, wait }
+import server/scenarios { TestClient, anonymous, becomes_true, wait }
 import ../share/topics { Topic }
 import ./account { joined, signed_in }
 import ./main { play }
@@ -7,7 +7,7 @@ import ./marks { mark }
 import ./start_dates { hire }
 import ./time_zone
 import ./curation
-import ./replies
+import ./replies { replied }
 
 with scenarios
 
@@ -28,6 +28,14 @@ pub fn summary_for(reader: TestClient, id: Str) -> Summary {
 
 pub fn seen_question(reader: TestClient, id: Str) -> Seen<SeenQuestion> {
   Seen.of(SeenQuestion { id, question: reader.send(Server.threads.page(id)).question })
+}
+
+// Changes a question as its editor would, starting from what's saved.
+pub fn revise(asker: TestClient, id: Str, change: fn(edit Question)) {
+  saved = asker.send(Server.threads.page(id)).question
+  var typed = copy saved
+  change(edit typed)
+  expect asker.send(Server.threads.update(id, Edit.of(saved, typed))) == typed
 }
 
 test "a hire asks a question, and it's filed under their day" with test_tabs {
@@ -129,6 +137,49 @@ test "an asker edits their question, which keeps its day, and then deletes it" w
     expect tab.address() == "/"
     tab.visit("/questions/{id}")
     expect tab.is_visible("That question has been deleted.")
+  })
+}
+
+test "a hire can't reword their question while someone else's reply or mark is under it" {
+  play(() => {
+    (ann, bo) = (hire("ann", 12), hire("bo", 14))
+    id = asked(ann, "Can I bring a bike?")
+    _ = replied(ann, id, "A folding one.")
+    revise(ann, id, it => { it.title = "Can I bring a bicycle?" })
+
+    mark(bo, id)
+    expect revise(ann, id, it => { it.title = "Can I skip training?" }) fails e
+      and e.message.contains("Someone else has replied to this or marked it")
+      and e.message.contains("add a reply instead")
+    expect revise(ann, id, it => { it.details = "A motorbike." }) fails e and e.kind is :forbidden
+    revise(ann, id, it => { it.topic = :office })
+    revise(ann, id, it => { it.hides_name = true })
+
+    bo.send(Server.marks.set(id, false))
+    revise(ann, id, it => { it.title = "Can I bring my bicycle?" })
+    _ = replied(signed_in("admin"), id, "Yes, fine.")
+    expect revise(ann, id, it => { it.title = "Can I skip training?" }) fails e
+      and e.kind is :forbidden
+    expect summary_for(bo, id).title == "Can I bring my bicycle?"
+  })
+}
+
+test "an asker who was editing when a reply came is told why not, and keeps what they typed"
+    with test_tabs {
+  play(() => {
+    (ann, bo) = (hire("ann", 12), hire("bo", 14))
+    id = asked(ann, "Can I bring a bike?")
+    tab = ann.open_tab("/questions/{id}")
+    tab.click("Edit question")
+    tab.type("Your question", "Can I skip training?")
+    tab.click("Around the office")
+    _ = replied(bo, id, "Yes, fine.")
+    expect becomes_true(15s, () => tab.count(css(".reply")) == 1)
+    tab.click("Save")
+    expect bo.send(Server.threads.page(id)).question == question("Can I bring a bike?")
+    expect tab.has_text(css("dialog"), "You can add a reply instead.")
+    expect tab.value("Your question") == "Can I skip training?"
+      and tab.is_checked("Around the office")
   })
 }
 
