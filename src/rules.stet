@@ -70,14 +70,20 @@ pub State is saved_state.Stored {
     kept_answered = tx.keeps_rule(
       "a hire can't reword a question that has a pinned answer",
       change.is_staff or threads.all_changes(before.threads, (id, was, now) => {
-        (was?.question.title == now?.question.title
-            and was?.question.details == now?.question.details)
-          or was is none
-          or now is none
-          or replies.count_by(it => it.pinned_in, id) == 0
+        not is_reworded(was, now) or replies.count_by(it => it.pinned_in, id) == 0
       }),
     )
     proved require kept_answered
+
+    kept_responses = tx.keeps_rule(
+      "a hire can't reword a question that someone else has replied to or marked",
+      change.is_staff or threads.all_changes(before.threads, (id, was, now) => {
+        not is_reworded(was, now)
+          or (marks.count_under(id) == 0
+            and replies.all().under(id).values().all(reply => reply.author_id == change.user_id))
+      }),
+    )
+    proved require kept_responses
 
     kept_badges = tx.keeps_rule(
       "only orientation staff can put words under their badge",
@@ -164,6 +170,12 @@ pub State is saved_state.Stored {
 }
 
 fn is_pinned(reply: Reply?) -> Bool { reply?.is_pinned else false }
+
+fn is_reworded(was: Thread?, now: Thread?) -> Bool {
+  (some(earlier), some(thread)) = (was, now) else return false
+  earlier.question.title != thread.question.title
+    or earlier.question.details != thread.question.details
+}
 
 fn State.is_open(self, thread_id: Str) -> Bool { @threads.get(thread_id)?.retirement is none }
 

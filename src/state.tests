@@ -22,7 +22,22 @@ fn sample() -> State {
   forum.replies.put(("payday", "as staff"), Reply { ..reply_by("bo"), is_from_staff: true })
   forum.threads.put("lunch", thread_by("ann", "2027-02-21"))
   forum.date_requests.put("cy", request_by("cy"))
+  add_responses(edit forum)
   forum
+}
+
+// Each of these threads of Ann's has just what its id says.
+fn add_responses(edit forum: State) {
+  for id in ["self-pinned", "answered", "marked", "self-answered"] {
+    forum.threads.put(id, thread_by("ann", "2027-02-20"))
+  }
+
+  anns = Reply { ..reply_by("ann"), written_on: date("2027-02-20") }
+  forum.replies.put(("self-pinned", "ann's"), Reply { ..anns, is_pinned: true })
+  forum.replies.put(("answered", "ann's"), anns)
+  forum.replies.put(("answered", "bo's"), reply_by("bo"))
+  put_mark(edit forum, "bo", thread_id: "marked")
+  forum.replies.put(("self-answered", "ann's"), anns)
 }
 
 fn request_by(owner: Str) -> Private<DateRequest> {
@@ -181,15 +196,17 @@ test "only its asker can reword or delete a question" {
   expect (user == "ann") == is_allowed(user, forum => forum.threads.remove("lunch"))
 }
 
-test "a hire can't reword a question that has a pinned answer" {
+test "a hire can't reword a question that has a pinned answer, or another's reply or mark" {
   first = thread_by("ann", "2027-02-20")
   (question, is_same_words) = each(
     (Question { ..first.question, title: "Can I skip training?" }, false),
     (Question { ..first.question, details: "In December." }, false),
     (Question { ..first.question, topic: :office, hides_name: true }, true),
   )
-  expect is_same_words
-    == is_allowed("ann", forum => forum.threads.put("payday", Thread { ..first, question }))
+  for id in ["payday", "self-pinned", "answered", "marked", "self-answered"] {
+    expect (is_same_words or id == "self-answered")
+      == is_allowed("ann", forum => forum.threads.put(id, Thread { ..first, question }))
+  }
 }
 
 test "only its author can reword a reply, and a hire can't while it's pinned" {
