@@ -6,9 +6,6 @@ The brief is silent on these. Each says what the app does today.
 - **Where does a question with a hidden name go on the front page?** With the earlier hires', even if
   its writer started with you. That keeps the writer's start date hidden, though the heading is then
   a little loose.
-- **Can an asker reword a question that others have answered or marked?** They can, until an answer is
-  pinned. The replies and marks stay, even a reply from staff, and only the thread's own page says
-  "Edited". The words could be fixed from the first reply or mark instead, typos and all.
 - **Can a reply be changed once its thread is retired?** Its author can still edit or delete it, unless
   it's pinned. It could be frozen, as the question is.
 
@@ -40,9 +37,11 @@ The brief is silent on these. Each says what the app does today.
 - Nobody writes in someone else's name, or changes someone else's words.
 - Only orientation staff can pin or unpin an answer, retire a thread, take it down, restore it, or say
   that it's still right. None of these moves a question or a mark to another day.
-- A hire can't change or delete an answer while it's pinned, or reword the question above it. They can
-  still hide their name or change the topic. A pin is refused if the answer or its question has changed
-  since staff read them.
+- A hire can never change a question's title or details while it has someone else's reply or mark, or
+  a pinned answer. They're told why, and that they can add a reply instead. They can still change the
+  topic, and hide or show their name.
+- A hire can't change or delete an answer while it's pinned. A pin is refused if the answer or its
+  question has changed since staff read them.
 - Only orientation staff can put words under their badge. Someone who has left the staff can delete a
   reply that they wrote then, but can't edit it.
 - A retired thread takes no new replies or marks, and is on nobody's front page.

@@ -20,7 +20,8 @@ The proofs trust Stet's own store and accounts, and say nothing of a call that p
 **No mutation can break these,** and they're also checked on every save (src/rules.stet):
 - Only orientation staff can change a start date or the time zone, pin or unpin an answer, or retire or restore a thread. Only they can set someone else's name, or answer someone else's request about a start date.
 - A question, reply or mark is saved in its maker's name with the current date, and keeps both.
-- Nobody rewords another's question or reply, or deletes another's question or mark. A hire can't change or delete a pinned answer, reword the question above it, or put words under the staff's badge.
+- Nobody rewords another's question or reply, or deletes another's question or mark. A hire can't change or delete a pinned answer, or put words under the staff's badge.
+- A hire can't reword a question that has someone else's reply or mark, or a pinned answer.
 - Nobody marks their own question, and a retired thread takes no new replies or marks.
 - No reply or mark is left without its thread.
 - A hire can't add a question if they already have 100 from that date, and the same goes for replies. That count, and finding a question's pinned answers, use indexes whose keys are only tested.

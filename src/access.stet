@@ -99,7 +99,7 @@ fn State.thread_refusal(
   if thread_rules(action, viewer.is_staff, is_asker, is_retired) is some(reason) { return reason }
   if action is :mark and viewer.start_date is none { return needs_start_date }
   if action is :delete and @has_responses(id) {
-    return "This has replies or marks now, so it can't be deleted. You can still edit it."
+    return "This has replies or marks now, so it can't be deleted. You can still hide your name."
   }
 
   none
@@ -124,14 +124,21 @@ fn State.thread_for(self, viewer: Viewer, id: Str, action: ThreadAction) -> Thre
   thread
 }
 
-// Other words above a pinned answer would make it seem that staff had said that about them.
+// Under other words, a pin, a reply or a mark would seem to say what its maker never meant.
 fn State.check_may_reword(self, viewer: Viewer, thread_id: Str) {
-  if not viewer.is_staff and @replies.count_by(it => it.pinned_in, thread_id) > 0 {
-    fail calls.forbidden(
-      "This has a pinned answer. To change its words, ask orientation staff to unpin that first."
-    )
+  if viewer.is_staff { return }
+  if @replies.count_by(it => it.pinned_in, thread_id) > 0 {
+    fail calls.forbidden("This has a pinned answer, {words_are_fixed}")
+  }
+
+  if @marks.count_under(thread_id) > 0
+      or @replies.all().under(thread_id).values().any(reply => reply.author_id != viewer.id) {
+    fail calls.forbidden("Someone else has replied to this or marked it, {words_are_fixed}")
   }
 }
+
+const words_are_fixed =
+  "so you can't change the question or its details. You can add a reply instead."
 
 // ## Replies
 

@@ -33,7 +33,7 @@ pub fn State.edit_question(edit self, tx: Tx, id: Str, change: Edit<Question>) -
       and (old @threads).row(id) is some(saved)
       and change.over(saved.question) returns typed
       and (is_by_staff(tx)
-        or not old @has_pinned_answer(id)
+        or not (old @has_pinned_answer(id) or old @has_response_to(id, tx.user_id))
         or (typed.title == saved.question.title and typed.details == saved.question.details)))
   claim if succeeds and (old @threads).row(id) is some(saved) {
     result == change.over(saved.question) and @threads.row(id)?.question == result

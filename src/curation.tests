@@ -48,10 +48,17 @@ test "an asker can't put another question above a pinned answer, but can still h
   play(() => {
     ann = hire("ann", 12)
     (id, first) = (asked(ann, "Can I bring a bike?"), question("Can I bring a bike?"))
-    pin(replied(signed_in("admin"), id, "Yes, that's fine."))
+    pin(
+      replied(
+        if each(true, false) { copy ann } else { signed_in("admin") },
+        id,
+        "Yes, that's fine.",
+      )
+    )
     for other in [question("Can I skip training?"), Question { ..first, details: "A motorbike." }] {
       expect ann.send(Server.threads.update(id, Edit.of(first, other))) fails e
         and e.message.contains("pinned answer")
+        and e.message.contains("add a reply instead")
     }
 
     hidden = Question { ..first, hides_name: true, topic: :office }
@@ -63,7 +70,7 @@ test "an answer isn't pinned if its question has changed since staff read it" wi
   play(() => {
     (ann, admin) = (hire("ann", 12), signed_in("admin"))
     id = asked(ann, "Can I bring a bike?")
-    as_read = seen_answer(admin, replied(admin, id, "Yes, that's fine."))
+    as_read = seen_answer(admin, replied(ann, id, "Yes, that's fine."))
     office = admin.open_tab("/questions/{id}")
     swap = Edit.of(question("Can I bring a bike?"), question("Can I skip training?"))
     _ = ann.send(Server.threads.update(id, swap))

@@ -54,6 +54,13 @@ spec fn State.has_pinned_answer(self, thread_id: Str) -> Bool {
   @replies.rows_with(it => it.pinned_in, thread_id).size() > 0
 }
 
+// Any mark is someone else's, since nobody marks their own question.
+spec fn State.has_response_to(self, thread_id: Str, asker_id: Str) -> Bool {
+  @marks.count_in(:under(thread_id)) > 0 or any id: Text {
+    @replies.row((thread_id, id)) is some(reply) and reply.author_id != asker_id
+  }
+}
+
 // Whether the viewer is another hire, and the thread's asker chose to hide their name.
 spec fn State.hides_from(self, viewer: Viewer, thread_id: Str) -> Bool {
   @threads.row(thread_id) is some(thread)

@@ -43,6 +43,7 @@ type Step =
   | ask(Person, Subject)
   | ask_unnamed(Person, Subject)
   | revise(Pick, Subject, hides_name: Bool)
+  | reword(Pick)
   | delete(Pick)
   | reply(Person, Pick)
   | mark(Person, Pick)
@@ -128,7 +129,8 @@ fn Forum.take_step(edit self, step: Step) {
   match step {
     :ask(person, subject) => @ask(person, question_on(subject, false))
     :ask_unnamed(person, subject) => @ask(person, question_on(subject, true))
-    :revise(pick, subject, hides_name) => @revise(pick, question_on(subject, hides_name))
+    :revise(pick, subject, hides_name) => @revise(pick, subject, hides_name)
+    :reword(pick) => @reword(pick)
     :delete(pick) => @delete(pick)
     :reply(person, pick) => @reply(person, pick)
     :mark(person, pick) => @mark(person, pick)
@@ -151,12 +153,23 @@ fn Forum.ask(edit self, person: Person, asking: Question) {
   @model.threads.push(ModelThread { id, asked, question: asking })
 }
 
-fn Forum.revise(edit self, pick: Pick, revised: Question) {
+fn Forum.revise(edit self, pick: Pick, subject: Subject, hides_name: Bool) {
   edit thread = @model.threads[@model.position(pick) else return]
+  revised = Question { ..thread.question, topic: subject.topic, hides_name }
   revising = Server.threads.update(thread.id, Edit.of(thread.question, revised))
   is_refused = @hires[thread.asked.person].send(revising) fails _
   expect is_refused == thread.is_retired
   if not is_refused { thread.question = revised }
+}
+
+fn Forum.reword(edit self, pick: Pick) {
+  edit thread = @model.threads[@model.position(pick) else return]
+  reworded = Question { ..thread.question, title: "{thread.question.title}?" }
+  rewording = Server.threads.update(thread.id, Edit.of(thread.question, reworded))
+  is_refused = @hires[thread.asked.person].send(rewording) fails _
+  has_responses = (thread.replies + thread.marks).any(it => it.person != thread.asked.person)
+  expect is_refused == (thread.is_retired or has_responses)
+  if not is_refused { thread.question = reworded }
 }
 
 fn Forum.delete(edit self, pick: Pick) {

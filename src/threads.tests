@@ -1,9 +1,12 @@
+import tasks
 import test_tabs { css }
 import server/scenarios { TestClient, anonymous, becomes_true, wait }
+import ../share/days { date }
 import ../share/topics { Topic }
 import ./account { joined, signed_in }
 import ./main { play }
 import ./marks { mark }
+import ./people { invited }
 import ./start_dates { hire }
 import ./time_zone
 import ./curation
@@ -35,7 +38,8 @@ pub fn revise(asker: TestClient, id: Str, change: fn(edit Question)) {
   saved = asker.send(Server.threads.page(id)).question
   var typed = copy saved
   change(edit typed)
-  expect asker.send(Server.threads.update(id, Edit.of(saved, typed))) == typed
+  answer = asker.send(Server.threads.update(id, Edit.of(saved, typed)))
+  expect answer == typed
 }
 
 test "a hire asks a question, and it's filed under their day" with test_tabs {
@@ -180,6 +184,36 @@ test "an asker who was editing when a reply came is told why not, and keeps what
     expect tab.has_text(css("dialog"), "You can add a reply instead.")
     expect tab.value("Your question") == "Can I skip training?"
       and tab.is_checked("Around the office")
+  })
+}
+
+test "a question that's reworded just as it's marked keeps the words that the marker then reads" {
+  play(() => {
+    (ann, bo) = (hire("ann", 12), hire("bo", 14))
+    id = asked(ann, "Can I bring a bike?")
+    swap = Edit.of(question("Can I bring a bike?"), question("Can I skip training?"))
+    simulate(only: [], () => {
+      titles = tasks.map_index(2, turn => {
+        if turn == 0 {
+          mark(bo, id)
+        } else {
+          expect ann.post_call(Server.threads.update(id, swap)).status() is 200 | 403
+        }
+
+        copy summary_for(bo, id).title
+      })
+
+      expect titles[0] == titles[1]
+    })
+  })
+}
+
+test "staff who ask a question can reword it after others have replied" {
+  play(() => {
+    olga = invited("olga", :staff, date("2026-01-05")).0
+    id = asked(olga, "When is pyday?")
+    _ = replied(hire("bo", 14), id, "The 25th.")
+    revise(olga, id, it => { it.title = "When is payday?" })
   })
 }
 
