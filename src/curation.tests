@@ -5,10 +5,10 @@ import ./account { signed_in }
 import ./main { play }
 import ./marks { mark }
 import ./people { invited }
-import ./replies { replied }
+import ./replies { replied, rewording }
 import ./start_dates { hire }
 import ./state { Question, SeenReply }
-import ./threads { asked, question, seen_question, summary_for }
+import ./threads { asked, question, revise, seen_question, summary_for }
 
 with scenarios
 
@@ -111,6 +111,48 @@ test "a retired thread takes no new replies or marks, but a mark can be taken ba
     expect summary_for(cy, id).mark_count == 1
     bo.send(Server.marks.set(id, false))
     expect summary_for(cy, id).mark_count == 0
+  })
+}
+
+test "nobody edits a reply on a retired thread until it's restored, but one can be deleted"
+    with test_tabs {
+  play(() => {
+    (id, bo, admin) =
+      (asked(hire("ann", 12), "When is payday?"), hire("bo", 14), signed_in("admin"))
+    (bos, staffs) = (replied(bo, id, "The 25th."), replied(admin, id, "Yes."))
+    retire_thread(id)
+    expect bo.send(rewording(bos)) fails e and e.message == "This thread has been retired."
+    expect admin.send(rewording(staffs)) fails e and e.message == "This thread has been retired."
+    expect bo.open_tab("/questions/{id}").texts(css(".reply button")) == ["Delete"]
+
+    bo.send(Server.replies.delete(Seen.of(bos)))
+    admin.send(Server.curation.restore(id))
+    _ = admin.send(rewording(staffs))
+    expect bo.send(Server.threads.page(id)).replies.map(it => it.text[..]) == ["Never."]
+  })
+}
+
+test "an asker can hide or show their name on a retired thread, and change nothing else"
+    with test_tabs {
+  play(() => {
+    (ann, bo, cy) = (hire("ann", 12), hire("bo", 14), hire("cy", 12))
+    id = asked(ann, "When is payday?")
+    _ = (replied(bo, id, "The 25th."), replied(signed_in("admin"), id, "Yes."))
+    retire_thread(id)
+    expect revise(ann, id, it => { it.topic = :pay }) fails e and e.message.contains("retired")
+    expect revise(bo, id, it => { it.hides_name = true }) fails e and e.kind is :forbidden
+    revise(ann, id, it => { it.hides_name = true })
+
+    other = cy.open_tab("/questions/{id}")
+    expect other.is_visible("Asked by a fellow hire") and not other.has_text(css("main"), "ann")
+    expect other.count(css(".reply time")) == 0 and not other.has_text(css("main"), "2027")
+
+    own = ann.open_tab("/questions/{id}")
+    expect own.texts(css(".question button")) == ["Show my name"]
+    own.click("Show my name")
+    expect becomes_true(15s, () => other.is_visible("Asked by ann on Mar 1, 2027"))
+    own.click("Hide my name")
+    expect summary_for(cy, id).signature is none
   })
 }
 

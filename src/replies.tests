@@ -122,6 +122,6 @@ test "someone who has left the staff can't put new words under its badge" with t
   })
 }
 
-fn rewording(reply: SeenReply) -> calls.ExportCall<ReplyText> {
+pub fn rewording(reply: SeenReply) -> calls.ExportCall<ReplyText> {
   Server.replies.update(reply.thread_id, reply.id, Edit.of(reply.text, "Never."))
 }
