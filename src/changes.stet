@@ -25,16 +25,21 @@ pub fn State.ask(edit self, tx: Tx, id: Str, question: Question) {
   @threads.insert(id, Thread { asker_id: actor.id, asked_on: today, asked_at: tx.now, question })
 }
 
+spec fn has_same_words(one: Question, other: Question) -> Bool {
+  one.title == other.title and one.details == other.details
+}
+
 pub fn State.edit_question(edit self, tx: Tx, id: Str, change: Edit<Question>) -> Question {
   claim succeeds
     == (old @is_in_forum(tx)
-      and old @is_current(id)
       and old @is_asked_by(id, tx.user_id)
       and (old @threads).row(id) is some(saved)
       and change.over(saved.question) returns typed
+      and (old @is_current(id)
+        or (has_same_words(typed, saved.question) and typed.topic == saved.question.topic))
       and (is_by_staff(tx)
         or not (old @has_pinned_answer(id) or old @has_response_to(id, tx.user_id))
-        or (typed.title == saved.question.title and typed.details == saved.question.details)))
+        or has_same_words(typed, saved.question)))
   claim if succeeds and (old @threads).row(id) is some(saved) {
     result == change.over(saved.question) and @threads.row(id)?.question == result
   }
@@ -142,6 +147,7 @@ pub fn State.edit_reply(
   claim succeeds
     == (old @is_in_forum(tx)
       and (old @replies).row((thread_id, id)) is some(saved)
+      and old @is_current(thread_id)
       and may_change_own(tx, saved)
       and (is_by_staff(tx) or not saved.is_from_staff)
       and change.over(saved.text) succeeds)

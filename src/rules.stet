@@ -114,6 +114,15 @@ pub State is saved_state.Stored {
     )
     proved require kept_retirement
 
+    kept_retired_words = tx.keeps_rule(
+      "nobody edits a retired thread or its replies, but to hide or show the asker's name",
+      threads.all_changes(before.threads, (_, was, now) => keeps_retired_question(was, now))
+        and replies.all_changes(before.replies, (key, was, now) => {
+          before.is_open(key.0) or now is none or now?.text == was?.text
+        }),
+    )
+    proved require kept_retired_words
+
     poster = (change.user_id, change.today)
     has_room_to_ask = threads.count_by(it => it.asker_on, poster) <= max_posts_a_day
     has_room_to_reply = replies.count_by(it => it.author_on, poster) <= max_posts_a_day
@@ -175,6 +184,13 @@ fn is_reworded(was: Thread?, now: Thread?) -> Bool {
   (some(earlier), some(thread)) = (was, now) else return false
   earlier.question.title != thread.question.title
     or earlier.question.details != thread.question.details
+}
+
+fn keeps_retired_question(was: Thread?, now: Thread?) -> Bool {
+  earlier = was else return true
+  if earlier.retirement is none { return true }
+  thread = now else return false
+  thread.question == Question { ..earlier.question, hides_name: thread.question.hides_name }
 }
 
 fn State.is_open(self, thread_id: Str) -> Bool { @threads.get(thread_id)?.retirement is none }

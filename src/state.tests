@@ -4,7 +4,7 @@ import ../share/days { date }
 
 // Ann started on February 18, Bo on February 27, and Cy on March 1. Olga is orientation staff. Ann
 // has asked about payday, and Bo has replied and marked it. He also replied while he was staff.
-// Cy's reply is pinned, and Ann's thread about parking is retired.
+// Cy's reply is pinned, and Ann's threads about parking and her badge are retired.
 fn sample() -> State {
   var forum = State {}
   forum.start_dates.put("ann", date("2027-02-18"))
@@ -18,6 +18,9 @@ fn sample() -> State {
     retirement: retirement(),
   })
 
+  forum.replies.put(("parking", "bo's"), reply_by("bo"))
+  forum.replies.put(("parking", "olga's"), reply_by("olga"))
+  forum.threads.put("badge", Thread { ..thread_by("ann", "2027-02-20"), retirement: retirement() })
   forum.replies.put(("payday", "pinned"), Reply { ..reply_by("cy"), is_pinned: true })
   forum.replies.put(("payday", "as staff"), Reply { ..reply_by("bo"), is_from_staff: true })
   forum.threads.put("lunch", thread_by("ann", "2027-02-21"))
@@ -185,6 +188,27 @@ test "a retired thread takes no new replies or marks" {
   user = each("cy", "olga")
   expect not is_allowed(user, forum => forum.replies.put(("parking", "new"), reply_by(user)))
   expect not is_allowed("cy", forum => put_mark(edit forum, "cy", thread_id: "parking"))
+}
+
+test "nobody edits a retired thread or its replies, but to hide or show the asker's name" {
+  for user in ["bo", "olga"] {
+    expect is_allowed(user, forum => forum.replies.remove(("parking", "{user}'s")))
+    expect not is_allowed(user, forum => {
+      _ = forum.replies.update(("parking", "{user}'s"), reply => { reply.text = "Never." })
+    })
+  }
+
+  expect not is_allowed("ann", forum => forum.threads.remove("badge"))
+  first = thread_by("ann", "2027-02-20").question
+  (question, is_only_name) = each(
+    (Question { ..first, title: "Can I skip training?" }, false),
+    (Question { ..first, details: "In December." }, false),
+    (Question { ..first, topic: :office, hides_name: true }, false),
+    (Question { ..first, hides_name: true }, true),
+  )
+  expect is_only_name == is_allowed("ann", forum => {
+    _ = forum.threads.update("badge", thread => { thread.question = question })
+  })
 }
 
 test "only its asker can reword or delete a question" {
