@@ -6,8 +6,6 @@ The brief is silent on these. Each says what the app does today.
 - **Where does a question with a hidden name go on the front page?** With the earlier hires', even if
   its writer started with you. That keeps the writer's start date hidden, though the heading is then
   a little loose.
-- **Can a reply be changed once its thread is retired?** Its author can still edit or delete it, unless
-  it's pinned. It could be frozen, as the question is.
 
 ## Rules that must always hold
 
@@ -45,6 +43,8 @@ The brief is silent on these. Each says what the app does today.
 - Only orientation staff can put words under their badge. Someone who has left the staff can delete a
   reply that they wrote then, but can't edit it.
 - A retired thread takes no new replies or marks, and is on nobody's front page.
+- Until a retired thread is restored, nobody can edit a reply to it, though one can still be deleted.
+  Its asker can hide or show their name, and can't change anything else or delete it.
 - A thread that's taken down counts as retired everywhere. Nothing is deleted, and restoring it makes it
   a current thread again, with its replies, pins and marks.
 - Deleting a question never takes anyone's reply or mark with it.
@@ -82,7 +82,7 @@ The brief is silent on these. Each says what the app does today.
 - A thread can have several pinned answers. They're shown first.
 - A mark that you take back and make again is a new mark, on the day that you've reached by then.
 - A retired thread says why it was retired, and can still be opened by its link or found with the
-  "Retired" filter. Its question can't be edited or deleted until it's restored.
+  "Retired" filter.
 - Staff can take down a current thread or a retired one, with a reason. They and its asker find it where
   they'd find a retired one, and see that it was taken down and why.
 - Links from the first release, which had the time of asking in them, still open their threads. That

@@ -23,6 +23,7 @@ The proofs trust Stet's own store and accounts, and say nothing of a call that p
 - Nobody rewords another's question or reply, or deletes another's question or mark. A hire can't change or delete a pinned answer, or put words under the staff's badge.
 - A hire can't reword a question that has someone else's reply or mark, or a pinned answer.
 - Nobody marks their own question, and a retired thread takes no new replies or marks.
+- Nobody edits a reply on a retired thread, or deletes its question, or changes that but to hide or show the asker's name.
 - No reply or mark is left without its thread.
 - A hire can't add a question if they already have 100 from that date, and the same goes for replies. That count, and finding a question's pinned answers, use indexes whose keys are only tested.
 

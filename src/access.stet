@@ -10,6 +10,7 @@ pub check Viewer {
 }
 
 const needs_start_date = "You need a start date for that, since it's filed under your day."
+const has_been_retired = "This thread has been retired."
 
 pub fn State.viewer(self, user: User) -> Viewer { @admit(user.id, user.role) }
 
@@ -74,17 +75,19 @@ pub fn State.filed_by(self, _staff: backend.Staff, person_id: Str) -> Filed {
 // ## Threads
 // Everyone in the forum may read every thread.
 
-pub type ThreadAction = reply | mark | update | delete | retire | restore
+// `hide_name` covers showing it again, and `update` any other change to the question.
+pub type ThreadAction = reply | mark | hide_name | update | delete | retire | restore
 
 // Why someone may not do this to a thread, or none if they may. The first row that matches wins.
 table thread_rules(action: ThreadAction, is_staff: Bool, is_asker: Bool, is_retired: Bool) -> Str? {
-  :retire or :restore | false | _     | _     => "Only orientation staff can do that."
-  :restore            | _     | _     | false => "This thread has already been restored."
-  :restore            | _     | _     | true  => none
-  _                   | _     | _     | true  => "This thread has been retired."
-  :update or :delete  | _     | false | _     => "That isn't your question."
-  :mark               | _     | true  | _     => "You asked this, so you're already counted."
-  _                   | _     | _     | _     => none
+  :retire or :restore              | false | _     | _     => "Only orientation staff can do that."
+  :restore                         | _     | _     | false => "This thread has already been restored."
+  :restore                         | _     | _     | true  => none
+  :hide_name                       | _     | true  | _     => none
+  _                                | _     | _     | true  => has_been_retired
+  :hide_name or :update or :delete | _     | false | _     => "That isn't your question."
+  :mark                            | _     | true  | _     => "You asked this, so you're already counted."
+  _                                | _     | _     | _     => none
 }
 
 // A summary asks this too, so the page offers only what the server would allow.
@@ -153,7 +156,7 @@ table reply_rules(action: ReplyAction, is_staff: Bool, is_author: Bool, is_pinne
   _               | _     | _     | _    => none
 }
 
-fn reply_refusal(viewer: Viewer, reply: Reply, action: ReplyAction) -> Str? {
+fn reply_refusal(viewer: Viewer, thread: Thread, reply: Reply, action: ReplyAction) -> Str? {
   is_author = reply.author_id == viewer.id
   if reply_rules(action, viewer.is_staff, is_author, reply.is_pinned) is some(reason) {
     return reason
@@ -163,12 +166,14 @@ fn reply_refusal(viewer: Viewer, reply: Reply, action: ReplyAction) -> Str? {
     return "You wrote that as orientation staff, so you can't edit it now. You can still delete it."
   }
 
+  if action is :update and thread.retirement is not none { return has_been_retired }
   none
 }
 
 // Returns the reply if the viewer may do `action` to it.
 fn State.reply_for(self, viewer: Viewer, thread_id: Str, id: Str, action: ReplyAction) -> Reply {
   reply = @replies.get((thread_id, id)) else fail calls.not_found("That reply has been deleted.")
-  if reply_refusal(viewer, reply, action) is some(reason) { fail calls.forbidden(reason) }
+  thread = @thread(thread_id)
+  if reply_refusal(viewer, thread, reply, action) is some(reason) { fail calls.forbidden(reason) }
   reply
 }

@@ -52,8 +52,12 @@ pub fn State.edit_question(edit self, tx: Tx, id: Str, change: Edit<Question>) -
   claim @threads.differs_only_at(old @threads, id)
 
   actor = @actor(tx)
-  thread = @thread_for(actor, id, :update)
+  thread = @thread_for(actor, id, :hide_name)
   question = change.over(thread.question)
+  if question != Question { ..thread.question, hides_name: question.hides_name } {
+    _ = @thread_for(actor, id, :update)
+  }
+
   if question.title != thread.question.title or question.details != thread.question.details {
     @check_may_reword(actor, id)
   }
@@ -174,6 +178,7 @@ pub fn State.delete_reply(edit self, tx: Tx, seen: Seen<SeenReply>) {
   spec key = (seen.value.thread_id, seen.value.id)
   claim succeeds
     == (old @is_in_forum(tx)
+      and (old @threads).row(key.0) is not none
       and (old @replies).row(key) is some(saved)
       and saved.text == seen.value.text
       and (is_by_staff(tx) or may_change_own(tx, saved)))

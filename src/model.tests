@@ -158,7 +158,7 @@ fn Forum.revise(edit self, pick: Pick, subject: Subject, hides_name: Bool) {
   revised = Question { ..thread.question, topic: subject.topic, hides_name }
   revising = Server.threads.update(thread.id, Edit.of(thread.question, revised))
   is_refused = @hires[thread.asked.person].send(revising) fails _
-  expect is_refused == thread.is_retired
+  expect is_refused == (thread.is_retired and subject.topic != thread.question.topic)
   if not is_refused { thread.question = revised }
 }
 

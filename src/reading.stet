@@ -210,7 +210,7 @@ fn State.shown_reply(self, viewer: Viewer, thread: Thread, id: Str, reply: Reply
     written_at: if may_know_asker(viewer, thread) { reply.written_at } else { none },
     is_edited: reply.is_edited,
     is_pinned: reply.is_pinned,
-    allowed: ReplyAction.all.filter(action => reply_refusal(viewer, reply, action) is none),
+    allowed: ReplyAction.all.filter(action => reply_refusal(viewer, thread, reply, action) is none),
   }
 }
 

@@ -1,11 +1,11 @@
 // One question, and what has been said about it.
-import calls
+import calls { Edit }
 import editing { Draft }
 import icons { Icon }
 import router
 import widgets/dialog
 import ../../share/days
-import ../../src/state { SeenQuestion }
+import ../../src/state { Question, SeenQuestion }
 import ../../src/threads { ThreadPage }
 import ./ask_screen { QuestionFields }
 import ./day_leaf { DayLeaf }
@@ -81,10 +81,19 @@ view QuestionButtons(page: ThreadPage) {
     }
   }
 
+  fn set_name_hidden(hides_name: Bool) {
+    change = Edit.of(page.question, Question { ..page.question, hides_name })
+    _ = await Server.threads.update(@asked.id, change)
+  }
+
   <div class="row end buttons">
     if @allowed.has(:update) {
       <button class="ghost small" aria-label="Edit question" on.click={@is_editing = true}>
         "Edit"
+      </button>
+    } else if @allowed.has(:hide_name) {
+      <button class="ghost small" on.click={await set_name_hidden(not page.question.hides_name)}>
+        if page.question.hides_name { "Show my name" } else { "Hide my name" }
       </button>
     }
     if @allowed.has(:delete) {
