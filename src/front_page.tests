@@ -7,7 +7,7 @@ import ./marks { mark }
 import ./people { id_of }
 import ./replies { replied }
 import ./start_dates { hire, set_date }
-import ./threads { asked, unnamed }
+import ./threads { asked, revise, unnamed }
 
 with scenarios
 
@@ -69,6 +69,27 @@ test "a question's place on the front page doesn't tell who hid their name, or w
     tab = hire("bo", 12).open_tab("/")
     expect titles(tab, "around") == ["Named 1", "Named 0", "Hidden"]
     expect titles(tab, "alongside") == []
+  })
+}
+
+const hidden_names_line =
+  "Questions with hidden names are listed here, no matter when their writers started."
+
+test "the earlier hires' list says so while it has a question with a hidden name" with test_tabs {
+  play(() => {
+    ann = hire("ann", 12)
+    id = ann.send(Server.threads.ask(unnamed("Am I lost?")))
+    tabs = [hire("bo", 14).open_tab("/"), hire("cy", 12).open_tab("/")]
+    for tab in tabs {
+      expect titles(tab, "around") == ["Am I lost?"]
+      expect tab.texts(css("#around h2 + p")) == [hidden_names_line]
+    }
+
+    revise(ann, id, it => { it.hides_name = false })
+    for tab in tabs {
+      expect becomes_true(15s, () => titles(tab, "alongside") == ["Am I lost?"])
+      expect titles(tab, "around") == [] and not tab.is_visible(hidden_names_line)
+    }
   })
 }
 
