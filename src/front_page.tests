@@ -1,13 +1,15 @@
 import test_tabs { BrowserTab, css }
 import server/scenarios { becomes_true, wait }
+import ../share/days { date }
 import ./account { signed_in }
 import ./curation { pin, retire_thread }
 import ./main { play }
 import ./marks { mark }
-import ./people { id_of }
+import ./people { id_of, invited }
 import ./replies { replied }
 import ./start_dates { hire, set_date }
-import ./threads { asked, revise, unnamed }
+import ./state { Question }
+import ./threads { asked, question, revise, unnamed }
 
 with scenarios
 
@@ -90,6 +92,30 @@ test "the earlier hires' list says so while it has a question with a hidden name
       expect becomes_true(15s, () => titles(tab, "alongside") == ["Am I lost?"])
       expect titles(tab, "around") == [] and not tab.is_visible(hidden_names_line)
     }
+  })
+}
+
+// The day that the asker has reached. The reader is on day 12, so the last is too far off to list.
+type AskerDay = Int where 11 <= it <= 15
+
+// There are enough questions for the list to be cut short. Staff know each asker, hidden or not.
+test "whatever is under the earlier hires' heading is by one, or the page says why not" (
+  posts: [(AskerDay, Bool); 12],
+  is_staff: Bool,
+) with test_tabs {
+  set_time_limit(2m)
+  play(() => {
+    askers = List.filled_by(5, i => hire("day{11 + i}", 11 + i))
+    for at, (day, hides_name) in posts {
+      _ = askers[day - 11].send(Server.threads.ask(Question { ..question("{at}"), hides_name }))
+    }
+
+    reader = invited("bo", if is_staff { :staff } else { :member }, date("2027-02-18")).0
+    tab = reader.open_tab("/")
+    shown = titles(tab, "around").map(title => posts[title.to_int() else never])
+    expect shown.all(((day, _)) => day > 12) or tab.is_visible(hidden_names_line)
+    expect tab.is_visible(hidden_names_line)
+      == (not is_staff and shown.any(((_, hides_name)) => hides_name))
   })
 }
 
