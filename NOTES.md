@@ -1,11 +1,7 @@
 # Notes
 
 ## Open questions
-The brief is silent on these. Each says what the app does today.
-
-- **Where does a question with a hidden name go on the front page?** With the earlier hires', even if
-  its writer started with you. That keeps the writer's start date hidden, though the heading is then
-  a little loose.
+There are none.
 
 ## Rules that must always hold
 
@@ -75,7 +71,9 @@ The brief is silent on these. Each says what the app does today.
   days after your day, so before you start it's your first week.
 - An earlier hire is someone whose start date is before yours. Questions from those who started with
   you or after you are listed apart. A question whose name is hidden from you is always listed with the
-  earlier hires', since the other list would tell you when its writer started.
+  earlier hires', since the other list would tell you when its writer started. A line under the heading
+  says so whenever that list shows one. Staff see every name, so their lists go by start dates alone,
+  and have no such line.
 - Threads that tie in a hire's list go newest first, and then come those with hidden names, in an
   order that means nothing. On the staff's desk, the oldest go first.
 - Your own questions aren't on your front page. They're under "Yours", with your marks.

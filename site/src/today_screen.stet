@@ -77,6 +77,11 @@ view AroundToday(page: FrontPage, day: Day) {
         "What earlier hires asked around day {day}"
       }
     </h2>
+    if page.around.threads.any(thread => thread.signature is none) {
+      <p class="muted">
+        "Questions with hidden names are listed here, no matter when their writers started."
+      </p>
+    }
     if page.around.total == 0 {
       <p class="empty">
         "No earlier hire asked anything around this day. Whatever you ask will be waiting here for the next person."
