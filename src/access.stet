@@ -14,7 +14,13 @@ const has_been_retired = "This thread has been retired."
 
 pub fn State.viewer(self, user: User) -> Viewer { @admit(user.id, user.role) }
 
-pub fn State.staff_viewer(self, staff: backend.Staff) -> Viewer { @admit(staff.id, staff.role) }
+pub fn State.staff_viewer(self, staff: backend.Staff) -> Viewer {
+  claim succeeds == (staff.role >= Role.staff.rank())
+  claim if succeeds { result.is_staff }
+
+  roles.check_at_least(staff.role, :staff)
+  @admit(staff.id, staff.role)
+}
 
 // Whoever is making this change.
 fn State.actor(self, tx: Tx) -> Viewer { @admit(tx.user_id, tx.role) }
@@ -73,21 +79,21 @@ pub fn State.filed_by(self, _staff: backend.Staff, person_id: Str) -> Filed {
 }
 
 // ## Threads
-// Everyone in the forum may read every thread.
 
 // `hide_name` covers showing it again, and `update` any other change to the question.
-pub type ThreadAction = reply | mark | hide_name | update | delete | retire | restore
+pub type ThreadAction = reply | mark | hide_name | update | delete | retire | take_down | restore
 
 // Why someone may not do this to a thread, or none if they may. The first row that matches wins.
 table thread_rules(action: ThreadAction, is_staff: Bool, is_asker: Bool, is_retired: Bool) -> Str? {
-  :retire or :restore              | false | _     | _     => "Only orientation staff can do that."
-  :restore                         | _     | _     | false => "This thread has already been restored."
-  :restore                         | _     | _     | true  => none
-  :hide_name                       | _     | true  | _     => none
-  _                                | _     | _     | true  => has_been_retired
-  :hide_name or :update or :delete | _     | false | _     => "That isn't your question."
-  :mark                            | _     | true  | _     => "You asked this, so you're already counted."
-  _                                | _     | _     | _     => none
+  :retire or :take_down or :restore | false | _     | _     => "Only orientation staff can do that."
+  :take_down                        | _     | _     | _     => none
+  :restore                          | _     | _     | false => "This thread has already been restored."
+  :restore                          | _     | _     | true  => none
+  :hide_name                        | _     | true  | _     => none
+  _                                 | _     | _     | true  => has_been_retired
+  :hide_name or :update or :delete  | _     | false | _     => "That isn't your question."
+  :mark                             | _     | true  | _     => "You asked this, so you're already counted."
+  _                                 | _     | _     | _     => none
 }
 
 // A summary asks this too, so the page offers only what the server would allow.
@@ -101,6 +107,10 @@ fn State.thread_refusal(
   (is_asker, is_retired) = (thread.asker_id == viewer.id, thread.retirement is not none)
   if thread_rules(action, viewer.is_staff, is_asker, is_retired) is some(reason) { return reason }
   if action is :mark and viewer.start_date is none { return needs_start_date }
+  if action is :take_down and thread.is_taken_down() {
+    return "This thread has already been taken down."
+  }
+
   if action is :delete and @has_responses(id) {
     return "This has replies or marks now, so it can't be deleted. You can still hide your name."
   }
@@ -108,8 +118,20 @@ fn State.thread_refusal(
   none
 }
 
-fn State.thread(self, id: Str) -> Thread {
-  @threads.get(id) else fail calls.not_found("That question has been deleted.")
+fn Thread.is_taken_down(self) -> Bool { @retirement?.is_taken_down else false }
+
+fn may_read(viewer: Viewer, thread: Thread) -> Bool {
+  not thread.is_taken_down() or viewer.is_staff or thread.asker_id == viewer.id
+}
+
+// To someone who may not read it, a thread is no different from one that's been deleted.
+fn State.find_thread(self, viewer: Viewer, id: Str) -> Thread? {
+  thread = try @threads.get(id)
+  if may_read(viewer, thread) { thread } else { none }
+}
+
+fn State.thread(self, viewer: Viewer, id: Str) -> Thread {
+  @find_thread(viewer, id) else fail calls.not_found("That question has been deleted.")
 }
 
 fn may_know_asker(viewer: Viewer, thread: Thread) -> Bool {
@@ -122,7 +144,7 @@ fn State.has_responses(self, thread_id: Str) -> Bool {
 
 // Returns the thread if the viewer may do `action` to it.
 fn State.thread_for(self, viewer: Viewer, id: Str, action: ThreadAction) -> Thread {
-  thread = @thread(id)
+  thread = @thread(viewer, id)
   if @thread_refusal(viewer, id, thread, action) is some(reason) { fail calls.forbidden(reason) }
   thread
 }
@@ -172,8 +194,8 @@ fn reply_refusal(viewer: Viewer, thread: Thread, reply: Reply, action: ReplyActi
 
 // Returns the reply if the viewer may do `action` to it.
 fn State.reply_for(self, viewer: Viewer, thread_id: Str, id: Str, action: ReplyAction) -> Reply {
-  reply = @replies.get((thread_id, id)) else fail calls.not_found("That reply has been deleted.")
-  thread = @thread(thread_id)
+  (some(thread), some(reply)) = (@find_thread(viewer, thread_id), @replies.get((thread_id, id)))
+    else fail calls.not_found("That reply has been deleted.")
   if reply_refusal(viewer, thread, reply, action) is some(reason) { fail calls.forbidden(reason) }
   reply
 }

@@ -5,7 +5,7 @@ import server/scenarios { TestClient, anonymous, move_clock }
 import server/two_worlds
 import ../share/days { date }
 import ./account { joined, signed_in }
-import ./curation { pin, retire_thread }
+import ./curation { pin, retire_thread, take_thread_down }
 import ./date_requests
 import ./main { play }
 import ./people { id_of, invited }
@@ -197,6 +197,7 @@ fn curate(user: TestClient, admin: TestClient, name: Str) {
   answer = replied(user, thread_id, "{name}'s answer")
   for is_pinned in [true, false, true] { pin(answer, is_pinned) }
   retire_thread(thread_id)
+  take_thread_down(thread_id)
   admin.send(Server.curation.restore(thread_id))
 }
 

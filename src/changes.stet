@@ -93,7 +93,10 @@ pub fn State.retire(edit self, tx: Tx, seen: Seen<SeenQuestion>, reason: Reason)
     == (is_by_staff(tx)
       and old @is_current(asked.id)
       and (old @threads).row(asked.id)?.question == asked.question)
-  claim if succeeds { @threads.row(asked.id)?.retirement?.reason == reason }
+  claim if succeeds {
+    @threads.row(asked.id)?.retirement is some(it) and it.reason == reason and not it.is_taken_down
+  }
+
   claim @threads.differs_only_at(old @threads, asked.id)
 
   id = seen.value.id
@@ -103,10 +106,33 @@ pub fn State.retire(edit self, tx: Tx, seen: Seen<SeenQuestion>, reason: Reason)
   @threads.put(id, thread)
 }
 
+// This takes the place of any earlier retirement.
+pub fn State.take_down(edit self, tx: Tx, seen: Seen<SeenQuestion>, reason: Reason) {
+  spec asked = seen.value
+  claim succeeds
+    == (is_by_staff(tx)
+      and (old @threads).row(asked.id) is some(saved)
+      and saved.retirement?.is_taken_down != true
+      and saved.question == asked.question)
+  claim if succeeds {
+    @threads.row(asked.id)?.retirement is some(it) and it.reason == reason and it.is_taken_down
+  }
+
+  claim @threads.differs_only_at(old @threads, asked.id)
+  claim @keeps_contents_of(old self) and @keeps_days_of(old self)
+
+  id = seen.value.id
+  var thread = @thread_for(@actor(tx), id, :take_down)
+  seen.check_unchanged(SeenQuestion { id, question: thread.question })
+  thread.retirement = Retirement { retired_on: @date_at(tx.now), reason, is_taken_down: true }
+  @threads.put(id, thread)
+}
+
 pub fn State.restore(edit self, tx: Tx, id: Str) {
   claim succeeds == (is_by_staff(tx) and (old @threads).row(id)?.retirement is not none)
   claim if succeeds { @is_current(id) }
   claim @threads.differs_only_at(old @threads, id)
+  claim @keeps_contents_of(old self) and @keeps_days_of(old self)
 
   var thread = @thread_for(@actor(tx), id, :restore)
   thread.retirement = none
@@ -177,8 +203,7 @@ pub fn State.edit_reply(
 pub fn State.delete_reply(edit self, tx: Tx, seen: Seen<SeenReply>) {
   spec key = (seen.value.thread_id, seen.value.id)
   claim succeeds
-    == (old @is_in_forum(tx)
-      and (old @threads).row(key.0) is not none
+    == (old @is_there_for_caller(tx, key.0)
       and (old @replies).row(key) is some(saved)
       and saved.text == seen.value.text
       and (is_by_staff(tx) or may_change_own(tx, saved)))
@@ -201,8 +226,9 @@ pub fn State.set_pinned(edit self, tx: Tx, seen: Seen<SeenAnswer>, is_pinned: Bo
   claim @replies.differs_only_at(old @replies, key)
 
   (thread_id, id) = (seen.value.asked.id, seen.value.id)
-  var reply = @reply_for(@actor(tx), thread_id, id, :pin)
-  asked = SeenQuestion { id: thread_id, question: @thread(thread_id).question }
+  actor = @actor(tx)
+  var reply = @reply_for(actor, thread_id, id, :pin)
+  asked = SeenQuestion { id: thread_id, question: @question(actor, thread_id) }
   seen.check_unchanged(SeenAnswer { asked, id, text: reply.text })
   reply.is_pinned = is_pinned
   @replies.put((thread_id, id), reply)
@@ -216,14 +242,15 @@ pub fn State.mark(edit self, tx: Tx, thread_id: Str) {
   spec may_mark = old @is_by_hire(tx)
     and old @is_current(thread_id)
     and not old @is_asked_by(thread_id, tx.user_id)
-  claim succeeds == (was_marked or may_mark)
+  claim succeeds == (may_mark or (was_marked and old @is_there_for_caller(tx, thread_id)))
   claim if succeeds { @marks.row((thread_id, tx.user_id)) is not none }
   claim if was_marked { identical(@marks, old @marks) }
   claim @marks.differs_only_at(old @marks, (thread_id, tx.user_id))
 
+  actor = @actor(tx)
   key = (Text(thread_id), copy tx.user_id)
-  if @marks.has(key) { return }
-  _ = @thread_for(@actor(tx), thread_id, :mark)
+  if @marks.has(key) and @find_thread(actor, thread_id) is not none { return }
+  _ = @thread_for(actor, thread_id, :mark)
   @marks.insert(key, Mark { made_on: @date_at(tx.now) })
 }
 

@@ -47,6 +47,7 @@ export query chart(staff: Staff, db: State, scope: Scope, day: Day?) -> Chart {
 
   proof counts_agree(questions, scope.question_days(db), scope.last_day)
   proof counts_agree(marks, scope.mark_days(db), scope.last_day)
+  prove are_saved(questions, db) and are_saved(marks, db)
 
   bars = tally(questions, marks, scope.last_day)
   peaks = peaks_of(bars)
@@ -61,6 +62,7 @@ export query chart(staff: Staff, db: State, scope: Scope, day: Day?) -> Chart {
 }
 
 fn questions_in(db: State, viewer: Viewer, scope: Scope) -> List<Point> {
+  proved require viewer.is_staff  // Nobody else is shown every thread.
   claim has_days(result, scope.question_days(db))
   claim every id: Text {
     result.any(point => point.thread_id == id) == scope.covers(db, id)
@@ -149,6 +151,7 @@ fn sources_of(
   marks: [Point],
   day: Day,
 ) -> List<Source> {
+  proved require viewer.is_staff
   spec is_saved = are_saved(questions, db) and are_saved(marks, db)
   claim if is_saved { succeeds }
 
@@ -174,7 +177,7 @@ fn sources_of(
   largest.sort_by(((_, share)) => -(share.questions + share.marks))
   largest.truncate(max_sources)
   prove if is_saved {
-    every (id, _) in largest { db.saved_topic(id) is not none }
+    every (id, _) in largest { db.is_there_for(viewer, id) }
   }
 
   largest.map(((id, share)) => Source {

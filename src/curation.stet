@@ -1,4 +1,5 @@
-// What orientation staff do to keep the forum right: pinning answers, and retiring threads.
+// What orientation staff do to keep the forum right: pinning answers, and retiring threads or
+// taking them down.
 import calls { Seen }
 import server/backend { Staff, Tx }
 import ./state { Reason, SeenAnswer, SeenQuestion, State }
@@ -22,6 +23,16 @@ export mutation retire(
   reason: Reason,
 ) {
   db.retire(tx, thread, reason)
+}
+
+export mutation take_down(
+  _: Staff,
+  edit db: State,
+  edit tx: Tx,
+  thread: Seen<SeenQuestion>,
+  reason: Reason,
+) {
+  db.take_down(tx, thread, reason)
 }
 
 export mutation restore(_: Staff, edit db: State, edit tx: Tx, thread_id: Text) {

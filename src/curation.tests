@@ -1,11 +1,15 @@
 import calls { Edit }
 import test_tabs { css, in_row }
-import server/scenarios { TestClient, becomes_true }
+import server/scenarios { TestClient, becomes_true, kill, start, wait }
 import ./account { signed_in }
+import ./browse { Filter, Status }
+import ./confusion { Scope }
+import ./journal
 import ./main { play }
 import ./marks { mark }
 import ./people { invited }
 import ./replies { replied, rewording }
+import ./similar
 import ./start_dates { hire }
 import ./state { Question, SeenReply }
 import ./threads { asked, question, revise, seen_question, summary_for }
@@ -25,6 +29,11 @@ fn seen_answer(reader: TestClient, reply: SeenReply) -> Seen<SeenAnswer> {
 pub fn retire_thread(id: Str) {
   staff = signed_in("admin")
   staff.send(Server.curation.retire(seen_question(staff, id), "We've moved."))
+}
+
+pub fn take_thread_down(id: Str) {
+  staff = signed_in("admin")
+  staff.send(Server.curation.take_down(seen_question(staff, id), "It has door codes in it."))
 }
 
 test "staff pin an answer, which then comes first, and can unpin it" with test_tabs {
@@ -170,13 +179,98 @@ test "someone who was typing when a thread was retired is told, and keeps their 
   })
 }
 
-test "a hire can't pin, retire or restore, even on their own thread" {
+// Ann asks on her day 12, and Bo marks it and replies on his day 14. Returns the thread's id.
+pub fn discuss_door_codes(ann: TestClient, bo: TestClient) -> Text {
+  id = asked(ann, "Is my door code 4417?")
+  mark(bo, id)
+  _ = replied(bo, id, "Mine is 9902.")
+  id
+}
+
+fn found(reader: TestClient, search: Str, status: Status) -> Int {
+  results = reader.send(Server.browse.list(Filter { search, status }, 1))
+  expect results.threads.size == results.total
+    and results.calendar.sum(it => it.count) == results.total
+  results.total
+}
+
+// The day, questions and marks of each bar that has any.
+pub fn charted(skips_retired: Bool = false) -> List<(Int, Int, Int)> {
+  scope = Scope { last_day: 365, topic: none, skips_retired }
+  bars = signed_in("admin").send(Server.confusion.chart(scope, none)).bars
+  bars.filter(it => it.questions + it.marks > 0).map(it => (it.day, it.questions, it.marks))
+}
+
+test "only staff and its asker can find a thread that's taken down, and it's charted as retired" {
+  play(() => {
+    (ann, bo, cy, admin) = (hire("ann", 12), hire("bo", 14), hire("cy", 12), signed_in("admin"))
+    id = discuss_door_codes(ann, bo)
+    expect cy.send(Server.similar.to("door code")).size == 1
+    if each(false, true) { retire_thread(id) }
+    take_thread_down(id)
+
+    for other in [bo, cy] {
+      for search in ["", "4417", "9902"] {
+        expect Status.all.all(status => found(other, search, status) == 0)
+      }
+
+      expect other.send(Server.similar.to("door code")).is_empty()
+      expect other.send(Server.journal.mine()).marked.is_empty()
+      expect other.send(Server.threads.page(id)) fails e
+        and e.kind is :not_found
+        and e.message == "That question has been deleted."
+    }
+
+    for reader in [copy ann, admin] {
+      expect found(reader, "4417", :retired) == 1 and found(reader, "4417", :current) == 0
+      expect summary_for(reader, id).retirement is some(it)
+        and it.is_taken_down
+        and it.reason == "It has door codes in it."
+    }
+
+    expect ann.send(Server.journal.mine()).asked.size == 1
+    expect charted() == [(12, 1, 0), (14, 0, 1)] and charted(skips_retired: true) == []
+  })
+}
+
+test "a thread stays down until staff restore it, with its replies, pins and marks" {
+  play(() => {
+    (ann, bo, cy, admin) = (hire("ann", 12), hire("bo", 14), hire("cy", 12), signed_in("admin"))
+    id = discuss_door_codes(ann, bo)
+    pin(replied(admin, id, "Never post a code."))
+    take_thread_down(id)
+    kill()
+    start([])
+    expect take_thread_down(id) fails e and e.message.contains("already been taken down")
+    expect retire_thread(id) fails e and e.kind is :forbidden
+    for asking in [ann, copy bo] {
+      expect asking.send(Server.curation.restore(id)) fails e and e.kind is :forbidden
+    }
+
+    expect bo.send(Server.threads.page(id)) fails e and e.kind is :not_found
+
+    wait(48h)
+    admin.send(Server.curation.restore(id))
+    page = cy.send(Server.threads.page(id))
+    expect page.summary.retirement is none and page.summary.mark_count == 1
+    expect page.replies.map(it => (it.text[..], it.is_pinned))
+      == [("Never post a code.", true), ("Mine is 9902.", false)]
+    expect bo.send(Server.journal.mine()).marked.map(it => it.my_mark_day) == [some(14)]
+    expect charted(skips_retired: true) == [(12, 1, 0), (14, 0, 1)]
+    expect bo.send(Server.curation.take_down(seen_question(bo, id), "Oops.")) fails e
+      and e.kind is :forbidden
+  })
+}
+
+test "a hire can't pin, retire, take down or restore, even on their own thread" {
   play(() => {
     ann = hire("ann", 12)
     id = asked(ann, "When is payday?")
     pinning = Server.curation.set_pinned(seen_answer(ann, replied(ann, id, "Today!")), true)
     expect ann.send(pinning) fails e and e.kind is :forbidden
     expect ann.send(Server.curation.retire(seen_question(ann, id), "Old.")) fails e
+      and e.kind is :forbidden
+    expect ann.send(Server.curation.take_down(seen_question(ann, id), "Oops.")) fails e
       and e.kind is :forbidden
     retire_thread(id)
     expect ann.send(Server.curation.restore(id)) fails e and e.kind is :forbidden

@@ -42,6 +42,24 @@ pub spec fn State.is_current(self, thread_id: Str) -> Bool {
   @threads.row(thread_id) is some(thread) and thread.retirement is none
 }
 
+// Whether the thread is there, and hasn't been taken down unless this is staff or its asker.
+spec fn State.is_readable(self, thread_id: Str, person_id: Str, is_staff: Bool) -> Bool {
+  @threads.row(thread_id) is some(thread)
+    and (thread.retirement?.is_taken_down != true or is_staff or thread.asker_id == person_id)
+}
+
+pub spec fn State.is_there_for(self, viewer: Viewer, thread_id: Str) -> Bool {
+  @is_readable(thread_id, viewer.id, viewer.is_staff)
+}
+
+spec fn State.is_there_for_caller(self, tx: Tx, thread_id: Str) -> Bool {
+  @is_in_forum(tx) and @is_readable(thread_id, tx.user_id, is_by_staff(tx))
+}
+
+pub spec fn State.thread_ids_for(self, viewer: Viewer) -> List<Text> {
+  @saved_thread_ids().filter(id => @is_there_for(viewer, id))
+}
+
 pub spec fn State.is_asked_by(self, thread_id: Str, person_id: Str) -> Bool {
   @threads.row(thread_id) is some(thread) and thread.asker_id == person_id
 }
@@ -58,6 +76,13 @@ spec fn State.has_pinned_answer(self, thread_id: Str) -> Bool {
 spec fn State.has_response_to(self, thread_id: Str, asker_id: Str) -> Bool {
   @marks.count_in(:under(thread_id)) > 0 or any id: Text {
     @replies.row((thread_id, id)) is some(reply) and reply.author_id != asker_id
+  }
+}
+
+// Whether every question, reply, pin and mark is as it was in `before`.
+spec fn State.keeps_contents_of(self, before: State) -> Bool {
+  identical(@replies, before.replies) and identical(@marks, before.marks) and every id: Text {
+    @threads.row(id)?.question == before.threads.row(id)?.question
   }
 }
 
@@ -88,6 +113,15 @@ pub spec fn State.filed_day(self, thread_id: Str) -> Day? {
 // A mark is charted on the day that its own reader had reached.
 pub spec fn State.charted_day(self, thread_id: Str, reader_id: Str) -> Day? {
   days.day_on(try @start_dates.row(reader_id), (try @marks.row((thread_id, reader_id))).made_on)
+}
+
+// Whether every question and every mark is on the day that it was on in `before`.
+spec fn State.keeps_days_of(self, before: State) -> Bool {
+  every id: Text {
+    @filed_day(id) == before.filed_day(id) and every reader_id: Text {
+      @charted_day(id, reader_id) == before.charted_day(id, reader_id)
+    }
+  }
 }
 
 // Each mark's thread, and the day that it's charted on.

@@ -35,6 +35,7 @@ pub fn State.summary_hides_asker(
   claim succeeds and result
 
   thread = @threads.get(id) else return proof_only(true)
+  if thread.retirement?.is_taken_down == true { return proof_only(true) }  // They get no summary.
   lookalike = @lookalike(viewer, thread, other) else return proof_only(true)
   before = @summary(viewer, id)
   @threads.put(id, lookalike)

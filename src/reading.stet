@@ -8,7 +8,7 @@ part of state
 pub data Signature { name: Text, asked_on: Date }
 
 // A thread can be retired on the date that it was asked, so a hidden name takes this date too.
-pub data ShownRetirement { retired_on: Date?, reason: Text }
+pub data ShownRetirement { retired_on: Date?, reason: Text, is_taken_down: Bool }
 
 // A thread as one viewer sees it in a list.
 pub data Summary {
@@ -28,15 +28,19 @@ pub data Summary {
   allowed: List<ThreadAction>,
 }
 
-pub fn State.question(self, _viewer: Viewer, id: Str) -> Question { @thread(id).question }
+pub fn State.question(self, viewer: Viewer, id: Str) -> Question {
+  claim succeeds == @is_there_for(viewer, id)
+
+  @thread(viewer, id).question
+}
 
 pub fn State.summary(self, viewer: Viewer, id: Str) -> Summary {
-  claim succeeds == (@threads.row(id) is not none)
+  claim succeeds == @is_there_for(viewer, id)
   claim if succeeds { result.id == id and @filed_day(id) == result.day }
   claim if succeeds { result.my_mark_day == @charted_day(id, viewer.id) }
   claim if succeeds { (result.signature is none) == @hides_from(viewer, id) }
 
-  thread = @thread(id)
+  thread = @thread(viewer, id)
   Summary {
     id,
     title: thread.question.title,
@@ -61,10 +65,11 @@ fn State.signature(self, viewer: Viewer, thread: Thread) -> Signature? {
 }
 
 fn shown_retirement(viewer: Viewer, thread: Thread) -> ShownRetirement? {
-  Retirement { retired_on, reason } = try thread.retirement
+  Retirement { retired_on, reason, is_taken_down } = try thread.retirement
   ShownRetirement {
     retired_on: if may_know_asker(viewer, thread) { retired_on } else { none },
     reason,
+    is_taken_down,
   }
 }
 
@@ -100,23 +105,27 @@ pub spec fn State.is_described_by(self, viewer: Viewer, entry: Entry) -> Bool {
     and (entry.reply_count > 0) == @has_replies(entry.id)
 }
 
-// Whether these have each saved thread once, as it's saved.
+// Whether these have each thread that's there for the viewer once, as it's saved, and no other.
 pub spec fn State.is_listed_by(self, viewer: Viewer, entries: [Entry]) -> Bool {
-  is_permutation(entries.map(entry => entry.id), @saved_thread_ids())
+  is_permutation(entries.map(entry => entry.id), @thread_ids_for(viewer))
     and every entry in entries { @is_described_by(viewer, entry) }
 }
 
-// Every thread, newest first.
+// Every thread that the viewer may read, newest first.
 pub fn State.entries(self, viewer: Viewer) -> List<Entry> {
   claim @is_listed_by(viewer, result)
 
-  entries = @threads.all().to_list().map(((id, thread)) => @entry(viewer, id, thread))
-  prove entries.map(entry => entry.id) == @saved_thread_ids()
+  var rows = @threads.all().to_list()
+  rows.retain(((_, thread)) => may_read(viewer, thread))
+  entries = rows.map(((id, thread)) => @entry(viewer, id, thread))
+  prove entries.map(entry => entry.id) == @thread_ids_for(viewer)
   newest_first(entries)
 }
 
 fn State.entries_of(self, viewer: Viewer, ids: [Text]) -> List<Entry> {
-  newest_first(ids.map(id => @entry(viewer, id, @thread(id))))
+  claim every entry in result { @is_there_for(viewer, entry.id) }
+
+  newest_first(ids.filter_map(id => @entry(viewer, id, try @find_thread(viewer, id))))
 }
 
 // Those whose time is hidden go last, and stay in the order of their random ids.
@@ -155,9 +164,11 @@ pub fn State.asked_by(self, viewer: Viewer) -> List<Entry> {
 }
 
 // Whether each word is in the question or in a reply to it. The words have to be folded.
-pub fn State.mentions(self, _viewer: Viewer, id: Str, words: [Text]) -> Bool {
+pub fn State.mentions(self, viewer: Viewer, id: Str, words: [Text]) -> Bool {
+  claim if succeeds and not words.is_empty() { @is_there_for(viewer, id) }
+
   if words.is_empty() { return true }
-  question = @thread(id).question
+  question = @question(viewer, id)
   replies = @replies.all().under(id).map(row => row.value().text)
   text = text_search.fold("{question.title}\n{question.details}\n{replies.join("\n")}")
   words.all(word => text.contains(word))
@@ -182,7 +193,7 @@ pub data ShownReply {
 
 // Oldest first.
 pub fn State.replies_to(self, viewer: Viewer, thread_id: Str) -> List<ShownReply> {
-  claim succeeds == (@threads.row(thread_id) is not none)
+  claim succeeds == @is_there_for(viewer, thread_id)
   claim if succeeds { result.size == @replies.count_in(:under(thread_id)) }
 
   // A reply is shown with no name or role just if it's by an asker who is hidden.
@@ -196,7 +207,7 @@ pub fn State.replies_to(self, viewer: Viewer, thread_id: Str) -> List<ShownReply
     }
   }
 
-  thread = @thread(thread_id)
+  thread = @thread(viewer, thread_id)
   var rows = @replies.all().under(thread_id).to_list()
   rows.sort_by(((_, reply)) => reply.written_at)
   rows.map((((_, id), reply)) => @shown_reply(viewer, thread, id, reply))

@@ -94,7 +94,7 @@ pub State is saved_state.Stored {
     proved require kept_badges
 
     kept_curation = tx.keeps_rule(
-      "only orientation staff can pin, unpin, retire or restore",
+      "only orientation staff can pin, unpin, retire, take down or restore",
       change.is_staff
         or (threads.all_changes(before.threads, (_, was, now) => was?.retirement == now?.retirement)
           and replies.all_changes(

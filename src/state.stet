@@ -47,7 +47,8 @@ const max_posts_a_day = 100
 // All that an asker chooses.
 pub data Question { title: Title, details: Details, topic: Topic, hides_name: Bool }
 
-pub data Retirement { retired_on: Date, reason: Reason }
+// A thread that's taken down is retired, and is also kept from every hire but its asker.
+pub data Retirement { retired_on: Date, reason: Reason, is_taken_down: Bool = false }
 
 // A thread has a date and no day. filing.stet says why. `asked_at` puts threads in order, and is
 // none for those that the first release saved.

@@ -167,7 +167,7 @@ test "nobody marks their own question" {
   expect not is_allowed("ann", forum => put_mark(edit forum, "ann"))
 }
 
-test "only orientation staff can pin, unpin, retire or restore" {
+test "only orientation staff can pin, unpin, retire, take down or restore" {
   user = each("ann", "bo", "cy", "olga")
   for id in ["bo's", "pinned"] {
     expect (user == "olga") == is_allowed(user, forum => {
@@ -179,6 +179,12 @@ test "only orientation staff can pin, unpin, retire or restore" {
     expect (user == "olga") == is_allowed(user, forum => {
       _ = forum.threads.update(id, thread => {
         thread.retirement = if thread.retirement is none { retirement() } else { none }
+      })
+    })
+
+    expect (user == "olga") == is_allowed(user, forum => {
+      _ = forum.threads.update(id, thread => {
+        thread.retirement = Retirement { ..retirement(), is_taken_down: true }
       })
     })
   }
