@@ -5,12 +5,13 @@ import server/scenarios { TestClient, anonymous, move_clock }
 import server/two_worlds
 import ../share/days { date }
 import ./account { joined, signed_in }
-import ./curation { pin, retire_thread, take_thread_down }
+import ./curation { discuss_door_codes, pin, retire_thread, take_thread_down }
 import ./date_requests
 import ./main { play }
 import ./people { id_of, invited }
-import ./replies { replied }
+import ./replies { replied, rewording }
 import ./start_dates { hire, set_date }
+import ./state { SeenQuestion, SeenReply }
 import ./threads { asked, question, seen_question, unnamed }
 import ./marks { mark }
 import ./time_zone
@@ -141,6 +142,55 @@ test "someone with no start date can't tell that anything was asked" with scenar
     )
     try_to_set_time_zone(stranger)
   })
+}
+
+test "another hire can't tell a thread that's taken down from none, even if they took part"
+    with scenarios {
+  set_time_limit(5m)
+  two_worlds.run(play, worlds => {
+    (ann, bo, cy) = (hire("ann", 12), hire("bo", 14), hire("cy", 12))
+    _ = worlds.secretly(owner: ann, outsiders: [bo, cy, anonymous()], () => {
+      id = discuss_door_codes(ann, bo)
+      pin(replied(signed_in("admin"), id, "Never post a code."))
+      take_thread_down(id)
+      ann.post_call(Server.threads.page(id))
+    })
+
+    try_to_set_time_zone(bo)
+  })
+}
+
+// The test above can't make up the calls that quote a row, as a screen that's behind would.
+test "each call about a thread that's taken down is answered as if it had been deleted"
+    with scenarios {
+  play(() => {
+    (ann, bo) = (hire("ann", 12), hire("bo", 14))
+    (down, deleted) = (discuss_door_codes(ann, bo), asked(ann, "Is my door code 4417?"))
+    reply = replied(bo, down, "Or 9920.")
+    ann.send(Server.threads.delete(seen_question(ann, deleted)))
+    take_thread_down(down)
+    caller = if each(true, false) { bo } else { hire("cy", 12) }
+    expect answers_about(caller, reply)
+      == answers_about(caller, SeenReply { ..reply, thread_id: deleted })
+    expect ann.send(Server.threads.page(down)).replies.map(it => it.text[..])
+      == ["Mine is 9902.", "Or 9920."]
+  })
+}
+
+fn answers_about(caller: TestClient, reply: SeenReply) -> List<(Int, Text)> {
+  (id, first) = (reply.thread_id, question("Is my door code 4417?"))
+  answers = [
+    caller.post_call(Server.threads.page(id)),
+    caller.post_call(Server.threads.update(id, Edit.of(first, question("Why?")))),
+    caller.post_call(Server.threads.delete(Seen.of(SeenQuestion { id, question: first }))),
+    caller.post_call(Server.replies.add(id, "Hello?")),
+    caller.post_call(rewording(reply)),
+    caller.post_call(rewording(SeenReply { ..reply, text: "A guess." })),
+    caller.post_call(Server.replies.delete(Seen.of(reply))),
+    caller.post_call(Server.marks.set(id, true)),
+    caller.post_call(Server.marks.set(id, false)),
+  ]
+  answers.map(answer => (Int(answer.status()), copy answer.body))
 }
 
 // This sends thousands of made-up requests, and fails if one breaks a rule, panics or gets a 500.

@@ -7,7 +7,7 @@ import server/scenarios { TestClient, move_clock }
 import ../share/days { date, StartDate }
 import ../share/topics { Topic }
 import ./account { signed_in }
-import ./browse { Filter }
+import ./browse { Filter, Status }
 import ./confusion { Scope }
 import ./curation
 import ./front_page { Shelf }
@@ -49,6 +49,7 @@ type Step =
   | mark(Person, Pick)
   | unmark(Person, Pick)
   | retire_or_restore(Pick)
+  | take_down(Pick)
   | start_earlier(Person, Shift)
   | move_office(Office)
   | wait(Hours)
@@ -66,6 +67,7 @@ data ModelThread {
   marks: List<Counted> = [],
   replies: List<Counted> = [],
   is_retired: Bool = false,
+  is_taken_down: Bool = false,
 }
 
 // `threads` has the oldest first. `hour` counts from the midnight before the scene, in UTC.
@@ -136,6 +138,7 @@ fn Forum.take_step(edit self, step: Step) {
     :mark(person, pick) => @mark(person, pick)
     :unmark(person, pick) => @unmark(person, pick)
     :retire_or_restore(pick) => @retire_or_restore(pick)
+    :take_down(pick) => @take_down(pick)
     :start_earlier(person, shift) => @start_earlier(person, shift)
     :move_office(office) => @move_office(office)
     :wait(hours) => @wait(hours)
@@ -194,7 +197,10 @@ fn Forum.mark(edit self, person: Person, pick: Pick) {
   edit thread = @model.threads[@model.position(pick) else return]
   is_repeat = thread.marks.any(it => it.person == person)
   is_refused = @hires[person].send(Server.marks.set(thread.id, true)) fails _
-  expect is_refused == (thread.asked.person == person or (thread.is_retired and not is_repeat))
+  expect is_refused
+    == (thread.asked.person == person
+      or thread.is_taken_down
+      or (thread.is_retired and not is_repeat))
   if not is_refused and not is_repeat { thread.marks.push(Counted { person, day }) }
 }
 
@@ -213,6 +219,16 @@ fn Forum.retire_or_restore(edit self, pick: Pick) {
   }
 
   thread.is_retired = not thread.is_retired
+  thread.is_taken_down = false
+}
+
+fn Forum.take_down(edit self, pick: Pick) {
+  edit thread = @model.threads[@model.position(pick) else return]
+  taking_down = Server.curation.take_down(seen_question(@admin, thread.id), "It's private.")
+  is_refused = @admin.send(taking_down) fails _
+  expect is_refused == thread.is_taken_down
+  thread.is_retired = true
+  thread.is_taken_down = true
 }
 
 fn Forum.start_earlier(edit self, person: Person, shift: Shift) {
@@ -291,8 +307,9 @@ data Card {
 
 // The newest come first, and then those whose names are hidden, by their ids.
 fn Model.cards_for(self, reader: Person) -> List<Card> {
-  named = @threads.filter(it => not it.is_hidden_from(reader)).reversed()
-  unnamed = @threads.filter(it => it.is_hidden_from(reader)).sorted_by(it => copy it.id)
+  readable = @threads.filter(it => not it.is_kept_from(reader))
+  named = readable.filter(it => not it.is_hidden_from(reader)).reversed()
+  unnamed = readable.filter(it => it.is_hidden_from(reader)).sorted_by(it => copy it.id)
   (named + unnamed).map(it => Card {
     id: it.id,
     day: max(0, it.asked.day),
@@ -307,6 +324,10 @@ fn Model.cards_for(self, reader: Person) -> List<Card> {
 
 fn ModelThread.is_hidden_from(self, reader: Person) -> Bool {
   @question.hides_name and @asked.person != reader
+}
+
+fn ModelThread.is_kept_from(self, reader: Person) -> Bool {
+  @is_taken_down and @asked.person != reader
 }
 
 fn compare_list(shown: [Summary], cards: [Card]) {
@@ -339,11 +360,15 @@ fn Forum.compare_front_page(self, reader: Person) {
 
 fn Forum.compare_other_lists(self, reader: Person) {
   cards = @model.cards_for(reader)
-  current = cards.filter(it => not it.is_retired).sorted_by(it => (it.day, -it.marks))
-  compare_list(
-    @hires[reader].send(Server.browse.list(Filter {}, 1)).threads,
-    current[..min(20, current.size)],
-  )
+  for status in [Status.current, Status.retired] {
+    listed = cards.filter(it => it.is_retired == (status is :retired))
+    results = @hires[reader].send(Server.browse.list(Filter { status }, 1))
+    expect results.total == listed.size and results.calendar.sum(it => it.count) == listed.size
+    compare_list(
+      results.threads,
+      listed.sorted_by(it => (it.day, -it.marks))[..min(20, listed.size)],
+    )
+  }
 
   yours = @hires[reader].send(Server.journal.mine())
   compare_list(yours.asked, cards.filter(it => it.is_mine).sorted_by(it => -it.day))
@@ -370,6 +395,11 @@ test "each hire's lists match a plain model, throughout any history" (steps: [St
 // Each reply is there, oldest first, with its writer's name and the day that they had reached.
 // Where the asker is hidden, so is every reply's day.
 fn Forum.compare_thread(self, thread: ModelThread, reader: Person) {
+  if thread.is_kept_from(reader) {
+    expect @hires[reader].send(Server.threads.page(thread.id)) fails e and e.kind is :not_found
+    return
+  }
+
   page = @hires[reader].send(Server.threads.page(thread.id))
   expect page.summary.day == max(0, thread.asked.day) and page.replies.size == thread.replies.size
   for at, reply in thread.replies {
