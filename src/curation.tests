@@ -233,6 +233,38 @@ test "only staff and its asker can find a thread that's taken down, and it's cha
   })
 }
 
+test "staff take a thread down from its page, and it leaves other hires' open screens"
+    with test_tabs {
+  play(() => {
+    (ann, bo) = (hire("ann", 12), hire("bo", 14))
+    id = discuss_door_codes(ann, bo)
+    if each(false, true) { retire_thread(id) }
+    (reading, yours) = (bo.open_tab("/questions/{id}"), bo.open_tab("/yours"))
+    expect not reading.is_visible("Take down") and yours.count(css("#marked .title")) == 1
+
+    office = invited("olga", :staff).0.open_tab("/questions/{id}")
+    office.click("Take down")
+    office.type("Why should it come down?", "It has door codes in it.")
+    office.click("Take down thread")
+    expect becomes_true(15s, () => reading.is_visible("That question has been deleted."))
+    expect not reading.screen().contains("4417") and not reading.screen().contains("9902")
+    expect becomes_true(15s, () => yours.count(css(".empty")) == 2)
+
+    own = ann.open_tab("/yours")
+    expect own.is_visible("Taken down") and not own.is_visible("Retired")
+    own.click("Is my door code 4417?")
+    for tab in [copy own, copy office] {
+      expect tab.has_text(css(".alert"), "Taken down on Mar 1, 2027")
+        and tab.is_visible("It has door codes in it.")
+    }
+
+    expect own.texts(css("main button")) == ["Hide my name"] and not office.is_visible("Take down")
+    office.click("Restore")
+    reading.reload()
+    expect reading.is_visible("Mine is 9902.") and reading.count(css(".alert")) == 0
+  })
+}
+
 test "a thread stays down until staff restore it, with its replies, pins and marks" {
   play(() => {
     (ann, bo, cy, admin) = (hire("ann", 12), hire("bo", 14), hire("cy", 12), signed_in("admin"))

@@ -1,4 +1,5 @@
-// Retiring a thread that's out of date, and bringing it back.
+// Retiring a thread that's out of date, taking down one that shouldn't be read, and restoring
+// either.
 import calls
 import icons { Icon }
 import locale
@@ -7,29 +8,40 @@ import ../../src/curation
 import ../../src/state { SeenQuestion, ShownRetirement, Summary }
 import ./layout { Field }
 
-pub view RetireButton(asked: SeenQuestion) {
+pub table Removal | label: Str  | heading: Str            | prompt: Str                | accept: Str {
+  retire          | "Retire"    | "Retire this thread"    | "Why is it out of date?"   | "Retire thread"
+  take_down       | "Take down" | "Take down this thread" | "Why should it come down?" | "Take down thread"
+}
+
+table Removal.effect(self) -> Str {
+  :retire    => "It leaves everyone's front page, and takes no more replies or marks."
+  :take_down => "Only staff and its asker will be able to read it, or your reason. Nothing is deleted."
+}
+
+pub view RemoveButton(asked: SeenQuestion, removal: Removal) {
   live decision = calls.deciding_on(asked)
   var is_asking = false
 
   <button class="ghost small" on.click={@is_asking = true}>
-    <Icon name={icons.archive}/>"Retire"
+    <Icon name={if removal is :retire { icons.archive } else { icons.ban }}/>{removal.label}
   </button>
   if @is_asking {
-    <dialog.Dialog aria-label="Retire this thread" on.close={@is_asking = false}>
+    <dialog.Dialog aria-label={removal.heading} on.close={@is_asking = false}>
       <form
         on.submit={
-          await Server.curation.retire(@decision.seen, form)
+          match removal {
+            :retire => await Server.curation.retire(@decision.seen, form)
+            :take_down => await Server.curation.take_down(@decision.seen, form)
+          }
           @is_asking = false
         }
       >
-        <h2>"Retire this thread?"</h2>
-        <p class="muted">
-          "It leaves everyone's front page, and takes no more replies or marks. You can restore it later."
-        </p>
-        <Field label="Why is it out of date?" name="reason" required autocomplete="off"/>
+        <h2>"{removal.heading}?"</h2>
+        <p class="muted">"{removal.effect()} You can restore it later."</p>
+        <Field label={removal.prompt} name="reason" required autocomplete="off"/>
         <footer>
           <button type="button" on.click={@is_asking = false}>"Cancel"</button>
-          <button class="primary">"Retire thread"</button>
+          <button class="primary">{removal.accept}</button>
         </footer>
       </form>
     </dialog.Dialog>
@@ -39,10 +51,16 @@ pub view RetireButton(asked: SeenQuestion) {
 pub view RetiredNotice(thread: Summary, retirement: ShownRetirement) {
   live on_date = retirement.retired_on.map(date => " on {locale.date(date)}") else ""
 
-  <div class="alert warning">
-    <Icon name={icons.archive}/>
+  <div class="alert {if retirement.is_taken_down { "danger" } else { "warning" }}">
+    <Icon name={if retirement.is_taken_down { icons.ban } else { icons.archive }}/>
     <div>
-      <strong>"Retired{@on_date}, so don't rely on it"</strong>
+      <strong>
+        if retirement.is_taken_down {
+          "Taken down{@on_date}, so only staff and its asker can read it"
+        } else {
+          "Retired{@on_date}, so don't rely on it"
+        }
+      </strong>
       <p>{retirement.reason}</p>
     </div>
     if thread.allowed.has(:restore) {

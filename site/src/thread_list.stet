@@ -26,7 +26,11 @@ pub view ThreadCard(thread: Summary, note: Str = "") {
         </p>
       }
       <p class="meta">
-        if thread.retirement is not none { <span class="badge warning">"Retired"</span> }
+        if thread.retirement?.is_taken_down == true {
+          <span class="badge danger">"Taken down"</span>
+        } else if thread.retirement is not none {
+          <span class="badge warning">"Retired"</span>
+        }
         <TopicBadge topic={thread.topic}/>
         <span class="reply-count">
           <Icon name={icons.message_circle}/>{thread.reply_count.with_noun("reply", "replies")}

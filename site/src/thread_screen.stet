@@ -10,7 +10,7 @@ import ../../src/threads { ThreadPage }
 import ./ask_screen { QuestionFields }
 import ./day_leaf { DayLeaf }
 import ./replies { ReplyCard, ReplyForm }
-import ./retiring { RetireButton, RetiredNotice }
+import ./retiring { RemoveButton, RetiredNotice }
 import ./shell { Shell }
 import ./thread_parts { Byline, MarkButton, TopicBadge }
 
@@ -101,7 +101,8 @@ view QuestionButtons(page: ThreadPage) {
         "Delete"
       </button>
     }
-    if @allowed.has(:retire) { <RetireButton asked={@asked}/> }
+    if @allowed.has(:retire) { <RemoveButton asked={@asked} removal={:retire}/> }
+    if @allowed.has(:take_down) { <RemoveButton asked={@asked} removal={:take_down}/> }
   </div>
   if @is_editing {
     <QuestionEditor asked={@asked} on.close={@is_editing = false}/>
