@@ -82,7 +82,10 @@ There are none.
 - A retired thread says why it was retired, and can still be opened by its link or found with the
   "Retired" filter.
 - Staff can take down a current thread or a retired one, with a reason. They and its asker find it where
-  they'd find a retired one, and see that it was taken down and why.
+  they'd find a retired one, and see that it was taken down and why. That replaces any earlier reason.
+  "Restore" is refused if the thread was taken down after the screen showed it as retired.
+- While a thread is down, other hires can't delete their replies to it. A screen that's behind can still
+  take back their mark, and is answered as it would be for a deleted question.
 - Links from the first release, which had the time of asking in them, still open their threads. That
   release's threads from one date are listed in no particular order.
 - The staff's desk lists a current thread as getting old once it was asked over 180 days ago. "Still

@@ -5,7 +5,7 @@ import server/scenarios { TestClient, anonymous, move_clock }
 import server/two_worlds
 import ../share/days { date }
 import ./account { joined, signed_in }
-import ./curation { discuss_door_codes, pin, retire_thread, take_thread_down }
+import ./curation { discuss_door_codes, pin, restoring, retire_thread, take_thread_down }
 import ./date_requests
 import ./main { play }
 import ./people { id_of, invited }
@@ -248,7 +248,7 @@ fn curate(user: TestClient, admin: TestClient, name: Str) {
   for is_pinned in [true, false, true] { pin(answer, is_pinned) }
   retire_thread(thread_id)
   take_thread_down(thread_id)
-  admin.send(Server.curation.restore(thread_id))
+  admin.send(restoring(thread_id))
 }
 
 // The search replays these calls, and each only works on the value that it quotes. So these helpers

@@ -9,6 +9,10 @@ part of state
 pub data SeenQuestion { id: Text, question: Question }
 pub data SeenReply { thread_id: Text, id: Text, text: ReplyText }
 
+// Someone who means to restore a retired thread mustn't bring back one that's since been taken
+// down.
+pub data SeenRetirement { thread_id: Text, is_taken_down: Bool }
+
 // A pin says that these words answer that question.
 pub data SeenAnswer { asked: SeenQuestion, id: Text, text: ReplyText }
 
@@ -128,15 +132,20 @@ pub fn State.take_down(edit self, tx: Tx, seen: Seen<SeenQuestion>, reason: Reas
   @threads.put(id, thread)
 }
 
-pub fn State.restore(edit self, tx: Tx, id: Str) {
-  claim succeeds == (is_by_staff(tx) and (old @threads).row(id)?.retirement is not none)
-  claim if succeeds { @is_current(id) }
-  claim @threads.differs_only_at(old @threads, id)
+pub fn State.restore(edit self, tx: Tx, seen: Seen<SeenRetirement>) {
+  spec shown = seen.value
+  claim succeeds
+    == (is_by_staff(tx)
+      and (old @threads).row(shown.thread_id)?.retirement?.is_taken_down == shown.is_taken_down)
+  claim if succeeds { @is_current(shown.thread_id) }
+  claim @threads.differs_only_at(old @threads, shown.thread_id)
   claim @keeps_contents_of(old self) and @keeps_days_of(old self)
 
-  var thread = @thread_for(@actor(tx), id, :restore)
+  thread_id = seen.value.thread_id
+  var thread = @thread_for(@actor(tx), thread_id, :restore)
+  seen.check_unchanged(SeenRetirement { thread_id, is_taken_down: thread.is_taken_down() })
   thread.retirement = none
-  @threads.put(id, thread)
+  @threads.put(thread_id, thread)
 }
 
 // ## Replies

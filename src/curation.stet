@@ -2,7 +2,7 @@
 // taking them down.
 import calls { Seen }
 import server/backend { Staff, Tx }
-import ./state { Reason, SeenAnswer, SeenQuestion, State }
+import ./state { Reason, SeenAnswer, SeenQuestion, SeenRetirement, State }
 
 // A pin is refused if the reply or its question has changed since staff read them.
 export mutation set_pinned(
@@ -35,6 +35,6 @@ export mutation take_down(
   db.take_down(tx, thread, reason)
 }
 
-export mutation restore(_: Staff, edit db: State, edit tx: Tx, thread_id: Text) {
-  db.restore(tx, thread_id)
+export mutation restore(_: Staff, edit db: State, edit tx: Tx, retirement: Seen<SeenRetirement>) {
+  db.restore(tx, retirement)
 }

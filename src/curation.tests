@@ -1,4 +1,5 @@
 import calls { Edit }
+import tasks
 import test_tabs { css, in_row }
 import server/scenarios { TestClient, becomes_true, kill, start, wait }
 import ./account { signed_in }
@@ -34,6 +35,12 @@ pub fn retire_thread(id: Str) {
 pub fn take_thread_down(id: Str) {
   staff = signed_in("admin")
   staff.send(Server.curation.take_down(seen_question(staff, id), "It has door codes in it."))
+}
+
+// The call that the thread's page would make now.
+pub fn restoring(thread_id: Str) -> calls.ExportCall<()> {
+  is_taken_down = summary_for(signed_in("admin"), thread_id).retirement?.is_taken_down == true
+  Server.curation.restore(Seen.of(SeenRetirement { thread_id, is_taken_down }))
 }
 
 test "staff pin an answer, which then comes first, and can unpin it" with test_tabs {
@@ -135,7 +142,7 @@ test "nobody edits a reply on a retired thread until it's restored, but one can 
     expect bo.open_tab("/questions/{id}").texts(css(".reply button")) == ["Delete"]
 
     bo.send(Server.replies.delete(Seen.of(bos)))
-    admin.send(Server.curation.restore(id))
+    admin.send(restoring(id))
     _ = admin.send(rewording(staffs))
     expect bo.send(Server.threads.page(id)).replies.map(it => it.text[..]) == ["Never."]
   })
@@ -276,13 +283,13 @@ test "a thread stays down until staff restore it, with its replies, pins and mar
     expect take_thread_down(id) fails e and e.message.contains("already been taken down")
     expect retire_thread(id) fails e and e.kind is :forbidden
     for asking in [ann, copy bo] {
-      expect asking.send(Server.curation.restore(id)) fails e and e.kind is :forbidden
+      expect asking.send(restoring(id)) fails e and e.kind is :forbidden
     }
 
     expect bo.send(Server.threads.page(id)) fails e and e.kind is :not_found
 
     wait(48h)
-    admin.send(Server.curation.restore(id))
+    admin.send(restoring(id))
     page = cy.send(Server.threads.page(id))
     expect page.summary.retirement is none and page.summary.mark_count == 1
     expect page.replies.map(it => (it.text[..], it.is_pinned))
@@ -291,6 +298,44 @@ test "a thread stays down until staff restore it, with its replies, pins and mar
     expect charted(skips_retired: true) == [(12, 1, 0), (14, 0, 1)]
     expect bo.send(Server.curation.take_down(seen_question(bo, id), "Oops.")) fails e
       and e.kind is :forbidden
+  })
+}
+
+test "a thread that's just been taken down isn't restored by staff who saw it as retired"
+    with test_tabs {
+  play(() => {
+    (bo, olga) = (hire("bo", 14), invited("olga", :staff).0)
+    id = discuss_door_codes(hire("ann", 12), bo)
+    retire_thread(id)
+    (late, office) = (restoring(id), olga.open_tab("/questions/{id}"))
+    take_thread_down(id)
+    expect olga.send(late) fails e and e.code == "changed_elsewhere"
+    office.click("Restore")
+    expect summary_for(bo, id) fails e and e.kind is :not_found
+
+    // They've been told, so a second press is their decision.
+    office.click("Restore")
+    expect summary_for(bo, id).retirement is none
+  })
+}
+
+test "a thread ends up down if it's restored, taken down and replied to at the same moment" {
+  play(() => {
+    (bo, olga, admin) = (hire("bo", 14), invited("olga", :staff).0, signed_in("admin"))
+    id = discuss_door_codes(hire("ann", 12), bo)
+    retire_thread(id)
+    (late, seen) = (restoring(id), seen_question(admin, id))
+    simulate(only: [], () => {
+      answers = tasks.map_index(3, turn => match turn {
+        0 => admin.post_call(Server.curation.take_down(seen, "It has door codes in it."))
+        1 => olga.post_call(late)
+        else => bo.post_call(Server.replies.add(id, "Or 9920."))
+      })
+
+      expect answers[0].status() < 300 and answers.all(answer => answer.status() < 500)
+      expect summary_for(bo, id) fails e and e.kind is :not_found
+      expect summary_for(admin, id).reply_count == 1 + Int(answers[2].status() < 300)
+    })
   })
 }
 
@@ -305,6 +350,6 @@ test "a hire can't pin, retire, take down or restore, even on their own thread" 
     expect ann.send(Server.curation.take_down(seen_question(ann, id), "Oops.")) fails e
       and e.kind is :forbidden
     retire_thread(id)
-    expect ann.send(Server.curation.restore(id)) fails e and e.kind is :forbidden
+    expect ann.send(restoring(id)) fails e and e.kind is :forbidden
   })
 }

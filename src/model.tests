@@ -9,7 +9,7 @@ import ../share/topics { Topic }
 import ./account { signed_in }
 import ./browse { Filter, Status }
 import ./confusion { Scope }
-import ./curation
+import ./curation { restoring }
 import ./front_page { Shelf }
 import ./journal
 import ./main { play }
@@ -213,7 +213,7 @@ fn Forum.unmark(edit self, person: Person, pick: Pick) {
 fn Forum.retire_or_restore(edit self, pick: Pick) {
   edit thread = @model.threads[@model.position(pick) else return]
   if thread.is_retired {
-    @admin.send(Server.curation.restore(thread.id))
+    @admin.send(restoring(thread.id))
   } else {
     @admin.send(Server.curation.retire(seen_question(@admin, thread.id), "We've moved."))
   }

@@ -5,7 +5,7 @@ import icons { Icon }
 import locale
 import widgets/dialog
 import ../../src/curation
-import ../../src/state { SeenQuestion, ShownRetirement, Summary }
+import ../../src/state { SeenQuestion, SeenRetirement, ShownRetirement, Summary }
 import ./layout { Field }
 
 pub table Removal | label: Str  | heading: Str            | prompt: Str                | accept: Str {
@@ -50,6 +50,10 @@ pub view RemoveButton(asked: SeenQuestion, removal: Removal) {
 
 pub view RetiredNotice(thread: Summary, retirement: ShownRetirement) {
   live on_date = retirement.retired_on.map(date => " on {locale.date(date)}") else ""
+  live decision = calls.deciding_on(SeenRetirement {
+    thread_id: thread.id,
+    is_taken_down: retirement.is_taken_down,
+  })
 
   <div class="alert {if retirement.is_taken_down { "danger" } else { "warning" }}">
     <Icon name={if retirement.is_taken_down { icons.ban } else { icons.archive }}/>
@@ -64,7 +68,7 @@ pub view RetiredNotice(thread: Summary, retirement: ShownRetirement) {
       <p>{retirement.reason}</p>
     </div>
     if thread.allowed.has(:restore) {
-      <button class="small end" on.click={await Server.curation.restore(thread.id)}>
+      <button class="small end" on.click={await Server.curation.restore(@decision.seen)}>
         "Restore"
       </button>
     }
