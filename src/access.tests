@@ -12,7 +12,7 @@ import ./people { id_of, invited }
 import ./replies { replied, rewording }
 import ./start_dates { hire, set_date }
 import ./state { SeenQuestion, SeenReply }
-import ./threads { asked, question, seen_question, unnamed }
+import ./threads { asked, question, revise, seen_question, unnamed }
 import ./marks { mark }
 import ./time_zone
 
@@ -239,6 +239,10 @@ fn write_and_change(user: TestClient, name: Str) {
     Server.replies.update(thread_id, kept.id, Edit.of(kept.text, "{name}'s better reply"))
   )
   user.send(Server.replies.delete(Seen.of(deleted)))
+  for title in ["{name}'s better question", "{name}'s question"] {
+    revise(user, thread_id, it => { it.title = title })
+  }
+
   user.send(Server.threads.delete(seen_question(user, asked(user, "{name}'s second question"))))
 }
 
