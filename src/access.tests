@@ -4,6 +4,7 @@ import server/request_search
 import server/scenarios { TestClient, anonymous, move_clock }
 import server/two_worlds
 import ../share/days { date }
+import ../share/topics { Topic }
 import ./account { joined, signed_in }
 import ./curation { discuss_door_codes, pin, restoring, retire_thread, take_thread_down }
 import ./date_requests
@@ -102,6 +103,7 @@ fn discuss_unnamed(asker: TestClient, helper: TestClient) -> Text {
   _ = (replied(asker, id, "Still lost."), replied(helper, id, "So was I."))
   pin(replied(signed_in("admin"), id, "Come and see us."))
   mark(helper, id)
+  signed_in("admin").send(Server.curation.say_still_right(id))
   id
 }
 
@@ -129,6 +131,28 @@ test "an asker can't tell who marked their question" with scenarios {
     )
     try_to_set_time_zone(ann)
   })
+}
+
+// Once the clock has moved on by a day, the two worlds' new session cookies differ whatever the
+// secret is. So signing in is left out.
+test "no hire can tell that staff found a thread still right" with scenarios {
+  set_time_limit(5m)
+  two_worlds.run(
+    play,
+    worlds => {
+      id = asked(hire("ann", 12), "When is payday?")
+      _ = hire("bo", 14)
+      move_clock(24h * 181)
+      (admin, ann) = (signed_in("admin"), signed_in("ann"))
+      _ = worlds.secretly(
+        owner: admin,
+        outsiders: [ann, signed_in("bo"), anonymous()],
+        () => admin.post_call(Server.curation.say_still_right(id)),
+      )
+      try_to_set_time_zone(ann)
+    },
+    except: ["POST /_calls/account/sign_in"],
+  )
 }
 
 test "someone with no start date can't tell that anything was asked" with scenarios {
@@ -243,6 +267,10 @@ fn write_and_change(user: TestClient, name: Str) {
     revise(user, thread_id, it => { it.title = title })
   }
 
+  for topic in Topic.all[..] + [Topic.tools] {
+    revise(user, thread_id, it => { it.topic = topic })
+  }
+
   user.send(Server.threads.delete(seen_question(user, asked(user, "{name}'s second question"))))
 }
 
@@ -250,6 +278,7 @@ fn curate(user: TestClient, admin: TestClient, name: Str) {
   thread_id = asked(user, "{name}'s old question")
   answer = replied(user, thread_id, "{name}'s answer")
   for is_pinned in [true, false, true] { pin(answer, is_pinned) }
+  admin.send(Server.curation.say_still_right(thread_id))
   retire_thread(thread_id)
   take_thread_down(thread_id)
   admin.send(restoring(thread_id))

@@ -148,6 +148,22 @@ pub fn State.restore(edit self, tx: Tx, seen: Seen<SeenRetirement>) {
   @threads.put(thread_id, thread)
 }
 
+pub fn State.say_still_right(edit self, tx: Tx, id: Str) {
+  claim succeeds == (is_by_staff(tx) and old @is_current(id))
+
+  // Nothing else about it changes, so hires see no difference.
+  claim if succeeds and (old @threads).row(id) is some(saved) {
+    @threads.row(id) == Thread { ..saved, checked_on: @date_at(tx.now) }
+  }
+
+  claim @threads.differs_only_at(old @threads, id)
+  claim @keeps_contents_of(old self) and @keeps_days_of(old self)
+
+  var thread = @thread_for(@actor(tx), id, :check)
+  thread.checked_on = @date_at(tx.now)
+  @threads.put(id, thread)
+}
+
 // ## Replies
 
 spec fn may_change_own(tx: Tx, reply: Reply) -> Bool {

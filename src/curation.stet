@@ -1,5 +1,5 @@
-// What orientation staff do to keep the forum right: pinning answers, and retiring threads or
-// taking them down.
+// What orientation staff do to keep the forum right: pinning answers, retiring threads or taking
+// them down, and saying that old ones are still right.
 import calls { Seen }
 import server/backend { Staff, Tx }
 import ./state { Reason, SeenAnswer, SeenQuestion, SeenRetirement, State }
@@ -37,4 +37,8 @@ export mutation take_down(
 
 export mutation restore(_: Staff, edit db: State, edit tx: Tx, retirement: Seen<SeenRetirement>) {
   db.restore(tx, retirement)
+}
+
+export mutation say_still_right(_: Staff, edit db: State, edit tx: Tx, thread_id: Text) {
+  db.say_still_right(tx, thread_id)
 }

@@ -1,5 +1,4 @@
 // The threads that need something from orientation staff.
-import time
 import server/backend { Now, Staff }
 import ./front_page { Shelf }
 import ./state { State }
@@ -7,19 +6,13 @@ import ./state { State }
 // Within each shelf, what most people have marked comes first, and then what has waited longest.
 pub data Desk { has_threads: Bool, unanswered: Shelf, unpinned: Shelf, aging: Shelf }
 
-// A thread that's older than this is worth checking, in case it should be retired.
-const days_until_aging = 180
-
 export query overview(staff: Staff, db: State, now: Now) -> Desk {
   (viewer, today) = (db.staff_viewer(staff), db.date_at(now))
   var entries = db.entries(viewer).filter(entry => not entry.is_retired).reversed()
   entries.sort_by(entry => -entry.marks_by_others)
   unanswered = entries.filter(entry => entry.reply_count == 0)
   unpinned = entries.filter(entry => entry.reply_count > 0 and not entry.has_pinned_answer)
-  aging = entries.filter(entry => {
-    entry.asked_on is some(asked_on) and time.days_between(asked_on, today) > days_until_aging
-  })
-
+  aging = entries.filter(entry => entry.is_aging(today))
   Desk {
     has_threads: not entries.is_empty(),
     unanswered: Shelf(db, viewer, unanswered, limit: 30),

@@ -64,6 +64,14 @@ pub spec fn State.is_asked_by(self, thread_id: Str, person_id: Str) -> Bool {
   @threads.row(thread_id) is some(thread) and thread.asker_id == person_id
 }
 
+// Whether it's current, was asked over 180 days ago, and hasn't been found right within that time.
+pub spec fn State.is_due(self, thread_id: Str, today: Date) -> Bool {
+  @threads.row(thread_id) is some(thread)
+    and thread.retirement is none
+    and today.day_number() - thread.asked_on.day_number() > 180
+    and if thread.checked_on is some(date) { today.day_number() - date.day_number() > 180 }
+}
+
 pub spec fn State.has_replies(self, thread_id: Str) -> Bool {
   @replies.count_in(:under(thread_id)) > 0
 }

@@ -85,7 +85,7 @@ fn State.start_of_pinned_answer(self, thread_id: Str) -> Text? {
 pub data Entry {
   id: Text,
   day: Day,
-  asked_on: Date?,
+  unchecked_since: Date?,  // When it was asked or last found to be right. Only staff are told.
   asked_at: Moment?,
   topic: Topic,
   is_mine: Bool,
@@ -94,6 +94,27 @@ pub data Entry {
   has_pinned_answer: Bool,
   reply_count: Size,
   marks_by_others: Int,  // The viewer's own is left out, so a card stays put when it's marked.
+}
+
+// A thread that's gone longer than this is worth checking, in case it should be retired.
+const days_until_aging = 180
+
+// Whether it's due for staff to check.
+pub fn Entry.is_aging(self, today: Date) -> Bool {
+  not @is_retired
+    and @unchecked_since is some(date)
+    and time.days_between(date, today) > days_until_aging
+}
+
+// After a change of time zone, a thread can be checked on an earlier date than it was asked.
+fn Thread.unchecked_since(self) -> Date {
+  if @checked_on is some(checked_on) and checked_on > @asked_on { checked_on } else { @asked_on }
+}
+
+pub fn State.is_aging(self, viewer: Viewer, id: Str, today: Date) -> Bool {
+  claim if succeeds { result == (viewer.is_staff and @is_due(id, today)) }
+
+  @entry(viewer, id, @thread(viewer, id)).is_aging(today)
 }
 
 pub spec fn State.is_described_by(self, viewer: Viewer, entry: Entry) -> Bool {
@@ -144,7 +165,7 @@ fn State.entry(self, viewer: Viewer, id: Str, thread: Thread) -> Entry {
   Entry {
     id,
     day: @thread_day(thread),
-    asked_on: if is_known { thread.asked_on } else { none },
+    unchecked_since: if viewer.is_staff { thread.unchecked_since() } else { none },
     asked_at: if is_known { thread.asked_at else thread.asked_on.start_of_day() } else { none },
     topic: thread.question.topic,
     is_mine: thread.asker_id == viewer.id,

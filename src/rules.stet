@@ -104,6 +104,16 @@ pub State is saved_state.Stored {
     )
     proved require kept_curation
 
+    kept_checks = tx.keeps_rule(
+      "only orientation staff can say that a thread is still right, today, and not if it's retired",
+      threads.all_changes(before.threads, (id, was, now) => {
+        now is none
+          or now?.checked_on == was?.checked_on
+          or (change.is_staff and now?.checked_on == change.today and before.is_open(id))
+      }),
+    )
+    proved require kept_checks
+
     kept_retirement = tx.keeps_rule(
       "a retired thread takes no new replies or marks",
       replies.all_changes(before.replies, (key, was, _) => was is not none or after.is_open(key.0))

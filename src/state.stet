@@ -51,7 +51,8 @@ pub data Question { title: Title, details: Details, topic: Topic, hides_name: Bo
 pub data Retirement { retired_on: Date, reason: Reason, is_taken_down: Bool = false }
 
 // A thread has a date and no day. filing.stet says why. `asked_at` puts threads in order, and is
-// none for those that the first release saved.
+// none for those that the first release saved. `checked_on` is when staff last said that it's still
+// right.
 data Thread {
   asker_id: Text,
   asked_on: Date,
@@ -59,6 +60,7 @@ data Thread {
   is_edited: Bool = false,
   retirement: Retirement? = none,
   asked_at: Moment? = none,
+  checked_on: Date? = none,
 }
 
 data ThreadIndexes { asker: store.Index<Text>, asker_on: store.Index<(Text, Date)> }

@@ -190,6 +190,18 @@ test "only orientation staff can pin, unpin, retire, take down or restore" {
   }
 }
 
+test "only orientation staff can say that a thread is still right, today, and not if it's retired" {
+  (user, id, checked_on) =
+    (each("ann", "bo", "olga"), each("payday", "parking"), each("2027-03-01", "2027-09-01"))
+  expect (user == "olga" and id == "payday" and checked_on == "2027-03-01")
+    == is_allowed(user, forum => {
+      _ = forum.threads.update(id, thread => { thread.checked_on = date(checked_on) })
+    })
+
+  vouched = Thread { ..thread_by("bo", "2027-03-01"), checked_on: date("2027-03-01") }
+  expect not is_allowed("bo", forum => forum.threads.put("new", vouched))
+}
+
 test "a retired thread takes no new replies or marks" {
   user = each("cy", "olga")
   expect not is_allowed(user, forum => forum.replies.put(("parking", "new"), reply_by(user)))

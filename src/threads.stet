@@ -1,18 +1,24 @@
 // Asking a question, reading its thread, and changing your mind.
 import calls { Edit, Seen }
-import server/backend { After, Tx, User }
+import server/backend { After, Now, Tx, User }
 import ./state { Question, SeenQuestion, ShownReply, State, Summary }
 import ./random_ids
 
-// Pinned replies come first, and otherwise the oldest do.
-pub data ThreadPage { summary: Summary, question: Question, replies: List<ShownReply> }
+// Pinned replies come first, and otherwise the oldest do. `is_aging` is only ever true for staff.
+pub data ThreadPage {
+  summary: Summary,
+  question: Question,
+  replies: List<ShownReply>,
+  is_aging: Bool,
+}
 
-export query page(user: User, db: State, id: Text) -> ThreadPage {
+export query page(user: User, db: State, now: Now, id: Text) -> ThreadPage {
   (viewer, thread_id) = (db.viewer(user), random_ids.from_link(id))
   ThreadPage {
     summary: db.summary(viewer, thread_id),
     question: db.question(viewer, thread_id),
     replies: db.replies_to(viewer, thread_id).sorted_by(reply => not reply.is_pinned),
+    is_aging: db.is_aging(viewer, thread_id, db.date_at(now)),
   }
 }
 
