@@ -1,8 +1,8 @@
-import test_tabs { css }
+import test_tabs { BrowserTab, css }
 import server/scenarios { move_clock }
 import ../share/days { date }
 import ./account { joined, signed_in }
-import ./curation { pin, restoring, retire_thread, take_thread_down }
+import ./curation { charted, pin, restoring, retire_thread, take_thread_down }
 import ./date_requests
 import ./main { play }
 import ./marks { mark }
@@ -39,6 +39,67 @@ test "a thread comes up for checking after 180 days, even if its date is hidden 
     expect signed_in("admin").send(Server.desk.overview()).aging.total == 0
     move_clock(24h)
     expect signed_in("admin").send(Server.desk.overview()).aging.total == 2
+  })
+}
+
+// Moves the clock on, and opens "Getting old" on what has to be `today`.
+fn open_aging_after(day_count: Int, today: Str) -> BrowserTab {
+  move_clock(24h * day_count)
+  admin = signed_in("admin")
+  expect admin.send(Server.account.me()).today == date(today) and charted() == [(12, 35, 0)]
+  admin.open_tab("/desk?tray=aging")
+}
+
+// How many are getting old, and how many of those are shown.
+fn aging_counts(tab: BrowserTab) -> (Int?, Int) {
+  (tab.texts(css("[role=tab] .badge"))[2].to_int(), tab.count(css(".title")))
+}
+
+test "staff clear 35 old threads that are still right, until another 180 days have passed"
+    with test_tabs {
+  set_time_limit(2m)
+  play(() => {
+    (ann, _) = (hire("ann", 12), hire("bo", 14))
+    ids = List.filled_by(35, at => asked(ann, "Q{at}"))
+    var tab = open_aging_after(180, "2027-08-28")
+    expect aging_counts(tab) == (some(0), 0)
+    tab.close()
+
+    tab = open_aging_after(1, "2027-08-29")
+    expect aging_counts(tab) == (some(35), 30)
+    for at in 0..30 { tab.click("Still right: Q{at}") }
+    expect tab.texts(css(".title")) == ["Q30", "Q31", "Q32", "Q33", "Q34"]
+    expect signed_in("bo").send(Server.curation.say_still_right(ids[30])) fails e
+      and e.kind is :forbidden
+    tab.click(css("[role=tab]:nth-of-type(1)"))
+    expect tab.count(css("button", text: "Still right")) == 0
+    tab.close()
+
+    tab = open_aging_after(180, "2028-02-25")
+    expect aging_counts(tab) == (some(5), 5)
+    tab.close()
+    expect aging_counts(open_aging_after(1, "2028-02-26")) == (some(35), 30)
+  })
+}
+
+test "a thread's page offers \"Still right\" only to staff, and only while it's due"
+    with test_tabs {
+  play(() => {
+    address = "/questions/{asked(hire("ann", 12), "Where do I park?")}"
+    button = "Still right: Where do I park?"
+    move_clock(24h * 180)
+    early = signed_in("admin").open_tab(address)
+    expect early.is_visible("Retire") and not early.is_visible(button)
+    early.close()
+
+    move_clock(24h)
+    (office, own) = (signed_in("admin").open_tab(address), signed_in("ann").open_tab(address))
+    as_it_was = own.screen()
+    expect not own.is_visible(button)
+    office.click(button)
+    expect office.is_visible("Retire") and not office.is_visible(button)
+    own.reload()
+    expect own.screen() == as_it_was
   })
 }
 

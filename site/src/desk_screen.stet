@@ -56,7 +56,7 @@ view DeskScreen(edit tray: Tray = :unanswered) at "/desk" in Shell {
   </tabs.Tabs>
   <tabs.Panel id="trays" class="stack">
     if @shelf.total == 0 { <p class="empty">{@tray.when_empty}</p> }
-    <ThreadList threads={@shelf.threads}/>
+    <ThreadList threads={@shelf.threads} are_aging={@tray is :aging}/>
     if @shelf.total > @shelf.threads.size {
       <p class="muted">"These are the first {@shelf.threads.size} of {@shelf.total}."</p>
     }

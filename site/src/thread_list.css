@@ -9,9 +9,10 @@ li:hover { border-color: var(--ring) }
 .words { display: grid; gap: 0.45rem }
 h3 { font: 600 1.08rem / 1.35 var(--font-sans); overflow-wrap: anywhere }
 
-/* The link covers its card, apart from the button. */
+/* The link covers its card, apart from the buttons. */
 .title { color: inherit; text-decoration: none }
 .title::after { content: ""; position: absolute; inset: 0 }
+.side { display: flex; flex-wrap: wrap; align-items: center; gap: 0.6rem }
 .side :global(button) { position: relative }
 
 .pinned { display: flex; gap: 0.45rem; line-height: 1.45 }

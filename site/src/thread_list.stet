@@ -2,18 +2,18 @@
 import icons { Icon }
 import ../../src/state { Summary }
 import ./day_leaf { DayLeaf }
-import ./thread_parts { Byline, MarkButton, TopicBadge }
+import ./thread_parts { Byline, MarkButton, StillRightButton, TopicBadge }
 
-pub view ThreadList(threads: [Summary]) {
+pub view ThreadList(threads: [Summary], are_aging: Bool = false) {
   <Threads>
-    for thread in threads { <ThreadCard thread={thread}/> }
+    for thread in threads { <ThreadCard thread={thread} is_aging={are_aging}/> }
   </Threads>
 }
 
 pub view Threads(children: view()) { <ul class="threads">children()</ul> }
 
 // `note` says why the thread is in this list.
-pub view ThreadCard(thread: Summary, note: Str = "") {
+pub view ThreadCard(thread: Summary, note: Str = "", is_aging: Bool = false) {
   <li class.retired={thread.retirement is not none}>
     <DayLeaf day={thread.day}/>
     <div class="words">
@@ -38,6 +38,9 @@ pub view ThreadCard(thread: Summary, note: Str = "") {
         <Byline thread={thread}/>
       </p>
     </div>
-    <div class="side"><MarkButton thread={thread}/></div>
+    <div class="side">
+      <MarkButton thread={thread}/>
+      if is_aging { <StillRightButton thread={thread}/> }
+    </div>
   </li>
 }

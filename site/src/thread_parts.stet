@@ -2,6 +2,7 @@
 import icons { Icon }
 import locale
 import ../../share/topics { Topic }
+import ../../src/curation
 import ../../src/marks
 import ../../src/state { Summary }
 
@@ -50,4 +51,14 @@ pub view MarkButton(thread: Summary, label: Str = "Me too") {
   } else if @count > 0 {
     <span class="mark"><Icon name={icons.hand}/>"{@count} wondered too"</span>
   }
+}
+
+pub view StillRightButton(thread: Summary) {
+  <button
+    class="small"
+    aria-label="Still right: {thread.title}"
+    on.click={await Server.curation.say_still_right(thread.id)}
+  >
+    <Icon name={icons.check}/>"Still right"
+  </button>
 }

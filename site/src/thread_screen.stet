@@ -12,7 +12,7 @@ import ./day_leaf { DayLeaf }
 import ./replies { ReplyCard, ReplyForm }
 import ./retiring { RemoveButton, RetiredNotice }
 import ./shell { Shell }
-import ./thread_parts { Byline, MarkButton, TopicBadge }
+import ./thread_parts { Byline, MarkButton, StillRightButton, TopicBadge }
 
 view ThreadScreen(id: Text) at "/questions/{id}" in Shell {
   live page = await Server.threads.page(id)
@@ -101,6 +101,7 @@ view QuestionButtons(page: ThreadPage) {
         "Delete"
       </button>
     }
+    if page.is_aging { <StillRightButton thread={page.summary}/> }
     if @allowed.has(:retire) { <RemoveButton asked={@asked} removal={:retire}/> }
     if @allowed.has(:take_down) { <RemoveButton asked={@asked} removal={:take_down}/> }
   </div>
