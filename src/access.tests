@@ -143,13 +143,13 @@ test "no hire can tell that staff found a thread still right" with scenarios {
       id = asked(hire("ann", 12), "When is payday?")
       _ = hire("bo", 14)
       move_clock(24h * 181)
-      (admin, ann) = (signed_in("admin"), signed_in("ann"))
+      (admin, ann, bo) = (signed_in("admin"), signed_in("ann"), signed_in("bo"))
       _ = worlds.secretly(
         owner: admin,
-        outsiders: [ann, signed_in("bo"), anonymous()],
+        outsiders: [ann, bo, anonymous()],
         () => admin.post_call(Server.curation.say_still_right(id)),
       )
-      try_to_set_time_zone(ann)
+      for outsider in [ann, bo] { try_to_set_time_zone(outsider) }
     },
     except: ["POST /_calls/account/sign_in"],
   )
