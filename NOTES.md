@@ -1,7 +1,13 @@
 # Notes
 
 ## Open questions
-There are none.
+Each says what the app does today.
+
+- **Should a reply or a mark be refused if the question was reworded while it was on its way?** It isn't.
+  Until the first one is saved the asker can still reword, so someone whose screen is a moment behind
+  can respond to the earlier words. Their screen then shows the new ones, and they can take it back.
+- **Should staff be stopped from rewording their own questions too?** They aren't, even under other
+  people's replies and marks, since the rule is about hires.
 
 ## Rules that must always hold
 
