@@ -95,15 +95,16 @@ pub type ThreadAction =
 
 // Why someone may not do this to a thread, or none if they may. The first row that matches wins.
 table thread_rules(action: ThreadAction, is_staff: Bool, is_asker: Bool, is_retired: Bool) -> Str? {
-  :retire or :take_down or :restore or :check | false | _     | _     => "Only orientation staff can do that."
-  :take_down                       | _                | _     | _     => none
-  :restore                         | _                | _     | false => "This thread has already been restored."
-  :restore                         | _                | _     | true  => none
-  :hide_name                       | _                | true  | _     => none
-  _                                | _                | _     | true  => has_been_retired
-  :hide_name or :update or :delete | _                | false | _     => "That isn't your question."
-  :mark                            | _                | true  | _     => "You asked this, so you're already counted."
-  _                                | _                | _     | _     => none
+  :retire or :take_down            | false | _     | _     => "Only orientation staff can do that."
+  :restore or :check               | false | _     | _     => "Only orientation staff can do that."
+  :take_down                       | _     | _     | _     => none
+  :restore                         | _     | _     | false => "This thread has already been restored."
+  :restore                         | _     | _     | true  => none
+  :hide_name                       | _     | true  | _     => none
+  _                                | _     | _     | true  => has_been_retired
+  :hide_name or :update or :delete | _     | false | _     => "That isn't your question."
+  :mark                            | _     | true  | _     => "You asked this, so you're already counted."
+  _                                | _     | _     | _     => none
 }
 
 // A summary asks this too, so the page offers only what the server would allow.
