@@ -3,11 +3,11 @@
 ## Open questions
 Each says what the app does today.
 
-- **Should a reply or a mark be refused if the question was reworded while it was on its way?** It isn't.
-  Until the first one is saved the asker can still reword, so someone whose screen is a moment behind
-  can respond to the earlier words. Their screen then shows the new ones, and they can take it back.
-- **Should staff be stopped from rewording their own questions too?** They aren't, even under other
-  people's replies and marks, since the rule is about hires.
+- **Can a question that isn't in a list win its merged thread a better place there?** It can't. If an
+  earlier hire asked it a day after yours, and someone who started with you asked it on your very day,
+  it's with the earlier hires' questions, and is placed by the earlier hire's.
+- **Should People count the marks that have stopped counting in a merged thread?** It doesn't, so that
+  it agrees with the chart. A new start date refiles those too.
 
 ## Rules that must always hold
 
@@ -17,7 +17,7 @@ Each says what the app does today.
 | A visitor | Sign in or create an account. They see nothing else. |
 | Someone with an account but no start date | Tell staff when they start. They see nothing of the forum. |
 | A hire, who is anyone with a start date | Read every thread but someone else's that's taken down, ask, reply, and mark that they wondered the same. Edit or delete what they wrote. |
-| Orientation staff | Read and reply, pin answers, retire threads, take them down or say that they're still right, delete replies, see the chart, invite hires, and set start dates and the time zone. They ask and mark only if they have a start date too. |
+| Orientation staff | Read and reply, pin answers, merge or separate threads, retire them, take them down or say that they're still right, delete replies, see the chart, invite hires, and set start dates and the time zone. They ask and mark only if they have a start date too. |
 | An admin | Do all that staff do, and give out roles. |
 
 ### Days
@@ -53,6 +53,22 @@ Each says what the app does today.
 - A hire can add up to 100 questions and 100 replies a day, not counting those that have been deleted.
   Staff have no limit.
 
+### Merged threads
+- Only orientation staff can merge or separate. Neither deletes a question, reply, pin or mark, or moves
+  one to another day.
+- A duplicate's main thread always exists, isn't itself a duplicate, and isn't taken down. So a merge
+  brings along the duplicates of the thread that's merged, taking down a duplicate separates it first,
+  and taking down a main thread separates all of its duplicates.
+- A merge is refused if the two are the same thread, if either is retired or already a duplicate, or if
+  either question has changed since staff read it.
+- A person's marks count once at most in a merged thread, on the day of their earliest. If they asked
+  one of its questions they can't mark it, and their marks in it neither count nor show.
+- New marks go on the main thread, and taking one back removes all of that person's marks in the merged
+  thread. After separating, every remaining mark counts where it was made, on its own day.
+- A duplicate is frozen as a retired thread is. It's retired and restored with its main thread, and never
+  alone.
+- While a thread has duplicates it can't be deleted, and a hire can't reword it.
+
 ### Privacy
 - No hire but its asker is sent any word of a thread that's taken down, by any route, even if they
   replied to it or marked it. It's in none of their lists, totals, searches or suggestions, and its link
@@ -62,7 +78,9 @@ Each says what the app does today.
   Orientation staff are.
 - Nor are other hires shown that question's date, or anything that follows from your start date but
   its day. That includes its link, its place in a list, the times and days of all of its replies, and
-  the date on which it was retired.
+  the date on which it was retired. Merged threads are retired together, so one hidden name among them
+  hides that date on all.
+- Hires aren't shown when a merge happened.
 - Only you and orientation staff see your email address, or what you tell staff about your start date.
 
 ## Other rules that you'd notice
@@ -78,8 +96,8 @@ Each says what the app does today.
 - An earlier hire is someone whose start date is before yours. Questions from those who started with
   you or after you are listed apart. A question whose name is hidden from you is always listed with the
   earlier hires', since the other list would tell you when its writer started. A line under the heading
-  says so whenever that list shows one. Staff see every name, so their lists go by start dates alone,
-  and have no such line.
+  says so whenever that list shows one, or shows a thread with such a duplicate from around today. Staff
+  see every name, so their lists go by start dates alone, and have no such line.
 - Threads that tie in a hire's list go newest first, and then come those with hidden names, in an
   order that means nothing. On the staff's desk, the oldest go first.
 - Your own questions aren't on your front page. They're under "Yours", with your marks.
@@ -92,6 +110,24 @@ Each says what the app does today.
   "Restore" is refused if the thread was taken down after the screen showed it as retired.
 - While a thread is down, other hires can't delete their replies to it. A screen that's behind can still
   take back their mark, and is answered as it would be for a deleted question.
+- A duplicate keeps its link, words, day and replies. Its page links to the main thread and shows that
+  thread's pinned answers, but no marks. If they're retired it says why, and leaves the date to the main
+  thread's page. Under "Yours" it's labeled as merged, and has the main thread's pinned answer.
+- A main thread's page links to its duplicates under "Also asked as", lowest day first, and its card
+  names each of their days once.
+- Lists, totals, suggestions, the desk and the threads behind a bar have the main thread in place of its
+  duplicates, once, with its own day, topic, replies, pins and age. It matches a search if one of its
+  threads has all of the words, and a range of days if one was asked in it. The calendar counts it once
+  on each such day.
+- The chart keeps every question on its writer's day, and has only the marks that count. Its filters go
+  by the main thread's topic, and by whether that's retired.
+- On the front page, a merged thread is around today if any of its questions would be, and with the
+  earlier hires' if any would be there. It's in the coming week on the first day that has one, and under
+  "You've been there" if one is from a day that you've passed and the main thread has no replies. It takes
+  the best place that any would have in that list, counting all its marks. It's off your front page if
+  you asked one of them.
+- Separating a duplicate makes it current, even if its main thread is retired. It's refused if the
+  duplicate has gone to another main thread since the screen showed it.
 - Links from the first release, which had the time of asking in them, still open their threads. That
   release's threads from one date are listed in no particular order.
 - The staff's desk lists a current thread as getting old once it was asked over 180 days ago. "Still
@@ -112,5 +148,9 @@ Each says what the app does today.
   or be refiled, so someone who knows when you started may guess.
 - Staff may be able to work out who made a mark. The chart gives each mark's thread and day, and People
   gives everyone's day and number of marks.
+- Someone who watches a count change at a merge may guess who marked or asked.
+- A reply or a mark from a screen that's a moment behind may land just after a rewording. That screen
+  then shows the new words, and they can take it back.
+- Staff may reword their own questions, even under other people's replies and marks.
 - The daily limit only slows a flood. A thread's page and a search read every reply, and both fail at
   about 10,000 of the longest on one thread, which takes one hire three months.
