@@ -10,7 +10,9 @@ pub check Viewer {
 }
 
 const needs_start_date = "You need a start date for that, since it's filed under your day."
+const only_staff = "Only orientation staff can do that."
 const has_been_retired = "This thread has been retired."
+const has_been_merged = "This thread has been merged into another."
 
 pub fn State.viewer(self, user: User) -> Viewer { @admit(user.id, user.role) }
 
@@ -81,7 +83,8 @@ pub fn State.filed_by(self, _staff: backend.Staff, person_id: Str) -> Filed {
 // ## Threads
 
 // `hide_name` covers showing it again, and `update` any other change to the question. To `check`
-// a thread is to say that it's still right.
+// a thread is to say that it's still right, and to `merge` it is to put it on either side of a
+// merge.
 pub type ThreadAction =
   | reply
   | mark
@@ -92,19 +95,38 @@ pub type ThreadAction =
   | take_down
   | restore
   | check
+  | merge
+  | separate
+
+// A duplicate counts as that, whether or not its main thread is retired.
+type Standing = current | retired | duplicate
+
+fn State.standing(self, id: Str, thread: Thread) -> Standing {
+  if @is_duplicate(id) { return :duplicate }
+  if thread.retirement is none { :current } else { :retired }
+}
 
 // Why someone may not do this to a thread, or none if they may. The first row that matches wins.
-table thread_rules(action: ThreadAction, is_staff: Bool, is_asker: Bool, is_retired: Bool) -> Str? {
-  :retire or :take_down            | false | _     | _     => "Only orientation staff can do that."
-  :restore or :check               | false | _     | _     => "Only orientation staff can do that."
-  :take_down                       | _     | _     | _     => none
-  :restore                         | _     | _     | false => "This thread has already been restored."
-  :restore                         | _     | _     | true  => none
-  :hide_name                       | _     | true  | _     => none
-  _                                | _     | _     | true  => has_been_retired
-  :hide_name or :update or :delete | _     | false | _     => "That isn't your question."
-  :mark                            | _     | true  | _     => "You asked this, so you're already counted."
-  _                                | _     | _     | _     => none
+table thread_rules(
+  action: ThreadAction,
+  is_staff: Bool,
+  is_asker: Bool,
+  standing: Standing,
+) -> Str? {
+  :retire or :take_down            | false | _     | _          => only_staff
+  :restore or :check               | false | _     | _          => only_staff
+  :merge or :separate              | false | _     | _          => only_staff
+  :take_down                       | _     | _     | _          => none
+  :separate                        | _     | _     | :duplicate => none
+  :separate                        | _     | _     | _          => "This thread has already been separated."
+  :restore                         | _     | _     | :current   => "This thread has already been restored."
+  :restore                         | _     | _     | :retired   => none
+  :hide_name                       | _     | true  | _          => none
+  _                                | _     | _     | :retired   => has_been_retired
+  _                                | _     | _     | :duplicate => has_been_merged
+  :hide_name or :update or :delete | _     | false | _          => "That isn't your question."
+  :mark                            | _     | true  | _          => "You asked this, so you're already counted."
+  _                                | _     | _     | _          => none
 }
 
 // A summary asks this too, so the page offers only what the server would allow.
@@ -115,8 +137,8 @@ fn State.thread_refusal(
   thread: Thread,
   action: ThreadAction,
 ) -> Str? {
-  (is_asker, is_retired) = (thread.asker_id == viewer.id, thread.retirement is not none)
-  if thread_rules(action, viewer.is_staff, is_asker, is_retired) is some(reason) { return reason }
+  (is_asker, standing) = (thread.asker_id == viewer.id, @standing(id, thread))
+  if thread_rules(action, viewer.is_staff, is_asker, standing) is some(reason) { return reason }
   if action is :mark and viewer.start_date is none { return needs_start_date }
   if action is :take_down and thread.is_taken_down() {
     return "This thread has already been taken down."
@@ -124,6 +146,10 @@ fn State.thread_refusal(
 
   if action is :delete and @has_responses(id) {
     return "This has replies or marks now, so it can't be deleted. You can still hide your name."
+  }
+
+  if action is :delete and @has_duplicates(id) {
+    return "Another question has been merged into this, so it can't be deleted."
   }
 
   none
@@ -160,11 +186,16 @@ fn State.thread_for(self, viewer: Viewer, id: Str, action: ThreadAction) -> Thre
   thread
 }
 
-// Under other words, a pin, a reply or a mark would seem to say what its maker never meant.
+// Under other words, a pin, a reply, a mark or a merge would seem to say what its maker never
+// meant.
 fn State.check_may_reword(self, viewer: Viewer, thread_id: Str) {
   if viewer.is_staff { return }
   if @replies.count_by(it => it.pinned_in, thread_id) > 0 {
     fail calls.forbidden("This has a pinned answer, {words_are_fixed}")
+  }
+
+  if @has_duplicates(thread_id) {
+    fail calls.forbidden("Another question has been merged into this, {words_are_fixed}")
   }
 
   if @marks.count_under(thread_id) > 0
@@ -182,14 +213,14 @@ pub type ReplyAction = update | delete | pin
 
 // A pin is the staff's word for an answer, so a hire can't change what's under it.
 table reply_rules(action: ReplyAction, is_staff: Bool, is_author: Bool, is_pinned: Bool) -> Str? {
-  :pin            | false | _     | _    => "Only orientation staff can do that."
+  :pin            | false | _     | _    => only_staff
   :pin or :delete | true  | _     | _    => none
   _               | _     | false | _    => "That isn't your reply."
   _               | false | _     | true => "That answer is pinned. Ask orientation staff to unpin it first."
   _               | _     | _     | _    => none
 }
 
-fn reply_refusal(viewer: Viewer, thread: Thread, reply: Reply, action: ReplyAction) -> Str? {
+fn reply_refusal(viewer: Viewer, standing: Standing, reply: Reply, action: ReplyAction) -> Str? {
   is_author = reply.author_id == viewer.id
   if reply_rules(action, viewer.is_staff, is_author, reply.is_pinned) is some(reason) {
     return reason
@@ -199,7 +230,8 @@ fn reply_refusal(viewer: Viewer, thread: Thread, reply: Reply, action: ReplyActi
     return "You wrote that as orientation staff, so you can't edit it now. You can still delete it."
   }
 
-  if action is :update and thread.retirement is not none { return has_been_retired }
+  if action is :update and standing is :retired { return has_been_retired }
+  if action is :update and standing is :duplicate { return has_been_merged }
   none
 }
 
@@ -207,6 +239,7 @@ fn reply_refusal(viewer: Viewer, thread: Thread, reply: Reply, action: ReplyActi
 fn State.reply_for(self, viewer: Viewer, thread_id: Str, id: Str, action: ReplyAction) -> Reply {
   (some(thread), some(reply)) = (@find_thread(viewer, thread_id), @replies.get((thread_id, id)))
     else fail calls.not_found("That reply has been deleted.")
-  if reply_refusal(viewer, thread, reply, action) is some(reason) { fail calls.forbidden(reason) }
+  standing = @standing(thread_id, thread)
+  if reply_refusal(viewer, standing, reply, action) is some(reason) { fail calls.forbidden(reason) }
   reply
 }

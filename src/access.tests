@@ -9,6 +9,7 @@ import ./account { joined, signed_in }
 import ./curation { discuss_door_codes, pin, restoring, retire_thread, take_thread_down }
 import ./date_requests
 import ./main { play }
+import ./merging { merge_into, separate_thread }
 import ./people { id_of, invited }
 import ./replies { replied, rewording }
 import ./start_dates { hire, set_date }
@@ -246,6 +247,7 @@ fn set_up_users(name: Str) -> Customer {
     staff: [copy admin, copy clerk],  // They may see every user's data.
     staff_only: [
       "/_calls/people/*", "/_calls/confusion/*", "/_calls/curation/*", "/_calls/desk/*",
+      "/_calls/merging/*",
       "/_calls/date_requests/open", "/_calls/date_requests/approve",
       "/_calls/date_requests/decline", "/_calls/start_dates/set", "/_calls/time_zone/*",
     ],
@@ -282,6 +284,15 @@ fn curate(user: TestClient, admin: TestClient, name: Str) {
   retire_thread(thread_id)
   take_thread_down(thread_id)
   admin.send(restoring(thread_id))
+
+  // One is left apart and one merged, so that each call works when it's sent again.
+  (apart, merged) = (asked(user, "{name}'s repeat"), asked(user, "{name}'s second repeat"))
+  for id in [apart, copy merged] {
+    merge_into(id, thread_id)
+    separate_thread(id)
+  }
+
+  merge_into(merged, thread_id)
 }
 
 // The search replays these calls, and each only works on the value that it quotes. So these helpers

@@ -16,11 +16,17 @@ pub data SeenRetirement { thread_id: Text, is_taken_down: Bool }
 // A pin says that these words answer that question.
 pub data SeenAnswer { asked: SeenQuestion, id: Text, text: ReplyText }
 
+pub data SeenMerge { duplicate: SeenQuestion, main: SeenQuestion }
+pub data SeenDuplicate { id: Text, main_id: Text }
+
 // ## Threads
 
 pub fn State.ask(edit self, tx: Tx, id: Str, question: Question) {
   claim succeeds == (old @is_by_hire(tx) and is_within_limit(tx, old @questions_today(tx)))
-  claim if succeeds { @is_current(id) and @threads.row(id)?.question == question }
+  claim if succeeds {
+    @threads.row(id) is some(it) and it.question == question and it.retirement is none
+  }
+
   claim @threads.differs_only_at(old @threads, id)
 
   (actor, today) = (@actor(tx), @date_at(tx.now))
@@ -42,7 +48,9 @@ pub fn State.edit_question(edit self, tx: Tx, id: Str, change: Edit<Question>) -
       and (old @is_current(id)
         or (has_same_words(typed, saved.question) and typed.topic == saved.question.topic))
       and (is_by_staff(tx)
-        or not (old @has_pinned_answer(id) or old @has_response_to(id, tx.user_id))
+        or not (old @has_pinned_answer(id)
+          or old @has_response_to(id, tx.user_id)
+          or old @is_merged_into(id))
         or has_same_words(typed, saved.question)))
   claim if succeeds and (old @threads).row(id) is some(saved) {
     result == change.over(saved.question) and @threads.row(id)?.question == result
@@ -80,6 +88,7 @@ pub fn State.delete_question(edit self, tx: Tx, seen: Seen<SeenQuestion>) {
       and old @is_current(asked.id)
       and old @is_asked_by(asked.id, tx.user_id)
       and (old @threads).row(asked.id)?.question == asked.question
+      and not old @is_merged_into(asked.id)
       and (old @replies).count_in(:under(asked.id)) == 0
       and (old @marks).count_in(:under(asked.id)) == 0)
   claim if succeeds { @threads.row(asked.id) is none }
@@ -110,7 +119,8 @@ pub fn State.retire(edit self, tx: Tx, seen: Seen<SeenQuestion>, reason: Reason)
   @threads.put(id, thread)
 }
 
-// This takes the place of any earlier retirement.
+// This takes the place of any earlier retirement. It also separates the thread from all others,
+// since they would show its words.
 pub fn State.take_down(edit self, tx: Tx, seen: Seen<SeenQuestion>, reason: Reason) {
   spec asked = seen.value
   claim succeeds
@@ -122,6 +132,13 @@ pub fn State.take_down(edit self, tx: Tx, seen: Seen<SeenQuestion>, reason: Reas
     @threads.row(asked.id)?.retirement is some(it) and it.reason == reason and it.is_taken_down
   }
 
+  claim if succeeds {
+    every id: Text {
+      is_separated = id == asked.id or old @main_of(id) == asked.id
+      @merges.row(id) == if is_separated { none } else { (old @merges).row(id) }
+    }
+  }
+
   claim @threads.differs_only_at(old @threads, asked.id)
   claim @keeps_contents_of(old self) and @keeps_days_of(old self)
 
@@ -130,12 +147,15 @@ pub fn State.take_down(edit self, tx: Tx, seen: Seen<SeenQuestion>, reason: Reas
   seen.check_unchanged(SeenQuestion { id, question: thread.question })
   thread.retirement = Retirement { retired_on: @date_at(tx.now), reason, is_taken_down: true }
   @threads.put(id, thread)
+  @merges.remove(id)
+  for duplicate_id in @duplicate_ids(id) { @merges.remove(duplicate_id) }
 }
 
 pub fn State.restore(edit self, tx: Tx, seen: Seen<SeenRetirement>) {
   spec shown = seen.value
   claim succeeds
     == (is_by_staff(tx)
+      and old @is_main(shown.thread_id)
       and (old @threads).row(shown.thread_id)?.retirement?.is_taken_down == shown.is_taken_down)
   claim if succeeds { @is_current(shown.thread_id) }
   claim @threads.differs_only_at(old @threads, shown.thread_id)
@@ -162,6 +182,59 @@ pub fn State.say_still_right(edit self, tx: Tx, id: Str) {
   var thread = @thread_for(@actor(tx), id, :check)
   thread.checked_on = @date_at(tx.now)
   @threads.put(id, thread)
+}
+
+// ## Merging
+
+pub fn State.merge(edit self, tx: Tx, seen: Seen<SeenMerge>) {
+  spec first = seen.value.duplicate
+  spec second = seen.value.main
+  claim succeeds
+    == (is_by_staff(tx)
+      and first.id != second.id
+      and old @is_current(first.id)
+      and old @is_current(second.id)
+      and (old @threads).row(first.id)?.question == first.question
+      and (old @threads).row(second.id)?.question == second.question)
+
+  // The first goes to the second along with its duplicates, and no other thread moves.
+  claim if succeeds {
+    every id: Text {
+      is_moved = old @main_of(id) == first.id
+      @merges.row(id) == if is_moved { Merge { main_id: second.id } } else { (old @merges).row(id) }
+    }
+  }
+
+  claim identical(self, State { ..old self, merges: @merges })
+  claim @keeps_contents_of(old self) and @keeps_days_of(old self)
+
+  (actor, id, main_id) = (@actor(tx), seen.value.duplicate.id, seen.value.main.id)
+  (duplicate, main) = (@thread_for(actor, id, :merge), @thread_for(actor, main_id, :merge))
+  if id == main_id { fail calls.invalid("A thread can't be merged into itself.") }
+  seen.check_unchanged(SeenMerge {
+    duplicate: SeenQuestion { id, question: duplicate.question },
+    main: SeenQuestion { id: main_id, question: main.question },
+  })
+
+  for duplicate_id in @duplicate_ids(id) { @merges.put(duplicate_id, Merge { main_id }) }
+  @merges.put(id, Merge { main_id })
+}
+
+pub fn State.separate(edit self, tx: Tx, seen: Seen<SeenDuplicate>) {
+  spec shown = seen.value
+  claim succeeds
+    == (is_by_staff(tx)
+      and (old @threads).row(shown.id) is not none
+      and (old @merges).row(shown.id)?.main_id == shown.main_id)
+  claim if succeeds { @is_main(shown.id) }
+  claim @merges.differs_only_at(old @merges, shown.id)
+  claim identical(self, State { ..old self, merges: @merges })
+  claim @keeps_contents_of(old self) and @keeps_days_of(old self)
+
+  id = seen.value.id
+  _ = @thread_for(@actor(tx), id, :separate)
+  seen.check_unchanged(SeenDuplicate { id, main_id: @main_id(id) })
+  @merges.remove(id)
 }
 
 // ## Replies
@@ -267,14 +340,21 @@ pub fn State.mark(edit self, tx: Tx, thread_id: Str) {
   spec may_mark = old @is_by_hire(tx)
     and old @is_current(thread_id)
     and not old @is_asked_by(thread_id, tx.user_id)
-  claim succeeds == (may_mark or (was_marked and old @is_there_for_caller(tx, thread_id)))
+  claim succeeds
+    == (may_mark
+      or (was_marked and old @is_main(thread_id) and old @is_there_for_caller(tx, thread_id)))
   claim if succeeds { @marks.row((thread_id, tx.user_id)) is not none }
   claim if was_marked { identical(@marks, old @marks) }
   claim @marks.differs_only_at(old @marks, (thread_id, tx.user_id))
 
   actor = @actor(tx)
   key = (Text(thread_id), copy tx.user_id)
-  if @marks.has(key) and @find_thread(actor, thread_id) is not none { return }
+  if @marks.has(key)
+      and not @is_duplicate(thread_id)
+      and @find_thread(actor, thread_id) is not none {
+    return
+  }
+
   _ = @thread_for(actor, thread_id, :mark)
   @marks.insert(key, Mark { made_on: @date_at(tx.now) })
 }

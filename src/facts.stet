@@ -37,9 +37,9 @@ pub spec fn State.saved_topic(self, thread_id: Str) -> Topic? {
   @threads.row(thread_id)?.question.topic
 }
 
-// Whether the thread is there, and isn't retired.
+// Whether the thread is there, and is neither retired nor a duplicate.
 pub spec fn State.is_current(self, thread_id: Str) -> Bool {
-  @threads.row(thread_id) is some(thread) and thread.retirement is none
+  @threads.row(thread_id) is some(thread) and thread.retirement is none and @is_main(thread_id)
 }
 
 // Whether the thread is there, and hasn't been taken down unless this is staff or its asker.
@@ -67,7 +67,7 @@ pub spec fn State.is_asked_by(self, thread_id: Str, person_id: Str) -> Bool {
 // Whether it's current, was asked over 180 days ago, and hasn't been found right within that time.
 pub spec fn State.is_due(self, thread_id: Str, today: Date) -> Bool {
   @threads.row(thread_id) is some(thread)
-    and thread.retirement is none
+    and @is_current(thread_id)
     and today.day_number() - thread.asked_on.day_number() > 180
     and if thread.checked_on is some(date) { today.day_number() - date.day_number() > 180 }
 }
@@ -108,6 +108,19 @@ pub spec fn State.is_alongside(self, viewer: Viewer, thread_id: Str) -> Bool {
     and @start_dates.row(thread.asker_id) is some(theirs)
     and viewer.start_date is some(own)
     and own <= theirs
+}
+
+// ## Merged threads
+
+// Any thread that isn't a duplicate is its own main thread.
+pub spec fn State.is_main(self, thread_id: Str) -> Bool { @merges.row(thread_id) is none }
+
+pub spec fn State.main_of(self, thread_id: Str) -> Text {
+  @merges.row(thread_id)?.main_id else Text(thread_id)
+}
+
+spec fn State.is_merged_into(self, thread_id: Str) -> Bool {
+  any id: Text { @merges.row(id)?.main_id == thread_id }
 }
 
 // ## The brief's two rules about days

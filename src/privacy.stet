@@ -69,7 +69,7 @@ pub fn State.reply_hides_time(
   self,
   viewer: Viewer,
   thread: Thread,
-  id: Str,
+  key: (Text, Text),
   reply: Reply,
   written_at: Moment,
   written_on: Date?,
@@ -77,7 +77,7 @@ pub fn State.reply_hides_time(
   claim result
 
   if not is_secret_from(viewer, thread) { return proof_only(true) }
-  before = @shown_reply(viewer, thread, id, reply)
-  after = @shown_reply(viewer, thread, id, Reply { ..reply, written_at, written_on })
+  before = @shown_reply(viewer, thread, key, reply)
+  after = @shown_reply(viewer, thread, key, Reply { ..reply, written_at, written_on })
   proof_only(identical(before, after))
 }

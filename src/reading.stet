@@ -21,6 +21,7 @@ pub data Summary {
   is_mine: Bool,
   is_edited: Bool,
   retirement: ShownRetirement?,
+  main_id: Text?,  // Only a duplicate has this.
   pinned_answer: Text?,
   reply_count: Int,
   mark_count: Int,
@@ -50,7 +51,8 @@ pub fn State.summary(self, viewer: Viewer, id: Str) -> Summary {
     hides_name: thread.question.hides_name,
     is_mine: thread.asker_id == viewer.id,
     is_edited: thread.is_edited,
-    retirement: shown_retirement(viewer, thread),
+    retirement: @shown_retirement(viewer, id, thread),
+    main_id: @merges.get(id)?.main_id,
     pinned_answer: @start_of_pinned_answer(id),
     reply_count: @replies.count_under(id),
     mark_count: @marks.count_under(id),
@@ -64,13 +66,14 @@ fn State.signature(self, viewer: Viewer, thread: Thread) -> Signature? {
   Signature { name: @names.get(thread.asker_id) else "", asked_on: thread.asked_on }
 }
 
-fn shown_retirement(viewer: Viewer, thread: Thread) -> ShownRetirement? {
-  Retirement { retired_on, reason, is_taken_down } = try thread.retirement
-  ShownRetirement {
-    retired_on: if may_know_asker(viewer, thread) { retired_on } else { none },
-    reason,
-    is_taken_down,
-  }
+// Merged threads are retired together. So only the main one gives the date, and only if none of
+// them hides its name.
+fn State.shown_retirement(self, viewer: Viewer, id: Str, thread: Thread) -> ShownRetirement? {
+  Retirement { retired_on, reason, is_taken_down } = try @retirement_of(id, thread)
+  shows_date = may_know_asker(viewer, thread)
+    and not @is_duplicate(id)
+    and @duplicate_ids(id).all(other => may_know_asker(viewer, @merged_thread(other)))
+  ShownRetirement { retired_on: if shows_date { retired_on } else { none }, reason, is_taken_down }
 }
 
 // Of the oldest, if several are pinned.
@@ -231,10 +234,18 @@ pub fn State.replies_to(self, viewer: Viewer, thread_id: Str) -> List<ShownReply
   thread = @thread(viewer, thread_id)
   var rows = @replies.all().under(thread_id).to_list()
   rows.sort_by(((_, reply)) => reply.written_at)
-  rows.map((((_, id), reply)) => @shown_reply(viewer, thread, id, reply))
+  rows.map(((key, reply)) => @shown_reply(viewer, thread, key, reply))
 }
 
-fn State.shown_reply(self, viewer: Viewer, thread: Thread, id: Str, reply: Reply) -> ShownReply {
+fn State.shown_reply(
+  self,
+  viewer: Viewer,
+  thread: Thread,
+  key: (Text, Text),
+  reply: Reply,
+) -> ShownReply {
+  (thread_id, id) = key
+  standing = @standing(thread_id, thread)
   ShownReply {
     id,
     text: reply.text,
@@ -242,7 +253,9 @@ fn State.shown_reply(self, viewer: Viewer, thread: Thread, id: Str, reply: Reply
     written_at: if may_know_asker(viewer, thread) { reply.written_at } else { none },
     is_edited: reply.is_edited,
     is_pinned: reply.is_pinned,
-    allowed: ReplyAction.all.filter(action => reply_refusal(viewer, thread, reply, action) is none),
+    allowed: ReplyAction.all.filter(
+      action => reply_refusal(viewer, standing, reply, action) is none
+    ),
   }
 }
 

@@ -11,6 +11,7 @@ import ./desk
 import ./front_page
 import ./journal
 import ./marks
+import ./merging
 import ./people
 import ./replies
 import ./reset
@@ -37,6 +38,7 @@ pub fn add(edit router: backend.Router) {
   front_page.add_routes(edit router)
   journal.add_routes(edit router)
   marks.add_routes(edit router)
+  merging.add_routes(edit router)
   people.add_routes(edit router)
   replies.add_routes(edit router)
   reset.add_routes(edit router)

@@ -9,7 +9,7 @@ pub State is saved_state.Stored {
 
   fn rules(before: State, after: State, edit tx: Tx) {
     // A new table won't compile until it's listed here.
-    State { time_zone, names, start_dates, date_requests, threads, replies, marks } = after
+    State { time_zone, names, start_dates, date_requests, threads, merges, replies, marks } = after
     change = Change {
       user_id: tx.user_id,
       is_staff: tx.role >= Role.staff.rank(),
@@ -85,6 +85,14 @@ pub State is saved_state.Stored {
     )
     proved require kept_responses
 
+    kept_main_words = tx.keeps_rule(
+      "a hire can't reword a question that has duplicates",
+      change.is_staff or threads.all_changes(before.threads, (id, was, now) => {
+        not is_reworded(was, now) or merges.count_by(it => it.main, id) == 0
+      }),
+    )
+    proved require kept_main_words
+
     kept_badges = tx.keeps_rule(
       "only orientation staff can put words under their badge",
       change.is_staff or replies.all_changes(before.replies, (_, was, now) => {
@@ -104,6 +112,21 @@ pub State is saved_state.Stored {
     )
     proved require kept_curation
 
+    keeps_merges = merges.all_changes(before.merges, (_, was, now) => was == now)
+    kept_merges =
+      tx.keeps_rule("only orientation staff can merge or separate", keeps_merges or change.is_staff)
+    proved require kept_merges
+
+    kept_merged_rows = tx.keeps_rule(
+      "merging or separating changes no question, reply, pin, mark or start date",
+      keeps_merges
+        or (threads.all_changes(before.threads, (_, was, now) => was?.question == now?.question)
+          and replies.all_changes(before.replies, (_, was, now) => was == now)
+          and marks.all_changes(before.marks, (_, was, now) => was == now)
+          and start_dates.all_changes(before.start_dates, (_, was, now) => was == now)),
+    )
+    proved require kept_merged_rows
+
     kept_checks = tx.keeps_rule(
       "only orientation staff can say that a thread is still right, today, and not if it's retired",
       threads.all_changes(before.threads, (id, was, now) => {
@@ -115,7 +138,7 @@ pub State is saved_state.Stored {
     proved require kept_checks
 
     kept_retirement = tx.keeps_rule(
-      "a retired thread takes no new replies or marks",
+      "a retired thread or a duplicate takes no new replies or marks",
       replies.all_changes(before.replies, (key, was, _) => was is not none or after.is_open(key.0))
         and marks.all_changes(
           before.marks,
@@ -125,8 +148,11 @@ pub State is saved_state.Stored {
     proved require kept_retirement
 
     kept_retired_words = tx.keeps_rule(
-      "nobody edits a retired thread or its replies, but to hide or show the asker's name",
-      threads.all_changes(before.threads, (_, was, now) => keeps_retired_question(was, now))
+      "nobody edits a retired thread, a duplicate or their replies, but to hide or show a name",
+      threads.all_changes(
+        before.threads,
+        (id, was, now) => before.is_open(id) or keeps_frozen_question(was, now),
+      )
         and replies.all_changes(before.replies, (key, was, now) => {
           before.is_open(key.0) or now is none or now?.text == was?.text
         }),
@@ -164,7 +190,7 @@ pub State is saved_state.Stored {
 
   // These are also tested on the rows that a new release starts with.
   fn invariants(before: State, after: State, edit checks: saved_state.Checks) {
-    State { start_dates, threads, replies, marks, .. } = after
+    State { start_dates, threads, merges, replies, marks, .. } = after
 
     kept_days = checks.keeps_rule(
       "everything has a start date to be filed by",
@@ -185,6 +211,27 @@ pub State is saved_state.Stored {
         }),
     )
     proved require kept_threads
+
+    kept_mains = checks.keeps_rule(
+      "a duplicate's main thread exists, isn't a duplicate, and isn't taken down",
+      merges.all_changes(before.merges, (id, _, now) => {
+        merge = now else return true
+        after.may_be_main(merge.main_id) and not after.has_duplicates(id)
+      })
+        and threads.all_changes(before.threads, (id, _, _) => {
+          after.may_be_main(id) or not after.has_duplicates(id)
+        }),
+    )
+    proved require kept_mains
+
+    kept_duplicates = checks.keeps_rule(
+      "a duplicate exists, and is never retired by itself",
+      merges.all_changes(before.merges, (id, _, now) => now is none or after.may_be_duplicate(id))
+        and threads.all_changes(before.threads, (id, _, _) => {
+          after.may_be_duplicate(id) or not merges.has(id)
+        }),
+    )
+    proved require kept_duplicates
   }
 }
 
@@ -196,14 +243,25 @@ fn is_reworded(was: Thread?, now: Thread?) -> Bool {
     or earlier.question.details != thread.question.details
 }
 
-fn keeps_retired_question(was: Thread?, now: Thread?) -> Bool {
+fn keeps_frozen_question(was: Thread?, now: Thread?) -> Bool {
   earlier = was else return true
-  if earlier.retirement is none { return true }
   thread = now else return false
   thread.question == Question { ..earlier.question, hides_name: thread.question.hides_name }
 }
 
-fn State.is_open(self, thread_id: Str) -> Bool { @threads.get(thread_id)?.retirement is none }
+fn State.is_open(self, thread_id: Str) -> Bool {
+  @threads.get(thread_id)?.retirement is none and not @merges.has(thread_id)
+}
+
+fn State.may_be_main(self, id: Str) -> Bool {
+  @threads.get(id) is some(thread)
+    and thread.retirement?.is_taken_down != true
+    and not @merges.has(id)
+}
+
+fn State.may_be_duplicate(self, id: Str) -> Bool {
+  @threads.get(id) is some(thread) and thread.retirement is none
+}
 
 // Who is making a change, and when. Its methods each judge one row, which `was` one thing and is
 // `now` another. A row is none before it's added, and after it's removed.

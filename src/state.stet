@@ -2,13 +2,14 @@
 // the reply is sent.
 //
 // A table that isn't `pub` can only be reached by this module's parts.
-part access   // Who may see and do what.
-part changes  // What people do to threads.
-part facts    // What claims are measured against.
-part filing   // Which day everything belongs to.
-part privacy  // The proof that a hidden name stays hidden.
-part reading  // What a viewer is shown.
-part rules    // What no change may break.
+part access      // Who may see and do what.
+part changes     // What people do to threads.
+part duplicates  // Which threads count as one.
+part facts       // What claims are measured against.
+part filing      // Which day everything belongs to.
+part privacy     // The proof that a hidden name stays hidden.
+part reading     // What a viewer is shown.
+part rules       // What no change may break.
 
 import calls { Edit, Seen }
 import text_search
@@ -102,6 +103,15 @@ MarkIndexes is store.Indexes<(Text, Text), Mark> {
   fn add_keys(edit self, key: (Text, Text), _mark: Mark) { @reader.add(key.1) }
 }
 
+// Its key is the duplicate's id. It has no date, so nobody can be shown when it was made.
+data Merge { main_id: Text }
+
+data MergeIndexes { main: store.Index<Text> }
+
+MergeIndexes is store.Indexes<Text, Merge> {
+  fn add_keys(edit self, _id: Text, merge: Merge) { @main.add(merge.main_id) }
+}
+
 pub type RequestNote = Text where it.char_count() <= 300, "Keep the note to 300 characters."
 
 // What someone says their start date is. The note may be personal, as when illness delayed them.
@@ -118,6 +128,7 @@ pub type State {
   pub date_requests: store.Table<Text, Private<DateRequest>> = store.Table(),  // by user id
 
   threads: store.Table<Text, Thread, store.InMemory, ThreadIndexes> = store.Table(),
+  merges: store.Table<Text, Merge, store.InMemory, MergeIndexes> = store.Table(),
 
   // Both of these have the thread's id first in their keys.
   replies: store.Table<(Text, Text), Reply, store.InMemory, ReplyIndexes> = store.Table(),

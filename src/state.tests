@@ -4,7 +4,8 @@ import ../share/days { date }
 
 // Ann started on February 18, Bo on February 27, and Cy on March 1. Olga is orientation staff. Ann
 // has asked about payday, and Bo has replied and marked it. He also replied while he was staff.
-// Cy's reply is pinned, and Ann's threads about parking and her badge are retired.
+// Cy's reply is pinned, and Ann's threads about parking and her badge are retired. Sam is staff
+// too, and has a start date.
 fn sample() -> State {
   var forum = State {}
   forum.start_dates.put("ann", date("2027-02-18"))
@@ -13,6 +14,7 @@ fn sample() -> State {
   forum.replies.put(("payday", "bo's"), reply_by("bo"))
   forum.marks.put(("payday", "bo"), Mark { made_on: date("2027-02-28") })
   forum.start_dates.put("cy", date("2027-03-01"))
+  forum.start_dates.put("sam", date("2026-01-05"))
   forum.threads.put("parking", Thread {
     ..thread_by("ann", "2027-02-20"),
     retirement: retirement(),
@@ -26,6 +28,7 @@ fn sample() -> State {
   forum.threads.put("lunch", thread_by("ann", "2027-02-21"))
   forum.date_requests.put("cy", request_by("cy"))
   add_responses(edit forum)
+  add_merged_thread(edit forum)
   forum
 }
 
@@ -42,6 +45,16 @@ fn add_responses(edit forum: State) {
   put_mark(edit forum, "bo", thread_id: "marked")
   forum.replies.put(("self-answered", "ann's"), anns)
 }
+
+// Bo's "duplicate" is merged into Ann's "main", and has a reply of his.
+fn add_merged_thread(edit forum: State) {
+  forum.threads.put("main", thread_by("ann", "2027-02-20"))
+  forum.threads.put("duplicate", thread_by("bo", "2027-02-28"))
+  forum.replies.put(("duplicate", "bo's"), reply_by("bo"))
+  put_merge(edit forum, "duplicate", "main")
+}
+
+fn put_merge(edit forum: State, id: Str, main_id: Str) { forum.merges.put(id, Merge { main_id }) }
 
 fn request_by(owner: Str) -> Private<DateRequest> {
   Private(owner, DateRequest { start_date: date("2027-03-08"), note: "" })
@@ -77,7 +90,7 @@ fn thread_by(asker_id: Str, asked_on: Str) -> Thread {
 
 // Returns whether the rules let `user_id` make this edit on March 1.
 fn is_allowed(user_id: Str, make_edit: fn(edit State)) -> Bool {
-  role = if user_id == "olga" { Role.staff } else { Role.member }
+  role = if user_id is "olga" | "sam" { Role.staff } else { Role.member }
   before = sample()
   var after = copy before
   var tx = saved_state.fake_tx(user_id, date("2027-03-01").start_of_day(), role.rank())
@@ -238,14 +251,14 @@ test "only its asker can reword or delete a question" {
   expect (user == "ann") == is_allowed(user, forum => forum.threads.remove("lunch"))
 }
 
-test "a hire can't reword a question that has a pinned answer, or another's reply or mark" {
+test "a hire can't reword a question that has a pinned answer, another's reply or mark, or duplicates" {
   first = thread_by("ann", "2027-02-20")
   (question, is_same_words) = each(
     (Question { ..first.question, title: "Can I skip training?" }, false),
     (Question { ..first.question, details: "In December." }, false),
     (Question { ..first.question, topic: :office, hides_name: true }, true),
   )
-  for id in ["payday", "self-pinned", "answered", "marked", "self-answered"] {
+  for id in ["payday", "self-pinned", "answered", "marked", "main", "self-answered"] {
     expect (is_same_words or id == "self-answered")
       == is_allowed("ann", forum => forum.threads.put(id, Thread { ..first, question }))
   }
@@ -279,4 +292,65 @@ test "only staff can answer someone else's request" {
   )
   expect is_allowed("olga", forum => forum.date_requests.remove("cy"))
   expect not is_allowed("bo", forum => forum.date_requests.remove("cy"))
+}
+
+test "only orientation staff can merge or separate" {
+  user = each("ann", "bo", "olga")
+  expect (user == "olga") == is_allowed(user, forum => put_merge(edit forum, "lunch", "main"))
+  expect (user == "olga") == is_allowed(user, forum => put_merge(edit forum, "duplicate", "lunch"))
+  expect (user == "olga") == is_allowed(user, forum => forum.merges.remove("duplicate"))
+}
+
+test "merging or separating changes no question, reply, pin, mark or start date" {
+  (step, other_change) = (each(0..3), each(0..5))
+  expect (step == 0) == is_allowed("sam", forum => {
+    match other_change {
+      0 => forum.threads.put("new", thread_by("sam", "2027-03-01"))
+      1 => forum.replies.remove(("duplicate", "bo's"))
+      2 => _ = forum.replies.update(("payday", "pinned"), reply => { reply.is_pinned = false })
+      3 => put_mark(edit forum, "sam")
+      else => forum.start_dates.put("bo", date("2027-01-04"))
+    }
+
+    if step == 1 { put_merge(edit forum, "lunch", "main") }
+    if step == 2 { forum.merges.remove("duplicate") }
+  })
+}
+
+test "a duplicate's main thread exists, isn't a duplicate, and isn't taken down" {
+  expect not is_allowed("olga", forum => {
+    put_merge(edit forum, "lunch", each("nothing", "duplicate", "lunch"))
+  })
+
+  expect not is_allowed("olga", forum => put_merge(edit forum, "main", "lunch"))
+  expect not is_allowed("ann", forum => forum.threads.remove("main"))
+  is_taken_down = each(false, true)
+  expect is_taken_down != is_allowed("olga", forum => {
+    _ = forum.threads.update("main", it => {
+      it.retirement = Retirement { ..retirement(), is_taken_down }
+    })
+  })
+}
+
+test "a duplicate exists, and is never retired by itself" {
+  expect not is_allowed("olga", forum => put_merge(edit forum, each("nothing", "parking"), "main"))
+  expect not is_allowed("olga", forum => {
+    _ = forum.threads.update("duplicate", thread => { thread.retirement = retirement() })
+  })
+}
+
+test "a duplicate is frozen as a retired thread is" {
+  expect not is_allowed("cy", forum => forum.replies.put(("duplicate", "new"), reply_by("cy")))
+  expect not is_allowed("cy", forum => put_mark(edit forum, "cy", thread_id: "duplicate"))
+  expect is_allowed("bo", forum => forum.replies.remove(("duplicate", "bo's")))
+  expect not is_allowed("bo", forum => {
+    _ = forum.replies.update(("duplicate", "bo's"), reply => { reply.text = "Never." })
+  })
+
+  is_only_name = each(true, false)
+  expect is_only_name == is_allowed("bo", forum => {
+    _ = forum.threads.update("duplicate", thread => {
+      if is_only_name { thread.question.hides_name = true } else { thread.question.topic = :work }
+    })
+  })
 }
