@@ -73,11 +73,11 @@ pub fn State.date_request_of(self, _staff: backend.Staff, person_id: Str) -> Dat
   copy (try stored.read(private_rows.read_as(person_id)))
 }
 
-// How much a change to someone's start date would refile.
+// How much a change to someone's start date would refile. It has only the marks that count.
 pub data Filed { questions: Int, marks: Int }
 
 pub fn State.filed_by(self, _staff: backend.Staff, person_id: Str) -> Filed {
-  Filed { questions: @question_count(person_id), marks: @mark_count(person_id) }
+  Filed { questions: @question_count(person_id), marks: @marked_ids(person_id).size }
 }
 
 // ## Threads
@@ -125,7 +125,6 @@ table thread_rules(
   _                                | _     | _     | :retired   => has_been_retired
   _                                | _     | _     | :duplicate => has_been_merged
   :hide_name or :update or :delete | _     | false | _          => "That isn't your question."
-  :mark                            | _     | true  | _          => "You asked this, so you're already counted."
   _                                | _     | _     | _          => none
 }
 
@@ -139,6 +138,10 @@ fn State.thread_refusal(
 ) -> Str? {
   (is_asker, standing) = (thread.asker_id == viewer.id, @standing(id, thread))
   if thread_rules(action, viewer.is_staff, is_asker, standing) is some(reason) { return reason }
+  if action is :mark and @has_asked_in(id, thread, viewer.id) {
+    return "You asked this, so you're already counted."
+  }
+
   if action is :mark and viewer.start_date is none { return needs_start_date }
   if action is :take_down and thread.is_taken_down() {
     return "This thread has already been taken down."

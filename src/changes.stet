@@ -334,35 +334,37 @@ pub fn State.set_pinned(edit self, tx: Tx, seen: Seen<SeenAnswer>, is_pinned: Bo
 
 // ## Marks
 
-// A mark that's already there keeps its date.
+// A mark that's already there keeps its date, even if it's on one of the thread's duplicates.
 pub fn State.mark(edit self, tx: Tx, thread_id: Str) {
-  spec was_marked = (old @marks).row((thread_id, tx.user_id)) is not none
-  spec may_mark = old @is_by_hire(tx)
-    and old @is_current(thread_id)
-    and not old @is_asked_by(thread_id, tx.user_id)
-  claim succeeds
-    == (may_mark
-      or (was_marked and old @is_main(thread_id) and old @is_there_for_caller(tx, thread_id)))
-  claim if succeeds { @marks.row((thread_id, tx.user_id)) is not none }
+  spec was_marked = old @is_marked_in(thread_id, tx.user_id)
+  spec is_asker = old @is_asked_in(thread_id, tx.user_id)
+  spec may_mark = old @is_by_hire(tx) and old @is_current(thread_id)
+  spec is_repeat = was_marked and old @is_main(thread_id) and old @is_there_for_caller(tx, thread_id)
+  claim succeeds == (not is_asker and (may_mark or is_repeat))
+  claim if succeeds and not was_marked { @marks.row((thread_id, tx.user_id)) is not none }
   claim if was_marked { identical(@marks, old @marks) }
   claim @marks.differs_only_at(old @marks, (thread_id, tx.user_id))
 
   actor = @actor(tx)
-  key = (Text(thread_id), copy tx.user_id)
-  if @marks.has(key)
-      and not @is_duplicate(thread_id)
-      and @find_thread(actor, thread_id) is not none {
+  thread = @thread(actor, thread_id)
+  if not @is_duplicate(thread_id)
+      and not @has_asked_in(thread_id, thread, actor.id)
+      and @has_marked_in(thread_id, actor.id) {
     return
   }
 
   _ = @thread_for(actor, thread_id, :mark)
-  @marks.insert(key, Mark { made_on: @date_at(tx.now) })
+  @marks.insert((thread_id, actor.id), Mark { made_on: @date_at(tx.now) })
 }
 
+// A screen that's behind may send a duplicate's id, which does the same as its main thread's.
 pub fn State.unmark(edit self, tx: Tx, thread_id: Str) {
   claim succeeds == old @is_in_forum(tx)
-  claim if succeeds { @marks.row((thread_id, tx.user_id)) is none }
-  claim @marks.differs_only_at(old @marks, (thread_id, tx.user_id))
+  claim every key: (Text, Text) {
+    is_taken_back = succeeds and key.1 == tx.user_id and @main_of(key.0) == @main_of(thread_id)
+    @marks.row(key) == if is_taken_back { none } else { (old @marks).row(key) }
+  }
 
-  @marks.remove((thread_id, @actor(tx).id))
+  actor = @actor(tx)
+  for id in @ids_in(@main_id(thread_id)) { @marks.remove((id, actor.id)) }
 }

@@ -123,6 +123,37 @@ spec fn State.is_merged_into(self, thread_id: Str) -> Bool {
   any id: Text { @merges.row(id)?.main_id == thread_id }
 }
 
+pub spec fn State.is_asked_in(self, main_id: Str, person_id: Str) -> Bool {
+  any id: Text { @main_of(id) == main_id and @is_asked_by(id, person_id) }
+}
+
+spec fn State.is_marked_in(self, main_id: Str, person_id: Str) -> Bool {
+  any id: Text { @main_of(id) == main_id and @marks.row((id, person_id)) is not none }
+}
+
+// Whether this mark is there, and counts. In a merged thread, it has to be the earliest of someone
+// who asked none of the questions. Of two from one date, the lower id is taken.
+spec fn State.counts(self, thread_id: Str, reader_id: Str) -> Bool {
+  mark = @marks.row((thread_id, reader_id)) else return false
+  main_id = @main_of(thread_id)
+  if not @is_merged_into(main_id) { return true }
+  not @is_asked_in(main_id, reader_id) and every id: Text {
+    if @main_of(id) == main_id and @marks.row((id, reader_id)) is some(other) {
+      mark.made_on.day_number() < other.made_on.day_number()
+        or (mark.made_on.day_number() == other.made_on.day_number() and thread_id <= id)
+    }
+  }
+}
+
+// Whether `day` is that of the reader's mark that counts toward this thread, or none if none does.
+spec fn State.is_counted_on(self, main_id: Str, reader_id: Str, day: Day?) -> Bool {
+  if day is none {
+    every id: Text { @main_of(id) != main_id or not @counts(id, reader_id) }
+  } else {
+    any id: Text { @main_of(id) == main_id and @counts(id, reader_id) and @charted_day(id, reader_id) == day }
+  }
+}
+
 // ## The brief's two rules about days
 
 // A thread is filed under the day that its writer had reached.

@@ -41,10 +41,8 @@ fn State.question_count(self, person_id: Str) -> Int {
   @threads.count_by(it => it.asker, person_id)
 }
 
-fn State.mark_count(self, person_id: Str) -> Int { @marks.count_by(it => it.reader, person_id) }
-
 fn State.has_filed(self, person_id: Str) -> Bool {
-  @question_count(person_id) > 0 or @mark_count(person_id) > 0
+  @question_count(person_id) > 0 or @marks.count_by(it => it.reader, person_id) > 0
 }
 
 pub fn State.set_start_date(edit self, person_id: Str, start_date: StartDate) {

@@ -1,12 +1,13 @@
 import tasks
-import server/scenarios
+import server/scenarios { TestClient, kill, start, wait }
 import ./account { signed_in }
-import ./curation { restoring, retire_thread, take_thread_down }
+import ./curation { pin, restoring, retire_thread, take_thread_down }
+import ./journal
 import ./main { play }
 import ./marks { mark }
-import ./people { invited }
+import ./people { id_of, invited }
 import ./replies { replied, rewording }
-import ./start_dates { hire }
+import ./start_dates { hire, set_date }
 import ./threads { asked, revise, seen_question, summary_for }
 
 with scenarios
@@ -150,5 +151,101 @@ test "taking a thread down separates it from the others" {
     for id in [second, third] {
       expect main_id_of(id) is none and summary_for(ann, id).retirement is none
     }
+  })
+}
+
+// ## Marks
+
+// `main` is Ann's thread, and `duplicate` is Bo's.
+pub data Payday { ann: TestClient, bo: TestClient, cy: TestClient, main: Text, duplicate: Text }
+
+// On March 1, Ann is on day 12, Bo on day 3, Cy on day 5, and Di and Ed on day 20. This ends on
+// March 3, with the two threads still apart.
+fn ask_twice() -> Payday {
+  (ann, bo, cy) = (hire("ann", 12), hire("bo", 3), hire("cy", 5))
+  (di, ed) = (hire("di", 20), hire("ed", 20))
+  main = asked(ann, "When is payday?", :pay)
+  pin(replied(signed_in("admin"), main, "The 25th."))
+  duplicate = asked(bo, "First salary date?", :work)
+  _ = replied(di, duplicate, "Ask payroll.")
+  mark(cy, duplicate)
+  wait(48h)
+  for reader in [copy bo, copy cy] { mark(reader, main) }
+  for reader in [copy ann, di, ed] { mark(reader, duplicate) }
+  Payday { ann, bo, cy, main, duplicate }
+}
+
+pub fn merged_payday() -> Payday {
+  payday = ask_twice()
+  merge_into(payday.duplicate, payday.main)
+  payday
+}
+
+// The counts on the main thread and on the duplicate.
+fn Payday.mark_counts(self) -> (Int, Int) {
+  (summary_for(@cy, @main).mark_count, summary_for(@cy, @duplicate).mark_count)
+}
+
+fn marks_of(reader: TestClient) -> List<(Text, Int?)> {
+  reader.send(Server.journal.mine()).marked
+    .map(it => (it.title, it.my_mark_day.map(day => Int(day))))
+}
+
+test "each person's marks count once in a merged thread, and an asker's don't" {
+  play(() => {
+    payday = ask_twice()
+    expect payday.mark_counts() == (2, 4)
+    merge_into(payday.duplicate, payday.main)
+    expect payday.mark_counts() == (3, 0) and summary_for(payday.cy, payday.main).reply_count == 1
+    expect marks_of(payday.cy) == [("When is payday?", some(5))]
+    for asker in [copy payday.ann, copy payday.bo] {
+      expect mark(asker, payday.main) fails e and e.message.contains("You asked this")
+      expect marks_of(asker).is_empty() and summary_for(asker, payday.main).my_mark_day is none
+    }
+
+    everyone = signed_in("admin").send(Server.people.list())
+    expect everyone
+        .filter(it => it.filed.marks > 0)
+        .map(it => (it.name[..], it.filed.marks))
+        .sorted()
+      == [("cy", 1), ("di", 1), ("ed", 1)]
+
+    separate_thread(payday.duplicate)
+    expect payday.mark_counts() == (2, 4)
+    expect marks_of(payday.cy) == [("When is payday?", some(7)), ("First salary date?", some(5))]
+  })
+}
+
+test "marking a merged thread again changes nothing, and taking it back removes every mark" {
+  play(() => {
+    payday = merged_payday()
+    for reader in [copy payday.cy, signed_in("di")] { mark(reader, payday.main) }
+    expect payday.mark_counts() == (3, 0) and marks_of(payday.cy) == [("When is payday?", some(5))]
+    payday.cy.send(Server.marks.set(each(payday.main, payday.duplicate), false))
+    expect payday.mark_counts() == (2, 0) and marks_of(payday.cy).is_empty()
+    wait(24h)
+    mark(payday.cy, payday.main)
+    separate_thread(payday.duplicate)
+    expect payday.mark_counts() == (2, 3) and marks_of(payday.cy) == [("When is payday?", some(8))]
+  })
+}
+
+test "someone who marks both threads as they're merged is counted once" {
+  play(() => {
+    (ann, cy, admin) = (hire("ann", 12), hire("cy", 5), signed_in("admin"))
+    ids = [asked(ann, "Payday?"), asked(ann, "Wages?")]
+    merging = merging_call(ids[1], ids[0])
+    simulate(only: [], () => {
+      statuses = tasks.map_index(3, turn => {
+        if turn == 2 {
+          admin.post_call(merging).status()
+        } else {
+          cy.post_call(Server.marks.set(ids[turn], true)).status()
+        }
+      })
+
+      expect statuses[0] < 300 and (statuses[1] < 300 or statuses[1] == 403) and statuses[2] < 300
+      expect summary_for(cy, ids[0]).mark_count == 1 and marks_of(cy) == [("Payday?", some(5))]
+    })
   })
 }

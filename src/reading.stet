@@ -38,10 +38,10 @@ pub fn State.question(self, viewer: Viewer, id: Str) -> Question {
 pub fn State.summary(self, viewer: Viewer, id: Str) -> Summary {
   claim succeeds == @is_there_for(viewer, id)
   claim if succeeds { result.id == id and @filed_day(id) == result.day }
-  claim if succeeds { result.my_mark_day == @charted_day(id, viewer.id) }
+  claim if succeeds { @is_counted_on(id, viewer.id, result.my_mark_day) }
   claim if succeeds { (result.signature is none) == @hides_from(viewer, id) }
 
-  thread = @thread(viewer, id)
+  (thread, tally) = (@thread(viewer, id), @tally(id, viewer.id))
   Summary {
     id,
     title: thread.question.title,
@@ -55,8 +55,8 @@ pub fn State.summary(self, viewer: Viewer, id: Str) -> Summary {
     main_id: @merges.get(id)?.main_id,
     pinned_answer: @start_of_pinned_answer(id),
     reply_count: @replies.count_under(id),
-    mark_count: @marks.count_under(id),
-    my_mark_day: @marks.get((id, viewer.id)).map(mark => @mark_day(viewer.id, mark)),
+    mark_count: tally.count,
+    my_mark_day: tally.own.map(mark => @mark_day(viewer.id, mark)),
     allowed: ThreadAction.all.filter(action => @thread_refusal(viewer, id, thread, action) is none),
   }
 }
@@ -164,7 +164,7 @@ fn State.entry(self, viewer: Viewer, id: Str, thread: Thread) -> Entry {
   claim result.id == id
   claim if @threads.row(id) == thread { @is_described_by(viewer, result) }
 
-  is_known = may_know_asker(viewer, thread)
+  (is_known, tally) = (may_know_asker(viewer, thread), @tally(id, viewer.id))
   Entry {
     id,
     day: @thread_day(thread),
@@ -178,7 +178,7 @@ fn State.entry(self, viewer: Viewer, id: Str, thread: Thread) -> Entry {
     is_retired: thread.retirement is not none,
     has_pinned_answer: @replies.count_by(it => it.pinned_in, id) > 0,
     reply_count: @replies.count_under(id),
-    marks_by_others: @marks.count_under(id) - Int(@marks.has((id, viewer.id))),
+    marks_by_others: tally.count - Int(tally.own is not none),
   }
 }
 
@@ -276,8 +276,7 @@ fn State.author(self, viewer: Viewer, thread: Thread, reply: Reply) -> Author? {
 
 // The threads that the viewer has marked, newest first.
 pub fn State.marked_by(self, viewer: Viewer) -> List<Entry> {
-  keys = @marks.all_with_key(it => it.reader, viewer.id).keys()
-  @entries_of(viewer, keys.map(key => copy key.0))
+  @entries_of(viewer, @marked_ids(viewer.id))
 }
 
 // A question or a mark, as the chart counts it.

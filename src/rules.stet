@@ -180,9 +180,9 @@ pub State is saved_state.Stored {
     proved require kept_marks
 
     kept_askers_out = tx.keeps_rule(
-      "nobody marks their own question",
+      "nobody marks their own question, or the thread that it's merged into",
       marks.all_changes(before.marks, (key, _, now) => {
-        now is none or threads.get(key.0)?.asker_id != key.1
+        now is none or after.ids_in(key.0).all(id => threads.get(id)?.asker_id != key.1)
       }),
     )
     proved require kept_askers_out

@@ -176,7 +176,9 @@ test "a mark is your own, is made today, and keeps its date" {
   expect not is_allowed("bo", forum => put_mark(edit forum, "bo"))
 }
 
-test "nobody marks their own question" {
+test "nobody marks their own question, or the thread that it's merged into" {
+  user = each("bo", "cy")
+  expect (user == "cy") == is_allowed(user, forum => put_mark(edit forum, user, thread_id: "main"))
   expect not is_allowed("ann", forum => put_mark(edit forum, "ann"))
 }
 
