@@ -1,5 +1,6 @@
 // The staff's chart of the days on which confusion peaks. Each question counts once on its writer's
-// day, and each mark once on its reader's.
+// day, and each mark once on its reader's. Both belong to their main thread, whose topic and
+// retirement the filters go by.
 import server/backend { Staff }
 import ../share/days { Day }
 import ../share/limits { max_sources }
@@ -15,7 +16,7 @@ pub data Scope { last_day: LastDay, topic: Topic?, skips_retired: Bool }
 pub data Bar { key day: Day, questions: Size, marks: Size }
 
 // What one thread adds to one day's bar.
-pub data Source { thread: Summary, was_asked: Bool, marks: Size }
+pub data Source { thread: Summary, questions: Size, marks: Size }
 
 // `bars` runs from day 0 to the last day, and `later` is all the rest. `sources` are for
 // `open_day`.
@@ -35,16 +36,9 @@ export query chart(staff: Staff, db: State, scope: Scope, day: Day?) -> Chart {
   claim if succeeds { result.is_true_to(db, scope) }
 
   viewer = db.staff_viewer(staff)
-  questions = questions_in(db, viewer, scope)
-  marks = marks_on(db, staff, questions)
-  prove has_days(marks, scope.mark_days(db)) by {
-    filter_same(
-      db.saved_marks(),
-      mark => questions.any(it => it.thread_id == mark.0),
-      mark => scope.covers(db, mark.0),
-    )
-  }
-
+  covered = covered_ids(db, viewer, scope)
+  questions = points_on(db.question_points(staff), covered)
+  marks = points_on(db.mark_points(staff), covered)
   proof counts_agree(questions, scope.question_days(db), scope.last_day)
   proof counts_agree(marks, scope.mark_days(db), scope.last_day)
   prove are_saved(questions, db) and are_saved(marks, db)
@@ -61,42 +55,21 @@ export query chart(staff: Staff, db: State, scope: Scope, day: Day?) -> Chart {
   }
 }
 
-fn questions_in(db: State, viewer: Viewer, scope: Scope) -> List<Point> {
+fn covered_ids(db: State, viewer: Viewer, scope: Scope) -> Set<Text> {
   proved require viewer.is_staff  // Nobody else is shown every thread.
-  claim has_days(result, scope.question_days(db))
-  claim every id: Text {
-    result.any(point => point.thread_id == id) == scope.covers(db, id)
-  }
+  claim every id: Text { result.has(id) == scope.covers(db, id) }
 
-  entries = db.entries(viewer)
-  covered = entries.filter(entry => {
+  covered = db.entries(viewer).filter(entry => {
     (scope.topic is none or scope.topic == entry.topic)
       and not (scope.skips_retired and entry.is_retired)
   })
 
-  points = covered.map(entry => Point { thread_id: entry.id, day: entry.day })
-  spec ids = points.map(point => point.thread_id)
-  spec wanted = db.saved_thread_ids().filter(id => scope.covers(db, id))
-  prove identical(covered, entries.filter(entry => scope.covers(db, entry.id)))
-  prove ids == entries.map(entry => entry.id).filter(id => scope.covers(db, id))
-  proof permutation_map(ids, wanted, id => db.filed_day(id))
-  prove points.map(point => some(point.day)) == ids.map(id => db.filed_day(id))
-  points
+  Set.of(covered.map(entry => entry.id))
 }
 
-fn marks_on(db: State, staff: Staff, questions: [Point]) -> List<Point> {
-  spec wanted = db.saved_marks().filter(mark => questions.any(it => it.thread_id == mark.0))
-  claim result.map(point => some(point.day)) == wanted.map(mark => mark.1)
-
-  ids = Set.of(questions.map(point => point.thread_id))
-  all_marks = db.mark_points(staff)
-  marks = all_marks.filter(point => ids.has(point.thread_id))
-  prove every id: Text { ids.has(id) == questions.any(it => it.thread_id == id) }
-  prove identical(
-    marks.map(point => (point.thread_id, some(point.day))),
-    all_marks.map(point => (point.thread_id, some(point.day))).filter(mark => ids.has(mark.0)),
-  )
-  marks
+fn points_on(take points: List<Point>, thread_ids: Set<Text>) -> List<Point> {
+  points.retain(point => thread_ids.has(point.thread_id))
+  points
 }
 
 fn tally(questions: [Point], marks: [Point], last_day: LastDay) -> List<Bar> {
@@ -182,7 +155,7 @@ fn sources_of(
 
   largest.map(((id, share)) => Source {
     thread: db.summary(viewer, id),
-    was_asked: share.questions > 0,
+    questions: share.questions,
     marks: share.marks,
   })
 }
@@ -203,17 +176,18 @@ spec fn Chart.is_true_to(self, db: State, scope: Scope) -> Bool {
 }
 
 spec fn Scope.covers(self, db: State, thread_id: Str) -> Bool {
-  db.saved_topic(thread_id) is some(topic)
+  db.is_main(thread_id)
+    and db.saved_topic(thread_id) is some(topic)
     and (@topic is none or @topic == topic)
     and (db.is_current(thread_id) or not @skips_retired)
 }
 
-// The day of each question that the scope covers.
+// The day of each question whose main thread the scope covers.
 spec fn Scope.question_days(self, db: State) -> List<Day?> {
-  db.saved_thread_ids().filter(id => @covers(db, id)).map(id => db.filed_day(id))
+  db.saved_questions().filter(question => @covers(db, question.0)).map(question => question.1)
 }
 
-// The day of each mark on those questions.
+// The day of each mark that counts toward those threads.
 spec fn Scope.mark_days(self, db: State) -> List<Day?> {
   db.saved_marks().filter(mark => @covers(db, mark.0)).map(mark => mark.1)
 }

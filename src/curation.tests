@@ -2,6 +2,7 @@ import calls { Edit }
 import tasks
 import test_tabs { css, in_row }
 import server/scenarios { TestClient, becomes_true, kill, start, wait }
+import ../share/topics { Topic }
 import ./account { signed_in }
 import ./browse { Filter, Status }
 import ./confusion { Scope }
@@ -202,8 +203,8 @@ fn found(reader: TestClient, search: Str, status: Status) -> Int {
 }
 
 // The day, questions and marks of each bar that has any.
-pub fn charted(skips_retired: Bool = false) -> List<(Int, Int, Int)> {
-  scope = Scope { last_day: 365, topic: none, skips_retired }
+pub fn charted(skips_retired: Bool = false, topic: Topic? = none) -> List<(Int, Int, Int)> {
+  scope = Scope { last_day: 365, topic, skips_retired }
   bars = signed_in("admin").send(Server.confusion.chart(scope, none)).bars
   bars.filter(it => it.questions + it.marks > 0).map(it => (it.day, it.questions, it.marks))
 }

@@ -69,6 +69,22 @@ fn State.counted_marks(self, main_id: Str) -> Map<Text, CountedMark> {
   counted
 }
 
+// Every row of `marks` that counts, whether or not its thread is merged.
+fn State.all_counted_marks(self) -> List<((Text, Text), Mark)> {
+  var by_main = Map<Text, Map<Text, CountedMark>>()
+  for merge in @merges.all().values() {
+    if not by_main.has(merge.main_id) { by_main[merge.main_id] = @counted_marks(merge.main_id) }
+  }
+
+  var rows = @marks.all().to_list()
+  rows.retain((((thread_id, reader_id), _)) => {
+    counted = by_main.get(@main_id(thread_id)) else return true
+    counted.get(reader_id)?.thread_id == thread_id
+  })
+
+  rows
+}
+
 // How many marks a thread shows, and which of them is the reader's own.
 data Tally { count: Int, own: Mark? }
 

@@ -176,9 +176,16 @@ spec fn State.keeps_days_of(self, before: State) -> Bool {
   }
 }
 
-// Each mark's thread, and the day that it's charted on.
+// Each question's main thread, and the day that it's filed under.
+pub spec fn State.saved_questions(self) -> List<(Text, Day?)> {
+  claim every (id, _) in result { id.size <= Size.max_items() }
+
+  @threads.entries().map(((id, _)) => (@main_of(id), @filed_day(id)))
+}
+
+// The main thread of each mark that counts, and the day that it's charted on.
 pub spec fn State.saved_marks(self) -> List<(Text, Day?)> {
   claim every (id, _) in result { id.size <= Size.max_items() }
 
-  @marks.entries().map(((key, _)) => (key.0, @charted_day(key.0, key.1)))
+  @marks.entries().filter(((key, _)) => @counts(key.0, key.1)).map(((key, _)) => (@main_of(key.0), @charted_day(key.0, key.1)))
 }

@@ -1,7 +1,8 @@
 import tasks
+import test_tabs { css }
 import server/scenarios { TestClient, kill, start, wait }
 import ./account { signed_in }
-import ./curation { pin, restoring, retire_thread, take_thread_down }
+import ./curation { charted, pin, restoring, retire_thread, take_thread_down }
 import ./journal
 import ./main { play }
 import ./marks { mark }
@@ -225,7 +226,10 @@ test "marking a merged thread again changes nothing, and taking it back removes 
     expect payday.mark_counts() == (2, 0) and marks_of(payday.cy).is_empty()
     wait(24h)
     mark(payday.cy, payday.main)
+    expect charted() == [(3, 1, 0), (8, 0, 1), (12, 1, 0), (22, 0, 2)]
     separate_thread(payday.duplicate)
+    expect charted(topic: :pay) == [(5, 0, 1), (8, 0, 1), (12, 1, 0)]
+    expect charted(topic: :work) == [(3, 1, 0), (14, 0, 1), (22, 0, 2)]
     expect payday.mark_counts() == (2, 3) and marks_of(payday.cy) == [("When is payday?", some(8))]
   })
 }
@@ -247,5 +251,50 @@ test "someone who marks both threads as they're merged is counted once" {
       expect statuses[0] < 300 and (statuses[1] < 300 or statuses[1] == 403) and statuses[2] < 300
       expect summary_for(cy, ids[0]).mark_count == 1 and marks_of(cy) == [("Payday?", some(5))]
     })
+  })
+}
+
+// ## The chart
+
+test "the chart keeps each question on its day, and goes by the main thread's topic and retirement" {
+  play(() => {
+    payday = ask_twice()
+    expect charted() == [(3, 1, 0), (5, 0, 2), (7, 0, 1), (12, 1, 0), (14, 0, 1), (22, 0, 2)]
+    merge_into(payday.duplicate, payday.main)
+    merged = [(3, 1, 0), (5, 0, 1), (12, 1, 0), (22, 0, 2)]
+    expect charted() == merged and charted(topic: :pay) == merged and charted(topic: :work) == []
+    retire_thread(payday.main)
+    expect charted() == merged and charted(skips_retired: true) == []
+  })
+}
+
+// Cy's start date moves one day earlier, and Bo's two.
+fn refile_after_restart() {
+  kill()
+  start([])
+  admin = signed_in("admin")
+  _ = admin.send(set_date(id_of(admin, "cy"), "2027-02-25", "2027-02-24"))
+  _ = admin.send(set_date(id_of(admin, "bo"), "2027-02-27", "2027-02-25"))
+}
+
+test "a new start date refiles what's in a merged thread, even the marks that don't count" {
+  play(() => {
+    payday = merged_payday()
+    refile_after_restart()
+    expect charted() == [(5, 1, 0), (6, 0, 1), (12, 1, 0), (22, 0, 2)]
+    separate_thread(payday.duplicate)
+    expect payday.mark_counts() == (2, 4)
+    expect charted()
+      == [(5, 1, 0), (6, 0, 1), (7, 0, 1), (8, 0, 1), (12, 1, 0), (14, 0, 1), (22, 0, 2)]
+  })
+}
+
+test "a merged thread is behind a bar once, with all that it adds" with test_tabs {
+  play(() => {
+    payday = merged_payday()
+    for name in ["fay", "gus"] { merge_into(asked(hire(name, 3), "Wages?"), payday.main) }
+    tab = signed_in("admin").open_tab("/confusion?day=5")
+    expect tab.texts(css("#sources .title")) == ["When is payday?"]
+    expect tab.texts(css("#sources .note")) == ["Asked 2 times on this day, with 1 mark"]
   })
 }

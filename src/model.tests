@@ -272,13 +272,13 @@ fn Forum.compare_chart(self, topic: Topic?, skips_retired: Bool) {
   // Behind the highest bar are the 25 threads that add most to it. A tie may go either way.
   open_day = chart.open_day else return
   shares = covered.map(it => {
-    (it.id, max(0, it.asked.day) == open_day, it.marks.count(mark => max(0, mark.day) == open_day))
+    (it.id, Int(max(0, it.asked.day) == open_day), it.marks.count(mark => max(0, mark.day) == open_day))
   })
 
-  totals = shares.map(((_, was_asked, count)) => Int(was_asked) + count).filter(total => total > 0)
-  expect chart.sources.map(it => Int(it.was_asked) + it.marks)
+  totals = shares.map(((_, questions, count)) => questions + count).filter(total => total > 0)
+  expect chart.sources.map(it => it.questions + it.marks)
     == totals.sorted().reversed()[..min(25, totals.size)]
-  expect chart.sources.all(it => shares.has((it.thread.id, it.was_asked, Int(it.marks))))
+  expect chart.sources.all(it => shares.has((it.thread.id, Int(it.questions), Int(it.marks))))
   expect Set.of(chart.sources.map(it => it.thread.id)).size == chart.sources.size
 }
 

@@ -109,6 +109,8 @@ pub fn Entry.is_aging(self, today: Date) -> Bool {
     and time.days_between(date, today) > days_until_aging
 }
 
+fn Thread.asked_time(self) -> Moment { @asked_at else @asked_on.start_of_day() }
+
 // After a change of time zone, a thread can be checked on an earlier date than it was asked.
 fn Thread.unchecked_since(self) -> Date {
   if @checked_on is some(checked_on) and checked_on > @asked_on { checked_on } else { @asked_on }
@@ -169,7 +171,7 @@ fn State.entry(self, viewer: Viewer, id: Str, thread: Thread) -> Entry {
     id,
     day: @thread_day(thread),
     unchecked_since: if viewer.is_staff { thread.unchecked_since() } else { none },
-    asked_at: if is_known { thread.asked_at else thread.asked_on.start_of_day() } else { none },
+    asked_at: if is_known { thread.asked_time() } else { none },
     topic: thread.question.topic,
     is_mine: thread.asker_id == viewer.id,
     is_alongside: is_known
@@ -279,14 +281,27 @@ pub fn State.marked_by(self, viewer: Viewer) -> List<Entry> {
   @entries_of(viewer, @marked_ids(viewer.id))
 }
 
-// A question or a mark, as the chart counts it.
+// ## The chart
+
+// A question or a mark, as the chart counts it. `thread_id` is its main thread's.
 pub data Point { thread_id: Text, day: Day }
 
+// Newest first.
+pub fn State.question_points(self, _staff: backend.Staff) -> List<Point> {
+  // There's one point for each question, on its writer's day.
+  claim is_permutation(result.map(point => (point.thread_id, some(point.day))), @saved_questions())
+
+  var rows = @threads.all().to_list()
+  rows.sort_by(((_, thread)) => -thread.asked_time().micros())
+  rows.map(((id, thread)) => Point { thread_id: @main_id(id), day: @thread_day(thread) })
+}
+
 pub fn State.mark_points(self, _staff: backend.Staff) -> List<Point> {
-  // There's one point for each mark, on its reader's day.
+  // There's one point for each mark that counts, on its reader's day.
   claim result.map(point => (point.thread_id, some(point.day))) == @saved_marks()
 
-  @marks.all()
-    .to_list()
-    .map((((thread_id, reader_id), mark)) => Point { thread_id, day: @mark_day(reader_id, mark) })
+  @all_counted_marks().map((((thread_id, reader_id), mark)) => Point {
+    thread_id: @main_id(thread_id),
+    day: @mark_day(reader_id, mark),
+  })
 }

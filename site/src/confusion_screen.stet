@@ -93,8 +93,9 @@ view Sources(day: Day, sources: [Source]) {
 
 fn share_of(source: Source) -> Text {
   marks = source.marks.with_noun("mark", "marks")
-  if not source.was_asked { return "{marks} on this day" }
-  if source.marks == 0 { "Asked on this day" } else { "Asked on this day, with {marks}" }
+  if source.questions == 0 { return "{marks} on this day" }
+  asked = if source.questions == 1 { "Asked" } else { "Asked {source.questions} times" }
+  if source.marks == 0 { "{asked} on this day" } else { "{asked} on this day, with {marks}" }
 }
 
 view Peaks(chart: Chart, on.open: Day) {
