@@ -3,7 +3,7 @@ import text_search
 import server/backend { User }
 import ../share/days { Day }
 import ../share/topics { Topic }
-import ./state { Entry, State, Summary }
+import ./state { Entry, State, Summary, Viewer }
 
 pub type Status = current | unanswered | retired
 
@@ -20,7 +20,8 @@ pub data Filter {
 
 pub data DayCount { day: Day, count: Int }
 
-// `calendar` ignores `from` and `to`, so that it can show which other days have something.
+// `calendar` ignores `from` and `to`, so that it can show which other days have something. It
+// has a merged thread on each day that it was asked.
 pub data Results {
   threads: List<Summary>,
   total: Size,
@@ -34,11 +35,8 @@ const page_size = 20
 // A page that's past the end gives the last one, since the list may have shrunk.
 export query list(user: User, db: State, filter: Filter, page: Int) -> Results {
   viewer = db.viewer(user)
-  words = text_search.fold(filter.search).words().list().map(word => Text(word))
-  matching =
-    db.entries(viewer).filter(entry => filter.keeps(entry) and db.mentions(viewer, entry.id, words))
-  var found =
-    matching.filter(entry => (filter.from else 0) <= entry.day <= (filter.to else entry.day))
+  matching = matching_any_day(db, viewer, filter)
+  var found = matching.filter(entry => entry.askings.any(it => filter.has_day(it.day)))
   found.sort_by(entry => (entry.day, -entry.marks_by_others))
 
   page_count = max(1, found.size.ceil_div(page_size))
@@ -53,6 +51,15 @@ export query list(user: User, db: State, filter: Filter, page: Int) -> Results {
   }
 }
 
+fn matching_any_day(db: State, viewer: Viewer, filter: Filter) -> List<Entry> {
+  words = text_search.fold(filter.search).words().list().map(word => Text(word))
+  db.entries(viewer).filter(entry => {
+    filter.keeps(entry) and entry.askings.any(it => db.mentions(viewer, it.id, words))
+  })
+}
+
+fn Filter.has_day(self, day: Day) -> Bool { (@from else 0) <= day <= (@to else day) }
+
 fn Filter.keeps(self, entry: Entry) -> Bool {
   has_status = match @status {
     :current => not entry.is_retired
@@ -65,6 +72,9 @@ fn Filter.keeps(self, entry: Entry) -> Bool {
 
 fn count_by_day(entries: [Entry]) -> List<DayCount> {
   var counts = Map<Day, Int>()
-  for entry in entries { counts.get_or_insert(entry.day, 0) += 1 }
+  for entry in entries {
+    for day in Set.of(entry.askings.map(it => it.day)) { counts.get_or_insert(day, 0) += 1 }
+  }
+
   counts.map((day, count) => DayCount { day, count })
 }

@@ -57,7 +57,7 @@ spec fn State.is_there_for_caller(self, tx: Tx, thread_id: Str) -> Bool {
 }
 
 pub spec fn State.thread_ids_for(self, viewer: Viewer) -> List<Text> {
-  @saved_thread_ids().filter(id => @is_there_for(viewer, id))
+  @saved_thread_ids().filter(id => @is_there_for(viewer, id) and @is_main(id))
 }
 
 pub spec fn State.is_asked_by(self, thread_id: Str, person_id: Str) -> Bool {

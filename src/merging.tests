@@ -2,12 +2,15 @@ import tasks
 import test_tabs { css }
 import server/scenarios { TestClient, kill, start, wait }
 import ./account { signed_in }
+import ./browse { Filter }
 import ./curation { charted, pin, restoring, retire_thread, take_thread_down }
+import ./desk
 import ./journal
 import ./main { play }
 import ./marks { mark }
 import ./people { id_of, invited }
 import ./replies { replied, rewording }
+import ./similar
 import ./start_dates { hire, set_date }
 import ./threads { asked, revise, seen_question, summary_for }
 
@@ -296,5 +299,62 @@ test "a merged thread is behind a bar once, with all that it adds" with test_tab
     tab = signed_in("admin").open_tab("/confusion?day=5")
     expect tab.texts(css("#sources .title")) == ["When is payday?"]
     expect tab.texts(css("#sources .note")) == ["Asked 2 times on this day, with 1 mark"]
+  })
+}
+
+// ## Lists
+
+fn listed(reader: TestClient, filter: Filter) -> List<Text> {
+  results = reader.send(Server.browse.list(filter, 1))
+  expect results.total == results.threads.size
+  results.threads.map(it => it.title)
+}
+
+test "lists, searches and suggestions have the main thread in place of its duplicates, once" {
+  play(() => {
+    payday = merged_payday()
+    cy = payday.cy
+    main: List<Text> = ["When is payday?"]
+    for search in ["", "salary", "payroll", "pay", "25th"] {
+      expect listed(cy, Filter { search }) == main
+    }
+
+    expect listed(cy, Filter { from: 1, to: 4 }) == main and listed(cy, Filter { to: 12 }) == main
+    expect listed(cy, Filter { search: "25th", to: 4 }) == main
+    for filter in [
+      Filter { from: 4, to: 11 },
+      Filter { search: "salary 25th" },
+      Filter { topic: :work },
+    ] {
+      expect listed(cy, filter).is_empty()
+    }
+
+    for title in ["salary date", "salary on payday"] {
+      expect cy.send(Server.similar.to(title)).map(it => it.title) == main
+    }
+
+    desk = signed_in("admin").send(Server.desk.overview())
+    expect desk.unpinned.total == 0 and desk.unanswered.total == 0
+  })
+}
+
+test "a main thread's replies are its own, and the calendar has it once on each of its days" {
+  play(() => {
+    (ann, bo) = (hire("ann", 12), hire("bo", 3))
+    main = asked(ann, "Payday?")
+    for asker in [copy ann, copy bo, copy bo] {
+      duplicate = asked(asker, "Wages?")
+      pin(replied(ann, duplicate, "The 25th."))
+      merge_into(duplicate, main)
+    }
+
+    expect listed(bo, Filter { status: :unanswered }) == ["Payday?"]
+    expect signed_in("admin").send(Server.desk.overview()).unanswered.total == 1
+    calendar = bo.send(Server.browse.list(Filter {}, 1)).calendar
+    expect calendar.map(it => (Int(it.day), it.count)).sorted() == [(3, 1), (12, 1)]
+
+    retire_thread(main)
+    expect listed(bo, Filter {}).is_empty() and bo.send(Server.similar.to("wages")).is_empty()
+    expect listed(bo, Filter { search: "wages", status: :retired }) == ["Payday?"]
   })
 }

@@ -83,11 +83,15 @@ fn State.start_of_pinned_answer(self, thread_id: Str) -> Text? {
   if text.size <= 400 { text } else { "{text.first_bytes(400)}…" }
 }
 
+// One of a thread's questions, which is its own or a duplicate's.
+pub data Asking { id: Text, day: Day }
+
 // Just enough of a thread to choose and rank it by. Where a thread is listed can give away as much
 // as its card does, so for a hidden name this has no date or time, and is never `is_alongside`.
 pub data Entry {
   id: Text,
   day: Day,
+  askings: List<Asking>,
   unchecked_since: Date?,  // When it was asked or last found to be right. Only staff are told.
   asked_at: Moment?,
   topic: Topic,
@@ -131,18 +135,18 @@ pub spec fn State.is_described_by(self, viewer: Viewer, entry: Entry) -> Bool {
     and (entry.reply_count > 0) == @has_replies(entry.id)
 }
 
-// Whether these have each thread that's there for the viewer once, as it's saved, and no other.
+// Whether these have each main thread that's there for the viewer once, as it's saved, and no other.
 pub spec fn State.is_listed_by(self, viewer: Viewer, entries: [Entry]) -> Bool {
   is_permutation(entries.map(entry => entry.id), @thread_ids_for(viewer))
     and every entry in entries { @is_described_by(viewer, entry) }
 }
 
-// Every thread that the viewer may read, newest first.
+// Every thread that the viewer may read, newest first. A main thread stands for its duplicates.
 pub fn State.entries(self, viewer: Viewer) -> List<Entry> {
   claim @is_listed_by(viewer, result)
 
   var rows = @threads.all().to_list()
-  rows.retain(((_, thread)) => may_read(viewer, thread))
+  rows.retain(((id, thread)) => may_read(viewer, thread) and not @is_duplicate(id))
   entries = rows.map(((id, thread)) => @entry(viewer, id, thread))
   prove entries.map(entry => entry.id) == @thread_ids_for(viewer)
   newest_first(entries)
@@ -164,12 +168,13 @@ fn newest_first(take entries: List<Entry>) -> List<Entry> {
 
 fn State.entry(self, viewer: Viewer, id: Str, thread: Thread) -> Entry {
   claim result.id == id
-  claim if @threads.row(id) == thread { @is_described_by(viewer, result) }
+  claim if @threads.row(id) == thread and @is_main(id) { @is_described_by(viewer, result) }
 
   (is_known, tally) = (may_know_asker(viewer, thread), @tally(id, viewer.id))
   Entry {
     id,
     day: @thread_day(thread),
+    askings: [@asking(id, thread)] + @duplicate_ids(id).map(other => @asking(other, @merged_thread(other))),
     unchecked_since: if viewer.is_staff { thread.unchecked_since() } else { none },
     asked_at: if is_known { thread.asked_time() } else { none },
     topic: thread.question.topic,
@@ -184,7 +189,9 @@ fn State.entry(self, viewer: Viewer, id: Str, thread: Thread) -> Entry {
   }
 }
 
-// The viewer's own threads, newest first.
+fn State.asking(self, id: Str, thread: Thread) -> Asking { Asking { id, day: @thread_day(thread) } }
+
+// The viewer's own threads, newest first, even those that are duplicates.
 pub fn State.asked_by(self, viewer: Viewer) -> List<Entry> {
   @entries_of(viewer, @threads.all_with_key(it => it.asker, viewer.id).keys())
 }

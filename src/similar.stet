@@ -12,20 +12,26 @@ const common_words = """
   will with would you your
   """
 
-// Those with the most words in common come first, and then the most marked.
+// Those with the most words in common come first, and then the most marked. A merged thread goes by
+// the closest of its questions.
 export query to(user: User, db: State, title: Title) -> List<Summary> {
   viewer = db.viewer(user)
   typed = key_words(title).filter(word => not common_words.words().any(common => common == word))
   var matches = db.entries(viewer).filter_map(entry => {
     if entry.is_retired { return none }
-    words = key_words(db.question(viewer, entry.id).title)
-    shared = typed.count(word => words.any(other => are_alike(word, other)))
+    counts = entry.askings.map(it => count_shared(typed, db.question(viewer, it.id).title))
+    shared = counts.max() else panic("every thread has a question")
     if shared == 0 { none } else { (shared, copy entry) }
   })
 
   matches.sort_by(((shared, entry)) => (-shared, -entry.marks_by_others))
   matches.truncate(max_suggestions)
   matches.map(((_, entry)) => db.summary(viewer, entry.id))
+}
+
+fn count_shared(typed: [Text], title: Str) -> Int {
+  words = key_words(title)
+  typed.count(word => words.any(other => are_alike(word, other)))
 }
 
 // The words of three letters or more, without case, accents or punctuation.
