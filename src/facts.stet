@@ -162,6 +162,15 @@ pub spec fn State.filed_day(self, thread_id: Str) -> Day? {
   days.day_on(try @start_dates.row(thread.asker_id), thread.asked_on)
 }
 
+pub spec fn State.is_filed_within(self, thread_id: Str, first: Int, last: Int) -> Bool {
+  @filed_day(thread_id) is some(day) and first <= day <= last
+}
+
+// Whether that's true of the main thread or of one of its duplicates.
+pub spec fn State.has_question_within(self, main_id: Str, first: Int, last: Int) -> Bool {
+  any id: Text { @main_of(id) == main_id and @is_filed_within(id, first, last) }
+}
+
 // A mark is charted on the day that its own reader had reached.
 pub spec fn State.charted_day(self, thread_id: Str, reader_id: Str) -> Day? {
   days.day_on(try @start_dates.row(reader_id), (try @marks.row((thread_id, reader_id))).made_on)

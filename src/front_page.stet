@@ -3,7 +3,7 @@ import time { Date }
 import server/backend { Now, User }
 import ../share/days { Day }
 import ./account { Stage }
-import ./state { Entry, State, Summary, Viewer }
+import ./state { Asking, Entry, State, Summary, Viewer }
 
 // The first few threads of a list that has `total` in all.
 pub data Shelf { threads: List<Summary>, total: Int }
@@ -57,15 +57,38 @@ table Place.room(self) -> Size {
   :unanswered => 3
 }
 
+// Whether the question's day and asker would put it here.
+fn Place.suits(self, asking: Asking, today: Day) -> Bool {
+  is_near = (asking.day - today).abs() <= days.nearby
+  match self {
+    :around => is_near and not asking.is_alongside
+    :alongside => is_near and asking.is_alongside
+    :coming(day) => asking.day == day
+    :unanswered => asking.day < today - days.nearby
+  }
+}
+
+// A merged thread is met at each stage where it was asked, but only once around today, and once in
+// the coming week.
 fn Place.takes(self, entry: Entry, today: Day) -> Bool {
   if entry.is_retired or entry.is_mine { return false }
-  is_near = (entry.day - today).abs() <= days.nearby
-  match self {
-    :around => is_near and not entry.is_alongside
-    :alongside => is_near and entry.is_alongside
-    :coming(day) => entry.day == day
-    :unanswered => entry.reply_count == 0 and entry.day < today - days.nearby
+  entry.askings.any(it => @suits(it, today)) and match self {
+    :around => true
+    :alongside => not entry.askings.any(it => Place.around.suits(it, today))
+    :coming(day) => not entry.askings.any(it => today < it.day < day)
+    :unanswered => entry.reply_count == 0
   }
+}
+
+// The very day's questions come first, then the most marked, and then the newest, with hidden names
+// last. A merged thread goes by the best of its questions that suit this place.
+fn Place.rank(self, entry: Entry, today: Day) -> (Bool, Int, Bool, Int, Text) {
+  marks = if self is :unanswered { 0 } else { entry.marks_by_others }
+  ranks = entry.askings.filter(it => @suits(it, today)).map(it => {
+    (it.day != today, -marks, it.asked_at is none, -(it.asked_at?.micros() else 0), it.id)
+  })
+
+  ranks.min() else panic("only a thread that it takes is ranked")
 }
 
 fn shelf_at(place: Place, db: State, viewer: Viewer, entries: [Entry], today: Day) -> Shelf {
@@ -77,11 +100,7 @@ fn shelf_at(place: Place, db: State, viewer: Viewer, entries: [Entry], today: Da
   prove chosen.size
     == entries.map(entry => entry.id).count(id => place.is_for(id, db, viewer, today))
 
-  // The very day's questions come first, and then the most marked. Ties stay in the order given.
-  if place is not :unanswered {
-    chosen.sort_by(entry => (entry.day != today, -entry.marks_by_others))
-  }
-
+  chosen.sort_by(entry => place.rank(entry, today))
   prove every entry in chosen { place.is_for(entry.id, db, viewer, today) }
   Shelf(db, viewer, chosen, limit: place.room())
 }
@@ -136,12 +155,18 @@ spec fn Shelf.fills(self, place: Place, db: State, viewer: Viewer, today: Day) -
 
 // This is `Place.takes` again, from the saved rows and NOTES.md. Keep the two apart.
 spec fn Place.is_for(self, thread_id: Str, db: State, viewer: Viewer, today: Day) -> Bool {
-  if not db.is_current(thread_id) or db.is_asked_by(thread_id, viewer.id) { return false }
-  day = db.filed_day(thread_id) else return false
+  if not db.is_current(thread_id) or db.is_asked_in(thread_id, viewer.id) { return false }
+  is_from_earlier = any id: Text {
+    db.main_of(id) == thread_id
+      and db.is_filed_within(id, today - 2, today + 2)
+      and not db.is_alongside(viewer, id)
+  }
+
   match self {
-    :around => today - 2 <= day <= today + 2 and not db.is_alongside(viewer, thread_id)
-    :alongside => today - 2 <= day <= today + 2 and db.is_alongside(viewer, thread_id)
-    :coming(wanted) => day == wanted
-    :unanswered => day < today - 2 and not db.has_replies(thread_id)
+    :around => is_from_earlier
+    :alongside => db.has_question_within(thread_id, today - 2, today + 2) and not is_from_earlier
+    :coming(day) => db.has_question_within(thread_id, day, day)
+      and not db.has_question_within(thread_id, today + 1, day - 1)
+    :unanswered => db.has_question_within(thread_id, 0, today - 3) and not db.has_replies(thread_id)
   }
 }

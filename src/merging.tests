@@ -5,6 +5,7 @@ import ./account { signed_in }
 import ./browse { Filter }
 import ./curation { charted, pin, restoring, retire_thread, take_thread_down }
 import ./desk
+import ./front_page
 import ./journal
 import ./main { play }
 import ./marks { mark }
@@ -356,5 +357,74 @@ test "a main thread's replies are its own, and the calendar has it once on each 
     retire_thread(main)
     expect listed(bo, Filter {}).is_empty() and bo.send(Server.similar.to("wages")).is_empty()
     expect listed(bo, Filter { search: "wages", status: :retired }) == ["Payday?"]
+  })
+}
+
+// ## The front page
+
+// Where each thread is on the reader's front page, in order.
+fn places(reader: TestClient) -> List<Text> {
+  page = reader.send(Server.front_page.mine()) else panic("every hire has a front page")
+  page.around.threads.map(it => "Earlier: {it.title}")
+    + page.alongside.threads.map(it => "Alongside: {it.title}")
+    + page.week.flat_map(coming => coming.shelf.threads.map(it => "Day {coming.day}: {it.title}"))
+    + page.unanswered.threads.map(it => "Passed: {it.title}")
+}
+
+test "a merged thread is met at each stage where it was asked, but not by those who asked" {
+  play(() => {
+    payday = merged_payday()
+
+    // It's March 3, so these are on days 3, 8 and 12.
+    (fay, gus, hal) = (hire("fay", 1), hire("gus", 6), hire("hal", 10))
+    expect places(fay) == ["Earlier: When is payday?"] and places(hal) == places(fay)
+    expect places(gus) == ["Day 12: When is payday?"]
+    expect places(payday.bo).is_empty() and places(payday.ann).is_empty()
+
+    retire_thread(payday.main)
+    for reader in [fay, gus, hal] { expect places(reader).is_empty() }
+  })
+}
+
+test "a merged thread is listed once around today, and once in the coming week" {
+  play(() => {
+    (anns, fays) = (asked(hire("ann", 12), "Payday?"), asked(hire("fay", 13), "Pay?"))
+    merge_into(asked(hire("gus", 11), "Wages?"), fays)
+    merge_into(fays, anns)
+    expect places(hire("hal", 11)) == ["Earlier: Payday?", "Day 12: Payday?"]
+    expect places(hire("ida", 14)) == ["Alongside: Payday?", "Passed: Payday?"]
+    expect places(hire("jo", 5)) == ["Day 11: Payday?"]
+  })
+}
+
+test "a merged thread takes the best place that any of its questions would, with all its marks" {
+  play(() => {
+    (ann, bo, cy, di) = (hire("ann", 40), hire("bo", 11), hire("cy", 50), hire("di", 50))
+    (main, old) = (asked(ann, "Main"), asked(bo, "Old duplicate"))
+    marked = asked(bo, "Marked")
+    reader = hire("ed", 10)
+    merge_into(old, main)
+    expect places(reader)[..2] == ["Earlier: Marked", "Earlier: Main"]
+
+    merge_into(asked(bo, "New duplicate"), main)
+    expect places(reader)[..2] == ["Earlier: Main", "Earlier: Marked"]
+    mark(cy, marked)
+    expect places(reader)[..2] == ["Earlier: Marked", "Earlier: Main"]
+
+    separate_thread(old)
+    for (marker, id) in [(cy, copy old), (di, copy main)] { mark(marker, id) }
+    mark(ann, marked)
+    merge_into(old, main)
+    expect places(reader)[..2] == ["Earlier: Main", "Earlier: Marked"]
+  })
+}
+
+test "a duplicate from the reader's very day puts its main thread first" {
+  play(() => {
+    main = asked(hire("ann", 13), "Main")
+    mark(hire("cy", 50), asked(signed_in("ann"), "Marked"))
+    merge_into(asked(hire("bo", 12), "Duplicate"), main)
+    wait(24h)
+    expect places(hire("ed", 11))[..2] == ["Earlier: Main", "Earlier: Marked"]
   })
 }

@@ -84,10 +84,15 @@ fn State.start_of_pinned_answer(self, thread_id: Str) -> Text? {
 }
 
 // One of a thread's questions, which is its own or a duplicate's.
-pub data Asking { id: Text, day: Day }
+pub data Asking {
+  id: Text,
+  day: Day,
+  asked_at: Moment?,
+  is_alongside: Bool,  // Its asker started with the viewer, or since.
+}
 
 // Just enough of a thread to choose and rank it by. Where a thread is listed can give away as much
-// as its card does, so for a hidden name this has no date or time, and is never `is_alongside`.
+// as its card does, so a question with a hidden name has no time here, and is never `is_alongside`.
 pub data Entry {
   id: Text,
   day: Day,
@@ -95,8 +100,7 @@ pub data Entry {
   unchecked_since: Date?,  // When it was asked or last found to be right. Only staff are told.
   asked_at: Moment?,
   topic: Topic,
-  is_mine: Bool,
-  is_alongside: Bool,  // Its asker started with the viewer, or since.
+  is_mine: Bool,  // The viewer asked one of its questions.
   is_retired: Bool,
   has_pinned_answer: Bool,
   reply_count: Size,
@@ -130,9 +134,12 @@ pub spec fn State.is_described_by(self, viewer: Viewer, entry: Entry) -> Bool {
   @filed_day(entry.id) == entry.day
     and @saved_topic(entry.id) == entry.topic
     and entry.is_retired == not @is_current(entry.id)
-    and entry.is_mine == @is_asked_by(entry.id, viewer.id)
-    and entry.is_alongside == @is_alongside(viewer, entry.id)
+    and entry.is_mine == @is_asked_in(entry.id, viewer.id)
     and (entry.reply_count > 0) == @has_replies(entry.id)
+    and every id: Text { entry.askings.any(it => it.id == id) == (@main_of(id) == entry.id) }
+    and every it in entry.askings {
+      @filed_day(it.id) == it.day and it.is_alongside == @is_alongside(viewer, it.id)
+    }
 }
 
 // Whether these have each main thread that's there for the viewer once, as it's saved, and no other.
@@ -170,18 +177,16 @@ fn State.entry(self, viewer: Viewer, id: Str, thread: Thread) -> Entry {
   claim result.id == id
   claim if @threads.row(id) == thread and @is_main(id) { @is_described_by(viewer, result) }
 
-  (is_known, tally) = (may_know_asker(viewer, thread), @tally(id, viewer.id))
+  (own, tally) = (@asking(viewer, id, thread), @tally(id, viewer.id))
+  others = @duplicate_ids(id).map(other => @asking(viewer, other, @merged_thread(other)))
   Entry {
     id,
-    day: @thread_day(thread),
-    askings: [@asking(id, thread)] + @duplicate_ids(id).map(other => @asking(other, @merged_thread(other))),
+    day: own.day,
+    askings: [own] + others,
     unchecked_since: if viewer.is_staff { thread.unchecked_since() } else { none },
-    asked_at: if is_known { thread.asked_time() } else { none },
+    asked_at: own.asked_at,
     topic: thread.question.topic,
-    is_mine: thread.asker_id == viewer.id,
-    is_alongside: is_known
-      and viewer.start_date is some(own)
-      and @filing_date(thread.asker_id) >= own,
+    is_mine: @has_asked_in(id, thread, viewer.id),
     is_retired: thread.retirement is not none,
     has_pinned_answer: @replies.count_by(it => it.pinned_in, id) > 0,
     reply_count: @replies.count_under(id),
@@ -189,7 +194,17 @@ fn State.entry(self, viewer: Viewer, id: Str, thread: Thread) -> Entry {
   }
 }
 
-fn State.asking(self, id: Str, thread: Thread) -> Asking { Asking { id, day: @thread_day(thread) } }
+fn State.asking(self, viewer: Viewer, id: Str, thread: Thread) -> Asking {
+  is_known = may_know_asker(viewer, thread)
+  Asking {
+    id,
+    day: @thread_day(thread),
+    asked_at: if is_known { thread.asked_time() } else { none },
+    is_alongside: is_known
+      and viewer.start_date is some(own)
+      and @filing_date(thread.asker_id) >= own,
+  }
+}
 
 // The viewer's own threads, newest first, even those that are duplicates.
 pub fn State.asked_by(self, viewer: Viewer) -> List<Entry> {
