@@ -44,6 +44,15 @@ pub fn on_your(day: Day) -> Text {
   if day == 0 { "before your first day" } else { "on your day {day}" }
 }
 
+// As in "on days 3 and 5". Each day is named once, lowest first, and there has to be one.
+pub fn on_days(reached: [Day]) -> Text {
+  numbers = Set.of(reached.filter(day => day > 0).sorted()).map(day => "{day}")
+  last = numbers.last() else return "before day 1"
+  others = numbers[..numbers.size - 1]
+  named = if others.is_empty() { "on day {last}" } else { "on days {others.join(", ")} and {last}" }
+  if reached.has(0) { "before day 1 and {named}" } else { named }
+}
+
 const ordinals: [Str] = [
   "first", "second", "third", "fourth", "fifth", "sixth", "seventh", "eighth", "ninth", "tenth",
   "eleventh", "twelfth", "thirteenth", "fourteenth", "fifteenth", "sixteenth", "seventeenth",

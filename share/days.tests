@@ -15,3 +15,11 @@ expect [1, 12, 20].map(n => ordinal(n)) == ["first", "twelfth", "twentieth"]
 
 expect [21, 42, 63, 90, 111, 1_001].map(n => ordinal(n))
   == ["21st", "42nd", "63rd", "90th", "111th", "1,001st"]
+
+test on_days {
+  [5]        => "on day 5"
+  [5, 3, 5]  => "on days 3 and 5"
+  [12, 3, 5] => "on days 3, 5 and 12"
+  [0, 0]     => "before day 1"
+  [5, 0, 3]  => "before day 1 and on days 3 and 5"
+}

@@ -1,6 +1,6 @@
 import tasks
 import test_tabs { css }
-import server/scenarios { TestClient, kill, start, wait }
+import server/scenarios { TestClient, becomes_true, kill, start, wait }
 import ./account { signed_in }
 import ./browse { Filter }
 import ./curation { charted, pin, restoring, retire_thread, take_thread_down }
@@ -13,7 +13,7 @@ import ./people { id_of, invited }
 import ./replies { replied, rewording }
 import ./similar
 import ./start_dates { hire, set_date }
-import ./threads { asked, revise, seen_question, summary_for }
+import ./threads { asked, revise, seen_question, summary_for, unnamed }
 
 with scenarios
 
@@ -426,5 +426,111 @@ test "a duplicate from the reader's very day puts its main thread first" {
     merge_into(asked(hire("bo", 12), "Duplicate"), main)
     wait(24h)
     expect places(hire("ed", 11))[..2] == ["Earlier: Main", "Earlier: Marked"]
+  })
+}
+
+// ## Pages and cards
+
+test "a duplicate's page keeps its words and replies, and shows the main thread's pinned answers"
+    with test_tabs {
+  play(() => {
+    payday = merged_payday()
+    _ = replied(payday.cy, payday.main, "Thanks!")
+    tab = payday.cy.open_tab("/questions/{payday.duplicate}")
+    expect tab.texts(css("h1")) == ["First salary date?"]
+      and tab.attribute(css(".leaf"), "aria-label") == "Day 3"
+    expect tab.texts(css(".reply .prose")) == ["The 25th.", "Ask payroll."]
+    expect tab.texts(css("#main-answers .prose")) == ["The 25th."] and tab.is_visible("1 reply")
+    expect tab.count(css("main :is(button, textarea, .mark)")) == 0
+
+    tab.click("When is payday?")
+    expect tab.texts(css("h1")) == ["When is payday?"] and tab.texts(css(".mark .count")) == ["3"]
+    expect tab.is_visible("You marked this on your day 5.") and tab.is_visible("Also asked as")
+    tab.click("First salary date?")
+    expect tab.address() == "/questions/{payday.duplicate}"
+  })
+}
+
+test "a main thread names its duplicates lowest day first, and staff separate one on its page"
+    with test_tabs {
+  play(() => {
+    (anns, fays) = (asked(hire("ann", 12), "Payday?"), asked(hire("fay", 13), "Pay?"))
+    merge_into(asked(hire("gus", 11), "Wages?"), fays)
+    merge_into(fays, anns)
+    front = hire("hal", 11).open_tab("/")
+    expect front.texts(css("#around .also-asked")) == ["Also asked on days 11 and 13"]
+
+    office = signed_in("admin").open_tab("/questions/{anns}")
+    expect office.texts(css("#duplicates a")) == ["Wages?", "Pay?"]
+    expect office.texts(css("#duplicates small")) == ["Day 11", "Day 13"]
+    office.click("Pay?")
+    office.click("Separate")
+    expect office.count(css("#merged")) == 0 and office.is_visible("Post reply")
+    expect becomes_true(15s, () => front.texts(css(".also-asked")) == ["Also asked on day 11"])
+  })
+}
+
+test "cards have the main thread's pinned answer, and its duplicates' days as they're refiled"
+    with test_tabs {
+  play(() => {
+    payday = merged_payday()
+    front = hire("fay", 1).open_tab("/")
+    expect front.texts(css("#around :is(.title, .answer, .also-asked)"))
+      == ["When is payday?", "The 25th.", "Also asked on day 3"]
+    yours = payday.bo.open_tab("/yours")
+    expect yours.texts(css("#asked :is(.title, .answer, .badge)"))
+      == ["First salary date?", "The 25th.", "Merged", "The work itself"]
+    expect yours.count(css(".mark")) == 0
+
+    refile_after_restart()
+    front.reload()
+    expect front.texts(css(".also-asked")) == ["Also asked on day 5"]
+  })
+}
+
+test "a duplicate with a hidden name lists its main thread with the earlier hires', and says so"
+    with test_tabs {
+  play(() => {
+    (main, cy) = (asked(hire("ann", 12), "Payday?"), hire("cy", 5))
+    duplicate = cy.send(Server.threads.ask(unnamed("Wages?")))
+    _ = replied(cy, duplicate, "Still waiting.")
+    merge_into(duplicate, main)
+
+    di = hire("di", 5)
+    (front, line) = (di.open_tab("/"), "Questions with hidden names are listed here")
+    expect front.texts(css("#around .title")) == ["Payday?"]
+      and front.has_text(css("#around"), line)
+    expect not di.post_call(Server.threads.page(main)).body.contains(`"cy"`)
+    sent = di.post_call(Server.threads.page(duplicate)).body
+    expect sent.contains("Still waiting.")
+      and not sent.contains(`"cy"`)
+      and not sent.contains("2027-")
+
+    cy.open_tab("/questions/{duplicate}").click("Show my name")
+    expect becomes_true(15s, () => front.texts(css("#alongside .title")) == ["Payday?"])
+    expect front.count(css("#around .title")) == 0 and not front.has_text(css("main"), line)
+  })
+}
+
+test "after a take-down, no screen has a word of that thread beside the other" with test_tabs {
+  play(() => {
+    payday = merged_payday()
+    is_main_down = each(true, false)
+    if is_main_down { retire_thread(payday.main) }
+    (down, kept, reader, words) = if is_main_down {
+      (payday.main, payday.duplicate, payday.bo, ["payday", "25th"])
+    } else {
+      (payday.duplicate, payday.main, payday.cy, ["salary", "payroll"])
+    }
+
+    take_thread_down(down)
+    summary = summary_for(reader, kept)
+    expect summary.retirement is none and summary.mark_count == if is_main_down { 4 } else { 2 }
+    for search in words { expect listed(reader, Filter { search }).is_empty() }
+    for address in ["/", "/questions", "/questions?status=retired", "/yours", "/questions/{kept}"] {
+      screen = reader.open_tab(address).screen()
+      expect words.all(word => not screen.contains(word))
+      expect not screen.contains("Also asked") and not screen.contains("Merged")
+    }
   })
 }

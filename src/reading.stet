@@ -10,7 +10,12 @@ pub data Signature { name: Text, asked_on: Date }
 // A thread can be retired on the date that it was asked, so a hidden name takes this date too.
 pub data ShownRetirement { retired_on: Date?, reason: Text, is_taken_down: Bool }
 
-// A thread as one viewer sees it in a list.
+// A duplicate, as its main thread names it. `is_unnamed` says that its asker is hidden from the
+// viewer.
+pub data Duplicate { key id: Text, title: Text, day: Day, is_unnamed: Bool }
+
+// A thread as one viewer sees it in a list. A duplicate has its main thread's retirement and pinned
+// answer, and no marks.
 pub data Summary {
   key id: Text,
   title: Text,
@@ -22,6 +27,7 @@ pub data Summary {
   is_edited: Bool,
   retirement: ShownRetirement?,
   main_id: Text?,  // Only a duplicate has this.
+  duplicates: List<Duplicate>,
   pinned_answer: Text?,
   reply_count: Int,
   mark_count: Int,
@@ -53,7 +59,8 @@ pub fn State.summary(self, viewer: Viewer, id: Str) -> Summary {
     is_edited: thread.is_edited,
     retirement: @shown_retirement(viewer, id, thread),
     main_id: @merges.get(id)?.main_id,
-    pinned_answer: @start_of_pinned_answer(id),
+    duplicates: @shown_duplicates(viewer, id),
+    pinned_answer: @start_of_pinned_answer(@main_id(id)),
     reply_count: @replies.count_under(id),
     mark_count: tally.count,
     my_mark_day: tally.own.map(mark => @mark_day(viewer.id, mark)),
@@ -74,6 +81,21 @@ fn State.shown_retirement(self, viewer: Viewer, id: Str, thread: Thread) -> Show
     and not @is_duplicate(id)
     and @duplicate_ids(id).all(other => may_know_asker(viewer, @merged_thread(other)))
   ShownRetirement { retired_on: if shows_date { retired_on } else { none }, reason, is_taken_down }
+}
+
+// Lowest day first. Those from one day stay in the order of their random ids.
+fn State.shown_duplicates(self, viewer: Viewer, main_id: Str) -> List<Duplicate> {
+  shown = @duplicate_ids(main_id).map(id => @shown_duplicate(viewer, id, @merged_thread(id)))
+  shown.sorted_by(duplicate => duplicate.day)
+}
+
+fn State.shown_duplicate(self, viewer: Viewer, id: Str, thread: Thread) -> Duplicate {
+  Duplicate {
+    id,
+    title: thread.question.title,
+    day: @thread_day(thread),
+    is_unnamed: not may_know_asker(viewer, thread),
+  }
 }
 
 // Of the oldest, if several are pinned.

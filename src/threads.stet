@@ -1,8 +1,11 @@
 // Asking a question, reading its thread, and changing your mind.
 import calls { Edit, Seen }
 import server/backend { After, Now, Tx, User }
-import ./state { Question, SeenQuestion, ShownReply, State, Summary }
+import ./state { Question, SeenQuestion, ShownReply, State, Summary, Viewer }
 import ./random_ids
+
+// What a duplicate's page shows of its main thread. `answers` are the pinned ones.
+pub data MainThread { id: Text, title: Text, answers: List<ShownReply> }
 
 // Pinned replies come first, and otherwise the oldest do. `is_aging` is only ever true for staff.
 pub data ThreadPage {
@@ -10,15 +13,28 @@ pub data ThreadPage {
   question: Question,
   replies: List<ShownReply>,
   is_aging: Bool,
+  main: MainThread?,
 }
 
 export query page(user: User, db: State, now: Now, id: Text) -> ThreadPage {
   (viewer, thread_id) = (db.viewer(user), random_ids.from_link(id))
+  summary = db.summary(viewer, thread_id)
   ThreadPage {
-    summary: db.summary(viewer, thread_id),
+    summary,
     question: db.question(viewer, thread_id),
     replies: db.replies_to(viewer, thread_id).sorted_by(reply => not reply.is_pinned),
     is_aging: db.is_aging(viewer, thread_id, db.date_at(now)),
+    main: summary.main_id.map(main_id => main_thread(db, viewer, main_id)),
+  }
+}
+
+// Its answers can only be changed on its own page.
+fn main_thread(db: State, viewer: Viewer, id: Str) -> MainThread {
+  pinned = db.replies_to(viewer, id).filter(reply => reply.is_pinned)
+  MainThread {
+    id,
+    title: db.question(viewer, id).title,
+    answers: pinned.map(reply => ShownReply { ..reply, allowed: [] }),
   }
 }
 

@@ -2,7 +2,7 @@
 import icons { Icon }
 import ../../src/state { Summary }
 import ./day_leaf { DayLeaf }
-import ./thread_parts { Byline, MarkButton, StillRightButton, TopicBadge }
+import ./thread_parts { Byline, MarkButton, StillRightButton, TopicBadge, also_asked }
 
 pub view ThreadList(threads: [Summary], are_aging: Bool = false) {
   <Threads>
@@ -31,11 +31,13 @@ pub view ThreadCard(thread: Summary, note: Str = "", is_aging: Bool = false) {
         } else if thread.retirement is not none {
           <span class="badge warning">"Retired"</span>
         }
+        if thread.main_id is not none { <span class="badge primary">"Merged"</span> }
         <TopicBadge topic={thread.topic}/>
         <span class="reply-count">
           <Icon name={icons.message_circle}/>{thread.reply_count.with_noun("reply", "replies")}
         </span>
         <Byline thread={thread}/>
+        if also_asked(thread) is some(line) { <span class="also-asked">{line}</span> }
       </p>
     </div>
     <div class="side">

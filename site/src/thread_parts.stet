@@ -1,6 +1,7 @@
 // The pieces of a thread that several screens show.
 import icons { Icon }
 import locale
+import ../../share/days
 import ../../share/topics { Topic }
 import ../../src/curation
 import ../../src/marks
@@ -29,6 +30,11 @@ pub view Byline(thread: Summary) {
   } else {
     <span>"Asked by a fellow hire"</span>
   }
+}
+
+pub fn also_asked(thread: Summary) -> Text? {
+  if thread.duplicates.is_empty() { return none }
+  "Also asked {days.on_days(thread.duplicates.map(duplicate => duplicate.day))}"
 }
 
 // The mark and the count change at once, and go back if the server refuses.

@@ -9,6 +9,7 @@ import ../../src/state { Question, SeenQuestion }
 import ../../src/threads { ThreadPage }
 import ./ask_screen { QuestionFields }
 import ./day_leaf { DayLeaf }
+import ./duplicates { AlsoAskedAs, MergedNotice }
 import ./replies { ReplyCard, ReplyForm }
 import ./retiring { RemoveButton, RetiredNotice }
 import ./shell { Shell }
@@ -27,7 +28,14 @@ view ThreadScreen(id: Text) at "/questions/{id}" in Shell {
     if @page.summary.retirement is some(retirement) {
       <RetiredNotice thread={@page.summary} retirement={retirement}/>
     }
+    if @page.main is some(main) { <MergedNotice thread={@page.summary} main={main}/> }
     <QuestionCard page={@page}/>
+    if @page.main is some(main) and not main.answers.is_empty() {
+      <h2>"From the main thread"</h2>
+      <ol id="main-answers" class="replies">
+        for answer in main.answers { <ReplyCard asked={@asked} reply={answer}/> }
+      </ol>
+    }
     <h2>
       if @page.replies.is_empty() {
         "No replies"
@@ -39,6 +47,7 @@ view ThreadScreen(id: Text) at "/questions/{id}" in Shell {
       for reply in @page.replies { <ReplyCard asked={@asked} reply={reply}/> }
     </ol>
     <ReplyForm thread_id={@page.summary.id} is_open={@page.summary.allowed.has(:reply)}/>
+    if not @page.summary.duplicates.is_empty() { <AlsoAskedAs duplicates={@page.summary.duplicates}/> }
   </div>
 }
 

@@ -5,6 +5,7 @@ import time { Date }
 import ../../share/days { Day }
 import ../../src/account { Stage }
 import ../../src/front_page { FrontPage, Shelf }
+import ../../src/state { Summary }
 import ./coming_week { ComingWeek }
 import ../../src/date_requests
 import ./date_request_forms { DateRequestForm }
@@ -77,7 +78,7 @@ view AroundToday(page: FrontPage, day: Day) {
         "What earlier hires asked around day {day}"
       }
     </h2>
-    if page.around.threads.any(thread => thread.signature is none) {
+    if page.around.threads.any(thread => shows_hidden_name(thread, day)) {
       <p class="muted">
         "Questions with hidden names are listed here, no matter when their writers started."
       </p>
@@ -101,6 +102,12 @@ view AroundToday(page: FrontPage, day: Day) {
       "See all the questions from these days"
     </a>
   }
+}
+
+// A duplicate with a hidden name can bring its main thread here.
+fn shows_hidden_name(thread: Summary, today: Day) -> Bool {
+  thread.signature is none
+    or thread.duplicates.any(it => it.is_unnamed and (it.day - today).abs() <= days.nearby)
 }
 
 fn is_cut_short(shelf: Shelf) -> Bool { shelf.total > shelf.threads.size }
