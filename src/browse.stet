@@ -51,7 +51,7 @@ export query list(user: User, db: State, filter: Filter, page: Int) -> Results {
   }
 }
 
-fn matching_any_day(db: State, viewer: Viewer, filter: Filter) -> List<Entry> {
+pub fn matching_any_day(db: State, viewer: Viewer, filter: Filter) -> List<Entry> {
   words = text_search.fold(filter.search).words().list().map(word => Text(word))
   db.entries(viewer).filter(entry => {
     filter.keeps(entry) and entry.askings.any(it => db.mentions(viewer, it.id, words))

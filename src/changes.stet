@@ -339,7 +339,8 @@ pub fn State.mark(edit self, tx: Tx, thread_id: Str) {
   spec was_marked = old @is_marked_in(thread_id, tx.user_id)
   spec is_asker = old @is_asked_in(thread_id, tx.user_id)
   spec may_mark = old @is_by_hire(tx) and old @is_current(thread_id)
-  spec is_repeat = was_marked and old @is_main(thread_id) and old @is_there_for_caller(tx, thread_id)
+  spec is_repeat =
+    was_marked and old @is_main(thread_id) and old @is_there_for_caller(tx, thread_id)
   claim succeeds == (not is_asker and (may_mark or is_repeat))
   claim if succeeds and not was_marked { @marks.row((thread_id, tx.user_id)) is not none }
   claim if was_marked { identical(@marks, old @marks) }

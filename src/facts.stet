@@ -128,7 +128,9 @@ pub spec fn State.is_asked_in(self, main_id: Str, person_id: Str) -> Bool {
 }
 
 spec fn State.is_marked_in(self, main_id: Str, person_id: Str) -> Bool {
-  any id: Text { @main_of(id) == main_id and @marks.row((id, person_id)) is not none }
+  any id: Text {
+    @main_of(id) == main_id and @marks.row((id, person_id)) is not none
+  }
 }
 
 // Whether this mark is there, and counts. In a merged thread, it has to be the earliest of someone
@@ -150,7 +152,9 @@ spec fn State.is_counted_on(self, main_id: Str, reader_id: Str, day: Day?) -> Bo
   if day is none {
     every id: Text { @main_of(id) != main_id or not @counts(id, reader_id) }
   } else {
-    any id: Text { @main_of(id) == main_id and @counts(id, reader_id) and @charted_day(id, reader_id) == day }
+    any id: Text {
+      @main_of(id) == main_id and @counts(id, reader_id) and @charted_day(id, reader_id) == day
+    }
   }
 }
 
@@ -168,7 +172,9 @@ pub spec fn State.is_filed_within(self, thread_id: Str, first: Int, last: Int) -
 
 // Whether that's true of the main thread or of one of its duplicates.
 pub spec fn State.has_question_within(self, main_id: Str, first: Int, last: Int) -> Bool {
-  any id: Text { @main_of(id) == main_id and @is_filed_within(id, first, last) }
+  any id: Text {
+    @main_of(id) == main_id and @is_filed_within(id, first, last)
+  }
 }
 
 // A mark is charted on the day that its own reader had reached.
@@ -196,5 +202,7 @@ pub spec fn State.saved_questions(self) -> List<(Text, Day?)> {
 pub spec fn State.saved_marks(self) -> List<(Text, Day?)> {
   claim every (id, _) in result { id.size <= Size.max_items() }
 
-  @marks.entries().filter(((key, _)) => @counts(key.0, key.1)).map(((key, _)) => (@main_of(key.0), @charted_day(key.0, key.1)))
+  @marks.entries()
+    .filter(((key, _)) => @counts(key.0, key.1))
+    .map(((key, _)) => (@main_of(key.0), @charted_day(key.0, key.1)))
 }

@@ -534,3 +534,60 @@ test "after a take-down, no screen has a word of that thread beside the other" w
     }
   })
 }
+
+// ## Merging from a thread's page
+
+test "staff pick a suggestion or a search result, see both threads, and confirm" with test_tabs {
+  play(() => {
+    payday = ask_twice()
+    (_, old) = (asked(payday.cy, "Is my salary monthly?"), asked(payday.cy, "Old salary dates"))
+    retire_thread(old)
+    merge_into(asked(payday.cy, "Which date is the party?"), asked(payday.cy, "Any parties?"))
+    address = "/questions/{payday.duplicate}"
+    expect not payday.bo.open_tab(address).is_visible("Merge")
+
+    tab = invited("olga", :staff).0.open_tab(address)
+    tab.click("Merge")
+    expect tab.texts(css("dialog .title")).sorted() == ["Any parties?", "Is my salary monthly?"]
+    tab.click(css("dialog .title", text: "Any parties?"))
+    expect tab.texts(css("dialog h3")) == ["First salary date?", "Any parties?"]
+    tab.click("Back")
+
+    tab.type("Search for the main thread", "payroll")
+    expect tab.is_visible("0 other threads match.")
+    tab.type("Search for the main thread", "y")
+    expect tab.texts(css("dialog .title"))[0] == "When is payday?"
+    expect tab.texts(css("dialog small"))[0] == "Day 12 · 1 reply · 2 marks · Has a pinned answer"
+    tab.press("enter")
+    expect tab.texts(css("dialog h3")) == ["First salary date?", "When is payday?"]
+    expect main_id_of(payday.duplicate) is none
+    tab.click("Merge threads")
+    expect tab.count(css("dialog")) == 0 and tab.texts(css("#merged a")) == ["When is payday?"]
+    expect tab.texts(css(".question button")) == ["Take down"]
+    tab.click("Take down")
+    expect tab.has_text(css("dialog"), "It's also separated")
+  })
+}
+
+test "staff who are looking at two threads are told if either is reworded, or deleted"
+    with test_tabs {
+  play(() => {
+    ann = hire("ann", 12)
+    (first, second) = (asked(ann, "Payday in May?"), asked(ann, "When is payday?"))
+    tab = signed_in("admin").open_tab("/questions/{first}")
+    tab.click("Merge")
+    tab.click(css("dialog .title"))
+    revise(ann, each(first, second), it => { it.title = "Parking?" })
+    wait(each(0s, 15s))
+    tab.click("Merge threads")
+    expect main_id_of(first) is none and tab.texts(css("dialog h3")).has("Parking?")
+
+    // They've been told, so a second press is their decision.
+    is_deleted = each(false, true)
+    if is_deleted { ann.send(Server.threads.delete(seen_question(ann, second))) }
+    wait(15s)
+    tab.click("Merge threads")
+    expect (main_id_of(first) is none) == is_deleted
+    expect tab.has_text(css("main"), "That question has been deleted.") == is_deleted
+  })
+}

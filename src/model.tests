@@ -272,7 +272,11 @@ fn Forum.compare_chart(self, topic: Topic?, skips_retired: Bool) {
   // Behind the highest bar are the 25 threads that add most to it. A tie may go either way.
   open_day = chart.open_day else return
   shares = covered.map(it => {
-    (it.id, Int(max(0, it.asked.day) == open_day), it.marks.count(mark => max(0, mark.day) == open_day))
+    (
+      it.id,
+      Int(max(0, it.asked.day) == open_day),
+      it.marks.count(mark => max(0, mark.day) == open_day),
+    )
   })
 
   totals = shares.map(((_, questions, count)) => questions + count).filter(total => total > 0)

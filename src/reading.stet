@@ -158,13 +158,16 @@ pub spec fn State.is_described_by(self, viewer: Viewer, entry: Entry) -> Bool {
     and entry.is_retired == not @is_current(entry.id)
     and entry.is_mine == @is_asked_in(entry.id, viewer.id)
     and (entry.reply_count > 0) == @has_replies(entry.id)
-    and every id: Text { entry.askings.any(it => it.id == id) == (@main_of(id) == entry.id) }
+    and every id: Text {
+      entry.askings.any(it => it.id == id) == (@main_of(id) == entry.id)
+    }
     and every it in entry.askings {
       @filed_day(it.id) == it.day and it.is_alongside == @is_alongside(viewer, it.id)
     }
 }
 
-// Whether these have each main thread that's there for the viewer once, as it's saved, and no other.
+// Whether these have each main thread that's there for the viewer once, as it's saved, and no
+// other.
 pub spec fn State.is_listed_by(self, viewer: Viewer, entries: [Entry]) -> Bool {
   is_permutation(entries.map(entry => entry.id), @thread_ids_for(viewer))
     and every entry in entries { @is_described_by(viewer, entry) }

@@ -1,7 +1,7 @@
 // Threads that may already answer what someone is typing.
 import text_search
 import server/backend { User }
-import ./state { State, Summary, Title }
+import ./state { Entry, State, Summary, Title, Viewer }
 
 const max_suggestions = 4
 
@@ -12,10 +12,16 @@ const common_words = """
   will with would you your
   """
 
-// Those with the most words in common come first, and then the most marked. A merged thread goes by
-// the closest of its questions.
 export query to(user: User, db: State, title: Title) -> List<Summary> {
   viewer = db.viewer(user)
+  var matches = entries_like(db, viewer, title)
+  matches.truncate(max_suggestions)
+  matches.map(entry => db.summary(viewer, entry.id))
+}
+
+// Those with the most words in common come first, and then the most marked. A merged thread goes by
+// the closest of its questions.
+pub fn entries_like(db: State, viewer: Viewer, title: Str) -> List<Entry> {
   typed = key_words(title).filter(word => not common_words.words().any(common => common == word))
   var matches = db.entries(viewer).filter_map(entry => {
     if entry.is_retired { return none }
@@ -25,8 +31,7 @@ export query to(user: User, db: State, title: Title) -> List<Summary> {
   })
 
   matches.sort_by(((shared, entry)) => (-shared, -entry.marks_by_others))
-  matches.truncate(max_suggestions)
-  matches.map(((_, entry)) => db.summary(viewer, entry.id))
+  matches.map(((_, entry)) => entry)
 }
 
 fn count_shared(typed: [Text], title: Str) -> Int {

@@ -13,7 +13,7 @@ pub view MergedNotice(thread: Summary, main: MainThread) {
     <Icon name={icons.merge}/>
     <div>
       <strong>"Merged into " <a href="/questions/{main.id}">{main.title}</a></strong>
-      <p>"That's the main thread for this question, so replies and marks go there."</p>
+      <p>"That's the main thread for this question. This one takes no more replies or marks."</p>
     </div>
     if thread.allowed.has(:separate) {
       <button class="small end" on.click={await Server.merging.separate(@decision.seen)}>
@@ -24,7 +24,7 @@ pub view MergedNotice(thread: Summary, main: MainThread) {
 }
 
 pub view AlsoAskedAs(duplicates: [Duplicate]) {
-  <section id="duplicates" class="stack">
+  <div id="duplicates" class="stack">
     <h2>"Also asked as"</h2>
     <ul>
       for duplicate in duplicates {
@@ -34,5 +34,5 @@ pub view AlsoAskedAs(duplicates: [Duplicate]) {
         </li>
       }
     </ul>
-  </section>
+  </div>
 }

@@ -18,7 +18,12 @@ table Removal.effect(self) -> Str {
   :take_down => "Only staff and its asker will be able to read it, or your reason. Nothing is deleted."
 }
 
-pub view RemoveButton(asked: SeenQuestion, removal: Removal) {
+table Removal.effect_on_merge(self) -> Str {
+  :retire    => "Its duplicates are retired with it."
+  :take_down => "It's also separated from the threads that it's merged with, and restoring it won't merge them again."
+}
+
+pub view RemoveButton(asked: SeenQuestion, removal: Removal, is_merged: Bool) {
   live decision = calls.deciding_on(asked)
   var is_asking = false
 
@@ -38,6 +43,7 @@ pub view RemoveButton(asked: SeenQuestion, removal: Removal) {
       >
         <h2>"{removal.heading}?"</h2>
         <p class="muted">"{removal.effect()} You can restore it later."</p>
+        if is_merged { <p class="muted">{removal.effect_on_merge()}</p> }
         <Field label={removal.prompt} name="reason" required autocomplete="off"/>
         <footer>
           <button type="button" on.click={@is_asking = false}>"Cancel"</button>

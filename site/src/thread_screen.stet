@@ -10,6 +10,7 @@ import ../../src/threads { ThreadPage }
 import ./ask_screen { QuestionFields }
 import ./day_leaf { DayLeaf }
 import ./duplicates { AlsoAskedAs, MergedNotice }
+import ./merge_dialog { MergeButton }
 import ./replies { ReplyCard, ReplyForm }
 import ./retiring { RemoveButton, RetiredNotice }
 import ./shell { Shell }
@@ -47,7 +48,9 @@ view ThreadScreen(id: Text) at "/questions/{id}" in Shell {
       for reply in @page.replies { <ReplyCard asked={@asked} reply={reply}/> }
     </ol>
     <ReplyForm thread_id={@page.summary.id} is_open={@page.summary.allowed.has(:reply)}/>
-    if not @page.summary.duplicates.is_empty() { <AlsoAskedAs duplicates={@page.summary.duplicates}/> }
+    if not @page.summary.duplicates.is_empty() {
+      <AlsoAskedAs duplicates={@page.summary.duplicates}/>
+    }
   </div>
 }
 
@@ -81,6 +84,7 @@ view QuestionButtons(page: ThreadPage) {
   live allowed = page.summary.allowed
   live asked = SeenQuestion { id: page.summary.id, question: page.question }
   live decision = calls.deciding_on(@asked)
+  live is_merged = page.main is not none or not page.summary.duplicates.is_empty()
   var is_editing = false
 
   fn delete() {
@@ -111,8 +115,13 @@ view QuestionButtons(page: ThreadPage) {
       </button>
     }
     if page.is_aging { <StillRightButton thread={page.summary}/> }
-    if @allowed.has(:retire) { <RemoveButton asked={@asked} removal={:retire}/> }
-    if @allowed.has(:take_down) { <RemoveButton asked={@asked} removal={:take_down}/> }
+    if @allowed.has(:merge) { <MergeButton page={page}/> }
+    if @allowed.has(:retire) {
+      <RemoveButton asked={@asked} removal={:retire} is_merged={@is_merged}/>
+    }
+    if @allowed.has(:take_down) {
+      <RemoveButton asked={@asked} removal={:take_down} is_merged={@is_merged}/>
+    }
   </div>
   if @is_editing {
     <QuestionEditor asked={@asked} on.close={@is_editing = false}/>
