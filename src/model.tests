@@ -1,7 +1,7 @@
 // Plays generated histories on the real server and on a plain model, and compares the staff's
 // chart and each hire's lists and threads. The model saves each day, and moves them one by one when
 // a start date changes. The server does neither, so the two are unlikely to share a mistake.
-import calls { Edit }
+import calls { Edit, Seen }
 import time { Date }
 import server/scenarios { TestClient, move_clock }
 import ../share/days { date, StartDate }
@@ -9,15 +9,16 @@ import ../share/topics { Topic }
 import ./account { signed_in }
 import ./browse { Filter, Status }
 import ./confusion { Scope }
-import ./curation { restoring }
+import ./curation
 import ./front_page { Shelf }
 import ./journal
 import ./main { play }
 import ./marks
+import ./merging
 import ./people { id_of }
 import ./replies
 import ./start_dates { hire }
-import ./state { Question, Summary }
+import ./state { Question, SeenDuplicate, SeenMerge, SeenQuestion, SeenRetirement, Summary }
 import ./threads { question, seen_question }
 import ./time_zone
 
@@ -50,6 +51,9 @@ type Step =
   | unmark(Person, Pick)
   | retire_or_restore(Pick)
   | take_down(Pick)
+  | merge(Pick, into: Pick)
+  | ask_again(Person, Subject, hides_name: Bool, into: Pick)
+  | separate(Pick)
   | start_earlier(Person, Shift)
   | move_office(Office)
   | wait(Hours)
@@ -60,6 +64,7 @@ type Step =
 // These days go below zero, so that moving a start date back restores them.
 data Counted { person: Person, day: Int }
 
+// A duplicate's `is_retired` is kept in step with its main thread's.
 data ModelThread {
   id: Text,
   asked: Counted,
@@ -68,7 +73,14 @@ data ModelThread {
   replies: List<Counted> = [],
   is_retired: Bool = false,
   is_taken_down: Bool = false,
+  main_id: Text? = none,
 }
+
+fn ModelThread.leader_id(self) -> Text { @main_id else @id }
+
+fn ModelThread.is_frozen(self) -> Bool { @is_retired or @main_id is not none }
+
+fn ModelThread.separate(edit self) { (@main_id, @is_retired) = (none, false) }
 
 // `threads` has the oldest first. `hour` counts from the midnight before the scene, in UTC.
 data Model {
@@ -80,6 +92,23 @@ data Model {
 
 fn Model.position(self, pick: Pick) -> Int? {
   if @threads.is_empty() { none } else { pick % @threads.size }
+}
+
+// The thread, and all that are merged with it.
+fn Model.family(self, thread: ModelThread) -> List<ModelThread> {
+  @threads.filter(it => it.leader_id() == thread.leader_id())
+}
+
+fn Model.leader(self, thread: ModelThread) -> ModelThread {
+  @threads.first_where(it => it.id == thread.leader_id()) else panic("its main thread has gone")
+}
+
+// The earliest mark of each person who asked none of the family's questions.
+fn Model.counted_marks(self, thread: ModelThread) -> List<Counted> {
+  family = @family(thread)
+  marks =
+    family.flat_map(it => it.marks).filter(mark => family.all(it => it.asked.person != mark.person))
+  [0, 1, 2, 3, 4].filter_map(person => marks.filter(it => it.person == person).min_by(it => it.day))
 }
 
 fn Model.start_earlier(edit self, person: Person, shift: Shift) {
@@ -115,6 +144,7 @@ fn Model.date_in(self, day_count: Int) -> Date {
 
 const names: [Str] = ["ann", "bo", "cy", "di", "ed"]
 
+// Steps use this `admin`, and not helpers that sign in, since 20 more sessions would end its own.
 data Forum { admin: TestClient, hires: List<TestClient>, model: Model }
 
 // Bo and Di start together, and Ed the day before, so they often meet each other's questions.
@@ -139,6 +169,12 @@ fn Forum.take_step(edit self, step: Step) {
     :unmark(person, pick) => @unmark(person, pick)
     :retire_or_restore(pick) => @retire_or_restore(pick)
     :take_down(pick) => @take_down(pick)
+    :merge(pick, into) => @merge(@model.position(pick) else return, into)
+    :ask_again(person, subject, hides_name, into) => {
+      @ask(person, question_on(subject, hides_name))
+      @merge(@model.threads.size - 1, into)
+    }
+    :separate(pick) => @separate(pick)
     :start_earlier(person, shift) => @start_earlier(person, shift)
     :move_office(office) => @move_office(office)
     :wait(hours) => @wait(hours)
@@ -161,17 +197,19 @@ fn Forum.revise(edit self, pick: Pick, subject: Subject, hides_name: Bool) {
   revised = Question { ..thread.question, topic: subject.topic, hides_name }
   revising = Server.threads.update(thread.id, Edit.of(thread.question, revised))
   is_refused = @hires[thread.asked.person].send(revising) fails _
-  expect is_refused == (thread.is_retired and subject.topic != thread.question.topic)
+  expect is_refused == (thread.is_frozen() and subject.topic != thread.question.topic)
   if not is_refused { thread.question = revised }
 }
 
 fn Forum.reword(edit self, pick: Pick) {
-  edit thread = @model.threads[@model.position(pick) else return]
+  position = @model.position(pick) else return
+  is_merged = @model.family(@model.threads[position]).size > 1
+  edit thread = @model.threads[position]
   reworded = Question { ..thread.question, title: "{thread.question.title}?" }
   rewording = Server.threads.update(thread.id, Edit.of(thread.question, reworded))
   is_refused = @hires[thread.asked.person].send(rewording) fails _
   has_responses = (thread.replies + thread.marks).any(it => it.person != thread.asked.person)
-  expect is_refused == (thread.is_retired or has_responses)
+  expect is_refused == (thread.is_retired or is_merged or has_responses)
   if not is_refused { thread.question = reworded }
 }
 
@@ -180,7 +218,9 @@ fn Forum.delete(edit self, pick: Pick) {
   thread = @model.threads[position]
   deleting = Server.threads.delete(seen_question(@admin, thread.id))
   is_refused = @hires[thread.asked.person].send(deleting) fails _
-  expect is_refused == (thread.is_retired or thread.replies.size + thread.marks.size > 0)
+  is_merged = @model.family(thread).size > 1
+  expect is_refused
+    == (thread.is_retired or is_merged or thread.replies.size + thread.marks.size > 0)
   if not is_refused { @model.threads.remove(position) }
 }
 
@@ -188,47 +228,83 @@ fn Forum.reply(edit self, person: Person, pick: Pick) {
   day = @model.reached[person]
   edit thread = @model.threads[@model.position(pick) else return]
   is_refused = @hires[person].send(Server.replies.add(thread.id, "Because.")) fails _
-  expect is_refused == thread.is_retired
+  expect is_refused == thread.is_frozen()
   if not is_refused { thread.replies.push(Counted { person, day }) }
 }
 
 fn Forum.mark(edit self, person: Person, pick: Pick) {
-  day = @model.reached[person]
-  edit thread = @model.threads[@model.position(pick) else return]
-  is_repeat = thread.marks.any(it => it.person == person)
+  (day, position) = (@model.reached[person], @model.position(pick) else return)
+  family = @model.family(@model.threads[position])
+  edit thread = @model.threads[position]
+  is_repeat = family.any(it => it.marks.any(mark => mark.person == person))
   is_refused = @hires[person].send(Server.marks.set(thread.id, true)) fails _
   expect is_refused
-    == (thread.asked.person == person
+    == (family.any(it => it.asked.person == person)
+      or thread.main_id is not none
       or thread.is_taken_down
       or (thread.is_retired and not is_repeat))
   if not is_refused and not is_repeat { thread.marks.push(Counted { person, day }) }
 }
 
 fn Forum.unmark(edit self, person: Person, pick: Pick) {
-  edit thread = @model.threads[@model.position(pick) else return]
+  thread = copy @model.threads[@model.position(pick) else return]
   @hires[person].send(Server.marks.set(thread.id, false))
-  thread.marks.retain(it => it.person != person)
+  for edit other in @model.threads {
+    if other.leader_id() == thread.leader_id() { other.marks.retain(it => it.person != person) }
+  }
 }
 
 fn Forum.retire_or_restore(edit self, pick: Pick) {
-  edit thread = @model.threads[@model.position(pick) else return]
-  if thread.is_retired {
-    @admin.send(restoring(thread.id))
-  } else {
-    @admin.send(Server.curation.retire(seen_question(@admin, thread.id), "We've moved."))
-  }
+  thread = copy @model.threads[@model.position(pick) else return]
+  retiring = Server.curation.retire(seen_question(@admin, thread.id), "We've moved.")
+  restoring = Server.curation.restore(Seen.of(SeenRetirement {
+    thread_id: thread.id,
+    is_taken_down: thread.is_taken_down,
+  }))
 
-  thread.is_retired = not thread.is_retired
-  thread.is_taken_down = false
+  is_refused = @admin.send(if thread.is_retired { restoring } else { retiring }) fails _
+  expect is_refused == (thread.main_id is not none)
+  for edit other in @model.threads {
+    if is_refused or other.leader_id() != thread.id { continue }
+    other.is_retired = not thread.is_retired
+    other.is_taken_down = false
+  }
 }
 
 fn Forum.take_down(edit self, pick: Pick) {
-  edit thread = @model.threads[@model.position(pick) else return]
+  thread = copy @model.threads[@model.position(pick) else return]
   taking_down = Server.curation.take_down(seen_question(@admin, thread.id), "It's private.")
   is_refused = @admin.send(taking_down) fails _
   expect is_refused == thread.is_taken_down
-  thread.is_retired = true
-  thread.is_taken_down = true
+  for edit other in @model.threads {
+    if other.main_id == thread.id { other.separate() }
+    if other.id == thread.id {
+      (other.main_id, other.is_retired, other.is_taken_down) = (none, true, true)
+    }
+  }
+}
+
+fn Forum.merge(edit self, position: Int, into: Pick) {
+  (first, main) =
+    (copy @model.threads[position], copy @model.threads[@model.position(into) else return])
+  seen = SeenMerge {
+    duplicate: SeenQuestion { id: first.id, question: first.question },
+    main: SeenQuestion { id: main.id, question: main.question },
+  }
+
+  is_refused = @admin.send(Server.merging.merge(Seen.of(seen))) fails _
+  expect is_refused == (first.id == main.id or first.is_frozen() or main.is_frozen())
+  for edit other in @model.threads {
+    if not is_refused and other.leader_id() == first.id { other.main_id = main.id }
+  }
+}
+
+fn Forum.separate(edit self, pick: Pick) {
+  edit thread = @model.threads[@model.position(pick) else return]
+  seen = SeenDuplicate { id: thread.id, main_id: thread.leader_id() }
+  is_refused = @admin.send(Server.merging.separate(Seen.of(seen))) fails _
+  expect is_refused == (thread.main_id is none)
+  if not is_refused { thread.separate() }
 }
 
 fn Forum.start_earlier(edit self, person: Person, shift: Shift) {
@@ -259,24 +335,25 @@ fn Forum.wait(edit self, hours: Int) {
 
 fn Forum.compare_chart(self, topic: Topic?, skips_retired: Bool) {
   covered = @model.threads.filter(it => {
-    (topic is none or topic == it.question.topic) and not (skips_retired and it.is_retired)
+    it.main_id is none
+      and (topic is none or topic == it.question.topic)
+      and not (skips_retired and it.is_retired)
   })
 
   chart = @admin.send(Server.confusion.chart(Scope { last_day: 14, topic, skips_retired }, none))
   expect chart.bars.size == 15
   for day, bar in chart.bars + [chart.later] {
-    expect bar.questions == covered.count(it => it.asked.day.clamp(0, 15) == day)
-    expect bar.marks == covered.sum(it => it.marks.count(mark => mark.day.clamp(0, 15) == day))
+    expect bar.questions
+      == covered.sum(it => @model.family(it).count(one => one.asked.day.clamp(0, 15) == day))
+    expect bar.marks
+      == covered.sum(it => @model.counted_marks(it).count(mark => mark.day.clamp(0, 15) == day))
   }
 
   // Behind the highest bar are the 25 threads that add most to it. A tie may go either way.
   open_day = chart.open_day else return
   shares = covered.map(it => {
-    (
-      it.id,
-      Int(max(0, it.asked.day) == open_day),
-      it.marks.count(mark => max(0, mark.day) == open_day),
-    )
+    questions = @model.family(it).count(one => max(0, one.asked.day) == open_day)
+    (it.id, Int(questions), @model.counted_marks(it).count(mark => max(0, mark.day) == open_day))
   })
 
   totals = shares.map(((_, questions, count)) => questions + count).filter(total => total > 0)
@@ -297,14 +374,16 @@ test "the chart matches a plain model, after any history" (steps: [Step; 48]) wi
   })
 }
 
-// A thread as one hire sees it. `marks` leaves out their own.
+// A question as one hire sees it, with the facts of the main thread that's `shown` for it. `marks`
+// leaves out their own.
 data Card {
   id: Text,
   day: Int,
-  marks: Int,
-  my_mark_day: Int?,
   is_mine: Bool,
   is_alongside: Bool,
+  shown: (Text, Int),
+  marks: Int,
+  my_mark_day: Int?,
   has_replies: Bool,
   is_retired: Bool,
 }
@@ -314,16 +393,25 @@ fn Model.cards_for(self, reader: Person) -> List<Card> {
   readable = @threads.filter(it => not it.is_kept_from(reader))
   named = readable.filter(it => not it.is_hidden_from(reader)).reversed()
   unnamed = readable.filter(it => it.is_hidden_from(reader)).sorted_by(it => copy it.id)
-  (named + unnamed).map(it => Card {
-    id: it.id,
-    day: max(0, it.asked.day),
-    marks: it.marks.count(mark => mark.person != reader),
-    my_mark_day: it.marks.first_where(mark => mark.person == reader).map(mark => max(0, mark.day)),
-    is_mine: it.asked.person == reader,
-    is_alongside: not it.is_hidden_from(reader) and @reached[it.asked.person] <= @reached[reader],
-    has_replies: not it.replies.is_empty(),
-    is_retired: it.is_retired,
+  (named + unnamed).map(it => {
+    (main, marks) = (@leader(it), @counted_marks(it))
+    Card {
+      id: it.id,
+      day: max(0, it.asked.day),
+      is_mine: it.asked.person == reader,
+      is_alongside: not it.is_hidden_from(reader) and @reached[it.asked.person] <= @reached[reader],
+      shown: (main.id, max(0, main.asked.day)),
+      marks: marks.count(mark => mark.person != reader),
+      my_mark_day: marks.first_where(mark => mark.person == reader).map(mark => max(0, mark.day)),
+      has_replies: not main.replies.is_empty(),
+      is_retired: it.is_retired,
+    }
   })
+}
+
+// Leaves out the cards of any main thread that's among `others`.
+fn apart_from(cards: [Card], others: [Card]) -> List<Card> {
+  cards.filter(card => others.all(other => other.shown != card.shown))
 }
 
 fn ModelThread.is_hidden_from(self, reader: Person) -> Bool {
@@ -338,36 +426,49 @@ fn compare_list(shown: [Summary], cards: [Card]) {
   expect shown.map(it => (it.id, Int(it.day))) == cards.map(it => (it.id, it.day))
 }
 
+// Each main thread takes the first place that any of its questions has.
 fn compare_shelf(shelf: Shelf, cards: [Card], room: Int) {
-  expect shelf.total == cards.size
-  compare_list(shelf.threads, cards[..min(room, cards.size)])
+  var mains = List<(Text, Int)>()
+  for card in cards {
+    if not mains.has(card.shown) { mains.push(card.shown) }
+  }
+
+  expect shelf.total == mains.size
+  expect shelf.threads.map(it => (it.id, Int(it.day))) == mains[..min(room, mains.size)]
 }
 
 fn Forum.compare_front_page(self, reader: Person) {
   page = @hires[reader].send(Server.front_page.mine()) else panic("every hire has a front page")
   today = max(0, @model.reached[reader])
-  cards = @model.cards_for(reader).filter(it => not it.is_mine and not it.is_retired)
+  current = @model.cards_for(reader).filter(it => not it.is_retired)
+  cards = apart_from(current, current.filter(it => it.is_mine))
   ranked = cards.sorted_by(it => -it.marks)
   near =
     ranked.filter(it => it.day == today) + ranked.filter(it => it.day - today is -2 | -1 | 1 | 2)
-  compare_shelf(page.around, near.filter(it => not it.is_alongside), 8)
-  compare_shelf(page.alongside, near.filter(it => it.is_alongside), 4)
+  earlier = near.filter(it => not it.is_alongside)
+  compare_shelf(page.around, earlier, 8)
+  compare_shelf(page.alongside, apart_from(near, earlier), 4)
   compare_shelf(page.unanswered, cards.filter(it => it.day <= today - 3 and not it.has_replies), 3)
 
   expect page.week.size == 7
   for offset, coming in page.week {
     day = today + 1 + offset
     expect coming.day == day and coming.date == @model.date_in(day - @model.reached[reader])
-    compare_shelf(coming.shelf, ranked.filter(it => it.day == day), 2)
+    sooner = ranked.filter(it => today < it.day < day)
+    compare_shelf(coming.shelf, apart_from(ranked.filter(it => it.day == day), sooner), 2)
   }
 }
 
 fn Forum.compare_other_lists(self, reader: Person) {
   cards = @model.cards_for(reader)
+  mains = cards.filter(it => it.id == it.shown.0)
   for status in [Status.current, Status.retired] {
-    listed = cards.filter(it => it.is_retired == (status is :retired))
+    listed = mains.filter(it => it.is_retired == (status is :retired))
+    asked_on = Set.of(
+      cards.filter(it => it.is_retired == (status is :retired)).map(it => (it.shown.0, it.day))
+    )
     results = @hires[reader].send(Server.browse.list(Filter { status }, 1))
-    expect results.total == listed.size and results.calendar.sum(it => it.count) == listed.size
+    expect results.total == listed.size and results.calendar.sum(it => it.count) == asked_on.size
     compare_list(
       results.threads,
       listed.sorted_by(it => (it.day, -it.marks))[..min(20, listed.size)],
@@ -376,7 +477,7 @@ fn Forum.compare_other_lists(self, reader: Person) {
 
   yours = @hires[reader].send(Server.journal.mine())
   compare_list(yours.asked, cards.filter(it => it.is_mine).sorted_by(it => -it.day))
-  marked = cards.filter(it => it.my_mark_day is not none).sorted_by(it => -(it.my_mark_day else 0))
+  marked = mains.filter(it => it.my_mark_day is not none).sorted_by(it => -(it.my_mark_day else 0))
   compare_list(yours.marked, marked)
 }
 
@@ -406,6 +507,14 @@ fn Forum.compare_thread(self, thread: ModelThread, reader: Person) {
 
   page = @hires[reader].send(Server.threads.page(thread.id))
   expect page.summary.day == max(0, thread.asked.day) and page.replies.size == thread.replies.size
+  expect page.main?.id == thread.main_id
+    and (page.summary.retirement is not none) == thread.is_retired
+  expect page.summary.mark_count
+    == if thread.main_id is none { @model.counted_marks(thread).size } else { 0 }
+  duplicates = @model.threads.filter(it => it.main_id == thread.id)
+  expect page.summary.duplicates.map(it => (Int(it.day), it.id))
+    == duplicates.map(it => (max(0, it.asked.day), it.id)).sorted()
+
   for at, reply in thread.replies {
     author = page.replies[at].author
     if not thread.is_hidden_from(reader) {
