@@ -9,7 +9,7 @@ import ./account { joined, signed_in }
 import ./curation { discuss_door_codes, pin, restoring, retire_thread, take_thread_down }
 import ./date_requests
 import ./main { play }
-import ./merging { merge_into, separate_thread }
+import ./merging { merge_into, merging_call, separate_thread }
 import ./people { id_of, invited }
 import ./replies { replied, rewording }
 import ./start_dates { hire, set_date }
@@ -54,12 +54,14 @@ test "another hire can't tell which of two people hid their name" with scenarios
   set_time_limit(5m)
   two_worlds.run(play, worlds => {
     (ann, bo, cy) = (hire("ann", 12), hire("bo", 12), hire("cy", 11))
+    named = asked(hire("di", 40), "Where am I?")
     _ = worlds.secretly_either(
       owner: signed_in("admin"),
       outsiders: [cy, anonymous()],
-      () => ask_and_reply_unnamed(ann),
-      () => ask_and_reply_unnamed(bo),
+      () => ask_and_reply_unnamed(ann, named),
+      () => ask_and_reply_unnamed(bo, named),
     )
+    expect cy.send(Server.merging.candidates(named, "way")) fails e and e.kind is :forbidden
     try_to_set_time_zone(cy)
   })
 }
@@ -67,19 +69,21 @@ test "another hire can't tell which of two people hid their name" with scenarios
 // A question's day and its date would add up to its asker's start date. Cy started with Bo and
 // after Ann, so this also shows that Cy's front page doesn't sort the question by who started
 // first.
-test "another hire can't tell when a question with a hidden name was asked, or answered"
+test "another hire can't tell when a question with a hidden name was asked, answered or merged"
     with scenarios {
   set_time_limit(5m)
   two_worlds.run(play, worlds => {
     (ann, bo, cy, di) = (hire("ann", 12), hire("bo", 11), hire("cy", 11), hire("di", 40))
+    named = ["Where am I?", "Which way?", "Who are you?"].map(title => asked(di, title))
 
     // Midnight is in 15 hours, so each asks on their own day 12.
     _ = worlds.secretly_either(
       owner: signed_in("admin"),
       outsiders: [cy, anonymous()],
-      () => discuss_unnamed_after(ann, di, 14h),
-      () => discuss_unnamed_after(bo, di, 16h),
+      () => discuss_unnamed_after(ann, di, named, 14h),
+      () => discuss_unnamed_after(bo, di, named, 16h),
     )
+    expect cy.send(merging_call(named[0], named[1])) fails e and e.kind is :forbidden
     try_to_set_time_zone(cy)
   })
 }
@@ -89,16 +93,26 @@ test "another hire can't tell when a question with a hidden name was asked, or a
 fn discuss_unnamed_after(
   asker: TestClient,
   helper: TestClient,
+  named: [Text],
   delay: Duration,
 ) -> scenarios.Reply {
   move_clock(delay)
   (current, retired) = (discuss_unnamed(asker, helper), discuss_unnamed(asker, helper))
   retire_thread(retired)
+
+  // These are merged with threads that show their dates, each way round, and retired with them.
+  merge_into(discuss_unnamed(asker, helper), named[0])
+  merge_into(discuss_unnamed(asker, helper), named[1])
+  retire_thread(named[1])
+  main_id = discuss_unnamed(asker, helper)
+  merge_into(named[2], main_id)
+  retire_thread(main_id)
+
   move_clock(17h - delay)
   asker.post_call(Server.threads.page(current))
 }
 
-// Does all that can be done to a thread but retire it, and returns its id.
+// Does all that can be done to a thread but retire or merge it, and returns its id.
 fn discuss_unnamed(asker: TestClient, helper: TestClient) -> Text {
   id = asker.send(Server.threads.ask(unnamed("Am I lost?")))
   _ = (replied(asker, id, "Still lost."), replied(helper, id, "So was I."))
@@ -114,7 +128,11 @@ fn try_to_set_time_zone(outsider: TestClient) {
     and e.kind is :forbidden
 }
 
-fn ask_and_reply_unnamed(asker: TestClient) -> scenarios.Reply {
+// One such question stays by itself, and another is merged into `main_id`.
+fn ask_and_reply_unnamed(asker: TestClient, main_id: Str) -> scenarios.Reply {
+  duplicate_id = asker.send(Server.threads.ask(unnamed("Which way?")))
+  _ = replied(asker, duplicate_id, "Any way.")
+  merge_into(duplicate_id, main_id)
   id = asker.send(Server.threads.ask(unnamed("Am I lost?")))
   asker.post_call(Server.replies.add(id, "Still lost."))
 }
@@ -174,10 +192,12 @@ test "another hire can't tell a thread that's taken down from none, even if they
   set_time_limit(5m)
   two_worlds.run(play, worlds => {
     (ann, bo, cy) = (hire("ann", 12), hire("bo", 14), hire("cy", 12))
+    other = asked(cy, "How do I get in?")
     _ = worlds.secretly(owner: ann, outsiders: [bo, cy, anonymous()], () => {
-      id = discuss_door_codes(ann, bo)
+      (id, duplicate_id) = (discuss_door_codes(ann, bo), discuss_door_codes(ann, bo))
       pin(replied(signed_in("admin"), id, "Never post a code."))
-      take_thread_down(id)
+      for merged_id in [duplicate_id, other] { merge_into(merged_id, id) }
+      for merged_id in [duplicate_id, id] { take_thread_down(merged_id) }
       ann.post_call(Server.threads.page(id))
     })
 

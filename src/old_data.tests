@@ -1,4 +1,5 @@
-// Starts the server on what was saved before threads could be taken down or found still right.
+// Starts the server on what was saved before threads could be taken down, found still right or
+// merged.
 import time { Date }
 import server/rules
 import server/saved_state
@@ -10,9 +11,10 @@ import ./browse { Filter }
 import ./curation { charted }
 import ./desk
 import ./main { play_after }
+import ./merging { merge_into }
 import ./start_dates { hire }
 import ./state { Question }
-import ./threads { question }
+import ./threads { asked, question, summary_for }
 
 data OldRetirement { retired_on: Date, reason: Text }
 
@@ -108,5 +110,15 @@ test "old threads, replies, pins, marks and retirements are as they were, and no
     expect charted() == [(12, 2, 0), (14, 0, 2)]
     expect signed_in("admin").send(Server.desk.overview()).aging.threads.map(it => it.id[..])
       == ["payday"]
+  })
+}
+
+test "an old thread can be merged, and its mark counts toward a new one" with scenarios {
+  play_after(save_old_data, () => {
+    cy = hire("cy", 5)
+    main = asked(cy, "When is payday?")
+    merge_into("payday", main)
+    expect summary_for(cy, main).mark_count == 1
+    expect charted(skips_retired: true) == [(5, 1, 0), (12, 1, 0), (14, 0, 1)]
   })
 }
