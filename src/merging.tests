@@ -1,6 +1,6 @@
 import tasks
 import test_tabs { css }
-import server/scenarios { TestClient, becomes_true, kill, start, wait }
+import server/scenarios { TestClient, becomes_true, kill, move_clock, start, wait }
 import ./account { signed_in }
 import ./browse { Filter }
 import ./curation { charted, pin, restoring, retire_thread, take_thread_down }
@@ -357,6 +357,17 @@ test "a main thread's replies are its own, and the calendar has it once on each 
     retire_thread(main)
     expect listed(bo, Filter {}).is_empty() and bo.send(Server.similar.to("wages")).is_empty()
     expect listed(bo, Filter { search: "wages", status: :retired }) == ["Payday?"]
+  })
+}
+
+test "only a main thread gets old, and not its duplicate" {
+  play(() => {
+    payday = merged_payday()
+    move_clock(24h * 181)
+    admin = signed_in("admin")
+    expect admin.send(Server.desk.overview()).aging.threads.map(it => it.id) == [payday.main]
+    expect admin.send(Server.threads.page(payday.main)).is_aging
+    expect not admin.send(Server.threads.page(payday.duplicate)).is_aging
   })
 }
 

@@ -149,7 +149,7 @@ fn Thread.unchecked_since(self) -> Date {
 pub fn State.is_aging(self, viewer: Viewer, id: Str, today: Date) -> Bool {
   claim if succeeds { result == (viewer.is_staff and @is_due(id, today)) }
 
-  @entry(viewer, id, @thread(viewer, id)).is_aging(today)
+  @entry(viewer, id, @thread(viewer, id)).is_aging(today) and not @is_duplicate(id)
 }
 
 pub spec fn State.is_described_by(self, viewer: Viewer, entry: Entry) -> Bool {
