@@ -148,7 +148,15 @@ pub fn State.take_down(edit self, tx: Tx, seen: Seen<SeenQuestion>, reason: Reas
   thread.retirement = Retirement { retired_on: @date_at(tx.now), reason, is_taken_down: true }
   @threads.put(id, thread)
   @merges.remove(id)
-  for duplicate_id in @duplicate_ids(id) { @merges.remove(duplicate_id) }
+  duplicate_ids = @duplicate_ids(id)
+  for done, duplicate_id in duplicate_ids {
+    invariant every other: Text {
+      is_done = other == id or duplicate_ids[..done].has(other)
+      @merges.row(other) == if is_done { none } else { (old @merges).row(other) }
+    }
+
+    @merges.remove(duplicate_id)
+  }
 }
 
 pub fn State.restore(edit self, tx: Tx, seen: Seen<SeenRetirement>) {
@@ -216,8 +224,15 @@ pub fn State.merge(edit self, tx: Tx, seen: Seen<SeenMerge>) {
     main: SeenQuestion { id: main_id, question: main.question },
   })
 
-  for duplicate_id in @duplicate_ids(id) { @merges.put(duplicate_id, Merge { main_id }) }
-  @merges.put(id, Merge { main_id })
+  moved_ids = @ids_in(id)
+  for done, moved_id in moved_ids {
+    invariant every other: Text {
+      is_done = moved_ids[..done].has(other)
+      @merges.row(other) == if is_done { Merge { main_id } } else { (old @merges).row(other) }
+    }
+
+    @merges.put(moved_id, Merge { main_id })
+  }
 }
 
 pub fn State.separate(edit self, tx: Tx, seen: Seen<SeenDuplicate>) {
@@ -366,6 +381,13 @@ pub fn State.unmark(edit self, tx: Tx, thread_id: Str) {
     @marks.row(key) == if is_taken_back { none } else { (old @marks).row(key) }
   }
 
-  actor = @actor(tx)
-  for id in @ids_in(@main_id(thread_id)) { @marks.remove((id, actor.id)) }
+  (actor, ids) = (@actor(tx), @ids_in(@main_id(thread_id)))
+  for done, id in ids {
+    invariant every key: (Text, Text) {
+      is_done = key.1 == tx.user_id and ids[..done].has(key.0)
+      @marks.row(key) == if is_done { none } else { (old @marks).row(key) }
+    }
+
+    @marks.remove((id, actor.id))
+  }
 }

@@ -37,8 +37,17 @@ export query chart(staff: Staff, db: State, scope: Scope, day: Day?) -> Chart {
 
   viewer = db.staff_viewer(staff)
   covered = covered_ids(db, viewer, scope)
-  questions = points_on(db.question_points(staff), covered)
-  marks = points_on(db.mark_points(staff), covered)
+  (asked, marked) = (db.question_points(staff), db.mark_points(staff))
+  questions = points_on(asked, covered)
+  marks = points_on(marked, covered)
+  prove has_days(questions, scope.question_days(db)) by {
+    days_agree(asked, db.saved_questions(), covered, db, scope)
+  }
+
+  prove has_days(marks, scope.mark_days(db)) by {
+    days_agree(marked, db.saved_marks(), covered, db, scope)
+  }
+
   proof counts_agree(questions, scope.question_days(db), scope.last_day)
   proof counts_agree(marks, scope.mark_days(db), scope.last_day)
   prove are_saved(questions, db) and are_saved(marks, db)
@@ -59,17 +68,33 @@ fn covered_ids(db: State, viewer: Viewer, scope: Scope) -> Set<Text> {
   proved require viewer.is_staff  // Nobody else is shown every thread.
   claim every id: Text { result.has(id) == scope.covers(db, id) }
 
-  covered = db.entries(viewer).filter(entry => {
+  entries = db.entries(viewer)
+  covered = entries.filter(entry => {
     (scope.topic is none or scope.topic == entry.topic)
       and not (scope.skips_retired and entry.is_retired)
   })
 
-  Set.of(covered.map(entry => entry.id))
+  prove identical(covered, entries.filter(entry => scope.covers(db, entry.id)))
+  ids = covered.map(entry => entry.id)
+  spec all_ids = entries.map(entry => entry.id)
+  prove every id: Text { all_ids.has(id) == db.thread_ids_for(viewer).has(id) } by {
+    permutation_count_of(all_ids, db.thread_ids_for(viewer), id)
+  }
+
+  prove every id: Text {
+    if scope.covers(db, id) { all_ids.has(id) }
+  }
+
+  prove every entry in entries {
+    if scope.covers(db, entry.id) { ids.has(entry.id) }
+  }
+
+  prove every id: Text { ids.has(id) == scope.covers(db, id) }
+  Set.of(ids)
 }
 
-fn points_on(take points: List<Point>, thread_ids: Set<Text>) -> List<Point> {
-  points.retain(point => thread_ids.has(point.thread_id))
-  points
+fn points_on(points: [Point], thread_ids: Set<Text>) -> List<Point> {
+  points.filter(point => thread_ids.has(point.thread_id))
 }
 
 fn tally(questions: [Point], marks: [Point], last_day: LastDay) -> List<Bar> {
@@ -175,8 +200,10 @@ spec fn Chart.is_true_to(self, db: State, scope: Scope) -> Bool {
     and @later.marks == count_after(marked, scope.last_day)
 }
 
+// Every id is within that size, but a proof has to be told before it can look one up.
 spec fn Scope.covers(self, db: State, thread_id: Str) -> Bool {
-  db.is_main(thread_id)
+  thread_id.size <= Size.max_items()
+    and db.is_main(thread_id)
     and db.saved_topic(thread_id) is some(topic)
     and (@topic is none or @topic == topic)
     and (db.is_current(thread_id) or not @skips_retired)
@@ -206,6 +233,41 @@ spec fn are_saved(points: [Point], db: State) -> Bool {
 
 spec fn has_days(points: [Point], filed: [Day?]) -> Bool {
   is_permutation(points.map(point => some(point.day)), filed)
+}
+
+proof fn days_agree(
+  points: [Point],
+  saved: [(Text, Day?)],
+  covered: Set<Text>,
+  db: State,
+  scope: Scope,
+) {
+  require is_permutation(points.map(point => (point.thread_id, some(point.day))), saved)
+  require every id: Text { covered.has(id) == scope.covers(db, id) }
+
+  claim has_days(
+    points.filter(point => covered.has(point.thread_id)),
+    saved.filter(row => scope.covers(db, row.0)).map(row => row.1),
+  )
+
+  rows = points.map(point => (point.thread_id, some(point.day)))
+  filter_same(saved, row => covered.has(row.0), row => scope.covers(db, row.0))
+  permutation_filter(rows, saved, row => covered.has(row.0))
+  permutation_map(
+    rows.filter(row => covered.has(row.0)),
+    saved.filter(row => covered.has(row.0)),
+    row => row.1,
+  )
+  prove identical(
+    points
+      .filter(point => covered.has(point.thread_id))
+      .map(point => (point.thread_id, some(point.day))),
+    rows.filter(row => covered.has(row.0)),
+  )
+  prove identical(
+    points.filter(point => covered.has(point.thread_id)).map(point => some(point.day)),
+    rows.filter(row => covered.has(row.0)).map(row => row.1),
+  )
 }
 
 proof fn counts_agree(points: [Point], filed: [Day?], last_day: LastDay) {

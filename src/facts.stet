@@ -115,13 +115,29 @@ pub spec fn State.is_alongside(self, viewer: Viewer, thread_id: Str) -> Bool {
 // Any thread that isn't a duplicate is its own main thread.
 pub spec fn State.is_main(self, thread_id: Str) -> Bool { @merges.row(thread_id) is none }
 
-pub spec fn State.main_of(self, thread_id: Str) -> Text {
-  @merges.row(thread_id)?.main_id else Text(thread_id)
+pub spec fn State.main_of(self, thread_id: Str) -> Str {
+  @merges.row(thread_id)?.main_id else thread_id
 }
 
 spec fn State.is_merged_into(self, thread_id: Str) -> Bool {
   any id: Text { @merges.row(id)?.main_id == thread_id }
 }
+
+// Each duplicate is there and isn't retired by itself. Its main thread is there too, and is neither
+// a duplicate nor taken down.
+spec fn State.has_sound_merges(self) -> Bool {
+  every id: Text {
+    if @merges.row(id) is some(merge) {
+      @threads.row(id) is some(duplicate)
+        and duplicate.retirement is none
+        and @threads.row(merge.main_id) is some(main)
+        and @is_main(merge.main_id)
+        and main.retirement?.is_taken_down != true
+    }
+  }
+}
+
+pub proof fn first_merges_are_sound() { claim State {}.has_sound_merges() }
 
 pub spec fn State.is_asked_in(self, main_id: Str, person_id: Str) -> Bool {
   any id: Text { @main_of(id) == main_id and @is_asked_by(id, person_id) }
@@ -145,6 +161,18 @@ spec fn State.counts(self, thread_id: Str, reader_id: Str) -> Bool {
         or (mark.made_on.day_number() == other.made_on.day_number() and thread_id <= id)
     }
   }
+}
+
+spec fn State.counted_keys(self, main_id: Str) -> List<(Text, Text)> {
+  @marks.entries()
+    .map(row => row.0)
+    .filter(key => @main_of(key.0) == main_id and @counts(key.0, key.1))
+}
+
+spec fn State.is_mark_count(self, thread_id: Str, count: Int) -> Bool {
+  if not @is_main(thread_id) { return count == 0 }
+  if @is_merged_into(thread_id) { return count == @counted_keys(thread_id).size }
+  count == @marks.count_in(:under(thread_id))
 }
 
 // Whether `day` is that of the reader's mark that counts toward this thread, or none if none does.
@@ -205,4 +233,17 @@ pub spec fn State.saved_marks(self) -> List<(Text, Day?)> {
   @marks.entries()
     .filter(((key, _)) => @counts(key.0, key.1))
     .map(((key, _)) => (@main_of(key.0), @charted_day(key.0, key.1)))
+}
+
+// In a merged thread, a person's marks count once at most, and not at all if they asked in it.
+pub proof fn State.marks_count_once(self, one: Text, other: Text, person_id: Text) {
+  claim if @main_of(one) == @main_of(other)
+      and @counts(one, person_id)
+      and @counts(other, person_id) {
+    one == other
+  }
+
+  claim if one != other and @main_of(one) == @main_of(other) and @is_asked_by(one, person_id) {
+    not @counts(one, person_id) and not @counts(other, person_id)
+  }
 }

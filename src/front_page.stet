@@ -96,6 +96,12 @@ fn shelf_at(place: Place, db: State, viewer: Viewer, entries: [Entry], today: Da
   claim succeeds and result.fills(place, db, viewer, today)
 
   var chosen = entries.filter(entry => place.takes(entry, today))
+  prove every entry in entries {
+    place.takes(entry, today) == place.is_for(entry.id, db, viewer, today)
+  } by {
+    place.takes_what_belongs(entry, db, viewer, today)
+  }
+
   prove identical(chosen, entries.filter(entry => place.is_for(entry.id, db, viewer, today)))
   prove chosen.size
     == entries.map(entry => entry.id).count(id => place.is_for(id, db, viewer, today))
@@ -168,5 +174,28 @@ spec fn Place.is_for(self, thread_id: Str, db: State, viewer: Viewer, today: Day
     :coming(day) => db.has_question_within(thread_id, day, day)
       and not db.has_question_within(thread_id, today + 1, day - 1)
     :unanswered => db.has_question_within(thread_id, 0, today - 3) and not db.has_replies(thread_id)
+  }
+}
+
+proof fn Place.takes_what_belongs(self, entry: Entry, db: State, viewer: Viewer, today: Day) {
+  require db.is_described_by(viewer, entry)
+
+  claim @takes(entry, today) == @is_for(entry.id, db, viewer, today)
+
+  prove entry.askings.any(it => Place.around.suits(it, today)) == any id: Text {
+    db.main_of(id) == entry.id
+      and db.is_filed_within(id, today - 2, today + 2)
+      and not db.is_alongside(viewer, id)
+  }
+
+  prove entry.askings.any(it => today - 2 <= it.day <= today + 2)
+    == db.has_question_within(entry.id, today - 2, today + 2)
+  prove entry.askings.any(it => it.day < today - 2)
+    == db.has_question_within(entry.id, 0, today - 3)
+
+  if self is :coming(day) {
+    prove entry.askings.any(it => it.day == day) == db.has_question_within(entry.id, day, day)
+    prove entry.askings.any(it => today < it.day < day)
+      == db.has_question_within(entry.id, today + 1, day - 1)
   }
 }

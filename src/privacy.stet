@@ -25,26 +25,47 @@ fn State.lookalike(self, viewer: Viewer, thread: Thread, other: OtherAsker) -> T
   }
 }
 
-// A summary is all that a card or a thread's heading is drawn from.
+// An asker's marks in a merged thread stop counting, so its count of marks can tell apart two
+// people of whom one has marked it. The owner has accepted that.
+fn State.may_count_tell(self, id: Str, one_id: Str, other_id: Str) -> Bool {
+  main_id = @main_id(id)
+  @has_duplicates(main_id)
+    and (@has_marked_in(main_id, one_id) or @has_marked_in(main_id, other_id))
+}
+
+// A summary is all that a card or a thread's heading is drawn from. `shown_id` is any thread: the
+// hidden one, one that it's merged with, or another.
 pub fn State.summary_hides_asker(
   edit self,
   viewer: Viewer,
   id: Str,
+  shown_id: Str,
   other: OtherAsker,
 ) -> ProofOnly<Bool> {
   claim succeeds and result
 
   thread = @threads.get(id) else return proof_only(true)
-  if thread.retirement?.is_taken_down == true { return proof_only(true) }  // They get no summary.
+  if @find_thread(viewer, shown_id) is none { return proof_only(true) }  // They get no summary.
   lookalike = @lookalike(viewer, thread, other) else return proof_only(true)
-  before = @summary(viewer, id)
+  may_count_tell = @may_count_tell(id, thread.asker_id, other.id)
+  spec first = self
+  before = @summary(viewer, shown_id)
   @threads.put(id, lookalike)
-  after = @summary(viewer, id)
+  after = @summary(viewer, shown_id)
+  prove first.looks_like(self, viewer, id)
+  proof first.tallies_agree(self, viewer, id, shown_id)
+  proof first.duplicates_agree(self, viewer, id, shown_id)
+  proof first.retirements_agree(self, viewer, id, shown_id)
+  proof first.actions_agree(self, viewer, id, shown_id)
   prove before.day == after.day
   prove identical(before.pinned_answer, after.pinned_answer)
   prove identical(before.my_mark_day, after.my_mark_day)
   prove identical(before.allowed, after.allowed)
-  proof_only(identical(before, after))
+  prove identical(before.retirement, after.retirement)
+  prove identical(before.duplicates, after.duplicates)
+  prove may_count_tell or before.mark_count == after.mark_count
+  mark_count = if may_count_tell { before.mark_count } else { after.mark_count }
+  proof_only(identical(before, Summary { ..after, mark_count }))
 }
 
 // An entry decides which lists a thread is in, and where.
@@ -52,16 +73,26 @@ pub fn State.entry_hides_asker(
   edit self,
   viewer: Viewer,
   id: Str,
+  shown_id: Str,
   other: OtherAsker,
 ) -> ProofOnly<Bool> {
   claim result
 
   thread = @threads.get(id) else return proof_only(true)
+  shown = @threads.get(shown_id) else return proof_only(true)
   lookalike = @lookalike(viewer, thread, other) else return proof_only(true)
-  before = @entry(viewer, id, thread)
+  may_count_tell = @may_count_tell(id, thread.asker_id, other.id)
+  spec first = self
+  before = @entry(viewer, shown_id, shown)
   @threads.put(id, lookalike)
-  after = @entry(viewer, id, lookalike)
-  proof_only(identical(before, after))
+  after = @entry(viewer, shown_id, if shown_id == id { lookalike } else { shown })
+  prove first.looks_like(self, viewer, id)
+  proof first.tallies_agree(self, viewer, id, shown_id)
+  prove identical(before.askings, after.askings)
+  prove before.is_mine == after.is_mine
+  prove may_count_tell or before.marks_by_others == after.marks_by_others
+  marks_by_others = if may_count_tell { before.marks_by_others } else { after.marks_by_others }
+  proof_only(identical(before, Entry { ..after, marks_by_others }))
 }
 
 // This holds of anyone's reply, and not just the asker's.
@@ -80,4 +111,130 @@ pub fn State.reply_hides_time(
   before = @shown_reply(viewer, thread, key, reply)
   after = @shown_reply(viewer, thread, key, Reply { ..reply, written_at, written_on })
   proof_only(identical(before, after))
+}
+
+// ## Steps of those proofs
+
+// Whether `other` is this forum, but for who asked that hidden question and when.
+spec fn State.looks_like(self, other: State, viewer: Viewer, id: Str) -> Bool {
+  identical(other, State { ..self, threads: other.threads })
+    and other.threads.differs_only_at(@threads, id)
+    and @filed_day(id) == other.filed_day(id)
+    and @threads.row(id) is some(was)
+    and other.threads.row(id) is some(now)
+    and is_secret_from(viewer, was)
+    and is_secret_from(viewer, now)
+    and identical(was.question, now.question)
+    and identical(was.retirement?.reason, now.retirement?.reason)
+    and was.retirement?.is_taken_down == now.retirement?.is_taken_down
+}
+
+spec fn State.is_marked_by_asker(self, other: State, id: Str) -> Bool {
+  @is_merged_into(@main_of(id)) and any person_id: Text {
+    (@is_asked_by(id, person_id) or other.is_asked_by(id, person_id))
+      and @is_marked_in(@main_of(id), person_id)
+  }
+}
+
+proof fn State.counting_agrees(
+  self,
+  other: State,
+  viewer: Viewer,
+  id: Str,
+  thread_id: Text,
+  reader_id: Text,
+) {
+  require @looks_like(other, viewer, id)
+
+  claim if reader_id == viewer.id or not @is_marked_by_asker(other, id) {
+    @counts(thread_id, reader_id) == other.counts(thread_id, reader_id)
+  }
+
+  prove if @main_of(id) != @main_of(thread_id)
+      or not (@is_asked_by(id, reader_id) or other.is_asked_by(id, reader_id)) {
+    @is_asked_in(@main_of(thread_id), reader_id)
+      == other.is_asked_in(@main_of(thread_id), reader_id)
+  }
+}
+
+proof fn State.tallies_agree(self, other: State, viewer: Viewer, id: Str, shown_id: Str) {
+  require @looks_like(other, viewer, id)
+
+  claim if @tally(shown_id, viewer.id) returns was
+      and other.tally(shown_id, viewer.id) returns now {
+    identical(was.own, now.own) and (was.count == now.count or @is_marked_by_asker(other, id))
+  }
+
+  prove every thread_id: Text {
+    @counts(thread_id, viewer.id) == other.counts(thread_id, viewer.id)
+  } by {
+    @counting_agrees(other, viewer, id, thread_id, viewer.id)
+  }
+
+  prove every pair: (Text, Text) {
+    if @main_of(pair.0) == @main_of(pair.1)
+        and @counts(pair.0, viewer.id)
+        and @counts(pair.1, viewer.id) {
+      pair.0 == pair.1
+    }
+  } by {
+    @marks_count_once(pair.0, pair.1, viewer.id)
+  }
+
+  if not @is_marked_by_asker(other, id) {
+    prove every key: (Text, Text) { @counts(key.0, key.1) == other.counts(key.0, key.1) } by {
+      @counting_agrees(other, viewer, id, key.0, key.1)
+    }
+
+    filter_same(
+      @marks.entries().map(row => row.0),
+      key => @main_of(key.0) == shown_id and @counts(key.0, key.1),
+      key => other.main_of(key.0) == shown_id and other.counts(key.0, key.1),
+    )
+  }
+}
+
+proof fn State.duplicates_agree(self, other: State, viewer: Viewer, id: Str, shown_id: Str) {
+  require @looks_like(other, viewer, id)
+
+  claim if @shown_duplicates(viewer, shown_id) returns was
+      and other.shown_duplicates(viewer, shown_id) returns now {
+    identical(was, now)
+  }
+}
+
+proof fn State.retirements_agree(self, other: State, viewer: Viewer, id: Str, shown_id: Str) {
+  require @looks_like(other, viewer, id)
+
+  claim if @threads.row(shown_id) is some(thread)
+      and other.threads.row(shown_id) is some(lookalike)
+      and @shown_retirement(viewer, shown_id, thread) returns was
+      and other.shown_retirement(viewer, shown_id, lookalike) returns now {
+    identical(was, now)
+  }
+}
+
+proof fn State.actions_agree(self, other: State, viewer: Viewer, id: Str, shown_id: Str) {
+  require @looks_like(other, viewer, id)
+
+  claim if @threads.row(shown_id) is some(thread)
+      and other.threads.row(shown_id) is some(lookalike)
+      and @allowed_actions(viewer, shown_id, thread) returns was
+      and other.allowed_actions(viewer, shown_id, lookalike) returns now {
+    identical(was, now)
+  }
+
+  if @threads.row(shown_id) is some(thread) and other.threads.row(shown_id) is some(lookalike) {
+    prove if @has_asked_in(shown_id, thread, viewer.id) returns was
+        and other.has_asked_in(shown_id, lookalike, viewer.id) returns now {
+      was == now
+    }
+
+    prove every action: ThreadAction {
+      if @thread_refusal(viewer, shown_id, thread, action) returns was
+          and other.thread_refusal(viewer, shown_id, lookalike, action) returns now {
+        (was is none) == (now is none)
+      }
+    }
+  }
 }

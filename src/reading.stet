@@ -44,8 +44,17 @@ pub fn State.question(self, viewer: Viewer, id: Str) -> Question {
 pub fn State.summary(self, viewer: Viewer, id: Str) -> Summary {
   claim succeeds == @is_there_for(viewer, id)
   claim if succeeds { result.id == id and @filed_day(id) == result.day }
-  claim if succeeds { @is_counted_on(id, viewer.id, result.my_mark_day) }
+  claim if succeeds and @is_main(id) { @is_counted_on(id, viewer.id, result.my_mark_day) }
+  claim if succeeds and not @is_main(id) { result.my_mark_day is none }
+  claim if succeeds { @is_mark_count(id, result.mark_count) }
   claim if succeeds { (result.signature is none) == @hides_from(viewer, id) }
+
+  // One hidden name in a merged thread keeps the date of its retirement off all of it.
+  claim every other: Text {
+    if succeeds and @main_of(other) == @main_of(id) and @hides_from(viewer, other) {
+      result.retirement?.retired_on is none
+    }
+  }
 
   (thread, tally) = (@thread(viewer, id), @tally(id, viewer.id))
   Summary {
@@ -64,8 +73,18 @@ pub fn State.summary(self, viewer: Viewer, id: Str) -> Summary {
     reply_count: @replies.count_under(id),
     mark_count: tally.count,
     my_mark_day: tally.own.map(mark => @mark_day(viewer.id, mark)),
-    allowed: ThreadAction.all.filter(action => @thread_refusal(viewer, id, thread, action) is none),
+    allowed: @allowed_actions(viewer, id, thread),
   }
+}
+
+fn State.allowed_actions(self, viewer: Viewer, id: Str, thread: Thread) -> List<ThreadAction> {
+  claim every action: ThreadAction {
+    result.has(action) == (@thread_refusal(viewer, id, thread, action) is none)
+  }
+
+  claim identical(result, ThreadAction.all.filter(action => result.has(action)))
+
+  ThreadAction.all.filter(action => @thread_refusal(viewer, id, thread, action) is none)
 }
 
 fn State.signature(self, viewer: Viewer, thread: Thread) -> Signature? {
@@ -180,6 +199,11 @@ pub fn State.entries(self, viewer: Viewer) -> List<Entry> {
   var rows = @threads.all().to_list()
   rows.retain(((id, thread)) => may_read(viewer, thread) and not @is_duplicate(id))
   entries = rows.map(((id, thread)) => @entry(viewer, id, thread))
+  prove identical(
+    rows,
+    @threads.entries().filter(row => @is_there_for(viewer, row.0) and @is_main(row.0)),
+  )
+  prove entries.map(entry => entry.id) == rows.map(row => row.0)
   prove entries.map(entry => entry.id) == @thread_ids_for(viewer)
   newest_first(entries)
 }
@@ -340,7 +364,11 @@ pub fn State.question_points(self, _staff: backend.Staff) -> List<Point> {
 
   var rows = @threads.all().to_list()
   rows.sort_by(((_, thread)) => -thread.asked_time().micros())
-  rows.map(((id, thread)) => Point { thread_id: @main_id(id), day: @thread_day(thread) })
+  points = rows.map(((id, thread)) => Point { thread_id: @main_id(id), day: @thread_day(thread) })
+  proof permutation_map(rows, @threads.entries(), row => (@main_of(row.0), @filed_day(row.0)))
+  prove points.map(point => (point.thread_id, some(point.day)))
+    == rows.map(row => (@main_of(row.0), @filed_day(row.0)))
+  points
 }
 
 pub fn State.mark_points(self, _staff: backend.Staff) -> List<Point> {

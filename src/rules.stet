@@ -212,26 +212,35 @@ pub State is saved_state.Stored {
     )
     proved require kept_threads
 
+    has_mains = merges.all_new_values(before.merges, it => it.main_id, id => after.may_be_main(id))
+      and merges.all_changes(before.merges, (id, was, _) => {
+        was is not none or not after.has_duplicates(id)
+      })
+      and threads.all_changes(before.threads, (id, _, _) => {
+        after.may_be_main(id) or not before.may_be_main(id) or not after.has_duplicates(id)
+      })
+
     kept_mains = checks.keeps_rule(
       "a duplicate's main thread exists, isn't a duplicate, and isn't taken down",
-      merges.all_changes(before.merges, (id, _, now) => {
-        merge = now else return true
-        after.may_be_main(merge.main_id) and not after.has_duplicates(id)
-      })
-        and threads.all_changes(before.threads, (id, _, _) => {
-          after.may_be_main(id) or not after.has_duplicates(id)
-        }),
+      has_mains,
     )
     proved require kept_mains
 
-    kept_duplicates = checks.keeps_rule(
-      "a duplicate exists, and is never retired by itself",
-      merges.all_changes(before.merges, (id, _, now) => now is none or after.may_be_duplicate(id))
-        and threads.all_changes(before.threads, (id, _, _) => {
-          after.may_be_duplicate(id) or not merges.has(id)
-        }),
-    )
+    has_own_threads = merges.all_changes(before.merges, (id, was, _) => {
+      was is not none or after.may_be_duplicate(id)
+    })
+      and threads.all_changes(before.threads, (id, _, _) => {
+        after.may_be_duplicate(id) or not before.may_be_duplicate(id) or not merges.has(id)
+      })
+
+    kept_duplicates =
+      checks.keeps_rule("a duplicate exists, and is never retired by itself", has_own_threads)
     proved require kept_duplicates
+
+    // Those two look only at the rows that changed. This shows that they're enough.
+    proved require if checks.have_passed() and has_mains and has_own_threads {
+      after.has_sound_merges() or not before.has_sound_merges()
+    }
   }
 }
 
