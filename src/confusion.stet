@@ -156,10 +156,6 @@ fn sources_of(
   var shares = Map<Text, Bar>()
   nothing = Bar { day, questions: 0, marks: 0 }
   for point in questions.filter(it => it.day == day) {
-    invariant if is_saved {
-      every id, _ in shares { db.saved_topic(id) is not none }
-    }
-
     shares.get_or_insert(point.thread_id, nothing).questions += 1
   }
 
@@ -251,7 +247,6 @@ proof fn days_agree(
   )
 
   rows = points.map(point => (point.thread_id, some(point.day)))
-  filter_same(saved, row => covered.has(row.0), row => scope.covers(db, row.0))
   permutation_filter(rows, saved, row => covered.has(row.0))
   permutation_map(
     rows.filter(row => covered.has(row.0)),
@@ -263,10 +258,6 @@ proof fn days_agree(
       .filter(point => covered.has(point.thread_id))
       .map(point => (point.thread_id, some(point.day))),
     rows.filter(row => covered.has(row.0)),
-  )
-  prove identical(
-    points.filter(point => covered.has(point.thread_id)).map(point => some(point.day)),
-    rows.filter(row => covered.has(row.0)).map(row => row.1),
   )
 }
 

@@ -86,9 +86,7 @@ fn earliest_by_reader(marks: [PlacedMark]) -> Map<Text, PlacedMark> {
   claim are_earliest(result, marks)
 
   var earliest = Map<Text, PlacedMark>()
-  for done, it in marks {
-    invariant are_earliest(earliest, marks[..done])
-
+  for it in marks {
     if earliest.get(it.reader_id)?.is_no_later_than(it) != true { earliest[it.reader_id] = it }
   }
 
@@ -138,17 +136,6 @@ fn State.counted_marks(self, main_id: Str) -> Map<Text, PlacedMark> {
     }
   }
 
-  prove every reader_id, it in counted {
-    @main_of(it.thread_id) == main_id and @marks.row((it.thread_id, reader_id)) == it.mark
-  }
-
-  prove every reader_id, it in counted { @counts(it.thread_id, reader_id) }
-  prove every key: (Text, Text) {
-    if @main_of(key.0) == main_id and @counts(key.0, key.1) {
-      counted.get(key.1)?.thread_id == key.0
-    }
-  }
-
   counted
 }
 
@@ -170,10 +157,8 @@ proof fn State.has_one_for_each_mark(self, main_id: Str, counted: Map<Text, Plac
   keys = @counted_keys(main_id)
   prove keys.all_distinct(key => key)
   prove every key in keys { counted.get(key.1)?.thread_id == key.0 }
-  prove keys.all_distinct(key => key.1)
   pigeonhole(keys, key => key.1, counted.keys())
   prove every reader_id, it in counted { keys.has((it.thread_id, reader_id)) }
-  prove every reader_id in counted.keys() { keys.map(key => key.1).has(reader_id) }
   pigeonhole(counted.keys(), reader_id => reader_id, keys.map(key => key.1))
 }
 
@@ -199,6 +184,7 @@ fn State.all_counted_marks(self) -> List<((Text, Text), Mark)> {
   @marks.all().to_list().filter(((key, _)) => @is_kept_by(by_main, key))
 }
 
+// `by_main` has the marks that count in each merged thread. On any other thread, they all do.
 fn State.is_kept_by(self, by_main: Map<Text, Map<Text, PlacedMark>>, key: (Text, Text)) -> Bool {
   claim if @marks.row(key) is not none and @has_all_counted(by_main) {
     result == @counts(key.0, key.1)

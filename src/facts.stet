@@ -119,6 +119,7 @@ pub spec fn State.main_of(self, thread_id: Str) -> Str {
   @merges.row(thread_id)?.main_id else thread_id
 }
 
+// Whether any thread is a duplicate of this one.
 spec fn State.is_merged_into(self, thread_id: Str) -> Bool {
   any id: Text { @merges.row(id)?.main_id == thread_id }
 }

@@ -102,7 +102,6 @@ fn shelf_at(place: Place, db: State, viewer: Viewer, entries: [Entry], today: Da
     place.takes_what_belongs(entry, db, viewer, today)
   }
 
-  prove identical(chosen, entries.filter(entry => place.is_for(entry.id, db, viewer, today)))
   prove chosen.size
     == entries.map(entry => entry.id).count(id => place.is_for(id, db, viewer, today))
 
@@ -194,7 +193,6 @@ proof fn Place.takes_what_belongs(self, entry: Entry, db: State, viewer: Viewer,
     == db.has_question_within(entry.id, 0, today - 3)
 
   if self is :coming(day) {
-    prove entry.askings.any(it => it.day == day) == db.has_question_within(entry.id, day, day)
     prove entry.askings.any(it => today < it.day < day)
       == db.has_question_within(entry.id, today + 1, day - 1)
   }

@@ -52,7 +52,6 @@ pub fn State.summary_hides_asker(
   before = @summary(viewer, shown_id)
   @threads.put(id, lookalike)
   after = @summary(viewer, shown_id)
-  prove first.looks_like(self, viewer, id)
   proof first.tallies_agree(self, viewer, id, shown_id)
   proof first.duplicates_agree(self, viewer, id, shown_id)
   proof first.retirements_agree(self, viewer, id, shown_id)
@@ -148,12 +147,6 @@ proof fn State.counting_agrees(
 
   claim if reader_id == viewer.id or not @is_marked_by_asker(other, id) {
     @counts(thread_id, reader_id) == other.counts(thread_id, reader_id)
-  }
-
-  prove if @main_of(id) != @main_of(thread_id)
-      or not (@is_asked_by(id, reader_id) or other.is_asked_by(id, reader_id)) {
-    @is_asked_in(@main_of(thread_id), reader_id)
-      == other.is_asked_in(@main_of(thread_id), reader_id)
   }
 }
 
