@@ -6,6 +6,8 @@ Each says what the app does today.
 - **Can a question that isn't in a list win its merged thread a better place there?** It can't. If an
   earlier hire asked it a day after yours, and someone who started with you asked it on your very day,
   it's with the earlier hires' questions, and is placed by the earlier hire's.
+- **Should a hidden name also be hidden on replies to the rest of a merged thread?** It isn't, since a name
+  that vanished at a merge would say who asked. A duplicate's page tells its hidden asker so.
 - **Should People count the marks that have stopped counting in a merged thread?** It doesn't, so that
   it agrees with the chart. A new start date refiles those too.
 

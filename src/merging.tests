@@ -517,9 +517,29 @@ test "a duplicate with a hidden name lists its main thread with the earlier hire
       and not sent.contains(`"cy"`)
       and not sent.contains("2027-")
 
-    cy.open_tab("/questions/{duplicate}").click("Show my name")
+    own = cy.open_tab("/questions/{duplicate}")
+    expect own.has_text(css("#merged"), "Your name stays hidden here")
+    own.click("Show my name")
     expect becomes_true(15s, () => front.texts(css("#alongside .title")) == ["Payday?"])
     expect front.count(css("#around .title")) == 0 and not front.has_text(css("main"), line)
+  })
+}
+
+test "a merge changes no reply's name, since one that vanished would say who hid theirs" {
+  play(() => {
+    (ann, cy, di) = (hire("ann", 12), hire("cy", 5), hire("di", 5))
+    main = ann.send(Server.threads.ask(unnamed("Payday?")))
+    duplicate = cy.send(Server.threads.ask(unnamed("Wages?")))
+    for id in [main, duplicate] {
+      for (author, text) in [(ann, "The 25th?"), (cy, "Yes.")] { pin(replied(author, id, text)) }
+    }
+
+    merge_into(duplicate, main)
+    page = di.send(Server.threads.page(duplicate))
+    answers = page.main?.answers else panic("it's a duplicate")
+    expect page.replies.map(it => it.author?.name else "") == ["ann", ""]
+    expect answers.map(it => it.author?.name else "") == ["", "cy"]
+    expect answers.all(it => it.written_at is none)
   })
 }
 

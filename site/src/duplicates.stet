@@ -14,6 +14,11 @@ pub view MergedNotice(thread: Summary, main: MainThread) {
     <div>
       <strong>"Merged into " <a href="/questions/{main.id}">{main.title}</a></strong>
       <p>"That's the main thread for this question. This one takes no more replies or marks."</p>
+      if thread.is_mine and thread.hides_name {
+        <p>
+          "Your name stays hidden here, but it will be shown on a reply to someone else's thread."
+        </p>
+      }
     </div>
     if thread.allowed.has(:separate) {
       <button class="small end" on.click={await Server.merging.separate(@decision.seen)}>
