@@ -1,6 +1,6 @@
 # On Your Twelfth Day
 
-A forum for new hires that lines up threads by days since starting. Your front page shows what earlier hires asked around your day, and what's coming in the next week. You can ask, reply, or mark that you wondered the same. Orientation staff pin answers, retire outdated threads or say that they're still right, take down those that shouldn't be read, set start dates, and see a chart of the days on which confusion peaks. [NOTES.md](NOTES.md) has the rules.
+A forum for new hires that lines up threads by days since starting. Your front page shows what earlier hires asked around your day, and what's coming in the next week. You can ask, reply, or mark that you wondered the same. Orientation staff pin answers, merge duplicate questions, retire outdated threads or say that they're still right, take down those that shouldn't be read, set start dates, and see a chart of the days on which confusion peaks. [NOTES.md](NOTES.md) has the rules.
 
 ## Starting it
 
@@ -18,53 +18,58 @@ People can also create their own accounts, and then see nothing until staff conf
 The proofs trust Stet's own store and accounts, and say nothing of a call that panics. They take today's date as given: finding it in the company's time zone is only tested.
 
 **No mutation can break these,** and they're also checked on every save (src/rules.stet):
-- Only orientation staff can change a start date or the time zone, pin or unpin an answer, retire, take down or restore a thread, or say that it's still right. Only they can set someone else's name, or answer someone else's request about a start date.
+- Only orientation staff can change a start date or the time zone, pin or unpin an answer, merge or separate threads, retire, take down or restore a thread, or say that it's still right. Only they can set someone else's name, or answer someone else's request about a start date.
 - A question, reply or mark is saved in its maker's name with the current date, and keeps both.
 - Nobody rewords another's question or reply, or deletes another's question or mark. A hire can't change or delete a pinned answer, or put words under the staff's badge.
-- A hire can't reword a question that has someone else's reply or mark, or a pinned answer.
-- Nobody marks their own question, and a retired thread takes no new replies or marks.
-- Nobody edits a reply on a retired thread, or deletes its question, or changes that but to hide or show the asker's name.
+- A hire can't reword a question that has someone else's reply or mark, a pinned answer, or duplicates.
+- Nobody marks their own question, or the thread that it's merged into. A retired thread or a duplicate takes no new replies or marks.
+- Nobody edits a reply on a retired thread or a duplicate, or deletes its question, or changes that but to hide or show the asker's name.
 - No reply or mark is left without its thread.
+- A change that merges or separates changes no question, reply, pin, mark or start date.
+- A duplicate's main thread exists, isn't a duplicate, and isn't taken down. A duplicate is never retired or taken down by itself.
 - A hire can't add a question if they already have 100 from that date, and the same goes for replies. That count, and finding a question's pinned answers, use indexes whose keys are only tested.
 
-**A valid request is accepted, and no other is** (src/changes.stet). That's proved of asking, replying, editing or deleting either, marking, taking a mark back, pinning, retiring, taking down, restoring and "Still right", along with what each saves, that it changes no other row of its kind, and that an edit is labeled as one. The exports that pass requests on to those functions are only tested.
-- A hire can mark any current thread but their own, and marking it again changes nothing. A second mark can't even be stored, since the thread and the reader are its key.
-- Taking a thread down, restoring it and "Still right" change no question, reply, pin or mark, and move none of the questions or marks to another day.
+**A valid request is accepted, and no other is** (src/changes.stet). That's proved of asking, replying, editing or deleting either, marking, taking a mark back, pinning, merging, separating, retiring, taking down, restoring and "Still right", along with what each saves, that it changes no row of its kind but those that it's about, and that an edit is labeled as one. The exports that pass requests on to those functions are only tested.
+- A hire can mark any current main thread unless they asked one of its questions. If they've already marked it or one of its duplicates, that changes nothing, and taking a mark back removes all of those. A second mark on one thread can't even be stored, since the thread and the reader are its key.
+- A merge brings along the first thread's duplicates, and a take-down separates the thread from all others.
+- Merging, separating, taking a thread down, restoring it and "Still right" change no question, reply, pin or mark, and move none of the questions or marks to another day.
 - Staff can set the start date of anyone who has an account, or approve an open request, unless their screen is out of date. The date that's saved is the one that they chose, and nobody else's changes. An invitation's start date is only tested.
 - Setting a start date refiles all of that person's questions and marks, and nobody else's.
 
-**The chart** is proved from the saved rows to the query's reply, and staff always get one (src/confusion.stet). Under any filter, each bar counts just the questions asked on their writers' day and the marks made on their readers' day, each once, and the rest are counted as later. The peaks, and the threads behind a bar, are only tested.
+**In a merged thread, a person's marks count once at most,** on the day of their earliest, and not at all if they asked one of its questions (src/facts.stet and src/duplicates.stet). That's proved of the count and of your own mark on a card or a page, and of the chart. A duplicate is sent with no marks. The list of marks under "Yours", and their number under People, are only tested.
+
+**The chart** is proved from the saved rows to the query's reply, and staff always get one (src/confusion.stet). Under any filter, which goes by the main thread, each bar has just the questions asked on their writers' day and the marks that count on their readers' day, each once, and the rest are counted as later. The peaks, and the threads behind a bar, are only tested.
 
 **The front page** is proved over the same distance, and everyone with a start date gets one (src/front_page.stet).
-- Nothing on it is retired, or is the reader's own.
+- Nothing on it is retired or a duplicate, or has a question of the reader's.
 - The coming week is just the seven days after the reader's, and "around today" is two days either side.
-- Each list shows only threads that belong in it, and its total counts all that do. Which of them make the cut, how many fit, their order and the week's calendar dates are only tested.
+- Each list shows only threads that belong in it, and its total counts all that do. A merged thread belongs wherever one of its questions would, but in just one list around today, and on just its first day in the coming week. Which of them make the cut, how many fit, their order and the week's calendar dates are only tested.
 
 **A thread that's taken down** (src/reading.stet):
 - Staff and its asker get its summary, question and replies, and any other hire is refused all three. The threads that a hire's lists and searches are chosen from leave it out. Their changes to it are refused too, apart from taking back a mark.
 - That the queries send nothing else of it, and that each refusal is the one for a deleted question, are only tested.
 
-**A thread's page says that it's due for checking** only to staff, and just when it's current and over 180 days have passed both since it was asked and since it was last found right. The desk's list of those threads is only tested.
+**A thread's page says that it's due for checking** only to staff, and just when it's current, isn't a duplicate, and over 180 days have passed both since it was asked and since it was last found right. The desk's list of those threads is only tested.
 
 **A hidden name** (src/privacy.stet and src/reading.stet):
-- Had anyone else asked the question, on any other date that was the same day of theirs, another hire would get the same summary of it, and the same facts would place it in their lists.
+- Had anyone else asked the question, on any other date that was the same day of theirs, another hire would get the same summary of it, and the same facts would place it in their lists. The same goes for any thread that it's merged with. That leaves out a merged thread's count of marks, if either of the two people has marked it.
 - The asker's replies to it reach other hires with no name or role.
-- When a reply to it was written makes no difference to how they're shown that reply, though replies are listed oldest first. Nor does the date on which it was retired change its summary.
+- When a reply to it was written makes no difference to how they're shown that reply, though replies are listed oldest first. Nor does the date on which it was retired change its summary, and no thread that it's merged with gives that date.
 - The proofs take the ids of threads and replies as given. That an id says nothing of the time, that a list's order depends only on those facts, and that no refused change names the asker, are only tested.
 
 ## What's only tested
-Everything else, including all of the page, search, suggestions, the staff's desk, invitations and roles. Scenes open the page as several people, and read back its lists, counts and bars. They also cover screens that are out of date, calls at the same time, lost replies, crashes, midnight, and starting on earlier releases' data.
+Everything else, including all of the page, search, suggestions, what a duplicate and its main thread show of each other, the staff's desk, invitations and roles. Scenes open the page as several people, and read back its lists, counts and bars. They also cover screens that are out of date, calls at the same time, lost replies, crashes, midnight, and starting on earlier releases' data.
 
-Generated histories are played on the server and on a plain model (src/model.tests). People ask, hide their names, change topics, reword, delete, reply and mark, while staff retire, take down, restore, and change start dates and the time zone. The chart is compared under each kind of filter, and so are each hire's front page, list of questions and "Yours", in order, and each thread's replies with their days. A smaller model does the same for "Getting old" (src/desk.tests).
+Generated histories are played on the server and on a plain model (src/model.tests). People ask, hide their names, change topics, reword, delete, reply and mark, while staff merge, separate, retire, take down, restore, and change start dates and the time zone. The chart is compared under each kind of filter, and so are each hire's front page, list of questions and "Yours", in order, and each thread's duplicates, its count of marks, and its replies with their days. A smaller model does the same for "Getting old" (src/desk.tests).
 
 A search sends thousands of made-up requests, and fails if one breaks a rule or panics. It gets every mutation to save but `reset/set_password`, which needs a code from a mail, and which scenes cover.
 
-For privacy, tests play a scene twice with a different secret, and check that no route tells an outsider apart: who marked a thread, who is behind a hidden name and its replies, when such a question was asked, answered and retired, and by someone with which start date, an email address, that a thread which was taken down was ever there, that staff found one still right, or, for someone with no start date, that anything was asked. They compare what can be seen afterward, and not what someone saw by watching.
+For privacy, tests play a scene twice with a different secret, and check that no route tells an outsider apart: who marked a thread, who is behind a hidden name and its replies, when such a question was asked, answered, merged and retired, and by someone with which start date, an email address, that a thread which was taken down was ever there, that staff found one still right, or, for someone with no start date, that anything was asked. They compare what can be seen afterward, and not what someone saw by watching.
 
-A list looks through every thread each time. Measured by hand with 5,000 threads, 15,000 replies and 45,000 marks, the lists took under 10 ms and the chart 16 ms. "Yours" took 29 ms for someone who had asked or marked every one of them.
+A list looks through every thread each time. Measured by hand with 5,000 threads, 15,000 replies and 45,000 marks, the lists took up to 11 ms, the chart 16 ms and People 5 ms. "Yours" took 18 ms for someone who had marked every one of them. With the threads merged in tens, or all into one, the chart took 44 ms and nothing else over 28 ms.
 
 ## Reading the code
-Start at src/state.stet, which has the saved data and names its parts. No day is ever saved, and src/filing.stet says why. Claims are written in the words of src/facts.stet. The other files in src/ export what the screens in site/src/ call, and share/ has what both sides use.
+Start at src/state.stet, which has the saved data and names its parts. No day is ever saved, and src/filing.stet says why. A merge saves only which thread is whose duplicate, and src/duplicates.stet works out the rest. Claims are written in the words of src/facts.stet. The other files in src/ export what the screens in site/src/ call, and share/ has what both sides use.
 
 The page uses Stet's look, data table, pagination, dialogs, menus, tabs, toasts, tooltips and combobox. Threads are cards and not a data table, since they're read as prose, and similar questions are links beside the form and not a combobox, since picking one doesn't fill in the field. Stet has no part for charts, so that's drawn here.
 
@@ -74,6 +79,7 @@ Stet's pages are experimental.
 For a hosting service, run `stet release --verify --target x86_64-linux-gnu` and then `stet deploy docker`, which adds a Dockerfile and out/backup. Ship everything in out/, and give it these settings. `stet doc DEPLOY BACKUPS` has the rest.
 - The first start on either of the first two releases' data takes the time out of the ids of threads and replies. Back up before it, since those releases can't read the data afterward.
 - Data from before threads could be taken down opens as it is. Back it up too, since those releases refuse it once staff have used "Take down" or "Still right". Don't force one to start, or it would show everyone what was taken down.
+- Data from before threads could be merged opens as it is too. Those releases refuse it while any thread is merged, and forcing one to start would lose the merges.
 - HOST=0.0.0.0 serves other machines, and PORT is 8080 by default. HOSTS lists the names that people call it by, separated by commas, such as notes.example.com or a router's nas.lan or nas.fritz.box. The server refuses any other, apart from an address or a local name such as localhost.
 - STET_BEHIND_PROXY=https says that a proxy in front of it handles TLS. With no proxy, as on a local network, set it to `none`. Passwords and cookies then travel unencrypted.
 - DATA is the folder that it saves in, which has to be on a disk that lasts. After the first start, set DATA_THERE=1, so that it won't start empty if that disk is missing. Back it up with `out/backup --from FOLDER --to NEW_FOLDER`, and never with cp.
