@@ -9,11 +9,11 @@ import ./account { joined, signed_in }
 import ./curation { discuss_door_codes, pin, restoring, retire_thread, take_thread_down }
 import ./date_requests
 import ./main { play }
-import ./merging { merge_into, merging_call, separate_thread }
+import ./merging { merge_into, merging_call }
 import ./people { id_of, invited }
 import ./replies { replied, rewording }
 import ./start_dates { hire, set_date }
-import ./state { SeenQuestion, SeenReply }
+import ./state { SeenDuplicate, SeenMerge, SeenQuestion, SeenReply }
 import ./threads { asked, question, revise, seen_question, unnamed }
 import ./marks { mark }
 import ./time_zone
@@ -305,14 +305,17 @@ fn curate(user: TestClient, admin: TestClient, name: Str) {
   take_thread_down(thread_id)
   admin.send(restoring(thread_id))
 
-  // One is left apart and one merged, so that each call works when it's sent again.
+  // One is left apart and one merged, so that each call works when it's sent again. The usual
+  // helpers would sign in so often that the other user's admin would be signed out.
   (apart, merged) = (asked(user, "{name}'s repeat"), asked(user, "{name}'s second repeat"))
-  for id in [apart, copy merged] {
-    merge_into(id, thread_id)
-    separate_thread(id)
+  main = seen_question(admin, thread_id).value
+  merges = [apart, merged].map(id => SeenMerge { duplicate: seen_question(admin, id).value, main })
+  for merge in merges { admin.send(Server.merging.merge(Seen.of(merge))) }
+  for id in [merged, apart] {
+    admin.send(Server.merging.separate(Seen.of(SeenDuplicate { id, main_id: thread_id })))
   }
 
-  merge_into(merged, thread_id)
+  admin.send(Server.merging.merge(Seen.of(merges[1])))
 }
 
 // The search replays these calls, and each only works on the value that it quotes. So these helpers

@@ -30,7 +30,7 @@ fn separating(id: Str) -> calls.ExportCall<()> {
   Server.merging.separate(Seen.of(SeenDuplicate { id, main_id: main_id_of(id) else "" }))
 }
 
-pub fn separate_thread(id: Str) { signed_in("admin").send(separating(id)) }
+fn separate_thread(id: Str) { signed_in("admin").send(separating(id)) }
 
 fn main_id_of(id: Str) -> Text? { summary_for(signed_in("admin"), id).main_id }
 
