@@ -3,13 +3,9 @@
 ## Open questions
 Each says what the app does today.
 
-- **Can a question that isn't in a list win its merged thread a better place there?** It can't. If an
-  earlier hire asked it a day after yours, and someone who started with you asked it on your very day,
-  it's with the earlier hires' questions, and is placed by the earlier hire's.
-- **Should a hidden name also be hidden on replies to the rest of a merged thread?** It isn't, since a name
-  that vanished at a merge would say who asked. A duplicate's page tells its hidden asker so.
-- **Should People count the marks that have stopped counting in a merged thread?** It doesn't, so that
-  it agrees with the chart. A new start date refiles those too.
+- **Should a search by name find a question whose asker hid their name?** Only for staff and the asker.
+  The search looks at names "for hires and staff alike", but that would tell any other hire who asked,
+  so the rule under Privacy wins. Staff can therefore get more results for a name than a hire does.
 
 ## Rules that must always hold
 
@@ -71,13 +67,18 @@ Each says what the app does today.
   alone.
 - While a thread has duplicates it can't be deleted, and a hire can't reword it.
 
+### Searching
+- Names only add to a search. A thread whose question and replies have all of the words is always found,
+  whoever wrote them and whatever is hidden.
+- A thread is listed and counted once, however many of its names and words match.
+
 ### Privacy
 - No hire but its asker is sent any word of a thread that's taken down, by any route, even if they
   replied to it or marked it. It's in none of their lists, totals, searches or suggestions, and its link
   answers as a deleted question's does.
 - No screen says who marked a thread, apart from your own marks.
 - If you hide your name on a question, other hires aren't shown it there or on your replies to it.
-  Orientation staff are.
+  Orientation staff are. Nor does another hire's search find your name in either place.
 - Nor are other hires shown that question's date, or anything that follows from your start date but
   its day. That includes its link, its place in a list, the times and days of all of its replies, and
   the date on which it was retired. Merged threads are retired together, so one hidden name among them
@@ -112,6 +113,13 @@ Each says what the app does today.
   "Restore" is refused if the thread was taken down after the screen showed it as retired.
 - While a thread is down, other hires can't delete their replies to it. A screen that's behind can still
   take back their mark, and is answered as it would be for a deleted question.
+- The search under "Questions", and the one for a thread to merge into, need every word. Each may be any
+  part of the question, a reply, or the name of someone who asked or replied, whatever its case or
+  accents. A deleted reply doesn't count, and someone whose account is disabled is still found.
+  Suggestions, for a new question or a merge, go by titles alone.
+- A name is hidden only on its own thread. On a reply to the rest of a merged thread it's shown, and
+  found by a search, since a name that vanished at a merge would say who asked. A duplicate's page tells
+  its hidden asker so.
 - A duplicate keeps its link, words, day and replies. Its page links to the main thread and shows that
   thread's pinned answers, but no marks. If they're retired it says why, and leaves the date to the main
   thread's page. Under "Yours" it's labeled as merged, and has the main thread's pinned answer.
@@ -119,15 +127,20 @@ Each says what the app does today.
   names each of their days once.
 - Lists, totals, suggestions, the desk and the threads behind a bar have the main thread in place of its
   duplicates, once, with its own day, topic, replies, pins and age. It matches a search if one of its
-  threads has all of the words, and a range of days if one was asked in it. The calendar counts it once
-  on each such day.
+  threads has all of the words, names included, and a range of days if one was asked in it. The calendar
+  counts it once on each such day.
 - The chart keeps every question on its writer's day, and has only the marks that count. Its filters go
   by the main thread's topic, and by whether that's retired.
+- People counts only the marks that count, so that it agrees with the chart. A new start date refiles
+  the others too.
 - On the front page, a merged thread is around today if any of its questions would be, and with the
   earlier hires' if any would be there. It's in the coming week on the first day that has one, and under
   "You've been there" if one is from a day that you've passed and the main thread has no replies. It takes
   the best place that any would have in that list, counting all its marks. It's off your front page if
   you asked one of them.
+- A question that isn't in a list can't win its merged thread a better place there. If an earlier hire
+  asked it a day after yours, and someone who started with you asked it on your very day, it's with the
+  earlier hires' questions, and is placed by the earlier hire's.
 - Separating a duplicate makes it current, even if its main thread is retired. It's refused if the
   duplicate has gone to another main thread since the screen showed it.
 - Links from the first release, which had the time of asking in them, still open their threads. That
