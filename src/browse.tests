@@ -1,25 +1,29 @@
+import calls { Seen }
 import test_tabs { BrowserTab, css }
-import server/scenarios { wait }
+import server/scenarios { TestClient, kill, start, wait }
 import ./account { joined, signed_in }
 import ./curation { retire_thread }
 import ./main { play }
 import ./marks { mark }
+import ./merging { listed, merge_into, separate_thread }
+import ./people { id_of, invited }
 import ./replies { replied }
 import ./start_dates { hire }
-import ./threads { asked }
+import ./state { SeenReply }
+import ./threads { asked, revise }
 
 with scenarios
 
 fn open_sample() -> BrowserTab {
   (ann, bo) = (hire("ann", 12), hire("bo", 3))
-  (payday, _) = (asked(ann, "When is payday?", :pay), asked(ann, "Is the café open?", :office))
+  (id, _) = (asked(ann, "When is payday?", :pay), asked(ann, "Is the café open?", :office))
   _ = (
     asked(bo, "Where do I park?", :office),
     asked(hire("cy", 70), "Do days off carry over?", :time_off),
   )
   retire_thread(asked(bo, "Where's the old office?", :office))
-  mark(hire("di", 1), payday)
-  _ = replied(bo, payday, "Your salary comes on the 25th.")
+  mark(hire("di", 1), id)
+  _ = replied(bo, id, "Your salary comes on the 25th.")
   bo.open_tab("/questions")
 }
 
@@ -114,5 +118,201 @@ test "a full front page leads to the rest, a page at a time" with test_tabs {
 test "a stranger can't browse or search" {
   play(() => {
     expect joined("mal").send(Server.browse.list(Filter {}, 1)) fails e and e.kind is :forbidden
+  })
+}
+
+// ## Searching by name
+
+const payday = "When is payday?"
+const parking = "Where do I park?"
+const salary = "First salary date?"
+
+data Scene {
+  ana: TestClient,
+  bo: TestClient,
+  di: TestClient,
+  sam: TestClient,
+  payday_id: Text,
+  parking_id: Text,
+  salary_id: Text,
+  bos_reply: SeenReply,
+}
+
+// Ana asks about payday, and Bo and Sam reply. Bo asks about parking, and Cy about salary.
+fn Scene.new() -> Scene {
+  ana = hire("ana", 12, full_name: "Ana Núñez")
+  bo = hire("bo", 3, full_name: "Bo Okafor")
+  cy = hire("cy", 5, full_name: "Cy Lindqvist")
+  di = hire("di", 20, full_name: "Di Moreau")
+  (sam, _) = invited("sam", :staff, full_name: "Sam Whitlock")
+  payday_id = asked(ana, payday, :pay)
+  bos_reply = replied(bo, payday_id, "Ask payroll.")
+  _ = replied(sam, payday_id, "The 25th.")
+  (parking_id, salary_id) = (asked(bo, parking, :office), asked(cy, salary, :pay))
+  Scene { ana, bo, di, sam, payday_id, parking_id, salary_id, bos_reply }
+}
+
+fn found(reader: TestClient, search: Str) -> List<Text> { listed(reader, Filter { search }) }
+
+// Each day that has something, with its count.
+fn calendar(reader: TestClient, search: Str) -> List<(Int, Int)> {
+  results = reader.send(Server.browse.list(Filter { search }, 1))
+  results.calendar.map(it => (Int(it.day), it.count)).sorted()
+}
+
+test "any part of a name finds what that person asked or replied to, whatever its case or accents" {
+  play(() => {
+    scene = Scene()
+    mark(scene.di, scene.payday_id)
+    for reader in [scene.di, scene.sam] {
+      expect found(reader, "okafor") == [parking, payday]
+      expect calendar(reader, "okafor") == [(3, 1), (12, 1)]
+      for search in ["NUNEZ", "núñ", "Ana Núñez", "whitlock"] {
+        expect found(reader, search) == [payday]
+      }
+
+      // A mark and an email address are secret, and no word runs from one name into another.
+      for search in ["moreau", "example", "okaforsam", "whitlockbo"] {
+        expect found(reader, search).is_empty()
+      }
+    }
+  })
+}
+
+test "every word has to be found, but each may be in the question, a reply or a name" {
+  play(() => {
+    di = Scene().di
+    for search in ["okafor payday", "okafor 25th", "nunez okafor", "payday"] {
+      expect found(di, search) == [payday]
+    }
+
+    expect found(di, "park okafor") == [parking] and found(di, "okafor salary").is_empty()
+  })
+}
+
+test "the filters narrow a search by name" {
+  play(() => {
+    scene = Scene()
+    (di, okafor) = (scene.di, Filter { search: "okafor" })
+    expect listed(di, Filter { ..okafor, topic: :pay }) == [payday]
+    expect listed(di, Filter { ..okafor, from: 1, to: 4 }) == [parking]
+    expect listed(di, Filter { ..okafor, status: :unanswered }) == [parking]
+    retire_thread(scene.parking_id)
+    expect listed(di, okafor) == [payday]
+    expect listed(di, Filter { ..okafor, status: :retired }) == [parking]
+  })
+}
+
+test "a thread counts once however often a name is in it, and a deleted reply doesn't count" {
+  play(() => {
+    scene = Scene()
+    (bo, di) = (scene.bo, scene.di)
+    again = replied(bo, scene.payday_id, "Or your manager.")
+    praise = replied(di, scene.payday_id, "Okafor is right.")
+    expect found(di, "okafor") == [parking, payday] and calendar(di, "okafor") == [(3, 1), (12, 1)]
+    for reply in [scene.bos_reply, again] { bo.send(Server.replies.delete(Seen.of(reply))) }
+    expect found(di, "okafor") == [parking, payday]
+    di.send(Server.replies.delete(Seen.of(praise)))
+    expect found(di, "okafor") == [parking]
+  })
+}
+
+test "someone whose account is disabled is still found, after a restart" {
+  play(() => {
+    scene = Scene()
+    scene.sam.send(Server.people.set_disabled(id_of(scene.sam, "ana"), true))
+    kill()
+    start([])
+    expect found(scene.di, "nunez") == [payday]
+  })
+}
+
+test "both search boxes find names and say so, and suggestions go by titles alone" with test_tabs {
+  play(() => {
+    scene = Scene()
+    (hint, box) = ("Search questions, replies and names", "Search for the main thread")
+    office = scene.sam.open_tab("/questions/{scene.parking_id}")
+    office.click("Merge")
+    expect office.attribute(box, "placeholder") == hint
+    office.type(box, "lindqvist")
+    expect office.texts(css("dialog .title")) == [salary]
+    office.type(box, "okafor")
+    expect office.texts(css("dialog .title")) == [payday]
+
+    tab = scene.di.open_tab("/questions")
+    expect tab.attribute("Search", "placeholder") == hint
+    tab.type("Search", "okafor")
+    expect titles(tab) == [parking, payday] and tab.texts(css("#results h2")) == ["2 questions"]
+    expect tab.texts(css(".days .busy")) == ["3", "12"]
+
+    tab.visit("/ask")
+    tab.type("Your question", "Okafor")
+    wait(1s)
+    expect tab.count(css("aside .title")) == 0
+    expect scene.sam.send(Server.merging.candidates(asked(scene.di, "Okafor"), "")).total == 0
+  })
+}
+
+test "in a merged thread, the names and words all have to be in one of its threads" {
+  play(() => {
+    scene = Scene()
+    di = scene.di
+    merge_into(scene.salary_id, scene.payday_id)
+    for search in ["lindqvist", "lindqvist salary"] {
+      expect found(di, search) == [payday] and calendar(di, search) == [(5, 1), (12, 1)]
+    }
+
+    expect found(di, "lindqvist nunez").is_empty() and found(di, "lindqvist payday").is_empty()
+    separate_thread(scene.salary_id)
+    expect found(di, "lindqvist") == [salary]
+  })
+}
+
+test "only staff and its asker find a question by a hidden name, even if the asker replied" {
+  play(() => {
+    scene = Scene()
+    (ana, di, id) = (scene.ana, scene.di, scene.payday_id)
+    _ = replied(ana, id, "Thank you.")
+    revise(ana, id, it => { it.hides_name = true })
+    for search in ["nunez", "nunez payday", "nunez thank", "nunez okafor"] {
+      for other in [scene.bo, di] {
+        expect found(other, search).is_empty() and calendar(other, search).is_empty()
+      }
+
+      expect found(ana, search) == [payday] and found(scene.sam, search) == [payday]
+    }
+
+    expect scene.sam.send(Server.merging.candidates(scene.parking_id, "nunez")).total == 1
+    for search in ["payday", "thank", "okafor payday", "whitlock"] {
+      expect found(di, search) == [payday]
+    }
+
+    revise(ana, id, it => { it.hides_name = false })
+    expect found(di, "nunez") == [payday]
+  })
+}
+
+test "a hidden name is still found where someone has written it" {
+  play(() => {
+    scene = Scene()
+    revise(scene.ana, scene.payday_id, it => { it.hides_name = true })
+    _ = replied(scene.bo, scene.payday_id, "Dr. Núñez runs payroll.")
+    expect found(scene.di, "nunez") == [payday] and found(scene.di, "ana nunez").is_empty()
+  })
+}
+
+test "a name that's hidden in a merged thread is found only on a reply to another of its threads" {
+  play(() => {
+    scene = Scene()
+    (ana, di) = (scene.ana, scene.di)
+    _ = replied(ana, scene.payday_id, "Thank you.")
+    reply = replied(ana, scene.salary_id, "I'd like to know too.")
+    revise(ana, scene.payday_id, it => { it.hides_name = true })
+    (duplicate_id, main_id, main) =
+      each((scene.payday_id, scene.salary_id, salary), (scene.salary_id, scene.payday_id, payday))
+    merge_into(duplicate_id, main_id)
+    expect found(di, "nunez salary") == [main] and found(di, "nunez payday").is_empty()
+    ana.send(Server.replies.delete(Seen.of(reply)))
+    expect found(di, "nunez").is_empty() and found(scene.sam, "nunez") == [main]
   })
 }

@@ -30,7 +30,7 @@ fn separating(id: Str) -> calls.ExportCall<()> {
   Server.merging.separate(Seen.of(SeenDuplicate { id, main_id: main_id_of(id) else "" }))
 }
 
-fn separate_thread(id: Str) { signed_in("admin").send(separating(id)) }
+pub fn separate_thread(id: Str) { signed_in("admin").send(separating(id)) }
 
 fn main_id_of(id: Str) -> Text? { summary_for(signed_in("admin"), id).main_id }
 
@@ -305,7 +305,7 @@ test "a merged thread is behind a bar once, with all that it adds" with test_tab
 
 // ## Lists
 
-fn listed(reader: TestClient, filter: Filter) -> List<Text> {
+pub fn listed(reader: TestClient, filter: Filter) -> List<Text> {
   results = reader.send(Server.browse.list(filter, 1))
   expect results.total == results.threads.size
   results.threads.map(it => it.title)

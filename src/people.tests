@@ -8,14 +8,16 @@ import ./reset
 import ./roles { Role }
 import ./start_dates { hire }
 
-// Returns someone whom the admin has invited, and their account's id.
+// Returns someone whom the admin has invited, and their account's id. Their address is made from
+// `name`, which is also what others are shown unless there's a `full_name`.
 pub fn invited(
   name: Str,
   role: Role = :member,
   start_date: StartDate? = none,
+  full_name: Str? = none,
 ) -> (TestClient, Text) {
   (admin, since) = (signed_in("admin"), checkpoint())
-  id = admin.send(Server.people.invite(name, "{name}@example.com", role, start_date))
+  id = admin.send(Server.people.invite(full_name else name, "{name}@example.com", role, start_date))
   anonymous().send(Server.reset.set_password(mailed_code(name, since), "a-password"))
   (signed_in(name), id)
 }

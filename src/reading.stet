@@ -260,15 +260,27 @@ pub fn State.asked_by(self, viewer: Viewer) -> List<Entry> {
   @entries_of(viewer, @threads.all_with_key(it => it.asker, viewer.id).keys())
 }
 
-// Whether each word is in the question or in a reply to it. The words have to be folded.
+// Whether each word is in the question, a reply to it, or a name that it shows the viewer. The words
+// have to be folded.
 pub fn State.mentions(self, viewer: Viewer, id: Str, words: [Text]) -> Bool {
   claim if succeeds and not words.is_empty() { @is_there_for(viewer, id) }
 
   if words.is_empty() { return true }
-  question = @question(viewer, id)
+  thread = @thread(viewer, id)
+  question = thread.question
   replies = @replies.all().under(id).map(row => row.value().text)
   text = text_search.fold("{question.title}\n{question.details}\n{replies.join("\n")}")
-  words.all(word => text.contains(word))
+  names = @shown_names(viewer, id, thread).map(name => text_search.fold(name))
+  words.all(word => text.contains(word) or names.any(name => name.contains(word)))
+}
+
+// Of those who asked or replied. A hidden asker is left out even if they replied, or a search for
+// their name would say who they are.
+fn State.shown_names(self, viewer: Viewer, id: Str, thread: Thread) -> List<Text> {
+  var writer_ids = Set.of(@replies.all().under(id).map(row => row.value().author_id))
+  writer_ids.add(thread.asker_id)
+  if not may_know_asker(viewer, thread) { writer_ids.swap_remove(thread.asker_id) }
+  writer_ids.keys().filter_map(writer_id => @names.get(writer_id))
 }
 
 // ## Replies

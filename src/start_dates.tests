@@ -11,9 +11,9 @@ import ./threads { asked, summary_for }
 with scenarios
 
 // Returns someone who has reached `day` when the scene begins, on Monday 2027-03-01.
-pub fn hire(name: Str, day: Int) -> TestClient {
+pub fn hire(name: Str, day: Int, full_name: Str? = none) -> TestClient {
   start = date("2027-03-01").plus_days(1 - day) else panic("that's out of range")
-  invited(name, start_date: StartDate(start)).0
+  invited(name, start_date: StartDate(start), full_name: full_name).0
 }
 
 pub fn set_date(person_id: Str, was: Str?, now: Str) -> calls.ExportCall<StartDate?> {

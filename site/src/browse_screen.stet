@@ -49,7 +49,7 @@ view BrowseScreen(
     <input
       type="search"
       aria-label="Search"
-      placeholder="Search questions and replies"
+      placeholder="Search questions, replies and names"
       value={edit @search}
     />
     <TopicSelect topic={edit @topic}/>

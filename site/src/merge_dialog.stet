@@ -40,7 +40,7 @@ view Finder(thread: Summary, on.pick: Text, on.close) {
     <h2>"Merge into which thread?"</h2>
     <combobox.Combobox
       aria-label="Search for the main thread"
-      placeholder="Search questions and replies"
+      placeholder="Search questions, replies and names"
       autofocus
       mode={:always_open}
       text={@search}
