@@ -497,6 +497,54 @@ test "each hire's lists match a plain model, throughout any history" (steps: [St
   })
 }
 
+// The question, the replies and the names that the reader sees on the thread's page.
+fn ModelThread.texts_for(self, reader: Person) -> List<Text> {
+  var texts: List<Text> = [@question.title.lower_ascii()]
+  if not @replies.is_empty() { texts.push("because.") }
+  for post in [@asked] + @replies {
+    if post.person != @asked.person or not @is_hidden_from(reader) {
+      texts.push(names[post.person])
+    }
+  }
+
+  texts
+}
+
+fn Forum.compare_search(self, reader: Person, words: [Str], status: Status) {
+  matching = @model.threads.filter(thread => {
+    words.all(word => thread.texts_for(reader).any(text => text.contains(word)))
+  })
+
+  cards = @model.cards_for(reader).filter(card => {
+    card.is_retired == (status is :retired) and matching.any(it => it.leader_id() == card.shown.0)
+  })
+
+  listed = cards.filter(it => it.id == it.shown.0).sorted_by(it => (it.day, -it.marks))
+  asked_on = Set.of(cards.map(it => (it.shown.0, it.day)))
+  results = @hires[reader].send(Server.browse.list(Filter { search: words.join(" "), status }, 1))
+  expect results.total == listed.size and results.calendar.sum(it => it.count) == asked_on.size
+  compare_list(results.threads, listed[..min(20, listed.size)])
+}
+
+test "each hire's searches match a plain model, after any history" (steps: [Step; 48])
+    with scenarios {
+  set_time_limit(2m)
+  play(() => {
+    var forum = Forum()
+    for step in steps { forum.take_step(step) }
+    for reader in 0..=4 {
+      for name in names {
+        // A "d" is part of two names, and a "c" is part of one name and of every reply.
+        for other in ["why", "because", "bo", "d", "c"] {
+          forum.compare_search(reader, [name, other], :current)
+        }
+
+        forum.compare_search(reader, [name], :retired)
+      }
+    }
+  })
+}
+
 // Each reply is there, oldest first, with its writer's name and the day that they had reached.
 // Where the asker is hidden, so is every reply's day.
 fn Forum.compare_thread(self, thread: ModelThread, reader: Person) {
