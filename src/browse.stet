@@ -34,14 +34,20 @@ const page_size = 20
 
 // A page that's past the end gives the last one, since the list may have shrunk.
 export query list(user: User, db: State, filter: Filter, page: Int) -> Results {
+  claim if succeeds { result.threads.all_distinct(thread => thread.id) }
+
   viewer = db.viewer(user)
   matching = matching_any_day(db, viewer, filter)
   var found = matching.filter(entry => entry.askings.any(it => filter.has_day(it.day)))
+  spec unsorted = found
+  prove unsorted.all_distinct(entry => entry.id)
   found.sort_by(entry => (entry.day, -entry.marks_by_others))
+  proof permutation_distinct(found, unsorted, entry => entry.id)
 
   page_count = max(1, found.size.ceil_div(page_size))
   shown_page = page.clamp(1, page_count)
   shown = found[(shown_page - 1) * page_size..min(shown_page * page_size, found.size)]
+  prove shown.all_distinct(entry => entry.id)
   Results {
     threads: shown.map(entry => db.summary(viewer, entry.id)),
     total: found.size,
@@ -52,8 +58,15 @@ export query list(user: User, db: State, filter: Filter, page: Int) -> Results {
 }
 
 pub fn matching_any_day(db: State, viewer: Viewer, filter: Filter) -> List<Entry> {
+  claim if succeeds { result.all_distinct(entry => entry.id) }
+
   words = text_search.fold(filter.search).words().list().map(word => Text(word))
-  db.entries(viewer).filter(entry => {
+  entries = db.entries(viewer)
+  prove db.saved_thread_ids().all_distinct(id => id)
+  prove db.thread_ids_for(viewer).all_distinct(id => id)
+  proof permutation_distinct(entries.map(entry => entry.id), db.thread_ids_for(viewer), id => id)
+  prove entries.all_distinct(entry => entry.id)
+  entries.filter(entry => {
     filter.keeps(entry) and entry.askings.any(it => db.mentions(viewer, it.id, words))
   })
 }

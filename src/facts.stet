@@ -110,6 +110,26 @@ pub spec fn State.is_alongside(self, viewer: Viewer, thread_id: Str) -> Bool {
     and own <= theirs
 }
 
+// ## Searching
+
+spec fn State.has_reply_by(self, thread_id: Str, person_id: Str) -> Bool {
+  any id: Text { @replies.row((thread_id, id))?.author_id == person_id }
+}
+
+// Whether this person asked or replied, and isn't an asker who is hidden from the viewer.
+spec fn State.is_named_on(self, viewer: Viewer, thread_id: Str, person_id: Str) -> Bool {
+  if @is_asked_by(thread_id, person_id) { return not @hides_from(viewer, thread_id) }
+  @has_reply_by(thread_id, person_id)
+}
+
+spec fn State.is_in_a_name(self, viewer: Viewer, thread_id: Str, word: Str) -> Bool {
+  any person_id: Text {
+    @is_named_on(viewer, thread_id, person_id)
+      and @names.row(person_id) is some(name)
+      and text_search.fold(name).contains(word)
+  }
+}
+
 // ## Merged threads
 
 // Any thread that isn't a duplicate is its own main thread.

@@ -94,6 +94,32 @@ pub fn State.entry_hides_asker(
   proof_only(identical(before, Entry { ..after, marks_by_others }))
 }
 
+// No search can test a guess at the name, even if the asker has replied.
+pub fn State.search_hides_name(
+  edit self,
+  viewer: Viewer,
+  id: Str,
+  words: [Text],
+  other_name: UserName,
+) -> ProofOnly<Bool> {
+  claim succeeds and result
+
+  thread = @find_thread(viewer, id) else return proof_only(true)
+  if not is_secret_from(viewer, thread) { return proof_only(true) }
+  spec first = self
+  before = @mentions(viewer, id, words)
+  text_before = @folded_text(id, thread.question)
+  @names.put(thread.asker_id, other_name)
+  after = @mentions(viewer, id, words)
+  text_after = @folded_text(id, thread.question)
+  prove text_before == text_after
+  prove every word in words {
+    first.is_in_a_name(viewer, id, word) == @is_in_a_name(viewer, id, word)
+  }
+
+  proof_only(before == after)
+}
+
 // This holds of anyone's reply, and not just the asker's.
 pub fn State.reply_hides_time(
   self,
