@@ -1,1 +1,1 @@
-input[type=search] { flex: 1 1 16rem; width: auto }
+input[type=search] { flex: 1 1 19rem; width: auto }
