@@ -1,6 +1,6 @@
 # On Your Twelfth Day
 
-A forum for new hires that lines up threads by days since starting. Your front page shows what earlier hires asked around your day, and what's coming in the next week. You can ask, reply, or mark that you wondered the same. Orientation staff pin answers, merge duplicate questions, retire outdated threads or say that they're still right, take down those that shouldn't be read, set start dates, and see a chart of the days on which confusion peaks. [NOTES.md](NOTES.md) has the rules.
+A forum for new hires that lines up threads by days since starting. Your front page shows what earlier hires asked around your day, and what's coming in the next week. You can ask, reply, mark that you wondered the same, or search by words and people's names. Orientation staff pin answers, merge duplicate questions, retire outdated threads or say that they're still right, take down those that shouldn't be read, set start dates, and see a chart of the days on which confusion peaks. [NOTES.md](NOTES.md) has the rules.
 
 ## Starting it
 
@@ -51,22 +51,25 @@ The proofs trust Stet's own store and accounts, and say nothing of a call that p
 
 **A thread's page says that it's due for checking** only to staff, and just when it's current, isn't a duplicate, and over 180 days have passed both since it was asked and since it was last found right. The desk's list of those threads is only tested.
 
+**A search matches a thread** just when each word is in its text, or in the name of someone who asked it or has a reply on it, leaving out an asker who is hidden from the reader (src/reading.stet). So names never lose it a match. No page of results under "Questions" has a thread twice (src/browse.stet). Gathering the text of a question and its replies, ignoring case and accents, listing a match's main thread, and the filters, total and calendar are only tested.
+
 **A hidden name** (src/privacy.stet and src/reading.stet):
 - Had anyone else asked the question, on any other date that was the same day of theirs, another hire would get the same summary of it, and the same facts would place it in their lists. The same goes for any thread that it's merged with. That leaves out a merged thread's count of marks, if either of the two people has marked it.
 - The asker's replies to it reach other hires with no name or role.
+- Whatever the asker is called, another hire's search matches that thread or doesn't just the same, even if the asker has replied to it.
 - When a reply to it was written makes no difference to how they're shown that reply, though replies are listed oldest first. Nor does the date on which it was retired change its summary, and no thread that it's merged with gives that date.
 - The proofs take the ids of threads and replies as given. That an id says nothing of the time, that a list's order depends only on those facts, and that no refused change names the asker, are only tested.
 
 ## What's only tested
-Everything else, including all of the page, search, suggestions, what a duplicate and its main thread show of each other, the staff's desk, invitations and roles. Scenes open the page as several people, and read back its lists, counts and bars. They also cover screens that are out of date, calls at the same time, lost replies, crashes, midnight, and starting on earlier releases' data.
+Everything else, including all of the page, suggestions, what a duplicate and its main thread show of each other, the staff's desk, invitations and roles. Scenes open the page as several people, and read back its lists, counts and bars. They also cover screens that are out of date, calls at the same time, lost replies, crashes, midnight, and starting on earlier releases' data.
 
-Generated histories are played on the server and on a plain model (src/model.tests). People ask, hide their names, change topics, reword, delete, reply and mark, while staff merge, separate, retire, take down, restore, and change start dates and the time zone. The chart is compared under each kind of filter, and so are each hire's front page, list of questions and "Yours", in order, and each thread's duplicates, its count of marks, and its replies with their days. A smaller model does the same for "Getting old" (src/desk.tests).
+Generated histories are played on the server and on a plain model (src/model.tests). People ask, hide their names, change topics, reword, delete, reply and mark, while staff merge, separate, retire, take down, restore, and change start dates and the time zone. The chart is compared under each kind of filter, and so are each hire's front page, list of questions, searches and "Yours", in order, and each thread's duplicates, its count of marks, and its replies with their days. A smaller model does the same for "Getting old" (src/desk.tests).
 
 A search sends thousands of made-up requests, and fails if one breaks a rule or panics. It gets every mutation to save but `reset/set_password`, which needs a code from a mail, and which scenes cover.
 
 For privacy, tests play a scene twice with a different secret, and check that no route tells an outsider apart: who marked a thread, who is behind a hidden name and its replies, when such a question was asked, answered, merged and retired, and by someone with which start date, an email address, that a thread which was taken down was ever there, that staff found one still right, or, for someone with no start date, that anything was asked. They compare what can be seen afterward, and not what someone saw by watching.
 
-A list looks through every thread each time. Measured by hand with 5,000 threads, 15,000 replies and 45,000 marks, the lists took up to 11 ms, the chart 16 ms and People 5 ms. "Yours" took 18 ms for someone who had marked every one of them. With the threads merged in tens, or all into one, the chart took 44 ms and nothing else over 28 ms.
+A list looks through every thread each time. Measured by hand with 5,000 threads, 15,000 replies and 45,000 marks, the lists took up to 11 ms, the chart 16 ms and People 5 ms. With those threads and replies and no marks, a search took about 25 ms, of which names were 8. "Yours" took 18 ms for someone who had marked every one of them. With the threads merged in tens, or all into one, the chart took 44 ms and nothing else over 28 ms.
 
 ## Reading the code
 Start at src/state.stet, which has the saved data and names its parts. No day is ever saved, and src/filing.stet says why. A merge saves only which thread is whose duplicate, and src/duplicates.stet works out the rest. Claims are written in the words of src/facts.stet. The other files in src/ export what the screens in site/src/ call, and share/ has what both sides use.
