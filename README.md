@@ -15,7 +15,10 @@ People can also create their own accounts, and then see nothing until staff conf
     stet accept            # records the saved types, after they change
 
 ## What's proved
-The proofs trust Stet's own store and accounts, and say nothing of a call that panics. They take today's date as given: finding it in the company's time zone is only tested.
+The proofs trust Stet's own store and accounts, and say nothing of a call that panics. They're about the server, and not about what the page sends or draws. These steps around them are only tested:
+- Finding today's date in the company's time zone.
+- Telling whether a reader is staff, a hire or neither. The rules on hidden names and threads that are taken down rely on that.
+- Passing a request on to the proved code, and its answer back, except where a rule below says otherwise.
 
 **No mutation can break these,** and they're also checked on every save (src/rules.stet):
 - Only orientation staff can change a start date or the time zone, pin or unpin an answer, merge or separate threads, retire, take down or restore a thread, or say that it's still right. Only they can set someone else's name, or answer someone else's request about a start date.
@@ -23,41 +26,45 @@ The proofs trust Stet's own store and accounts, and say nothing of a call that p
 - Nobody rewords another's question or reply, or deletes another's question or mark. A hire can't change or delete a pinned answer, or put words under the staff's badge.
 - A hire can't reword a question that has someone else's reply or mark, a pinned answer, or duplicates.
 - Nobody marks their own question, or the thread that it's merged into. A retired thread or a duplicate takes no new replies or marks.
-- Nobody edits a reply on a retired thread or a duplicate, or deletes its question, or changes that but to hide or show the asker's name.
+- On a retired thread or a duplicate, nobody can edit a reply, or edit or delete the question. The asker's name can still be hidden or shown.
 - No reply or mark is left without its thread.
 - A change that merges or separates changes no question, reply, pin, mark or start date.
 - A duplicate's main thread exists, isn't a duplicate, and isn't taken down. A duplicate is never retired or taken down by itself.
 - A hire can't add a question if they already have 100 from that date, and the same goes for replies. That count, and finding a question's pinned answers, use indexes whose keys are only tested.
 
-**A valid request is accepted, and no other is** (src/changes.stet). That's proved of asking, replying, editing or deleting either, marking, taking a mark back, pinning, merging, separating, retiring, taking down, restoring and "Still right", along with what each saves, that it changes no row of its kind but those that it's about, and that an edit is labeled as one. The exports that pass requests on to those functions are only tested.
+**A valid request is accepted, and no other is** (src/changes.stet). That's proved of asking, replying, editing or deleting either, marking, taking a mark back, pinning, merging, separating, retiring, taking down, restoring and "Still right".
+- Each saves what was asked for, and an edit is labeled as one. A change to one question leaves other questions alone, and the same goes for replies and marks.
 - A hire can mark any current main thread unless they asked one of its questions. If they've already marked it or one of its duplicates, that changes nothing, and taking a mark back removes all of those. A second mark on one thread can't even be stored, since the thread and the reader are its key.
 - A merge brings along the first thread's duplicates, and a take-down separates the thread from all others.
 - Merging, separating, taking a thread down, restoring it and "Still right" change no question, reply, pin or mark, and move none of the questions or marks to another day.
-- Staff can set the start date of anyone who has an account, or approve an open request, unless their screen is out of date. The date that's saved is the one that they chose, and nobody else's changes. An invitation's start date is only tested.
+- Staff can set the start date of anyone who has an account, unless their screen is out of date. Setting a date or approving a request saves the date that they chose, and changes nobody else's. Which requests are open for approval, and an invitation's start date, are only tested.
 - Setting a start date refiles all of that person's questions and marks, and nobody else's.
 
 **In a merged thread, a person's marks count once at most,** on the day of their earliest, and not at all if they asked one of its questions (src/facts.stet and src/duplicates.stet). That's proved of the count and of your own mark on a card or a page, and of the chart. A duplicate is sent with no marks. The list of marks under "Yours", and their number under People, are only tested.
 
-**The chart** is proved from the saved rows to the query's reply, and staff always get one (src/confusion.stet). Under any filter, which goes by the main thread, each bar has just the questions asked on their writers' day and the marks that count on their readers' day, each once, and the rest are counted as later. The peaks, and the threads behind a bar, are only tested.
+**The chart** is proved all the way from what's saved to what the server sends, and staff always get one (src/confusion.stet). Under any filter, which goes by the main thread, each bar has just the questions asked on their writers' day and the marks that count on their readers' day, each once, and the rest are counted as later. The peaks, and the threads behind a bar, are only tested.
 
-**The front page** is proved over the same distance, and everyone with a start date gets one (src/front_page.stet).
+**The front page** is proved all the way too, and everyone with a start date gets one (src/front_page.stet).
 - Nothing on it is retired or a duplicate, or has a question of the reader's.
 - The coming week is just the seven days after the reader's, and "around today" is two days either side.
-- Each list shows only threads that belong in it, and its total counts all that do. A merged thread belongs wherever one of its questions would, but in just one list around today, and on just its first day in the coming week. Which of them make the cut, how many fit, their order and the week's calendar dates are only tested.
+- Each list shows only threads that belong in it, and its total counts all that do. A merged thread belongs wherever one of its questions would, but in just one list around today, and on just its first day in the coming week. How many threads a list has room for, which it picks if there are more, their order and the week's calendar dates are only tested.
 
 **A thread that's taken down** (src/reading.stet):
-- Staff and its asker get its summary, question and replies, and any other hire is refused all three. The threads that a hire's lists and searches are chosen from leave it out. Their changes to it are refused too, apart from taking back a mark.
+- Staff and its asker get its card, question and replies, and any other hire is refused all three. The threads that a hire's lists and searches are chosen from leave it out. Their changes to it are refused too, apart from taking back a mark.
 - That the queries send nothing else of it, and that each refusal is the one for a deleted question, are only tested.
 
-**A thread's page says that it's due for checking** only to staff, and just when it's current, isn't a duplicate, and over 180 days have passed both since it was asked and since it was last found right. The desk's list of those threads is only tested.
+**A thread is due for checking** just when it's current, isn't a duplicate, and over 180 days have passed both since it was asked and since it was last found right (src/reading.stet). For a hire, none is ever due. Showing that on a thread's page, and the desk's list of those threads, are only tested.
 
-**A search matches a thread** just when each word is in its text, or in the name of someone who asked it or has a reply on it, leaving out an asker who is hidden from the reader (src/reading.stet). So names never lose it a match. No page of results under "Questions" has a thread twice (src/browse.stet). Gathering the text of a question and its replies, ignoring case and accents, listing a match's main thread, and the filters, total and calendar are only tested.
+**A search** (src/reading.stet and src/browse.stet):
+- A thread matches just when each word is in its text, or in the name of someone who asked it or replied to it. An asker's name doesn't count if it's hidden from the reader. So names only ever add matches.
+- No page of results under "Questions" has a thread twice.
+- That the results are the threads that match is only tested. So are splitting a search into words, gathering a thread's text, ignoring case and accents, and the filters, total and calendar. The page sends only the first 200 bytes of a search ([REVIEWS.md](REVIEWS.md)).
 
 **A hidden name** (src/privacy.stet and src/reading.stet):
-- Had anyone else asked the question, on any other date that was the same day of theirs, another hire would get the same summary of it, and the same facts would place it in their lists. The same goes for any thread that it's merged with. That leaves out a merged thread's count of marks, if either of the two people has marked it.
+- Another hire gets the same card for the question whoever asked it and on whatever date, as long as it's filed under the same day. The facts that place it in their lists are the same too, and so are those of any thread that it's merged with. The exception is a merged thread's count of marks, which leaves out its askers' marks, and so can hint at who asked.
 - The asker's replies to it reach other hires with no name or role.
-- Whatever the asker is called, another hire's search matches that thread or doesn't just the same, even if the asker has replied to it.
-- When a reply to it was written makes no difference to how they're shown that reply, though replies are listed oldest first. Nor does the date on which it was retired change its summary, and no thread that it's merged with gives that date.
+- Asking the question, or replying to it, doesn't let another hire find it by the asker's name. That stops at the one thread: if the asker has replied to another that it's merged with, a search for their name lists the merged thread.
+- Other hires aren't shown when a reply to it was written, though replies are listed oldest first. Nor are they shown the date on which it was retired, there or on any thread that it's merged with.
 - The proofs take the ids of threads and replies as given. That an id says nothing of the time, that a list's order depends only on those facts, and that no refused change names the asker, are only tested.
 
 ## What's only tested
