@@ -27,3 +27,30 @@ The scenes below start from the ticket's: Ana Núñez asks "When is payday?", Cy
 - **Searching:** names in Turkish, Polish, Vietnamese, Greek, Russian and Japanese, with both apostrophes, separate accents and odd spaces. Also `+ & % #` through a reload and Back, and a search while offline.
 - **The page:** a mark pressed twice on a slow network, a draft on a shared device, and typing while the thread is merged, pinned or taken down. Also joining with an invited address, inviting twice, and long text on a phone, where a name of 100 letters with no space runs off the screen.
 - **The proofs:** `stet prove` still passed on a copy with four planted slips. They treated every reader as staff, listed the threads that don't match a search, let only declined requests be approved, and turned round "due for checking" on a thread's page. I didn't run the tests on that copy.
+
+## 9 January 2027, a second review, at 8147ea1
+One small bug, in suggestions. I found no lost data, panic, wrong count or leak. The code hasn't changed since the review above, so its two bugs are still open. The people below are the ticket's.
+
+### Bug
+**3. A question with the very same title isn't suggested, and staff are told that there's none like it.**
+- Input: Ana asks "How do I get my ID?". Cy types the same title as a new question, and posts it. On Cy's thread, Sam presses "Merge".
+- Right answer: Ana's thread, under "Already asked?" and in the merge dialog. NOTES.md says that suggestions go by titles, and these are identical.
+- What it did: Cy is suggested nothing, and Sam reads "No question looks like this one. Try a search." "Where is HR?" does the same.
+- Some punctuation also hides a shared word. "VPN is down" suggests "VPN will not connect", but not "[VPN] will not connect". Nor does "Cuándo llega" suggest "¿Cuándo cobramos?", or "Зарплата" suggest "«Зарплата» задерживается".
+
+### For the owner to decide
+- **A merge can take the only pinned answer off every list.** Sam pins "The 25th." on Cy's "First salary date?", and merges it into Ana's "When is payday?", which has no replies. The answer goes from Bo's front page and from Cy's "Yours". The main thread's page says "No replies", and Di's front page says that nobody has replied yet. That follows from NOTES.md, but the dialog says only that the duplicate keeps its replies. Should it warn staff, or should the main thread show that answer?
+- **An asker who follows the app's advice leaves the queue for an answer.** Bo marks Cy's unanswered "Where do I park?". Cy tries to add a detail, is told "You can add a reply instead", and replies "I meant a bike." The thread leaves "No replies" on the desk and "You've been there", and goes to "No pin", though nobody has answered. Should an asker's own reply count?
+- **"No pin" can fill up for good.** It shows 30 threads, the most marked and then the oldest, and has no next page. With 30 older threads that aren't worth a pin, a new "Is leave paid?" with a hire's reply "No" isn't shown. Staff can only make room by pinning, merging or removing something, and "Questions" has no such filter. Should they be able to clear one, as with "Still right"?
+- **Asking counts for nothing in a list's order.** Five hires ask "Where is my laptop?" on day 20, and staff merge them. Two other questions from that day have one mark each. Both come before it on the desk, which says "What the most people are wondering comes first", and they push it out of the coming week, to "1 more". Should a duplicate count as a mark does?
+- **Nobody can correct a name once its invitation is accepted.** There's no screen for it, and inviting again is refused. So a typo stays, though people now search by name, and the first admin is always "Admin". If two hires are both "Alex Kim", their requests to correct a start date show no address, so staff may not know whose they're approving.
+- **The calendar opens on an empty sheet for long-serving staff who have a start date.** On day 1,900 it shows "Days 1849 to 1904", and day 1 is 33 presses back. Should it open where the questions are?
+
+### What I tried
+All of it was on the built server, and the page was in Chromium.
+- **Accounts:** joining, and accepting an invitation on a browser where someone else is signed in. Inviting again across ranks, disabling or withdrawing an invitation, odd addresses, a half-typed date, 40 races of two admins demoting each other, and ADMIN_EMAIL set to a member's address.
+- **Upgrades:** data written by the real builds of four earlier releases, each killed and then replaced by this one. The chart, replies, pins, old links, sessions and unused invitations all survived, and a reply that was being typed was saved or quoted. Each old build then refused the data, which by then had a merge.
+- **Storage:** a second server on the same folder is refused, and so is a journal that's cut short, overwritten or missing. A folder that's reached through a link works.
+- **"Hide my name":** the tick stays with a draft through Back, a reload and a closed tab, and an editor that's out of date doesn't undo it. The next person to sign in isn't given the draft.
+- **The page:** double clicks on "Approve", "Pin" and a mark under "Yours", where the next row moves under the pointer, and double taps on that mark. Typing before the script has loaded, during a slow reply and in a slow search. The chart at 30 and 365 days and with bad numbers in its address, a phone's screen, and browsers in four other time zones.
+- **Size:** with 3,000 accounts and 20,000 threads of 40 words each, People took 17 ms, the front page 20 ms, the desk 26 ms and suggestions 117 ms.
