@@ -159,6 +159,52 @@ test "taking a thread down separates it from the others" {
   })
 }
 
+// Bo's thread has a pinned answer, and is merged into Ann's. Returns her thread's id, and then his.
+fn merge_outdated_answer() -> (Text, Text) {
+  (main, duplicate) =
+    (asked(hire("ann", 12), "When is payday?"), asked(hire("bo", 5), "First salary date?"))
+  pin(replied(signed_in("admin"), duplicate, "The 15th"))
+  merge_into(duplicate, main)
+  (main, duplicate)
+}
+
+fn answers_around(reader: TestClient) -> List<Text> {
+  reader.open_tab("/").texts(css("#around :is(.title, .answer)"))
+}
+
+test "taking down a retired main thread leaves its duplicate retired, for the earlier reason"
+    with test_tabs {
+  play(() => {
+    ((main, duplicate), cy, admin) = (merge_outdated_answer(), hire("cy", 4), signed_in("admin"))
+    admin.send(Server.curation.retire(seen_question(admin, main), "Payday has moved"))
+    wait(48h)
+    admin.send(Server.curation.take_down(seen_question(admin, main), "Has bank details"))
+    expect main_id_of(duplicate) is none and answers_around(cy).is_empty()
+
+    tab = cy.open_tab("/questions?status=retired")
+    expect tab.texts(css(".title")) == ["First salary date?"]
+    tab.click("First salary date?")
+    expect tab.texts(css(".alert :is(strong, p)"))
+      == ["Retired on Mar 3, 2027, so don't rely on it", "Payday has moved"]
+    expect not cy.post_call(Server.threads.page(duplicate)).body.contains("bank")
+
+    admin.send(restoring(main))
+    expect summary_for(cy, duplicate).retirement is not none and answers_around(cy).is_empty()
+    admin.send(restoring(duplicate))
+    expect answers_around(cy) == ["First salary date?", "The 15th"]
+  })
+}
+
+test "taking down a current main thread leaves its duplicate current" with test_tabs {
+  play(() => {
+    ((main, duplicate), cy) = (merge_outdated_answer(), hire("cy", 4))
+    wait(48h)
+    take_thread_down(main)
+    expect main_id_of(duplicate) is none and summary_for(cy, duplicate).retirement is none
+    expect answers_around(cy) == ["First salary date?", "The 15th"]
+  })
+}
+
 // ## Marks
 
 // `main` is Ann's thread, and `duplicate` is Bo's.
