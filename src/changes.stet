@@ -139,6 +139,10 @@ pub fn State.take_down(edit self, tx: Tx, seen: Seen<SeenQuestion>, reason: Reas
     }
   }
 
+  claim every id: Text {
+    if old @is_retired(id) { @is_retired(id) }
+  }
+
   claim @threads.differs_only_at(old @threads, asked.id)
   claim @keeps_contents_of(old self) and @keeps_days_of(old self)
 

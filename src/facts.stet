@@ -42,6 +42,11 @@ pub spec fn State.is_current(self, thread_id: Str) -> Bool {
   @threads.row(thread_id) is some(thread) and thread.retirement is none and @is_main(thread_id)
 }
 
+// Whether it's retired or taken down, by itself or with its main thread.
+spec fn State.is_retired(self, thread_id: Str) -> Bool {
+  @threads.row(@main_of(thread_id))?.retirement is not none
+}
+
 // Whether the thread is there, and hasn't been taken down unless this is staff or its asker.
 spec fn State.is_readable(self, thread_id: Str, person_id: Str, is_staff: Bool) -> Bool {
   @threads.row(thread_id) is some(thread)

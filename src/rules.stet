@@ -112,6 +112,16 @@ pub State is saved_state.Stored {
     )
     proved require kept_curation
 
+    takes_nothing_down =
+      threads.all_changes(before.threads, (_, was, now) => is_down(was) or not is_down(now))
+    kept_retired = tx.keeps_rule(
+      "taking a thread down makes no retired thread current",
+      takes_nothing_down
+        or (threads.all_changes(before.threads, (id, _, _) => not after.has_revived(before, id))
+          and merges.all_changes(before.merges, (id, _, _) => not after.has_revived(before, id))),
+    )
+    proved require kept_retired
+
     keeps_merges = merges.all_changes(before.merges, (_, was, now) => was == now)
     kept_merges =
       tx.keeps_rule("only orientation staff can merge or separate", keeps_merges or change.is_staff)
@@ -246,6 +256,8 @@ pub State is saved_state.Stored {
 
 fn is_pinned(reply: Reply?) -> Bool { reply?.is_pinned else false }
 
+fn is_down(thread: Thread?) -> Bool { thread?.retirement?.is_taken_down else false }
+
 fn is_reworded(was: Thread?, now: Thread?) -> Bool {
   (some(earlier), some(thread)) = (was, now) else return false
   earlier.question.title != thread.question.title
@@ -260,6 +272,15 @@ fn keeps_frozen_question(was: Thread?, now: Thread?) -> Bool {
 
 fn State.is_open(self, thread_id: Str) -> Bool {
   @threads.get(thread_id)?.retirement is none and not @merges.has(thread_id)
+}
+
+// A duplicate is retired if its main thread is.
+fn State.counts_as_retired(self, id: Str) -> Bool {
+  @threads.get(@merges.get(id)?.main_id else id)?.retirement is not none
+}
+
+fn State.has_revived(self, before: State, id: Str) -> Bool {
+  before.counts_as_retired(id) and not @counts_as_retired(id)
 }
 
 fn State.may_be_main(self, id: Str) -> Bool {

@@ -46,12 +46,20 @@ fn add_responses(edit forum: State) {
   forum.replies.put(("self-answered", "ann's"), anns)
 }
 
-// Bo's "duplicate" is merged into Ann's "main", and has a reply of his.
+// Bo's "duplicate" is merged into Ann's "main", and has a reply of his. His "garage" is merged into
+// her "car park", which is retired.
 fn add_merged_thread(edit forum: State) {
   forum.threads.put("main", thread_by("ann", "2027-02-20"))
   forum.threads.put("duplicate", thread_by("bo", "2027-02-28"))
   forum.replies.put(("duplicate", "bo's"), reply_by("bo"))
   put_merge(edit forum, "duplicate", "main")
+  forum.threads.put("garage", thread_by("bo", "2027-02-28"))
+  forum.threads.put("car park", Thread {
+    ..thread_by("ann", "2027-02-20"),
+    retirement: retirement(),
+  })
+
+  put_merge(edit forum, "garage", "car park")
 }
 
 fn put_merge(edit forum: State, id: Str, main_id: Str) { forum.merges.put(id, Merge { main_id }) }
@@ -339,6 +347,27 @@ test "a duplicate exists, and is never retired by itself" {
   expect not is_allowed("olga", forum => {
     _ = forum.threads.update("duplicate", thread => { thread.retirement = retirement() })
   })
+}
+
+fn set_retirement(edit forum: State, id: Str, retirement: Retirement?) {
+  _ = forum.threads.update(id, thread => { thread.retirement = retirement })
+}
+
+test "taking a thread down makes no retired thread current" {
+  down = Retirement { ..retirement(), is_taken_down: true }
+  (id, stays_retired) = (each("car park", "lunch"), each(true, false))
+  expect stays_retired == is_allowed("olga", forum => {
+    set_retirement(edit forum, id, down)
+    forum.merges.remove("garage")
+    if stays_retired { set_retirement(edit forum, "garage", retirement()) }
+  })
+
+  expect not is_allowed("olga", forum => {
+    set_retirement(edit forum, "lunch", down)
+    set_retirement(edit forum, "badge", none)
+  })
+
+  expect is_allowed("olga", forum => forum.merges.remove("garage"))
 }
 
 test "a duplicate is frozen as a retired thread is" {
