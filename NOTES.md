@@ -57,6 +57,9 @@ Each says what the app does today.
 - A duplicate's main thread always exists, isn't itself a duplicate, and isn't taken down. So a merge
   brings along the duplicates of the thread that's merged, taking down a duplicate separates it first,
   and taking down a main thread separates all of its duplicates.
+- Taking a thread down never makes a retired thread current. If a main thread was retired, each of its
+  duplicates is then retired by itself, on that date and for the earlier reason, never the take-down's.
+  Each is restored alone.
 - A merge is refused if the two are the same thread, if either is retired or already a duplicate, or if
   either question has changed since staff read it.
 - A person's marks count once at most in a merged thread, on the day of their earliest. If they asked
@@ -141,7 +144,7 @@ Each says what the app does today.
 - A question that isn't in a list can't win its merged thread a better place there. If an earlier hire
   asked it a day after yours, and someone who started with you asked it on your very day, it's with the
   earlier hires' questions, and is placed by the earlier hire's.
-- Separating a duplicate makes it current, even if its main thread is retired. It's refused if the
+- "Separate" makes a duplicate current, even if its main thread is retired. It's refused if the
   duplicate has gone to another main thread since the screen showed it.
 - Links from the first release, which had the time of asking in them, still open their threads. That
   release's threads from one date are listed in no particular order.

@@ -120,7 +120,8 @@ pub fn State.retire(edit self, tx: Tx, seen: Seen<SeenQuestion>, reason: Reason)
 }
 
 // This takes the place of any earlier retirement. It also separates the thread from all others,
-// since they would show its words.
+// since they would show its words. Duplicates that were retired with it are now retired by
+// themselves.
 pub fn State.take_down(edit self, tx: Tx, seen: Seen<SeenQuestion>, reason: Reason) {
   spec asked = seen.value
   claim succeeds
@@ -139,27 +140,55 @@ pub fn State.take_down(edit self, tx: Tx, seen: Seen<SeenQuestion>, reason: Reas
     }
   }
 
+  // Its duplicates get today's date and the earlier reason, if it had one. No other thread changes.
+  claim every id: Text {
+    if succeeds
+        and id != asked.id
+        and old @main_of(id) == asked.id
+        and (old @threads).row(asked.id)?.retirement is some(earlier) {
+      (old @threads).row(id) is some(saved) and @threads.row(id) == Thread {
+        ..saved,
+        retirement: Retirement { retired_on: @date_at(tx.now), reason: earlier.reason },
+      }
+    } else {
+      id == asked.id or @threads.row(id) == (old @threads).row(id)
+    }
+  }
+
   claim every id: Text {
     if old @is_retired(id) { @is_retired(id) }
   }
 
-  claim @threads.differs_only_at(old @threads, asked.id)
   claim @keeps_contents_of(old self) and @keeps_days_of(old self)
 
-  id = seen.value.id
+  (id, today) = (seen.value.id, @date_at(tx.now))
   var thread = @thread_for(@actor(tx), id, :take_down)
   seen.check_unchanged(SeenQuestion { id, question: thread.question })
-  thread.retirement = Retirement { retired_on: @date_at(tx.now), reason, is_taken_down: true }
+  inherited = thread.retirement.map(it => Retirement { retired_on: today, reason: it.reason })
+  thread.retirement = Retirement { retired_on: today, reason, is_taken_down: true }
   @threads.put(id, thread)
   @merges.remove(id)
   duplicate_ids = @duplicate_ids(id)
+  spec threads_before = @threads
   for done, duplicate_id in duplicate_ids {
     invariant every other: Text {
       is_done = other == id or duplicate_ids[..done].has(other)
       @merges.row(other) == if is_done { none } else { (old @merges).row(other) }
     }
 
+    invariant every other: Text {
+      if inherited is not none and duplicate_ids[..done].has(other) {
+        threads_before.row(other) is some(saved)
+          and @threads.row(other) == Thread { ..saved, retirement: inherited }
+      } else {
+        @threads.row(other) == threads_before.row(other)
+      }
+    }
+
     @merges.remove(duplicate_id)
+    if inherited is not none {
+      @threads.put(duplicate_id, Thread { ..@merged_thread(duplicate_id), retirement: inherited })
+    }
   }
 }
 

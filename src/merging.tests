@@ -2,7 +2,7 @@ import tasks
 import test_tabs { css }
 import server/scenarios { TestClient, becomes_true, kill, move_clock, start, wait }
 import ./account { signed_in }
-import ./browse { Filter }
+import ./browse { Filter, Status }
 import ./curation { charted, pin, restoring, retire_thread, take_thread_down }
 import ./desk
 import ./front_page
@@ -192,6 +192,27 @@ test "taking down a retired main thread leaves its duplicate retired, for the ea
     expect summary_for(cy, duplicate).retirement is not none and answers_around(cy).is_empty()
     admin.send(restoring(duplicate))
     expect answers_around(cy) == ["First salary date?", "The 15th"]
+  })
+}
+
+test "the dialog says that duplicates stay retired just if they will, and each is restored alone"
+    with test_tabs {
+  play(() => {
+    ((main, duplicate), admin) = (merge_outdated_answer(), signed_in("admin"))
+    other = asked(hire("cy", 4), "Wages?")
+    merge_into(other, main)
+    (id, is_retired) = (each(main, duplicate), each(true, false))
+    if is_retired { retire_thread(main) }
+    tab = admin.open_tab("/questions/{id}")
+    tab.click("Take down")
+    line = "Its duplicates stay retired, and each has to be restored by itself. Hires will still read the earlier reason on them: “We've moved.”"
+    expect tab.is_visible(line) == (is_retired and id == main)
+    tab.type("Why should it come down?", "Has bank details")
+    tab.click("Take down thread")
+
+    if is_retired or id == duplicate { admin.send(restoring(duplicate)) }
+    expect summary_for(admin, duplicate).retirement is none
+    expect (summary_for(admin, other).retirement is not none) == is_retired
   })
 }
 
@@ -602,8 +623,12 @@ test "after a take-down, no screen has a word of that thread beside the other" w
 
     take_thread_down(down)
     summary = summary_for(reader, kept)
-    expect summary.retirement is none and summary.mark_count == if is_main_down { 4 } else { 2 }
-    for search in words { expect listed(reader, Filter { search }).is_empty() }
+    expect (summary.retirement is not none) == is_main_down
+    expect summary.mark_count == if is_main_down { 4 } else { 2 }
+    for search in words {
+      for status in Status.all { expect listed(reader, Filter { search, status }).is_empty() }
+    }
+
     for address in ["/", "/questions", "/questions?status=retired", "/yours", "/questions/{kept}"] {
       screen = reader.open_tab(address).screen()
       expect words.all(word => not screen.contains(word))

@@ -277,7 +277,7 @@ fn Forum.take_down(edit self, pick: Pick) {
   is_refused = @admin.send(taking_down) fails _
   expect is_refused == thread.is_taken_down
   for edit other in @model.threads {
-    if other.main_id == thread.id { other.separate() }
+    if other.main_id == thread.id { other.main_id = none }  // If it was retired, it stays so.
     if other.id == thread.id {
       (other.main_id, other.is_retired, other.is_taken_down) = (none, true, true)
     }

@@ -23,8 +23,9 @@ table Removal.effect_on_merge(self) -> Str {
   :take_down => "It's also separated from the threads that it's merged with, and restoring it won't merge them again."
 }
 
-pub view RemoveButton(asked: SeenQuestion, removal: Removal, is_merged: Bool) {
+pub view RemoveButton(asked: SeenQuestion, thread: Summary, removal: Removal) {
   live decision = calls.deciding_on(asked)
+  live has_duplicates = not thread.duplicates.is_empty()
   var is_asking = false
 
   <button class="ghost small" on.click={@is_asking = true}>
@@ -43,7 +44,14 @@ pub view RemoveButton(asked: SeenQuestion, removal: Removal, is_merged: Bool) {
       >
         <h2>"{removal.heading}?"</h2>
         <p class="muted">"{removal.effect()} You can restore it later."</p>
-        if is_merged { <p class="muted">{removal.effect_on_merge()}</p> }
+        if @has_duplicates or thread.main_id is not none {
+          <p class="muted">{removal.effect_on_merge()}</p>
+        }
+        if @has_duplicates and thread.retirement is some(earlier) {
+          <p class="muted">
+            "Its duplicates stay retired, and each has to be restored by itself. Hires will still read the earlier reason on them: “{earlier.reason}”"
+          </p>
+        }
         <Field label={removal.prompt} name="reason" required autocomplete="off"/>
         <footer>
           <button type="button" on.click={@is_asking = false}>"Cancel"</button>

@@ -84,7 +84,6 @@ view QuestionButtons(page: ThreadPage) {
   live allowed = page.summary.allowed
   live asked = SeenQuestion { id: page.summary.id, question: page.question }
   live decision = calls.deciding_on(@asked)
-  live is_merged = page.main is not none or not page.summary.duplicates.is_empty()
   var is_editing = false
 
   fn delete() {
@@ -117,10 +116,10 @@ view QuestionButtons(page: ThreadPage) {
     if page.is_aging { <StillRightButton thread={page.summary}/> }
     if @allowed.has(:merge) { <MergeButton page={page}/> }
     if @allowed.has(:retire) {
-      <RemoveButton asked={@asked} removal={:retire} is_merged={@is_merged}/>
+      <RemoveButton asked={@asked} thread={page.summary} removal={:retire}/>
     }
     if @allowed.has(:take_down) {
-      <RemoveButton asked={@asked} removal={:take_down} is_merged={@is_merged}/>
+      <RemoveButton asked={@asked} thread={page.summary} removal={:take_down}/>
     }
   </div>
   if @is_editing {
