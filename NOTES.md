@@ -85,7 +85,7 @@ Each says what the app does today.
 - Nor are other hires shown that question's date, or anything that follows from your start date but
   its day. That includes its link, its place in a list, the times and days of all of its replies, and
   the date on which it was retired. Merged threads are retired together, so one hidden name among them
-  hides that date on all.
+  hides that date on all. So does one on a duplicate that a take-down has left retired.
 - Hires aren't shown when a merge happened.
 - Only you and orientation staff see your email address, or what you tell staff about your start date.
 

@@ -74,7 +74,8 @@ test "another hire can't tell when a question with a hidden name was asked, answ
   set_time_limit(5m)
   two_worlds.run(play, worlds => {
     (ann, bo, cy, di) = (hire("ann", 12), hire("bo", 11), hire("cy", 11), hire("di", 40))
-    named = ["Where am I?", "Which way?", "Who are you?"].map(title => asked(di, title))
+    titles = ["Where am I?", "Which way?", "Who are you?", "What's that?"]
+    named = titles.map(title => asked(di, title)) + [asked(cy, "Why me?")]
 
     // Midnight is in 15 hours, so each asks on their own day 12.
     _ = worlds.secretly_either(
@@ -107,6 +108,11 @@ fn discuss_unnamed_after(
   main_id = discuss_unnamed(asker, helper)
   merge_into(named[2], main_id)
   retire_thread(main_id)
+
+  // This one is retired by a take-down, beside a duplicate and a main thread that show their dates.
+  for id in [discuss_unnamed(asker, helper), copy named[3]] { merge_into(id, named[4]) }
+  retire_thread(named[4])
+  take_thread_down(named[4])
 
   move_clock(17h - delay)
   asker.post_call(Server.threads.page(current))

@@ -130,7 +130,11 @@ pub fn State.take_down(edit self, tx: Tx, seen: Seen<SeenQuestion>, reason: Reas
       and saved.retirement?.is_taken_down != true
       and saved.question == asked.question)
   claim if succeeds {
-    @threads.row(asked.id)?.retirement is some(it) and it.reason == reason and it.is_taken_down
+    @threads.row(asked.id)?.retirement is some(it)
+      and it.reason == reason
+      and it.is_taken_down
+      and it.group_id
+        == if (old @threads).row(asked.id)?.retirement is none { none } else { asked.id }
   }
 
   claim if succeeds {
@@ -146,10 +150,15 @@ pub fn State.take_down(edit self, tx: Tx, seen: Seen<SeenQuestion>, reason: Reas
         and id != asked.id
         and old @main_of(id) == asked.id
         and (old @threads).row(asked.id)?.retirement is some(earlier) {
-      (old @threads).row(id) is some(saved) and @threads.row(id) == Thread {
-        ..saved,
-        retirement: Retirement { retired_on: @date_at(tx.now), reason: earlier.reason },
-      }
+      (old @threads).row(id) is some(saved)
+        and @threads.row(id) == Thread {
+          ..saved,
+          retirement: Retirement {
+            retired_on: @date_at(tx.now),
+            reason: earlier.reason,
+            group_id: asked.id,
+          },
+        }
     } else {
       id == asked.id or @threads.row(id) == (old @threads).row(id)
     }
@@ -164,8 +173,15 @@ pub fn State.take_down(edit self, tx: Tx, seen: Seen<SeenQuestion>, reason: Reas
   (id, today) = (seen.value.id, @date_at(tx.now))
   var thread = @thread_for(@actor(tx), id, :take_down)
   seen.check_unchanged(SeenQuestion { id, question: thread.question })
-  inherited = thread.retirement.map(it => Retirement { retired_on: today, reason: it.reason })
-  thread.retirement = Retirement { retired_on: today, reason, is_taken_down: true }
+  inherited =
+    thread.retirement.map(it => Retirement { retired_on: today, reason: it.reason, group_id: id })
+  thread.retirement = Retirement {
+    retired_on: today,
+    reason,
+    is_taken_down: true,
+    group_id: inherited?.group_id,
+  }
+
   @threads.put(id, thread)
   @merges.remove(id)
   duplicate_ids = @duplicate_ids(id)

@@ -47,6 +47,13 @@ spec fn State.is_retired(self, thread_id: Str) -> Bool {
   @threads.row(@main_of(thread_id))?.retirement is not none
 }
 
+// Whether it was left retired when the main thread with that id was taken down, and still is.
+spec fn State.is_retired_in(self, thread_id: Str, group_id: Str) -> Bool {
+  @threads.row(thread_id)?.retirement is some(it)
+    and it.group_id == group_id
+    and not it.is_taken_down
+}
+
 // Whether the thread is there, and hasn't been taken down unless this is staff or its asker.
 spec fn State.is_readable(self, thread_id: Str, person_id: Str, is_staff: Bool) -> Bool {
   @threads.row(thread_id) is some(thread)

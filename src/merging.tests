@@ -216,6 +216,34 @@ test "the dialog says that duplicates stay retired just if they will, and each i
   })
 }
 
+test "a duplicate's hidden name keeps the take-down's date off all that were retired with it" {
+  play(() => {
+    ((main, bos), cy, di) = (merge_outdated_answer(), hire("cy", 4), hire("di", 4))
+    (ann, bo, cys) = (signed_in("ann"), signed_in("bo"), asked(cy, "Wages?"))
+    merge_into(cys, main)
+    retire_thread(main)
+
+    // The main thread's own hidden name doesn't count, since other hires can't tell that it's
+    // there.
+    revise(ann, main, it => { it.hides_name = true })
+    take_thread_down(main)
+    expect is_dated(di, bos) and is_dated(di, cys) and is_dated(ann, main)
+
+    revise(bo, bos, it => { it.hides_name = true })
+    expect not is_dated(di, bos) and not is_dated(di, cys) and not is_dated(ann, main)
+    for reader in [bo, signed_in("admin")] {
+      expect is_dated(reader, bos) and is_dated(reader, cys)
+    }
+
+    signed_in("admin").send(restoring(bos))
+    expect is_dated(di, cys) and is_dated(ann, main)
+  })
+}
+
+fn is_dated(reader: TestClient, id: Str) -> Bool {
+  summary_for(reader, id).retirement?.retired_on is not none
+}
+
 test "taking down a current main thread leaves its duplicate current" with test_tabs {
   play(() => {
     ((main, duplicate), cy) = (merge_outdated_answer(), hire("cy", 4))

@@ -151,6 +151,7 @@ spec fn State.looks_like(self, other: State, viewer: Viewer, id: Str) -> Bool {
     and is_secret_from(viewer, now)
     and identical(was.question, now.question)
     and identical(was.retirement?.reason, now.retirement?.reason)
+    and identical(was.retirement?.group_id, now.retirement?.group_id)
     and was.retirement?.is_taken_down == now.retirement?.is_taken_down
 }
 

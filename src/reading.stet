@@ -56,6 +56,16 @@ pub fn State.summary(self, viewer: Viewer, id: Str) -> Summary {
     }
   }
 
+  // So does one among the duplicates that a take-down has left retired.
+  claim every other: Text {
+    if succeeds
+        and @threads.row(id)?.retirement?.group_id is some(group_id)
+        and @is_retired_in(other, group_id)
+        and @hides_from(viewer, other) {
+      result.retirement?.retired_on is none
+    }
+  }
+
   (thread, tally) = (@thread(viewer, id), @tally(id, viewer.id))
   Summary {
     id,
@@ -93,13 +103,21 @@ fn State.signature(self, viewer: Viewer, thread: Thread) -> Signature? {
 }
 
 // Merged threads are retired together. So only the main one gives the date, and only if none of
-// them hides its name.
+// them hides its name. The same goes for those that were retired together by a take-down.
 fn State.shown_retirement(self, viewer: Viewer, id: Str, thread: Thread) -> ShownRetirement? {
-  Retirement { retired_on, reason, is_taken_down } = try @retirement_of(id, thread)
+  Retirement { retired_on, reason, is_taken_down, group_id } = try @retirement_of(id, thread)
   shows_date = may_know_asker(viewer, thread)
     and not @is_duplicate(id)
     and @duplicate_ids(id).all(other => may_know_asker(viewer, @merged_thread(other)))
+    and not (group_id is some(group) and @has_unknown_asker(viewer, group))
   ShownRetirement { retired_on: if shows_date { retired_on } else { none }, reason, is_taken_down }
+}
+
+fn State.has_unknown_asker(self, viewer: Viewer, group_id: Str) -> Bool {
+  claim result == any id: Text { @is_retired_in(id, group_id) and @hides_from(viewer, id) }
+
+  ids = @threads.all_with_key(it => it.unnamed_in, group_id).keys()
+  ids.any(id => @threads.get(id) is some(thread) and not may_know_asker(viewer, thread))
 }
 
 // Lowest day first. Those from one day stay in the order of their random ids.

@@ -48,8 +48,14 @@ const max_posts_a_day = 100
 // All that an asker chooses.
 pub data Question { title: Title, details: Details, topic: Topic, hides_name: Bool }
 
-// A thread that's taken down is retired, and is also kept from every hire but its asker.
-pub data Retirement { retired_on: Date, reason: Reason, is_taken_down: Bool = false }
+// A thread that's taken down is retired, and is also kept from every hire but its asker. If it
+// was retired already, it and its duplicates get one date, and all have its id as their `group_id`.
+pub data Retirement {
+  retired_on: Date,
+  reason: Reason,
+  is_taken_down: Bool = false,
+  group_id: Text? = none,
+}
 
 // A thread has a date and no day. filing.stet says why. `asked_at` puts threads in order, and is
 // none for those that the first release saved. `checked_on` is when staff last said that it's still
@@ -64,12 +70,21 @@ data Thread {
   checked_on: Date? = none,
 }
 
-data ThreadIndexes { asker: store.Index<Text>, asker_on: store.Index<(Text, Date)> }
+data ThreadIndexes {
+  asker: store.Index<Text>,
+  asker_on: store.Index<(Text, Date)>,
+  unnamed_in: store.Index<Text>,  // By group id. It leaves out a thread that's taken down.
+}
 
 ThreadIndexes is store.Indexes<Text, Thread> {
   fn add_keys(edit self, _id: Text, thread: Thread) {
     @asker.add(thread.asker_id)
     @asker_on.add((thread.asker_id, thread.asked_on))
+    if thread.question.hides_name
+        and not thread.is_taken_down()
+        and thread.retirement?.group_id is some(group_id) {
+      @unnamed_in.add(group_id)
+    }
   }
 }
 
