@@ -1,11 +1,14 @@
+import calls { Seen }
 import test_tabs { BrowserTab, css }
-import server/scenarios { move_clock }
+import server/scenarios { TestClient, move_clock }
 import ../share/days { date }
 import ./account { joined, signed_in }
+import ./browse { Filter }
 import ./curation { charted, pin, restoring, retire_thread, take_thread_down }
 import ./date_requests
 import ./main { play }
 import ./marks { mark }
+import ./merging { listed, merge_into }
 import ./replies { replied }
 import ./start_dates { hire }
 import ./threads { asked, unnamed }
@@ -28,6 +31,56 @@ test "staff land on a desk that sorts threads by what they need" with test_tabs 
     tab.click(css("[role=tab]:nth-of-type(2)"))
     expect tab.texts(css(".title")) == ["Discussed"]
     expect ann.send(Server.desk.overview()) fails e and e.kind is :forbidden
+  })
+}
+
+// Which of the four lists have the one thread that there is. `reader` has passed its day.
+fn queues(reader: TestClient) -> List<Text> {
+  desk = signed_in("admin").send(Server.desk.overview())
+  totals = [
+    ("desk", desk.unanswered.total),
+    ("been there", reader.send(Server.front_page.mine())?.unanswered.total else 0),
+    ("filter", Int(listed(reader, Filter { status: :unanswered }).size)),
+    ("no pin", desk.unpinned.total),
+  ]
+  expect totals.all(((_, total)) => total <= 1)
+  totals.filter(((_, total)) => total == 1).map(((name, _)) => Text(name))
+}
+
+const waiting: List<Text> = ["desk", "been there", "filter"]
+
+test "a question waits until someone other than its asker replies, or it has a pinned answer"
+    with test_tabs {
+  play(() => {
+    (ann, bo, cy) = (hire("ann", 12), hire("bo", 5), hire("cy", 4))
+    id = asked(bo, "Where do I park?")
+    mark(cy, id)
+    own = replied(bo, id, "I meant a bike.")
+    expect queues(ann) == waiting
+    expect signed_in("admin").open_tab("/desk").texts(css(".reply-count")) == ["1 reply"]
+
+    answer = replied(cy, id, "Level 2")
+    expect queues(ann) == ["no pin"]
+    cy.send(Server.replies.delete(Seen.of(answer)))
+    expect queues(ann) == waiting
+    pin(own)
+    expect queues(ann).is_empty()
+    pin(own, false)
+    expect queues(ann) == waiting
+  })
+}
+
+test "a merged thread waits by its main thread's own asker and replies" {
+  play(() => {
+    (ann, bo, di) = (hire("ann", 12), hire("bo", 5), hire("di", 40))
+    main = asked(ann, "When is payday?")
+    duplicate = bo.send(Server.threads.ask(unnamed("First salary date?")))
+    pin(replied(di, duplicate, "Ask payroll."))
+    merge_into(duplicate, main)
+    _ = replied(ann, main, "Anyone?")
+    expect queues(di) == waiting
+    _ = replied(bo, main, "I'd like to know too.")
+    expect queues(di) == ["no pin"]
   })
 }
 
