@@ -7,6 +7,19 @@ import ./state { State }
 pub data Desk { has_threads: Bool, unanswered: Shelf, unpinned: Shelf, aging: Shelf }
 
 export query overview(staff: Staff, db: State, now: Now) -> Desk {
+  spec current_ids = db.saved_thread_ids().filter(id => db.is_current(id))
+  claim if succeeds {
+    result.unanswered.total == current_ids.count(id => not db.is_answered(id))
+      and result.unpinned.total
+        == current_ids.count(id => db.is_answered(id) and not db.has_pinned_answer(id))
+  }
+
+  // No thread that still needs a pin is missed, or counted twice.
+  claim if succeeds {
+    result.unanswered.total + result.unpinned.total
+      == current_ids.count(id => not db.has_pinned_answer(id))
+  }
+
   (viewer, today) = (db.staff_viewer(staff), db.date_at(now))
   var entries = db.entries(viewer).filter(entry => not entry.is_retired).reversed()
   entries.sort_by(entry => -entry.marks_by_others)

@@ -11,7 +11,8 @@ import ./marks { mark }
 import ./merging { listed, merge_into }
 import ./replies { replied }
 import ./start_dates { hire }
-import ./threads { asked, unnamed }
+import ./state { Question, SeenReply }
+import ./threads { asked, question, unnamed }
 
 with scenarios
 
@@ -81,6 +82,48 @@ test "a merged thread waits by its main thread's own asker and replies" {
     expect queues(di) == waiting
     _ = replied(bo, main, "I'd like to know too.")
     expect queues(di) == ["no pin"]
+  })
+}
+
+// Ann is the asker, and is likelier to reply than either of the others.
+type Writer = Int where 0 <= it <= 3
+type Talk = reply(Writer) | delete(Pick) | pin_or_unpin(Pick)
+data Said { reply: SeenReply, is_by_asker: Bool, is_pinned: Bool = false }
+
+test "the four lists agree with a plain model on whether a question is waiting" (
+  steps: [Talk; 10],
+  hides_name: Bool,
+) {
+  set_time_limit(2m)
+  play(() => {
+    (ann, bo, reader) = (hire("ann", 3), hire("bo", 3), hire("cy", 12))
+    id = ann.send(Server.threads.ask(Question { ..question("Why?"), hides_name }))
+    var said = List<Said>()
+    for count, step in steps {
+      staff = signed_in("admin")
+      match step {
+        :reply(writer) => {
+          author = if writer <= 1 { ann } else if writer == 2 { bo } else { staff }
+          said.push(Said { reply: replied(author, id, "{count}"), is_by_asker: writer <= 1 })
+        }
+        :delete(pick) if pick < said.size => {
+          staff.send(Server.replies.delete(Seen.of(said.remove(pick).reply)))
+        }
+        :pin_or_unpin(pick) if pick < said.size => {
+          said[pick].is_pinned = not said[pick].is_pinned
+          pin(said[pick].reply, said[pick].is_pinned)
+        }
+        else => continue
+      }
+
+      if said.any(it => it.is_pinned) {
+        expect queues(reader).is_empty()
+      } else if said.all(it => it.is_by_asker) {
+        expect queues(reader) == waiting
+      } else {
+        expect queues(reader) == ["no pin"]
+      }
+    }
   })
 }
 

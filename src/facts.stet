@@ -88,7 +88,14 @@ pub spec fn State.has_replies(self, thread_id: Str) -> Bool {
   @replies.count_in(:under(thread_id)) > 0
 }
 
-spec fn State.has_pinned_answer(self, thread_id: Str) -> Bool {
+// Whether it has a pinned answer, or a reply from someone other than its asker.
+pub spec fn State.is_answered(self, thread_id: Str) -> Bool {
+  @has_pinned_answer(thread_id) or any id: Text {
+    @replies.row((thread_id, id)) is some(reply) and not @is_asked_by(thread_id, reply.author_id)
+  }
+}
+
+pub spec fn State.has_pinned_answer(self, thread_id: Str) -> Bool {
   @replies.rows_with(it => it.pinned_in, thread_id).size() > 0
 }
 

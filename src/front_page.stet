@@ -172,7 +172,7 @@ spec fn Place.is_for(self, thread_id: Str, db: State, viewer: Viewer, today: Day
     :alongside => db.has_question_within(thread_id, today - 2, today + 2) and not is_from_earlier
     :coming(day) => db.has_question_within(thread_id, day, day)
       and not db.has_question_within(thread_id, today + 1, day - 1)
-    :unanswered => db.has_question_within(thread_id, 0, today - 3) and not db.has_replies(thread_id)
+    :unanswered => db.has_question_within(thread_id, 0, today - 3) and not db.is_answered(thread_id)
   }
 }
 

@@ -80,6 +80,9 @@ fn ModelThread.leader_id(self) -> Text { @main_id else @id }
 
 fn ModelThread.is_frozen(self) -> Bool { @is_retired or @main_id is not none }
 
+// Nothing is pinned here. The model in desk.tests has pins, and deletes replies.
+fn ModelThread.is_answered(self) -> Bool { @replies.any(it => it.person != @asked.person) }
+
 fn ModelThread.separate(edit self) { (@main_id, @is_retired) = (none, false) }
 
 // `threads` has the oldest first. `hour` counts from the midnight before the scene, in UTC.
@@ -384,8 +387,12 @@ data Card {
   shown: (Text, Int),
   marks: Int,
   my_mark_day: Int?,
-  has_replies: Bool,
+  is_answered: Bool,
   is_retired: Bool,
+}
+
+fn Card.has_status(self, status: Status) -> Bool {
+  @is_retired == (status is :retired) and not (status is :unanswered and @is_answered)
 }
 
 // The newest come first, and then those whose names are hidden, by their ids.
@@ -403,7 +410,7 @@ fn Model.cards_for(self, reader: Person) -> List<Card> {
       shown: (main.id, max(0, main.asked.day)),
       marks: marks.count(mark => mark.person != reader),
       my_mark_day: marks.first_where(mark => mark.person == reader).map(mark => max(0, mark.day)),
-      has_replies: not main.replies.is_empty(),
+      is_answered: main.is_answered(),
       is_retired: it.is_retired,
     }
   })
@@ -448,7 +455,7 @@ fn Forum.compare_front_page(self, reader: Person) {
   earlier = near.filter(it => not it.is_alongside)
   compare_shelf(page.around, earlier, 8)
   compare_shelf(page.alongside, apart_from(near, earlier), 4)
-  compare_shelf(page.unanswered, cards.filter(it => it.day <= today - 3 and not it.has_replies), 3)
+  compare_shelf(page.unanswered, cards.filter(it => it.day <= today - 3 and not it.is_answered), 3)
 
   expect page.week.size == 7
   for offset, coming in page.week {
@@ -462,11 +469,9 @@ fn Forum.compare_front_page(self, reader: Person) {
 fn Forum.compare_other_lists(self, reader: Person) {
   cards = @model.cards_for(reader)
   mains = cards.filter(it => it.id == it.shown.0)
-  for status in [Status.current, Status.retired] {
-    listed = mains.filter(it => it.is_retired == (status is :retired))
-    asked_on = Set.of(
-      cards.filter(it => it.is_retired == (status is :retired)).map(it => (it.shown.0, it.day))
-    )
+  for status in Status.all {
+    listed = mains.filter(it => it.has_status(status))
+    asked_on = Set.of(cards.filter(it => it.has_status(status)).map(it => (it.shown.0, it.day)))
     results = @hires[reader].send(Server.browse.list(Filter { status }, 1))
     expect results.total == listed.size and results.calendar.sum(it => it.count) == asked_on.size
     compare_list(
@@ -516,7 +521,7 @@ fn Forum.compare_search(self, reader: Person, words: [Str], status: Status) {
   })
 
   cards = @model.cards_for(reader).filter(card => {
-    card.is_retired == (status is :retired) and matching.any(it => it.leader_id() == card.shown.0)
+    card.has_status(status) and matching.any(it => it.leader_id() == card.shown.0)
   })
 
   listed = cards.filter(it => it.id == it.shown.0).sorted_by(it => (it.day, -it.marks))
