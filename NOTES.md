@@ -47,6 +47,11 @@ Each says what the app does today.
   Its asker can hide or show their name, and can't change anything else or delete it.
 - A thread that's taken down counts as retired everywhere. Nothing is deleted, and restoring it makes it
   a current thread again, with its replies, pins and marks.
+- A question is unanswered until it has a reply from someone other than its asker, or a pinned answer,
+  and again if those go. That's what puts it under "Unanswered", on the desk and in the filter, and under
+  "You've been there". A card still counts every reply.
+- Every current thread that isn't a duplicate and has no pinned answer is counted in just one of the
+  desk's first two lists, "Unanswered" and "No pin".
 - Deleting a question never takes anyone's reply or mark with it.
 - A hire can add up to 100 questions and 100 replies a day, not counting those that have been deleted.
   Staff have no limit.
@@ -132,13 +137,15 @@ Each says what the app does today.
   duplicates, once, with its own day, topic, replies, pins and age. It matches a search if one of its
   threads has all of the words, names included, and a range of days if one was asked in it. The calendar
   counts it once on each such day.
+- Whether a merged thread is unanswered goes by its main thread's own asker and replies. A duplicate's
+  asker who replies there counts as anyone does.
 - The chart keeps every question on its writer's day, and has only the marks that count. Its filters go
   by the main thread's topic, and by whether that's retired.
 - People counts only the marks that count, so that it agrees with the chart. A new start date refiles
   the others too.
 - On the front page, a merged thread is around today if any of its questions would be, and with the
   earlier hires' if any would be there. It's in the coming week on the first day that has one, and under
-  "You've been there" if one is from a day that you've passed and the main thread has no replies. It takes
+  "You've been there" if one is from a day that you've passed and the main thread is unanswered. It takes
   the best place that any would have in that list, counting all its marks. It's off your front page if
   you asked one of them.
 - A question that isn't in a list can't win its merged thread a better place there. If an earlier hire

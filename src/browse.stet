@@ -76,7 +76,7 @@ fn Filter.has_day(self, day: Day) -> Bool { (@from else 0) <= day <= (@to else d
 fn Filter.keeps(self, entry: Entry) -> Bool {
   has_status = match @status {
     :current => not entry.is_retired
-    :unanswered => not entry.is_retired and entry.reply_count == 0
+    :unanswered => not entry.is_retired and not entry.is_answered
     :retired => entry.is_retired
   }
 

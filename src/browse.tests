@@ -90,7 +90,7 @@ test "a search needs every word, in the question or a reply, whatever its case o
 test "the list narrows by topic and by status" with test_tabs {
   play(() => {
     tab = open_sample()
-    tab.type("Status", "With no replies")
+    tab.type("Status", "Unanswered")
     expect titles(tab) == ["Where do I park?", "Is the café open?", "Do days off carry over?"]
     tab.type("Topic", "Around the office")
     expect titles(tab) == ["Where do I park?", "Is the café open?"]

@@ -58,7 +58,9 @@ test "a question waits until someone other than its asker replies, or it has a p
     mark(cy, id)
     own = replied(bo, id, "I meant a bike.")
     expect queues(ann) == waiting
-    expect signed_in("admin").open_tab("/desk").texts(css(".reply-count")) == ["1 reply"]
+    office = signed_in("admin").open_tab("/desk")
+    expect office.texts(css(".reply-count")) == ["1 reply"]
+    expect office.has_text(css("[role=tab][aria-selected=true]"), "Unanswered")
 
     answer = replied(cy, id, "Level 2")
     expect queues(ann) == ["no pin"]

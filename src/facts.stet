@@ -84,10 +84,6 @@ pub spec fn State.is_due(self, thread_id: Str, today: Date) -> Bool {
     and if thread.checked_on is some(date) { today.day_number() - date.day_number() > 180 }
 }
 
-pub spec fn State.has_replies(self, thread_id: Str) -> Bool {
-  @replies.count_in(:under(thread_id)) > 0
-}
-
 // Whether it has a pinned answer, or a reply from someone other than its asker.
 pub spec fn State.is_answered(self, thread_id: Str) -> Bool {
   @has_pinned_answer(thread_id) or any id: Text {

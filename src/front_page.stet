@@ -76,7 +76,7 @@ fn Place.takes(self, entry: Entry, today: Day) -> Bool {
     :around => true
     :alongside => not entry.askings.any(it => Place.around.suits(it, today))
     :coming(day) => not entry.askings.any(it => today < it.day < day)
-    :unanswered => entry.reply_count == 0
+    :unanswered => not entry.is_answered
   }
 }
 

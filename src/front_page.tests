@@ -134,11 +134,14 @@ test "a card shows the pinned answer and the counts, and can be marked" with tes
   })
 }
 
-test "only a question with no replies asks for help" with test_tabs {
+test "only a question that nobody has answered asks for help" with test_tabs {
   play(() => {
     ann = hire("ann", 3)
-    _ = (asked(ann, "Open"), replied(ann, asked(ann, "Answered"), "Found it."))
-    expect titles(hire("bo", 12).open_tab("/"), "unanswered") == ["Open"]
+    _ = (asked(ann, "Open"), replied(hire("cy", 3), asked(ann, "Answered"), "Found it."))
+    _ = replied(ann, asked(ann, "Added to"), "I meant a bike.")
+    tab = hire("bo", 12).open_tab("/")
+    expect titles(tab, "unanswered") == ["Added to", "Open"]
+    expect tab.has_text(css("#unanswered"), "nobody has answered yet")
   })
 }
 

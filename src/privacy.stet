@@ -67,7 +67,8 @@ pub fn State.summary_hides_asker(
   proof_only(identical(before, Summary { ..after, mark_count }))
 }
 
-// An entry decides which lists a thread is in, and where.
+// An entry decides which lists a thread is in, and where. The two people trade their replies to it
+// as well, since the viewer is shown which are the asker's.
 pub fn State.entry_hides_asker(
   edit self,
   viewer: Viewer,
@@ -83,15 +84,70 @@ pub fn State.entry_hides_asker(
   may_count_tell = @may_count_tell(id, thread.asker_id, other.id)
   spec first = self
   before = @entry(viewer, shown_id, shown)
+  was_pinned = @is_pinned_in(shown_id)
+  @trade_replies(id, thread.asker_id, other.id)
   @threads.put(id, lookalike)
   after = @entry(viewer, shown_id, if shown_id == id { lookalike } else { shown })
   prove first.looks_like(self, viewer, id)
   proof first.tallies_agree(self, viewer, id, shown_id)
   prove identical(before.askings, after.askings)
   prove before.is_mine == after.is_mine
+  prove every reply_id: Text {
+    first.replies.row((shown_id, reply_id))?.is_pinned
+      == @replies.row((shown_id, reply_id))?.is_pinned
+  }
+
+  is_pinned = @is_pinned_in(shown_id)
+  prove was_pinned == is_pinned
+  prove before.has_pinned_answer == after.has_pinned_answer
+  prove every reply_id: Text {
+    (first.replies.row((shown_id, reply_id)) is some(was) and was.author_id != shown.asker_id)
+      == (@replies.row((shown_id, reply_id)) is some(now)
+        and not @is_asked_by(shown_id, now.author_id))
+  }
+
+  prove before.is_answered == after.is_answered
   prove may_count_tell or before.marks_by_others == after.marks_by_others
   marks_by_others = if may_count_tell { before.marks_by_others } else { after.marks_by_others }
   proof_only(identical(before, Entry { ..after, marks_by_others }))
+}
+
+fn State.trade_replies(edit self, id: Str, one_id: Str, other_id: Str) {
+  claim identical(self, State { ..old self, replies: @replies })
+  claim every key: (Text, Text) {
+    @replies.row(key)
+      == if key.0 == id {
+        (old @replies).row(key).map(it => it.traded(one_id, other_id))
+      } else {
+        (old @replies).row(key)
+      }
+  }
+
+  rows = @replies.all().under(id).to_list()
+  for done, (key, reply) in rows {
+    invariant every it: (Text, Text) {
+      @replies.row(it)
+        == if rows[..done].any(row => row.0 == it) {
+          (old @replies).row(it).map(was => was.traded(one_id, other_id))
+        } else {
+          (old @replies).row(it)
+        }
+    }
+
+    @replies.put(key, reply.traded(one_id, other_id))
+  }
+}
+
+fn State.is_pinned_in(self, id: Str) -> Bool {
+  claim result == @has_pinned_answer(id)
+  claim result == any reply_id: Text { @replies.row((id, reply_id))?.is_pinned == true }
+
+  not @replies.all_with_key(it => it.pinned_in, id).keys().is_empty()
+}
+
+fn Reply.traded(self, one_id: Str, other_id: Str) -> Reply {
+  if @author_id == one_id { return Reply { ..self, author_id: other_id } }
+  if @author_id == other_id { Reply { ..self, author_id: one_id } } else { self }
 }
 
 // No search can test a guess at the name, even if the asker has replied.
@@ -140,9 +196,9 @@ pub fn State.reply_hides_time(
 
 // ## Steps of those proofs
 
-// Whether `other` is this forum, but for who asked that hidden question and when.
+// Whether `other` is this forum, but for who asked that hidden question and when, and its replies.
 spec fn State.looks_like(self, other: State, viewer: Viewer, id: Str) -> Bool {
-  identical(other, State { ..self, threads: other.threads })
+  identical(other, State { ..self, threads: other.threads, replies: other.replies })
     and other.threads.differs_only_at(@threads, id)
     and @filed_day(id) == other.filed_day(id)
     and @threads.row(id) is some(was)
@@ -235,7 +291,7 @@ proof fn State.retirements_agree(self, other: State, viewer: Viewer, id: Str, sh
 }
 
 proof fn State.actions_agree(self, other: State, viewer: Viewer, id: Str, shown_id: Str) {
-  require @looks_like(other, viewer, id)
+  require @looks_like(other, viewer, id) and identical(@replies, other.replies)
 
   claim if @threads.row(shown_id) is some(thread)
       and other.threads.row(shown_id) is some(lookalike)

@@ -162,7 +162,7 @@ pub data Entry {
   is_mine: Bool,  // The viewer asked one of its questions.
   is_retired: Bool,
   has_pinned_answer: Bool,
-  reply_count: Size,
+  is_answered: Bool,     // It has a pinned answer, or a reply from someone other than its asker.
   marks_by_others: Int,  // The viewer's own is left out, so a card stays put when it's marked.
 }
 
@@ -194,7 +194,8 @@ pub spec fn State.is_described_by(self, viewer: Viewer, entry: Entry) -> Bool {
     and @saved_topic(entry.id) == entry.topic
     and entry.is_retired == not @is_current(entry.id)
     and entry.is_mine == @is_asked_in(entry.id, viewer.id)
-    and (entry.reply_count > 0) == @has_replies(entry.id)
+    and entry.has_pinned_answer == @has_pinned_answer(entry.id)
+    and entry.is_answered == @is_answered(entry.id)
     and every id: Text {
       entry.askings.any(it => it.id == id) == (@main_of(id) == entry.id)
     }
@@ -246,6 +247,7 @@ fn State.entry(self, viewer: Viewer, id: Str, thread: Thread) -> Entry {
 
   (own, tally) = (@asking(viewer, id, thread), @tally(id, viewer.id))
   others = @duplicate_ids(id).map(other => @asking(viewer, other, @merged_thread(other)))
+  has_pinned_answer = @replies.count_by(it => it.pinned_in, id) > 0
   Entry {
     id,
     day: own.day,
@@ -255,10 +257,36 @@ fn State.entry(self, viewer: Viewer, id: Str, thread: Thread) -> Entry {
     topic: thread.question.topic,
     is_mine: @has_asked_in(id, thread, viewer.id),
     is_retired: thread.retirement is not none,
-    has_pinned_answer: @replies.count_by(it => it.pinned_in, id) > 0,
-    reply_count: @replies.count_under(id),
+    has_pinned_answer,
+    is_answered: has_pinned_answer or @has_reply_not_by(id, thread.asker_id),
     marks_by_others: tally.count - Int(tally.own is not none),
   }
+}
+
+// Every list asks this of every thread, so it copies no reply, and stops at the first that it
+// finds.
+fn State.has_reply_not_by(self, id: Str, person_id: Str) -> Bool {
+  claim result == any reply_id: Text {
+    @replies.row((id, reply_id)) is some(reply) and reply.author_id != person_id
+  }
+
+  for row in @replies.all().under(id) {
+    invariant every key: (Text, Text) {
+      if _rest.rows_left().get(key) is some(left) {
+        key.0 == id and @replies.row(key)?.author_id == left.author_id
+      }
+    }
+
+    invariant every reply_id: Text {
+      if @replies.row((id, reply_id)) is some(reply) {
+        _rest.rows_left().get((id, reply_id)) is not none or reply.author_id == person_id
+      }
+    }
+
+    if row.read(reply => reply.author_id != person_id) { return true }
+  }
+
+  false
 }
 
 fn State.asking(self, viewer: Viewer, id: Str, thread: Thread) -> Asking {

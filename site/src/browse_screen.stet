@@ -11,7 +11,7 @@ import ./thread_parts { AskButton, TopicSelect }
 
 table status_label(status: Status) -> Str {
   :current    => "Current"
-  :unanswered => "With no replies"
+  :unanswered => "Unanswered"
   :retired    => "Retired"
 }
 

@@ -8,7 +8,7 @@ import ./shell { Shell }
 import ./thread_list { ThreadList }
 
 table Tray   | label: Str    | when_empty: Str {
-  unanswered | "No replies"  | "No question is waiting for a reply."
+  unanswered | "Unanswered"  | "No question is waiting for an answer."
   unpinned   | "No pin"      | "No thread is waiting for a pin."
   aging      | "Getting old" | "Threads come here after six months, for you to check or retire."
 }

@@ -116,7 +116,7 @@ view Unanswered(shelf: Shelf) {
   <section id="unanswered" class="card stack">
     <hgroup>
       <h2>"You've been there"</h2>
-      <p>"These are from days that you've passed, and nobody has replied yet."</p>
+      <p>"These are from days that you've passed, and nobody has answered yet."</p>
     </hgroup>
     <ThreadLinks threads={shelf.threads}/>
   </section>
