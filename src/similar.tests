@@ -1,4 +1,5 @@
 import test_tabs { css }
+import unicode
 import server/scenarios { TestClient, wait }
 import ./account { joined, signed_in }
 import ./curation { retire_thread }
@@ -81,5 +82,92 @@ test "a duplicate's title brings up its main thread first, unless that's retired
     expect offered.threads.map(it => it.title) == ["Badges", "I lost my ID"]
     retire_thread(main)
     expect suggested(cy, "How do I get my ID") == ["how do I get my ID", "I lost my ID"]
+  })
+}
+
+// ## Any titles
+
+// In every script.
+const punctuation: List<Char> = all_punctuation()
+
+fn all_punctuation() -> List<Char> {
+  var found = List<Char>()
+  for code in 0..0x20000 {
+    if Char.of(code) is some(it) and unicode.category(it).label.starts_with("P") { found.push(it) }
+  }
+
+  found
+}
+
+test "no mark of punctuation hides a word, or makes a title another" {
+  set_time_limit(2m)
+  play(() => {
+    ann = hire("ann", 12)
+    _ = (asked(ann, "VPN down"), asked(ann, "Can I"))
+    expect punctuation.size > 800
+    for it in punctuation {
+      expect suggested(ann, "my{it}VPN{it}is") == ["VPN down"]
+      expect suggested(ann, "{it}Can{it}I{it}") == ["Can I"]
+    }
+  })
+}
+
+// When sharing a word makes two titles alike.
+type Weight = always | in_capitals | never_counts
+
+table Term | small: Str | capitals: Str | weight: Weight {
+  vpn      | "vpn"      | "VPN"         | :always
+  cuando   | "cuando"   | "CUÁNDO"      | :always
+  zarplata | "зарплата" | "ЗАРПЛАТА"    | :always
+  gongzi   | "工资"     | "工资"        | :always
+  hr       | "hr"       | "HR"          | :in_capitals
+  it_dept  | "ит"       | "ИТ"          | :in_capitals
+  place    | "where"    | "WHERE"       | :never_counts
+  me       | "i"        | "I"           | :never_counts
+}
+
+// The numbers pick the punctuation on each side of it.
+data Written { term: Term, is_in_capitals: Bool, before: u16, after: u16 }
+
+fn title_of(words: [Written]) -> Text {
+  words
+    .map(it => {
+      (before, after) = (Int(it.before) % punctuation.size, Int(it.after) % punctuation.size)
+      spelling = if it.is_in_capitals { it.term.capitals } else { it.term.small }
+      "{punctuation[before]}{spelling}{punctuation[after]}"
+    })
+    .join(" ")
+}
+
+fn Written.is_shared_with(self, other: Written) -> Bool {
+  @term == other.term and match @term.weight {
+    :always => true
+    :in_capitals => @is_in_capitals and other.is_in_capitals
+    :never_counts => false
+  }
+}
+
+test "suggestions match a plain model, however the titles are written" (
+  titles: [[Written; 2]; 4],
+  others: [[Written; 2]; 8],
+) {
+  set_time_limit(2m)
+  play(() => {
+    ann = hire("ann", 12)
+    for words in titles { _ = asked(ann, title_of(words)) }
+    retyped = titles.map(words => {
+      words.map(it => Written { ..it, is_in_capitals: not it.is_in_capitals, before: it.after })
+    })
+
+    for typed in retyped + others.map(words => words.list()) {
+      scored = titles.reversed().map(words => {
+        is_same = words.map(it => it.term) == typed.map(it => it.term)
+        shared = typed.count(word => words.any(other => word.is_shared_with(other)))
+        (not is_same, -shared, title_of(words))
+      })
+
+      alike = scored.filter(it => not it.0 or it.1 < 0).sorted_by(it => (it.0, it.1))
+      expect suggested(ann, title_of(typed)) == alike.map(it => it.2)
+    }
   })
 }
