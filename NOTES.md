@@ -124,7 +124,11 @@ Each says what the app does today.
 - The search under "Questions", and the one for a thread to merge into, need every word. Each may be any
   part of the question, a reply, or the name of someone who asked or replied, whatever its case or
   accents. A deleted reply doesn't count, and someone whose account is disabled is still found.
-  Suggestions, for a new question or a merge, go by titles alone.
+- Suggestions, for a new question or a merge, go by titles alone, a duplicate's included, and leave out
+  retired threads. The same title comes first, whatever its case, accents, spacing or punctuation. Then
+  come those that share the most words, and then the most marked.
+- Punctuation never hides a shared word, and "Wi-Fi" is also "WiFi". Common English words aren't counted.
+  A two-letter word is counted if both titles write it in capitals, or if its script has no capitals.
 - A name is hidden only on its own thread. On a reply to the rest of a merged thread it's shown, and
   found by a search, since a name that vanished at a merge would say who asked. A duplicate's page tells
   its hidden asker so.

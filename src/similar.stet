@@ -1,5 +1,6 @@
 // Threads that may already answer what someone is typing.
 import text_search
+import unicode
 import server/backend { User }
 import ./state { Entry, State, Summary, Title, Viewer }
 
@@ -19,19 +20,36 @@ export query to(user: User, db: State, title: Title) -> List<Summary> {
   matches.map(entry => db.summary(viewer, entry.id))
 }
 
-// Those with the most words in common come first, and then the most marked. A merged thread goes by
-// the closest of its questions.
+// The same title comes first, then those with the most words in common, and then the most marked.
+// A merged thread goes by the closest of its questions.
 pub fn entries_like(db: State, viewer: Viewer, title: Str) -> List<Entry> {
   typed = key_words(title).filter(word => not common_words.words().any(common => common == word))
+  bare = bare_title(title)
   var matches = db.entries(viewer).filter_map(entry => {
     if entry.is_retired { return none }
-    counts = entry.askings.map(it => count_shared(typed, db.question(viewer, it.id).title))
-    shared = counts.max() else panic("every thread has a question")
-    if shared == 0 { none } else { (shared, copy entry) }
+    scores = entry.askings.map(it => {
+      other = db.question(viewer, it.id).title
+      (bare_title(other) == bare, count_shared(typed, other))
+    })
+
+    (is_same, shared) = scores.max() else panic("every thread has a question")
+    if is_same or shared > 0 { (is_same, shared, copy entry) } else { none }
   })
 
-  matches.sort_by(((shared, entry)) => (-shared, -entry.marks_by_others))
-  matches.map(((_, entry)) => entry)
+  matches.sort_by(((is_same, shared, entry)) => (not is_same, -shared, -entry.marks_by_others))
+  matches.map(((_, _, entry)) => entry)
+}
+
+// Without case, accents, spacing or punctuation. Symbols stay, so £5 isn't €5.
+fn bare_title(title: Str) -> Text {
+  var bare = ""
+  for character in text_search.fold(title).chars {
+    is_symbol =
+      unicode.category(character) is :math_symbol | :currency_symbol | :other_symbol | :other_number
+    if is_symbol or is_in_word(character) { bare.push_char(character) }
+  }
+
+  bare
 }
 
 fn count_shared(typed: [Text], title: Str) -> Int {
@@ -39,15 +57,45 @@ fn count_shared(typed: [Text], title: Str) -> Int {
   typed.count(word => words.any(other => are_alike(word, other)))
 }
 
-// The words of three letters or more, without case, accents or punctuation.
+// The words that can be shared. One with punctuation inside, as in "Wi-Fi" or "H.R.", counts whole
+// as well as in parts.
 fn key_words(title: Str) -> List<Text> {
-  var spaced = ""
-  for character in text_search.fold(title).chars {
-    is_separator = character is ' '..='/' | ':'..='@' | '’' | '“' | '”'
-    spaced.push_char(if is_separator { ' ' } else { character })
+  var keys = List<Text>()
+  for written in unicode.split_where(title, it => not is_in_word(it) and not is_joiner(it)) {
+    parts = unicode.split_where(unicode.trim_where(written, is_joiner), is_joiner)
+    for part in parts {
+      if key_of(part) is some(key) { keys.push(key) }
+    }
+
+    is_one_word = parts.size > 1 and not parts.any(part => part.is_empty())
+    if is_one_word and key_of(parts.join("")) is some(key) { keys.push(key) }
   }
 
-  spaced.words().list().filter(word => word.size >= 3).map(word => Text(word))
+  keys
+}
+
+fn is_in_word(character: Char) -> Bool {
+  unicode.is_word_char(character) and not unicode.is_default_ignorable(character)
+}
+
+// An apostrophe isn't one, or "what's" would become a word that's worth sharing.
+fn is_joiner(character: Char) -> Bool {
+  character is '-' | '‐' | '‑' | '.' | '&' | '·' or unicode.is_default_ignorable(character)
+}
+
+// A word without case or accents, or none if it's too short to count. Two capitals stay as
+// capitals, so "IT" is never "it". In a script that has no case, such as Chinese, a short word may
+// say a lot.
+fn key_of(word: Str) -> Text? {
+  folded = text_search.fold(word)
+  length = folded.char_count()
+  if length >= 3 { return folded }
+  if not folded.chars.any(unicode.is_lower) {
+    return if folded.size >= 3 { folded } else { none }
+  }
+
+  is_in_capitals = folded.chars.all(unicode.is_letter) and not word.chars.any(unicode.is_lower)
+  if length == 2 and is_in_capitals { unicode.upper(folded) } else { none }
 }
 
 // "Park" is like "parking". That's crude, but a stray suggestion costs little.
@@ -57,3 +105,9 @@ fn are_alike(word: Str, other: Str) -> Bool {
 }
 
 expect key_words("Where's the Café, (or “canteen”)?") == ["where", "the", "cafe", "canteen"]
+expect key_words("H.R. e-mail, is it...OK?") == ["HR", "mail", "email", "OK"]
+
+expect key_words("На «ИТ» 「工资」 E\u{301}U ❤️pay\u{ad}day")
+  == ["ИТ", "工资", "EU", "pay", "day", "payday"]
+
+expect bare_title("¿Cuándo, £5?") == "cuando£5"
