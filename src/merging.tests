@@ -1,5 +1,5 @@
 import tasks
-import test_tabs { css }
+import test_tabs { BrowserTab, css }
 import server/scenarios { TestClient, becomes_true, kill, move_clock, start, wait }
 import ./account { signed_in }
 import ./browse { Filter, Status }
@@ -696,6 +696,27 @@ test "staff pick a suggestion or a search result, see both threads, and confirm"
     expect tab.texts(css(".question button")) == ["Take down"]
     tab.click("Take down")
     expect tab.has_text(css("dialog"), "It's also separated")
+  })
+}
+
+fn is_warned(tab: BrowserTab) -> Bool { tab.screen().contains("may not have been saved") }
+
+test "merging by a search brings no warning about unsaved text" with test_tabs {
+  play(() => {
+    _ = asked(hire("ana", 12, full_name: "Ana Núñez"), "When is payday?")
+    id = asked(hire("bo", 5), "First salary date?")
+    tab = signed_in("admin").open_tab("/questions/{id}")
+    tab.click("Merge")
+    tab.type("Search for the main thread", "nunez")
+    buttons = each(["Merge threads"].list(), ["Back", "Cancel"].list(), ["Cancel"].list())
+    if buttons[0] != "Cancel" { tab.click(css("dialog .title", text: "When is payday?")) }
+    for button in buttons {
+      expect not is_warned(tab)
+      tab.click(button)
+    }
+
+    wait(15s)
+    expect not is_warned(tab) and (main_id_of(id) is not none) == (buttons[0] == "Merge threads")
   })
 }
 
