@@ -2,15 +2,15 @@ import calls { Seen }
 import test_tabs { BrowserTab, css }
 import server/scenarios { TestClient, kill, start, wait }
 import ./account { joined, signed_in }
-import ./curation { retire_thread }
+import ./curation { retire_thread, take_thread_down }
 import ./main { play }
 import ./marks { mark }
-import ./merging { listed, merge_into, separate_thread }
+import ./merging { is_warned, listed, merge_into, separate_thread }
 import ./people { id_of, invited }
 import ./replies { replied }
 import ./start_dates { hire }
 import ./state { SeenReply }
-import ./threads { asked, revise }
+import ./threads { asked, revise, seen_question }
 
 with scenarios
 
@@ -314,5 +314,88 @@ test "a name that's hidden in a merged thread is found only on a reply to anothe
     expect found(di, "nunez salary") == [main] and found(di, "nunez payday").is_empty()
     ana.send(Server.replies.delete(Seen.of(reply)))
     expect found(di, "nunez").is_empty() and found(scene.sam, "nunez") == [main]
+  })
+}
+
+// ## The search boxes
+
+table SearchBox | field: Str {
+  questions     | "[aria-label=Search]"
+  merge         | "dialog [role=combobox]"
+}
+
+// Opens the box for Sam. A merge is of the thread about salary.
+fn SearchBox.open(self, scene: Scene) -> BrowserTab {
+  tab = scene.sam.open_tab(match self {
+    :questions => "/questions"
+    :merge => "/questions/{scene.salary_id}"
+  })
+
+  if self is :merge { tab.click("Merge") }
+  tab
+}
+
+// All that can take a box off the screen, apart from its own buttons.
+type Upset =
+  | enter
+  | escape
+  | reload
+  | leave
+  | merge
+  | retire
+  | take_down
+  | delete
+  | demote
+  | disable
+
+fn Upset.happen(self, scene: Scene, tab: BrowserTab) {
+  (admin, cy, id) = (signed_in("admin"), signed_in("cy"), scene.salary_id)
+  match self {
+    :enter => tab.press("enter")
+    :escape => tab.press("escape")
+    :reload => tab.reload()
+    :leave => {
+      tab.visit("/desk")
+      tab.back()
+    }
+    :merge => merge_into(id, scene.parking_id)
+    :retire => retire_thread(id)
+    :take_down => take_thread_down(id)
+    :delete => cy.send(Server.threads.delete(seen_question(cy, id)))
+    :demote => admin.send(Server.people.set_role(id_of(admin, "sam"), :member))
+    :disable => admin.send(Server.people.set_disabled(id_of(admin, "sam"), true))
+  }
+
+  wait(15s)
+}
+
+test "no search is taken for unsaved text, whatever happens to its box" with test_tabs {
+  set_time_limit(2m)
+  (box, upset) = (each(SearchBox.all), each(Upset.all))
+  play(() => {
+    scene = Scene()
+    tab = box.open(scene)
+    tab.type(css(box.field), "nunez")
+    upset.happen(scene, tab)
+    expect not is_warned(tab) and not tab.screen().contains("“nunez”")
+  })
+}
+
+test "an unsaved reply or question is still quoted when its thread goes" with test_tabs {
+  play(() => {
+    scene = Scene()
+    (office, own) = (
+      scene.sam.open_tab("/questions/{scene.salary_id}"),
+      signed_in("cy").open_tab("/questions/{scene.salary_id}"),
+    )
+    office.type("Your reply", "Ask payroll.")
+    office.click("Merge")
+    office.type(css(SearchBox.merge.field), "nunez")
+    own.click("Edit question")
+    own.type("Your question", "Second salary date?")
+    Upset.delete.happen(scene, office)
+    expect is_warned(office) and office.screen().contains("Ask payroll.")
+    expect not office.screen().contains("nunez")
+    expect is_warned(own) and own.screen().contains("Second salary date?")
   })
 }

@@ -699,7 +699,7 @@ test "staff pick a suggestion or a search result, see both threads, and confirm"
   })
 }
 
-fn is_warned(tab: BrowserTab) -> Bool { tab.screen().contains("may not have been saved") }
+pub fn is_warned(tab: BrowserTab) -> Bool { tab.screen().contains("may not have been saved") }
 
 test "merging by a search brings no warning about unsaved text" with test_tabs {
   play(() => {
