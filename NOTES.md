@@ -78,6 +78,7 @@ Each says what the app does today.
 ### Searching
 - Names only add to a search. A thread whose question and replies have all of the words is always found,
   whoever wrote them and whatever is hidden.
+- A search never brings the warning that text may not have been saved. A reply or a question does.
 - A thread is listed and counted once, however many of its names and words match.
 
 ### Privacy

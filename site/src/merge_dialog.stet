@@ -35,26 +35,35 @@ pub view MergeButton(page: ThreadPage) {
 view Finder(thread: Summary, on.pick: Text, on.close) {
   var search = ""
   live found = Server.merging.candidates(thread.id, @search.first_bytes(200))
+  live list = combobox.choices(@found?.threads else [], mode: :always_open, on.pick: await on.pick(value.id))
 
   <div class="stack finder">
     <h2>"Merge into which thread?"</h2>
-    <combobox.Combobox
+    // The page takes what's in any other type of field for unsaved text, and Combobox sets its own.
+    <input
+      type="search"
+      role="combobox"
       aria-label="Search for the main thread"
+      aria-autocomplete="list"
+      aria-expanded={@list.is_showing}
+      aria-controls={@list.id}
+      aria-activedescendant={@list.active_id}
       placeholder="Search questions, replies and names"
+      autocomplete="off"
       autofocus
-      mode={:always_open}
-      text={@search}
-      options={@found?.threads else []}
-      on.input={@search = value}
-      on.pick={await on.pick(value.id)}
-    >
+      value={edit @search}
+      on.input={@list.start_over()}
+      on.keydown={_ = @list.press(event)}
+      on.keydown.escape={on.close()}
+    />
+    <combobox.Listbox list={@list} no_options={if @search.is_empty() { "" } else { "No matches" }}>
       view row(candidate) {
         <span class="candidate">
           <span class="title">{candidate.title}</span>
           <small class="muted">{facts_of(candidate)}</small>
         </span>
       }
-    </combobox.Combobox>
+    </combobox.Listbox>
     if @found is some(shelf) { <p class="muted" role="status">{hint(@search, shelf)}</p> }
     <div class="row"><button class="end" on.click={on.close()}>"Cancel"</button></div>
   </div>
