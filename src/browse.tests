@@ -399,3 +399,36 @@ test "an unsaved reply or question is still quoted when its thread goes" with te
     expect is_warned(own) and own.screen().contains("Second salary date?")
   })
 }
+
+const too_long = "Search for up to 200 characters."
+
+fn SearchBox.titles(self, tab: BrowserTab) -> List<Text> {
+  tab.texts(css(if self is :merge { "dialog .title" } else { ".title" }))
+}
+
+test "every word of a long search counts, and one that's too long says so" with test_tabs {
+  box = each(SearchBox.all)
+  play(() => {
+    scene = Scene()
+    title = "Подскажите, пожалуйста, когда именно выплачивается первая зарплата и куда нужно отправить банковские реквизиты?"
+    _ = asked(hire("anna", 12, full_name: "Анна Иванова"), title)
+    _ = asked(hire("boris", 7, full_name: "Борис Петров"), title)
+    (tab, field) = (box.open(scene), css(box.field))
+    tab.type(field, title)
+    expect box.titles(tab).size == 2
+    tab.type(field, "{title} Петров")
+    expect box.titles(tab) == [Text(title)]
+    expect tab.has_text(
+      css(if box is :merge { "dialog" } else { "#results" }),
+      if box is :merge { "Day 7" } else { "Борис Петров" },
+    )
+    tab.type(field, "{title} zzzz")
+    expect box.titles(tab).is_empty()
+
+    for count in [200, 201, 200] {
+      tab.type(field, "я".repeat(count))
+      expect box.titles(tab).is_empty() and tab.value(field) == "я".repeat(count)
+      expect tab.is_visible(too_long) == (count == 201)
+    }
+  })
+}
