@@ -432,3 +432,36 @@ test "every word of a long search counts, and one that's too long says so" with 
     }
   })
 }
+
+// Their letters take from one to four bytes.
+table Alphabet | letter: Str {
+  latin        | "w"
+  cyrillic     | "я"
+  japanese     | "の"
+  rare_chinese | "𠮷"
+}
+
+type Length = Int where 40 <= it <= 400
+
+// The last word alone tells two threads apart.
+test "a search is either read to its end or refused, whatever its length and script" (
+  length: Length,
+) with test_tabs {
+  set_time_limit(2m)
+  play(() => {
+    scene = Scene()
+    filler = Alphabet.all.map(it => it.letter.repeat(200)).join(" ")
+    for id in [scene.payday_id, scene.parking_id] { _ = replied(scene.di, id, filler) }
+    for box in SearchBox.all {
+      tab = box.open(scene)
+      for alphabet in Alphabet.all {
+        for count in [Int(length), 200, 201] {
+          search = "{alphabet.letter.repeat(count - 5)} park"
+          tab.type(css(box.field), search)
+          expect tab.value(css(box.field)) == search and tab.is_visible(too_long) == (count > 200)
+          expect box.titles(tab) == if count > 200 { [] } else { [Text(parking)].list() }
+        }
+      }
+    }
+  })
+}
