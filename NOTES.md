@@ -125,6 +125,8 @@ Each says what the app does today.
 - The search under "Questions", and the one for a thread to merge into, need every word. Each may be any
   part of the question, a reply, or the name of someone who asked or replied, whatever its case or
   accents. A deleted reply doesn't count, and someone whose account is disabled is still found.
+- A search may have up to 200 characters, in any script. Beyond that, both boxes keep the text, list
+  nothing and say so.
 - Suggestions, for a new question or a merge, go by titles alone, a duplicate's included, and leave out
   retired threads. The same title comes first, whatever its case, accents, spacing or punctuation. Then
   come those that share the most words, and then the most marked.

@@ -2,12 +2,14 @@
 import text_search
 import server/backend { User }
 import ../share/days { Day }
+import ../share/limits { max_search_length }
 import ../share/topics { Topic }
 import ./state { Entry, State, Summary, Viewer }
 
 pub type Status = current | unanswered | retired
 
-pub type SearchText = Text where it.char_count() <= 200, "Search for up to 200 characters."
+pub type SearchText = Text
+  where it.char_count() <= max_search_length, "Search for up to 200 characters."
 
 // `from` and `to` are both included. Whatever is none doesn't narrow the list.
 pub data Filter {

@@ -445,23 +445,23 @@ type Length = Int where 40 <= it <= 400
 
 // The last word alone tells two threads apart.
 test "a search is either read to its end or refused, whatever its length and script" (
+  box: SearchBox,
+  alphabet: Alphabet,
   length: Length,
 ) with test_tabs {
   set_time_limit(2m)
   play(() => {
     scene = Scene()
-    filler = Alphabet.all.map(it => it.letter.repeat(200)).join(" ")
-    for id in [scene.payday_id, scene.parking_id] { _ = replied(scene.di, id, filler) }
-    for box in SearchBox.all {
-      tab = box.open(scene)
-      for alphabet in Alphabet.all {
-        for count in [Int(length), 200, 201] {
-          search = "{alphabet.letter.repeat(count - 5)} park"
-          tab.type(css(box.field), search)
-          expect tab.value(css(box.field)) == search and tab.is_visible(too_long) == (count > 200)
-          expect box.titles(tab) == if count > 200 { [] } else { [Text(parking)].list() }
-        }
-      }
+    for id in [scene.payday_id, scene.parking_id] {
+      _ = replied(scene.di, id, alphabet.letter.repeat(200))
+    }
+
+    tab = box.open(scene)
+    for count in [Int(length), 200, 201] {
+      search = "{alphabet.letter.repeat(count - 5)} park"
+      tab.type(css(box.field), search)
+      expect tab.value(css(box.field)) == search and tab.is_visible(too_long) == (count > 200)
+      expect box.titles(tab) == if count > 200 { [] } else { [Text(parking)].list() }
     }
   })
 }

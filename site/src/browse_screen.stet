@@ -1,13 +1,14 @@
 // Every thread, lined up by day.
 import extra/data_table/pagination { Pagination }
 import ../../share/days { Day }
+import ../../share/limits { max_search_length }
 import ../../share/topics { Topic }
 import ../../src/account
 import ../../src/browse { Filter, Status }
 import ./day_picker { DayPicker }
 import ./shell { Shell }
 import ./thread_list { ThreadList }
-import ./thread_parts { AskButton, TopicSelect }
+import ./thread_parts { AskButton, SearchTooLong, TopicSelect }
 
 table status_label(status: Status) -> Str {
   :current    => "Current"
@@ -24,9 +25,9 @@ view BrowseScreen(
   edit page: Int = 1,
 ) at "/questions" in Shell {
   live me = await Server.account.me()
-  live results = await Server.browse.list(
+  live found = await Server.browse.list(
     Filter {
-      search: @search.first_bytes(200),
+      search: @search.first_chars(max_search_length),
       topic: @topic,
       status: @status,
       from: @from,
@@ -34,6 +35,9 @@ view BrowseScreen(
     },
     @page,
   )
+
+  // A query can't be skipped, so the answer to a search that was cut short isn't shown.
+  live results = if @search.char_count() > max_search_length { none } else { some(@found) }
 
   fn pick(day: Day?) { (@from, @to, @page) = (day, day, 1) }
 
@@ -61,29 +65,33 @@ view BrowseScreen(
   </search>
   <div class="with-aside">
     <section id="results" class="stack">
-      <div class="row">
-        <h2>"{@results.total.with_noun("question", "questions")}{range_label(@from, @to)}"</h2>
-        if @from is not none or @to is not none {
-          <button class="link end" on.click={pick(none)}>"Show all days"</button>
-        }
-      </div>
-      if @results.total == 0 {
-        <p class="empty">"No questions match. Try other words, or other days."</p>
-      }
-      <ThreadList threads={@results.threads}/>
-      if @results.page_count > 1 {
-        <Pagination
-          page={@results.page}
-          page_count={@results.page_count}
-          on.change={
-            @page = value
-            Window.scroll_to("results")
+      if @results is some(results) {
+        <div class="row">
+          <h2>"{results.total.with_noun("question", "questions")}{range_label(@from, @to)}"</h2>
+          if @from is not none or @to is not none {
+            <button class="link end" on.click={pick(none)}>"Show all days"</button>
           }
-        />
+        </div>
+        if results.total == 0 {
+          <p class="empty">"No questions match. Try other words, or other days."</p>
+        }
+        <ThreadList threads={results.threads}/>
+        if results.page_count > 1 {
+          <Pagination
+            page={results.page}
+            page_count={results.page_count}
+            on.change={
+              @page = value
+              Window.scroll_to("results")
+            }
+          />
+        }
+      } else {
+        <SearchTooLong/>
       }
     </section>
     <DayPicker
-      counts={@results.calendar}
+      counts={@results?.calendar else []}
       from={@from}
       to={@to}
       own_day={@me.stage?.day}

@@ -4,11 +4,12 @@ import icons { Icon }
 import widgets/combobox
 import widgets/dialog
 import ../../share/days
+import ../../share/limits { max_search_length }
 import ../../src/front_page { Shelf }
 import ../../src/merging
 import ../../src/state { SeenMerge, SeenQuestion, Summary }
 import ../../src/threads { ThreadPage }
-import ./thread_parts { Byline, TopicBadge, also_asked }
+import ./thread_parts { Byline, SearchTooLong, TopicBadge, also_asked }
 
 pub view MergeButton(page: ThreadPage) {
   var is_open = false
@@ -34,8 +35,11 @@ pub view MergeButton(page: ThreadPage) {
 
 view Finder(thread: Summary, on.pick: Text, on.close) {
   var search = ""
-  live found = Server.merging.candidates(thread.id, @search.first_bytes(200))
-  live list = combobox.choices(@found?.threads else [], mode: :always_open, on.pick: await on.pick(value.id))
+  live answer = Server.merging.candidates(thread.id, @search.first_chars(max_search_length))
+  live is_too_long = @search.char_count() > max_search_length
+  live found = if @is_too_long { none } else { @answer }
+  live list =
+    combobox.choices(@found?.threads else [], mode: :always_open, on.pick: await on.pick(value.id))
 
   <div class="stack finder">
     <h2>"Merge into which thread?"</h2>
@@ -56,7 +60,10 @@ view Finder(thread: Summary, on.pick: Text, on.close) {
       on.keydown={_ = @list.press(event)}
       on.keydown.escape={on.close()}
     />
-    <combobox.Listbox list={@list} no_options={if @search.is_empty() { "" } else { "No matches" }}>
+    <combobox.Listbox
+      list={@list}
+      no_options={if @search.is_empty() or @found is none { "" } else { "No matches" }}
+    >
       view row(candidate) {
         <span class="candidate">
           <span class="title">{candidate.title}</span>
@@ -65,6 +72,7 @@ view Finder(thread: Summary, on.pick: Text, on.close) {
       }
     </combobox.Listbox>
     if @found is some(shelf) { <p class="muted" role="status">{hint(@search, shelf)}</p> }
+    if @is_too_long { <SearchTooLong/> }
     <div class="row"><button class="end" on.click={on.close()}>"Cancel"</button></div>
   </div>
 }

@@ -2,6 +2,7 @@
 import icons { Icon }
 import locale
 import ../../share/days
+import ../../share/limits { max_search_length }
 import ../../share/topics { Topic }
 import ../../src/curation
 import ../../src/marks
@@ -18,6 +19,10 @@ pub view TopicSelect(edit topic: Topic?) {
     <option value="">"All topics"</option>
     for choice in Topic.all { <option value={choice.name}>{choice.label}</option> }
   </select>
+}
+
+pub view SearchTooLong() {
+  <div class="alert warning" role="status">"Search for up to {max_search_length} characters."</div>
 }
 
 pub view Byline(thread: Summary) {
