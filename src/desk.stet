@@ -45,6 +45,7 @@ export query overview(staff: Staff, db: State, now: Now) -> Desk {
   }
 }
 
+// `entries` have the newest first.
 fn shelf_of(db: State, viewer: Viewer, take entries: List<Entry>) -> Shelf {
   claim if succeeds { result.total == old entries.size }
 
@@ -53,6 +54,7 @@ fn shelf_of(db: State, viewer: Viewer, take entries: List<Entry>) -> Shelf {
   Shelf(db, viewer, entries, limit: 30)
 }
 
+// Counting current threads among the entries is the same as counting them among the rows.
 proof fn counts_agree(db: State, viewer: Viewer, listed_ids: [Text], passes: fn(Text) -> Bool) {
   require is_permutation(listed_ids, db.thread_ids_for(viewer))
 

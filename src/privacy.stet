@@ -88,30 +88,16 @@ pub fn State.entry_hides_asker(
   @trade_replies(id, thread.asker_id, other.id)
   @threads.put(id, lookalike)
   after = @entry(viewer, shown_id, if shown_id == id { lookalike } else { shown })
-  prove first.looks_like(self, viewer, id)
   proof first.tallies_agree(self, viewer, id, shown_id)
   prove identical(before.askings, after.askings)
   prove before.is_mine == after.is_mine
-  prove every reply_id: Text {
-    first.replies.row((shown_id, reply_id))?.is_pinned
-      == @replies.row((shown_id, reply_id))?.is_pinned
-  }
-
   is_pinned = @is_pinned_in(shown_id)
   prove was_pinned == is_pinned
-  prove before.has_pinned_answer == after.has_pinned_answer
-  prove every reply_id: Text {
-    (first.replies.row((shown_id, reply_id)) is some(was) and was.author_id != shown.asker_id)
-      == (@replies.row((shown_id, reply_id)) is some(now)
-        and not @is_asked_by(shown_id, now.author_id))
-  }
-
-  prove before.is_answered == after.is_answered
-  prove may_count_tell or before.marks_by_others == after.marks_by_others
   marks_by_others = if may_count_tell { before.marks_by_others } else { after.marks_by_others }
   proof_only(identical(before, Entry { ..after, marks_by_others }))
 }
 
+// Each of the two becomes the author of the other's replies to this thread.
 fn State.trade_replies(edit self, id: Str, one_id: Str, other_id: Str) {
   claim identical(self, State { ..old self, replies: @replies })
   claim every key: (Text, Text) {
@@ -138,6 +124,7 @@ fn State.trade_replies(edit self, id: Str, one_id: Str, other_id: Str) {
   }
 }
 
+// This tells the prover that the index of pins goes by the rows alone, whoever wrote them.
 fn State.is_pinned_in(self, id: Str) -> Bool {
   claim result == @has_pinned_answer(id)
   claim result == any reply_id: Text { @replies.row((id, reply_id))?.is_pinned == true }

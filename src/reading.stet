@@ -119,14 +119,6 @@ fn State.has_unknown_asker(self, viewer: Viewer, group_id: Str) -> Bool {
   // Each card asks this, and a group can be large, so it's seldom read to its end.
   if viewer.is_staff { return false }
   for row in @threads.all_with_key(it => it.unnamed_in, group_id) {
-    invariant every id: Text {
-      if _rest.rows_left().get(id) is some(left) {
-        @is_retired_in(id, group_id) and @threads.row(id) == left
-      } else {
-        not (@is_retired_in(id, group_id) and @hides_from(viewer, id))
-      }
-    }
-
     if row.read(thread => not may_know_asker(viewer, thread)) { return true }
   }
 
