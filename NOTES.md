@@ -3,9 +3,10 @@
 ## Open questions
 Each says what the app does today.
 
-- **Should a search by name find a question whose asker hid their name?** Only for staff and the asker.
-  The search looks at names "for hires and staff alike", but that would tell any other hire who asked,
-  so the rule under Privacy wins. Staff can therefore get more results for a name than a hire does.
+- **When a take-down leaves several duplicates retired, and one hides its name, may the others show the
+  date?** Not to other hires. All get the take-down's date, so it would say when the hidden one was
+  retired, and the rule under Privacy wins. They read "Retired" and the reason, and the main thread's
+  asker reads "Taken down" and its reason. The date shows once no hidden one is left retired.
 
 ## Rules that must always hold
 
@@ -185,4 +186,13 @@ Each says what the app does today.
   then shows the new words, and they can take it back.
 - Staff may reword their own questions, even under other people's replies and marks.
 - The daily limit only slows a flood. A thread's page and a search read every reply, and both fail at
-  about 10,000 of the longest on one thread, which takes one hire three months.
+  about 10,000 of the longest on one thread, which takes one hire three months. The "Take down" button
+  goes with that page.
+- A search finds a hidden name only for staff and the asker, so they can get more results than another
+  hire does. A card doesn't say what matched.
+- A duplicate's pinned answers aren't shown on its main thread.
+- On a duplicate's page, the main thread's hidden asker is "The asker".
+- Duplicates don't count as marks in a list's order.
+- Each list on the desk shows 30 threads at most.
+- A name can't be changed after joining.
+- The calendar opens at the reader's day, even if that sheet is empty.

@@ -1,4 +1,5 @@
 # Reviews
+The three bugs below have since been fixed, and NOTES.md has what the owner decided.
 
 ## 9 January 2027, at 7b51954
 Two small bugs, both on the page. I found no lost data, panic or wrong count, and nothing sent to someone who shouldn't have it.
