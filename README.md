@@ -79,7 +79,7 @@ A search sends thousands of made-up requests, and fails if one breaks a rule or 
 
 For privacy, tests play a scene twice with a different secret, and check that no route tells an outsider apart: who marked a thread, who is behind a hidden name and its replies, when such a question was asked, answered, merged and retired, and by someone with which start date, an email address, that a thread which was taken down was ever there, that staff found one still right, or, for someone with no start date, that anything was asked. They compare what can be seen afterward, and not what someone saw by watching.
 
-A list looks through every thread each time. Measured by hand with 5,000 threads, 15,000 replies and 45,000 marks, the lists took up to 11 ms, the chart 16 ms and People 5 ms. With those threads and replies and no marks, a search took about 25 ms, of which names were 8. "Yours" took 18 ms for someone who had marked every one of them. With the threads merged in tens, or all into one, the chart took 44 ms and nothing else over 28 ms. Suggestions among 5,000 titles of nine words took 16 ms, and taking down a retired thread with 4,999 duplicates took 60 ms.
+A list looks through every thread each time. Measured by hand with 5,000 threads, 15,000 replies and 45,000 marks, the lists took up to 11 ms, the chart 16 ms and People 5 ms. With those threads and replies and no marks, a search took about 25 ms, of which names were 8. "Yours" took 18 ms for someone who had marked every one of them. With the threads merged in tens, or all into one, the chart took 44 ms and nothing else over 28 ms. Suggestions among 5,000 titles of nine words took 17 ms, and taking down a retired thread with 4,999 duplicates took 60 ms.
 
 ## Reading the code
 Start at src/state.stet, which has the saved data and names its parts. No day is ever saved, and src/filing.stet says why. A merge saves only which thread is whose duplicate, and src/duplicates.stet works out the rest. Claims are written in the words of src/facts.stet. The other files in src/ export what the screens in site/src/ call, and share/ has what both sides use.

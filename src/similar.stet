@@ -23,7 +23,7 @@ export query to(user: User, db: State, title: Title) -> List<Summary> {
 // The same title comes first, then those with the most words in common, and then the most marked.
 // A merged thread goes by the closest of its questions.
 pub fn entries_like(db: State, viewer: Viewer, title: Str) -> List<Entry> {
-  typed = key_words(title).filter(word => not common_words.words().any(common => common == word))
+  typed = key_words(title).filter(word => not is_common(word))
   bare = bare_title(title)
   var matches = db.entries(viewer).filter_map(entry => {
     if entry.is_retired { return none }
@@ -57,31 +57,41 @@ fn count_shared(typed: [Text], title: Str) -> Int {
   typed.count(word => words.any(other => are_alike(word, other)))
 }
 
-// The words that can be shared. One with punctuation inside, as in "Wi-Fi" or "H.R.", counts whole
-// as well as in parts.
+// The words that can be shared. Punctuation may be between two words or inside one, as in "Wi-Fi"
+// or "U.S.A.", so it's read both ways.
 fn key_words(title: Str) -> List<Text> {
   var keys = List<Text>()
-  for written in unicode.split_where(title, it => not is_in_word(it) and not is_joiner(it)) {
-    parts = unicode.split_where(unicode.trim_where(written, is_joiner), is_joiner)
-    for part in parts {
-      if key_of(part) is some(key) { keys.push(key) }
+  for written in unicode.words(title) {
+    parts = unicode.split_where(written, it => not is_in_word(it)).filter(it => not it.is_empty())
+    for at, part in parts {
+      add_key(edit keys, part)
+      if at > 0 and may_be_one_word(parts[at - 1], part) {
+        add_key(edit keys, parts[at - 1] + part)
+      }
     }
 
-    is_one_word = parts.size > 1 and not parts.any(part => part.is_empty())
-    if is_one_word and key_of(parts.join("")) is some(key) { keys.push(key) }
+    if parts.size > 2 and parts.all(it => it.char_count() == 1) {
+      add_key(edit keys, parts.join(""))
+    }
   }
 
   keys
+}
+
+fn add_key(edit keys: List<Text>, word: Str) {
+  if key_of(word) is some(key) { keys.push(key) }
 }
 
 fn is_in_word(character: Char) -> Bool {
   unicode.is_word_char(character) and not unicode.is_default_ignorable(character)
 }
 
-// An apostrophe isn't one, or "what's" would become a word that's worth sharing.
-fn is_joiner(character: Char) -> Bool {
-  character is '-' | '‐' | '‑' | '.' | '&' | '·' or unicode.is_default_ignorable(character)
+// Joined up, "I've" or "when/where" would seem to be a word that's worth sharing.
+fn may_be_one_word(first: Str, second: Str) -> Bool {
+  not is_common(first.lower_ascii()) and second is not "s" | "t" | "d" | "m" | "ll" | "re" | "ve"
 }
+
+fn is_common(word: Str) -> Bool { common_words.words().any(common => common == word) }
 
 // A word without case or accents, or none if it's too short to count. Two capitals stay as
 // capitals, so "IT" is never "it". In a script that has no case, such as Chinese, a short word may
@@ -105,7 +115,8 @@ fn are_alike(word: Str, other: Str) -> Bool {
 }
 
 expect key_words("Where's the Café, (or “canteen”)?") == ["where", "the", "cafe", "canteen"]
-expect key_words("H.R. e-mail, is it...OK?") == ["HR", "mail", "email", "OK"]
+expect key_words("H.R. e-mail, is it OK?") == ["HR", "mail", "email", "OK"]
+expect key_words("I've when/where V.P.N.") == ["when", "where", "VP", "PN", "vpn"]
 
 expect key_words("На «ИТ» 「工资」 E\u{301}U ❤️pay\u{ad}day")
   == ["ИТ", "工资", "EU", "pay", "day", "payday"]

@@ -60,6 +60,8 @@ test "punctuation hides no shared word, and the same title comes before the most
       ("¿Cuándo cobramos?", "Cuándo llega"),
       ("«Зарплата» задерживается", "Зарплата"),
       ("Is there Wi-Fi?", "Wi-Fi password"),
+      ("Who fixes the A/C?", "A/C is loud"),
+      ("Як змінити ім'я?", "Ім’я на бейджі"),
     ]
     for (title, _) in cases { _ = asked(ann, title) }
     for (title, typed) in cases { expect suggested(cy, typed) == [Text(title)] }
