@@ -5,17 +5,20 @@ import server/scenarios { TestClient, anonymous, move_clock }
 import server/two_worlds
 import ../share/days { date }
 import ../share/topics { Topic }
-import ./account { joined, signed_in }
-import ./curation { discuss_door_codes, pin, restoring, retire_thread, take_thread_down }
+import ./curation
 import ./date_requests
+import ./helpers {
+  asked, discuss_door_codes, hire, id_of, invited, joined, mark, merge_into, merging_call, pin,
+  question, replied, restoring, retire_thread, revise, rewording, seen_question, set_date,
+  signed_in, take_thread_down, unnamed,
+}
 import ./main { play }
-import ./merging { merge_into, merging_call }
-import ./people { id_of, invited }
-import ./replies { replied, rewording }
-import ./start_dates { hire, set_date }
+import ./marks
+import ./merging
+import ./people
+import ./replies
 import ./state { SeenDuplicate, SeenMerge, SeenQuestion, SeenReply }
-import ./threads { asked, question, revise, seen_question, unnamed }
-import ./marks { mark }
+import ./threads
 import ./time_zone
 
 // This fails if a user can see or change what's another's, or use what's only for staff. It finds

@@ -1,16 +1,16 @@
 import calls { Seen }
 import test_tabs { BrowserTab, css }
 import server/scenarios { TestClient, kill, start, wait }
-import ./account { joined, signed_in }
-import ./curation { retire_thread, take_thread_down }
+import ./helpers {
+  asked, hire, id_of, invited, is_warned, joined, listed, mark, merge_into, replied, retire_thread,
+  revise, seen_question, separate_thread, signed_in, take_thread_down,
+}
 import ./main { play }
-import ./marks { mark }
-import ./merging { is_warned, listed, merge_into, separate_thread }
-import ./people { id_of, invited }
-import ./replies { replied }
-import ./start_dates { hire }
+import ./merging
+import ./people
+import ./replies
 import ./state { SeenReply }
-import ./threads { asked, revise, seen_question }
+import ./threads
 
 with scenarios
 

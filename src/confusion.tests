@@ -1,12 +1,7 @@
 import test_tabs { BrowserTab, css }
 import server/scenarios { becomes_true, wait }
-import ./account { signed_in }
-import ./curation { retire_thread }
+import ./helpers { asked, hire, id_of, invited, mark, retire_thread, set_date, signed_in }
 import ./main { play }
-import ./marks { mark }
-import ./people { id_of, invited }
-import ./start_dates { hire, set_date }
-import ./threads { asked }
 
 with scenarios
 

@@ -1,48 +1,22 @@
 import calls { Edit }
 import tasks
 import test_tabs { css, in_row }
-import server/scenarios { TestClient, becomes_true, kill, start, wait }
-import ../share/topics { Topic }
-import ./account { signed_in }
+import server/scenarios { becomes_true, kill, start, wait }
 import ./browse { Filter, Status }
-import ./confusion { Scope }
+import ./helpers {
+  asked, charted, discuss_door_codes, hire, invited, listed, mark, pin, question, replied,
+  restoring, retire_thread, revise, rewording, seen_answer, seen_question, signed_in, summary_for,
+  take_thread_down,
+}
 import ./journal
 import ./main { play }
-import ./marks { mark }
-import ./people { invited }
-import ./replies { replied, rewording }
+import ./marks
+import ./replies
 import ./similar
-import ./start_dates { hire }
-import ./state { Question, SeenReply }
-import ./threads { asked, question, revise, seen_question, summary_for }
+import ./state { Question }
+import ./threads
 
 with scenarios
-
-pub fn pin(reply: SeenReply, is_pinned: Bool = true) {
-  staff = signed_in("admin")
-  staff.send(Server.curation.set_pinned(seen_answer(staff, reply), is_pinned))
-}
-
-fn seen_answer(reader: TestClient, reply: SeenReply) -> Seen<SeenAnswer> {
-  asked = seen_question(reader, reply.thread_id).value
-  Seen.of(SeenAnswer { asked, id: reply.id, text: reply.text })
-}
-
-pub fn retire_thread(id: Str) {
-  staff = signed_in("admin")
-  staff.send(Server.curation.retire(seen_question(staff, id), "We've moved."))
-}
-
-pub fn take_thread_down(id: Str) {
-  staff = signed_in("admin")
-  staff.send(Server.curation.take_down(seen_question(staff, id), "It has door codes in it."))
-}
-
-// The call that the thread's page would make now.
-pub fn restoring(thread_id: Str) -> calls.ExportCall<()> {
-  is_taken_down = summary_for(signed_in("admin"), thread_id).retirement?.is_taken_down == true
-  Server.curation.restore(Seen.of(SeenRetirement { thread_id, is_taken_down }))
-}
 
 test "staff pin an answer, which then comes first, and can unpin it" with test_tabs {
   play(() => {
@@ -187,28 +161,6 @@ test "someone who was typing when a thread was retired is told, and keeps their 
   })
 }
 
-// Ann asks on her day 12, and Bo marks it and replies on his day 14. Returns the thread's id.
-pub fn discuss_door_codes(ann: TestClient, bo: TestClient) -> Text {
-  id = asked(ann, "Is my door code 4417?")
-  mark(bo, id)
-  _ = replied(bo, id, "Mine is 9902.")
-  id
-}
-
-fn found(reader: TestClient, search: Str, status: Status) -> Int {
-  results = reader.send(Server.browse.list(Filter { search, status }, 1))
-  expect results.threads.size == results.total
-    and results.calendar.sum(it => it.count) == results.total
-  results.total
-}
-
-// The day, questions and marks of each bar that has any.
-pub fn charted(skips_retired: Bool = false, topic: Topic? = none) -> List<(Int, Int, Int)> {
-  scope = Scope { last_day: 365, topic, skips_retired }
-  bars = signed_in("admin").send(Server.confusion.chart(scope, none)).bars
-  bars.filter(it => it.questions + it.marks > 0).map(it => (it.day, it.questions, it.marks))
-}
-
 test "only staff and its asker can find a thread that's taken down, and it's charted as retired" {
   play(() => {
     (ann, bo, cy, admin) = (hire("ann", 12), hire("bo", 14), hire("cy", 12), signed_in("admin"))
@@ -219,7 +171,7 @@ test "only staff and its asker can find a thread that's taken down, and it's cha
 
     for other in [bo, cy] {
       for search in ["", "4417", "9902"] {
-        expect Status.all.all(status => found(other, search, status) == 0)
+        expect Status.all.all(status => listed(other, Filter { search, status }).is_empty())
       }
 
       expect other.send(Server.similar.to("door code")).is_empty()
@@ -230,7 +182,9 @@ test "only staff and its asker can find a thread that's taken down, and it's cha
     }
 
     for reader in [copy ann, admin] {
-      expect found(reader, "4417", :retired) == 1 and found(reader, "4417", :current) == 0
+      expect listed(reader, Filter { search: "4417", status: :retired })
+        == ["Is my door code 4417?"]
+      expect listed(reader, Filter { search: "4417" }).is_empty()
       expect summary_for(reader, id).retirement is some(it)
         and it.is_taken_down
         and it.reason == "It has door codes in it."

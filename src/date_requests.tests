@@ -1,11 +1,10 @@
 import test_tabs { css }
 import server/scenarios { TestClient, becomes_true }
 import ../share/days { date }
-import ./account { joined, signed_in }
+import ./account
+import ./helpers { asked, hire, id_of, joined, set_date, signed_in, summary_for }
 import ./main { play }
-import ./people { id_of }
-import ./start_dates { hire, set_date }
-import ./threads { asked, summary_for }
+import ./people
 
 with scenarios
 

@@ -2,17 +2,19 @@ import calls { Seen }
 import test_tabs { BrowserTab, css }
 import server/scenarios { TestClient, move_clock }
 import ../share/days { date }
-import ./account { joined, signed_in }
+import ./account
 import ./browse { Filter }
-import ./curation { charted, pin, restoring, retire_thread, take_thread_down }
+import ./curation
 import ./date_requests
+import ./front_page
+import ./helpers {
+  asked, charted, hire, joined, listed, mark, merge_into, pin, question, replied, restoring,
+  retire_thread, signed_in, take_thread_down, unnamed,
+}
 import ./main { play }
-import ./marks { mark }
-import ./merging { listed, merge_into }
-import ./replies { replied }
-import ./start_dates { hire }
+import ./replies
 import ./state { Question, SeenReply }
-import ./threads { asked, question, unnamed }
+import ./threads
 
 with scenarios
 

@@ -1,15 +1,13 @@
 import test_tabs { BrowserTab, css }
 import server/scenarios { becomes_true, wait }
 import ../share/days { date }
-import ./account { signed_in }
-import ./curation { pin, retire_thread }
+import ./helpers {
+  asked, hire, id_of, invited, mark, pin, question, replied, retire_thread, revise, set_date,
+  signed_in, unnamed,
+}
 import ./main { play }
-import ./marks { mark }
-import ./people { id_of, invited }
-import ./replies { replied }
-import ./start_dates { hire, set_date }
 import ./state { Question }
-import ./threads { asked, question, revise, unnamed }
+import ./threads
 
 with scenarios
 

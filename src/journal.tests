@@ -1,11 +1,7 @@
 import test_tabs { css }
 import server/scenarios { wait }
-import ./curation { retire_thread }
+import ./helpers { asked, hire, mark, replied, retire_thread }
 import ./main { play }
-import ./marks { mark }
-import ./replies { replied }
-import ./start_dates { hire }
-import ./threads { asked }
 
 with scenarios
 

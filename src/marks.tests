@@ -1,14 +1,10 @@
 import tasks
 import test_tabs { css }
-import server/scenarios { TestClient, kill, start, wait }
-import ./account { joined, signed_in }
+import server/scenarios { kill, start, wait }
+import ./helpers { asked, hire, joined, mark, signed_in, summary_for }
 import ./main { play }
-import ./start_dates { hire }
-import ./threads { asked, summary_for }
 
 with scenarios
-
-pub fn mark(reader: TestClient, thread_id: Str) { reader.send(Server.marks.set(thread_id, true)) }
 
 test "a reader marks a thread on their own day, and can take it back" with test_tabs {
   play(() => {

@@ -1,38 +1,24 @@
 import tasks
-import test_tabs { BrowserTab, css }
+import test_tabs { css }
 import server/scenarios { TestClient, becomes_true, kill, move_clock, start, wait }
-import ./account { signed_in }
 import ./browse { Filter, Status }
-import ./curation { charted, pin, restoring, retire_thread, take_thread_down }
+import ./curation
 import ./desk
 import ./front_page
+import ./helpers {
+  asked, charted, hire, id_of, invited, is_warned, listed, main_id_of, mark, merge_into,
+  merging_call, pin, replied, restoring, retire_thread, revise, rewording, seen_question,
+  separate_thread, separating, set_date, signed_in, summary_for, take_thread_down, unnamed,
+}
 import ./journal
 import ./main { play }
-import ./marks { mark }
-import ./people { id_of, invited }
-import ./replies { replied, rewording }
+import ./marks
+import ./people
+import ./replies
 import ./similar
-import ./start_dates { hire, set_date }
-import ./threads { asked, revise, seen_question, summary_for, unnamed }
+import ./threads
 
 with scenarios
-
-// The call that staff would make if they confirmed now.
-pub fn merging_call(id: Str, main_id: Str) -> calls.ExportCall<()> {
-  staff = signed_in("admin")
-  (duplicate, main) = (seen_question(staff, id).value, seen_question(staff, main_id).value)
-  Server.merging.merge(Seen.of(SeenMerge { duplicate, main }))
-}
-
-pub fn merge_into(id: Str, main_id: Str) { signed_in("admin").send(merging_call(id, main_id)) }
-
-fn separating(id: Str) -> calls.ExportCall<()> {
-  Server.merging.separate(Seen.of(SeenDuplicate { id, main_id: main_id_of(id) else "" }))
-}
-
-pub fn separate_thread(id: Str) { signed_in("admin").send(separating(id)) }
-
-fn main_id_of(id: Str) -> Text? { summary_for(signed_in("admin"), id).main_id }
 
 test "a merge brings along the first thread's duplicates, and each is separated alone" {
   play(() => {
@@ -257,7 +243,7 @@ test "taking down a current main thread leaves its duplicate current" with test_
 // ## Marks
 
 // `main` is Ann's thread, and `duplicate` is Bo's.
-pub data Payday { ann: TestClient, bo: TestClient, cy: TestClient, main: Text, duplicate: Text }
+data Payday { ann: TestClient, bo: TestClient, cy: TestClient, main: Text, duplicate: Text }
 
 // On March 1, Ann is on day 12, Bo on day 3, Cy on day 5, and Di and Ed on day 20. This ends on
 // March 3, with the two threads still apart.
@@ -275,7 +261,7 @@ fn ask_twice() -> Payday {
   Payday { ann, bo, cy, main, duplicate }
 }
 
-pub fn merged_payday() -> Payday {
+fn merged_payday() -> Payday {
   payday = ask_twice()
   merge_into(payday.duplicate, payday.main)
   payday
@@ -399,12 +385,6 @@ test "a merged thread is behind a bar once, with all that it adds" with test_tab
 }
 
 // ## Lists
-
-pub fn listed(reader: TestClient, filter: Filter) -> List<Text> {
-  results = reader.send(Server.browse.list(filter, 1))
-  expect results.total == results.threads.size
-  results.threads.map(it => it.title)
-}
 
 test "lists, searches and suggestions have the main thread in place of its duplicates, once" {
   play(() => {
@@ -698,8 +678,6 @@ test "staff pick a suggestion or a search result, see both threads, and confirm"
     expect tab.has_text(css("dialog"), "It's also separated")
   })
 }
-
-pub fn is_warned(tab: BrowserTab) -> Bool { tab.screen().contains("may not have been saved") }
 
 test "merging by a search brings no warning about unsaved text" with test_tabs {
   play(() => {

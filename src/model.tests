@@ -4,22 +4,22 @@
 import calls { Edit, Seen }
 import time { Date }
 import server/scenarios { TestClient, move_clock }
-import ../share/days { date, StartDate }
+import ../share/days { StartDate, date }
 import ../share/topics { Topic }
-import ./account { signed_in }
+import ./account
 import ./browse { Filter, Status }
 import ./confusion { Scope }
 import ./curation
 import ./front_page { Shelf }
+import ./helpers { hire, id_of, mark, question, revise, seen_question, signed_in }
 import ./journal
 import ./main { play }
 import ./marks
 import ./merging
-import ./people { id_of }
 import ./replies
-import ./start_dates { hire }
+import ./start_dates
 import ./state { Question, SeenDuplicate, SeenMerge, SeenQuestion, SeenRetirement, Summary }
-import ./threads { question, seen_question }
+import ./threads
 import ./time_zone
 
 type Person = Int where 0 <= it <= 4

@@ -5,16 +5,13 @@ import server/rules
 import server/saved_state
 import server/scenarios
 import server/store
-import ../share/days { date, StartDate }
-import ./account { signed_in }
+import ../share/days { StartDate, date }
 import ./browse { Filter }
-import ./curation { charted }
 import ./desk
+import ./helpers { asked, charted, hire, merge_into, question, signed_in, summary_for }
 import ./main { play_after }
-import ./merging { merge_into }
-import ./start_dates { hire }
 import ./state { Question }
-import ./threads { asked, question, summary_for }
+import ./threads
 
 data OldRetirement { retired_on: Date, reason: Text }
 

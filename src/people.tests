@@ -1,31 +1,10 @@
 import test_tabs { css }
-import server/scenarios { TestClient, anonymous, checkpoint }
+import server/scenarios { anonymous, checkpoint }
 import ../share/days { date }
-import ./account { joined, mailed_code, signed_in }
+import ./account
+import ./helpers { hire, id_of, invited, joined, mailed_code, signed_in }
 import ./main { play }
-import ./people
 import ./reset
-import ./roles { Role }
-import ./start_dates { hire }
-
-// Returns someone whom the admin has invited, and their account's id. Their address is made from
-// `name`, which is also what others are shown unless there's a `full_name`.
-pub fn invited(
-  name: Str,
-  role: Role = :member,
-  start_date: StartDate? = none,
-  full_name: Str? = none,
-) -> (TestClient, Text) {
-  (admin, since) = (signed_in("admin"), checkpoint())
-  id = admin.send(Server.people.invite(full_name else name, "{name}@example.com", role, start_date))
-  anonymous().send(Server.reset.set_password(mailed_code(name, since), "a-password"))
-  (signed_in(name), id)
-}
-
-pub fn id_of(staff: TestClient, name: Str) -> Text {
-  everyone = staff.send(Server.people.list())
-  copy (everyone.first_where(it => it.email == "{name}@example.com") else panic("not listed")).id
-}
 
 test "an admin invites someone as staff, demotes them, and disables them"
     with scenarios, test_tabs {

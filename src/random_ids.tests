@@ -5,12 +5,12 @@ import server/rules
 import server/saved_state
 import server/scenarios
 import server/store
-import ../share/days { date, StartDate }
-import ./account { signed_in }
+import ../share/days { StartDate, date }
 import ./browse { Filter }
+import ./helpers { question, signed_in }
 import ./main { play_after }
 import ./state { Question }
-import ./threads { question }
+import ./threads
 
 data FirstThread { asker_id: Text, asked_on: Date, question: Question }
 data FirstReply { author_id: Text, written_at: Moment, is_from_staff: Bool, text: Text }

@@ -1,20 +1,12 @@
 import test_tabs { css }
-import server/scenarios { TestClient, becomes_true, wait }
+import server/scenarios { becomes_true, wait }
 import ../share/days { date }
-import ./account { joined, signed_in }
-import ./curation { pin }
+import ./helpers { asked, hire, invited, joined, pin, replied, rewording, signed_in }
 import ./main { play }
-import ./people { invited }
-import ./start_dates { hire }
-import ./threads { asked }
+import ./people
+import ./threads
 
 with scenarios
-
-pub fn replied(author: TestClient, thread_id: Str, text: Str) -> SeenReply {
-  author.send(Server.replies.add(thread_id, text))
-  reply = author.send(Server.threads.page(thread_id)).replies.first_where(it => it.text == text)
-  SeenReply { thread_id, id: reply?.id else panic("it isn't listed"), text }
-}
 
 test "replies are listed oldest first, each with its writer's stage" with test_tabs {
   play(() => {
@@ -120,8 +112,4 @@ test "someone who has left the staff can't put new words under its badge" with t
     expect tab.texts(css(".reply button")) == ["Delete"]
     olga.send(Server.replies.delete(Seen.of(reply)))
   })
-}
-
-pub fn rewording(reply: SeenReply) -> calls.ExportCall<ReplyText> {
-  Server.replies.update(reply.thread_id, reply.id, Edit.of(reply.text, "Never."))
 }

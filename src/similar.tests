@@ -1,13 +1,9 @@
 import test_tabs { css }
 import unicode
 import server/scenarios { TestClient, wait }
-import ./account { joined, signed_in }
-import ./curation { retire_thread }
+import ./helpers { asked, hire, joined, mark, merge_into, retire_thread, signed_in }
 import ./main { play }
-import ./marks { mark }
-import ./merging { merge_into }
-import ./start_dates { hire }
-import ./threads { asked }
+import ./merging
 
 with scenarios
 

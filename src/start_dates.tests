@@ -1,25 +1,11 @@
 import tasks
 import test_tabs { css }
-import server/scenarios { TestClient, wait }
-import ../share/days { date }
-import ./account { joined, signed_in }
+import server/scenarios { wait }
+import ./account
+import ./helpers { asked, hire, id_of, invited, joined, mark, set_date, signed_in, summary_for }
 import ./main { play }
-import ./marks { mark }
-import ./people { id_of, invited }
-import ./threads { asked, summary_for }
 
 with scenarios
-
-// Returns someone who has reached `day` when the scene begins, on Monday 2027-03-01.
-pub fn hire(name: Str, day: Int, full_name: Str? = none) -> TestClient {
-  start = date("2027-03-01").plus_days(1 - day) else panic("that's out of range")
-  invited(name, start_date: StartDate(start), full_name: full_name).0
-}
-
-pub fn set_date(person_id: Str, was: Str?, now: Str) -> calls.ExportCall<StartDate?> {
-  change = Edit<StartDate?>.of(was.map(text => StartDate(date(text))), StartDate(date(now)))
-  Server.start_dates.set(person_id, change)
-}
 
 test "the front page greets a hire with the day that they've reached" with test_tabs {
   play(() => {

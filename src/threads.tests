@@ -1,46 +1,18 @@
 import tasks
 import test_tabs { css }
-import server/scenarios { TestClient, anonymous, becomes_true, wait }
+import server/scenarios { anonymous, becomes_true, wait }
 import ../share/days { date }
-import ../share/topics { Topic }
-import ./account { joined, signed_in }
-import ./main { play }
-import ./marks { mark }
-import ./people { invited }
-import ./start_dates { hire }
-import ./time_zone
 import ./curation
-import ./replies { replied }
+import ./helpers {
+  asked, hire, invited, joined, mark, question, replied, retire_thread, revise, seen_question,
+  signed_in, summary_for, unnamed,
+}
+import ./main { play }
+import ./marks
+import ./replies
+import ./time_zone
 
 with scenarios
-
-pub fn question(title: Str, topic: Topic = :tools) -> Question {
-  Question { title, details: "", topic, hides_name: false }
-}
-
-pub fn unnamed(title: Str) -> Question { Question { ..question(title), hides_name: true } }
-
-// Returns the new thread's id.
-pub fn asked(asker: TestClient, title: Str, topic: Topic = :tools) -> Text {
-  asker.send(Server.threads.ask(question(title, topic)))
-}
-
-pub fn summary_for(reader: TestClient, id: Str) -> Summary {
-  copy reader.send(Server.threads.page(id)).summary
-}
-
-pub fn seen_question(reader: TestClient, id: Str) -> Seen<SeenQuestion> {
-  Seen.of(SeenQuestion { id, question: reader.send(Server.threads.page(id)).question })
-}
-
-// Changes a question as its editor would, starting from what's saved.
-pub fn revise(asker: TestClient, id: Str, change: fn(edit Question)) {
-  saved = asker.send(Server.threads.page(id)).question
-  var typed = copy saved
-  change(edit typed)
-  answer = asker.send(Server.threads.update(id, Edit.of(saved, typed)))
-  expect answer == typed
-}
 
 test "a hire asks a question, and it's filed under their day" with test_tabs {
   play(() => {
@@ -262,7 +234,7 @@ test "nothing on a thread with a hidden name tells another hire its date" with t
     id = ann.send(Server.threads.ask(unnamed("Is it normal to feel lost?")))
     ann.send(Server.replies.add(id, "I mean in meetings."))
     bo.send(Server.replies.add(id, "It is."))
-    curation.retire_thread(id)
+    retire_thread(id)
 
     own = ann.open_tab("/questions/{id}")
     expect own.count(css(".reply time")) == 2 and own.has_text(css(".alert"), "on Mar 1, 2027")

@@ -1,10 +1,7 @@
 import test_tabs { css }
 import server/scenarios { wait }
-import ./account { signed_in }
+import ./helpers { asked, hire, replied, signed_in }
 import ./main { play }
-import ./replies { replied }
-import ./start_dates { hire }
-import ./threads { asked }
 
 with scenarios
 
