@@ -7,6 +7,7 @@ import ./helpers {
 }
 import ./main { play }
 import ./merging
+import ./payday_story { Payday }
 import ./people
 import ./replies
 import ./state { SeenReply }
@@ -128,28 +129,24 @@ const parking = "Where do I park?"
 const salary = "First salary date?"
 
 data Scene {
-  ana: TestClient,
-  bo: TestClient,
+  ann: TestClient,
+  cy: TestClient,
   di: TestClient,
   sam: TestClient,
   payday_id: Text,
   parking_id: Text,
   salary_id: Text,
-  bos_reply: SeenReply,
+  cys_reply: SeenReply,
 }
 
-// Ana asks about payday, and Bo and Sam reply. Bo asks about parking, and Cy about salary.
+// Cy and Sam, who is staff, reply to Ann's question about payday. Cy also asks about parking.
 fn Scene.new() -> Scene {
-  ana = hire("ana", 12, full_name: "Ana Núñez")
-  bo = hire("bo", 3, full_name: "Bo Okafor")
-  cy = hire("cy", 5, full_name: "Cy Lindqvist")
-  di = hire("di", 20, full_name: "Di Moreau")
+  Payday { ann, cy, di, main: payday_id, duplicate: salary_id, .. } = Payday()
   (sam, _) = invited("sam", :staff, full_name: "Sam Whitlock")
-  payday_id = asked(ana, payday, :pay)
-  bos_reply = replied(bo, payday_id, "Ask payroll.")
+  cys_reply = replied(cy, payday_id, "Ask payroll.")
   _ = replied(sam, payday_id, "The 25th.")
-  (parking_id, salary_id) = (asked(bo, parking, :office), asked(cy, salary, :pay))
-  Scene { ana, bo, di, sam, payday_id, parking_id, salary_id, bos_reply }
+  parking_id = asked(cy, parking, :office)
+  Scene { ann, cy, di, sam, payday_id, parking_id, salary_id, cys_reply }
 }
 
 fn found(reader: TestClient, search: Str) -> List<Text> { listed(reader, Filter { search }) }
@@ -166,13 +163,13 @@ test "any part of a name finds what that person asked or replied to, whatever it
     mark(scene.di, scene.payday_id)
     for reader in [scene.di, scene.sam] {
       expect found(reader, "okafor") == [parking, payday]
-      expect calendar(reader, "okafor") == [(3, 1), (12, 1)]
-      for search in ["NUNEZ", "núñ", "Ana Núñez", "whitlock"] {
+      expect calendar(reader, "okafor") == [(5, 1), (12, 1)]
+      for search in ["NUNEZ", "núñ", "Ann Núñez", "whitlock"] {
         expect found(reader, search) == [payday]
       }
 
       // A mark and an email address are secret, and no word runs from one name into another.
-      for search in ["moreau", "example", "okaforsam", "whitlockbo"] {
+      for search in ["moreau", "example", "okaforsam", "whitlockcy"] {
         expect found(reader, search).is_empty()
       }
     }
@@ -195,7 +192,8 @@ test "the filters narrow a search by name" {
     scene = Scene()
     (di, okafor) = (scene.di, Filter { search: "okafor" })
     expect listed(di, Filter { ..okafor, topic: :pay }) == [payday]
-    expect listed(di, Filter { ..okafor, from: 1, to: 4 }) == [parking]
+    expect listed(di, Filter { ..okafor, topic: :work }).is_empty()
+    expect listed(di, Filter { ..okafor, from: 1, to: 6 }) == [parking]
     expect listed(di, Filter { ..okafor, status: :unanswered }) == [parking]
     retire_thread(scene.parking_id)
     expect listed(di, okafor) == [payday]
@@ -206,11 +204,11 @@ test "the filters narrow a search by name" {
 test "a thread counts once however often a name is in it, and a deleted reply doesn't count" {
   play(() => {
     scene = Scene()
-    (bo, di) = (scene.bo, scene.di)
-    again = replied(bo, scene.payday_id, "Or your manager.")
+    (cy, di) = (scene.cy, scene.di)
+    again = replied(cy, scene.payday_id, "Or your manager.")
     praise = replied(di, scene.payday_id, "Okafor is right.")
-    expect found(di, "okafor") == [parking, payday] and calendar(di, "okafor") == [(3, 1), (12, 1)]
-    for reply in [scene.bos_reply, again] { bo.send(Server.replies.delete(Seen.of(reply))) }
+    expect found(di, "okafor") == [parking, payday] and calendar(di, "okafor") == [(5, 1), (12, 1)]
+    for reply in [scene.cys_reply, again] { cy.send(Server.replies.delete(Seen.of(reply))) }
     expect found(di, "okafor") == [parking, payday]
     di.send(Server.replies.delete(Seen.of(praise)))
     expect found(di, "okafor") == [parking]
@@ -220,7 +218,7 @@ test "a thread counts once however often a name is in it, and a deleted reply do
 test "someone whose account is disabled is still found, after a restart" {
   play(() => {
     scene = Scene()
-    scene.sam.send(Server.people.set_disabled(id_of(scene.sam, "ana"), true))
+    scene.sam.send(Server.people.set_disabled(id_of(scene.sam, "ann"), true))
     kill()
     start([])
     expect found(scene.di, "nunez") == [payday]
@@ -243,7 +241,7 @@ test "both search boxes find names and say so, and suggestions go by titles alon
     expect tab.attribute("Search", "placeholder") == hint
     tab.type("Search", "okafor")
     expect titles(tab) == [parking, payday] and tab.texts(css("#results h2")) == ["2 questions"]
-    expect tab.texts(css(".days .busy")) == ["3", "12"]
+    expect tab.texts(css(".days .busy")) == ["5", "12"]
 
     tab.visit("/ask")
     tab.type("Your question", "Okafor")
@@ -259,7 +257,7 @@ test "in a merged thread, the names and words all have to be in one of its threa
     di = scene.di
     merge_into(scene.salary_id, scene.payday_id)
     for search in ["lindqvist", "lindqvist salary"] {
-      expect found(di, search) == [payday] and calendar(di, search) == [(5, 1), (12, 1)]
+      expect found(di, search) == [payday] and calendar(di, search) == [(3, 1), (12, 1)]
     }
 
     expect found(di, "lindqvist nunez").is_empty() and found(di, "lindqvist payday").is_empty()
@@ -271,15 +269,15 @@ test "in a merged thread, the names and words all have to be in one of its threa
 test "only staff and its asker find a question by a hidden name, even if the asker replied" {
   play(() => {
     scene = Scene()
-    (ana, di, id) = (scene.ana, scene.di, scene.payday_id)
-    _ = replied(ana, id, "Thank you.")
-    revise(ana, id, it => { it.hides_name = true })
+    (ann, di, id) = (scene.ann, scene.di, scene.payday_id)
+    _ = replied(ann, id, "Thank you.")
+    revise(ann, id, it => { it.hides_name = true })
     for search in ["nunez", "nunez payday", "nunez thank", "nunez okafor"] {
-      for other in [scene.bo, di] {
+      for other in [scene.cy, di] {
         expect found(other, search).is_empty() and calendar(other, search).is_empty()
       }
 
-      expect found(ana, search) == [payday] and found(scene.sam, search) == [payday]
+      expect found(ann, search) == [payday] and found(scene.sam, search) == [payday]
     }
 
     expect scene.sam.send(Server.merging.candidates(scene.parking_id, "nunez")).total == 1
@@ -287,7 +285,7 @@ test "only staff and its asker find a question by a hidden name, even if the ask
       expect found(di, search) == [payday]
     }
 
-    revise(ana, id, it => { it.hides_name = false })
+    revise(ann, id, it => { it.hides_name = false })
     expect found(di, "nunez") == [payday]
   })
 }
@@ -295,24 +293,24 @@ test "only staff and its asker find a question by a hidden name, even if the ask
 test "a hidden name is still found where someone has written it" {
   play(() => {
     scene = Scene()
-    revise(scene.ana, scene.payday_id, it => { it.hides_name = true })
-    _ = replied(scene.bo, scene.payday_id, "Dr. Núñez runs payroll.")
-    expect found(scene.di, "nunez") == [payday] and found(scene.di, "ana nunez").is_empty()
+    revise(scene.ann, scene.payday_id, it => { it.hides_name = true })
+    _ = replied(scene.cy, scene.payday_id, "Dr. Núñez runs payroll.")
+    expect found(scene.di, "nunez") == [payday] and found(scene.di, "ann nunez").is_empty()
   })
 }
 
 test "a name that's hidden in a merged thread is found only on a reply to another of its threads" {
   play(() => {
     scene = Scene()
-    (ana, di) = (scene.ana, scene.di)
-    _ = replied(ana, scene.payday_id, "Thank you.")
-    reply = replied(ana, scene.salary_id, "I'd like to know too.")
-    revise(ana, scene.payday_id, it => { it.hides_name = true })
+    (ann, di) = (scene.ann, scene.di)
+    _ = replied(ann, scene.payday_id, "Thank you.")
+    reply = replied(ann, scene.salary_id, "I'd like to know too.")
+    revise(ann, scene.payday_id, it => { it.hides_name = true })
     (duplicate_id, main_id, main) =
       each((scene.payday_id, scene.salary_id, salary), (scene.salary_id, scene.payday_id, payday))
     merge_into(duplicate_id, main_id)
     expect found(di, "nunez salary") == [main] and found(di, "nunez payday").is_empty()
-    ana.send(Server.replies.delete(Seen.of(reply)))
+    ann.send(Server.replies.delete(Seen.of(reply)))
     expect found(di, "nunez").is_empty() and found(scene.sam, "nunez") == [main]
   })
 }
@@ -349,7 +347,7 @@ type Upset =
   | disable
 
 fn Upset.happen(self, scene: Scene, tab: BrowserTab) {
-  (admin, cy, id) = (signed_in("admin"), signed_in("cy"), scene.salary_id)
+  (admin, bo, id) = (signed_in("admin"), signed_in("bo"), scene.salary_id)
   match self {
     :enter => tab.press("enter")
     :escape => tab.press("escape")
@@ -361,7 +359,7 @@ fn Upset.happen(self, scene: Scene, tab: BrowserTab) {
     :merge => merge_into(id, scene.parking_id)
     :retire => retire_thread(id)
     :take_down => take_thread_down(id)
-    :delete => cy.send(Server.threads.delete(seen_question(cy, id)))
+    :delete => bo.send(Server.threads.delete(seen_question(bo, id)))
     :demote => admin.send(Server.people.set_role(id_of(admin, "sam"), :member))
     :disable => admin.send(Server.people.set_disabled(id_of(admin, "sam"), true))
   }
@@ -386,7 +384,7 @@ test "an unsaved reply or question is still quoted when its thread goes" with te
     scene = Scene()
     (office, own) = (
       scene.sam.open_tab("/questions/{scene.salary_id}"),
-      signed_in("cy").open_tab("/questions/{scene.salary_id}"),
+      signed_in("bo").open_tab("/questions/{scene.salary_id}"),
     )
     office.type("Your reply", "Ask payroll.")
     office.click("Merge")

@@ -2,6 +2,7 @@ import test_tabs { BrowserTab, css }
 import server/scenarios { becomes_true, wait }
 import ./helpers { asked, hire, id_of, invited, mark, retire_thread, set_date, signed_in }
 import ./main { play }
+import ./payday_story { Payday }
 
 with scenarios
 

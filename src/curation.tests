@@ -3,11 +3,7 @@ import tasks
 import test_tabs { css, in_row }
 import server/scenarios { becomes_true, kill, start, wait }
 import ./browse { Filter, Status }
-import ./helpers {
-  asked, charted, discuss_door_codes, hire, invited, listed, mark, pin, question, replied,
-  restoring, retire_thread, revise, rewording, seen_answer, seen_question, signed_in, summary_for,
-  take_thread_down,
-}
+import ./helpers { asked, charted, discuss_door_codes, hire, invited, listed, mark, pin, question, replied, restoring, retire_thread, revise, rewording, seen_answer, seen_question, signed_in, summary_for, take_thread_down }
 import ./journal
 import ./main { play }
 import ./marks

@@ -7,10 +7,7 @@ import ./browse { Filter }
 import ./curation
 import ./date_requests
 import ./front_page
-import ./helpers {
-  asked, charted, hire, joined, listed, mark, merge_into, pin, question, replied, restoring,
-  retire_thread, signed_in, take_thread_down, unnamed,
-}
+import ./helpers { asked, charted, hire, joined, listed, mark, merge_into, pin, question, replied, restoring, retire_thread, signed_in, take_thread_down, unnamed }
 import ./main { play }
 import ./replies
 import ./state { Question, SeenReply }

@@ -1,10 +1,7 @@
 import test_tabs { BrowserTab, css }
 import server/scenarios { becomes_true, wait }
 import ../share/days { date }
-import ./helpers {
-  asked, hire, id_of, invited, mark, pin, question, replied, retire_thread, revise, set_date,
-  signed_in, unnamed,
-}
+import ./helpers { asked, hire, id_of, invited, mark, pin, question, replied, retire_thread, revise, set_date, signed_in, unnamed }
 import ./main { play }
 import ./state { Question }
 import ./threads

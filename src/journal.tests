@@ -2,6 +2,7 @@ import test_tabs { css }
 import server/scenarios { wait }
 import ./helpers { asked, hire, mark, replied, retire_thread }
 import ./main { play }
+import ./payday_story { Payday }
 
 with scenarios
 

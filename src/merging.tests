@@ -1,18 +1,19 @@
 import tasks
 import test_tabs { css }
-import server/scenarios { TestClient, becomes_true, kill, move_clock, start, wait }
+import server/scenarios { TestClient, becomes_true, move_clock, wait }
 import ./browse { Filter, Status }
 import ./curation
 import ./desk
 import ./front_page
 import ./helpers {
-  asked, charted, hire, id_of, invited, is_warned, listed, main_id_of, mark, merge_into,
-  merging_call, pin, replied, restoring, retire_thread, revise, rewording, seen_question,
-  separate_thread, separating, set_date, signed_in, summary_for, take_thread_down, unnamed,
+  asked, charted, hire, invited, is_warned, listed, main_id_of, mark, merge_into, merging_call, pin,
+  replied, restoring, retire_thread, revise, rewording, seen_question, separate_thread, separating,
+  signed_in, summary_for, take_thread_down, unnamed,
 }
 import ./journal
 import ./main { play }
 import ./marks
+import ./payday_story { Payday, discussed_payday, merged_payday, refile_after_restart }
 import ./people
 import ./replies
 import ./similar
@@ -145,13 +146,12 @@ test "taking a thread down separates it from the others" {
   })
 }
 
-// Bo's thread has a pinned answer, and is merged into Ann's. Returns her thread's id, and then his.
-fn merge_outdated_answer() -> (Text, Text) {
-  (main, duplicate) =
-    (asked(hire("ann", 12), "When is payday?"), asked(hire("bo", 5), "First salary date?"))
-  pin(replied(signed_in("admin"), duplicate, "The 15th"))
-  merge_into(duplicate, main)
-  (main, duplicate)
+// Bo's thread has a pinned answer, and is merged into Ann's.
+fn merge_outdated_answer() -> Payday {
+  payday = Payday()
+  pin(replied(signed_in("admin"), payday.duplicate, "The 15th"))
+  merge_into(payday.duplicate, payday.main)
+  payday
 }
 
 fn answers_around(reader: TestClient) -> List<Text> {
@@ -161,31 +161,32 @@ fn answers_around(reader: TestClient) -> List<Text> {
 test "taking down a retired main thread leaves its duplicate retired, for the earlier reason"
     with test_tabs {
   play(() => {
-    ((main, duplicate), cy, admin) = (merge_outdated_answer(), hire("cy", 4), signed_in("admin"))
+    Payday { main, duplicate, .. } = merge_outdated_answer()
+    (fay, admin) = (hire("fay", 2), signed_in("admin"))
     admin.send(Server.curation.retire(seen_question(admin, main), "Payday has moved"))
     wait(48h)
     admin.send(Server.curation.take_down(seen_question(admin, main), "Has bank details"))
-    expect main_id_of(duplicate) is none and answers_around(cy).is_empty()
+    expect main_id_of(duplicate) is none and answers_around(fay).is_empty()
 
-    tab = cy.open_tab("/questions?status=retired")
+    tab = fay.open_tab("/questions?status=retired")
     expect tab.texts(css(".title")) == ["First salary date?"]
     tab.click("First salary date?")
     expect tab.texts(css(".alert :is(strong, p)"))
       == ["Retired on Mar 3, 2027, so don't rely on it", "Payday has moved"]
-    expect not cy.post_call(Server.threads.page(duplicate)).body.contains("bank")
+    expect not fay.post_call(Server.threads.page(duplicate)).body.contains("bank")
 
     admin.send(restoring(main))
-    expect summary_for(cy, duplicate).retirement is not none and answers_around(cy).is_empty()
+    expect summary_for(fay, duplicate).retirement is not none and answers_around(fay).is_empty()
     admin.send(restoring(duplicate))
-    expect answers_around(cy) == ["First salary date?", "The 15th"]
+    expect answers_around(fay) == ["First salary date?", "The 15th"]
   })
 }
 
 test "the dialog says that duplicates stay retired just if they will, and each is restored alone"
     with test_tabs {
   play(() => {
-    ((main, duplicate), admin) = (merge_outdated_answer(), signed_in("admin"))
-    other = asked(hire("cy", 4), "Wages?")
+    Payday { cy, main, duplicate, .. } = merge_outdated_answer()
+    (other, admin) = (asked(cy, "Wages?"), signed_in("admin"))
     merge_into(other, main)
     (id, is_retired) = (each(main, duplicate), each(true, false))
     if is_retired { retire_thread(main) }
@@ -204,8 +205,8 @@ test "the dialog says that duplicates stay retired just if they will, and each i
 
 test "a duplicate's hidden name keeps the take-down's date off all that were retired with it" {
   play(() => {
-    ((main, bos), cy, di) = (merge_outdated_answer(), hire("cy", 4), hire("di", 4))
-    (ann, bo, cys) = (signed_in("ann"), signed_in("bo"), asked(cy, "Wages?"))
+    Payday { ann, bo, cy, di, main, duplicate: bos } = merge_outdated_answer()
+    cys = asked(cy, "Wages?")
     merge_into(cys, main)
     retire_thread(main)
 
@@ -232,40 +233,16 @@ fn is_dated(reader: TestClient, id: Str) -> Bool {
 
 test "taking down a current main thread leaves its duplicate current" with test_tabs {
   play(() => {
-    ((main, duplicate), cy) = (merge_outdated_answer(), hire("cy", 4))
+    Payday { main, duplicate, .. } = merge_outdated_answer()
+    fay = hire("fay", 2)
     wait(48h)
     take_thread_down(main)
-    expect main_id_of(duplicate) is none and summary_for(cy, duplicate).retirement is none
-    expect answers_around(cy) == ["First salary date?", "The 15th"]
+    expect main_id_of(duplicate) is none and summary_for(fay, duplicate).retirement is none
+    expect answers_around(fay) == ["First salary date?", "The 15th"]
   })
 }
 
 // ## Marks
-
-// `main` is Ann's thread, and `duplicate` is Bo's.
-data Payday { ann: TestClient, bo: TestClient, cy: TestClient, main: Text, duplicate: Text }
-
-// On March 1, Ann is on day 12, Bo on day 3, Cy on day 5, and Di and Ed on day 20. This ends on
-// March 3, with the two threads still apart.
-fn ask_twice() -> Payday {
-  (ann, bo, cy) = (hire("ann", 12), hire("bo", 3), hire("cy", 5))
-  (di, ed) = (hire("di", 20), hire("ed", 20))
-  main = asked(ann, "When is payday?", :pay)
-  pin(replied(signed_in("admin"), main, "The 25th."))
-  duplicate = asked(bo, "First salary date?", :work)
-  _ = replied(di, duplicate, "Ask payroll.")
-  mark(cy, duplicate)
-  wait(48h)
-  for reader in [copy bo, copy cy] { mark(reader, main) }
-  for reader in [copy ann, di, ed] { mark(reader, duplicate) }
-  Payday { ann, bo, cy, main, duplicate }
-}
-
-fn merged_payday() -> Payday {
-  payday = ask_twice()
-  merge_into(payday.duplicate, payday.main)
-  payday
-}
 
 // The counts on the main thread and on the duplicate.
 fn Payday.mark_counts(self) -> (Int, Int) {
@@ -279,7 +256,7 @@ fn marks_of(reader: TestClient) -> List<(Text, Int?)> {
 
 test "each person's marks count once in a merged thread, and an asker's don't" {
   play(() => {
-    payday = ask_twice()
+    payday = discussed_payday()
     expect payday.mark_counts() == (2, 4)
     merge_into(payday.duplicate, payday.main)
     expect payday.mark_counts() == (3, 0) and summary_for(payday.cy, payday.main).reply_count == 1
@@ -294,7 +271,7 @@ test "each person's marks count once in a merged thread, and an asker's don't" {
         .filter(it => it.filed.marks > 0)
         .map(it => (it.name[..], it.filed.marks))
         .sorted()
-      == [("cy", 1), ("di", 1), ("ed", 1)]
+      == [("Cy Okafor", 1), ("Di Moreau", 1), ("ed", 1)]
 
     separate_thread(payday.duplicate)
     expect payday.mark_counts() == (2, 4)
@@ -305,7 +282,7 @@ test "each person's marks count once in a merged thread, and an asker's don't" {
 test "marking a merged thread again changes nothing, and taking it back removes every mark" {
   play(() => {
     payday = merged_payday()
-    for reader in [copy payday.cy, signed_in("di")] { mark(reader, payday.main) }
+    for reader in [copy payday.cy, copy payday.di] { mark(reader, payday.main) }
     expect payday.mark_counts() == (3, 0) and marks_of(payday.cy) == [("When is payday?", some(5))]
     payday.cy.send(Server.marks.set(each(payday.main, payday.duplicate), false))
     expect payday.mark_counts() == (2, 0) and marks_of(payday.cy).is_empty()
@@ -343,7 +320,7 @@ test "someone who marks both threads as they're merged is counted once" {
 
 test "the chart keeps each question on its day, and goes by the main thread's topic and retirement" {
   play(() => {
-    payday = ask_twice()
+    payday = discussed_payday()
     expect charted() == [(3, 1, 0), (5, 0, 2), (7, 0, 1), (12, 1, 0), (14, 0, 1), (22, 0, 2)]
     merge_into(payday.duplicate, payday.main)
     merged = [(3, 1, 0), (5, 0, 1), (12, 1, 0), (22, 0, 2)]
@@ -351,15 +328,6 @@ test "the chart keeps each question on its day, and goes by the main thread's to
     retire_thread(payday.main)
     expect charted() == merged and charted(skips_retired: true) == []
   })
-}
-
-// Cy's start date moves one day earlier, and Bo's two.
-fn refile_after_restart() {
-  kill()
-  start([])
-  admin = signed_in("admin")
-  _ = admin.send(set_date(id_of(admin, "cy"), "2027-02-25", "2027-02-24"))
-  _ = admin.send(set_date(id_of(admin, "bo"), "2027-02-27", "2027-02-25"))
 }
 
 test "a new start date refiles what's in a merged thread, even the marks that don't count" {
@@ -649,7 +617,7 @@ test "after a take-down, no screen has a word of that thread beside the other" w
 
 test "staff pick a suggestion or a search result, see both threads, and confirm" with test_tabs {
   play(() => {
-    payday = ask_twice()
+    payday = discussed_payday()
     (_, old) = (asked(payday.cy, "Is my salary monthly?"), asked(payday.cy, "Old salary dates"))
     retire_thread(old)
     merge_into(asked(payday.cy, "Which date is the party?"), asked(payday.cy, "Any parties?"))
@@ -681,8 +649,7 @@ test "staff pick a suggestion or a search result, see both threads, and confirm"
 
 test "merging by a search brings no warning about unsaved text" with test_tabs {
   play(() => {
-    _ = asked(hire("ana", 12, full_name: "Ana Núñez"), "When is payday?")
-    id = asked(hire("bo", 5), "First salary date?")
+    id = Payday().duplicate
     tab = signed_in("admin").open_tab("/questions/{id}")
     tab.click("Merge")
     tab.type("Search for the main thread", "nunez")
