@@ -7,7 +7,11 @@ import ../share/days { date }
 import ../share/topics { Topic }
 import ./curation
 import ./date_requests
-import ./helpers { asked, discuss_door_codes, hire, id_of, invited, joined, mark, merge_into, merging_call, pin, question, replied, restoring, retire_thread, revise, rewording, seen_question, set_date, signed_in, take_thread_down, unnamed }
+import ./helpers {
+  asked, discuss_door_codes, hire, id_of, invited, joined, mark, merge_into, merging_call, pin,
+  question, replied, restoring, retire_thread, revise, rewording, seen_question, set_date,
+  signed_in, take_thread_down, unnamed,
+}
 import ./main { play }
 import ./marks
 import ./merging

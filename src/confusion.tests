@@ -1,8 +1,11 @@
 import test_tabs { BrowserTab, css }
 import server/scenarios { becomes_true, wait }
-import ./helpers { asked, hire, id_of, invited, mark, retire_thread, set_date, signed_in }
+import ./helpers {
+  asked, charted, hire, id_of, invited, mark, merge_into, retire_thread, separate_thread, set_date,
+  signed_in,
+}
 import ./main { play }
-import ./payday_story { Payday }
+import ./payday_story { Payday, discussed_payday, merged_payday, refile_after_restart }
 
 with scenarios
 
@@ -114,5 +117,41 @@ test "the last day has a bar and isn't also counted as later, and five peaks are
     expect bar_labels(tab).last() == "Day 30: 1 question, 1 mark"
     expect tab.is_visible("After day 30: 0 questions, 1 mark")
     expect tab.texts(css(".peaks strong")) == ["Day 30", "Day 1", "Day 2", "Day 3", "Day 4"]
+  })
+}
+
+// ## Merged threads
+
+test "the chart keeps each question on its day, and goes by the main thread's topic and retirement" {
+  play(() => {
+    payday = discussed_payday()
+    expect charted() == [(3, 1, 0), (5, 0, 2), (7, 0, 1), (12, 1, 0), (14, 0, 1), (22, 0, 2)]
+    merge_into(payday.duplicate, payday.main)
+    merged = [(3, 1, 0), (5, 0, 1), (12, 1, 0), (22, 0, 2)]
+    expect charted() == merged and charted(topic: :pay) == merged and charted(topic: :work) == []
+    retire_thread(payday.main)
+    expect charted() == merged and charted(skips_retired: true) == []
+  })
+}
+
+test "a new start date refiles what's in a merged thread, even the marks that don't count" {
+  play(() => {
+    payday = merged_payday()
+    refile_after_restart()
+    expect charted() == [(5, 1, 0), (6, 0, 1), (12, 1, 0), (22, 0, 2)]
+    separate_thread(payday.duplicate)
+    expect payday.mark_counts() == (2, 4)
+    expect charted()
+      == [(5, 1, 0), (6, 0, 1), (7, 0, 1), (8, 0, 1), (12, 1, 0), (14, 0, 1), (22, 0, 2)]
+  })
+}
+
+test "a merged thread is behind a bar once, with all that it adds" with test_tabs {
+  play(() => {
+    payday = merged_payday()
+    for name in ["fay", "gus"] { merge_into(asked(hire(name, 3), "Wages?"), payday.main) }
+    tab = signed_in("admin").open_tab("/confusion?day=5")
+    expect tab.texts(css("#sources .title")) == ["When is payday?"]
+    expect tab.texts(css("#sources .note")) == ["Asked 2 times on this day, with 1 mark"]
   })
 }

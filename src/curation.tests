@@ -1,14 +1,13 @@
 import calls { Edit }
-import tasks
 import test_tabs { css, in_row }
-import server/scenarios { becomes_true, kill, start, wait }
-import ./browse { Filter, Status }
-import ./helpers { asked, charted, discuss_door_codes, hire, invited, listed, mark, pin, question, replied, restoring, retire_thread, revise, rewording, seen_answer, seen_question, signed_in, summary_for, take_thread_down }
-import ./journal
+import server/scenarios { becomes_true }
+import ./helpers {
+  asked, hire, invited, mark, pin, question, replied, restoring, retire_thread, revise, rewording,
+  seen_answer, seen_question, signed_in, summary_for,
+}
 import ./main { play }
 import ./marks
 import ./replies
-import ./similar
 import ./state { Question }
 import ./threads
 
@@ -154,139 +153,6 @@ test "someone who was typing when a thread was retired is told, and keeps their 
     tab.click("Post reply")
     expect tab.is_visible("This thread has been retired.")
       and tab.value("Your reply") == "Out back."
-  })
-}
-
-test "only staff and its asker can find a thread that's taken down, and it's charted as retired" {
-  play(() => {
-    (ann, bo, cy, admin) = (hire("ann", 12), hire("bo", 14), hire("cy", 12), signed_in("admin"))
-    id = discuss_door_codes(ann, bo)
-    expect cy.send(Server.similar.to("door code")).size == 1
-    if each(false, true) { retire_thread(id) }
-    take_thread_down(id)
-
-    for other in [bo, cy] {
-      for search in ["", "4417", "9902"] {
-        expect Status.all.all(status => listed(other, Filter { search, status }).is_empty())
-      }
-
-      expect other.send(Server.similar.to("door code")).is_empty()
-      expect other.send(Server.journal.mine()).marked.is_empty()
-      expect other.send(Server.threads.page(id)) fails e
-        and e.kind is :not_found
-        and e.message == "That question has been deleted."
-    }
-
-    for reader in [copy ann, admin] {
-      expect listed(reader, Filter { search: "4417", status: :retired })
-        == ["Is my door code 4417?"]
-      expect listed(reader, Filter { search: "4417" }).is_empty()
-      expect summary_for(reader, id).retirement is some(it)
-        and it.is_taken_down
-        and it.reason == "It has door codes in it."
-    }
-
-    expect ann.send(Server.journal.mine()).asked.size == 1
-    expect charted() == [(12, 1, 0), (14, 0, 1)] and charted(skips_retired: true) == []
-  })
-}
-
-test "staff take a thread down from its page, and it leaves other hires' open screens"
-    with test_tabs {
-  play(() => {
-    (ann, bo) = (hire("ann", 12), hire("bo", 14))
-    id = discuss_door_codes(ann, bo)
-    if each(false, true) { retire_thread(id) }
-    (reading, yours) = (bo.open_tab("/questions/{id}"), bo.open_tab("/yours"))
-    expect not reading.is_visible("Take down") and yours.count(css("#marked .title")) == 1
-
-    office = invited("olga", :staff).0.open_tab("/questions/{id}")
-    office.click("Take down")
-    office.type("Why should it come down?", "It has door codes in it.")
-    office.click("Take down thread")
-    expect becomes_true(15s, () => reading.is_visible("That question has been deleted."))
-    expect not reading.screen().contains("4417") and not reading.screen().contains("9902")
-    expect becomes_true(15s, () => yours.count(css(".empty")) == 2)
-
-    own = ann.open_tab("/yours")
-    expect own.is_visible("Taken down") and not own.is_visible("Retired")
-    own.click("Is my door code 4417?")
-    for tab in [copy own, copy office] {
-      expect tab.has_text(css(".alert"), "Taken down on Mar 1, 2027")
-        and tab.is_visible("It has door codes in it.")
-    }
-
-    expect own.texts(css("main button")) == ["Hide my name"] and not office.is_visible("Take down")
-    office.click("Restore")
-    reading.reload()
-    expect reading.is_visible("Mine is 9902.") and reading.count(css(".alert")) == 0
-  })
-}
-
-test "a thread stays down until staff restore it, with its replies, pins and marks" {
-  play(() => {
-    (ann, bo, cy, admin) = (hire("ann", 12), hire("bo", 14), hire("cy", 12), signed_in("admin"))
-    id = discuss_door_codes(ann, bo)
-    pin(replied(admin, id, "Never post a code."))
-    take_thread_down(id)
-    kill()
-    start([])
-    expect take_thread_down(id) fails e and e.message.contains("already been taken down")
-    expect retire_thread(id) fails e and e.kind is :forbidden
-    for asking in [ann, copy bo] {
-      expect asking.send(restoring(id)) fails e and e.kind is :forbidden
-    }
-
-    expect bo.send(Server.threads.page(id)) fails e and e.kind is :not_found
-
-    wait(48h)
-    admin.send(restoring(id))
-    page = cy.send(Server.threads.page(id))
-    expect page.summary.retirement is none and page.summary.mark_count == 1
-    expect page.replies.map(it => (it.text[..], it.is_pinned))
-      == [("Never post a code.", true), ("Mine is 9902.", false)]
-    expect bo.send(Server.journal.mine()).marked.map(it => it.my_mark_day) == [some(14)]
-    expect charted(skips_retired: true) == [(12, 1, 0), (14, 0, 1)]
-    expect bo.send(Server.curation.take_down(seen_question(bo, id), "Oops.")) fails e
-      and e.kind is :forbidden
-  })
-}
-
-test "a thread that's just been taken down isn't restored by staff who saw it as retired"
-    with test_tabs {
-  play(() => {
-    (bo, olga) = (hire("bo", 14), invited("olga", :staff).0)
-    id = discuss_door_codes(hire("ann", 12), bo)
-    retire_thread(id)
-    (late, office) = (restoring(id), olga.open_tab("/questions/{id}"))
-    take_thread_down(id)
-    expect olga.send(late) fails e and e.code == "changed_elsewhere"
-    office.click("Restore")
-    expect summary_for(bo, id) fails e and e.kind is :not_found
-
-    // They've been told, so a second press is their decision.
-    office.click("Restore")
-    expect summary_for(bo, id).retirement is none
-  })
-}
-
-test "a thread ends up down if it's restored, taken down and replied to at the same moment" {
-  play(() => {
-    (bo, olga, admin) = (hire("bo", 14), invited("olga", :staff).0, signed_in("admin"))
-    id = discuss_door_codes(hire("ann", 12), bo)
-    retire_thread(id)
-    (late, seen) = (restoring(id), seen_question(admin, id))
-    simulate(only: [], () => {
-      answers = tasks.map_index(3, turn => match turn {
-        0 => admin.post_call(Server.curation.take_down(seen, "It has door codes in it."))
-        1 => olga.post_call(late)
-        else => bo.post_call(Server.replies.add(id, "Or 9920."))
-      })
-
-      expect answers[0].status() < 300 and answers.all(answer => answer.status() < 500)
-      expect summary_for(bo, id) fails e and e.kind is :not_found
-      expect summary_for(admin, id).reply_count == 1 + Int(answers[2].status() < 300)
-    })
   })
 }
 

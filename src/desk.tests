@@ -1,14 +1,18 @@
 import calls { Seen }
 import test_tabs { BrowserTab, css }
-import server/scenarios { TestClient, move_clock }
+import server/scenarios { TestClient, move_clock, wait }
 import ../share/days { date }
 import ./account
 import ./browse { Filter }
 import ./curation
 import ./date_requests
 import ./front_page
-import ./helpers { asked, charted, hire, joined, listed, mark, merge_into, pin, question, replied, restoring, retire_thread, signed_in, take_thread_down, unnamed }
+import ./helpers {
+  asked, charted, hire, joined, listed, mark, merge_into, pin, question, replied, restoring,
+  retire_thread, signed_in, take_thread_down, unnamed,
+}
 import ./main { play }
+import ./payday_story { merged_payday }
 import ./replies
 import ./state { Question, SeenReply }
 import ./threads
@@ -276,5 +280,16 @@ test "a new forum tells staff how to begin" with test_tabs {
     _ = asked(hire("ann", 12), "Where do I park?")
     tab.reload()
     expect not tab.is_visible("Getting the forum going")
+  })
+}
+
+test "only a main thread gets old, and not its duplicate" {
+  play(() => {
+    payday = merged_payday()
+    move_clock(24h * 181)
+    admin = signed_in("admin")
+    expect admin.send(Server.desk.overview()).aging.threads.map(it => it.id) == [payday.main]
+    expect admin.send(Server.threads.page(payday.main)).is_aging
+    expect not admin.send(Server.threads.page(payday.duplicate)).is_aging
   })
 }

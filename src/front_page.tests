@@ -1,8 +1,12 @@
 import test_tabs { BrowserTab, css }
-import server/scenarios { becomes_true, wait }
+import server/scenarios { TestClient, becomes_true, wait }
 import ../share/days { date }
-import ./helpers { asked, hire, id_of, invited, mark, pin, question, replied, retire_thread, revise, set_date, signed_in, unnamed }
+import ./helpers {
+  asked, hire, id_of, invited, mark, merge_into, pin, question, replied, retire_thread, revise,
+  separate_thread, set_date, signed_in, unnamed,
+}
 import ./main { play }
+import ./payday_story { Payday, merged_payday }
 import ./state { Question }
 import ./threads
 
@@ -187,5 +191,74 @@ test "a card doesn't jump away when you mark it" with test_tabs {
     tab = hire("bo", 12).open_tab("/")
     tab.click("I wondered this too: Older")
     expect titles(tab, "around") == ["Newer", "Older"] and tab.texts(css(".mark .count")) == ["1"]
+  })
+}
+
+// ## Merged threads
+
+// Where each thread is on the reader's front page, in order.
+fn places(reader: TestClient) -> List<Text> {
+  page = reader.send(Server.front_page.mine()) else panic("every hire has a front page")
+  page.around.threads.map(it => "Earlier: {it.title}")
+    + page.alongside.threads.map(it => "Alongside: {it.title}")
+    + page.week.flat_map(coming => coming.shelf.threads.map(it => "Day {coming.day}: {it.title}"))
+    + page.unanswered.threads.map(it => "Passed: {it.title}")
+}
+
+test "a merged thread is met at each stage where it was asked, but not by those who asked" {
+  play(() => {
+    payday = merged_payday()
+
+    // It's March 3, so these are on days 3, 8 and 12.
+    (fay, gus, hal) = (hire("fay", 1), hire("gus", 6), hire("hal", 10))
+    expect places(fay) == ["Earlier: When is payday?"] and places(hal) == places(fay)
+    expect places(gus) == ["Day 12: When is payday?"]
+    expect places(payday.bo).is_empty() and places(payday.ann).is_empty()
+
+    retire_thread(payday.main)
+    for reader in [fay, gus, hal] { expect places(reader).is_empty() }
+  })
+}
+
+test "a merged thread is listed once around today, and once in the coming week" {
+  play(() => {
+    (anns, fays) = (asked(hire("ann", 12), "Payday?"), asked(hire("fay", 13), "Pay?"))
+    merge_into(asked(hire("gus", 11), "Wages?"), fays)
+    merge_into(fays, anns)
+    expect places(hire("hal", 11)) == ["Earlier: Payday?", "Day 12: Payday?"]
+    expect places(hire("ida", 14)) == ["Alongside: Payday?", "Passed: Payday?"]
+    expect places(hire("jo", 5)) == ["Day 11: Payday?"]
+  })
+}
+
+test "a merged thread takes the best place that any of its questions would, with all its marks" {
+  play(() => {
+    (ann, bo, cy, di) = (hire("ann", 40), hire("bo", 11), hire("cy", 50), hire("di", 50))
+    (main, old) = (asked(ann, "Main"), asked(bo, "Old duplicate"))
+    marked = asked(bo, "Marked")
+    reader = hire("ed", 10)
+    merge_into(old, main)
+    expect places(reader)[..2] == ["Earlier: Marked", "Earlier: Main"]
+
+    merge_into(asked(bo, "New duplicate"), main)
+    expect places(reader)[..2] == ["Earlier: Main", "Earlier: Marked"]
+    mark(cy, marked)
+    expect places(reader)[..2] == ["Earlier: Marked", "Earlier: Main"]
+
+    separate_thread(old)
+    for (marker, id) in [(cy, copy old), (di, copy main)] { mark(marker, id) }
+    mark(ann, marked)
+    merge_into(old, main)
+    expect places(reader)[..2] == ["Earlier: Main", "Earlier: Marked"]
+  })
+}
+
+test "a duplicate from the reader's very day puts its main thread first" {
+  play(() => {
+    main = asked(hire("ann", 13), "Main")
+    mark(hire("cy", 50), asked(signed_in("ann"), "Marked"))
+    merge_into(asked(hire("bo", 12), "Duplicate"), main)
+    wait(24h)
+    expect places(hire("ed", 11))[..2] == ["Earlier: Main", "Earlier: Marked"]
   })
 }

@@ -4,7 +4,9 @@
 // the result, or fails as it would on the page. `post_call` returns the whole reply.
 import calls { Edit, Seen }
 import test_tabs { BrowserTab }
-import server/scenarios { Checkpoint, Reply, TestClient, anonymous, as_user, becomes_true, checkpoint, last_as_reply }
+import server/scenarios {
+  Checkpoint, Reply, TestClient, anonymous, as_user, becomes_true, checkpoint, last_as_reply,
+}
 import ../share/days { StartDate, date }
 import ../share/joining { anyone_may_join }
 import ../share/topics { Topic }
@@ -19,7 +21,10 @@ import ./replies
 import ./reset
 import ./roles { Role }
 import ./start_dates
-import ./state { Question, ReplyText, SeenAnswer, SeenDuplicate, SeenMerge, SeenQuestion, SeenReply, SeenRetirement, Summary }
+import ./state {
+  Question, ReplyText, SeenAnswer, SeenDuplicate, SeenMerge, SeenQuestion, SeenReply,
+  SeenRetirement, Summary,
+}
 import ./threads
 
 // ## People

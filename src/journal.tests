@@ -2,7 +2,6 @@ import test_tabs { css }
 import server/scenarios { wait }
 import ./helpers { asked, hire, mark, replied, retire_thread }
 import ./main { play }
-import ./payday_story { Payday }
 
 with scenarios
 

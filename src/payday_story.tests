@@ -1,7 +1,9 @@
 // The story that scenes about merging and searching start from, in which two hires ask about payday
 // in different words.
 import server/scenarios { TestClient, kill, start, wait }
-import ./helpers { asked, hire, id_of, mark, merge_into, pin, replied, set_date, signed_in }
+import ./helpers {
+  asked, hire, id_of, mark, merge_into, pin, replied, set_date, signed_in, summary_for,
+}
 
 // On March 1, Ann is on day 12, Bo on day 3, Cy on day 5 and Di on day 20. `main` is Ann's thread,
 // and `duplicate` is Bo's, whether or not they've been merged yet.
@@ -48,4 +50,9 @@ pub fn refile_after_restart() {
   admin = signed_in("admin")
   _ = admin.send(set_date(id_of(admin, "cy"), "2027-02-25", "2027-02-24"))
   _ = admin.send(set_date(id_of(admin, "bo"), "2027-02-27", "2027-02-25"))
+}
+
+// The counts on the main thread and on the duplicate.
+pub fn Payday.mark_counts(self) -> (Int, Int) {
+  (summary_for(@cy, @main).mark_count, summary_for(@cy, @duplicate).mark_count)
 }

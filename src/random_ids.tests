@@ -9,7 +9,6 @@ import ../share/days { StartDate, date }
 import ./browse { Filter }
 import ./helpers { question, signed_in }
 import ./main { play_after }
-import ./payday_story { Payday }
 import ./state { Question }
 import ./threads
 

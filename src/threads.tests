@@ -3,7 +3,10 @@ import test_tabs { css }
 import server/scenarios { anonymous, becomes_true, wait }
 import ../share/days { date }
 import ./curation
-import ./helpers { asked, hire, invited, joined, mark, question, replied, retire_thread, revise, seen_question, signed_in, summary_for, unnamed }
+import ./helpers {
+  asked, hire, invited, joined, mark, question, replied, retire_thread, revise, seen_question,
+  signed_in, summary_for, unnamed,
+}
 import ./main { play }
 import ./marks
 import ./replies
