@@ -50,6 +50,22 @@ test "the calendar counts each day's threads, and picks a day" with test_tabs {
   })
 }
 
+test "the heading names the days that the address asks for" with test_tabs {
+  play(() => {
+    for (name, day) in [("ann", 12), ("bo", 5), ("cy", 4), ("zoe", -2)] {
+      _ = asked(hire(name, day), "{name}'s")
+    }
+
+    tab = signed_in("ann").open_tab("/questions?to=4")
+    expect tab.texts(css("#results h2")) == ["2 questions up to day 4"]
+    expect titles(tab) == ["zoe's", "cy's"]
+    tab.visit("/questions?from=5")
+    expect tab.texts(css("#results h2")) == ["2 questions from day 5 on"]
+    tab.visit("/questions?from=0&to=0")
+    expect tab.texts(css("#results h2")) == ["1 question from before day 1"]
+  })
+}
+
 test "the calendar is drawn for a link to the last day that there is" with test_tabs {
   play(() => {
     tab = hire("ann", 12).open_tab("/questions?from=4000000")

@@ -155,3 +155,22 @@ test "a merged thread is behind a bar once, with all that it adds" with test_tab
     expect tab.texts(css("#sources .note")) == ["Asked 2 times on this day, with 1 mark"]
   })
 }
+
+test "a mark and a duplicate from before day 1 are on a card, and behind the first bar"
+    with test_tabs {
+  play(() => {
+    (main, yan) = (asked(hire("ann", 12), "When is payday?"), hire("yan", 0))
+    mark(yan, main)
+    merge_into(asked(hire("zoe", -2), "First salary date?"), main)
+    expect yan.open_tab("/yours").texts(css("#marked :is(.note, .also-asked)"))
+      == ["Marked before your first day", "Also asked before day 1"]
+
+    tab = signed_in("admin").open_tab("/confusion?day=12")
+    tab.click(bar_labels(tab)[0])
+    expect tab.texts(css("#sources :is(h2, .note, .title)")) == [
+      "What puzzled people before they started",
+      "Asked on this day, with 1 mark",
+      "When is payday?",
+    ]
+  })
+}

@@ -38,6 +38,17 @@ test "staff land on a desk that sorts threads by what they need" with test_tabs 
   })
 }
 
+test "a list on the desk counts every thread, and shows the oldest 30" with test_tabs {
+  play(() => {
+    ann = hire("ann", 12)
+    for number in 1..=31 { _ = asked(ann, "Question {number}") }
+    tab = signed_in("admin").open_tab("/desk")
+    expect tab.texts(css("[role=tab] .badge")) == ["31", "0", "0"]
+    expect tab.texts(css(".title")) == List.filled_by(30, at => "Question {at + 1}")
+    expect tab.is_visible("These are the first 30 of 31.")
+  })
+}
+
 // Which of the four lists have the one thread that there is. `reader` has passed its day.
 fn queues(reader: TestClient) -> List<Text> {
   desk = signed_in("admin").send(Server.desk.overview())

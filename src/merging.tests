@@ -260,6 +260,41 @@ test "staff pick a suggestion or a search result, see both threads, and confirm"
   })
 }
 
+test "a search for the main thread lists ten at most, and says how many match" with test_tabs {
+  play(() => {
+    ann = hire("ann", 12)
+    for number in 1..=12 { _ = asked(ann, "Laptop {number}") }
+    tab = signed_in("admin").open_tab("/questions/{asked(hire("bo", 5), "Where is lunch?")}")
+    tab.click("Merge")
+    expect tab.is_visible("No question looks like this one. Try a search.")
+    for (search, count, hint) in [
+      ("laptop", 10, "These are the first 10 of 12. Add a word to narrow them down."),
+      ("laptop 12", 1, "1 other thread matches."),
+      ("lunch", 0, "0 other threads match."),
+    ] {
+      tab.type("Search for the main thread", search)
+      expect tab.count(css("dialog .title")) == count and tab.is_visible(hint)
+    }
+  })
+}
+
+test "staff are told what retiring or merging a thread does to its duplicates" with test_tabs {
+  play(() => {
+    _ = asked(hire("ann", 12), "When is payday?")
+    bos = asked(hire("bo", 5), "First salary date?")
+    merge_into(asked(hire("cy", 4), "Wages?"), bos)
+    tab = signed_in("admin").open_tab("/questions/{bos}")
+    tab.click("Retire")
+    expect tab.is_visible("Its duplicates are retired with it.")
+    tab.click("Cancel")
+
+    tab.click("Merge")
+    tab.type("Search for the main thread", "payday")
+    tab.click(css("dialog .title", text: "When is payday?"))
+    expect tab.has_text(css("dialog"), "Its own duplicates go with it.")
+  })
+}
+
 test "merging by a search brings no warning about unsaved text" with test_tabs {
   play(() => {
     id = Payday().duplicate

@@ -25,6 +25,18 @@ test "typing a question brings up those that share its words, best first" with t
   })
 }
 
+test "just four are suggested, the most marked first and then the newest" with test_tabs {
+  play(() => {
+    ann = hire("ann", 12)
+    ids = List.filled_by(6, at => asked(ann, "Laptop {at + 1}"))
+    mark(hire("cy", 4), ids[0])
+    tab = hire("bo", 5).open_tab("/ask")
+    tab.type("Your question", "My laptop")
+    wait(1s)
+    expect tab.texts(css("aside .title")) == ["Laptop 1", "Laptop 6", "Laptop 5", "Laptop 4"]
+  })
+}
+
 fn suggested(reader: TestClient, title: Str) -> List<Text> {
   reader.send(Server.similar.to(title)).map(it => it.title)
 }

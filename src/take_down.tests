@@ -7,6 +7,7 @@ import ./curation
 import ./helpers {
   asked, charted, discuss_door_codes, hire, invited, listed, main_id_of, merge_into, pin, replied,
   restoring, retire_thread, revise, seen_question, signed_in, summary_for, take_thread_down,
+  unnamed,
 }
 import ./journal
 import ./main { play }
@@ -179,6 +180,11 @@ fn answers_around(reader: TestClient) -> List<Text> {
   reader.open_tab("/").texts(css("#around :is(.title, .answer)"))
 }
 
+// What a thread's page says of its retirement, which is a heading and a reason.
+fn notice(reader: TestClient, id: Str) -> List<Text> {
+  reader.open_tab("/questions/{id}").texts(css(".alert :is(strong, p)"))
+}
+
 test "taking down a retired main thread leaves its duplicate retired, for the earlier reason"
     with test_tabs {
   play(() => {
@@ -200,6 +206,24 @@ test "taking down a retired main thread leaves its duplicate retired, for the ea
     expect summary_for(fay, duplicate).retirement is not none and answers_around(fay).is_empty()
     admin.send(restoring(duplicate))
     expect answers_around(fay) == ["First salary date?", "The 15th"]
+  })
+}
+
+test "a duplicate keeps the take-down's date until it's restored, and can be retired afresh"
+    with test_tabs {
+  play(() => {
+    (anns, bos) = (asked(hire("ann", 12), "Payday?"), asked(hire("bo", 5), "Wages?"))
+    (cy, admin) = (hire("cy", 4), signed_in("admin"))
+    merge_into(bos, anns)
+    admin.send(Server.curation.retire(seen_question(admin, anns), "Payday has moved"))
+    take_thread_down(anns)
+    wait(48h)
+    admin.send(restoring(anns))
+    expect notice(cy, bos) == ["Retired on Mar 1, 2027, so don't rely on it", "Payday has moved"]
+
+    admin.send(restoring(bos))
+    admin.send(Server.curation.retire(seen_question(admin, bos), "Ask payroll"))
+    expect notice(cy, bos) == ["Retired on Mar 3, 2027, so don't rely on it", "Ask payroll"]
   })
 }
 
@@ -289,5 +313,20 @@ test "a duplicate's hidden name keeps the take-down's date off all that were ret
 
     signed_in("admin").send(restoring(bos))
     expect is_dated(di, cys) and is_dated(ann, main)
+  })
+}
+
+test "the date shows once the duplicate with the hidden name is taken down too" with test_tabs {
+  play(() => {
+    (anns, cy, admin) = (asked(hire("ann", 12), "Payday?"), hire("cy", 4), signed_in("admin"))
+    (bos, cys) = (hire("bo", 5).send(Server.threads.ask(unnamed("Pay?"))), asked(cy, "Wages?"))
+    for id in [bos, cys] { merge_into(id, anns) }
+    retire_thread(anns)
+    take_thread_down(anns)
+    dated = "Retired on Mar 1, 2027, so don't rely on it"
+    expect notice(cy, cys)[0] == "Retired, so don't rely on it" and notice(admin, cys)[0] == dated
+
+    take_thread_down(bos)
+    expect notice(cy, cys)[0] == dated
   })
 }
