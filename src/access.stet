@@ -1,5 +1,5 @@
 // Who may see and do what. Queries and mutations don't test the caller themselves. They get a
-// Viewer here, without which reading.stet shows nothing, and changes.stet gets its rows from here.
+// Viewer here, without which reading/ shows nothing, and changes.stet gets its rows from here.
 part of state
 
 // A caller who is in the forum. Only this module can make one, so a query can't skip the check.

@@ -8,8 +8,11 @@ part duplicates  // Which threads count as one.
 part facts       // What claims are measured against.
 part filing      // Which day everything belongs to.
 part privacy     // The proof that a hidden name stays hidden.
-part reading     // What a viewer is shown.
 part rules       // What no change may break.
+
+// What a viewer is shown. The tables of threads, replies and marks are private, so these are all
+// that a query can learn from them.
+part reading/aging, reading/cards, reading/entries, reading/points, reading/replies, reading/search
 
 import calls { Edit, Seen }
 import text_search

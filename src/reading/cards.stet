@@ -1,0 +1,145 @@
+// A thread as one viewer sees it, on its card or at the top of its page.
+part of state
+
+// A name that's hidden takes the date with it, since a date and a day add up to a start date.
+pub data Signature { name: Text, asked_on: Date }
+
+// A thread can be retired on the date that it was asked, so a hidden name takes this date too.
+pub data ShownRetirement { retired_on: Date?, reason: Text, is_taken_down: Bool }
+
+// A duplicate, as its main thread names it. `is_unnamed` says that its asker is hidden from the
+// viewer.
+pub data Duplicate { key id: Text, title: Text, day: Day, is_unnamed: Bool }
+
+// A thread as one viewer sees it in a list. A duplicate has its main thread's retirement and pinned
+// answer, and no marks.
+pub data Summary {
+  key id: Text,
+  title: Text,
+  topic: Topic,
+  day: Day,
+  signature: Signature?,
+  hides_name: Bool,
+  is_mine: Bool,
+  is_edited: Bool,
+  retirement: ShownRetirement?,
+  main_id: Text?,  // Only a duplicate has this.
+  duplicates: List<Duplicate>,
+  pinned_answer: Text?,
+  reply_count: Int,
+  mark_count: Int,
+  my_mark_day: Day?,
+  allowed: List<ThreadAction>,
+}
+
+pub fn State.question(self, viewer: Viewer, id: Str) -> Question {
+  claim succeeds == @is_there_for(viewer, id)
+
+  @thread(viewer, id).question
+}
+
+pub fn State.summary(self, viewer: Viewer, id: Str) -> Summary {
+  claim succeeds == @is_there_for(viewer, id)
+  claim if succeeds { result.id == id and @filed_day(id) == result.day }
+  claim if succeeds and @is_main(id) { @is_counted_on(id, viewer.id, result.my_mark_day) }
+  claim if succeeds and not @is_main(id) { result.my_mark_day is none }
+  claim if succeeds { @is_mark_count(id, result.mark_count) }
+  claim if succeeds { (result.signature is none) == @hides_from(viewer, id) }
+
+  // One hidden name in a merged thread keeps the date of its retirement off all of it.
+  claim every other: Text {
+    if succeeds and @main_of(other) == @main_of(id) and @hides_from(viewer, other) {
+      result.retirement?.retired_on is none
+    }
+  }
+
+  // So does one among the duplicates that a take-down has left retired.
+  claim every other: Text {
+    if succeeds
+        and @threads.row(id)?.retirement?.group_id is some(group_id)
+        and @is_retired_in(other, group_id)
+        and @hides_from(viewer, other) {
+      result.retirement?.retired_on is none
+    }
+  }
+
+  (thread, tally) = (@thread(viewer, id), @tally(id, viewer.id))
+  Summary {
+    id,
+    title: thread.question.title,
+    topic: thread.question.topic,
+    day: @thread_day(thread),
+    signature: @signature(viewer, thread),
+    hides_name: thread.question.hides_name,
+    is_mine: thread.asker_id == viewer.id,
+    is_edited: thread.is_edited,
+    retirement: @shown_retirement(viewer, id, thread),
+    main_id: @merges.get(id)?.main_id,
+    duplicates: @shown_duplicates(viewer, id),
+    pinned_answer: @start_of_pinned_answer(@main_id(id)),
+    reply_count: @replies.count_under(id),
+    mark_count: tally.count,
+    my_mark_day: tally.own.map(mark => @mark_day(viewer.id, mark)),
+    allowed: @allowed_actions(viewer, id, thread),
+  }
+}
+
+fn State.allowed_actions(self, viewer: Viewer, id: Str, thread: Thread) -> List<ThreadAction> {
+  claim every action: ThreadAction {
+    result.has(action) == (@thread_refusal(viewer, id, thread, action) is none)
+  }
+
+  claim identical(result, ThreadAction.all.filter(action => result.has(action)))
+
+  ThreadAction.all.filter(action => @thread_refusal(viewer, id, thread, action) is none)
+}
+
+fn State.signature(self, viewer: Viewer, thread: Thread) -> Signature? {
+  if not may_know_asker(viewer, thread) { return none }
+  Signature { name: @names.get(thread.asker_id) else "", asked_on: thread.asked_on }
+}
+
+// Merged threads are retired together. So only the main one gives the date, and only if none of
+// them hides its name. The same goes for those that were retired together by a take-down.
+fn State.shown_retirement(self, viewer: Viewer, id: Str, thread: Thread) -> ShownRetirement? {
+  Retirement { retired_on, reason, is_taken_down, group_id } = try @retirement_of(id, thread)
+  shows_date = may_know_asker(viewer, thread)
+    and not @is_duplicate(id)
+    and @duplicate_ids(id).all(other => may_know_asker(viewer, @merged_thread(other)))
+    and not (group_id is some(group) and @has_unknown_asker(viewer, group))
+  ShownRetirement { retired_on: if shows_date { retired_on } else { none }, reason, is_taken_down }
+}
+
+fn State.has_unknown_asker(self, viewer: Viewer, group_id: Str) -> Bool {
+  claim result == any id: Text { @is_retired_in(id, group_id) and @hides_from(viewer, id) }
+
+  // Each card asks this, and a group can be large, so it's seldom read to its end.
+  if viewer.is_staff { return false }
+  for row in @threads.all_with_key(it => it.unnamed_in, group_id) {
+    if row.read(thread => not may_know_asker(viewer, thread)) { return true }
+  }
+
+  false
+}
+
+// Lowest day first. Those from one day stay in the order of their random ids.
+fn State.shown_duplicates(self, viewer: Viewer, main_id: Str) -> List<Duplicate> {
+  shown = @duplicate_ids(main_id).map(id => @shown_duplicate(viewer, id, @merged_thread(id)))
+  shown.sorted_by(duplicate => duplicate.day)
+}
+
+fn State.shown_duplicate(self, viewer: Viewer, id: Str, thread: Thread) -> Duplicate {
+  Duplicate {
+    id,
+    title: thread.question.title,
+    day: @thread_day(thread),
+    is_unnamed: not may_know_asker(viewer, thread),
+  }
+}
+
+// Of the oldest, if several are pinned.
+fn State.start_of_pinned_answer(self, thread_id: Str) -> Text? {
+  pinned = @replies.all_with_key(it => it.pinned_in, thread_id).values()
+  text = (try pinned.min_by(reply => reply.written_at)).text
+  if text.size <= 400 { text } else { "{text.first_bytes(400)}…" }
+}

@@ -1,0 +1,153 @@
+// What every list chooses its threads from, and ranks them by.
+part of state
+
+// One of a thread's questions, which is its own or a duplicate's.
+pub data Asking {
+  id: Text,
+  day: Day,
+  asked_at: Moment?,
+  is_alongside: Bool,  // Its asker started with the viewer, or since.
+}
+
+// Just enough of a thread to choose and rank it by. Where a thread is listed can give away as much
+// as its card does, so a question with a hidden name has no time here, and is never `is_alongside`.
+pub data Entry {
+  id: Text,
+  day: Day,
+  askings: List<Asking>,
+  unchecked_since: Date?,  // When it was asked or last found to be right. Only staff are told.
+  asked_at: Moment?,
+  topic: Topic,
+  is_mine: Bool,  // The viewer asked one of its questions.
+  is_retired: Bool,
+  has_pinned_answer: Bool,
+  is_answered: Bool,     // It has a pinned answer, or a reply from someone other than its asker.
+  marks_by_others: Int,  // The viewer's own is left out, so a card stays put when it's marked.
+}
+
+// Every thread that the viewer may read, newest first. A main thread stands for its duplicates.
+pub fn State.entries(self, viewer: Viewer) -> List<Entry> {
+  claim @is_listed_by(viewer, result)
+
+  var rows = @threads.all().to_list()
+  rows.retain(((id, thread)) => may_read(viewer, thread) and not @is_duplicate(id))
+  entries = rows.map(((id, thread)) => @entry(viewer, id, thread))
+  prove identical(
+    rows,
+    @threads.entries().filter(row => @is_there_for(viewer, row.0) and @is_main(row.0)),
+  )
+  prove entries.map(entry => entry.id) == rows.map(row => row.0)
+  prove entries.map(entry => entry.id) == @thread_ids_for(viewer)
+  newest_first(entries)
+}
+
+// The viewer's own threads, newest first, even those that are duplicates.
+pub fn State.asked_by(self, viewer: Viewer) -> List<Entry> {
+  @entries_of(viewer, @threads.all_with_key(it => it.asker, viewer.id).keys())
+}
+
+// The threads that the viewer has marked, newest first. Only a mark's own reader is told whose it
+// is.
+pub fn State.marked_by(self, viewer: Viewer) -> List<Entry> {
+  @entries_of(viewer, @marked_ids(viewer.id))
+}
+
+fn State.entries_of(self, viewer: Viewer, ids: [Text]) -> List<Entry> {
+  claim every entry in result { @is_there_for(viewer, entry.id) }
+
+  newest_first(ids.filter_map(id => @entry(viewer, id, try @find_thread(viewer, id))))
+}
+
+// Those whose time is hidden go last, and stay in the order of their random ids.
+fn newest_first(take entries: List<Entry>) -> List<Entry> {
+  claim is_permutation(result, old entries)
+
+  entries.sort_by(entry => (entry.asked_at is none, -(entry.asked_at?.micros() else 0)))
+  entries
+}
+
+fn State.entry(self, viewer: Viewer, id: Str, thread: Thread) -> Entry {
+  claim result.id == id
+  claim if @threads.row(id) == thread and @is_main(id) { @is_described_by(viewer, result) }
+
+  (own, tally) = (@asking(viewer, id, thread), @tally(id, viewer.id))
+  others = @duplicate_ids(id).map(other => @asking(viewer, other, @merged_thread(other)))
+  has_pinned_answer = @replies.count_by(it => it.pinned_in, id) > 0
+  Entry {
+    id,
+    day: own.day,
+    askings: [own] + others,
+    unchecked_since: if viewer.is_staff { thread.unchecked_since() } else { none },
+    asked_at: own.asked_at,
+    topic: thread.question.topic,
+    is_mine: @has_asked_in(id, thread, viewer.id),
+    is_retired: thread.retirement is not none,
+    has_pinned_answer,
+    is_answered: has_pinned_answer or @has_reply_not_by(id, thread.asker_id),
+    marks_by_others: tally.count - Int(tally.own is not none),
+  }
+}
+
+// Every list asks this of every thread, so it copies no reply, and stops at the first that it
+// finds.
+fn State.has_reply_not_by(self, id: Str, person_id: Str) -> Bool {
+  claim result == any reply_id: Text {
+    @replies.row((id, reply_id)) is some(reply) and reply.author_id != person_id
+  }
+
+  for row in @replies.all().under(id) {
+    invariant every key: (Text, Text) {
+      if _rest.rows_left().get(key) is some(left) {
+        key.0 == id and @replies.row(key)?.author_id == left.author_id
+      }
+    }
+
+    invariant every reply_id: Text {
+      if @replies.row((id, reply_id)) is some(reply) {
+        _rest.rows_left().get((id, reply_id)) is not none or reply.author_id == person_id
+      }
+    }
+
+    if row.read(reply => reply.author_id != person_id) { return true }
+  }
+
+  false
+}
+
+fn State.asking(self, viewer: Viewer, id: Str, thread: Thread) -> Asking {
+  is_known = may_know_asker(viewer, thread)
+  Asking {
+    id,
+    day: @thread_day(thread),
+    asked_at: if is_known { thread.asked_time() } else { none },
+    is_alongside: is_known
+      and viewer.start_date is some(own)
+      and @filing_date(thread.asker_id) >= own,
+  }
+}
+
+fn Thread.asked_time(self) -> Moment { @asked_at else @asked_on.start_of_day() }
+
+// ## What a list can rely on
+
+pub spec fn State.is_described_by(self, viewer: Viewer, entry: Entry) -> Bool {
+  @filed_day(entry.id) == entry.day
+    and @saved_topic(entry.id) == entry.topic
+    and entry.is_retired == not @is_current(entry.id)
+    and entry.is_mine == @is_asked_in(entry.id, viewer.id)
+    and entry.has_pinned_answer == @has_pinned_answer(entry.id)
+    and entry.is_answered == @is_answered(entry.id)
+    and every id: Text {
+      entry.askings.any(it => it.id == id) == (@main_of(id) == entry.id)
+    }
+    and every it in entry.askings {
+      @filed_day(it.id) == it.day and it.is_alongside == @is_alongside(viewer, it.id)
+    }
+}
+
+// Whether these have each main thread that's there for the viewer once, as it's saved, and no
+// other.
+pub spec fn State.is_listed_by(self, viewer: Viewer, entries: [Entry]) -> Bool {
+  is_permutation(entries.map(entry => entry.id), @thread_ids_for(viewer))
+    and every entry in entries { @is_described_by(viewer, entry) }
+}
