@@ -1,10 +1,9 @@
 // Every thread in the order of its day, to filter and search.
-import text_search
 import server/backend { User }
 import ../share/days { Day }
 import ../share/limits { max_search_length }
 import ../share/topics { Topic }
-import ./state { Entry, State, Summary, Viewer }
+import ./state { Entry, State, Summary }
 
 pub type Status = current | unanswered | retired
 
@@ -39,7 +38,7 @@ export query list(user: User, db: State, filter: Filter, page: Int) -> Results {
   claim if succeeds { result.threads.all_distinct(thread => thread.id) }
 
   viewer = db.viewer(user)
-  matching = matching_any_day(db, viewer, filter)
+  matching = db.search(viewer, filter.search, entry => filter.keeps(entry))
   var found = matching.filter(entry => entry.askings.any(it => filter.has_day(it.day)))
   spec unsorted = found
   prove unsorted.all_distinct(entry => entry.id)
@@ -57,20 +56,6 @@ export query list(user: User, db: State, filter: Filter, page: Int) -> Results {
     page_count,
     calendar: count_by_day(matching),
   }
-}
-
-pub fn matching_any_day(db: State, viewer: Viewer, filter: Filter) -> List<Entry> {
-  claim if succeeds { result.all_distinct(entry => entry.id) }
-
-  words = text_search.fold(filter.search).words().list().map(word => Text(word))
-  entries = db.entries(viewer)
-  prove db.saved_thread_ids().all_distinct(id => id)
-  prove db.thread_ids_for(viewer).all_distinct(id => id)
-  proof permutation_distinct(entries.map(entry => entry.id), db.thread_ids_for(viewer), id => id)
-  prove entries.all_distinct(entry => entry.id)
-  entries.filter(entry => {
-    filter.keeps(entry) and entry.askings.any(it => db.mentions(viewer, it.id, words))
-  })
 }
 
 fn Filter.has_day(self, day: Day) -> Bool { (@from else 0) <= day <= (@to else day) }

@@ -1,7 +1,7 @@
 // Merging a thread into another that asks the same thing, and separating them again.
 import calls { Seen }
 import server/backend { Staff, Tx }
-import ./browse { Filter, SearchText }
+import ./browse { SearchText }
 import ./front_page { Shelf }
 import ./similar
 import ./state { SeenDuplicate, SeenMerge, State }
@@ -13,7 +13,7 @@ export query candidates(staff: Staff, db: State, id: Text, search: SearchText) -
   found = if search.is_blank() {
     similar.entries_like(db, viewer, db.question(viewer, id).title)
   } else {
-    matching = browse.matching_any_day(db, viewer, Filter { search })
+    matching = db.search(viewer, search, entry => not entry.is_retired)
     matching.sorted_by(entry => (not entry.has_pinned_answer, -entry.marks_by_others))
   }
 

@@ -1,9 +1,23 @@
-// Searching by words and names.
+// Searching by words and names, under "Questions" and in "Merge".
 part of state
+
+// Of the threads that are `among` those wanted, each that has all of the words. A merged thread
+// needs them all in one of its threads. Newest first.
+pub fn State.search(self, viewer: Viewer, text: Str, among: fn(Entry) -> Bool) -> List<Entry> {
+  claim if succeeds { result.all_distinct(entry => entry.id) }
+
+  words = text_search.fold(text).words().list().map(word => Text(word))
+  entries = @entries(viewer)
+  prove @saved_thread_ids().all_distinct(id => id)
+  prove @thread_ids_for(viewer).all_distinct(id => id)
+  proof permutation_distinct(entries.map(entry => entry.id), @thread_ids_for(viewer), id => id)
+  prove entries.all_distinct(entry => entry.id)
+  entries.filter(entry => among(entry) and entry.askings.any(it => @mentions(viewer, it.id, words)))
+}
 
 // Whether each word is in the question, a reply to it, or a name that it shows the viewer. The
 // words have to be folded.
-pub fn State.mentions(self, viewer: Viewer, id: Str, words: [Text]) -> Bool {
+fn State.mentions(self, viewer: Viewer, id: Str, words: [Text]) -> Bool {
   claim if succeeds and not words.is_empty() { @is_there_for(viewer, id) }
   claim if succeeds
       and @threads.row(id) is some(saved)
