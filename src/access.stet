@@ -178,10 +178,6 @@ fn may_know_asker(viewer: Viewer, thread: Thread) -> Bool {
   not thread.question.hides_name or viewer.is_staff or thread.asker_id == viewer.id
 }
 
-fn State.has_responses(self, thread_id: Str) -> Bool {
-  @replies.count_under(thread_id) > 0 or @marks.count_under(thread_id) > 0
-}
-
 // Returns the thread if the viewer may do `action` to it.
 fn State.thread_for(self, viewer: Viewer, id: Str, action: ThreadAction) -> Thread {
   thread = @thread(viewer, id)
@@ -193,7 +189,7 @@ fn State.thread_for(self, viewer: Viewer, id: Str, action: ThreadAction) -> Thre
 // meant.
 fn State.check_may_reword(self, viewer: Viewer, thread_id: Str) {
   if viewer.is_staff { return }
-  if @replies.count_by(it => it.pinned_in, thread_id) > 0 {
+  if @has_pin(thread_id) {
     fail calls.forbidden("This has a pinned answer, {words_are_fixed}")
   }
 
@@ -201,8 +197,7 @@ fn State.check_may_reword(self, viewer: Viewer, thread_id: Str) {
     fail calls.forbidden("Another question has been merged into this, {words_are_fixed}")
   }
 
-  if @marks.count_under(thread_id) > 0
-      or @replies.all().under(thread_id).values().any(reply => reply.author_id != viewer.id) {
+  if @marks.count_under(thread_id) > 0 or @has_reply_not_by(thread_id, viewer.id) {
     fail calls.forbidden("Someone else has replied to this or marked it, {words_are_fixed}")
   }
 }

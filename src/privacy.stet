@@ -151,10 +151,10 @@ pub fn State.search_hides_name(
   if not is_secret_from(viewer, thread) { return proof_only(true) }
   spec first = self
   before = @mentions(viewer, id, words)
-  text_before = @folded_text(id, thread.question)
+  text_before = folded_text(thread.question, @replies_on(id))
   @names.put(thread.asker_id, other_name)
   after = @mentions(viewer, id, words)
-  text_after = @folded_text(id, thread.question)
+  text_after = folded_text(thread.question, @replies_on(id))
   prove text_before == text_after
   prove every word in words {
     first.is_in_a_name(viewer, id, word) == @is_in_a_name(viewer, id, word)

@@ -8,6 +8,7 @@ part duplicates  // Which threads count as one.
 part facts       // What claims are measured against.
 part filing      // Which day everything belongs to.
 part privacy     // The proof that a hidden name stays hidden.
+part responses   // Whether a thread has a reply, a pin or a mark.
 part rules       // What no change may break.
 
 // What a viewer is shown. The tables of threads, replies and marks are private, so these are all

@@ -72,7 +72,7 @@ fn State.entry(self, viewer: Viewer, id: Str, thread: Thread) -> Entry {
 
   (own, tally) = (@asking(viewer, id, thread), @tally(id, viewer.id))
   others = @duplicate_ids(id).map(other => @asking(viewer, other, @merged_thread(other)))
-  has_pinned_answer = @replies.count_by(it => it.pinned_in, id) > 0
+  has_pinned_answer = @has_pin(id)
   Entry {
     id,
     day: own.day,
@@ -86,32 +86,6 @@ fn State.entry(self, viewer: Viewer, id: Str, thread: Thread) -> Entry {
     is_answered: has_pinned_answer or @has_reply_not_by(id, thread.asker_id),
     marks_by_others: tally.count - Int(tally.own is not none),
   }
-}
-
-// Every list asks this of every thread, so it copies no reply, and stops at the first that it
-// finds.
-fn State.has_reply_not_by(self, id: Str, person_id: Str) -> Bool {
-  claim result == any reply_id: Text {
-    @replies.row((id, reply_id)) is some(reply) and reply.author_id != person_id
-  }
-
-  for row in @replies.all().under(id) {
-    invariant every key: (Text, Text) {
-      if _rest.rows_left().get(key) is some(left) {
-        key.0 == id and @replies.row(key)?.author_id == left.author_id
-      }
-    }
-
-    invariant every reply_id: Text {
-      if @replies.row((id, reply_id)) is some(reply) {
-        _rest.rows_left().get((id, reply_id)) is not none or reply.author_id == person_id
-      }
-    }
-
-    if row.read(reply => reply.author_id != person_id) { return true }
-  }
-
-  false
 }
 
 fn State.asking(self, viewer: Viewer, id: Str, thread: Thread) -> Asking {

@@ -21,55 +21,40 @@ fn State.mentions(self, viewer: Viewer, id: Str, words: [Text]) -> Bool {
   claim if succeeds and not words.is_empty() { @is_there_for(viewer, id) }
   claim if succeeds
       and @threads.row(id) is some(saved)
-      and @folded_text(id, saved.question) returns written {
+      and folded_text(saved.question, @replies_on(id)) returns written {
     result == words.all(word => written.contains(word) or @is_in_a_name(viewer, id, word))
   }
 
   if words.is_empty() { return true }
-  thread = @thread(viewer, id)
-  text = @folded_text(id, thread.question)
-  names =
-    @named_writer_ids(viewer, id, thread).filter_map(it => text_search.fold(try @names.get(it)))
+  (thread, replies) = (@thread(viewer, id), @replies_on(id))
+  text = folded_text(thread.question, replies)
+  writer_ids = named_writer_ids(viewer, thread, replies)
+  prove every person_id: Text { writer_ids.has(person_id) == @is_named_on(viewer, id, person_id) }
+  names = writer_ids.filter_map(it => text_search.fold(try @names.get(it)))
   words.all(word => text.contains(word) or names.any(name => name.contains(word)))
 }
 
-fn State.folded_text(self, id: Str, question: Question) -> Text {
-  replies = @replies.all().under(id).map(row => row.value().text)
-  text_search.fold("{question.title}\n{question.details}\n{replies.join("\n")}")
+fn State.replies_on(self, id: Str) -> List<Reply> {
+  claim every person_id: Text {
+    result.any(reply => reply.author_id == person_id) == @has_reply_by(id, person_id)
+  }
+
+  replies = @replies.all().under(id).values()
+  prove every reply in replies {
+    any key: (Text, Text) { key.0 == id and @replies.row(key)?.author_id == reply.author_id }
+  }
+
+  replies
+}
+
+fn folded_text(question: Question, replies: [Reply]) -> Text {
+  texts = replies.map(reply => reply.text[..])
+  text_search.fold("{question.title}\n{question.details}\n{texts.join("\n")}")
 }
 
 // Those who asked or replied, once each. A hidden asker is left out even if they replied, or a
 // search for their name would say who they are.
-fn State.named_writer_ids(self, viewer: Viewer, id: Str, thread: Thread) -> List<Text> {
-  proved require @threads.row(id) == thread
-  claim every person_id: Text { result.has(person_id) == @is_named_on(viewer, id, person_id) }
-
-  author_ids = @reply_author_ids(id)
-  ids = Set.of(author_ids + [thread.asker_id]).keys()
+fn named_writer_ids(viewer: Viewer, thread: Thread, replies: [Reply]) -> List<Text> {
+  ids = Set.of(replies.map(reply => reply.author_id) + [thread.asker_id]).keys()
   ids.filter(it => it != thread.asker_id or may_know_asker(viewer, thread))
-}
-
-// This reads each row in place, since copying them would slow the search of a long thread.
-fn State.reply_author_ids(self, id: Str) -> List<Text> {
-  claim every person_id: Text { result.has(person_id) == @has_reply_by(id, person_id) }
-
-  var author_ids = List<Text>()
-  for row in @replies.all().under(id) {
-    invariant every key: (Text, Text) {
-      if _rest.rows_left().get(key) is some(left) {
-        key.0 == id and @replies.row(key)?.author_id == left.author_id
-      }
-    }
-
-    invariant every author_id in author_ids { @has_reply_by(id, author_id) }
-    invariant every reply_id: Text {
-      if @replies.row((id, reply_id)) is some(reply) {
-        _rest.rows_left().get((id, reply_id)) is not none or author_ids.has(reply.author_id)
-      }
-    }
-
-    author_ids.push(row.read(reply => copy reply.author_id))
-  }
-
-  author_ids
 }
