@@ -42,7 +42,7 @@ export query list(user: User, db: State, filter: Filter, page: Int) -> Results {
   var found = matching.filter(entry => entry.askings.any(it => filter.has_day(it.day)))
   spec unsorted = found
   prove unsorted.all_distinct(entry => entry.id)
-  found.sort_by(entry => (entry.day, -entry.marks_by_others))
+  found.sort_by(entry => (entry.own().day, -entry.marks_by_others))
   proof permutation_distinct(found, unsorted, entry => entry.id)
 
   page_count = max(1, found.size.ceil_div(page_size))

@@ -13,10 +13,8 @@ pub data Asking {
 // as its card does, so a question with a hidden name has no time here, and is never `is_alongside`.
 pub data Entry {
   id: Text,
-  day: Day,
-  askings: List<Asking>,
+  askings: List<Asking>,  // Its own comes first.
   unchecked_since: Date?,  // When it was asked or last found to be right. Only staff are told.
-  asked_at: Moment?,
   topic: Topic,
   is_mine: Bool,  // The viewer asked one of its questions.
   is_retired: Bool,
@@ -24,6 +22,8 @@ pub data Entry {
   is_answered: Bool,     // It has a pinned answer, or a reply from someone other than its asker.
   marks_by_others: Int,  // The viewer's own is left out, so a card stays put when it's marked.
 }
+
+pub fn Entry.own(self) -> read Asking { @askings[0] }
 
 // Every thread that the viewer may read, newest first. A main thread stands for its duplicates.
 pub fn State.entries(self, viewer: Viewer) -> List<Entry> {
@@ -62,7 +62,7 @@ fn State.entries_of(self, viewer: Viewer, ids: [Text]) -> List<Entry> {
 fn newest_first(take entries: List<Entry>) -> List<Entry> {
   claim is_permutation(result, old entries)
 
-  entries.sort_by(entry => (entry.asked_at is none, -(entry.asked_at?.micros() else 0)))
+  entries.sort_by(entry => (entry.own().asked_at is none, -(entry.own().asked_at?.micros() else 0)))
   entries
 }
 
@@ -70,15 +70,13 @@ fn State.entry(self, viewer: Viewer, id: Str, thread: Thread) -> Entry {
   claim result.id == id
   claim if @threads.row(id) == thread and @is_main(id) { @is_described_by(viewer, result) }
 
-  (own, tally) = (@asking(viewer, id, thread), @tally(id, viewer.id))
+  tally = @tally(id, viewer.id)
   others = @duplicate_ids(id).map(other => @asking(viewer, other, @merged_thread(other)))
   has_pinned_answer = @has_pin(id)
   Entry {
     id,
-    day: own.day,
-    askings: [own] + others,
+    askings: [@asking(viewer, id, thread)] + others,
     unchecked_since: if viewer.is_staff { thread.unchecked_since() } else { none },
-    asked_at: own.asked_at,
     topic: thread.question.topic,
     is_mine: @has_asked_in(id, thread, viewer.id),
     is_retired: thread.retirement is not none,
@@ -105,7 +103,7 @@ fn Thread.asked_time(self) -> Moment { @asked_at else @asked_on.start_of_day() }
 // ## What a list can rely on
 
 pub spec fn State.is_described_by(self, viewer: Viewer, entry: Entry) -> Bool {
-  @filed_day(entry.id) == entry.day
+  entry.askings.first()?.id == entry.id
     and @saved_topic(entry.id) == entry.topic
     and entry.is_retired == not @is_current(entry.id)
     and entry.is_mine == @is_asked_in(entry.id, viewer.id)
