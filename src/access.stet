@@ -174,8 +174,8 @@ fn State.thread(self, viewer: Viewer, id: Str) -> Thread {
   @find_thread(viewer, id) else fail calls.not_found("That question has been deleted.")
 }
 
-fn may_know_asker(viewer: Viewer, thread: Thread) -> Bool {
-  not thread.question.hides_name or viewer.is_staff or thread.asker_id == viewer.id
+fn Thread.hides_name_from(self, viewer: Viewer) -> Bool {
+  @question.hides_name and not viewer.is_staff and @asker_id != viewer.id
 }
 
 // Returns the thread if the viewer may do `action` to it.

@@ -6,7 +6,8 @@ part of state
 
 pub data OtherAsker { id: Text, asked_on: Date, asked_at: Moment?, retired_on: Date }
 
-// This doesn't call `may_know_asker`, or a mistake there would change the rule along with the code.
+// This doesn't call `hides_name_from`, or a mistake there would change the rule along with the
+// code.
 fn is_secret_from(viewer: Viewer, thread: Thread) -> Bool {
   thread.question.hides_name and not viewer.is_staff and viewer.id != thread.asker_id
 }

@@ -16,6 +16,7 @@ part rules       // What no change may break.
 part reading/aging, reading/cards, reading/entries, reading/points, reading/replies, reading/search
 
 import calls { Edit, Seen }
+import json
 import text_search
 import time { Date }
 import tzdata
@@ -77,7 +78,7 @@ data Thread {
 data ThreadIndexes {
   asker: store.Index<Text>,
   asker_on: store.Index<(Text, Date)>,
-  unnamed_in: store.Index<Text>,  // By group id. It leaves out a thread that's taken down.
+  hidden_in: store.Index<Text>,  // By group id. It leaves out a thread that's taken down.
 }
 
 ThreadIndexes is store.Indexes<Text, Thread> {
@@ -87,7 +88,7 @@ ThreadIndexes is store.Indexes<Text, Thread> {
     if thread.question.hides_name
         and not thread.is_taken_down()
         and thread.retirement?.group_id is some(group_id) {
-      @unnamed_in.add(group_id)
+      @hidden_in.add(group_id)
     }
   }
 }

@@ -107,7 +107,7 @@ view AroundToday(page: FrontPage, day: Day) {
 // A duplicate with a hidden name can bring its main thread here.
 fn shows_hidden_name(thread: Summary, today: Day) -> Bool {
   thread.signature is none
-    or thread.duplicates.any(it => it.is_unnamed and (it.day - today).abs() <= days.nearby)
+    or thread.duplicates.any(it => it.is_name_hidden and (it.day - today).abs() <= days.nearby)
 }
 
 fn is_cut_short(shelf: Shelf) -> Bool { shelf.total > shelf.threads.size }

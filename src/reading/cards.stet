@@ -7,9 +7,11 @@ pub data Signature { name: Text, asked_on: Date }
 // A thread can be retired on the date that it was asked, so a hidden name takes this date too.
 pub data ShownRetirement { retired_on: Date?, reason: Text, is_taken_down: Bool }
 
-// A duplicate, as its main thread names it. `is_unnamed` says that its asker is hidden from the
-// viewer.
-pub data Duplicate { key id: Text, title: Text, day: Day, is_unnamed: Bool }
+// A duplicate, as its main thread names it.
+pub data Duplicate { key id: Text, title: Text, day: Day, is_name_hidden: Bool }
+
+// A page that an earlier release served may still be open, and reads the field by this name.
+pub Duplicate is json.Json { is_name_hidden as "is_unnamed" }
 
 // A thread as one viewer sees it in a list. A duplicate has its main thread's retirement and pinned
 // answer, and no marks.
@@ -95,7 +97,7 @@ fn State.allowed_actions(self, viewer: Viewer, id: Str, thread: Thread) -> List<
 }
 
 fn State.signature(self, viewer: Viewer, thread: Thread) -> Signature? {
-  if not may_know_asker(viewer, thread) { return none }
+  if thread.hides_name_from(viewer) { return none }
   Signature { name: @names.get(thread.asker_id) else "", asked_on: thread.asked_on }
 }
 
@@ -103,20 +105,20 @@ fn State.signature(self, viewer: Viewer, thread: Thread) -> Signature? {
 // them hides its name. The same goes for those that were retired together by a take-down.
 fn State.shown_retirement(self, viewer: Viewer, id: Str, thread: Thread) -> ShownRetirement? {
   Retirement { retired_on, reason, is_taken_down, group_id } = try @retirement_of(id, thread)
-  shows_date = may_know_asker(viewer, thread)
+  shows_date = not thread.hides_name_from(viewer)
     and not @is_duplicate(id)
-    and @duplicate_ids(id).all(other => may_know_asker(viewer, @merged_thread(other)))
-    and not (group_id is some(group) and @has_unknown_asker(viewer, group))
+    and @duplicate_ids(id).all(other => not @merged_thread(other).hides_name_from(viewer))
+    and not (group_id is some(group) and @has_hidden_name_in(viewer, group))
   ShownRetirement { retired_on: if shows_date { retired_on } else { none }, reason, is_taken_down }
 }
 
-fn State.has_unknown_asker(self, viewer: Viewer, group_id: Str) -> Bool {
+fn State.has_hidden_name_in(self, viewer: Viewer, group_id: Str) -> Bool {
   claim result == any id: Text { @is_retired_in(id, group_id) and @hides_from(viewer, id) }
 
   // Each card asks this, and a group can be large, so it's seldom read to its end.
   if viewer.is_staff { return false }
-  for row in @threads.all_with_key(it => it.unnamed_in, group_id) {
-    if row.read(thread => not may_know_asker(viewer, thread)) { return true }
+  for row in @threads.all_with_key(it => it.hidden_in, group_id) {
+    if row.read(thread => thread.hides_name_from(viewer)) { return true }
   }
 
   false
@@ -133,7 +135,7 @@ fn State.shown_duplicate(self, viewer: Viewer, id: Str, thread: Thread) -> Dupli
     id,
     title: thread.question.title,
     day: @thread_day(thread),
-    is_unnamed: not may_know_asker(viewer, thread),
+    is_name_hidden: thread.hides_name_from(viewer),
   }
 }
 

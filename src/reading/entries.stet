@@ -13,7 +13,7 @@ pub data Asking {
 // as its card does, so a question with a hidden name has no time here, and is never `is_alongside`.
 pub data Entry {
   id: Text,
-  askings: List<Asking>,  // Its own comes first.
+  askings: List<Asking>,   // Its own comes first.
   unchecked_since: Date?,  // When it was asked or last found to be right. Only staff are told.
   topic: Topic,
   is_mine: Bool,  // The viewer asked one of its questions.
@@ -87,12 +87,12 @@ fn State.entry(self, viewer: Viewer, id: Str, thread: Thread) -> Entry {
 }
 
 fn State.asking(self, viewer: Viewer, id: Str, thread: Thread) -> Asking {
-  is_known = may_know_asker(viewer, thread)
+  is_hidden = thread.hides_name_from(viewer)
   Asking {
     id,
     day: @thread_day(thread),
-    asked_at: if is_known { thread.asked_time() } else { none },
-    is_alongside: is_known
+    asked_at: if is_hidden { none } else { thread.asked_time() },
+    is_alongside: not is_hidden
       and viewer.start_date is some(own)
       and @filing_date(thread.asker_id) >= own,
   }

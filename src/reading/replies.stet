@@ -51,7 +51,7 @@ fn State.shown_reply(
     id,
     text: reply.text,
     author: @author(viewer, thread, reply),
-    written_at: if may_know_asker(viewer, thread) { reply.written_at } else { none },
+    written_at: if thread.hides_name_from(viewer) { none } else { reply.written_at },
     is_edited: reply.is_edited,
     is_pinned: reply.is_pinned,
     allowed: ReplyAction.all.filter(
@@ -63,11 +63,11 @@ fn State.shown_reply(
 fn State.author(self, viewer: Viewer, thread: Thread, reply: Reply) -> Author? {
   claim if result is some(author) { author.name == (@names.row(reply.author_id) else "") }
 
-  is_known = may_know_asker(viewer, thread)
-  if reply.author_id == thread.asker_id and not is_known { return none }
+  is_hidden = thread.hides_name_from(viewer)
+  if reply.author_id == thread.asker_id and is_hidden { return none }
   Author {
     name: @names.get(reply.author_id) else "",
     is_staff: reply.is_from_staff,
-    day: if is_known { @reply_day(reply) } else { none },
+    day: if is_hidden { none } else { @reply_day(reply) },
   }
 }

@@ -29,7 +29,10 @@ fn State.mentions(self, viewer: Viewer, id: Str, words: [Text]) -> Bool {
   (thread, replies) = (@thread(viewer, id), @replies_on(id))
   text = folded_text(thread.question, replies)
   writer_ids = named_writer_ids(viewer, thread, replies)
-  prove every person_id: Text { writer_ids.has(person_id) == @is_named_on(viewer, id, person_id) }
+  prove every person_id: Text {
+    writer_ids.has(person_id) == @is_named_on(viewer, id, person_id)
+  }
+
   names = writer_ids.filter_map(it => text_search.fold(try @names.get(it)))
   words.all(word => text.contains(word) or names.any(name => name.contains(word)))
 }
@@ -41,7 +44,9 @@ fn State.replies_on(self, id: Str) -> List<Reply> {
 
   replies = @replies.all().under(id).values()
   prove every reply in replies {
-    any key: (Text, Text) { key.0 == id and @replies.row(key)?.author_id == reply.author_id }
+    any key: (Text, Text) {
+      key.0 == id and @replies.row(key)?.author_id == reply.author_id
+    }
   }
 
   replies
@@ -56,5 +61,5 @@ fn folded_text(question: Question, replies: [Reply]) -> Text {
 // search for their name would say who they are.
 fn named_writer_ids(viewer: Viewer, thread: Thread, replies: [Reply]) -> List<Text> {
   ids = Set.of(replies.map(reply => reply.author_id) + [thread.asker_id]).keys()
-  ids.filter(it => it != thread.asker_id or may_know_asker(viewer, thread))
+  ids.filter(it => it != thread.asker_id or not thread.hides_name_from(viewer))
 }
