@@ -121,7 +121,7 @@ pub fn State.retire(edit self, tx: Tx, seen: Seen<SeenQuestion>, reason: Reason)
 
 // This takes the place of any earlier retirement. It also separates the thread from all others,
 // since they would show its words. Duplicates that were retired with it are now retired by
-// themselves.
+// themselves, as a group.
 pub fn State.take_down(edit self, tx: Tx, seen: Seen<SeenQuestion>, reason: Reason) {
   spec asked = seen.value
   claim succeeds
@@ -173,8 +173,7 @@ pub fn State.take_down(edit self, tx: Tx, seen: Seen<SeenQuestion>, reason: Reas
   (id, today) = (seen.value.id, @date_at(tx.now))
   var thread = @thread_for(@actor(tx), id, :take_down)
   seen.check_unchanged(SeenQuestion { id, question: thread.question })
-  inherited =
-    thread.retirement.map(it => Retirement { retired_on: today, reason: it.reason, group_id: id })
+  (duplicate_ids, inherited) = (@duplicate_ids(id), thread.retirement_for_duplicates(id, today))
   thread.retirement = Retirement {
     retired_on: today,
     reason,
@@ -184,28 +183,8 @@ pub fn State.take_down(edit self, tx: Tx, seen: Seen<SeenQuestion>, reason: Reas
 
   @threads.put(id, thread)
   @merges.remove(id)
-  duplicate_ids = @duplicate_ids(id)
-  spec threads_before = @threads
-  for done, duplicate_id in duplicate_ids {
-    invariant every other: Text {
-      is_done = other == id or duplicate_ids[..done].has(other)
-      @merges.row(other) == if is_done { none } else { (old @merges).row(other) }
-    }
-
-    invariant every other: Text {
-      if inherited is not none and duplicate_ids[..done].has(other) {
-        threads_before.row(other) is some(saved)
-          and @threads.row(other) == Thread { ..saved, retirement: inherited }
-      } else {
-        @threads.row(other) == threads_before.row(other)
-      }
-    }
-
-    @merges.remove(duplicate_id)
-    if inherited is not none {
-      @threads.put(duplicate_id, Thread { ..@merged_thread(duplicate_id), retirement: inherited })
-    }
-  }
+  @separate_each(duplicate_ids)
+  if inherited is some(retirement) { @retire_each(duplicate_ids, retirement) }
 }
 
 pub fn State.restore(edit self, tx: Tx, seen: Seen<SeenRetirement>) {
@@ -299,6 +278,21 @@ pub fn State.separate(edit self, tx: Tx, seen: Seen<SeenDuplicate>) {
   _ = @thread_for(@actor(tx), id, :separate)
   seen.check_unchanged(SeenDuplicate { id, main_id: @main_id(id) })
   @merges.remove(id)
+}
+
+fn State.separate_each(edit self, ids: [Text]) {
+  claim identical(self, State { ..old self, merges: @merges })
+  claim every id: Text {
+    @merges.row(id) == if ids.has(id) { none } else { (old @merges).row(id) }
+  }
+
+  for done, id in ids {
+    invariant every other: Text {
+      @merges.row(other) == if ids[..done].has(other) { none } else { (old @merges).row(other) }
+    }
+
+    @merges.remove(id)
+  }
 }
 
 // ## Replies

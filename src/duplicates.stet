@@ -41,11 +41,6 @@ fn State.merged_thread(self, id: Str) -> Thread {
   @threads.get(id) else panic("an invariant says that merged threads exist")
 }
 
-// A duplicate has no retirement of its own, and goes by its main thread's.
-fn State.retirement_of(self, id: Str, thread: Thread) -> Retirement? {
-  if @is_duplicate(id) { @merged_thread(@main_id(id)).retirement } else { thread.retirement }
-}
-
 // Whether they asked the main thread's question, or one of its duplicates'.
 fn State.has_asked_in(self, main_id: Str, main: Thread, person_id: Str) -> Bool {
   claim if @is_main(main_id) and @threads.row(main_id) == main {

@@ -48,7 +48,7 @@ spec fn State.is_retired(self, thread_id: Str) -> Bool {
 }
 
 // Whether it was left retired when the main thread with that id was taken down, and still is.
-spec fn State.is_retired_in(self, thread_id: Str, group_id: Str) -> Bool {
+spec fn State.is_in_group(self, thread_id: Str, group_id: Str) -> Bool {
   @threads.row(thread_id)?.retirement is some(it)
     and it.group_id == group_id
     and not it.is_taken_down

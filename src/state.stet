@@ -9,6 +9,7 @@ part facts       // What claims are measured against.
 part filing      // Which day everything belongs to.
 part privacy     // The proof that a hidden name stays hidden.
 part responses   // Whether a thread has a reply, a pin or a mark.
+part retirement  // Which threads are retired together, and who is shown the date.
 part rules       // What no change may break.
 
 // What a viewer is shown. The tables of threads, replies and marks are private, so these are all
@@ -53,8 +54,11 @@ const max_posts_a_day = 100
 // All that an asker chooses.
 pub data Question { title: Title, details: Details, topic: Topic, hides_name: Bool }
 
-// A thread that's taken down is retired, and is also kept from every hire but its asker. If it
-// was retired already, it and its duplicates get one date, and all have its id as their `group_id`.
+// A thread that's taken down is retired, and is also kept from every hire but its asker.
+//
+// If it was retired already, it and its duplicates get one date, and all have its id as their
+// `group_id`. A hidden name on one has to hide that date on all, and since the take-down separates
+// them, nothing else says that they share it. retirement.stet has the rest.
 pub data Retirement {
   retired_on: Date,
   reason: Reason,
@@ -78,7 +82,7 @@ data Thread {
 data ThreadIndexes {
   asker: store.Index<Text>,
   asker_on: store.Index<(Text, Date)>,
-  hidden_in: store.Index<Text>,  // By group id. It leaves out a thread that's taken down.
+  hidden_in: store.Index<Text>,  // The hidden names in each group, by `group_id`.
 }
 
 ThreadIndexes is store.Indexes<Text, Thread> {

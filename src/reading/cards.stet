@@ -4,9 +4,6 @@ part of state
 // A name that's hidden takes the date with it, since a date and a day add up to a start date.
 pub data Signature { name: Text, asked_on: Date }
 
-// A thread can be retired on the date that it was asked, so a hidden name takes this date too.
-pub data ShownRetirement { retired_on: Date?, reason: Text, is_taken_down: Bool }
-
 // A duplicate, as its main thread names it.
 pub data Duplicate { key id: Text, title: Text, day: Day, is_name_hidden: Bool }
 
@@ -59,7 +56,7 @@ pub fn State.summary(self, viewer: Viewer, id: Str) -> Summary {
   claim every other: Text {
     if succeeds
         and @threads.row(id)?.retirement?.group_id is some(group_id)
-        and @is_retired_in(other, group_id)
+        and @is_in_group(other, group_id)
         and @hides_from(viewer, other) {
       result.retirement?.retired_on is none
     }
@@ -99,29 +96,6 @@ fn State.allowed_actions(self, viewer: Viewer, id: Str, thread: Thread) -> List<
 fn State.signature(self, viewer: Viewer, thread: Thread) -> Signature? {
   if thread.hides_name_from(viewer) { return none }
   Signature { name: @names.get(thread.asker_id) else "", asked_on: thread.asked_on }
-}
-
-// Merged threads are retired together. So only the main one gives the date, and only if none of
-// them hides its name. The same goes for those that were retired together by a take-down.
-fn State.shown_retirement(self, viewer: Viewer, id: Str, thread: Thread) -> ShownRetirement? {
-  Retirement { retired_on, reason, is_taken_down, group_id } = try @retirement_of(id, thread)
-  shows_date = not thread.hides_name_from(viewer)
-    and not @is_duplicate(id)
-    and @duplicate_ids(id).all(other => not @merged_thread(other).hides_name_from(viewer))
-    and not (group_id is some(group) and @has_hidden_name_in(viewer, group))
-  ShownRetirement { retired_on: if shows_date { retired_on } else { none }, reason, is_taken_down }
-}
-
-fn State.has_hidden_name_in(self, viewer: Viewer, group_id: Str) -> Bool {
-  claim result == any id: Text { @is_retired_in(id, group_id) and @hides_from(viewer, id) }
-
-  // Each card asks this, and a group can be large, so it's seldom read to its end.
-  if viewer.is_staff { return false }
-  for row in @threads.all_with_key(it => it.hidden_in, group_id) {
-    if row.read(thread => thread.hides_name_from(viewer)) { return true }
-  }
-
-  false
 }
 
 // Lowest day first. Those from one day stay in the order of their random ids.
