@@ -173,7 +173,7 @@ pub fn State.take_down(edit self, tx: Tx, seen: Seen<SeenQuestion>, reason: Reas
   (id, today) = (seen.value.id, @date_at(tx.now))
   var thread = @thread_for(@actor(tx), id, :take_down)
   seen.check_unchanged(SeenQuestion { id, question: thread.question })
-  (duplicate_ids, inherited) = (@duplicate_ids(id), thread.retirement_for_duplicates(id, today))
+  inherited = thread.retirement_for_duplicates(id, today)
   thread.retirement = Retirement {
     retired_on: today,
     reason,
@@ -183,6 +183,7 @@ pub fn State.take_down(edit self, tx: Tx, seen: Seen<SeenQuestion>, reason: Reas
 
   @threads.put(id, thread)
   @merges.remove(id)
+  duplicate_ids = @duplicate_ids(id)
   @separate_each(duplicate_ids)
   if inherited is some(retirement) { @retire_each(duplicate_ids, retirement) }
 }

@@ -14,21 +14,24 @@ fn State.has_pin(self, thread_id: Str) -> Bool {
 
 // Every list asks this of every thread, so it copies no reply, and stops at the first that it
 // finds.
-fn State.has_reply_not_by(self, id: Str, person_id: Str) -> Bool {
-  claim result == any reply_id: Text {
-    @replies.row((id, reply_id)) is some(reply) and reply.author_id != person_id
+fn State.has_reply_not_by(self, thread_id: Str, person_id: Str) -> Bool {
+  claim result == any id: Text {
+    @replies.row((thread_id, id)) is some(reply) and reply.author_id != person_id
   }
 
-  for row in @replies.all().under(id) {
+  // This is how rules.stet asks it.
+  claim result or @replies.all().under(thread_id).values().all(it => it.author_id == person_id)
+
+  for row in @replies.all().under(thread_id) {
     invariant every key: (Text, Text) {
       if _rest.rows_left().get(key) is some(left) {
-        key.0 == id and @replies.row(key)?.author_id == left.author_id
+        key.0 == thread_id and @replies.row(key)?.author_id == left.author_id
       }
     }
 
-    invariant every reply_id: Text {
-      if @replies.row((id, reply_id)) is some(reply) {
-        _rest.rows_left().get((id, reply_id)) is not none or reply.author_id == person_id
+    invariant every key: (Text, Text) {
+      if key.0 == thread_id and @replies.row(key) is some(reply) {
+        _rest.rows_left().get(key) is not none or reply.author_id == person_id
       }
     }
 
