@@ -1,10 +1,12 @@
 // The threads that need something from orientation staff.
 import server/backend { Now, Staff }
-import ./front_page { Shelf }
+import ./shelf { Shelf }
 import ./state { Entry, State, Viewer }
 
 // Within each shelf, what most people have marked comes first, and then what has waited longest.
 pub data Desk { has_threads: Bool, unanswered: Shelf, unpinned: Shelf, aging: Shelf }
+
+const max_on_a_shelf = 30
 
 export query overview(staff: Staff, db: State, now: Now) -> Desk {
   spec ids = db.saved_thread_ids()
@@ -51,7 +53,7 @@ fn shelf_of(db: State, viewer: Viewer, take entries: List<Entry>) -> Shelf {
 
   entries.reverse()
   entries.sort_by(entry => -entry.marks_by_others)
-  Shelf(db, viewer, entries, limit: 30)
+  Shelf(db, viewer, entries, max_on_a_shelf)
 }
 
 // Counting current threads among the entries is the same as counting them among the rows.

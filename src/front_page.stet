@@ -3,10 +3,8 @@ import time { Date }
 import server/backend { Now, User }
 import ../share/days { Day }
 import ./account { Stage }
-import ./state { Asking, Entry, State, Summary, Viewer }
-
-// The first few threads of a list that has `total` in all.
-pub data Shelf { threads: List<Summary>, total: Int }
+import ./shelf { Shelf }
+import ./state { Asking, Entry, State, Viewer }
 
 pub data ComingDay { key day: Day, date: Date, shelf: Shelf }
 
@@ -17,7 +15,6 @@ pub data FrontPage { around: Shelf, alongside: Shelf, week: List<ComingDay>, una
 // It's none for someone who has no start date.
 export query mine(user: User, db: State, now: Now) -> FrontPage? {
   claim succeeds and (result is none) == (db.saved_start_date(user.id) is none)
-  claim if succeeds and result is some(page) { page.has_nothing_retired(db) }
   claim if succeeds and result is some(page) and db.saved_start_date(user.id) is some(start_date) {
     page.is_true_to(db, db.viewer(user), days.day_on(start_date, db.date_at(now)))
   }
@@ -93,7 +90,7 @@ fn Place.rank(self, entry: Entry, today: Day) -> (Bool, Int, Bool, Int, Text) {
 
 fn shelf_at(place: Place, db: State, viewer: Viewer, entries: [Entry], today: Day) -> Shelf {
   proved require db.is_listed_by(viewer, entries)
-  claim succeeds and result.fills(place, db, viewer, today)
+  claim succeeds and fills(result, place, db, viewer, today)
 
   var chosen = entries.filter(entry => place.takes(entry, today))
   prove every entry in entries {
@@ -107,55 +104,30 @@ fn shelf_at(place: Place, db: State, viewer: Viewer, entries: [Entry], today: Da
 
   chosen.sort_by(entry => place.rank(entry, today))
   prove every entry in chosen { place.is_for(entry.id, db, viewer, today) }
-  Shelf(db, viewer, chosen, limit: place.room())
-}
-
-pub fn Shelf.new(db: State, viewer: Viewer, entries: [Entry], limit: Size = 10) -> Shelf {
-  claim if entries.all(entry => db.is_current(entry.id)) { succeeds }
-  claim if succeeds {
-    result.total == entries.size and result.threads.size == min(limit, entries.size)
-  }
-
-  claim if succeeds {
-    every at, thread in result.threads { thread.id == entries[at].id }
-  }
-
-  shown = entries[..min(limit, entries.size)]
-  Shelf { threads: shown.map(entry => db.summary(viewer, entry.id)), total: entries.size }
+  Shelf(db, viewer, chosen, place.room())
 }
 
 // ## What the page has to show
 
-spec fn FrontPage.has_nothing_retired(self, db: State) -> Bool {
-  FrontPage { around, alongside, week, unanswered } = self  // A new shelf has to be listed here.
-  around.is_all_current(db)
-    and alongside.is_all_current(db)
-    and unanswered.is_all_current(db)
-    and every coming in week { coming.shelf.is_all_current(db) }
-}
-
-spec fn Shelf.is_all_current(self, db: State) -> Bool {
-  every thread in @threads { db.is_current(thread.id) }
-}
-
 spec fn FrontPage.is_true_to(self, db: State, viewer: Viewer, today: Day) -> Bool {
-  @around.fills(:around, db, viewer, today)
-    and @alongside.fills(:alongside, db, viewer, today)
-    and @unanswered.fills(:unanswered, db, viewer, today)
-    and is_next_seven_days(@week, db, viewer, today)
+  FrontPage { around, alongside, week, unanswered } = self  // A new shelf has to be listed here.
+  fills(around, :around, db, viewer, today)
+    and fills(alongside, :alongside, db, viewer, today)
+    and fills(unanswered, :unanswered, db, viewer, today)
+    and is_next_seven_days(week, db, viewer, today)
 }
 
 spec fn is_next_seven_days(week: [ComingDay], db: State, viewer: Viewer, today: Day) -> Bool {
   week.size == 7 and every at, coming in week {
-    coming.day == today + 1 + at and coming.shelf.fills(:coming(coming.day), db, viewer, today)
+    coming.day == today + 1 + at and fills(coming.shelf, :coming(coming.day), db, viewer, today)
   }
 }
 
 // The shelf counts every saved thread that belongs there, and shows as many of them as fit.
-spec fn Shelf.fills(self, place: Place, db: State, viewer: Viewer, today: Day) -> Bool {
-  @total == db.saved_thread_ids().count(id => place.is_for(id, db, viewer, today))
-    and @threads.size == min(@total, place.room())
-    and every thread in @threads { place.is_for(thread.id, db, viewer, today) }
+spec fn fills(shelf: Shelf, place: Place, db: State, viewer: Viewer, today: Day) -> Bool {
+  shelf.total == db.saved_thread_ids().count(id => place.is_for(id, db, viewer, today))
+    and shelf.threads.size == min(shelf.total, place.room())
+    and every thread in shelf.threads { place.is_for(thread.id, db, viewer, today) }
 }
 
 // This is `Place.takes` again, from the saved rows and NOTES.md. Keep the two apart.

@@ -2,9 +2,11 @@
 import calls { Seen }
 import server/backend { Staff, Tx }
 import ./browse { SearchText }
-import ./front_page { Shelf }
+import ./shelf { Shelf }
 import ./similar
 import ./state { SeenDuplicate, SeenMerge, State }
+
+const max_candidates = 10
 
 // The threads that this one could be merged into. A blank search suggests those with a like title.
 // A search puts first those with a pinned answer, and then the most marked.
@@ -17,7 +19,7 @@ export query candidates(staff: Staff, db: State, id: Text, search: SearchText) -
     matching.sorted_by(entry => (not entry.has_pinned_answer, -entry.marks_by_others))
   }
 
-  Shelf(db, viewer, found.filter(entry => entry.id != id))
+  Shelf(db, viewer, found.filter(entry => entry.id != id), max_candidates)
 }
 
 export mutation merge(_: Staff, edit db: State, edit tx: Tx, threads: Seen<SeenMerge>) {

@@ -10,13 +10,14 @@ import ./account
 import ./browse { Filter, Status }
 import ./confusion { Scope }
 import ./curation
-import ./front_page { Shelf }
+import ./front_page
 import ./helpers { hire, id_of, mark, question, revise, seen_question, signed_in }
 import ./journal
 import ./main { play }
 import ./marks
 import ./merging
 import ./replies
+import ./shelf { Shelf }
 import ./start_dates
 import ./state { Question, SeenDuplicate, SeenMerge, SeenQuestion, SeenRetirement, Summary }
 import ./threads

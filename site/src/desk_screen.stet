@@ -3,7 +3,7 @@ import icons { Icon }
 import widgets/tabs
 import ../../src/date_requests
 import ../../src/desk { Desk }
-import ../../src/front_page { Shelf }
+import ../../src/shelf { Shelf }
 import ./shell { Shell }
 import ./thread_list { ThreadList }
 

@@ -5,8 +5,8 @@ import widgets/combobox
 import widgets/dialog
 import ../../share/days
 import ../../share/limits { max_search_length }
-import ../../src/front_page { Shelf }
 import ../../src/merging
+import ../../src/shelf { Shelf }
 import ../../src/state { SeenMerge, SeenQuestion, Summary }
 import ../../src/threads { ThreadPage }
 import ./thread_parts { Byline, SearchTooLong, TopicBadge, also_asked }

@@ -4,7 +4,8 @@ import router
 import time { Date }
 import ../../share/days { Day }
 import ../../src/account { Stage }
-import ../../src/front_page { FrontPage, Shelf }
+import ../../src/front_page { FrontPage }
+import ../../src/shelf { Shelf }
 import ../../src/state { Summary }
 import ./coming_week { ComingWeek }
 import ../../src/date_requests
