@@ -161,7 +161,7 @@ fn sources_of(
 
   for point in marks.filter(it => it.day == day) {
     invariant if is_saved {
-      every id, _ in shares { db.saved_topic(id) is not none }
+      every id, _ in shares { db.has_thread(id) }
     }
 
     shares.get_or_insert(point.thread_id, nothing).marks += 1
@@ -224,7 +224,7 @@ spec fn count_after(filed: [Day?], last: Int) -> Int {
 }
 
 spec fn are_saved(points: [Point], db: State) -> Bool {
-  every point in points { db.saved_topic(point.thread_id) is not none }
+  every point in points { db.has_thread(point.thread_id) }
 }
 
 spec fn has_days(points: [Point], filed: [Day?]) -> Bool {

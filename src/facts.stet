@@ -26,9 +26,11 @@ spec fn is_within_limit(tx: Tx, posted_today: Int) -> Bool { is_by_staff(tx) or 
 
 // ## Threads
 
+pub spec fn State.has_thread(self, thread_id: Str) -> Bool { @threads.row(thread_id) is not none }
+
 pub spec fn State.saved_thread_ids(self) -> List<Text> {
   claim every id in result { id.size <= Size.max_items() }
-  claim every id: Text { result.has(id) == (@saved_topic(id) is not none) }
+  claim every id: Text { result.has(id) == @has_thread(id) }
 
   @threads.entries().map(row => row.0)
 }
