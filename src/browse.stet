@@ -1,14 +1,11 @@
 // Every thread in the order of its day, to filter and search.
 import server/backend { User }
 import ../share/days { Day }
-import ../share/limits { max_search_length }
+import ../share/search_text { SearchText }
 import ../share/topics { Topic }
 import ./state { Entry, State, Summary }
 
 pub type Status = current | unanswered | retired
-
-pub type SearchText = Text
-  where it.char_count() <= max_search_length, "Search for up to 200 characters."
 
 // `from` and `to` are both included. Whatever is none doesn't narrow the list.
 pub data Filter {

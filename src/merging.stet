@@ -1,7 +1,7 @@
 // Merging a thread into another that asks the same thing, and separating them again.
 import calls { Seen }
 import server/backend { Staff, Tx }
-import ./browse { SearchText }
+import ../share/search_text { SearchText }
 import ./shelf { Shelf }
 import ./similar
 import ./state { SeenDuplicate, SeenMerge, State }

@@ -1,14 +1,14 @@
 // Every thread, lined up by day.
 import extra/data_table/pagination { Pagination }
 import ../../share/days { Day }
-import ../../share/limits { max_search_length }
 import ../../share/topics { Topic }
 import ../../src/account
 import ../../src/browse { Filter, Status }
 import ./day_picker { DayPicker }
+import ./searching { TooLongNotice }
 import ./shell { Shell }
 import ./thread_list { ThreadList }
-import ./thread_parts { AskButton, SearchTooLong, TopicSelect }
+import ./thread_parts { AskButton, TopicSelect }
 
 table status_label(status: Status) -> Str {
   :current    => "Current"
@@ -27,7 +27,7 @@ view BrowseScreen(
   live me = await Server.account.me()
   live found = await Server.browse.list(
     Filter {
-      search: @search.first_chars(max_search_length),
+      search: searching.what_fits(@search),
       topic: @topic,
       status: @status,
       from: @from,
@@ -36,8 +36,7 @@ view BrowseScreen(
     @page,
   )
 
-  // A query can't be skipped, so the answer to a search that was cut short isn't shown.
-  live results = if @search.char_count() > max_search_length { none } else { some(@found) }
+  live results = searching.answer_to(@search, some(@found))
 
   fn pick(day: Day?) { (@from, @to, @page) = (day, day, 1) }
 
@@ -53,7 +52,7 @@ view BrowseScreen(
     <input
       type="search"
       aria-label="Search"
-      placeholder="Search questions, replies and names"
+      placeholder={searching.placeholder}
       value={edit @search}
     />
     <TopicSelect topic={edit @topic}/>
@@ -86,9 +85,8 @@ view BrowseScreen(
             }
           />
         }
-      } else {
-        <SearchTooLong/>
       }
+      <TooLongNotice search={@search}/>
     </section>
     <DayPicker
       counts={@results?.calendar else []}

@@ -4,12 +4,12 @@ import icons { Icon }
 import widgets/combobox
 import widgets/dialog
 import ../../share/days
-import ../../share/limits { max_search_length }
 import ../../src/merging
 import ../../src/shelf { Shelf }
 import ../../src/state { SeenMerge, SeenQuestion, Summary }
 import ../../src/threads { ThreadPage }
-import ./thread_parts { Byline, SearchTooLong, TopicBadge, also_asked }
+import ./searching { TooLongNotice }
+import ./thread_parts { Byline, TopicBadge, also_asked }
 
 pub view MergeButton(page: ThreadPage) {
   var is_open = false
@@ -35,9 +35,8 @@ pub view MergeButton(page: ThreadPage) {
 
 view Finder(thread: Summary, on.pick: Text, on.close) {
   var search = ""
-  live answer = Server.merging.candidates(thread.id, @search.first_chars(max_search_length))
-  live is_too_long = @search.char_count() > max_search_length
-  live found = if @is_too_long { none } else { @answer }
+  live answer = Server.merging.candidates(thread.id, searching.what_fits(@search))
+  live found = searching.answer_to(@search, @answer)
   live list =
     combobox.choices(@found?.threads else [], mode: :always_open, on.pick: await on.pick(value.id))
 
@@ -52,7 +51,7 @@ view Finder(thread: Summary, on.pick: Text, on.close) {
       aria-expanded={@list.is_showing}
       aria-controls={@list.id}
       aria-activedescendant={@list.active_id}
-      placeholder="Search questions, replies and names"
+      placeholder={searching.placeholder}
       autocomplete="off"
       autofocus
       value={edit @search}
@@ -72,7 +71,7 @@ view Finder(thread: Summary, on.pick: Text, on.close) {
       }
     </combobox.Listbox>
     if @found is some(shelf) { <p class="muted" role="status">{hint(@search, shelf)}</p> }
-    if @is_too_long { <SearchTooLong/> }
+    <TooLongNotice search={@search}/>
     <div class="row"><button class="end" on.click={on.close()}>"Cancel"</button></div>
   </div>
 }

@@ -2,7 +2,6 @@
 import icons { Icon }
 import locale
 import ../../share/days
-import ../../share/limits { max_search_length }
 import ../../share/topics { Topic }
 import ../../src/curation
 import ../../src/marks
@@ -19,10 +18,6 @@ pub view TopicSelect(edit topic: Topic?) {
     <option value="">"All topics"</option>
     for choice in Topic.all { <option value={choice.name}>{choice.label}</option> }
   </select>
-}
-
-pub view SearchTooLong() {
-  <div class="alert warning" role="status">"Search for up to {max_search_length} characters."</div>
 }
 
 pub view Byline(thread: Summary) {
