@@ -4,11 +4,12 @@ import ../../share/days { Day }
 import ../../share/topics { Topic }
 import ../../src/account
 import ../../src/browse { Filter, Status }
+import ./ask_button { AskButton }
 import ./day_picker { DayPicker }
 import ./searching { TooLongNotice }
 import ./shell { Shell }
 import ./thread_list { ThreadList }
-import ./thread_parts { AskButton, TopicSelect }
+import ./topic_select { TopicSelect }
 
 table status_label(status: Status) -> Str {
   :current    => "Current"

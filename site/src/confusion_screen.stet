@@ -7,7 +7,7 @@ import ../../src/confusion { Bar, Chart, LastDay, Scope, Source }
 import ./bar_chart { BarChart, Legend }
 import ./shell { Shell }
 import ./thread_list { ThreadCard, Threads }
-import ./thread_parts { TopicSelect }
+import ./topic_select { TopicSelect }
 
 const spans: [LastDay] = [30, 60, 90, 365]
 

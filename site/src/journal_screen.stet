@@ -1,9 +1,9 @@
 // What this hire has asked and marked.
 import ../../share/days
 import ../../src/journal
+import ./ask_button { AskButton }
 import ./shell { Shell }
 import ./thread_list { ThreadCard, ThreadList, Threads }
-import ./thread_parts { AskButton }
 
 view JournalScreen() at "/yours" in Shell {
   live journal = await Server.journal.mine()

@@ -6,10 +6,10 @@ import widgets/dialog
 import ../../share/days
 import ../../src/merging
 import ../../src/shelf { Shelf }
-import ../../src/state { SeenMerge, SeenQuestion, Summary }
+import ../../src/state { SeenMerge, Summary }
 import ../../src/threads { ThreadPage }
 import ./searching { TooLongNotice }
-import ./thread_parts { Byline, TopicBadge, also_asked }
+import ./thread_parts { Byline, TopicBadge, also_asked, seen_question }
 
 pub view MergeButton(page: ThreadPage) {
   var is_open = false
@@ -102,10 +102,7 @@ fn hint(search: Str, shelf: Shelf) -> Text {
 view Confirmation(duplicate: ThreadPage, picked: ThreadPage, on.back, on.close) {
   live latest = Server.threads.page(picked.summary.id)
   live main = @latest else picked
-  live decision = calls.deciding_on(SeenMerge {
-    duplicate: SeenQuestion { id: duplicate.summary.id, question: duplicate.question },
-    main: SeenQuestion { id: @main.summary.id, question: @main.question },
-  })
+  live decision = calls.deciding_on(SeenMerge { duplicate: seen_question(duplicate), main: seen_question(@main) })
 
   <form
     on.submit={

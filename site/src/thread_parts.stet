@@ -5,20 +5,15 @@ import ../../share/days
 import ../../share/topics { Topic }
 import ../../src/curation
 import ../../src/marks
-import ../../src/state { Summary }
+import ../../src/state { SeenQuestion, Summary }
+import ../../src/threads { ThreadPage }
 
-pub view AskButton() {
-  <a class="button primary" href="/ask"><Icon name={icons.plus}/>"Ask a question"</a>
+// The question as this page shows it, for a change that's refused if it has been reworded since.
+pub fn seen_question(page: ThreadPage) -> SeenQuestion {
+  SeenQuestion { id: page.summary.id, question: page.question }
 }
 
 pub view TopicBadge(topic: Topic) { <span class="badge hue-{topic.hue}">{topic.label}</span> }
-
-pub view TopicSelect(edit topic: Topic?) {
-  <select aria-label="Topic" value={edit @topic}>
-    <option value="">"All topics"</option>
-    for choice in Topic.all { <option value={choice.name}>{choice.label}</option> }
-  </select>
-}
 
 pub view Byline(thread: Summary) {
   if thread.signature is some(signature) {

@@ -14,11 +14,11 @@ import ./merge_dialog { MergeButton }
 import ./replies { ReplyCard, ReplyForm }
 import ./retiring { RemoveButton, RetiredNotice }
 import ./shell { Shell }
-import ./thread_parts { Byline, MarkButton, StillRightButton, TopicBadge }
+import ./thread_parts { Byline, MarkButton, StillRightButton, TopicBadge, seen_question }
 
 view ThreadScreen(id: Text) at "/questions/{id}" in Shell {
   live page = await Server.threads.page(id)
-  live asked = SeenQuestion { id: @page.summary.id, question: @page.question }
+  live asked = seen_question(@page)
 
   <title>{@page.summary.title}</title>
   <div class="thread stack">
@@ -82,7 +82,7 @@ view QuestionCard(page: ThreadPage) {
 
 view QuestionButtons(page: ThreadPage) {
   live allowed = page.summary.allowed
-  live asked = SeenQuestion { id: page.summary.id, question: page.question }
+  live asked = seen_question(page)
   live decision = calls.deciding_on(@asked)
   var is_editing = false
 

@@ -7,6 +7,7 @@ import ../../src/account { Stage }
 import ../../src/front_page { FrontPage }
 import ../../src/shelf { Shelf }
 import ../../src/state { Summary }
+import ./ask_button { AskButton }
 import ./coming_week { ComingWeek }
 import ../../src/date_requests
 import ./date_request_forms { DateRequestForm }
@@ -14,7 +15,6 @@ import ./day_leaf { DayLeaf }
 import ./shell { Shell }
 import ./thread_links { ThreadLinks }
 import ./thread_list { ThreadList }
-import ./thread_parts { AskButton }
 
 view TodayScreen() at "/" in Shell {
   live me = await Server.account.me()
