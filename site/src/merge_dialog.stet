@@ -102,7 +102,8 @@ fn hint(search: Str, shelf: Shelf) -> Text {
 view Confirmation(duplicate: ThreadPage, picked: ThreadPage, on.back, on.close) {
   live latest = Server.threads.page(picked.summary.id)
   live main = @latest else picked
-  live decision = calls.deciding_on(SeenMerge { duplicate: seen_question(duplicate), main: seen_question(@main) })
+  live decision =
+    calls.deciding_on(SeenMerge { duplicate: seen_question(duplicate), main: seen_question(@main) })
 
   <form
     on.submit={
