@@ -12,7 +12,7 @@ There are none.
 | Someone with an account but no start date | Tell staff when they start. They see nothing of the forum. |
 | A hire, who is anyone with a start date | Read, ask, reply, and mark that they wondered the same. Edit or delete what they wrote. |
 | Orientation staff | Read and reply. Only they can pin or unpin an answer, merge or separate threads, retire, take down or restore a thread, say that it's still right, delete someone else's reply, see the chart, invite hires, or set a start date or the time zone. They ask and mark only if they have a start date too. |
-| An admin | Do all that staff do, and give out roles. |
+| An admin | Do all that staff do, give out roles, and demote or disable another admin. |
 
 ### Days and marks
 - A question is filed under the day that its writer had reached when they asked it. A mark is charted on

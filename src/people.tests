@@ -1,8 +1,8 @@
-import test_tabs { css }
-import server/scenarios { anonymous, checkpoint }
+import test_tabs { BrowserTab, css, open_tab }
+import server/scenarios { Checkpoint, anonymous, checkpoint }
 import ../share/days { date }
 import ./account
-import ./helpers { hire, id_of, invited, joined, mailed_code, signed_in }
+import ./helpers { hire, id_of, invited, joined, mailed_code, sign_in_by_form, signed_in }
 import ./main { play }
 import ./reset
 
@@ -27,6 +27,42 @@ test "an admin invites someone as staff, demotes them, and disables them"
     office.click("Disable account")
     expect ann.send(Server.people.list()) fails e and e.kind is :signed_out
   })
+}
+
+// These are the steps under "Trying it" in README.md, all in one tab.
+test "two hires accept their invitations, and the later one meets the other's question"
+    with scenarios, test_tabs {
+  play(() => {
+    (tab, since) = (open_tab("/"), checkpoint())
+    sign_in_by_form(tab, "admin", "a-password")
+    tab.click("People")
+    for (name, start_date) in [("Ann", "2027-02-28"), ("Bo", "2027-03-01")] {
+      tab.click("Invite someone")
+      tab.type("Their name", name)
+      tab.type("Their email", "{name.lower_ascii()}@example.com")
+      tab.type("Their start date", start_date)
+      tab.click("Send invitation")
+    }
+
+    accept_invitation(tab, "ann", since)
+    tab.click("Ask a question")
+    tab.type("Your question", "Where do I park?")
+    tab.click("Post question")
+    expect tab.attribute(css(".leaf"), "aria-label") == "Day 2"
+
+    accept_invitation(tab, "bo", since)
+    expect tab.is_visible("On your first day")
+    expect tab.texts(css("#around :is(h2, .title)"))
+      == ["What earlier hires asked around day 1", "Where do I park?"]
+  })
+}
+
+fn accept_invitation(tab: BrowserTab, name: Str, since: Checkpoint) {
+  tab.visit("/reset#{mailed_code(name, since)}")
+  tab.type("Password", "a-password")
+  tab.click("Set password")
+  tab.click("Sign in with it")
+  sign_in_by_form(tab, name, "a-password")
 }
 
 test "staff can't give a role, or change their equals or an admin" with scenarios {
