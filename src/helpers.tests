@@ -1,4 +1,5 @@
-// What scenes share. A test file takes its helpers from here, and never from another's tests.
+// The helpers that scenes share, so that no feature's tests import another's. main.tests starts the
+// server for them.
 //
 // `Server.FILE.NAME(…)` makes the call that the page would. A client's `send` sends it and returns
 // the result, or fails as it would on the page. `post_call` returns the whole reply.

@@ -1,8 +1,8 @@
 // Searching by words and names, under "Questions" and in "Merge".
 part of state
 
-// Of the threads that are `among` those wanted, each that has all of the words. A merged thread
-// needs them all in one of its threads. Newest first.
+// The threads that have every word of `text`, newest first. Only those that pass `among` are read.
+// A merged thread needs all of the words in one of its threads.
 pub fn State.search(self, viewer: Viewer, text: Str, among: fn(Entry) -> Bool) -> List<Entry> {
   claim if succeeds { result.all_distinct(entry => entry.id) }
 
